@@ -1,0 +1,15 @@
+# Notes
+
+## Open questions about the spec
+- **Does "every possible link" mean every pair?** Taken as every link that could be built. A pair that isn't listed can't be linked directly, and a complete list is just one case of that.
+- **What are "identical positions"?** Taken as two members who are offered the same prices to every other place. For an existing tree, only its links count, so it's two members who hang off the same place at the same price, and feed nobody.
+- **May a network have a junction that pays nothing?** The spec names only members and the source, so it may not.
+
+## Rules that must always hold
+1. The links that we're told to build were all on offer, and connect every one of us to the source.
+2. Our exact shares add up to the cost of the network.
+3. Nobody's share is negative.
+4. In a newly planned network, no subgroup of us pays more than a network of its own would cost.
+5. Two of us in identical positions pay the same.
+6. In an existing tree, I pay for just the links between me and the source, and for each of them the same as everyone else who uses it.
+7. The items on my bill add up to my share.
