@@ -1,0 +1,51 @@
+import costshare { plan }
+import ./helpers { Sketch, link }
+import ./model
+
+test "the cheapest network is listed from the source outward" {
+  split = plan(3, [link(2, 3, 10), link(0, 3, 95), link(2, 1, 30), link(0, 1, 90)])
+  expect split.links == [link(0, 1, 90), link(2, 1, 30), link(2, 3, 10)]
+  expect split.cost == 130
+}
+
+test "no members need no links" {
+  split = plan(0, [])
+  expect split.links.is_empty() and split.cost == 0
+}
+
+test "the cheaper of two offers for one pair is built" {
+  expect plan(1, [link(0, 1, 7), link(1, 0, 5)]).links == [link(1, 0, 5)]
+}
+
+test "the earlier offer wins a tie" {
+  expect plan(2, [link(1, 2, 1), link(0, 2, 5), link(0, 1, 5)]).links[0] == link(0, 2, 5)
+}
+
+test "the links are those that join groups from the cheapest upward" (sketch: Sketch) {
+  split = plan(sketch.member_count(), sketch.offers())
+  expected = model.joining_links(sketch.member_count(), sketch.offers())
+  expect split.links.size == expected.size and Set.of(split.links) == Set.of(expected)
+  expect split.cost == expected.sum(each => each.price)
+}
+
+test "a bad link is refused, even if it wouldn't be built" {
+  good = link(0, 1, 1)
+  stray = each(link(1, 2, 9), link(2, 1, 9), link(-1, 1, 9), link(1, -1, 9))
+  expect plan(1, [good, stray]) fails :unknown_place(stray)
+  expect plan(1, [good, link(1, 1, 9)]) fails :same_ends(link(1, 1, 9))
+  expect plan(1, [good, link(0, 1, -1)]) fails :negative_price(link(0, 1, -1))
+}
+
+test "everyone who's cut off is named" {
+  offers = [link(0, 2, 1), link(2, 0, 2), link(1, 4, 1), link(4, 1, 2)]
+  expect plan(4, offers) fails :cut_off([1, 3, 4])
+}
+
+expect plan(2, [link(0, 1, 1)]) fails :too_few_links
+expect plan(1 << 56, []) fails :too_few_links
+
+test "the cost may be the largest Int, and no more" {
+  most = Int.max_value()
+  expect plan(2, [link(0, 1, most - 1), link(1, 2, 1), link(0, 2, most)]).cost == most
+  expect plan(2, [link(0, 1, most), link(1, 2, 1)]) fails :cost_too_large
+}
