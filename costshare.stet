@@ -3,9 +3,11 @@
 
 pub module
 
+import ./fraction
 import ./network
 import ./route
 
+pub type Fraction = fraction.Fraction
 pub type Link = network.Link
 pub type Problem = network.Problem
 

@@ -1,0 +1,49 @@
+// Exact amounts. A share adds up parts of many different sizes, so its denominator outgrows an Int
+// with only some forty members.
+import big { Nat }
+
+// An amount that's 0 or more. It's always in lowest terms, so `==` compares values.
+pub type Fraction { pub readonly numerator: Nat, pub readonly denominator: Nat }
+
+Fraction is Equal
+
+// It prints as `40` or `95/3`.
+Fraction is Shown {
+  fn text(self) -> Text {
+    if @denominator.to_u64() == 1 { "{@numerator}" } else { "{@numerator}/{@denominator}" }
+  }
+}
+
+pub fn Fraction.new(numerator: Int, denominator: Int = 1) -> Fraction {
+  require numerator >= 0, denominator > 0
+
+  reduced(Nat.from_u64(u64(numerator)), Nat.from_u64(u64(denominator)))
+}
+
+pub fn Fraction.add(self, other: Fraction) -> Fraction {
+  numerator = @numerator.mul(other.denominator).add(other.numerator.mul(@denominator))
+  reduced(numerator, @denominator.mul(other.denominator))
+}
+
+// Returns -1, 0 or 1, as this amount is less than, equal to or greater than the other.
+pub fn Fraction.compare(self, other: Fraction) -> Int {
+  @numerator.mul(other.denominator).compare(other.numerator.mul(@denominator))
+}
+
+// Returns the nearest F64, or none if the amount is too large for one.
+pub fn Fraction.to_float(self) -> F64? {
+  @numerator.to_integer().divide_to_float(@denominator.to_integer())
+}
+
+pub fn reduced(numerator: Nat, denominator: Nat) -> Fraction {
+  require not denominator.is_zero()
+
+  common = numerator.gcd(denominator)
+  Fraction { numerator: divided(numerator, common), denominator: divided(denominator, common) }
+}
+
+fn divided(number: Nat, divisor: Nat) -> Nat {
+  division = number.div_rem(divisor) else panic("a greatest common divisor isn't 0")
+  if not division.remainder.is_zero() { panic("a greatest common divisor leaves no remainder") }
+  division.quotient
+}
