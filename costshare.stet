@@ -3,7 +3,9 @@
 
 pub module
 
+import ./charges { Charge }
 import ./fraction
+import ./groups
 import ./network
 import ./route
 
@@ -21,13 +23,37 @@ pub type Split {
   // One link for each member, in an order in which each extends the network from the source.
   pub readonly links: List<Link>,
   pub readonly cost: Int,
+
+  // For each place, the index in `links` of the link that reaches it.
+  positions: List<Int>,
+  charges: List<Charge>,
 }
 
-// Chooses the cheapest network that connects members 1 to `member_count` to the source. `offers`
-// has every link that could be built. Where prices tie, the earlier offer is preferred.
+// A line of a member's bill. The part of the link's price between `from` and `to` is shared equally
+// by `payer_count` members, who each pay `amount`.
+pub data Item { link: Link, from: Int, to: Int, payer_count: Int, amount: Fraction }
+
+// Chooses the cheapest network that connects members 1 to `member_count` to the source, and shares
+// its cost. `offers` has every link that could be built. Where prices tie, the earlier offer is
+// preferred, which makes no difference to anyone's share.
 pub fn plan(member_count: Size, offers: [Link]) -> Split fails Problem {
   network.check_links(member_count, offers)
   found = route.walk(member_count, offers)
   links = found.stops.map(stop => offers[stop.link])
-  Split { member_count, cost: network.total_price(links), links }
+  cost = network.total_price(links)
+  charges = groups.charge_groups(links.map(link => link.price))
+  Split { member_count, links, cost, positions: found.positions, charges }
+}
+
+// Lists what a member pays for, starting with the smallest group that it's in.
+pub fn Split.items(self, member: Int) -> List<Item> {
+  require 1 <= member <= @member_count
+
+  @charges.filter(charge => charge.covers(@positions[member])).map(charge => Item {
+    link: @links[charge.start],
+    from: charge.from,
+    to: charge.to,
+    payer_count: charge.payer_count(),
+    amount: Fraction(charge.cost(), charge.payer_count()),
+  })
 }

@@ -14,3 +14,23 @@ pub fn joining_links(member_count: Size, offers: [Link]) -> List<Link> {
 
   built
 }
+
+// The places that can be reached from one of them, by these links.
+pub fn reached_from(place: Int, links: [Link]) -> Set<Int> {
+  var reached = Set.of([place])
+  while links.first_where(each => reached.has(each.a) != reached.has(each.b)) is some(link) {
+    reached.extend([link.a, link.b])
+  }
+
+  reached
+}
+
+// For each unit that the price rises by while a member is cut off, the size of the member's group.
+pub fn group_sizes(member: Int, offers: [Link]) -> List<Int> {
+  var sizes = List<Int>()
+  loop {
+    group = reached_from(member, offers.filter(offer => offer.price <= sizes.size))
+    if group.has(0) { return sizes }
+    sizes.push(group.size)
+  }
+}
