@@ -8,6 +8,7 @@ import ./fraction
 import ./groups
 import ./network
 import ./route
+import ./shares { Shares }
 
 pub type Fraction = fraction.Fraction
 pub type Link = network.Link
@@ -27,6 +28,7 @@ pub type Split {
   // For each place, the index in `links` of the link that reaches it.
   positions: List<Int>,
   charges: List<Charge>,
+  shares: Shares,
 }
 
 // A line of a member's bill. The part of the link's price between `from` and `to` is shared equally
@@ -42,7 +44,15 @@ pub fn plan(member_count: Size, offers: [Link]) -> Split fails Problem {
   links = found.stops.map(stop => offers[stop.link])
   cost = network.total_price(links)
   charges = groups.charge_groups(links.map(link => link.price))
-  Split { member_count, links, cost, positions: found.positions, charges }
+  owed = shares.add_up(member_count, charges)
+  Split { member_count, links, cost, positions: found.positions, charges, shares: owed }
+}
+
+// Returns exactly what a member pays, in the unit of the prices.
+pub fn Split.share(self, member: Int) -> Fraction {
+  require 1 <= member <= @member_count
+
+  fraction.reduced(@shares.numerators[@positions[member]], @shares.denominator)
 }
 
 // Lists what a member pays for, starting with the smallest group that it's in.

@@ -1,7 +1,17 @@
-import costshare { Link }
+import costshare { Fraction, Link, Split }
 import random
 
 pub fn link(a: Int, b: Int, price: Int) -> Link { Link { a, b, price } }
+
+pub fn shares(split: Split) -> List<Fraction> {
+  List.filled_by(split.member_count, index => split.share(index + 1))
+}
+
+pub fn total(amounts: [Fraction]) -> Fraction {
+  var sum = Fraction(0)
+  for amount in amounts { sum = sum.add(amount) }
+  sum
+}
 
 // There are few places and prices, so that ties, free links and rival offers are common.
 type Place = Int where 0 <= it <= 6

@@ -34,3 +34,13 @@ pub fn group_sizes(member: Int, offers: [Link]) -> List<Int> {
     sizes.push(group.size)
   }
 }
+
+// The cost of the cheapest network among just these members and the source, if there is one.
+pub fn cost_alone(member_count: Size, subgroup: [Int], offers: [Link]) -> Int? {
+  places = Set.of(subgroup + [0])
+  own = joining_links(
+    member_count,
+    offers.filter(each => places.has(each.a) and places.has(each.b)),
+  )
+  if own.size == subgroup.size { own.sum(link => link.price) } else { none }
+}
