@@ -7,8 +7,9 @@ import ./charges { Charge }
 import ./fraction
 import ./groups
 import ./network
-import ./route
+import ./route { Route }
 import ./shares { Shares }
+import ./tree
 
 pub type Fraction = fraction.Fraction
 pub type Link = network.Link
@@ -40,12 +41,24 @@ pub data Item { link: Link, from: Int, to: Int, payer_count: Int, amount: Fracti
 // preferred, which makes no difference to anyone's share.
 pub fn plan(member_count: Size, offers: [Link]) -> Split fails Problem {
   network.check_links(member_count, offers)
-  found = route.walk(member_count, offers)
-  links = found.stops.map(stop => offers[stop.link])
+  found = route.walk(member_count, offers, :cheapest_first)
+  settle(offers, found, groups.charge_groups(found.stops.map(stop => offers[stop.link].price)))
+}
+
+// Shares each link of an existing tree equally among the members downstream of it. The links may be
+// in any order, and face either way.
+pub fn split_tree(member_count: Size, links: [Link]) -> Split fails Problem {
+  network.check_links(member_count, links)
+  found = route.walk(member_count, links, :depth_first)
+  if tree.spare_link(links, found.stops) is some(link) { fail :closes_loop(link) }
+  settle(links, found, tree.charge_downstream(links, found.stops))
+}
+
+fn settle(given: [Link], take found: Route, take charges: List<Charge>) -> Split fails Problem {
+  links = found.stops.map(stop => given[stop.link])
   cost = network.total_price(links)
-  charges = groups.charge_groups(links.map(link => link.price))
-  owed = shares.add_up(member_count, charges)
-  Split { member_count, links, cost, positions: found.positions, charges, shares: owed }
+  owed = shares.add_up(links.size, charges)
+  Split { member_count: links.size, links, cost, positions: found.positions, charges, shares: owed }
 }
 
 // Returns exactly what a member pays, in the unit of the prices.
@@ -55,7 +68,7 @@ pub fn Split.share(self, member: Int) -> Fraction {
   fraction.reduced(@shares.numerators[@positions[member]], @shares.denominator)
 }
 
-// Lists what a member pays for, starting with the smallest group that it's in.
+// Lists what a member pays for, starting with what the fewest others share.
 pub fn Split.items(self, member: Int) -> List<Item> {
   require 1 <= member <= @member_count
 

@@ -14,6 +14,7 @@ pub type Problem =
   | negative_price(Link)
   | too_few_links
   | cut_off(List<Int>)  // All the members who have no way to the source, in order.
+  | closes_loop(Link)   // Only an existing tree is refused for this.
   | cost_too_large
 
 Problem is Shown {
@@ -24,6 +25,7 @@ Problem is Shown {
       :negative_price(link) => "{named(link)} has a negative price, {link.price}"
       :too_few_links => "there are fewer links than members, so somebody is cut off from the source"
       :cut_off(members) => "these members have no way to the source: {members}"
+      :closes_loop(link) => "{named(link)} closes a loop, so the links aren't a tree"
       :cost_too_large => "the network costs more than {Int.max_value()}"
     }
   }
