@@ -7,6 +7,7 @@ import ./charges { Charge }
 import ./fraction
 import ./groups
 import ./network
+import ./rounding
 import ./route { Route }
 import ./shares { Shares }
 import ./tree
@@ -79,4 +80,12 @@ pub fn Split.items(self, member: Int) -> List<Item> {
     payer_count: charge.payer_count(),
     amount: Fraction(charge.cost(), charge.payer_count()),
   })
+}
+
+// Returns a whole amount for each place to pay, so item 0, which is the source's, is 0. They add up
+// to the cost, and each is the exact share rounded down or up. The largest fractions are rounded
+// up, and among equal ones the lowest-numbered member's, so equal shares may end up a unit apart.
+pub fn Split.rounded_shares(self) -> List<Int> {
+  numerators = @positions[1..].map(position => @shares.numerators[position])
+  [0] + rounding.round_to_total(numerators, @shares.denominator, @cost)
 }

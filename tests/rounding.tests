@@ -1,0 +1,31 @@
+import costshare { Fraction, Split, plan, split_tree }
+import ./helpers { Sketch, link }
+
+test "a unit that's left over goes to the lowest number among equals" {
+  split = plan(3, [link(0, 3, 100), link(3, 2, 0), link(2, 1, 0)])
+  expect split.rounded_shares() == [0, 34, 33, 33]
+}
+
+test "the largest fractions are rounded up" {
+  // The exact shares are 1/3, 5/6 and 5/6.
+  split = split_tree(3, [link(0, 1, 1), link(1, 2, 1), link(2, 3, 0)])
+  expect split.rounded_shares() == [0, 0, 1, 1]
+}
+
+expect plan(0, []).rounded_shares() == [0]
+expect plan(1, [link(0, 1, Int.max_value())]).rounded_shares() == [0, Int.max_value()]
+
+fn expect_close_to_exact(split: Split) {
+  amounts = split.rounded_shares()
+  expect amounts.size == split.member_count + 1 and amounts[0] == 0
+  expect amounts.sum() == split.cost
+  for member in 1..=split.member_count {
+    expect split.share(member).compare(Fraction(amounts[member] + 1)) < 0
+    expect split.share(member).add(Fraction(1)).compare(Fraction(amounts[member])) > 0
+  }
+}
+
+test "rounded shares add up, and each is less than a unit from the exact one" (sketch: Sketch) {
+  expect_close_to_exact(plan(sketch.member_count(), sketch.offers()))
+  expect_close_to_exact(split_tree(sketch.member_count(), Sketch { ..sketch, extras: [] }.offers()))
+}
