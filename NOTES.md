@@ -13,3 +13,9 @@
 5. Two of us in identical positions pay the same.
 6. In an existing tree, I pay for just the links between me and the source, and for each of them the same as everyone else who uses it.
 7. The items on my bill add up to my share.
+
+## Other rules
+- If a pair of places has several offers, the cheapest counts. In an existing tree, a second link between them is a loop.
+- A bad link is refused even if it wouldn't have been built, and the first one in the list is named.
+- In an existing tree, a member who's cut off is reported before a loop is.
+- A planned network's bill has no items of zero. An existing tree's lists a free link too.
