@@ -6,7 +6,7 @@ pub module
 import ./charges { Charge }
 import ./fraction
 import ./groups
-import ./network
+import ./network { are_valid, connects_all, is_true_of, price_of }
 import ./rounding
 import ./route { Route }
 import ./shares { Shares }
@@ -32,6 +32,7 @@ pub type Split {
   charges: List<Charge>,
   shares: Shares,
 }
+  claim @cost == price_of(@links)
 
 // A line of a member's bill. The part of the link's price between `from` and `to` is shared equally
 // by `payer_count` members, who each pay `amount`.
@@ -41,14 +42,34 @@ pub data Item { link: Link, from: Int, to: Int, payer_count: Int, amount: Fracti
 // its cost. `offers` has every link that could be built. Where prices tie, the earlier offer is
 // preferred, which makes no difference to anyone's share.
 pub fn plan(member_count: Size, offers: [Link]) -> Split fails Problem {
+  // The links to build were all on offer, and connect everyone to the source.
+  claim if succeeds {
+    result.member_count == member_count and connects_all(result.links, member_count, offers)
+  }
+
+  // A bad link is refused, and a refusal's reason is true.
+  claim if succeeds { are_valid(member_count, offers) }
+  claim if fails problem {
+    is_true_of(problem, member_count, offers) and problem is not :closes_loop(_)
+  }
+
   network.check_links(member_count, offers)
   found = route.walk(member_count, offers, :cheapest_first)
-  settle(offers, found, groups.charge_groups(found.stops.map(stop => offers[stop.link].price)))
+  settle(offers, found, groups.charge_groups(found.links(offers).map(link => link.price)))
 }
 
 // Shares each link of an existing tree equally among the members downstream of it. The links may be
 // in any order, and face either way.
 pub fn split_tree(member_count: Size, links: [Link]) -> Split fails Problem {
+  // The tree is made of the given links, and connects everyone to the source.
+  claim if succeeds {
+    result.member_count == member_count and connects_all(result.links, member_count, links)
+  }
+
+  // A bad link is refused, and a refusal's reason is true.
+  claim if succeeds { are_valid(member_count, links) }
+  claim if fails problem { is_true_of(problem, member_count, links) }
+
   network.check_links(member_count, links)
   found = route.walk(member_count, links, :depth_first)
   if tree.spare_link(links, found.stops) is some(link) { fail :closes_loop(link) }
@@ -56,7 +77,9 @@ pub fn split_tree(member_count: Size, links: [Link]) -> Split fails Problem {
 }
 
 fn settle(given: [Link], take found: Route, take charges: List<Charge>) -> Split fails Problem {
-  links = found.stops.map(stop => given[stop.link])
+  proved require found.follows(given)
+
+  links = found.links(given)
   cost = network.total_price(links)
   owed = shares.add_up(links.size, charges)
   Split { member_count: links.size, links, cost, positions: found.positions, charges, shares: owed }

@@ -34,6 +34,10 @@ Problem is Shown {
 fn named(link: Link) -> Text { "the link between {link.a} and {link.b}" }
 
 pub fn check_links(member_count: Size, links: [Link]) fails Problem {
+  claim succeeds == (are_valid(member_count, links) and links.size >= member_count)
+  claim if fails problem { is_true_of(problem, member_count, links) }
+  claim never fails :cost_too_large
+
   for link in links {
     if not (source <= link.a <= member_count and source <= link.b <= member_count) {
       fail :unknown_place(link)
@@ -54,4 +58,58 @@ pub fn total_price(links: [Link]) -> Int fails Problem {
   }
 
   total
+}
+
+// The claims are written in these terms.
+
+pub spec fn are_valid(member_count: Int, links: [Link]) -> Bool {
+  every link in links {
+    0 <= link.a <= member_count
+      and 0 <= link.b <= member_count
+      and link.a != link.b
+      and link.price >= 0
+  }
+}
+
+pub spec fn price_of(links: [Link]) -> Int { links.sum(link => link.price) }
+
+pub spec fn reaches(links: [Link], place: Int) -> Bool {
+  place == source or any link in links { link.a == place or link.b == place }
+}
+
+// Each link has an end at the source or on an earlier link. Any network that's all connected to the
+// source can be listed that way.
+pub spec fn grows_from_source(links: [Link]) -> Bool {
+  every index, link in links {
+    reaches(links[..index], link.a) or reaches(links[..index], link.b)
+  }
+}
+
+// The network is made of the given links, one for each member, and connects everyone to the source.
+pub spec fn connects_all(built: [Link], member_count: Int, given: [Link]) -> Bool {
+  built.size == member_count
+    and (every link in built { given.has(link) })
+    and grows_from_source(built)
+    and every member in 1..=member_count { reaches(built, member) }
+}
+
+// What a refusal says is so. That a link closes a loop, or that the cost is too large, is left out.
+pub spec fn is_true_of(problem: Problem, member_count: Int, links: [Link]) -> Bool {
+  match problem {
+    :unknown_place(link) =>
+      links.has(link) and (min(link.a, link.b) < 0 or max(link.a, link.b) > member_count)
+    :same_ends(link) => links.has(link) and link.a == link.b
+    :negative_price(link) => links.has(link) and link.price < 0
+    :too_few_links => links.size < member_count
+    :cut_off(members) => are_cut_off(member_count, links, members)
+    :closes_loop(link) => links.has(link)
+    :cost_too_large => true
+  }
+}
+
+// No link leads from these members to anywhere else, so no network could connect them.
+pub spec fn are_cut_off(member_count: Int, links: [Link], members: [Int]) -> Bool {
+  members.size > 0
+    and (every member in members { 1 <= member <= member_count })
+    and every link in links { members.has(link.a) == members.has(link.b) }
 }

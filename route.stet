@@ -1,5 +1,5 @@
 // Walks outward from the source, one link at a time, and lists the members as it reaches them.
-import ./network { Link, Problem, source }
+import ./network { Link, Problem, are_cut_off, are_valid, connects_all, reaches, source }
 
 // How the walk chooses among the links that lead to somebody new.
 pub type Strategy =
@@ -8,7 +8,7 @@ pub type Strategy =
   | depth_first
 
 // The link with the lowest rank is taken next. `feeder` is the position of the end that's reached.
-pub fn Strategy.rank(self, link: Link, feeder: Int) -> Int {
+fn Strategy.rank(self, link: Link, feeder: Int) -> Int {
   match self {
     :cheapest_first => link.price
     :depth_first => -feeder
@@ -19,12 +19,21 @@ pub fn Strategy.rank(self, link: Link, feeder: Int) -> Int {
 pub data Stop { member: Size, link: Size, feeder: Int, rank: Int }
 
 // The members in the order that they were reached, and each place's position in that order.
-pub data Route { stops: List<Stop>, positions: List<Int> }
+pub data Route { strategy: Strategy, stops: List<Stop>, positions: List<Int> }
 
 // The source comes before every stop.
 pub const source_position = -1
 
 pub fn walk(member_count: Size, links: [Link], strategy: Strategy) -> Route fails Problem {
+  proved require are_valid(member_count, links)
+  claim if succeeds {
+    result.stops.size == member_count and result.strategy == strategy and result.follows(links)
+  }
+
+  claim if fails {
+    fails :cut_off(members) and are_cut_off(member_count, links, members)
+  }
+
   links_at = links_by_place(member_count, links)
 
   // A member who hasn't been reached comes after every stop.
@@ -35,6 +44,24 @@ pub fn walk(member_count: Size, links: [Link], strategy: Strategy) -> Route fail
   offer_links(edit frontier, links, links_at[source], source, positions, strategy)
 
   while stops.size < member_count {
+    invariant positions.size == member_count + 1 and stops.size <= member_count
+    invariant positions.count(position => position == unreached) == member_count - stops.size
+    invariant are_numbered(stops, positions)
+    invariant every stop in stops { is_offered(stop, links, positions, strategy) }
+    invariant every index, stop in stops { stop.feeder < index }
+    invariant is_heap(frontier.items(), comes_first)
+    invariant every stop in frontier.items() {
+      is_offered(stop, links, positions, strategy) and stop.feeder < stops.size
+    }
+
+    invariant every index, link in links {
+      if near_end(link, positions) < stops.size <= far_end(link, positions) {
+        any stop in frontier.items() { stop.link == index }
+      }
+    }
+
+    invariant are_greedy(stops, links, positions, strategy)
+
     stop = frontier.pop(comes_first) else fail :cut_off(places_at(positions, unreached))
     if positions[stop.member] != unreached { continue }
     positions[stop.member] = stops.size
@@ -42,7 +69,30 @@ pub fn walk(member_count: Size, links: [Link], strategy: Strategy) -> Route fail
     offer_links(edit frontier, links, links_at[stop.member], stop.member, positions, strategy)
   }
 
-  Route { stops, positions }
+  Route { strategy, stops, positions }
+}
+
+// The links that the walk took, in order.
+pub fn Route.links(self, given: [Link]) -> List<Link> {
+  proved require @follows(given)
+  claim result.size == @stops.size
+    and every index, stop in @stops { result[index] == given[stop.link] }
+  claim connects_all(result, @stops.size, given)
+
+  links = @stops.map(stop => given[stop.link])
+  prove every index, stop in @stops {
+    reaches(links[..index], links[index].a) or reaches(links[..index], links[index].b)
+  } by {
+    if stop.feeder >= 0 {
+      prove links[..index][stop.feeder] == given[@stops[stop.feeder].link]
+    }
+  }
+
+  prove every member in 1..=@stops.size { reaches(links, member) } by {
+    prove links[@positions[member]].a == member or links[@positions[member]].b == member
+  }
+
+  links
 }
 
 fn comes_first(a: Stop, b: Stop) -> Bool {
@@ -51,8 +101,19 @@ fn comes_first(a: Stop, b: Stop) -> Bool {
 
 // Lists, for each place, the indexes of the links that touch it.
 fn links_by_place(member_count: Size, links: [Link]) -> List<List<Size>> {
+  proved require are_valid(member_count, links)
+  claim result.size == member_count + 1
+  claim every place, indexes in result { all_touch(links, indexes, place) }
+  claim every index, link in links { result[link.a].has(index) and result[link.b].has(index) }
+
   var links_at = List.filled(member_count + 1, List<Size>())
   for index, link in links {
+    invariant links_at.size == member_count + 1
+    invariant every place, indexes in links_at { all_touch(links, indexes, place) }
+    invariant every done in 0..index {
+      links_at[links[done].a].has(done) and links_at[links[done].b].has(done)
+    }
+
     links_at[link.a].push(index)
     links_at[link.b].push(index)
   }
@@ -69,8 +130,36 @@ fn offer_links(
   positions: [Int],
   strategy: Strategy,
 ) {
+  proved require are_valid(positions.size - 1, links) and all_touch(links, indexes, place)
+  proved require place < positions.size and is_heap(frontier.items(), comes_first)
+  claim is_heap(frontier.items(), comes_first)
+  claim every stop in (old frontier).items() { frontier.items().has(stop) }
+  claim every stop in frontier.items() {
+    (old frontier).items().has(stop)
+      or (is_offered(stop, links, positions, strategy) and stop.feeder == positions[place])
+  }
+
+  claim every index in indexes {
+    if far_end(links[index], positions) > positions[place] {
+      any stop in frontier.items() { stop.link == index }
+    }
+  }
+
   feeder = positions[place]
-  for index in indexes {
+  for at, index in indexes {
+    invariant is_heap(frontier.items(), comes_first)
+    invariant every stop in (old frontier).items() { frontier.items().has(stop) }
+    invariant every stop in frontier.items() {
+      (old frontier).items().has(stop)
+        or (is_offered(stop, links, positions, strategy) and stop.feeder == feeder)
+    }
+
+    invariant every done in indexes[..at] {
+      if far_end(links[done], positions) > feeder {
+        any stop in frontier.items() { stop.link == done }
+      }
+    }
+
     link = links[index]
     member = if link.a == place { link.b } else { link.a }
     if positions[member] > feeder {
@@ -81,10 +170,83 @@ fn offer_links(
 }
 
 fn places_at(positions: [Int], wanted: Int) -> List<Int> {
+  claim every place in result { 0 <= place < positions.size and positions[place] == wanted }
+  claim every place, position in positions {
+    if position == wanted { result.has(place) }
+  }
+
   var places = List<Int>()
   for place, position in positions {
     if position == wanted { places.push(place) }
   }
 
   places
+}
+
+// The claims are written in these terms.
+
+// The route reaches every member once, each from an earlier place, and by the lowest-ranked link.
+pub spec fn Route.follows(self, links: [Link]) -> Bool {
+  @positions.size == @stops.size + 1
+    and are_valid(@stops.size, links)
+    and are_numbered(@stops, @positions)
+    and (every position in @positions { position < @stops.size })
+    and (every stop in @stops { is_offered(stop, links, @positions, @strategy) })
+    and (every index, stop in @stops { stop.feeder < index })
+    and are_greedy(@stops, links, @positions, @strategy)
+}
+
+// `positions` and `stops` are each other's inverse, apart from members who haven't been reached.
+pub spec fn are_numbered(stops: [Stop], positions: [Int]) -> Bool {
+  positions.size > stops.size
+    and positions[source] == source_position
+    and (every index, stop in stops {
+      stop.member < positions.size and positions[stop.member] == index
+    })
+    and every member in 1..positions.size {
+      positions[member] == positions.size - 1
+        or (0 <= positions[member] < stops.size and stops[positions[member]].member == member)
+    }
+}
+
+// The stop's fields agree with its link.
+pub spec fn is_offered(stop: Stop, links: [Link], positions: [Int], strategy: Strategy) -> Bool {
+  link = links.get(stop.link) else return false
+  feeder_place = if link.a == stop.member { link.b } else { link.a }
+  (link.a == stop.member or link.b == stop.member)
+    and positions.get(feeder_place) == stop.feeder
+    and stop.rank == rank_of(strategy, link, stop.feeder)
+}
+
+// No stop ranks above a link that could have been taken in its place.
+pub spec fn are_greedy(stops: [Stop], links: [Link], positions: [Int], strategy: Strategy) -> Bool {
+  every link in links {
+    every index, stop in stops {
+      if near_end(link, positions) < index <= far_end(link, positions) {
+        stop.rank <= rank_of(strategy, link, near_end(link, positions))
+      }
+    }
+  }
+}
+
+pub spec fn rank_of(strategy: Strategy, link: Link, feeder: Int) -> Int {
+  if strategy is :cheapest_first { link.price } else { -feeder }
+}
+
+pub spec fn position_of(place: Int, positions: [Int]) -> Int {
+  positions.get(place) else source_position
+}
+
+pub spec fn near_end(link: Link, positions: [Int]) -> Int {
+  min(position_of(link.a, positions), position_of(link.b, positions))
+}
+
+pub spec fn far_end(link: Link, positions: [Int]) -> Int {
+  max(position_of(link.a, positions), position_of(link.b, positions))
+}
+
+spec fn all_touch(links: [Link], indexes: [Size], place: Int) -> Bool {
+  every index in indexes {
+    index < links.size and (links[index].a == place or links[index].b == place)
+  }
 }
