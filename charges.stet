@@ -2,10 +2,37 @@
 
 // The members at positions `start..end` of a route share a part of the price of the link that
 // reaches the first of them: the part between `from` and `to`.
-pub data Charge { start: Size, end: Size, from: Int, to: Int }
+pub data Charge { start: Size, end: Size, from: Int, to: Int } where start < end and 0 <= from <= to
 
 pub fn Charge.cost(self) -> Int { @to - @from }
 
 pub fn Charge.payer_count(self) -> Int { @end - @start }
 
 pub fn Charge.covers(self, position: Int) -> Bool { @start <= position < @end }
+
+// The claims are written in these terms. A share is a numerator over a denominator that all have in
+// common.
+
+pub spec fn cost_of(charges: [Charge]) -> Int { charges.sum(charge => charge.to - charge.from) }
+
+// What each of the charge's payers pays.
+pub spec fn part_of(charge: Charge, denominator: Int) -> Int {
+  (charge.to - charge.from) * (denominator / (charge.end - charge.start))
+}
+
+pub spec fn is_payer(charge: Charge, position: Int) -> Bool {
+  charge.start <= position < charge.end
+}
+
+pub spec fn paid(charge: Charge, position: Int, denominator: Int) -> Int {
+  if is_payer(charge, position) { part_of(charge, denominator) } else { 0 }
+}
+
+pub spec fn owed(charges: [Charge], position: Int, denominator: Int) -> Int {
+  charges.sum(charge => paid(charge, position, denominator))
+}
+
+// No payer's part is rounded.
+pub spec fn divide_evenly(charges: [Charge], denominator: Int) -> Bool {
+  denominator > 0 and every charge in charges { denominator % (charge.end - charge.start) == 0 }
+}

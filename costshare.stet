@@ -3,12 +3,13 @@
 
 pub module
 
-import ./charges { Charge }
+import ./charges { Charge, cost_of, owed }
 import ./fraction
 import ./groups
+import ./proofs/total
 import ./network { are_valid, connects_all, is_true_of, price_of }
 import ./rounding
-import ./route { Route }
+import ./route { Route, position_of }
 import ./shares { Shares }
 import ./tree
 
@@ -32,7 +33,22 @@ pub type Split {
   charges: List<Charge>,
   shares: Shares,
 }
-  claim @cost == price_of(@links)
+  // The exact shares add up to the cost of the links, and none is negative.
+  claim @cost == price_of(@links) and @denominator() > 0
+  claim range_list(1, @member_count + 1).sum(member => @numerator(member)) == @cost * @denominator()
+  claim every member in 1..=@member_count { @numerator(member) >= 0 }
+
+  claim @links.size == @member_count and @positions.size == @member_count + 1
+  claim every member in 1..=@member_count { 0 <= @positions[member] < @member_count }
+  claim every charge in @charges { charge.end <= @member_count }
+  claim @shares.numerators.size == @member_count and @shares.are_exact(@charges)
+
+// In claims, a member's exact share is `numerator(member) / denominator()`.
+pub spec fn Split.numerator(self, member: Int) -> Int {
+  owed(@charges, position_of(member, @positions), @denominator())
+}
+
+pub spec fn Split.denominator(self) -> Int { @shares.denominator.value() }
 
 // A line of a member's bill. The part of the link's price between `from` and `to` is shared equally
 // by `payer_count` members, who each pay `amount`.
@@ -73,21 +89,32 @@ pub fn split_tree(member_count: Size, links: [Link]) -> Split fails Problem {
   network.check_links(member_count, links)
   found = route.walk(member_count, links, :depth_first)
   if tree.spare_link(links, found.stops) is some(link) { fail :closes_loop(link) }
-  settle(links, found, tree.charge_downstream(links, found.stops))
+  settle(links, found, tree.charge_downstream(found.links(links), found.stops))
 }
 
 fn settle(given: [Link], take found: Route, take charges: List<Charge>) -> Split fails Problem {
   proved require found.follows(given)
+  proved require every charge in charges { charge.end <= found.stops.size }
+  proved require cost_of(charges) == price_of(found.links(given))
 
   links = found.links(given)
   cost = network.total_price(links)
-  owed = shares.add_up(links.size, charges)
-  Split { member_count: links.size, links, cost, positions: found.positions, charges, shares: owed }
+  exact = shares.add_up(links.size, charges)
+  proof total.shares_add_up(found.stops, found.positions, charges, exact.denominator.value())
+  Split {
+    member_count: links.size,
+    links,
+    cost,
+    positions: found.positions,
+    charges,
+    shares: exact,
+  }
 }
 
 // Returns exactly what a member pays, in the unit of the prices.
 pub fn Split.share(self, member: Int) -> Fraction {
   require 1 <= member <= @member_count
+  claim result.equals(@numerator(member), @denominator())
 
   fraction.reduced(@shares.numerators[@positions[member]], @shares.denominator)
 }

@@ -4,6 +4,7 @@ import big { Nat }
 
 // An amount that's 0 or more. It's always in lowest terms, so `==` compares values.
 pub type Fraction { pub readonly numerator: Nat, pub readonly denominator: Nat }
+  claim @denominator.value() > 0
 
 Fraction is Equal
 
@@ -16,6 +17,7 @@ Fraction is Shown {
 
 pub fn Fraction.new(numerator: Int, denominator: Int = 1) -> Fraction {
   require numerator >= 0, denominator > 0
+  claim result.equals(numerator, denominator)
 
   reduced(Nat.from_u64(u64(numerator)), Nat.from_u64(u64(denominator)))
 }
@@ -37,13 +39,21 @@ pub fn Fraction.to_float(self) -> F64? {
 
 pub fn reduced(numerator: Nat, denominator: Nat) -> Fraction {
   require not denominator.is_zero()
+  claim result.equals(numerator.value(), denominator.value())
 
   common = numerator.gcd(denominator)
   Fraction { numerator: divided(numerator, common), denominator: divided(denominator, common) }
 }
 
+// The library's `gcd` isn't proved, so this checks that it divides.
 fn divided(number: Nat, divisor: Nat) -> Nat {
+  claim result.value() * divisor.value() == number.value()
+
   division = number.div_rem(divisor) else panic("a greatest common divisor isn't 0")
   if not division.remainder.is_zero() { panic("a greatest common divisor leaves no remainder") }
   division.quotient
+}
+
+pub spec fn Fraction.equals(self, numerator: Int, denominator: Int) -> Bool {
+  @numerator.value() * denominator == numerator * @denominator.value()
 }

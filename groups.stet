@@ -4,20 +4,34 @@
 // some members whom those links join to each other. A cheapest-first walk that enters a group
 // visits all of it before it leaves, so every group is a run of stops, and ends where the walk next
 // took a dearer link. So a group needs no list of its members, and only the stops' prices matter.
-import ./charges { Charge }
+import ./charges { Charge, cost_of }
 
 // Returns a charge for each group, which runs from the price at which it formed to the price at
 // which it joined another or the source. A group comes before any larger one that it's part of.
 pub fn charge_groups(prices: [Int]) -> List<Charge> {
+  proved require every price in prices { price >= 0 }
+  claim every charge in result { is_group(charge, prices) }
+  claim cost_of(result) == prices.sum()
+
   var charges = List<Charge>()
 
   // For each stop, the first later one that costs at least as much, or else the route's end.
   var ends = List.filled(prices.size, prices.size)
 
   for start in reverse 0..prices.size {
+    invariant ends.size == prices.size
+      and every stop in start..prices.size { is_next_as_dear(prices, stop, ends[stop]) }
+    invariant every charge in charges { is_group(charge, prices) }
+    invariant cost_of(charges) == prices[start..].sum()
+
     // The group that starts here grows until it has paid for the link that reaches it.
     var end: Size = start + 1, from = 0
     loop {
+      invariant start < end <= prices.size and 0 <= from <= exit_price(prices, start, end)
+      invariant every inside in start + 1..end { prices[inside] <= from }
+      invariant every charge in charges { is_group(charge, prices) }
+      invariant cost_of(charges) == prices[start + 1..].sum() + from
+
       to = exit_price(prices, start, end)
 
       // Where prices tie, a group forms and joins another at the same price, and owes nothing.
@@ -36,4 +50,21 @@ pub fn charge_groups(prices: [Int]) -> List<Charge> {
 // The price at which the group `start..end` joins what's before it or after it.
 fn exit_price(prices: [Int], start: Size, end: Size) -> Int {
   if end < prices.size { min(prices[start], prices[end]) } else { prices[start] }
+}
+
+// The claims are written in these terms.
+
+// The payers are joined to each other at the price `from`, and first join anything else at `to`.
+pub spec fn is_group(charge: Charge, prices: [Int]) -> Bool {
+  charge.end <= prices.size
+    and charge.from < charge.to
+    and (every inside in charge.start + 1..charge.end { prices[inside] <= charge.from })
+    and charge.to <= prices[charge.start]
+    and (charge.end == prices.size or charge.to <= prices[charge.end])
+}
+
+spec fn is_next_as_dear(prices: [Int], stop: Int, end: Int) -> Bool {
+  0 <= stop < end <= prices.size
+    and (every inside in stop + 1..end { prices[inside] <= prices[stop] })
+    and (end == prices.size or prices[end] >= prices[stop])
 }

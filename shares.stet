@@ -1,14 +1,23 @@
 // Adds up each member's part of the charges, exactly.
 import big { Integer, Nat }
-import ./charges { Charge }
+import ./charges { Charge, divide_evenly, owed, part_of }
 
 // The share of the member at each position. With one denominator for all, adding is cheap.
 pub data Shares { numerators: List<Nat>, denominator: Nat }
 
 pub fn add_up(member_count: Size, charges: [Charge]) -> Shares {
+  proved require every charge in charges { charge.end <= member_count }
+  claim result.numerators.size == member_count and result.are_exact(charges)
+
   denominator = common_denominator(charges)
   var numerators = List<Nat>(), running = Integer.from_int(0)
-  for change in take changes_by_position(member_count, charges, denominator) {
+  for position, change in take changes_by_position(member_count, charges, denominator) {
+    invariant numerators.size == position
+    invariant running.value() == owed(charges, position - 1, denominator.value())
+    invariant every done, numerator in numerators {
+      numerator.value() == owed(charges, done, denominator.value())
+    }
+
     running = running.add(change)
     if running.negative { panic("no charge is negative") }
     numerators.push(running.magnitude)
@@ -20,9 +29,16 @@ pub fn add_up(member_count: Size, charges: [Charge]) -> Shares {
 // How much more each member pays than the one before. A charge changes that at its two ends only,
 // however many members it covers.
 fn changes_by_position(member_count: Size, charges: [Charge], denominator: Nat) -> List<Integer> {
+  proved require every charge in charges { charge.end <= member_count }
+  claim result.size == member_count and are_changes(result, charges, denominator.value())
+
   var changes = List.filled(member_count, Integer.from_int(0))
-  for charge in charges {
+  for index, charge in charges {
+    invariant changes.size == member_count
+      and are_changes(changes, charges[..index], denominator.value())
+
     part = divide(denominator, charge.payer_count()).quotient.to_integer().mul_int(charge.cost())
+    prove part.value() == part_of(charge, denominator.value())
     changes[charge.start] = changes[charge.start].add(part)
     if charge.end < member_count { changes[charge.end] = changes[charge.end].sub(part) }
   }
@@ -41,10 +57,56 @@ fn common_denominator(charges: [Charge]) -> Nat {
 }
 
 fn least_common_multiple(number: Nat, count: Int) -> Nat {
+  proved require count > 0 and number.value() > 0
+  claim result.value() > 0 and result.value() % count == 0
+  claim every divisor: Int {
+    if divisor > 0 and number.value() % divisor == 0 { result.value() % divisor == 0 }
+  }
+
   remainder = divide(number, count).remainder.to_u64() else panic("it's less than the count")
-  number.mul(Nat.from_u64(u64(count / count.gcd(Int(remainder)))))
+  common = count.gcd(Int(remainder))
+  proof missing_factor(number.value(), count, common)
+  prove every divisor: Int {
+    if divisor > 0 and number.value() % divisor == 0 {
+      (number.value() * (count / common)) % divisor == 0
+    }
+  } by {
+    multiple_of_multiple(number.value(), count / common, divisor)
+  }
+
+  number.mul(Nat.from_u64(u64(count / common)))
 }
 
 fn divide(number: Nat, count: Int) -> big.NatDivision {
   number.div_rem(Nat.from_u64(u64(count))) else panic("every charge has a payer")
+}
+
+pub spec fn Shares.are_exact(self, charges: [Charge]) -> Bool {
+  divide_evenly(charges, @denominator.value()) and every position, numerator in @numerators {
+    numerator.value() == owed(charges, position, @denominator.value())
+  }
+}
+
+spec fn are_changes(changes: [Integer], charges: [Charge], denominator: Int) -> Bool {
+  every position, change in changes {
+    change.value()
+      == owed(charges, position, denominator) - owed(charges, position - 1, denominator)
+  }
+}
+
+proof fn multiple_of_multiple(number: Int, factor: Int, divisor: Int) {
+  require number >= 0, factor >= 0, divisor > 0, number % divisor == 0
+  claim (number * factor) % divisor == 0
+
+  prove number * factor == (number / divisor * factor) * divisor
+}
+
+proof fn missing_factor(number: Int, count: Int, common: Int) {
+  require number > 0, count > 0, common > 0, count % common == 0, number % count % common == 0
+  claim count / common > 0 and (number * (count / common)) % count == 0
+
+  factor = count / common
+  rest = number % count / common
+  prove count == factor * common and number == number / count * count + rest * common
+  prove number * factor == (number / count * factor + rest) * count
 }
