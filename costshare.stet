@@ -6,8 +6,9 @@ pub module
 import ./charges { Charge, cost_of, owed }
 import ./fraction
 import ./groups
+import ./proofs/subgroups
 import ./proofs/total
-import ./network { are_valid, connects_all, is_true_of, price_of }
+import ./network { are_valid, can_be_built, connects_all, is_true_of, price_of, reaches }
 import ./rounding
 import ./route { Route, position_of }
 import ./shares { Shares }
@@ -48,6 +49,12 @@ pub spec fn Split.numerator(self, member: Int) -> Int {
   owed(@charges, position_of(member, @positions), @denominator())
 }
 
+// The same for all the members together whom these links reach.
+pub spec fn Split.numerator_of_users(self, links: [Link]) -> Int {
+  range_list(1, @member_count + 1)
+    .sum(member => if reaches(links, member) { @numerator(member) } else { 0 })
+}
+
 pub spec fn Split.denominator(self) -> Int { @shares.denominator.value() }
 
 // A line of a member's bill. The part of the link's price between `from` and `to` is shared equally
@@ -63,6 +70,15 @@ pub fn plan(member_count: Size, offers: [Link]) -> Split fails Problem {
     result.member_count == member_count and connects_all(result.links, member_count, offers)
   }
 
+  // No subgroup pays more than a network of its own would cost.
+  claim if succeeds {
+    every own: List<Link> {
+      if can_be_built(own, offers) {
+        result.numerator_of_users(own) <= price_of(own) * result.denominator()
+      }
+    }
+  }
+
   // A bad link is refused, and a refusal's reason is true.
   claim if succeeds { are_valid(member_count, offers) }
   claim if fails problem {
@@ -71,7 +87,20 @@ pub fn plan(member_count: Size, offers: [Link]) -> Split fails Problem {
 
   network.check_links(member_count, offers)
   found = route.walk(member_count, offers, :cheapest_first)
-  settle(offers, found, groups.charge_groups(found.links(offers).map(link => link.price)))
+  prices = found.links(offers).map(link => link.price)
+  spec walked = found
+  split = settle(offers, found, groups.charge_groups(prices))
+
+  prove subgroups.is_plan(offers, walked, prices, split.charges)
+  prove every own: List<Link> {
+    if can_be_built(own, offers) {
+      split.numerator_of_users(own) <= price_of(own) * split.denominator()
+    }
+  } by {
+    subgroups.none_pays_more(offers, walked, prices, split.charges, split.denominator(), own)
+  }
+
+  split
 }
 
 // Shares each link of an existing tree equally among the members downstream of it. The links may be

@@ -12,6 +12,7 @@ pub fn charge_groups(prices: [Int]) -> List<Charge> {
   proved require every price in prices { price >= 0 }
   claim every charge in result { is_group(charge, prices) }
   claim cost_of(result) == prices.sum()
+  claim are_stacked(result)
 
   var charges = List<Charge>()
 
@@ -23,6 +24,7 @@ pub fn charge_groups(prices: [Int]) -> List<Charge> {
       and every stop in start..prices.size { is_next_as_dear(prices, stop, ends[stop]) }
     invariant every charge in charges { is_group(charge, prices) }
     invariant cost_of(charges) == prices[start..].sum()
+    invariant are_stacked(charges) and every charge in charges { charge.start >= start }
 
     // The group that starts here grows until it has paid for the link that reaches it.
     var end: Size = start + 1, from = 0
@@ -31,6 +33,10 @@ pub fn charge_groups(prices: [Int]) -> List<Charge> {
       invariant every inside in start + 1..end { prices[inside] <= from }
       invariant every charge in charges { is_group(charge, prices) }
       invariant cost_of(charges) == prices[start + 1..].sum() + from
+      invariant are_stacked(charges)
+      invariant every charge in charges {
+        charge.start > start or (charge.start == start and charge.to <= from)
+      }
 
       to = exit_price(prices, start, end)
 
@@ -61,6 +67,17 @@ pub spec fn is_group(charge: Charge, prices: [Int]) -> Bool {
     and (every inside in charge.start + 1..charge.end { prices[inside] <= charge.from })
     and charge.to <= prices[charge.start]
     and (charge.end == prices.size or charge.to <= prices[charge.end])
+}
+
+// No member pays twice for the same rise in price.
+pub spec fn are_stacked(charges: [Charge]) -> Bool {
+  every index, later in charges {
+    every before in 0..index {
+      if charges[before].start < later.end and later.start < charges[before].end {
+        charges[before].to <= later.from
+      }
+    }
+  }
 }
 
 spec fn is_next_as_dear(prices: [Int], stop: Int, end: Int) -> Bool {

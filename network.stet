@@ -85,11 +85,15 @@ pub spec fn grows_from_source(links: [Link]) -> Bool {
   }
 }
 
+// A network that some of the members could build for themselves.
+pub spec fn can_be_built(own: [Link], offers: [Link]) -> Bool {
+  (every link in own { offers.has(link) }) and grows_from_source(own)
+}
+
 // The network is made of the given links, one for each member, and connects everyone to the source.
 pub spec fn connects_all(built: [Link], member_count: Int, given: [Link]) -> Bool {
   built.size == member_count
-    and (every link in built { given.has(link) })
-    and grows_from_source(built)
+    and can_be_built(built, given)
     and every member in 1..=member_count { reaches(built, member) }
 }
 

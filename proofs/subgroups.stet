@@ -1,0 +1,197 @@
+// Why no subgroup would pay less alone.
+//
+// A subgroup pays at most the whole of each charge that one of its members is in. Build its own
+// network outward from the source. Whenever that first enters a group, it does so by a link with
+// just one end in the group, and such a link costs at least the price at which the group stopped
+// being charged. The charges that one link enters share a member, so they're for different rises in
+// price, and together they come to no more than that link.
+import ../charges { Charge, divide_evenly, is_payer, owed, paid }
+import ../groups { are_stacked, is_group }
+import ../network { Link, can_be_built, grows_from_source, price_of, reaches }
+import ../route { Route, far_end, near_end, position_of }
+import ./total { are_all_numbered, charge_is_paid, members }
+
+// The charges are those of the groups along a cheapest-first route.
+pub spec fn is_plan(offers: [Link], route: Route, prices: [Int], charges: [Charge]) -> Bool {
+  route.follows(offers)
+    and route.strategy is :cheapest_first
+    and prices.size == route.stops.size
+    and (every index, stop in route.stops { prices[index] == stop.rank })
+    and (every charge in charges { is_group(charge, prices) })
+    and are_stacked(charges)
+}
+
+pub proof fn none_pays_more(
+  offers: [Link],
+  route: Route,
+  prices: [Int],
+  charges: [Charge],
+  denominator: Int,
+  own: [Link],
+) {
+  require is_plan(offers, route, prices, charges), divide_evenly(charges, denominator)
+  require can_be_built(own, offers)
+  claim members(route.stops)
+      .sum(member => owed_if_reached(charges, route.positions, denominator, own, member))
+    <= price_of(own) * denominator
+
+  prove every link in own { link.price >= 0 and outlasts(link, route.positions, charges) } by {
+    leaving_is_dear(offers, route, prices, charges, link)
+  }
+
+  entering_costs_enough(route.positions, charges, own)
+  pays_only_entered(route, charges, denominator, own)
+  scaling_keeps_order(entered_cost(charges, route.positions, own), price_of(own), denominator)
+}
+
+// The link is too dear to have been built while any group that it leaves was being charged.
+pub spec fn outlasts(link: Link, positions: [Int], charges: [Charge]) -> Bool {
+  every charge in charges {
+    if is_payer(charge, position_of(link.a, positions))
+        != is_payer(charge, position_of(link.b, positions)) {
+      charge.to <= link.price
+    }
+  }
+}
+
+pub proof fn leaving_is_dear(
+  offers: [Link],
+  route: Route,
+  prices: [Int],
+  charges: [Charge],
+  link: Link,
+) {
+  require is_plan(offers, route, prices, charges), offers.has(link)
+  claim outlasts(link, route.positions, charges)
+
+  prove every index in 0..prices.size {
+    if near_end(link, route.positions) < index <= far_end(link, route.positions) {
+      prices[index] <= link.price
+    }
+  }
+}
+
+spec fn enters(own: [Link], charge: Charge, positions: [Int]) -> Bool {
+  any link in own {
+    is_payer(charge, position_of(link.a, positions))
+      or is_payer(charge, position_of(link.b, positions))
+  }
+}
+
+spec fn cost_if_entered(charge: Charge, positions: [Int], own: [Link]) -> Int {
+  if enters(own, charge, positions) { charge.to - charge.from } else { 0 }
+}
+
+spec fn entered_cost(charges: [Charge], positions: [Int], own: [Link]) -> Int {
+  charges.sum(charge => cost_if_entered(charge, positions, own))
+}
+
+spec fn cost_if_between(charge: Charge, inside: Int, outside: Int) -> Int {
+  if is_payer(charge, inside) and not is_payer(charge, outside) {
+    charge.to - charge.from
+  } else {
+    0
+  }
+}
+
+pub spec fn owed_if_reached(
+  charges: [Charge],
+  positions: [Int],
+  denominator: Int,
+  own: [Link],
+  member: Int,
+) -> Int {
+  if reaches(own, member) { owed(charges, position_of(member, positions), denominator) } else { 0 }
+}
+
+// One member's charges are for different rises, so those below a price add up to no more than it.
+proof fn stack_fits(charges: [Charge], inside: Int, outside: Int, price: Int) {
+  require are_stacked(charges), price >= 0
+  require every charge in charges {
+    if is_payer(charge, inside) and not is_payer(charge, outside) { charge.to <= price }
+  }
+
+  decreases charges.size
+  claim charges.sum(charge => cost_if_between(charge, inside, outside)) <= price
+
+  if charges.last() is some(last) {
+    below = if is_payer(last, inside) and not is_payer(last, outside) { last.from } else { price }
+    stack_fits(charges[..charges.size - 1], inside, outside, below)
+  }
+}
+
+proof fn entering_costs_enough(positions: [Int], charges: [Charge], own: [Link]) {
+  require are_stacked(charges), position_of(0, positions) < 0, grows_from_source(own)
+  require every link in own { link.price >= 0 and outlasts(link, positions, charges) }
+  decreases own.size
+  claim entered_cost(charges, positions, own) <= price_of(own)
+
+  if own.last() is some(last) {
+    before = own[..own.size - 1]
+    prove every index in 0..before.size { before[..index] == own[..index] }
+    entering_costs_enough(positions, charges, before)
+    near = if reaches(before, last.a) { last.a } else { last.b }
+    outside = position_of(near, positions)
+    inside = position_of(last.a + last.b - near, positions)
+    prove reaches(before, near)
+    stack_fits(charges, inside, outside, last.price)
+    prove every charge in charges {
+      cost_if_entered(charge, positions, own)
+        <= cost_if_entered(charge, positions, before) + cost_if_between(charge, inside, outside)
+    }
+  }
+}
+
+proof fn pays_only_entered(route: Route, charges: [Charge], denominator: Int, own: [Link]) {
+  require are_all_numbered(route.stops, route.positions), divide_evenly(charges, denominator)
+  require every charge in charges { charge.end <= route.stops.size }
+  claim members(route.stops)
+      .sum(member => owed_if_reached(charges, route.positions, denominator, own, member))
+    <= denominator * entered_cost(charges, route.positions, own)
+
+  // Count a charge that's entered as if all its payers were in the subgroup.
+  positions = route.positions
+  prove every charge in charges {
+    members(route.stops).sum(member => paid_if_entered(charge, positions, denominator, own, member))
+      == denominator * cost_if_entered(charge, positions, own)
+  } by {
+    charge_is_paid(route.stops, positions, charge, denominator)
+    cases enters(own, charge, positions)
+  }
+
+  sum_by_rows_or_columns(
+    members(route.stops),
+    charges,
+    (member, charge) => paid_if_entered(charge, positions, denominator, own, member),
+    member => charges.sum(charge => paid_if_entered(charge, positions, denominator, own, member)),
+    charge => denominator * cost_if_entered(charge, positions, own),
+  )
+
+  sum_scaled(
+    charges,
+    denominator,
+    charge => cost_if_entered(charge, positions, own),
+    charge => denominator * cost_if_entered(charge, positions, own),
+  )
+
+  prove every member in members(route.stops) {
+    owed_if_reached(charges, positions, denominator, own, member)
+      <= charges.sum(charge => paid_if_entered(charge, positions, denominator, own, member))
+  } by {
+    cases reaches(own, member)
+  }
+}
+
+spec fn paid_if_entered(
+  charge: Charge,
+  positions: [Int],
+  denominator: Int,
+  own: [Link],
+  member: Int,
+) -> Int {
+  if enters(own, charge, positions) {
+    paid(charge, position_of(member, positions), denominator)
+  } else {
+    0
+  }
+}
