@@ -6,9 +6,10 @@ pub module
 import ./charges { Charge, cost_of, owed }
 import ./fraction
 import ./groups
+import ./proofs/equals
 import ./proofs/subgroups
 import ./proofs/total
-import ./network { are_valid, can_be_built, connects_all, is_true_of, price_of, reaches }
+import ./network { are_alike, are_valid, can_be_built, connects_all, is_true_of, price_of, reaches }
 import ./rounding
 import ./route { Route, position_of }
 import ./shares { Shares }
@@ -79,6 +80,15 @@ pub fn plan(member_count: Size, offers: [Link]) -> Split fails Problem {
     }
   }
 
+  // Members in identical positions pay the same.
+  claim if succeeds {
+    every one in 1..=member_count {
+      every other in 1..=member_count {
+        if are_alike(offers, one, other) { result.numerator(one) == result.numerator(other) }
+      }
+    }
+  }
+
   // A bad link is refused, and a refusal's reason is true.
   claim if succeeds { are_valid(member_count, offers) }
   claim if fails problem {
@@ -91,15 +101,8 @@ pub fn plan(member_count: Size, offers: [Link]) -> Split fails Problem {
   spec walked = found
   split = settle(offers, found, groups.charge_groups(prices))
 
-  prove subgroups.is_plan(offers, walked, prices, split.charges)
-  prove every own: List<Link> {
-    if can_be_built(own, offers) {
-      split.numerator_of_users(own) <= price_of(own) * split.denominator()
-    }
-  } by {
-    subgroups.none_pays_more(offers, walked, prices, split.charges, split.denominator(), own)
-  }
-
+  proof subgroups.none_pays_more(offers, walked, prices, split.charges, split.denominator())
+  proof equals.all_pay_alike(offers, walked, prices, split.charges, split.denominator())
   split
 }
 
@@ -125,6 +128,7 @@ fn settle(given: [Link], take found: Route, take charges: List<Charge>) -> Split
   proved require found.follows(given)
   proved require every charge in charges { charge.end <= found.stops.size }
   proved require cost_of(charges) == price_of(found.links(given))
+  claim if fails { fails :cost_too_large }
 
   links = found.links(given)
   cost = network.total_price(links)

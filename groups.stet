@@ -13,6 +13,7 @@ pub fn charge_groups(prices: [Int]) -> List<Charge> {
   claim every charge in result { is_group(charge, prices) }
   claim cost_of(result) == prices.sum()
   claim are_stacked(result)
+  claim every stop in 0..prices.size { paid_alone(result, stop) == first_join(prices, stop) }
 
   var charges = List<Charge>()
 
@@ -24,6 +25,10 @@ pub fn charge_groups(prices: [Int]) -> List<Charge> {
       and every stop in start..prices.size { is_next_as_dear(prices, stop, ends[stop]) }
     invariant every charge in charges { is_group(charge, prices) }
     invariant cost_of(charges) == prices[start..].sum()
+    invariant every stop in 0..prices.size {
+      paid_alone(charges, stop) == if stop >= start { first_join(prices, stop) } else { 0 }
+    }
+
     invariant are_stacked(charges) and every charge in charges { charge.start >= start }
 
     // The group that starts here grows until it has paid for the link that reaches it.
@@ -33,6 +38,16 @@ pub fn charge_groups(prices: [Int]) -> List<Charge> {
       invariant every inside in start + 1..end { prices[inside] <= from }
       invariant every charge in charges { is_group(charge, prices) }
       invariant cost_of(charges) == prices[start + 1..].sum() + from
+      invariant end > start + 1 or from == 0
+      invariant every stop in 0..prices.size {
+        paid_alone(charges, stop)
+          == if stop > start or (stop == start and end > start + 1) {
+            first_join(prices, stop)
+          } else {
+            0
+          }
+      }
+
       invariant are_stacked(charges)
       invariant every charge in charges {
         charge.start > start or (charge.start == start and charge.to <= from)
@@ -78,6 +93,21 @@ pub spec fn are_stacked(charges: [Charge]) -> Bool {
       }
     }
   }
+}
+
+// What the member at this stop pays before it joins anybody.
+pub spec fn paid_alone(charges: [Charge], stop: Int) -> Int {
+  charges.sum(charge => if charge.start == stop and charge.end == stop + 1 {
+    charge.to - charge.from
+  } else {
+    0
+  })
+}
+
+// The price at which the member at this stop first joins somebody, or the source.
+pub spec fn first_join(prices: [Int], stop: Int) -> Int {
+  own = prices.get(stop) else 0
+  min(own, prices.get(stop + 1) else own)
 }
 
 spec fn is_next_as_dear(prices: [Int], stop: Int, end: Int) -> Bool {

@@ -97,6 +97,25 @@ pub spec fn connects_all(built: [Link], member_count: Int, given: [Link]) -> Boo
     and every member in 1..=member_count { reaches(built, member) }
 }
 
+pub spec fn joins(link: Link, one: Int, other: Int) -> Bool {
+  (link.a == one and link.b == other) or (link.a == other and link.b == one)
+}
+
+// Each is offered a link to any third place that the other is, and at the same best price.
+pub spec fn are_alike(offers: [Link], one: Int, other: Int) -> Bool {
+  is_matched(offers, one, other) and is_matched(offers, other, one)
+}
+
+pub spec fn is_matched(offers: [Link], member: Int, rival: Int) -> Bool {
+  every offer in offers {
+    if (offer.a == member or offer.b == member) and not joins(offer, member, rival) {
+      any reply in offers {
+        joins(reply, rival, offer.a + offer.b - member) and reply.price <= offer.price
+      }
+    }
+  }
+}
+
 // What a refusal says is so. That a link closes a loop, or that the cost is too large, is left out.
 pub spec fn is_true_of(problem: Problem, member_count: Int, links: [Link]) -> Bool {
   match problem {

@@ -6,7 +6,7 @@
 // being charged. The charges that one link enters share a member, so they're for different rises in
 // price, and together they come to no more than that link.
 import ../charges { Charge, divide_evenly, is_payer, owed, paid }
-import ../groups { are_stacked, is_group }
+import ../groups { are_stacked, first_join, is_group, paid_alone }
 import ../network { Link, can_be_built, grows_from_source, price_of, reaches }
 import ../route { Route, far_end, near_end, position_of }
 import ./total { are_all_numbered, charge_is_paid, members }
@@ -19,9 +19,29 @@ pub spec fn is_plan(offers: [Link], route: Route, prices: [Int], charges: [Charg
     and (every index, stop in route.stops { prices[index] == stop.rank })
     and (every charge in charges { is_group(charge, prices) })
     and are_stacked(charges)
+    and every stop in 0..prices.size { paid_alone(charges, stop) == first_join(prices, stop) }
 }
 
 pub proof fn none_pays_more(
+  offers: [Link],
+  route: Route,
+  prices: [Int],
+  charges: [Charge],
+  denominator: Int,
+) {
+  require is_plan(offers, route, prices, charges), divide_evenly(charges, denominator)
+  claim every own: List<Link> {
+    if can_be_built(own, offers) {
+      members(route.stops)
+          .sum(member => owed_if_reached(charges, route.positions, denominator, own, member))
+        <= price_of(own) * denominator
+    }
+  } by {
+    pays_no_more(offers, route, prices, charges, denominator, own)
+  }
+}
+
+proof fn pays_no_more(
   offers: [Link],
   route: Route,
   prices: [Int],
