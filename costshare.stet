@@ -58,6 +58,10 @@ pub spec fn Split.numerator_of_users(self, links: [Link]) -> Int {
 
 pub spec fn Split.denominator(self) -> Int { @shares.denominator.value() }
 
+pub spec fn Split.is_shared_downstream(self) -> Bool {
+  tree.are_downstream(@charges, @links, @positions) and position_of(source, @positions) < 0
+}
+
 // A line of a member's bill. The part of the link's price between `from` and `to` is shared equally
 // by `payer_count` members, who each pay `amount`.
 pub data Item { link: Link, from: Int, to: Int, payer_count: Int, amount: Fraction }
@@ -109,10 +113,17 @@ pub fn plan(member_count: Size, offers: [Link]) -> Split fails Problem {
 // Shares each link of an existing tree equally among the members downstream of it. The links may be
 // in any order, and face either way.
 pub fn split_tree(member_count: Size, links: [Link]) -> Split fails Problem {
-  // The tree is made of the given links, and connects everyone to the source.
+  // The tree is just the given links, and connects everyone to the source.
   claim if succeeds {
     result.member_count == member_count and connects_all(result.links, member_count, links)
   }
+
+  claim if succeeds {
+    links.size == member_count and every link in links { result.links.has(link) }
+  }
+
+  // Each link is shared equally by just the members who are downstream of it.
+  claim if succeeds { result.is_shared_downstream() }
 
   // A bad link is refused, and a refusal's reason is true.
   claim if succeeds { are_valid(member_count, links) }
@@ -121,7 +132,10 @@ pub fn split_tree(member_count: Size, links: [Link]) -> Split fails Problem {
   network.check_links(member_count, links)
   found = route.walk(member_count, links, :depth_first)
   if tree.spare_link(links, found.stops) is some(link) { fail :closes_loop(link) }
-  settle(links, found, tree.charge_downstream(found.links(links), found.stops))
+  outward = found.links(links)
+  charges = tree.charge_downstream(outward, found.stops)
+  proof tree.runs_are_downstream(links, found, outward, charges)
+  settle(links, found, charges)
 }
 
 fn settle(given: [Link], take found: Route, take charges: List<Charge>) -> Split fails Problem {

@@ -116,7 +116,7 @@ pub spec fn is_matched(offers: [Link], member: Int, rival: Int) -> Bool {
   }
 }
 
-// What a refusal says is so. That a link closes a loop, or that the cost is too large, is left out.
+// What a refusal says is so. Which link is on a loop is left out, as is a cost that's too large.
 pub spec fn is_true_of(problem: Problem, member_count: Int, links: [Link]) -> Bool {
   match problem {
     :unknown_place(link) =>
@@ -125,7 +125,7 @@ pub spec fn is_true_of(problem: Problem, member_count: Int, links: [Link]) -> Bo
     :negative_price(link) => links.has(link) and link.price < 0
     :too_few_links => links.size < member_count
     :cut_off(members) => are_cut_off(member_count, links, members)
-    :closes_loop(link) => links.has(link)
+    :closes_loop(link) => links.has(link) and links.size > member_count
     :cost_too_large => true
   }
 }

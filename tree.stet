@@ -2,9 +2,9 @@
 //
 // A depth-first walk visits everyone who's downstream of a link before it goes anywhere else, so
 // they're a run of stops.
-import ./charges { Charge, cost_of }
+import ./charges { Charge, cost_of, is_payer }
 import ./network { Link, price_of }
-import ./route { Stop }
+import ./route { Route, Stop, far_end, near_end, position_of }
 
 // Returns a charge for each of `links`, which are the stops' links, in the same order. A link's
 // charge comes before that of any link upstream of it.
@@ -12,6 +12,9 @@ pub fn charge_downstream(links: [Link], stops: [Stop]) -> List<Charge> {
   proved require links.size == stops.size
   claim every charge in result { charge.end <= stops.size }
   claim cost_of(result) == price_of(links)
+  claim result.size == stops.size and every index, charge in result {
+    is_run(stops, charge.start, charge.end) and is_whole_link(charge, links, index)
+  }
 
   var charges = List<Charge>()
 
@@ -20,12 +23,22 @@ pub fn charge_downstream(links: [Link], stops: [Stop]) -> List<Charge> {
 
   for start in reverse 0..stops.size {
     invariant ends.size == stops.size
-      and every stop in start..stops.size { stop < ends[stop] <= stops.size }
+      and every stop in start..stops.size { is_run(stops, stop, ends[stop]) }
+    invariant charges.size == stops.size - start and every index, charge in charges {
+      is_run(stops, charge.start, charge.end) and is_whole_link(charge, links, index)
+    }
+
     invariant every charge in charges { charge.end <= stops.size }
     invariant cost_of(charges) == price_of(links[start..])
 
     var end: Size = start + 1
-    while end < stops.size and stops[end].feeder >= start { end = ends[end] }
+    while end < stops.size and stops[end].feeder >= start {
+      invariant start < end <= stops.size
+        and every inside in start + 1..end { stops[inside].feeder >= start }
+
+      end = ends[end]
+    }
+
     ends[start] = end
     charges.push(Charge { start, end, from: 0, to: links[start].price })
   }
@@ -35,7 +48,78 @@ pub fn charge_downstream(links: [Link], stops: [Stop]) -> List<Charge> {
 
 // Returns a link that the walk didn't need, which must close a loop.
 pub fn spare_link(links: [Link], stops: [Stop]) -> Link? {
+  proved require stops.all_distinct(stop => stop.link)
+    and every stop in stops { stop.link < links.size }
+  claim (result is none) == (links.size == stops.size)
+  claim if result is some(link) { links.has(link) }
+  claim if result is none {
+    every index in 0..links.size {
+      any stop in stops { stop.link == index }
+    }
+  }
+
   var is_used = List.filled(links.size, false)
-  for stop in stops { is_used[stop.link] = true }
+  for done, stop in stops {
+    invariant is_used.size == links.size and is_used.count(used => used) == done
+    invariant every index, used in is_used {
+      used == any earlier in stops[..done] { earlier.link == index }
+    }
+
+    is_used[stop.link] = true
+  }
+
   links[try is_used.find(false)]
+}
+
+// The claims are written in these terms.
+
+// There's one charge for each link, for its whole price. No other link joins its payers to anywhere
+// else, and the source never pays, so in a connected network they're just those downstream of it.
+pub spec fn are_downstream(charges: [Charge], links: [Link], positions: [Int]) -> Bool {
+  charges.size == links.size and every index, charge in charges {
+    is_whole_link(charge, links, index)
+      and every stop, link in links { leaves(link, charge, positions) == (stop == charge.start) }
+  }
+}
+
+spec fn is_whole_link(charge: Charge, links: [Link], index: Int) -> Bool {
+  charge.start == links.size - 1 - index
+    and charge.from == 0
+    and charge.to == links.get(charge.start)?.price
+}
+
+spec fn leaves(link: Link, charge: Charge, positions: [Int]) -> Bool {
+  is_payer(charge, position_of(link.a, positions))
+    != is_payer(charge, position_of(link.b, positions))
+}
+
+// The stops after `start` are fed from within the run, up to `end`, which is the first that isn't.
+spec fn is_run(stops: [Stop], start: Int, end: Int) -> Bool {
+  0 <= start < end <= stops.size
+    and (every inside in start + 1..end { stops[inside].feeder >= start })
+    and (end == stops.size or stops[end].feeder < start)
+}
+
+// A depth-first walk never comes back to a run that it has left.
+pub proof fn runs_are_downstream(given: [Link], route: Route, links: [Link], charges: [Charge]) {
+  require route.follows(given), route.strategy is :depth_first
+  require links.size == route.stops.size,
+    every index, stop in route.stops { links[index] == given[stop.link] }
+  require charges.size == links.size,
+    every index, charge in charges {
+      is_run(route.stops, charge.start, charge.end) and is_whole_link(charge, links, index)
+    }
+
+  claim are_downstream(charges, links, route.positions)
+
+  prove every index, link in links {
+    near_end(link, route.positions) == route.stops[index].feeder
+      and far_end(link, route.positions) == index
+  }
+
+  prove every index, stop in route.stops {
+    every between in 0..index {
+      if between > stop.feeder { route.stops[between].feeder >= stop.feeder }
+    }
+  }
 }
