@@ -45,23 +45,6 @@ pub type Split {
   claim every charge in @charges { charge.end <= @member_count }
   claim @shares.numerators.size == @member_count and @shares.are_exact(@charges)
 
-// In claims, a member's exact share is `numerator(member) / denominator()`.
-pub spec fn Split.numerator(self, member: Int) -> Int {
-  owed(@charges, position_of(member, @positions), @denominator())
-}
-
-// The same for all the members together whom these links reach.
-pub spec fn Split.numerator_of_users(self, links: [Link]) -> Int {
-  range_list(1, @member_count + 1)
-    .sum(member => if reaches(links, member) { @numerator(member) } else { 0 })
-}
-
-pub spec fn Split.denominator(self) -> Int { @shares.denominator.value() }
-
-pub spec fn Split.is_shared_downstream(self) -> Bool {
-  tree.are_downstream(@charges, @links, @positions) and position_of(source, @positions) < 0
-}
-
 // A line of a member's bill. The part of the link's price between `from` and `to` is shared equally
 // by `payer_count` members, who each pay `amount`.
 pub data Item { link: Link, from: Int, to: Int, payer_count: Int, amount: Fraction }
@@ -142,9 +125,12 @@ fn settle(given: [Link], take found: Route, take charges: List<Charge>) -> Split
   proved require found.follows(given)
   proved require every charge in charges { charge.end <= found.stops.size }
   proved require cost_of(charges) == price_of(found.links(given))
-  claim if fails { fails :cost_too_large }
+  claim if fails {
+    fails :cost_too_large and is_true_of(:cost_too_large, found.stops.size, given)
+  }
 
   links = found.links(given)
+  proof network.dear_total_has_dear_link(links)
   cost = network.total_price(links)
   exact = shares.add_up(links.size, charges)
   proof total.shares_add_up(found.stops, found.positions, charges, exact.denominator.value())
@@ -170,13 +156,27 @@ pub fn Split.share(self, member: Int) -> Fraction {
 pub fn Split.items(self, member: Int) -> List<Item> {
   require 1 <= member <= @member_count
 
-  @charges.filter(charge => charge.covers(@positions[member])).map(charge => Item {
-    link: @links[charge.start],
-    from: charge.from,
-    to: charge.to,
-    payer_count: charge.payer_count(),
-    amount: Fraction(charge.cost(), charge.payer_count()),
-  })
+  // Each item's amount is an equal part of its cost, and the amounts add up to the member's share.
+  claim every item in result { item.is_equal_part(@denominator()) }
+  claim result.sum(item => item.numerator(@denominator())) == @numerator(member)
+
+  var items = List<Item>()
+  for index, charge in @charges {
+    invariant every item in items { item.is_equal_part(@denominator()) }
+    invariant items.sum(item => item.numerator(@denominator()))
+      == owed(@charges[..index], @positions[member], @denominator())
+
+    if not charge.covers(@positions[member]) { continue }
+    items.push(Item {
+      link: @links[charge.start],
+      from: charge.from,
+      to: charge.to,
+      payer_count: charge.payer_count(),
+      amount: Fraction(charge.cost(), charge.payer_count()),
+    })
+  }
+
+  items
 }
 
 // Returns a whole amount for each place to pay, so item 0, which is the source's, is 0. They add up
@@ -185,4 +185,32 @@ pub fn Split.items(self, member: Int) -> List<Item> {
 pub fn Split.rounded_shares(self) -> List<Int> {
   numerators = @positions[1..].map(position => @shares.numerators[position])
   [0] + rounding.round_to_total(numerators, @shares.denominator, @cost)
+}
+
+// The claims are written in these terms.
+
+// A member's exact share is `numerator(member) / denominator()`.
+pub spec fn Split.numerator(self, member: Int) -> Int {
+  owed(@charges, position_of(member, @positions), @denominator())
+}
+
+// The same for all the members together whom these links reach.
+pub spec fn Split.numerator_of_users(self, links: [Link]) -> Int {
+  range_list(1, @member_count + 1)
+    .sum(member => if reaches(links, member) { @numerator(member) } else { 0 })
+}
+
+pub spec fn Split.denominator(self) -> Int { @shares.denominator.value() }
+
+pub spec fn Split.is_shared_downstream(self) -> Bool {
+  tree.are_downstream(@charges, @links, @positions) and position_of(source, @positions) < 0
+}
+
+// The item's amount, as a numerator over a denominator that `is_equal_part` accepts.
+pub spec fn Item.numerator(self, denominator: Int) -> Int {
+  if @payer_count > 0 { (@to - @from) * (denominator / @payer_count) } else { 0 }
+}
+
+pub spec fn Item.is_equal_part(self, denominator: Int) -> Bool {
+  @payer_count > 0 and denominator % @payer_count == 0 and @amount.equals(@to - @from, @payer_count)
 }

@@ -116,7 +116,8 @@ pub spec fn is_matched(offers: [Link], member: Int, rival: Int) -> Bool {
   }
 }
 
-// What a refusal says is so. Which link is on a loop is left out, as is a cost that's too large.
+// What a refusal says is so. For a loop, this only says that there's a link too many, and for a
+// cost, that some price is high enough to overflow if every member's link had it.
 pub spec fn is_true_of(problem: Problem, member_count: Int, links: [Link]) -> Bool {
   match problem {
     :unknown_place(link) =>
@@ -126,7 +127,7 @@ pub spec fn is_true_of(problem: Problem, member_count: Int, links: [Link]) -> Bo
     :too_few_links => links.size < member_count
     :cut_off(members) => are_cut_off(member_count, links, members)
     :closes_loop(link) => links.has(link) and links.size > member_count
-    :cost_too_large => true
+    :cost_too_large => any link in links { link.price * member_count > Int.max_value() }
   }
 }
 
@@ -135,4 +136,15 @@ pub spec fn are_cut_off(member_count: Int, links: [Link], members: [Int]) -> Boo
   members.size > 0
     and (every member in members { 1 <= member <= member_count })
     and every link in links { members.has(link.a) == members.has(link.b) }
+}
+
+pub proof fn dear_total_has_dear_link(links: [Link]) {
+  require every link in links { link.price >= 0 }
+  claim if price_of(links) > Int.max_value() {
+    any link in links { link.price * links.size > Int.max_value() }
+  }
+
+  if links.max_by(link => link.price) is some(dearest) {
+    sum_bounds(links, link => link.price, 0, dearest.price)
+  }
 }
