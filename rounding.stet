@@ -4,6 +4,8 @@ import big { Nat }
 // Rounds each numerator over the denominator to a whole number, so that they still add up to
 // `total`. The largest remainders are rounded up, and among equal ones, the earliest.
 pub fn round_to_total(numerators: [Nat], denominator: Nat, total: Int) -> List<Int> {
+  claim result.size == numerators.size and result.sum() == total
+
   var amounts = List<Int>(), remainders = List<Nat>()
   for numerator in numerators {
     division = numerator.div_rem(denominator) else panic("a denominator isn't 0")
@@ -13,6 +15,12 @@ pub fn round_to_total(numerators: [Nat], denominator: Nat, total: Int) -> List<I
 
   var order = List.filled_by(amounts.size, index => index)
   order.sort_with((a, b) => remainders[a].compare(remainders[b]) > 0)
-  for index in order[..total - amounts.sum()] { amounts[index] += 1 }
+  left_over = total - amounts.sum()
+  for done, index in order[..left_over] {
+    invariant amounts.sum() == total - left_over + done
+
+    amounts[index] += 1
+  }
+
   amounts
 }
