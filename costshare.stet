@@ -183,10 +183,15 @@ pub fn Split.items(self, member: Int) -> List<Item> {
 // to the cost, and each is the exact share rounded down or up. The largest fractions are rounded
 // up, and among equal ones the lowest-numbered member's, so equal shares may end up a unit apart.
 pub fn Split.rounded_shares(self) -> List<Int> {
-  // The amounts add up to the cost. How close each is to the exact share is only tested.
+  // The amounts add up to the cost, and each is the exact share rounded down or up.
   claim result.size == @member_count + 1 and result[source] == 0 and result.sum() == @cost
+  claim every member in 1..=@member_count {
+    rounding.is_rounded(result[member], @numerator(member), @denominator())
+  }
 
   numerators = @positions[1..].map(position => @shares.numerators[position])
+  prove numerators.map(numerator => numerator.value())
+    == range_list(1, @member_count + 1).map(member => @numerator(member))
   [0] + rounding.round_to_total(numerators, @shares.denominator, @cost)
 }
 
