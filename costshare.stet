@@ -3,6 +3,9 @@
 
 pub module
 
+// Links come from outside, so no index or sum may go wrong on any of them.
+must only panic explicitly
+
 import ./charges { Charge, cost_of, owed }
 import ./fraction
 import ./groups

@@ -70,6 +70,8 @@ pub fn charge_groups(prices: [Int]) -> List<Charge> {
 
 // The price at which the group `start..end` joins what's before it or after it.
 fn exit_price(prices: [Int], start: Size, end: Size) -> Int {
+  require start < prices.size
+
   if end < prices.size { min(prices[start], prices[end]) } else { prices[start] }
 }
 

@@ -9,6 +9,8 @@ pub type Strategy =
 
 // The link with the lowest rank is taken next. `feeder` is the position of the end that's reached.
 fn Strategy.rank(self, link: Link, feeder: Int) -> Int {
+  require feeder >= source_position
+
   match self {
     :cheapest_first => link.price
     :depth_first => -feeder
@@ -131,7 +133,8 @@ fn offer_links(
   strategy: Strategy,
 ) {
   proved require are_valid(positions.size - 1, links) and all_touch(links, indexes, place)
-  proved require place < positions.size and is_heap(frontier.items(), comes_first)
+  proved require place < positions.size and positions[place] >= source_position
+  proved require is_heap(frontier.items(), comes_first)
   claim is_heap(frontier.items(), comes_first)
   claim every stop in (old frontier).items() { frontier.items().has(stop) }
   claim every stop in frontier.items() {

@@ -78,6 +78,8 @@ fn least_common_multiple(number: Nat, count: Int) -> Nat {
 }
 
 fn divide(number: Nat, count: Int) -> big.NatDivision {
+  require count > 0
+
   number.div_rem(Nat.from_u64(u64(count))) else panic("every charge has a payer")
 }
 

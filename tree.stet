@@ -9,7 +9,7 @@ import ./route { Route, Stop, far_end, near_end, position_of }
 // Returns a charge for each of `links`, which are the stops' links, in the same order. A link's
 // charge comes before that of any link upstream of it.
 pub fn charge_downstream(links: [Link], stops: [Stop]) -> List<Charge> {
-  proved require links.size == stops.size
+  proved require links.size == stops.size and every link in links { link.price >= 0 }
   claim every charge in result { charge.end <= stops.size }
   claim cost_of(result) == price_of(links)
   claim result.size == stops.size and every index, charge in result {
