@@ -165,7 +165,6 @@ pub fn Split.items(self, member: Int) -> List<Item> {
 
   var items = List<Item>()
   for index, charge in @charges {
-    invariant every item in items { item.is_equal_part(@denominator()) }
     invariant items.sum(item => item.numerator(@denominator()))
       == owed(@charges[..index], @positions[member], @denominator())
 
@@ -207,6 +206,8 @@ pub spec fn Split.numerator(self, member: Int) -> Int {
 
 // The same for all the members together whom these links reach.
 pub spec fn Split.numerator_of_users(self, links: [Link]) -> Int {
+  claim result == subgroups.owed_by_users(@charges, @positions, @denominator(), links)
+
   range_list(1, @member_count + 1)
     .sum(member => if reaches(links, member) { @numerator(member) } else { 0 })
 }

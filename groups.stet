@@ -25,10 +25,6 @@ pub fn charge_groups(prices: [Int]) -> List<Charge> {
       and every stop in start..prices.size { is_next_as_dear(prices, stop, ends[stop]) }
     invariant every charge in charges { is_group(charge, prices) }
     invariant cost_of(charges) == prices[start..].sum()
-    invariant every stop in 0..prices.size {
-      paid_alone(charges, stop) == if stop >= start { first_join(prices, stop) } else { 0 }
-    }
-
     invariant are_stacked(charges) and every charge in charges { charge.start >= start }
 
     // The group that starts here grows until it has paid for the link that reaches it.
@@ -36,7 +32,6 @@ pub fn charge_groups(prices: [Int]) -> List<Charge> {
     loop {
       invariant start < end <= prices.size and 0 <= from <= exit_price(prices, start, end)
       invariant every inside in start + 1..end { prices[inside] <= from }
-      invariant every charge in charges { is_group(charge, prices) }
       invariant cost_of(charges) == prices[start + 1..].sum() + from
       invariant end > start + 1 or from == 0
       invariant every stop in 0..prices.size {

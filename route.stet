@@ -81,20 +81,7 @@ pub fn Route.links(self, given: [Link]) -> List<Link> {
     and every index, stop in @stops { result[index] == given[stop.link] }
   claim connects_all(result, @stops.size, given)
 
-  links = @stops.map(stop => given[stop.link])
-  prove every index, stop in @stops {
-    reaches(links[..index], links[index].a) or reaches(links[..index], links[index].b)
-  } by {
-    if stop.feeder >= 0 {
-      prove links[..index][stop.feeder] == given[@stops[stop.feeder].link]
-    }
-  }
-
-  prove every member in 1..=@stops.size { reaches(links, member) } by {
-    prove links[@positions[member]].a == member or links[@positions[member]].b == member
-  }
-
-  links
+  @stops.map(stop => given[stop.link])
 }
 
 fn comes_first(a: Stop, b: Stop) -> Bool {
@@ -110,12 +97,6 @@ fn links_by_place(member_count: Size, links: [Link]) -> List<List<Size>> {
 
   var links_at = List.filled(member_count + 1, List<Size>())
   for index, link in links {
-    invariant links_at.size == member_count + 1
-    invariant every place, indexes in links_at { all_touch(links, indexes, place) }
-    invariant every done in 0..index {
-      links_at[links[done].a].has(done) and links_at[links[done].b].has(done)
-    }
-
     links_at[link.a].push(index)
     links_at[link.b].push(index)
   }
@@ -149,20 +130,7 @@ fn offer_links(
   }
 
   feeder = positions[place]
-  for at, index in indexes {
-    invariant is_heap(frontier.items(), comes_first)
-    invariant every stop in (old frontier).items() { frontier.items().has(stop) }
-    invariant every stop in frontier.items() {
-      (old frontier).items().has(stop)
-        or (is_offered(stop, links, positions, strategy) and stop.feeder == feeder)
-    }
-
-    invariant every done in indexes[..at] {
-      if far_end(links[done], positions) > feeder {
-        any stop in frontier.items() { stop.link == done }
-      }
-    }
-
+  for index in indexes {
     link = links[index]
     member = if link.a == place { link.b } else { link.a }
     if positions[member] > feeder {

@@ -14,9 +14,6 @@ pub fn add_up(member_count: Size, charges: [Charge]) -> Shares {
   for position, change in take changes_by_position(member_count, charges, denominator) {
     invariant numerators.size == position
     invariant running.value() == owed(charges, position - 1, denominator.value())
-    invariant every done, numerator in numerators {
-      numerator.value() == owed(charges, done, denominator.value())
-    }
 
     running = running.add(change)
     if running.negative { panic("no charge is negative") }
@@ -65,15 +62,6 @@ fn least_common_multiple(number: Nat, count: Int) -> Nat {
 
   remainder = divide(number, count).remainder.to_u64() else panic("it's less than the count")
   common = count.gcd(Int(remainder))
-  proof missing_factor(number.value(), count, common)
-  prove every divisor: Int {
-    if divisor > 0 and number.value() % divisor == 0 {
-      (number.value() * (count / common)) % divisor == 0
-    }
-  } by {
-    multiple_of_multiple(number.value(), count / common, divisor)
-  }
-
   number.mul(Nat.from_u64(u64(count / common)))
 }
 
@@ -82,6 +70,8 @@ fn divide(number: Nat, count: Int) -> big.NatDivision {
 
   number.div_rem(Nat.from_u64(u64(count))) else panic("every charge has a payer")
 }
+
+// The claims are written in these terms.
 
 pub spec fn Shares.are_exact(self, charges: [Charge]) -> Bool {
   divide_evenly(charges, @denominator.value()) and every position, numerator in @numerators {
@@ -94,21 +84,4 @@ spec fn are_changes(changes: [Integer], charges: [Charge], denominator: Int) -> 
     change.value()
       == owed(charges, position, denominator) - owed(charges, position - 1, denominator)
   }
-}
-
-proof fn multiple_of_multiple(number: Int, factor: Int, divisor: Int) {
-  require number >= 0, factor >= 0, divisor > 0, number % divisor == 0
-  claim (number * factor) % divisor == 0
-
-  prove number * factor == (number / divisor * factor) * divisor
-}
-
-proof fn missing_factor(number: Int, count: Int, common: Int) {
-  require number > 0, count > 0, common > 0, count % common == 0, number % count % common == 0
-  claim count / common > 0 and (number * (count / common)) % count == 0
-
-  factor = count / common
-  rest = number % count / common
-  prove count == factor * common and number == number / count * count + rest * common
-  prove number * factor == (number / count * factor + rest) * count
 }

@@ -24,11 +24,6 @@ pub fn charge_downstream(links: [Link], stops: [Stop]) -> List<Charge> {
   for start in reverse 0..stops.size {
     invariant ends.size == stops.size
       and every stop in start..stops.size { is_run(stops, stop, ends[stop]) }
-    invariant charges.size == stops.size - start and every index, charge in charges {
-      is_run(stops, charge.start, charge.end) and is_whole_link(charge, links, index)
-    }
-
-    invariant every charge in charges { charge.end <= stops.size }
     invariant cost_of(charges) == price_of(links[start..])
 
     var end: Size = start + 1
@@ -111,15 +106,4 @@ pub proof fn runs_are_downstream(given: [Link], route: Route, links: [Link], cha
     }
 
   claim are_downstream(charges, links, route.positions)
-
-  prove every index, link in links {
-    near_end(link, route.positions) == route.stops[index].feeder
-      and far_end(link, route.positions) == index
-  }
-
-  prove every index, stop in route.stops {
-    every between in 0..index {
-      if between > stop.feeder { route.stops[between].feeder >= stop.feeder }
-    }
-  }
 }

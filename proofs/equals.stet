@@ -86,15 +86,10 @@ proof fn joins_as_early(
   stop = route.positions[member]
   next = if stop + 1 < prices.size and prices[stop + 1] < prices[stop] { stop + 1 } else { stop }
   cheapest = offers[route.stops[next].link]
+
+  // The member first joins somebody by a link of its own, which the rival can match.
   prove cheapest.price == first_join(prices, stop)
-  prove cheapest.a == member or cheapest.b == member
-  prove every offer in offers {
-    if offer.a == rival or offer.b == rival {
-      first_join(prices, route.positions[rival]) <= offer.price
-    }
-  } by {
-    cases near_end(offer, route.positions) < route.positions[rival]
-  }
+    and (cheapest.a == member or cheapest.b == member)
 }
 
 proof fn shares_groups(
@@ -118,9 +113,8 @@ proof fn shares_groups(
     // This link joins the member to a neighbor in the group.
     inner = offers[route.stops[max(route.positions[member], charge.start + 1)].link]
     leaving_is_dear(offers, route, prices, charges, inner)
-    prove inner.price <= charge.from
-    prove is_payer(charge, route.positions[inner.a]) and is_payer(charge, route.positions[inner.b])
-    prove inner.a == member or inner.b == member
+
+    // The rival has as cheap a link to that neighbor, and no such link leaves the group.
     prove every reply in offers { outlasts(reply, route.positions, charges) } by {
       leaving_is_dear(offers, route, prices, charges, reply)
     }

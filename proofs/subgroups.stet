@@ -8,7 +8,7 @@
 import ../charges { Charge, divide_evenly, is_payer, owed, paid }
 import ../groups { are_stacked, first_join, is_group, paid_alone }
 import ../network { Link, can_be_built, grows_from_source, price_of, reaches }
-import ../route { Route, far_end, near_end, position_of }
+import ../route { Route, position_of }
 import ./total { are_all_numbered, charge_is_paid, members }
 
 // The charges are those of the groups along a cheapest-first route.
@@ -32,9 +32,7 @@ pub proof fn none_pays_more(
   require is_plan(offers, route, prices, charges), divide_evenly(charges, denominator)
   claim every own: List<Link> {
     if can_be_built(own, offers) {
-      members(route.stops)
-          .sum(member => owed_if_reached(charges, route.positions, denominator, own, member))
-        <= price_of(own) * denominator
+      owed_by_users(charges, route.positions, denominator, own) <= price_of(own) * denominator
     }
   } by {
     pays_no_more(offers, route, prices, charges, denominator, own)
@@ -51,17 +49,15 @@ proof fn pays_no_more(
 ) {
   require is_plan(offers, route, prices, charges), divide_evenly(charges, denominator)
   require can_be_built(own, offers)
-  claim members(route.stops)
-      .sum(member => owed_if_reached(charges, route.positions, denominator, own, member))
-    <= price_of(own) * denominator
+  claim owed_by_users(charges, route.positions, denominator, own) <= price_of(own) * denominator
 
-  prove every link in own { link.price >= 0 and outlasts(link, route.positions, charges) } by {
+  // The subgroup's links are offers too, so none undercuts a group that it enters.
+  prove every link in own { outlasts(link, route.positions, charges) } by {
     leaving_is_dear(offers, route, prices, charges, link)
   }
 
   entering_costs_enough(route.positions, charges, own)
   pays_only_entered(route, charges, denominator, own)
-  scaling_keeps_order(entered_cost(charges, route.positions, own), price_of(own), denominator)
 }
 
 // The link is too dear to have been built while any group that it leaves was being charged.
@@ -83,12 +79,6 @@ pub proof fn leaving_is_dear(
 ) {
   require is_plan(offers, route, prices, charges), offers.has(link)
   claim outlasts(link, route.positions, charges)
-
-  prove every index in 0..prices.size {
-    if near_end(link, route.positions) < index <= far_end(link, route.positions) {
-      prices[index] <= link.price
-    }
-  }
 }
 
 spec fn enters(own: [Link], charge: Charge, positions: [Int]) -> Bool {
@@ -114,7 +104,17 @@ spec fn cost_if_between(charge: Charge, inside: Int, outside: Int) -> Int {
   }
 }
 
-pub spec fn owed_if_reached(
+pub spec fn owed_by_users(
+  charges: [Charge],
+  positions: [Int],
+  denominator: Int,
+  own: [Link],
+) -> Int {
+  range_list(1, positions.size)
+    .sum(member => owed_if_reached(charges, positions, denominator, own, member))
+}
+
+spec fn owed_if_reached(
   charges: [Charge],
   positions: [Int],
   denominator: Int,
@@ -148,12 +148,10 @@ proof fn entering_costs_enough(positions: [Int], charges: [Charge], own: [Link])
 
   if own.last() is some(last) {
     before = own[..own.size - 1]
-    prove every index in 0..before.size { before[..index] == own[..index] }
     entering_costs_enough(positions, charges, before)
     near = if reaches(before, last.a) { last.a } else { last.b }
     outside = position_of(near, positions)
     inside = position_of(last.a + last.b - near, positions)
-    prove reaches(before, near)
     stack_fits(charges, inside, outside, last.price)
     prove every charge in charges {
       cost_if_entered(charge, positions, own)
@@ -165,8 +163,7 @@ proof fn entering_costs_enough(positions: [Int], charges: [Charge], own: [Link])
 proof fn pays_only_entered(route: Route, charges: [Charge], denominator: Int, own: [Link]) {
   require are_all_numbered(route.stops, route.positions), divide_evenly(charges, denominator)
   require every charge in charges { charge.end <= route.stops.size }
-  claim members(route.stops)
-      .sum(member => owed_if_reached(charges, route.positions, denominator, own, member))
+  claim owed_by_users(charges, route.positions, denominator, own)
     <= denominator * entered_cost(charges, route.positions, own)
 
   // Count a charge that's entered as if all its payers were in the subgroup.
@@ -176,7 +173,6 @@ proof fn pays_only_entered(route: Route, charges: [Charge], denominator: Int, ow
       == denominator * cost_if_entered(charge, positions, own)
   } by {
     charge_is_paid(route.stops, positions, charge, denominator)
-    cases enters(own, charge, positions)
   }
 
   sum_by_rows_or_columns(
@@ -187,18 +183,9 @@ proof fn pays_only_entered(route: Route, charges: [Charge], denominator: Int, ow
     charge => denominator * cost_if_entered(charge, positions, own),
   )
 
-  sum_scaled(
-    charges,
-    denominator,
-    charge => cost_if_entered(charge, positions, own),
-    charge => denominator * cost_if_entered(charge, positions, own),
-  )
-
   prove every member in members(route.stops) {
     owed_if_reached(charges, positions, denominator, own, member)
       <= charges.sum(charge => paid_if_entered(charge, positions, denominator, own, member))
-  } by {
-    cases reaches(own, member)
   }
 }
 
