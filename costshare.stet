@@ -85,6 +85,8 @@ pub fn plan(member_count: Size, offers: [Link]) -> Split fails Problem {
     is_true_of(problem, member_count, offers) and problem is not :closes_loop(_)
   }
 
+  claim terminates
+
   network.check_links(member_count, offers)
   found = route.walk(member_count, offers, :cheapest_first)
   prices = found.links(offers).map(link => link.price)
@@ -114,6 +116,8 @@ pub fn split_tree(member_count: Size, links: [Link]) -> Split fails Problem {
   // A bad link is refused, and a refusal's reason is true.
   claim if succeeds { are_valid(member_count, links) }
   claim if fails problem { is_true_of(problem, member_count, links) }
+
+  claim terminates
 
   network.check_links(member_count, links)
   found = route.walk(member_count, links, :depth_first)

@@ -30,6 +30,7 @@ pub fn charge_groups(prices: [Int]) -> List<Charge> {
     // The group that starts here grows until it has paid for the link that reaches it.
     var end: Size = start + 1, from = 0
     loop {
+      decreases prices.size - end
       invariant start < end <= prices.size and 0 <= from <= exit_price(prices, start, end)
       invariant every inside in start + 1..end { prices[inside] <= from }
       invariant cost_of(charges) == prices[start + 1..].sum() + from

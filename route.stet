@@ -46,6 +46,7 @@ pub fn walk(member_count: Size, links: [Link], strategy: Strategy) -> Route fail
   offer_links(edit frontier, links, links_at[source], source, positions, strategy)
 
   while stops.size < member_count {
+    decreases (member_count - stops.size, frontier.size)
     invariant positions.size == member_count + 1 and stops.size <= member_count
     invariant positions.count(position => position == unreached) == member_count - stops.size
     invariant are_numbered(stops, positions)

@@ -28,6 +28,7 @@ pub fn charge_downstream(links: [Link], stops: [Stop]) -> List<Charge> {
 
     var end: Size = start + 1
     while end < stops.size and stops[end].feeder >= start {
+      decreases stops.size - end
       invariant start < end <= stops.size
         and every inside in start + 1..end { stops[inside].feeder >= start }
 
