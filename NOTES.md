@@ -2,8 +2,9 @@
 
 ## Open questions about the spec
 - **Does "every possible link" mean every pair?** Taken as every link that could be built. A pair that isn't listed can't be linked directly, and a complete list is just one case of that.
-- **What are "identical positions"?** Taken as two members who are offered the same prices to every other place. For an existing tree, only its links count, so it's two members who hang off the same place at the same price, and feed nobody.
+- **What are "identical positions"?** Taken as two members who are offered the same prices to every other place, or more widely, whom a renumbering that keeps all prices would exchange, as on a ring. For an existing tree, only its links count, so it's two members who hang off the same place at the same price, and feed nobody.
 - **May a network have a junction that pays nothing?** The spec names only members and the source, so it may not.
+- **Should shares be rounded?** The spec speaks only of exact shares, which can't always be paid. So there's also `rounded_shares`, which keeps rules 2 and 3, and can miss 4 and 5 by the rounding.
 
 ## Rules that must always hold
 1. The links that we're told to build were all on offer, and connect every one of us to the source.
@@ -16,6 +17,8 @@
 
 ## Other rules
 - If a pair of places has several offers, the cheapest counts. In an existing tree, a second link between them is a loop.
+- With fewer links than members, the refusal says just that, and doesn't name who's cut off.
 - A bad link is refused even if it wouldn't have been built, and the first one in the list is named.
 - In an existing tree, a member who's cut off is reported before a loop is.
+- When shares are rounded, the largest fractions go up, and among equal ones, the lowest-numbered member's.
 - A planned network's bill has no items of zero. An existing tree's lists a free link too.
