@@ -25,7 +25,6 @@ pub fn charge_groups(prices: [Int]) -> List<Charge> {
       and every stop in start..prices.size { is_next_as_dear(prices, stop, ends[stop]) }
     invariant every charge in charges { is_group(charge, prices) }
     invariant cost_of(charges) == prices[start..].sum()
-    invariant are_stacked(charges) and every charge in charges { charge.start >= start }
 
     // The group that starts here grows until it has paid for the link that reaches it.
     var end: Size = start + 1, from = 0

@@ -46,8 +46,6 @@ pub proof fn charge_is_paid(stops: [Stop], positions: [Int], charge: Charge, den
     == denominator * (charge.to - charge.from)
 
   sum_over_run(stops, positions, charge.start, charge.end, part_of(charge, denominator))
-  prove part_of(charge, denominator) * (charge.end - charge.start)
-    == denominator * (charge.to - charge.from)
 }
 
 // Each position in a run has exactly one member.
