@@ -1,10 +1,12 @@
 // Exact amounts. A share adds up parts of many different sizes, so its denominator outgrows an Int
 // with only some forty members.
 import big { Nat }
+import ./proofs/divisors
 
 // An amount that's 0 or more. It's always in lowest terms, so `==` compares values.
 pub type Fraction { pub readonly numerator: Nat, pub readonly denominator: Nat }
   claim @denominator.value() > 0
+  claim if is_gcd_right() { divisors.gcd(@numerator.value(), @denominator.value()) == 1 }
 
 Fraction is Equal
 
@@ -23,12 +25,21 @@ pub fn Fraction.new(numerator: Int, denominator: Int = 1) -> Fraction {
 }
 
 pub fn Fraction.add(self, other: Fraction) -> Fraction {
+  claim result.equals(
+    @scaled_by(other) + other.scaled_by(self),
+    @denominator.value() * other.denominator.value(),
+  )
+
   numerator = @numerator.mul(other.denominator).add(other.numerator.mul(@denominator))
   reduced(numerator, @denominator.mul(other.denominator))
 }
 
 // Returns -1, 0 or 1, as this amount is less than, equal to or greater than the other.
 pub fn Fraction.compare(self, other: Fraction) -> Int {
+  spec gap = @scaled_by(other) - other.scaled_by(self)
+
+  claim result == if gap < 0 { -1 } else if gap == 0 { 0 } else { 1 }
+
   @numerator.mul(other.denominator).compare(other.numerator.mul(@denominator))
 }
 
@@ -42,7 +53,10 @@ pub fn reduced(numerator: Nat, denominator: Nat) -> Fraction {
   claim result.equals(numerator.value(), denominator.value())
 
   common = numerator.gcd(denominator)
-  Fraction { numerator: divided(numerator, common), denominator: divided(denominator, common) }
+  top = divided(numerator, common)
+  bottom = divided(denominator, common)
+  proof divisors.gcd_scales(top.value(), bottom.value(), common.value())
+  Fraction { numerator: top, denominator: bottom }
 }
 
 // The library's `gcd` isn't proved, so this checks that it divides.
@@ -54,6 +68,37 @@ fn divided(number: Nat, divisor: Nat) -> Nat {
   division.quotient
 }
 
+// Fractions that are `==` are the same amount. The reverse rests on the library's `gcd`.
+pub proof fn equality_is_by_amount(one: Fraction, other: Fraction) {
+  claim if one == other { one.scaled_by(other) == other.scaled_by(one) }
+  claim if is_gcd_right() and one.scaled_by(other) == other.scaled_by(one) { one == other }
+
+  one.numerator.equals_by_value(other.numerator)
+  one.denominator.equals_by_value(other.denominator)
+  divisors.lowest_terms_are_unique(
+    one.numerator.value(),
+    one.denominator.value(),
+    other.numerator.value(),
+    other.denominator.value(),
+  )
+}
+
+// The claims are written in these terms.
+
 pub spec fn Fraction.equals(self, numerator: Int, denominator: Int) -> Bool {
   @numerator.value() * denominator == numerator * @denominator.value()
+}
+
+// The numerator of this amount over the product of both denominators.
+spec fn Fraction.scaled_by(self, other: Fraction) -> Int {
+  @numerator.value() * other.denominator.value()
+}
+
+// The library only tests this.
+spec fn is_gcd_right() -> Bool {
+  every a: Nat {
+    every b: Nat {
+      if a.gcd(b) returns common { common.value() == divisors.gcd(a.value(), b.value()) }
+    }
+  }
 }
