@@ -43,3 +43,58 @@ pub fn Sketch.offers(self) -> List<Link> {
   rng.shuffle(edit links)
   links
 }
+
+// Whom each member's first link comes from.
+type Layout = scattered | street | branching | hubs
+
+type Pricing = tied | spread | near_limit | every_size
+
+// A larger network than a Sketch, of 7 to 60 members, with prices up to the most that can't make
+// the cost overflow. It's drawn from a seed, since generated lists and numbers lean toward small.
+pub data Town { layout: Layout, pricing: Pricing, seed: u64 }
+
+pub fn Town.member_count(self) -> Size {
+  var rng = random.new(@seed)
+  rng.between(7, 60)
+}
+
+pub fn Town.tree(self) -> List<Link> { @links(0) }
+
+pub fn Town.offers(self) -> List<Link> { @links(Int(@seed % 4) * @member_count()) }
+
+fn Town.links(self, extra_count: Int) -> List<Link> {
+  place_count = @member_count() + 1
+  var rng = random.new(@seed), numbers = List.filled_by(place_count, place => Int(place))
+  rng.shuffle(edit numbers[1..])
+
+  var links = List<Link>()
+  for member in 1..place_count {
+    feeder = match @layout {
+      :scattered => rng.below(member)
+      :street => member - 1
+      :branching => member / 2
+      :hubs => rng.below(min(member, 4))
+    }
+
+    (a, b) = if rng.chance(0.5) { (feeder, member) } else { (member, feeder) }
+    links.push(link(numbers[a], numbers[b], @draw_price(edit rng)))
+  }
+
+  for _ in 0..extra_count {
+    ends = rng.sample(numbers, 2)
+    links.push(link(ends[0], ends[1], @draw_price(edit rng)))
+  }
+
+  rng.shuffle(edit links)
+  links
+}
+
+fn Town.draw_price(self, edit rng: random.Rng) -> Int {
+  most = Int.max_value() / @member_count()
+  match @pricing {
+    :tied => rng.below(4)
+    :spread => rng.below(1_000_000)
+    :near_limit => most - rng.below(100)  // These would all tie as floats.
+    :every_size => rng.below(most) >> rng.below(60)
+  }
+}

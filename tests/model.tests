@@ -1,5 +1,6 @@
-// Slow, plain versions, written from the spec's words. They call none of the package's code.
-import costshare { Link }
+// Slow, plain versions, written from the spec's words. Of the package's code, they use only
+// Fraction.
+import costshare { Fraction, Item, Link }
 
 // Joins groups from the cheapest link upward, and returns the links that joined two.
 pub fn joining_links(member_count: Size, offers: [Link]) -> List<Link> {
@@ -43,4 +44,40 @@ pub fn cost_alone(member_count: Size, subgroup: [Int], offers: [Link]) -> Int? {
     offers.filter(each => places.has(each.a) and places.has(each.b)),
   )
   if own.size == subgroup.size { own.sum(link => link.price) } else { none }
+}
+
+// For each link of a tree, the members who would be cut off without it.
+pub fn users_of(tree: [Link]) -> Map<Link, List<Int>> {
+  Map.of(tree, link => {
+    upstream = reached_from(0, tree.filter(other => other != link))
+    (link, List.filled_by(tree.size, index => index + 1).filter(each => not upstream.has(each)))
+  })
+}
+
+fn item(link: Link, from: Int, to: Int, payer_count: Int) -> Item {
+  Item { link, from, to, payer_count, amount: Fraction(to - from, payer_count) }
+}
+
+// An item for each group that the member is in as the price rises. It names the built link that
+// leads from that group toward the source.
+pub fn planned_bill(member: Int, offers: [Link], users: Map<Link, List<Int>>) -> List<Item> {
+  var bill = List<Item>(), price = 0
+  loop {
+    group = reached_from(member, offers.filter(offer => offer.price <= price))
+    if group.has(0) { return bill }
+    exits = offers.filter(offer => group.has(offer.a) != group.has(offer.b))
+    next = exits.map(exit => exit.price).min() else panic("nobody is cut off for good")
+    link = exits.first_where(exit => users.get(exit) is some(those) and those.has(member))
+    bill.push(item(link else panic("the member is connected"), price, next, group.size))
+    price = next
+  }
+}
+
+pub fn tree_bill(member: Int, users: Map<Link, List<Int>>) -> List<Item> {
+  var bill = List<Item>()
+  for link, those in users {
+    if those.has(member) { bill.push(item(link, 0, link.price, those.size)) }
+  }
+
+  bill.sorted_by(each => each.payer_count)
 }

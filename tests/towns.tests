@@ -1,0 +1,57 @@
+// Compares everything that a caller gets with the model, on networks of real sizes and prices.
+import costshare { plan, split_tree }
+import random
+import ./helpers { Town, link, total }
+import ./model
+
+test "a town's planned links, bills and shares are the model's" (town: Town) {
+  offers = town.offers()
+  split = plan(town.member_count(), offers)
+  built = model.joining_links(town.member_count(), offers)
+  expect split.links.size == built.size and Set.of(split.links) == Set.of(built)
+
+  users = model.users_of(built)
+  for member in 1..=town.member_count() {
+    bill = model.planned_bill(member, offers, users)
+    expect split.items(member) == bill
+    expect split.share(member) == total(bill.map(item => item.amount))
+  }
+}
+
+test "an existing town's bills and shares are the model's" (town: Town) {
+  split = split_tree(town.member_count(), town.tree())
+  users = model.users_of(town.tree())
+  for member in 1..=town.member_count() {
+    bill = model.tree_bill(member, users)
+    expect split.items(member) == bill
+    expect split.share(member) == total(bill.map(item => item.amount))
+  }
+}
+
+test "any renumbering and reordering leaves a town's shares alone" (town: Town, seed: u64) {
+  count = town.member_count()
+  var rng = random.new(seed), numbers = List.filled_by(count + 1, place => Int(place))
+  rng.shuffle(edit numbers[1..])
+  var offers = town.offers().map(each => link(numbers[each.b], numbers[each.a], each.price))
+  rng.shuffle(edit offers)
+
+  (split, renumbered) = (plan(count, town.offers()), plan(count, offers))
+  for member in 1..=count {
+    expect renumbered.share(numbers[member]) == split.share(member)
+  }
+}
+
+test "two who hang off one place of a tree at one price pay the same" (
+  town: Town,
+  at: u8,
+  price: u8,
+) {
+  count = town.member_count()
+  feeder = Int(at) % (count + 1)
+
+  // The others' prices are halved, to leave room in the cost for these two.
+  others = town.tree().map(each => link(each.a, each.b, each.price / 2))
+  links = [link(feeder, count + 1, price)] + others + [link(count + 2, feeder, price)]
+  split = split_tree(count + 2, links)
+  expect split.share(count + 1) == split.share(count + 2)
+}
