@@ -1,4 +1,5 @@
-// Runs networks far larger than any neighborhood through the built package, and checks the totals.
+// Runs networks far larger than any neighborhood through the built package, and checks each
+// member's share against one that's worked out another way.
 import costshare { Fraction, Link, Split }
 import random
 
@@ -20,23 +21,104 @@ fn street(member_count: Size) -> List<Link> {
   List.filled_by(member_count, a => Link { a, b: a + 1, price: 1000 * (member_count - a) + 1 })
 }
 
-fn check(name: Str, make: fn() -> Split fails costshare.Problem) fails costshare.Problem {
+// A tree with long branches, in which link i leads from a lower place to member i + 1.
+fn valley(member_count: Size) -> List<Link> {
+  var rng = random.new(2)
+  List.filled_by(member_count, last => Link {
+    a: max(last - rng.below(20), 0),
+    b: last + 1,
+    price: rng.below(1 << 48),
+  })
+}
+
+// Some places that were joined at one price, and the larger group that they later became part of.
+data Group { size: Int, formed_at: Int, has_source: Bool, part_of: Size? = none }
+
+fn outermost(groups: [Group], place: Int) -> Int {
+  var at = place
+  while groups[at].part_of is some(larger) { at = larger }
+  at
+}
+
+// Joins groups from the cheapest link upward, as the spec says, and returns each place's share.
+fn planned_shares(member_count: Size, offers: [Link]) -> List<Fraction> {
+  var groups = List.filled_by(member_count + 1, place => Group {
+    size: 1,
+    formed_at: 0,
+    has_source: place == 0,
+  })
+
+  for offer in offers.sorted_by(each => each.price) {
+    (a, b) = (outermost(groups, offer.a), outermost(groups, offer.b))
+    if a == b { continue }
+    groups[a].part_of = groups.size
+    groups[b].part_of = groups.size
+    size = groups[a].size + groups[b].size
+    has_source = groups[a].has_source or groups[b].has_source
+    groups.push(Group { size, formed_at: offer.price, has_source })
+    if size > member_count { break }
+  }
+
+  // What each of a group's members pays from the price at which it formed.
+  var owed = List.filled(groups.size, Fraction(0))
+  for at, group in reverse groups {
+    if not group.has_source and group.part_of is some(larger) {
+      owed[at] = owed[larger].add(Fraction(groups[larger].formed_at - group.formed_at, group.size))
+    }
+  }
+
+  copy owed[..member_count + 1]
+}
+
+// Each place's share of a tree whose links are listed and facing outward from the source.
+fn tree_shares(links: [Link]) -> List<Fraction> {
+  var user_counts = List.filled(links.size + 1, 1), owed = List.filled(links.size + 1, Fraction(0))
+  for link in reverse links { user_counts[link.a] += user_counts[link.b] }
+  for link in links {
+    owed[link.b] = owed[link.a].add(Fraction(link.price, user_counts[link.b]))
+  }
+
+  owed
+}
+
+fn check(name: Str, expected: [Fraction], make: fn() -> Split fails costshare.Problem)
+    fails costshare.Problem {
   started = Clock.monotonic()
   split = make()
   made = Clock.monotonic()
 
+  rounded = split.rounded_shares()
   var total = Fraction(0), itemized = Fraction(0)
-  for member in 1..=split.member_count { total = total.add(split.share(member)) }
+  for member in 1..expected.size {
+    share = split.share(member)
+    if share != expected[member] { panic("{name}: member {member} has the wrong share") }
+    if share.compare(Fraction(rounded[member] + 1)) >= 0
+        or share.add(Fraction(1)).compare(Fraction(rounded[member])) <= 0 {
+      panic("{name}: member {member}'s rounded share is a unit or more out")
+    }
+
+    total = total.add(share)
+  }
+
   for item in split.items(split.member_count) { itemized = itemized.add(item.amount) }
   if total != Fraction(split.cost) { panic("the exact shares don't add up") }
   if itemized != split.share(split.member_count) { panic("the items don't add up") }
-  if split.rounded_shares().sum() != split.cost { panic("the rounded shares don't add up") }
+  if rounded.sum() != split.cost { panic("the rounded shares don't add up") }
   Console.print("{name}: split in {made - started}, checked in {Clock.monotonic() - made}")
 }
 
+fn check_plan(name: Str, member_count: Size, offers: [Link]) fails costshare.Problem {
+  check(name, planned_shares(member_count, offers), () => costshare.plan(member_count, offers))
+}
+
+fn check_tree(name: Str, links: [Link]) fails costshare.Problem {
+  check(name, tree_shares(links), () => costshare.split_tree(links.size, links))
+}
+
 fn main() {
-  offers = every_pair(2000)
-  check("2,000 members, every pair", () => costshare.plan(2000, offers))
-  check("a new street of 5,000", () => costshare.plan(5000, street(5000)))
-  check("an old street of 5,000", () => costshare.split_tree(5000, street(5000)))
+  check_plan("2,000 members, every pair", 2000, every_pair(2000))
+  check_plan("a new street of 5,000", 5000, street(5000))
+  check_plan("a new valley of 5,000", 5000, valley(5000))
+  check_tree("an old street of 5,000", street(5000))
+  check_tree("an old valley of 5,000", valley(5000))
 }
