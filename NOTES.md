@@ -18,7 +18,7 @@
 ## Other rules
 - If a pair of places has several offers, the cheapest counts. In an existing tree, a second link between them is a loop.
 - With fewer links than members, the refusal says just that, and doesn't name who's cut off.
-- A bad link is refused even if it wouldn't have been built, and the first one in the list is named.
+- A bad link is refused even if it wouldn't have been built, and the first one in the list is named. That comes before any other refusal. If it has several faults, an unknown end comes first, and its price last.
 - In an existing tree, a member who's cut off is reported before a loop is.
 - When shares are rounded, the largest fractions go up, and among equal ones, the lowest-numbered member's.
 - A planned network's bill has no items of zero. An existing tree's lists a free link too.

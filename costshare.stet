@@ -129,7 +129,7 @@ pub fn split_tree(member_count: Size, links: [Link]) -> Split fails Problem {
 }
 
 fn settle(given: [Link], take found: Route, take charges: List<Charge>) -> Split fails Problem {
-  proved require found.follows(given)
+  proved require found.follows(given) and found.stops.size <= given.size
   proved require every charge in charges { charge.end <= found.stops.size }
   proved require cost_of(charges) == price_of(found.links(given))
   claim if fails {

@@ -38,7 +38,9 @@ pub fn check_links(member_count: Size, links: [Link]) fails Problem {
   claim if fails problem { is_true_of(problem, member_count, links) }
   claim never fails :cost_too_large
 
-  for link in links {
+  for index, link in links {
+    invariant are_valid(member_count, links[..index])
+
     if not (source <= link.a <= member_count and source <= link.b <= member_count) {
       fail :unknown_place(link)
     }
@@ -52,6 +54,13 @@ pub fn check_links(member_count: Size, links: [Link]) fails Problem {
 }
 
 pub fn total_price(links: [Link]) -> Int fails Problem {
+  proved require every link in links { link.price >= 0 }
+  claim if succeeds {
+    result == price_of(links)
+  } else {
+    fails :cost_too_large and price_of(links) > Int.max_value()
+  }
+
   var total = 0
   for link in links {
     total = total.checked_add(link.price) else fail :cost_too_large
@@ -62,13 +71,20 @@ pub fn total_price(links: [Link]) -> Int fails Problem {
 
 // The claims are written in these terms.
 
+pub spec fn is_valid(member_count: Int, link: Link) -> Bool {
+  0 <= link.a <= member_count
+    and 0 <= link.b <= member_count
+    and link.a != link.b
+    and link.price >= 0
+}
+
 pub spec fn are_valid(member_count: Int, links: [Link]) -> Bool {
-  every link in links {
-    0 <= link.a <= member_count
-      and 0 <= link.b <= member_count
-      and link.a != link.b
-      and link.price >= 0
-  }
+  every link in links { is_valid(member_count, link) }
+}
+
+pub spec fn is_first_bad(link: Link, member_count: Int, links: [Link]) -> Bool {
+  not is_valid(member_count, link)
+    and any index, given in links { given == link and are_valid(member_count, links[..index]) }
 }
 
 pub spec fn price_of(links: [Link]) -> Int { links.sum(link => link.price) }
@@ -116,18 +132,21 @@ pub spec fn is_matched(offers: [Link], member: Int, rival: Int) -> Bool {
   }
 }
 
-// What a refusal says is so. For a loop, this only says that there's a link too many, and for a
-// cost, that some price is high enough to overflow if every member's link had it.
+// What a refusal says is so, and no reason that comes before it applies. For a loop, this only says
+// that there's a link too many, and for a cost, that some price is high enough to overflow if every
+// member's link had it.
 pub spec fn is_true_of(problem: Problem, member_count: Int, links: [Link]) -> Bool {
+  is_well_formed = are_valid(member_count, links) and links.size >= member_count
   match problem {
-    :unknown_place(link) =>
-      links.has(link) and (min(link.a, link.b) < 0 or max(link.a, link.b) > member_count)
-    :same_ends(link) => links.has(link) and link.a == link.b
-    :negative_price(link) => links.has(link) and link.price < 0
-    :too_few_links => links.size < member_count
-    :cut_off(members) => are_cut_off(member_count, links, members)
-    :closes_loop(link) => links.has(link) and links.size > member_count
-    :cost_too_large => any link in links { link.price * member_count > Int.max_value() }
+    :unknown_place(link) => is_first_bad(link, member_count, links)
+      and (min(link.a, link.b) < 0 or max(link.a, link.b) > member_count)
+    :same_ends(link) => is_first_bad(link, member_count, links) and link.a == link.b
+    :negative_price(link) => is_first_bad(link, member_count, links) and link.price < 0
+    :too_few_links => are_valid(member_count, links) and links.size < member_count
+    :cut_off(members) => is_well_formed and are_cut_off(member_count, links, members)
+    :closes_loop(link) => is_well_formed and links.has(link) and links.size > member_count
+    :cost_too_large => is_well_formed
+      and any link in links { link.price * member_count > Int.max_value() }
   }
 }
 

@@ -1,0 +1,38 @@
+import costshare { Link, Problem, plan, split_tree }
+import ./helpers { link }
+
+type Call = planning | splitting
+
+fn Call.refusal(self, member_count: Size, links: [Link]) -> Problem? {
+  _ = (if self is :planning {
+    plan(member_count, links)
+  } else {
+    split_tree(member_count, links)
+  }) catch problem {
+    return problem
+  }
+
+  none
+}
+
+test "of two bad links the first is named, even if there are too few links" {
+  faults = [
+    (link(1, 70, 5), Problem.unknown_place(link(1, 70, 5))),
+    (link(-1, 1, 4), Problem.unknown_place(link(-1, 1, 4))),
+    (link(1, 1, 3), Problem.same_ends(link(1, 1, 3))),
+    (link(0, 0, 6), Problem.same_ends(link(0, 0, 6))),
+    (link(0, 1, -1), Problem.negative_price(link(0, 1, -1))),
+    (link(1, 0, -9), Problem.negative_price(link(1, 0, -9))),
+  ]
+
+  (first, problem) = faults[each(0..6)]
+  (second, _) = faults[each(0..6)]
+  links = [link(0, 1, 1), first, link(0, 1, 2), second]
+  expect each(Call.all).refusal(each(1, 9), links) == problem
+}
+
+test "a link with several faults is refused for its places before its price" {
+  call = each(Call.all)
+  expect call.refusal(1, [link(2, 2, -1)]) == Problem.unknown_place(link(2, 2, -1))
+  expect call.refusal(1, [link(1, 1, -1)]) == Problem.same_ends(link(1, 1, -1))
+}
