@@ -10,6 +10,7 @@ import ./charges { Charge, cost_of, owed }
 import ./fraction
 import ./groups
 import ./proofs/equals
+import ./proofs/spanning
 import ./proofs/subgroups
 import ./proofs/total
 import ./network { are_alike, are_valid, can_be_built, connects_all, is_true_of, price_of, reaches }
@@ -90,8 +91,10 @@ pub fn plan(member_count: Size, offers: [Link]) -> Split fails Problem {
   network.check_links(member_count, offers)
   found = route.walk(member_count, offers, :cheapest_first)
   prices = found.links(offers).map(link => link.price)
+  charges = groups.charge_groups(prices)
   spec walked = found
-  split = settle(offers, found, groups.charge_groups(prices))
+  proof subgroups.none_is_cheaper(offers, walked, prices, charges)
+  split = settle(offers, found, charges)
 
   proof subgroups.none_pays_more(offers, walked, prices, split.charges, split.denominator())
   proof equals.all_pay_alike(offers, walked, prices, split.charges, split.denominator())
@@ -125,19 +128,17 @@ pub fn split_tree(member_count: Size, links: [Link]) -> Split fails Problem {
   outward = found.links(links)
   charges = tree.charge_downstream(outward, found.stops)
   proof tree.runs_are_downstream(links, found, outward, charges)
+  proof spanning.all_cost_the_same(links, outward)
   settle(links, found, charges)
 }
 
 fn settle(given: [Link], take found: Route, take charges: List<Charge>) -> Split fails Problem {
-  proved require found.follows(given) and found.stops.size <= given.size
+  proved require found.follows(given)
   proved require every charge in charges { charge.end <= found.stops.size }
   proved require cost_of(charges) == price_of(found.links(given))
-  claim if fails {
-    fails :cost_too_large and is_true_of(:cost_too_large, found.stops.size, given)
-  }
+  claim if fails { fails :cost_too_large and cost_of(charges) > Int.max_value() }
 
   links = found.links(given)
-  proof network.dear_total_has_dear_link(links)
   cost = network.total_price(links)
   exact = shares.add_up(links.size, charges)
   proof total.shares_add_up(found.stops, found.positions, charges, exact.denominator.value())

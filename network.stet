@@ -133,8 +133,7 @@ pub spec fn is_matched(offers: [Link], member: Int, rival: Int) -> Bool {
 }
 
 // What a refusal says is so, and no reason that comes before it applies. For a loop, this only says
-// that there's a link too many, and for a cost, that some price is high enough to overflow if every
-// member's link had it.
+// that there's a link too many.
 pub spec fn is_true_of(problem: Problem, member_count: Int, links: [Link]) -> Bool {
   is_well_formed = are_valid(member_count, links) and links.size >= member_count
   match problem {
@@ -145,8 +144,7 @@ pub spec fn is_true_of(problem: Problem, member_count: Int, links: [Link]) -> Bo
     :too_few_links => are_valid(member_count, links) and links.size < member_count
     :cut_off(members) => is_well_formed and are_cut_off(member_count, links, members)
     :closes_loop(link) => is_well_formed and links.has(link) and links.size > member_count
-    :cost_too_large => is_well_formed
-      and any link in links { link.price * member_count > Int.max_value() }
+    :cost_too_large => is_well_formed and are_too_dear(member_count, links)
   }
 }
 
@@ -157,13 +155,9 @@ pub spec fn are_cut_off(member_count: Int, links: [Link], members: [Int]) -> Boo
     and every link in links { members.has(link.a) == members.has(link.b) }
 }
 
-pub proof fn dear_total_has_dear_link(links: [Link]) {
-  require every link in links { link.price >= 0 }
-  claim if price_of(links) > Int.max_value() {
-    any link in links { link.price * links.size > Int.max_value() }
-  }
-
-  if links.max_by(link => link.price) is some(dearest) {
-    sum_bounds(links, link => link.price, 0, dearest.price)
+// Even the cheapest network that connects everyone costs more than an Int holds.
+pub spec fn are_too_dear(member_count: Int, links: [Link]) -> Bool {
+  every built: List<Link> {
+    if connects_all(built, member_count, links) { price_of(built) > Int.max_value() }
   }
 }

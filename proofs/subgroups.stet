@@ -5,9 +5,9 @@
 // just one end in the group, and such a link costs at least the price at which the group stopped
 // being charged. The charges that one link enters share a member, so they're for different rises in
 // price, and together they come to no more than that link.
-import ../charges { Charge, divide_evenly, is_payer, owed, paid }
+import ../charges { Charge, cost_of, divide_evenly, is_payer, owed, paid }
 import ../groups { are_stacked, first_join, is_group, paid_alone }
-import ../network { Link, can_be_built, grows_from_source, price_of, reaches }
+import ../network { Link, can_be_built, connects_all, grows_from_source, price_of, reaches }
 import ../route { Route, position_of }
 import ./total { are_all_numbered, charge_is_paid, members }
 
@@ -58,6 +58,24 @@ proof fn pays_no_more(
 
   entering_costs_enough(route.positions, charges, own)
   pays_only_entered(route, charges, denominator, own)
+}
+
+// A network that connects everyone enters every group. This needs no shares, so it holds even if
+// the cost is refused.
+pub proof fn none_is_cheaper(offers: [Link], route: Route, prices: [Int], charges: [Charge]) {
+  require is_plan(offers, route, prices, charges)
+  claim every own: List<Link> {
+    if connects_all(own, route.stops.size, offers) { cost_of(charges) <= price_of(own) }
+  } by {
+    prove every link in own { outlasts(link, route.positions, charges) } by {
+      leaving_is_dear(offers, route, prices, charges, link)
+    }
+
+    entering_costs_enough(route.positions, charges, own)
+    prove every charge in charges { enters(own, charge, route.positions) } by {
+      prove reaches(own, route.stops[charge.start].member)
+    }
+  }
 }
 
 // The link is too dear to have been built while any group that it leaves was being charged.

@@ -1,5 +1,5 @@
 import costshare { Link, Problem, plan, split_tree }
-import ./helpers { link }
+import ./helpers { Town, link, shares }
 
 type Call = planning | splitting
 
@@ -35,4 +35,20 @@ test "a link with several faults is refused for its places before its price" {
   call = each(Call.all)
   expect call.refusal(1, [link(2, 2, -1)]) == Problem.unknown_place(link(2, 2, -1))
   expect call.refusal(1, [link(1, 1, -1)]) == Problem.same_ends(link(1, 1, -1))
+}
+
+test "a dear offer that wouldn't be built changes nothing" (town: Town) {
+  count = town.member_count()
+  dear = List.filled_by(count, index => link(0, index + 1, Int.max_value()))
+  expect shares(plan(count, dear + town.offers())) == shares(plan(count, town.offers()))
+}
+
+test "a cost is refused as soon as it passes the largest Int" (town: Town) {
+  var links = town.tree()
+  links[0].price += Int.max_value() - links.sum(each => each.price)
+  for call in Call.all { expect call.refusal(links.size, links) is none }
+  links[1].price += 1
+  for call in Call.all {
+    expect call.refusal(links.size, links) == Problem.cost_too_large
+  }
 }
