@@ -196,6 +196,19 @@ pub fn Split.rounded_shares(self) -> List<Int> {
     rounding.is_rounded(result[member], @numerator(member), @denominator())
   }
 
+  // The largest fractions go up, and among equal ones, the lowest-numbered member's.
+  claim every one in 1..=@member_count {
+    every other in one + 1..=@member_count {
+      rounding.are_rounded_in_turn(
+        result[one],
+        @numerator(one),
+        result[other],
+        @numerator(other),
+        @denominator(),
+      )
+    }
+  }
+
   numerators = @positions[1..].map(position => @shares.numerators[position])
   prove numerators.map(numerator => numerator.value())
     == range_list(1, @member_count + 1).map(member => @numerator(member))

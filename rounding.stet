@@ -10,6 +10,18 @@ pub fn round_to_total(numerators: [Nat], denominator: Nat, total: Int) -> List<I
     is_rounded(amount, numerators[index].value(), denominator.value())
   }
 
+  claim every one, numerator in numerators {
+    every other in one + 1..numerators.size {
+      are_rounded_in_turn(
+        result[one],
+        numerator.value(),
+        result[other],
+        numerators[other].value(),
+        denominator.value(),
+      )
+    }
+  }
+
   var amounts = List<Int>(), remainders = List<Nat>(), inexact = List<Size>(), left_over = total
   for index, numerator in numerators {
     invariant amounts.size == index
@@ -19,7 +31,15 @@ pub fn round_to_total(numerators: [Nat], denominator: Nat, total: Int) -> List<I
       amount == numerators[done].value() / denominator.value()
     }
 
-    invariant inexact.all_distinct(done => done)
+    invariant every done, remainder in remainders {
+      remainder.value() == numerators[done].value() % denominator.value()
+        and (remainder.value() == 0 or inexact.has(done))
+    }
+
+    invariant every later in 0..inexact.size {
+      every earlier in 0..later { inexact[earlier] < inexact[later] }
+    }
+
     invariant every done in inexact {
       done < index and numerators[done].value() % denominator.value() > 0
     }
@@ -38,6 +58,14 @@ pub fn round_to_total(numerators: [Nat], denominator: Nat, total: Int) -> List<I
   spec unsorted = inexact
   inexact.sort_with((a, b) => remainders[a].compare(remainders[b]) > 0)
   proof permutation_distinct(inexact, unsorted, done => done)
+  prove every later in 0..inexact.size {
+    every earlier in 0..later {
+      remainders[inexact[earlier]].value() > remainders[inexact[later]].value()
+        or (remainders[inexact[earlier]].value() == remainders[inexact[later]].value()
+          and inexact[earlier] < inexact[later])
+    }
+  }
+
   prove 0 <= left_over <= inexact.size
   for done, index in inexact[..left_over] {
     invariant amounts.size == numerators.size and amounts.sum() == total - left_over + done
@@ -60,4 +88,19 @@ pub spec fn is_rounded(amount: Int, numerator: Int, denominator: Int) -> Bool {
   denominator > 0
     and (amount == numerator / denominator
       or (amount == numerator / denominator + 1 and numerator % denominator > 0))
+}
+
+// If just one of two amounts went up, it has the larger fraction, or the same and comes first.
+pub spec fn are_rounded_in_turn(
+  first: Int,
+  first_numerator: Int,
+  second: Int,
+  second_numerator: Int,
+  denominator: Int,
+) -> Bool {
+  if denominator <= 0 { return false }
+  first_is_up = first > first_numerator / denominator
+  second_is_up = second > second_numerator / denominator
+  first_is_up == second_is_up
+    or first_is_up == (first_numerator % denominator >= second_numerator % denominator)
 }

@@ -81,3 +81,24 @@ pub fn tree_bill(member: Int, users: Map<Link, List<Int>>) -> List<Item> {
 
   bill.sorted_by(each => each.payer_count)
 }
+
+// Rounds each share down, and then hands out a unit at a time to the first who's furthest short.
+pub fn rounded(shares: [Fraction], cost: Int) -> List<Int> {
+  var amounts = shares.map(share => {
+    division = share.numerator.div_rem(share.denominator) else panic("a denominator isn't 0")
+    division.quotient.to_integer().to_int() else panic("a share fits in an Int")
+  })
+
+  while amounts.sum() < cost {
+    var best = 0
+    for at, share in shares {
+      if share.add(Fraction(amounts[best])).compare(shares[best].add(Fraction(amounts[at]))) > 0 {
+        best = at
+      }
+    }
+
+    amounts[best] += 1
+  }
+
+  amounts
+}

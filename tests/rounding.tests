@@ -1,5 +1,6 @@
 import costshare { Fraction, Split, plan, split_tree }
-import ./helpers { Sketch, link }
+import ./helpers { Sketch, Town, link, shares }
+import ./model
 
 test "a unit that's left over goes to the lowest number among equals" {
   split = plan(3, [link(0, 3, 100), link(3, 2, 0), link(2, 1, 0)])
@@ -28,4 +29,13 @@ fn expect_close_to_exact(split: Split) {
 test "rounded shares add up, and each is less than a unit from the exact one" (sketch: Sketch) {
   expect_close_to_exact(plan(sketch.member_count(), sketch.offers()))
   expect_close_to_exact(split_tree(sketch.member_count(), Sketch { ..sketch, extras: [] }.offers()))
+}
+
+test "each unit that's left over goes to whoever is furthest short" (town: Town) {
+  for split in [
+    plan(town.member_count(), town.offers()),
+    split_tree(town.member_count(), town.tree()),
+  ] {
+    expect split.rounded_shares() == [0] + model.rounded(shares(split), split.cost)
+  }
 }
