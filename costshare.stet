@@ -10,6 +10,7 @@ import ./charges { Charge, cost_of, owed }
 import ./fraction
 import ./groups
 import ./proofs/equals
+import ./proofs/joining
 import ./proofs/spanning
 import ./proofs/subgroups
 import ./proofs/total
@@ -93,6 +94,7 @@ pub fn plan(member_count: Size, offers: [Link]) -> Split fails Problem {
   prices = found.links(offers).map(link => link.price)
   charges = groups.charge_groups(prices)
   spec walked = found
+  proof joining.along_walk(offers, offers, walked.stops, walked.positions, walked.strategy)
   proof subgroups.none_is_cheaper(offers, walked, prices, charges)
   split = settle(offers, found, charges)
 
@@ -124,6 +126,8 @@ pub fn split_tree(member_count: Size, links: [Link]) -> Split fails Problem {
 
   network.check_links(member_count, links)
   found = route.walk(member_count, links, :depth_first)
+  proof joining.along_walk(links, links, found.stops, found.positions, found.strategy)
+  proof joining.around_spare_links(links, found)
   if tree.spare_link(links, found.stops) is some(link) { fail :closes_loop(link) }
   outward = found.links(links)
   charges = tree.charge_downstream(outward, found.stops)

@@ -117,6 +117,17 @@ pub spec fn joins(link: Link, one: Int, other: Int) -> Bool {
   (link.a == one and link.b == other) or (link.a == other and link.b == one)
 }
 
+// Some of the links make a path between the two places: without the last link, or over it.
+pub spec fn are_joined(links: [Link], one: Int, other: Int) -> Bool {
+  opaque
+
+  last = links.last() else return one == other
+  before = links[..links.size - 1]
+  are_joined(before, one, other)
+    or (are_joined(before, one, last.a) and are_joined(before, last.b, other))
+    or (are_joined(before, one, last.b) and are_joined(before, last.a, other))
+}
+
 // Each is offered a link to any third place that the other is, and at the same best price.
 pub spec fn are_alike(offers: [Link], one: Int, other: Int) -> Bool {
   is_matched(offers, one, other) and is_matched(offers, other, one)
@@ -132,10 +143,11 @@ pub spec fn is_matched(offers: [Link], member: Int, rival: Int) -> Bool {
   }
 }
 
-// What a refusal says is so, and no reason that comes before it applies. For a loop, this only says
-// that there's a link too many.
+// What a refusal says is so, and no reason that comes before it applies.
 pub spec fn is_true_of(problem: Problem, member_count: Int, links: [Link]) -> Bool {
   is_well_formed = are_valid(member_count, links) and links.size >= member_count
+  is_connected = is_well_formed
+    and every member in 1..=member_count { are_joined(links, member, source) }
   match problem {
     :unknown_place(link) => is_first_bad(link, member_count, links)
       and (min(link.a, link.b) < 0 or max(link.a, link.b) > member_count)
@@ -143,16 +155,25 @@ pub spec fn is_true_of(problem: Problem, member_count: Int, links: [Link]) -> Bo
     :negative_price(link) => is_first_bad(link, member_count, links) and link.price < 0
     :too_few_links => are_valid(member_count, links) and links.size < member_count
     :cut_off(members) => is_well_formed and are_cut_off(member_count, links, members)
-    :closes_loop(link) => is_well_formed and links.has(link) and links.size > member_count
-    :cost_too_large => is_well_formed and are_too_dear(member_count, links)
+    :closes_loop(link) => is_connected and links.size > member_count and is_on_loop(link, links)
+    :cost_too_large => is_connected and are_too_dear(member_count, links)
   }
 }
 
-// No link leads from these members to anywhere else, so no network could connect them.
+// These are all the members who have no way to the source, in order.
 pub spec fn are_cut_off(member_count: Int, links: [Link], members: [Int]) -> Bool {
   members.size > 0
     and (every member in members { 1 <= member <= member_count })
-    and every link in links { members.has(link.a) == members.has(link.b) }
+    and (every index in 1..members.size { members[index - 1] < members[index] })
+    and every member in 1..=member_count {
+      members.has(member) != are_joined(links, member, source)
+    }
+}
+
+pub spec fn is_on_loop(link: Link, links: [Link]) -> Bool {
+  any index, given in links {
+    given == link and are_joined(links.without(index), link.a, link.b)
+  }
 }
 
 // Even the cheapest network that connects everyone costs more than an Int holds.

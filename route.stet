@@ -1,5 +1,6 @@
 // Walks outward from the source, one link at a time, and lists the members as it reaches them.
 import ./network { Link, Problem, are_cut_off, are_valid, connects_all, reaches, source }
+import ./proofs/joining
 
 // How the walk chooses among the links that lead to somebody new.
 pub type Strategy =
@@ -65,7 +66,11 @@ pub fn walk(member_count: Size, links: [Link], strategy: Strategy) -> Route fail
 
     invariant are_greedy(stops, links, positions, strategy)
 
-    stop = frontier.pop(comes_first) else fail :cut_off(places_at(positions, unreached))
+    stop = frontier.pop(comes_first) else {
+      proof joining.just_those_reached(links, stops, positions, strategy)
+      fail :cut_off(places_at(positions, unreached))
+    }
+
     if positions[stop.member] != unreached { continue }
     positions[stop.member] = stops.size
     stops.push(stop)
@@ -143,6 +148,7 @@ fn offer_links(
 
 fn places_at(positions: [Int], wanted: Int) -> List<Int> {
   claim every place in result { 0 <= place < positions.size and positions[place] == wanted }
+  claim every index in 1..result.size { result[index - 1] < result[index] }
   claim every place, position in positions {
     if position == wanted { result.has(place) }
   }

@@ -47,7 +47,12 @@ pub fn spare_link(links: [Link], stops: [Stop]) -> Link? {
   proved require stops.all_distinct(stop => stop.link)
     and every stop in stops { stop.link < links.size }
   claim (result is none) == (links.size == stops.size)
-  claim if result is some(link) { links.has(link) }
+  claim if result is some(link) {
+    any index, given in links {
+      given == link and every stop in stops { stop.link != index }
+    }
+  }
+
   claim if result is none {
     every index in 0..links.size {
       any stop in stops { stop.link == index }

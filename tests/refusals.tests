@@ -1,5 +1,6 @@
 import costshare { Link, Problem, plan, split_tree }
 import ./helpers { Town, link, shares }
+import ./model
 
 type Call = planning | splitting
 
@@ -50,5 +51,16 @@ test "a cost is refused as soon as it passes the largest Int" (town: Town) {
   links[1].price += 1
   for call in Call.all {
     expect call.refusal(links.size, links) == Problem.cost_too_large
+  }
+}
+
+test "all who are cut off are named, before a loop or a cost is" (town: Town, at: u8) {
+  var links = town.tree()
+  broken = links.remove(Int(at) % links.size)
+  cut_off = model.users_of(town.tree())[broken]
+  links.extend([links[0], links[1]])
+  for edit each in links { each.price = Int.max_value() }
+  for call in Call.all {
+    expect call.refusal(town.member_count(), links) == Problem.cut_off(cut_off)
   }
 }

@@ -1,0 +1,172 @@
+// What it is for two places to be joined. These lemmas say all there is to know of `are_joined`:
+// it's the least equivalence that holds between the ends of each link.
+import ../network { Link, are_joined, source }
+import ../route { Route, Stop, Strategy, are_numbered, is_offered, position_of }
+
+pub proof fn to_itself(links: [Link], place: Int) {
+  decreases links.size
+  claim are_joined(links, place, place)
+
+  if links.size > 0 { to_itself(links[..links.size - 1], place) }
+}
+
+pub proof fn both_ways(links: [Link], one: Int, other: Int) {
+  decreases links.size
+  claim are_joined(links, one, other) == are_joined(links, other, one)
+
+  if links.last() is some(last) {
+    before = links[..links.size - 1]
+    both_ways(before, one, other)
+    both_ways(before, one, last.a)
+    both_ways(before, one, last.b)
+    both_ways(before, other, last.a)
+    both_ways(before, other, last.b)
+  }
+}
+
+pub proof fn through(links: [Link], one: Int, middle: Int, other: Int) {
+  decreases links.size
+  claim if are_joined(links, one, middle) and are_joined(links, middle, other) {
+    are_joined(links, one, other)
+  }
+
+  if links.last() is some(last) {
+    before = links[..links.size - 1]
+    through(before, one, middle, other)
+    through(before, one, middle, last.a)
+    through(before, one, middle, last.b)
+    through(before, last.a, middle, other)
+    through(before, last.b, middle, other)
+    through(before, one, last.a, other)
+    through(before, one, last.b, other)
+  }
+}
+
+pub proof fn by_link(links: [Link], link: Link) {
+  require links.has(link)
+  decreases links.size
+  claim are_joined(links, link.a, link.b)
+
+  before = links[..links.size - 1]
+  to_itself(before, link.a)
+  to_itself(before, link.b)
+  if before.has(link) { by_link(before, link) }
+}
+
+// If no link crosses a border, then nothing on one side of it is joined to the other.
+pub proof fn not_across(links: [Link], is_inside: fn(Int) -> Bool, one: Int, other: Int) {
+  require every link in links { is_inside(link.a) == is_inside(link.b) }
+  decreases links.size
+  claim if are_joined(links, one, other) { is_inside(one) == is_inside(other) }
+
+  if links.last() is some(last) {
+    before = links[..links.size - 1]
+    not_across(before, is_inside, one, other)
+    not_across(before, is_inside, one, last.a)
+    not_across(before, is_inside, one, last.b)
+    not_across(before, is_inside, last.a, other)
+    not_across(before, is_inside, last.b, other)
+  }
+}
+
+// The rest follow from those.
+
+pub proof fn from_either_end(links: [Link], link: Link, place: Int) {
+  require links.has(link)
+  claim are_joined(links, link.a, place) == are_joined(links, link.b, place)
+
+  by_link(links, link)
+  both_ways(links, link.a, link.b)
+  through(links, link.a, link.b, place)
+  through(links, link.b, link.a, place)
+}
+
+// Any links that include those which a walk took join its stops to the source.
+pub proof fn along_walk(
+  links: [Link],
+  given: [Link],
+  stops: [Stop],
+  positions: [Int],
+  strategy: Strategy,
+) {
+  require is_walk(links, given, stops, positions, strategy)
+  claim every stop in stops { are_joined(links, stop.member, source) }
+
+  prove every index, stop in stops { are_joined(links, stop.member, source) } by {
+    back_to_source(links, given, stops, positions, strategy, index)
+  }
+}
+
+spec fn is_walk(
+  links: [Link],
+  given: [Link],
+  stops: [Stop],
+  positions: [Int],
+  strategy: Strategy,
+) -> Bool {
+  are_numbered(stops, positions) and every index, stop in stops {
+    is_offered(stop, given, positions, strategy)
+      and stop.feeder < index
+      and links.has(given[stop.link])
+  }
+}
+
+proof fn back_to_source(
+  links: [Link],
+  given: [Link],
+  stops: [Stop],
+  positions: [Int],
+  strategy: Strategy,
+  index: Int,
+) {
+  require is_walk(links, given, stops, positions, strategy), 0 <= index < stops.size
+  decreases index
+  claim are_joined(links, stops[index].member, source)
+
+  stop = stops[index]
+  from_either_end(links, given[stop.link], source)
+  to_itself(links, source)
+  if stop.feeder >= 0 {
+    back_to_source(links, given, stops, positions, strategy, stop.feeder)
+  }
+}
+
+// A walk that has no link left to take has reached all who are joined to the source.
+pub proof fn just_those_reached(
+  links: [Link],
+  stops: [Stop],
+  positions: [Int],
+  strategy: Strategy,
+) {
+  require is_walk(links, links, stops, positions, strategy)
+  require every link in links {
+    (position_of(link.a, positions) < stops.size) == (position_of(link.b, positions) < stops.size)
+  }
+
+  claim every member in 1..positions.size {
+    are_joined(links, member, source) == (positions[member] < stops.size)
+  } by {
+    along_walk(links, links, stops, positions, strategy)
+    not_across(links, place => position_of(place, positions) < stops.size, member, source)
+  }
+}
+
+// Both ends of a link that the walk didn't take are joined to the source without it.
+pub proof fn around_spare_links(given: [Link], route: Route) {
+  require route.follows(given)
+  claim every index, spare in given {
+    if every stop in route.stops { stop.link != index } {
+      are_joined(given.without(index), spare.a, spare.b)
+    }
+  } by {
+    others = given.without(index)
+    prove every stop in route.stops { others.has(given[stop.link]) } by {
+      prove others[stop.link - Int(stop.link > index)] == given[stop.link]
+    }
+
+    along_walk(others, given, route.stops, route.positions, route.strategy)
+    to_itself(others, source)
+    both_ways(others, spare.b, source)
+    through(others, spare.a, source, spare.b)
+  }
+}
