@@ -11,12 +11,14 @@ import ./fraction
 import ./groups
 import ./proofs/equals
 import ./proofs/joining
+import ./proofs/rising
 import ./proofs/spanning
 import ./proofs/subgroups
 import ./proofs/total
 import ./network { are_alike, are_valid, can_be_built, connects_all, is_true_of, price_of, reaches }
 import ./rounding
 import ./route { Route, position_of }
+import ./rule
 import ./shares { Shares }
 import ./tree
 
@@ -63,6 +65,13 @@ pub fn plan(member_count: Size, offers: [Link]) -> Split fails Problem {
     result.member_count == member_count and connects_all(result.links, member_count, offers)
   }
 
+  // Each rise in the price is shared equally by the whole of each group that's still cut off.
+  claim if succeeds {
+    every member in 1..=member_count {
+      rule.is_share(member_count, offers, member, result.numerator(member), result.denominator())
+    }
+  }
+
   // No subgroup pays more than a network of its own would cost.
   claim if succeeds {
     every own: List<Link> {
@@ -98,6 +107,7 @@ pub fn plan(member_count: Size, offers: [Link]) -> Split fails Problem {
   proof subgroups.none_is_cheaper(offers, walked, prices, charges)
   split = settle(offers, found, charges)
 
+  proof rising.all_follow_rule(offers, walked, prices, split.charges, split.denominator())
   proof subgroups.none_pays_more(offers, walked, prices, split.charges, split.denominator())
   proof equals.all_pay_alike(offers, walked, prices, split.charges, split.denominator())
   split

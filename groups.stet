@@ -12,7 +12,7 @@ pub fn charge_groups(prices: [Int]) -> List<Charge> {
   proved require every price in prices { price >= 0 }
   claim every charge in result { is_group(charge, prices) }
   claim cost_of(result) == prices.sum()
-  claim are_stacked(result)
+  claim are_stacked(result) and leave_no_gap(result, prices, 0)
   claim every stop in 0..prices.size { paid_alone(result, stop) == first_join(prices, stop) }
 
   var charges = List<Charge>()
@@ -24,7 +24,7 @@ pub fn charge_groups(prices: [Int]) -> List<Charge> {
     invariant ends.size == prices.size
       and every stop in start..prices.size { is_next_as_dear(prices, stop, ends[stop]) }
     invariant every charge in charges { is_group(charge, prices) }
-    invariant cost_of(charges) == prices[start..].sum()
+    invariant cost_of(charges) == prices[start..].sum() and leave_no_gap(charges, prices, start)
 
     // The group that starts here grows until it has paid for the link that reaches it.
     var end: Size = start + 1, from = 0
@@ -43,7 +43,8 @@ pub fn charge_groups(prices: [Int]) -> List<Charge> {
           }
       }
 
-      invariant are_stacked(charges)
+      invariant are_stacked(charges) and leave_no_gap(charges, prices, start + 1)
+      invariant every price in 0..from { is_charged(charges, start, price) }
       invariant every charge in charges {
         charge.start > start or (charge.start == start and charge.to <= from)
       }
@@ -90,6 +91,17 @@ pub spec fn are_stacked(charges: [Charge]) -> Bool {
       }
     }
   }
+}
+
+// From the stop `first` on, each unit of each link's price is charged to some group.
+pub spec fn leave_no_gap(charges: [Charge], prices: [Int], first: Int) -> Bool {
+  every stop, whole in prices {
+    stop < first or every price in 0..whole { is_charged(charges, stop, price) }
+  }
+}
+
+pub spec fn is_charged(charges: [Charge], stop: Int, price: Int) -> Bool {
+  any charge in charges { charge.start == stop and charge.from <= price < charge.to }
 }
 
 // What the member at this stop pays before it joins anybody.

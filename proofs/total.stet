@@ -1,5 +1,5 @@
 // Why the shares add up to the charges: sum them by charge, and not by member.
-import ../charges { Charge, cost_of, divide_evenly, owed, paid, part_of }
+import ../charges { Charge, cost_of, divide_evenly, is_payer, owed, paid, part_of }
 import ../route { Stop, are_numbered, position_of }
 
 pub spec fn members(stops: [Stop]) -> [Int] { range_list(1, stops.size + 1) }
@@ -46,6 +46,14 @@ pub proof fn charge_is_paid(stops: [Stop], positions: [Int], charge: Charge, den
     == denominator * (charge.to - charge.from)
 
   sum_over_run(stops, positions, charge.start, charge.end, part_of(charge, denominator))
+}
+
+pub proof fn count_of_run(stops: [Stop], positions: [Int], charge: Charge) {
+  require are_all_numbered(stops, positions), charge.end <= stops.size
+  claim members(stops).count(member => is_payer(charge, position_of(member, positions)))
+    == charge.end - charge.start
+
+  sum_over_run(stops, positions, charge.start, charge.end, 1)
 }
 
 // Each position in a run has exactly one member.
