@@ -15,7 +15,10 @@ import ./proofs/rising
 import ./proofs/spanning
 import ./proofs/subgroups
 import ./proofs/total
-import ./network { are_alike, are_valid, can_be_built, connects_all, is_true_of, price_of, reaches }
+import ./network {
+  are_alike, are_valid, can_be_built, connects_all, is_renumbering, is_true_of, price_of, reaches,
+  renumbered,
+}
 import ./rounding
 import ./route { Route, position_of }
 import ./rule
@@ -90,6 +93,17 @@ pub fn plan(member_count: Size, offers: [Link]) -> Split fails Problem {
     }
   }
 
+  // So do a member and the one whose number it takes, if a renumbering keeps all prices.
+  claim if succeeds {
+    every numbers: List<Int> {
+      if is_renumbering(numbers, member_count, offers, offers) {
+        every member in 1..=member_count {
+          result.numerator(renumbered(member, numbers)) == result.numerator(member)
+        }
+      }
+    }
+  }
+
   // A bad link is refused, and a refusal's reason is true.
   claim if succeeds { are_valid(member_count, offers) }
   claim if fails problem {
@@ -109,7 +123,12 @@ pub fn plan(member_count: Size, offers: [Link]) -> Split fails Problem {
 
   proof rising.all_follow_rule(offers, walked, prices, split.charges, split.denominator())
   proof subgroups.none_pays_more(offers, walked, prices, split.charges, split.denominator())
-  proof equals.all_pay_alike(offers, walked, prices, split.charges, split.denominator())
+  proof equals.all_pay_alike(
+    member_count,
+    offers,
+    member => split.numerator(member),
+    split.denominator(),
+  )
   split
 }
 

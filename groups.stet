@@ -13,7 +13,6 @@ pub fn charge_groups(prices: [Int]) -> List<Charge> {
   claim every charge in result { is_group(charge, prices) }
   claim cost_of(result) == prices.sum()
   claim are_stacked(result) and leave_no_gap(result, prices, 0)
-  claim every stop in 0..prices.size { paid_alone(result, stop) == first_join(prices, stop) }
 
   var charges = List<Charge>()
 
@@ -34,15 +33,6 @@ pub fn charge_groups(prices: [Int]) -> List<Charge> {
       invariant every inside in start + 1..end { prices[inside] <= from }
       invariant cost_of(charges) == prices[start + 1..].sum() + from
       invariant end > start + 1 or from == 0
-      invariant every stop in 0..prices.size {
-        paid_alone(charges, stop)
-          == if stop > start or (stop == start and end > start + 1) {
-            first_join(prices, stop)
-          } else {
-            0
-          }
-      }
-
       invariant are_stacked(charges) and leave_no_gap(charges, prices, start + 1)
       invariant every price in 0..from { is_charged(charges, start, price) }
       invariant every charge in charges {
@@ -102,21 +92,6 @@ pub spec fn leave_no_gap(charges: [Charge], prices: [Int], first: Int) -> Bool {
 
 pub spec fn is_charged(charges: [Charge], stop: Int, price: Int) -> Bool {
   any charge in charges { charge.start == stop and charge.from <= price < charge.to }
-}
-
-// What the member at this stop pays before it joins anybody.
-pub spec fn paid_alone(charges: [Charge], stop: Int) -> Int {
-  charges.sum(charge => if charge.start == stop and charge.end == stop + 1 {
-    charge.to - charge.from
-  } else {
-    0
-  })
-}
-
-// The price at which the member at this stop first joins somebody, or the source.
-pub spec fn first_join(prices: [Int], stop: Int) -> Int {
-  own = prices.get(stop) else 0
-  min(own, prices.get(stop + 1) else own)
 }
 
 spec fn is_next_as_dear(prices: [Int], stop: Int, end: Int) -> Bool {

@@ -143,6 +143,34 @@ pub spec fn is_matched(offers: [Link], member: Int, rival: Int) -> Bool {
   }
 }
 
+// `others` has the same best prices as `offers`, once the members have these new numbers. The
+// offers may be in any order, and face either way.
+pub spec fn is_renumbering(
+  numbers: [Int],
+  member_count: Int,
+  offers: [Link],
+  others: [Link],
+) -> Bool {
+  is_permutation(numbers, range_list(1, member_count + 1))
+    and (every offer in offers {
+      any other in others {
+        stands_for(other, offer, numbers) and other.price <= offer.price
+      }
+    })
+    and every other in others {
+      any offer in offers {
+        stands_for(other, offer, numbers) and offer.price <= other.price
+      }
+    }
+}
+
+// `numbers` starts with member 1's new number. The source keeps its own.
+pub spec fn renumbered(place: Int, numbers: [Int]) -> Int { numbers.get(place - 1) else place }
+
+pub spec fn stands_for(other: Link, offer: Link, numbers: [Int]) -> Bool {
+  joins(other, renumbered(offer.a, numbers), renumbered(offer.b, numbers))
+}
+
 // What a refusal says is so, and no reason that comes before it applies.
 pub spec fn is_true_of(problem: Problem, member_count: Int, links: [Link]) -> Bool {
   is_well_formed = are_valid(member_count, links) and links.size >= member_count

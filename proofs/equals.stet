@@ -1,122 +1,221 @@
 // Why members in identical positions pay the same.
 //
-// Each pays alone up to the price of its cheapest link, which is the same for both. After that it's
-// in a group with a neighbor, to whom the other has as cheap a link, so the other is there too.
-import ../charges { Charge, is_payer, owed, paid }
-import ../groups { first_join, paid_alone }
-import ../network { Link, are_alike, is_matched, joins }
-import ../route { Route, far_end, near_end, position_of }
-import ./subgroups { is_plan, leaving_is_dear, outlasts }
+// The rule looks only at the sizes of a member's groups, and a renumbering that keeps the prices
+// takes each group to one of the same size. Exchanging two members who are alike is one such.
+import ../network {
+  Link, are_alike, are_joined, is_matched, is_renumbering, renumbered, source, stands_for,
+}
+import ../rule { all_prices, divides, is_share, part, payer_count, up_to }
+import ./joining
 
 pub proof fn all_pay_alike(
+  member_count: Int,
   offers: [Link],
-  route: Route,
-  prices: [Int],
-  charges: [Charge],
+  numerator: fn(Int) -> Int,
   denominator: Int,
 ) {
-  require is_plan(offers, route, prices, charges)
-  claim every one in 1..=route.stops.size {
-    every other in 1..=route.stops.size {
-      if are_alike(offers, one, other) {
-        owed(charges, position_of(one, route.positions), denominator)
-          == owed(charges, position_of(other, route.positions), denominator)
+  require every offer in offers { offer.a != offer.b }
+  require every member in 1..=member_count {
+    is_share(member_count, offers, member, numerator(member), denominator)
+  }
+
+  claim every numbers: List<Int> {
+    if is_renumbering(numbers, member_count, offers, offers) {
+      every member in 1..=member_count {
+        numerator(renumbered(member, numbers)) == numerator(member)
       }
     }
   } by {
-    pay_alike(offers, route, prices, charges, denominator, one, other)
-  }
-}
-
-proof fn pay_alike(
-  offers: [Link],
-  route: Route,
-  prices: [Int],
-  charges: [Charge],
-  denominator: Int,
-  one: Int,
-  other: Int,
-) {
-  require is_plan(offers, route, prices, charges), are_alike(offers, one, other)
-  require 1 <= one <= route.stops.size, 1 <= other <= route.stops.size
-  claim owed(charges, position_of(one, route.positions), denominator)
-    == owed(charges, position_of(other, route.positions), denominator)
-
-  joins_as_early(offers, route, prices, charges, one, other)
-  joins_as_early(offers, route, prices, charges, other, one)
-  prove every charge in charges {
-    paid_with_others(charge, route.positions[one], denominator)
-      == paid_with_others(charge, route.positions[other], denominator)
-  } by {
-    shares_groups(offers, route, prices, charges, charge, one, other)
-    shares_groups(offers, route, prices, charges, charge, other, one)
-  }
-
-  alone_and_with_others(charges, route.positions[one], denominator)
-  alone_and_with_others(charges, route.positions[other], denominator)
-}
-
-spec fn paid_with_others(charge: Charge, position: Int, denominator: Int) -> Int {
-  if charge.end > charge.start + 1 { paid(charge, position, denominator) } else { 0 }
-}
-
-proof fn alone_and_with_others(charges: [Charge], position: Int, denominator: Int) {
-  decreases charges.size
-  claim owed(charges, position, denominator)
-    == paid_alone(charges, position) * denominator
-      + charges.sum(charge => paid_with_others(charge, position, denominator))
-
-  if charges.size > 0 {
-    alone_and_with_others(charges[..charges.size - 1], position, denominator)
-  }
-}
-
-proof fn joins_as_early(
-  offers: [Link],
-  route: Route,
-  prices: [Int],
-  charges: [Charge],
-  member: Int,
-  rival: Int,
-) {
-  require is_plan(offers, route, prices, charges), is_matched(offers, member, rival)
-  require 1 <= member <= route.stops.size, 1 <= rival <= route.stops.size
-  claim first_join(prices, route.positions[rival]) <= first_join(prices, route.positions[member])
-
-  stop = route.positions[member]
-  next = if stop + 1 < prices.size and prices[stop + 1] < prices[stop] { stop + 1 } else { stop }
-  cheapest = offers[route.stops[next].link]
-
-  // The member first joins somebody by a link of its own, which the rival can match.
-  prove cheapest.price == first_join(prices, stop)
-    and (cheapest.a == member or cheapest.b == member)
-}
-
-proof fn shares_groups(
-  offers: [Link],
-  route: Route,
-  prices: [Int],
-  charges: [Charge],
-  charge: Charge,
-  member: Int,
-  rival: Int,
-) {
-  require is_plan(offers, route, prices, charges),
-    charges.has(charge),
-    is_matched(offers, member, rival)
-  require 1 <= member <= route.stops.size, 1 <= rival <= route.stops.size
-  claim if charge.end > charge.start + 1 and is_payer(charge, route.positions[member]) {
-    is_payer(charge, route.positions[rival])
-  }
-
-  if charge.end > charge.start + 1 and is_payer(charge, route.positions[member]) {
-    // This link joins the member to a neighbor in the group.
-    inner = offers[route.stops[max(route.positions[member], charge.start + 1)].link]
-    leaving_is_dear(offers, route, prices, charges, inner)
-
-    // The rival has as cheap a link to that neighbor, and no such link leaves the group.
-    prove every reply in offers { outlasts(reply, route.positions, charges) } by {
-      leaving_is_dear(offers, route, prices, charges, reply)
+    prove every member in 1..=member_count {
+      numerator(renumbered(member, numbers)) == numerator(member)
+    } by {
+      stays_member(numbers, member_count, member)
+      keeps_share(
+        numbers,
+        member_count,
+        offers,
+        offers,
+        member,
+        (numerator(member), denominator),
+        (numerator(renumbered(member, numbers)), denominator),
+      )
     }
   }
+
+  claim every one in 1..=member_count {
+    every other in 1..=member_count {
+      if are_alike(offers, one, other) { numerator(one) == numerator(other) }
+    }
+  } by {
+    exchange_keeps_prices(member_count, offers, one, other)
+    keeps_share(
+      exchange(member_count, one, other),
+      member_count,
+      offers,
+      offers,
+      one,
+      (numerator(one), denominator),
+      (numerator(other), denominator),
+    )
+  }
+}
+
+// Each share is a numerator and a denominator.
+pub proof fn keeps_share(
+  numbers: [Int],
+  member_count: Int,
+  offers: [Link],
+  others: [Link],
+  member: Int,
+  share: (Int, Int),
+  new_share: (Int, Int),
+) {
+  require is_renumbering(numbers, member_count, offers, others)
+  require is_share(member_count, offers, member, share.0, share.1)
+  require is_share(member_count, others, renumbered(member, numbers), new_share.0, new_share.1)
+  claim share.0 * new_share.1 == new_share.0 * share.1
+
+  moved = renumbered(member, numbers)
+  prove every price in all_prices() {
+    new_share.1 * part(payer_count(member_count, offers, member, price), share.1)
+      == share.1 * part(payer_count(member_count, others, moved, price), new_share.1)
+  } by {
+    keeps_payer_count(numbers, member_count, offers, others, member, price)
+    parts_are_in_proportion(payer_count(member_count, offers, member, price), share.1, new_share.1)
+  }
+
+  sums_are_in_proportion(
+    all_prices(),
+    new_share.1,
+    price => part(payer_count(member_count, offers, member, price), share.1),
+    share.1,
+    price => part(payer_count(member_count, others, moved, price), new_share.1),
+  )
+}
+
+proof fn parts_are_in_proportion(count: Int, one: Int, other: Int) {
+  require divides(count, one), divides(count, other)
+  claim other * part(count, one) == one * part(count, other)
+}
+
+proof fn sums_are_in_proportion(
+  prices: [Int],
+  a: Int,
+  f: fn(Int) -> Int,
+  b: Int,
+  g: fn(Int) -> Int,
+) {
+  require every price in prices { a * f(price) == b * g(price) }
+  claim a * prices.sum(f) == b * prices.sum(g)
+
+  sum_scaled(prices, a, f, price => a * f(price))
+  sum_scaled(prices, b, g, price => a * f(price))
+}
+
+proof fn keeps_payer_count(
+  numbers: [Int],
+  member_count: Int,
+  offers: [Link],
+  others: [Link],
+  member: Int,
+  price: Int,
+) {
+  require is_renumbering(numbers, member_count, offers, others)
+
+  spec moved = renumbered(member, numbers)
+  claim payer_count(member_count, others, moved, price)
+    == payer_count(member_count, offers, member, price)
+
+  built = up_to(offers, price)
+  new_built = up_to(others, price)
+  members = range_list(1, member_count + 1)
+  prove is_renumbering(numbers, member_count, built, new_built)
+  keeps_paths(numbers, member_count, built, new_built, member, source)
+  prove every other in members {
+    are_joined(built, member, other) == are_joined(new_built, moved, renumbered(other, numbers))
+  } by {
+    keeps_paths(numbers, member_count, built, new_built, member, other)
+  }
+
+  prove members.map(other => renumbered(other, numbers)) == numbers
+  prove members.count(other => are_joined(built, member, other))
+    == numbers.count(other => are_joined(new_built, moved, other))
+}
+
+proof fn keeps_paths(
+  numbers: [Int],
+  member_count: Int,
+  links: [Link],
+  others: [Link],
+  from: Int,
+  to: Int,
+) {
+  require is_renumbering(numbers, member_count, links, others)
+
+  spec new_from = renumbered(from, numbers)
+  spec new_to = renumbered(to, numbers)
+  claim are_joined(links, from, to) == are_joined(others, new_from, new_to)
+
+  prove every other in others {
+    are_joined(others, other.a, new_to) == are_joined(others, other.b, new_to)
+  } by {
+    joining.from_either_end(others, other, new_to)
+  }
+
+  joining.to_itself(others, new_to)
+  joining.not_across(
+    links,
+    place => are_joined(others, renumbered(place, numbers), new_to),
+    from,
+    to,
+  )
+
+  prove every link in links {
+    are_joined(links, former(renumbered(link.a, numbers), numbers), to)
+      == are_joined(links, former(renumbered(link.b, numbers), numbers), to)
+  } by {
+    can_be_undone(numbers, member_count, link.a)
+    can_be_undone(numbers, member_count, link.b)
+    joining.from_either_end(links, link, to)
+  }
+
+  can_be_undone(numbers, member_count, from)
+  can_be_undone(numbers, member_count, to)
+  joining.to_itself(links, to)
+  joining.not_across(
+    others,
+    place => are_joined(links, former(place, numbers), to),
+    new_from,
+    new_to,
+  )
+}
+
+spec fn former(place: Int, numbers: [Int]) -> Int {
+  if numbers.find_where(number => number == place) is some(index) { index + 1 } else { place }
+}
+
+proof fn can_be_undone(numbers: [Int], member_count: Int, place: Int) {
+  require is_permutation(numbers, range_list(1, member_count + 1))
+  claim former(renumbered(place, numbers), numbers) == place
+
+  permutation_distinct(numbers, range_list(1, member_count + 1), number => number)
+}
+
+pub proof fn stays_member(numbers: [Int], member_count: Int, member: Int) {
+  require is_permutation(numbers, range_list(1, member_count + 1)), 1 <= member <= member_count
+  claim 1 <= renumbered(member, numbers) <= member_count
+}
+
+spec fn exchange(member_count: Int, one: Int, other: Int) -> [Int] {
+  require 1 <= one <= member_count, 1 <= other <= member_count
+
+  range_list(1, member_count + 1).with_item_at(one - 1, other).with_item_at(other - 1, one)
+}
+
+proof fn exchange_keeps_prices(member_count: Int, offers: [Link], one: Int, other: Int) {
+  require 1 <= one <= member_count, 1 <= other <= member_count, are_alike(offers, one, other)
+  require every offer in offers { offer.a != offer.b }
+
+  spec numbers = exchange(member_count, one, other)
+  claim is_renumbering(numbers, member_count, offers, offers) and renumbered(one, numbers) == other
 }

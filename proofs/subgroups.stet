@@ -6,7 +6,7 @@
 // being charged. The charges that one link enters share a member, so they're for different rises in
 // price, and together they come to no more than that link.
 import ../charges { Charge, cost_of, divide_evenly, is_payer, owed, paid }
-import ../groups { are_stacked, first_join, is_group, leave_no_gap, paid_alone }
+import ../groups { are_stacked, is_group, leave_no_gap }
 import ../network { Link, can_be_built, connects_all, grows_from_source, price_of, reaches }
 import ../route { Route, position_of }
 import ./total { are_all_numbered, charge_is_paid, members }
@@ -20,7 +20,6 @@ pub spec fn is_plan(offers: [Link], route: Route, prices: [Int], charges: [Charg
     and (every charge in charges { is_group(charge, prices) })
     and are_stacked(charges)
     and leave_no_gap(charges, prices, 0)
-    and every stop in 0..prices.size { paid_alone(charges, stop) == first_join(prices, stop) }
 }
 
 pub proof fn none_pays_more(
