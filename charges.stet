@@ -15,6 +15,11 @@ pub fn Charge.covers(self, position: Int) -> Bool { @start <= position < @end }
 
 pub spec fn cost_of(charges: [Charge]) -> Int { charges.sum(charge => charge.to - charge.from) }
 
+// The same for just the link that reaches this stop.
+pub spec fn charged_for(charges: [Charge], stop: Int) -> Int {
+  charges.sum(charge => if charge.start == stop { charge.to - charge.from } else { 0 })
+}
+
 // What each of the charge's payers pays.
 pub spec fn part_of(charge: Charge, denominator: Int) -> Int {
   (charge.to - charge.from) * (denominator / (charge.end - charge.start))

@@ -6,9 +6,11 @@ pub module
 // Links come from outside, so no index or sum may go wrong on any of them.
 must only panic explicitly
 
-import ./charges { Charge, cost_of, owed }
+import ./bills
+import ./charges { Charge, charged_for, cost_of, owed }
 import ./fraction
 import ./groups
+import ./proofs/billing
 import ./proofs/equals
 import ./proofs/joining
 import ./proofs/rising
@@ -49,6 +51,15 @@ pub type Split {
   claim @cost == price_of(@links) and @denominator() > 0
   claim range_list(1, @member_count + 1).sum(member => @numerator(member)) == @cost * @denominator()
   claim every member in 1..=@member_count { @numerator(member) >= 0 }
+
+  // The bills pay for each link exactly, and nobody is billed for a link that it doesn't use.
+  claim every link in @links {
+    range_list(1, @member_count + 1)
+        .sum(member => bills.toward(@bill(member), link, @denominator()))
+      == link.price * @denominator()
+  }
+
+  claim every member in 1..=@member_count { bills.names_used_links(@bill(member), @links, member) }
 
   claim @links.size == @member_count and @positions.size == @member_count + 1
   claim every member in 1..=@member_count { 0 <= @positions[member] < @member_count }
@@ -119,6 +130,7 @@ pub fn plan(member_count: Size, offers: [Link]) -> Split fails Problem {
   spec walked = found
   proof joining.along_walk(offers, offers, walked.stops, walked.positions, walked.strategy)
   proof subgroups.none_is_cheaper(offers, walked, prices, charges)
+  proof billing.groups_are_branches(offers, walked, prices, charges)
   split = settle(offers, found, charges)
 
   proof rising.all_follow_rule(offers, walked, prices, split.charges, split.denominator())
@@ -167,7 +179,11 @@ pub fn split_tree(member_count: Size, links: [Link]) -> Split fails Problem {
 
 fn settle(given: [Link], take found: Route, take charges: List<Charge>) -> Split fails Problem {
   proved require found.follows(given)
-  proved require every charge in charges { charge.end <= found.stops.size }
+  proved require billing.are_branches(charges, found.stops)
+  proved require every index, stop in found.stops {
+    charged_for(charges, index) == given[stop.link].price
+  }
+
   proved require cost_of(charges) == price_of(found.links(given))
   claim if fails { fails :cost_too_large and cost_of(charges) > Int.max_value() }
 
@@ -175,6 +191,8 @@ fn settle(given: [Link], take found: Route, take charges: List<Charge>) -> Split
   cost = network.total_price(links)
   exact = shares.add_up(links.size, charges)
   proof total.shares_add_up(found.stops, found.positions, charges, exact.denominator.value())
+  proof billing.all_are_paid_for(given, found, links, charges, exact.denominator.value())
+  proof billing.all_are_used(given, found, links, charges)
   Split {
     member_count: links.size,
     links,
@@ -197,12 +215,16 @@ pub fn Split.share(self, member: Int) -> Fraction {
 pub fn Split.items(self, member: Int) -> List<Item> {
   require 1 <= member <= @member_count
 
+  claim result.map(item => item.line()) == @bill(member)
+
   // Each item's amount is an equal part of its cost, and the amounts add up to the member's share.
   claim every item in result { item.is_equal_part(@denominator()) }
   claim result.sum(item => item.numerator(@denominator())) == @numerator(member)
 
   var items = List<Item>()
   for index, charge in @charges {
+    invariant items.map(item => item.line())
+      == bills.bill_of(@charges[..index], @links, @positions[member])
     invariant items.sum(item => item.numerator(@denominator()))
       == owed(@charges[..index], @positions[member], @denominator())
 
@@ -264,6 +286,17 @@ pub spec fn Split.numerator_of_users(self, links: [Link]) -> Int {
 }
 
 pub spec fn Split.denominator(self) -> Int { @shares.denominator.value() }
+
+pub type Line = bills.Line
+
+// What `items(member)` returns, without the amounts.
+pub spec fn Split.bill(self, member: Int) -> [Line] {
+  bills.bill_of(@charges, @links, position_of(member, @positions))
+}
+
+pub spec fn Item.line(self) -> Line {
+  Line { link: @link, from: @from, to: @to, payer_count: @payer_count }
+}
 
 pub spec fn Split.is_shared_downstream(self) -> Bool {
   tree.are_downstream(@charges, @links, @positions) and position_of(source, @positions) < 0

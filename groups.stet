@@ -4,7 +4,7 @@
 // some members whom those links join to each other. A cheapest-first walk that enters a group
 // visits all of it before it leaves, so every group is a run of stops, and ends where the walk next
 // took a dearer link. So a group needs no list of its members, and only the stops' prices matter.
-import ./charges { Charge, cost_of }
+import ./charges { Charge, charged_for, cost_of }
 
 // Returns a charge for each group, which runs from the price at which it formed to the price at
 // which it joined another or the source. A group comes before any larger one that it's part of.
@@ -12,6 +12,7 @@ pub fn charge_groups(prices: [Int]) -> List<Charge> {
   proved require every price in prices { price >= 0 }
   claim every charge in result { is_group(charge, prices) }
   claim cost_of(result) == prices.sum()
+  claim every stop, price in prices { charged_for(result, stop) == price }
   claim are_stacked(result) and leave_no_gap(result, prices, 0)
 
   var charges = List<Charge>()
@@ -24,6 +25,9 @@ pub fn charge_groups(prices: [Int]) -> List<Charge> {
       and every stop in start..prices.size { is_next_as_dear(prices, stop, ends[stop]) }
     invariant every charge in charges { is_group(charge, prices) }
     invariant cost_of(charges) == prices[start..].sum() and leave_no_gap(charges, prices, start)
+    invariant every stop, price in prices {
+      charged_for(charges, stop) == if stop >= start { price } else { 0 }
+    }
 
     // The group that starts here grows until it has paid for the link that reaches it.
     var end: Size = start + 1, from = 0
@@ -32,6 +36,11 @@ pub fn charge_groups(prices: [Int]) -> List<Charge> {
       invariant start < end <= prices.size and 0 <= from <= exit_price(prices, start, end)
       invariant every inside in start + 1..end { prices[inside] <= from }
       invariant cost_of(charges) == prices[start + 1..].sum() + from
+      invariant every stop, price in prices {
+        charged_for(charges, stop)
+          == if stop > start { price } else if stop == start { from } else { 0 }
+      }
+
       invariant end > start + 1 or from == 0
       invariant are_stacked(charges) and leave_no_gap(charges, prices, start + 1)
       invariant every price in 0..from { is_charged(charges, start, price) }

@@ -128,6 +128,15 @@ pub spec fn are_joined(links: [Link], one: Int, other: Int) -> Bool {
     or (are_joined(before, one, last.b) and are_joined(before, last.a, other))
 }
 
+// The member would have no way to the source without this link.
+pub spec fn is_downstream(member: Int, link: Link, links: [Link]) -> Bool {
+  not are_joined(without_link(links, link), member, source)
+}
+
+pub spec fn without_link(links: [Link], link: Link) -> [Link] {
+  links.filter(other => other != link)
+}
+
 // Each is offered a link to any third place that the other is, and at the same best price.
 pub spec fn are_alike(offers: [Link], one: Int, other: Int) -> Bool {
   is_matched(offers, one, other) and is_matched(offers, other, one)

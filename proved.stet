@@ -1,5 +1,6 @@
 // Rules about several calls of the package. This file is only here for its proofs.
-import ./costshare { Link, plan }
+import ./bills
+import ./costshare { Item, Link, Split, plan }
 import ./network { is_renumbering, renumbered }
 import ./proofs/equals
 
@@ -33,4 +34,34 @@ pub proof fn renumbering_changes_no_share(
       (new_split.numerator(moved), new_split.denominator()),
     )
   }
+}
+
+// Ask for every member's items. Those that name a link add up to exactly its price.
+pub proof fn items_pay_for_link(split: Split, all_items: [List<Item>], link: Link) {
+  require split.links.has(link), all_items.size == split.member_count
+  require every index, items in all_items {
+    split.items(index + 1) returns _ and split.items(index + 1) == items
+  }
+
+  spec denominator = split.denominator()
+  claim all_items.sum(items => paid_toward(items, link, denominator)) == link.price * denominator
+
+  prove every index, items in all_items {
+    paid_toward(items, link, denominator) == bills.toward(split.bill(index + 1), link, denominator)
+  } by {
+    lines_pay_the_same(items, link, denominator)
+  }
+
+  prove all_items.map(items => paid_toward(items, link, denominator))
+    == range_list(1, split.member_count + 1)
+      .map(member => bills.toward(split.bill(member), link, denominator))
+}
+
+spec fn paid_toward(items: [Item], link: Link, denominator: Int) -> Int {
+  items.sum(item => if item.link == link { item.numerator(denominator) } else { 0 })
+}
+
+proof fn lines_pay_the_same(items: [Item], link: Link, denominator: Int) {
+  claim paid_toward(items, link, denominator)
+    == bills.toward(items.map(item => item.line()), link, denominator)
 }

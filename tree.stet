@@ -2,7 +2,7 @@
 //
 // A depth-first walk visits everyone who's downstream of a link before it goes anywhere else, so
 // they're a run of stops.
-import ./charges { Charge, cost_of, is_payer }
+import ./charges { Charge, charged_for, cost_of, is_payer }
 import ./network { Link, price_of }
 import ./route { Route, Stop, far_end, near_end, position_of }
 
@@ -12,6 +12,7 @@ pub fn charge_downstream(links: [Link], stops: [Stop]) -> List<Charge> {
   proved require links.size == stops.size and every link in links { link.price >= 0 }
   claim every charge in result { charge.end <= stops.size }
   claim cost_of(result) == price_of(links)
+  claim every stop, link in links { charged_for(result, stop) == link.price }
   claim result.size == stops.size and every index, charge in result {
     is_run(stops, charge.start, charge.end) and is_whole_link(charge, links, index)
   }
@@ -25,6 +26,9 @@ pub fn charge_downstream(links: [Link], stops: [Stop]) -> List<Charge> {
     invariant ends.size == stops.size
       and every stop in start..stops.size { is_run(stops, stop, ends[stop]) }
     invariant cost_of(charges) == price_of(links[start..])
+    invariant every stop, link in links {
+      charged_for(charges, stop) == if stop >= start { link.price } else { 0 }
+    }
 
     var end: Size = start + 1
     while end < stops.size and stops[end].feeder >= start {

@@ -1,0 +1,31 @@
+// What a member's bill holds. Only claims use this.
+import ./charges { Charge, is_payer }
+import ./network { Link, is_downstream }
+
+// An item without its amount, which follows from the rest.
+pub spec data Line { link: Link, from: Int, to: Int, payer_count: Int }
+
+pub spec fn bill_of(charges: [Charge], links: [Link], position: Int) -> [Line] {
+  charges.filter(charge => is_payer(charge, position)).map(charge => line_of(charge, links))
+}
+
+pub spec fn line_of(charge: Charge, links: [Link]) -> Line {
+  link = links.get(charge.start) else Link { a: 0, b: 0, price: 0 }
+  Line { link, from: charge.from, to: charge.to, payer_count: charge.end - charge.start }
+}
+
+// What the bill pays toward one link, as a numerator.
+pub spec fn toward(bill: [Line], link: Link, denominator: Int) -> Int {
+  bill.sum(line => line.toward(link, denominator))
+}
+
+pub spec fn Line.toward(self, link: Link, denominator: Int) -> Int {
+  if @link == link and @payer_count > 0 { (@to - @from) * (denominator / @payer_count) } else { 0 }
+}
+
+// Each link that's named is one of these, and lies between the member and the source.
+pub spec fn names_used_links(bill: [Line], links: [Link], member: Int) -> Bool {
+  every line in bill {
+    links.has(line.link) and is_downstream(member, line.link, links)
+  }
+}
