@@ -29,3 +29,20 @@ pub spec fn names_used_links(bill: [Line], links: [Link], member: Int) -> Bool {
     links.has(line.link) and is_downstream(member, line.link, links)
   }
 }
+
+// The bill has each link between the member and the source once, and no other of the tree's. The
+// link's whole price is shared by all who use it.
+pub spec fn is_tree_bill(bill: [Line], links: [Link], member: Int) -> Bool {
+  (every link in links {
+    bill.count(line => line.link == link) == Int(is_downstream(member, link, links))
+  })
+    and every line in bill {
+      line.from == 0
+        and line.to == line.link.price
+        and line.payer_count == user_count(line.link, links)
+    }
+}
+
+pub spec fn user_count(link: Link, links: [Link]) -> Int {
+  range_list(1, links.size + 1).count(member => is_downstream(member, link, links))
+}

@@ -11,6 +11,7 @@ import ./charges { Charge, charged_for, cost_of, owed }
 import ./fraction
 import ./groups
 import ./proofs/billing
+import ./proofs/downstream
 import ./proofs/equals
 import ./proofs/joining
 import ./proofs/rising
@@ -18,8 +19,8 @@ import ./proofs/spanning
 import ./proofs/subgroups
 import ./proofs/total
 import ./network {
-  are_alike, are_valid, can_be_built, connects_all, is_renumbering, is_true_of, price_of, reaches,
-  renumbered,
+  are_alike, are_twin_ends, are_valid, can_be_built, connects_all, is_renumbering, is_true_of,
+  price_of, reaches, renumbered,
 }
 import ./rounding
 import ./route { Route, position_of }
@@ -159,6 +160,22 @@ pub fn split_tree(member_count: Size, links: [Link]) -> Split fails Problem {
   // Each link is shared equally by just the members who are downstream of it.
   claim if succeeds { result.is_shared_downstream() }
 
+  // A member's bill has just the links between it and the source.
+  claim if succeeds {
+    every member in 1..=member_count {
+      bills.is_tree_bill(result.bill(member), result.links, member)
+    }
+  }
+
+  // Members in identical positions pay the same.
+  claim if succeeds {
+    every one in 1..=member_count {
+      every other in 1..=member_count {
+        if are_twin_ends(links, one, other) { result.numerator(one) == result.numerator(other) }
+      }
+    }
+  }
+
   // A bad link is refused, and a refusal's reason is true.
   claim if succeeds { are_valid(member_count, links) }
   claim if fails problem { is_true_of(problem, member_count, links) }
@@ -174,7 +191,11 @@ pub fn split_tree(member_count: Size, links: [Link]) -> Split fails Problem {
   charges = tree.charge_downstream(outward, found.stops)
   proof tree.runs_are_downstream(links, found, outward, charges)
   proof spanning.all_cost_the_same(links, outward)
-  settle(links, found, charges)
+  proof downstream.all_pay_for_their_way(links, found, outward, charges)
+  spec walked = found
+  split = settle(links, found, charges)
+  proof downstream.neighbors_pay_alike(links, walked, outward, split.charges, split.denominator())
+  split
 }
 
 fn settle(given: [Link], take found: Route, take charges: List<Charge>) -> Split fails Problem {
@@ -186,6 +207,11 @@ fn settle(given: [Link], take found: Route, take charges: List<Charge>) -> Split
 
   proved require cost_of(charges) == price_of(found.links(given))
   claim if fails { fails :cost_too_large and cost_of(charges) > Int.max_value() }
+  claim if succeeds {
+    result.charges == charges
+      and result.positions == found.positions
+      and billing.is_taken(given, found, result.links)
+  }
 
   links = found.links(given)
   cost = network.total_price(links)

@@ -113,6 +113,8 @@ pub spec fn connects_all(built: [Link], member_count: Int, given: [Link]) -> Boo
     and every member in 1..=member_count { reaches(built, member) }
 }
 
+pub spec fn touches(link: Link, place: Int) -> Bool { link.a == place or link.b == place }
+
 pub spec fn joins(link: Link, one: Int, other: Int) -> Bool {
   (link.a == one and link.b == other) or (link.a == other and link.b == one)
 }
@@ -147,6 +149,17 @@ pub spec fn is_matched(offers: [Link], member: Int, rival: Int) -> Bool {
     if (offer.a == member or offer.b == member) and not joins(offer, member, rival) {
       any reply in offers {
         joins(reply, rival, offer.a + offer.b - member) and reply.price <= offer.price
+      }
+    }
+  }
+}
+
+// Both hang off the same place at the same price, and have no link to anywhere else.
+pub spec fn are_twin_ends(links: [Link], one: Int, other: Int) -> Bool {
+  every own in links {
+    every twin in links {
+      if touches(own, one) and touches(twin, other) {
+        own.a + own.b - one == twin.a + twin.b - other and own.price == twin.price
       }
     }
   }
