@@ -46,3 +46,7 @@ pub spec fn is_tree_bill(bill: [Line], links: [Link], member: Int) -> Bool {
 pub spec fn user_count(link: Link, links: [Link]) -> Int {
   range_list(1, links.size + 1).count(member => is_downstream(member, link, links))
 }
+
+pub spec fn starts_with_fewest(bill: [Line]) -> Bool {
+  every index in 1..bill.size { bill[index - 1].payer_count < bill[index].payer_count }
+}

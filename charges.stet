@@ -41,3 +41,14 @@ pub spec fn owed(charges: [Charge], position: Int, denominator: Int) -> Int {
 pub spec fn divide_evenly(charges: [Charge], denominator: Int) -> Bool {
   denominator > 0 and every charge in charges { denominator % (charge.end - charge.start) == 0 }
 }
+
+// Of two charges that have a payer in common, the later has more payers.
+pub spec fn are_widening(charges: [Charge]) -> Bool {
+  every index, later in charges {
+    every before in 0..index {
+      if charges[before].start < later.end and later.start < charges[before].end {
+        charges[before].end - charges[before].start < later.end - later.start
+      }
+    }
+  }
+}

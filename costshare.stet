@@ -7,7 +7,7 @@ pub module
 must only panic explicitly
 
 import ./bills
-import ./charges { Charge, charged_for, cost_of, owed }
+import ./charges { Charge, are_widening, charged_for, cost_of, owed }
 import ./fraction
 import ./groups
 import ./proofs/billing
@@ -27,6 +27,7 @@ import ./route { Route, position_of }
 import ./rule
 import ./shares { Shares }
 import ./tree
+import ./proofs/itemizing
 
 pub type Fraction = fraction.Fraction
 pub type Link = network.Link
@@ -62,6 +63,9 @@ pub type Split {
 
   claim every member in 1..=@member_count { bills.names_used_links(@bill(member), @links, member) }
 
+  // A bill starts with what the fewest others share.
+  claim every member in 1..=@member_count { bills.starts_with_fewest(@bill(member)) }
+
   claim @links.size == @member_count and @positions.size == @member_count + 1
   claim every member in 1..=@member_count { 0 <= @positions[member] < @member_count }
   claim every charge in @charges { charge.end <= @member_count }
@@ -84,6 +88,13 @@ pub fn plan(member_count: Size, offers: [Link]) -> Split fails Problem {
   claim if succeeds {
     every member in 1..=member_count {
       rule.is_share(member_count, offers, member, result.numerator(member), result.denominator())
+    }
+  }
+
+  // The bills list just those rises, each under a link that leads out of the group.
+  claim if succeeds {
+    every member in 1..=member_count {
+      rule.is_bill(member_count, offers, member, result.bill(member))
     }
   }
 
@@ -135,6 +146,7 @@ pub fn plan(member_count: Size, offers: [Link]) -> Split fails Problem {
   split = settle(offers, found, charges)
 
   proof rising.all_follow_rule(offers, walked, prices, split.charges, split.denominator())
+  proof itemizing.all_follow_rule(offers, walked, prices, split.charges, split.links)
   proof subgroups.none_pays_more(offers, walked, prices, split.charges, split.denominator())
   proof equals.all_pay_alike(
     member_count,
@@ -200,7 +212,7 @@ pub fn split_tree(member_count: Size, links: [Link]) -> Split fails Problem {
 
 fn settle(given: [Link], take found: Route, take charges: List<Charge>) -> Split fails Problem {
   proved require found.follows(given)
-  proved require billing.are_branches(charges, found.stops)
+  proved require billing.are_branches(charges, found.stops) and are_widening(charges)
   proved require every index, stop in found.stops {
     charged_for(charges, index) == given[stop.link].price
   }
@@ -218,6 +230,7 @@ fn settle(given: [Link], take found: Route, take charges: List<Charge>) -> Split
   exact = shares.add_up(links.size, charges)
   proof total.shares_add_up(found.stops, found.positions, charges, exact.denominator.value())
   proof billing.all_are_paid_for(given, found, links, charges, exact.denominator.value())
+  proof billing.all_are_in_order(charges, links, found.positions)
   proof billing.all_are_used(given, found, links, charges)
   Split {
     member_count: links.size,

@@ -4,7 +4,7 @@
 // some members whom those links join to each other. A cheapest-first walk that enters a group
 // visits all of it before it leaves, so every group is a run of stops, and ends where the walk next
 // took a dearer link. So a group needs no list of its members, and only the stops' prices matter.
-import ./charges { Charge, charged_for, cost_of }
+import ./charges { Charge, are_widening, charged_for, cost_of }
 
 // Returns a charge for each group, which runs from the price at which it formed to the price at
 // which it joined another or the source. A group comes before any larger one that it's part of.
@@ -13,7 +13,7 @@ pub fn charge_groups(prices: [Int]) -> List<Charge> {
   claim every charge in result { is_group(charge, prices) }
   claim cost_of(result) == prices.sum()
   claim every stop, price in prices { charged_for(result, stop) == price }
-  claim are_stacked(result) and leave_no_gap(result, prices, 0)
+  claim are_stacked(result) and are_widening(result) and leave_no_gap(result, prices, 0)
 
   var charges = List<Charge>()
 
@@ -60,6 +60,7 @@ pub fn charge_groups(prices: [Int]) -> List<Charge> {
     ends[start] = end
   }
 
+  proof stacked_groups_widen(charges, prices)
   charges
 }
 
@@ -79,6 +80,7 @@ pub spec fn is_group(charge: Charge, prices: [Int]) -> Bool {
     and (every inside in charge.start + 1..charge.end { prices[inside] <= charge.from })
     and charge.to <= prices[charge.start]
     and (charge.end == prices.size or charge.to <= prices[charge.end])
+    and (charge.to == prices[charge.start] or charge.to == prices.get(charge.end))
 }
 
 // No member pays twice for the same rise in price.
@@ -107,4 +109,9 @@ spec fn is_next_as_dear(prices: [Int], stop: Int, end: Int) -> Bool {
   0 <= stop < end <= prices.size
     and (every inside in stop + 1..end { prices[inside] <= prices[stop] })
     and (end == prices.size or prices[end] >= prices[stop])
+}
+
+proof fn stacked_groups_widen(charges: [Charge], prices: [Int]) {
+  require are_stacked(charges), every charge in charges { is_group(charge, prices) }
+  claim are_widening(charges)
 }

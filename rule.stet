@@ -1,4 +1,5 @@
 // The spec's rule for sharing a planned network, in terms of the offers alone. Only claims use it.
+import ./bills { Line }
 import ./network { Link, are_joined, source }
 
 // The member's share is `numerator / denominator`: its part of each rise of one unit in the price,
@@ -16,6 +17,25 @@ pub spec fn is_share(
     })
     and numerator == all_prices()
       .sum(price => part(payer_count(member_count, offers, member, price), denominator))
+}
+
+// The bill has each rise that the member shares once, from the lowest up, and no line of zero.
+pub spec fn is_bill(member_count: Int, offers: [Link], member: Int, bill: [Line]) -> Bool {
+  (every line in bill { is_line(member_count, offers, member, line) })
+    and (every index in 1..bill.size { bill[index - 1].to <= bill[index].from })
+    and every price in all_prices() {
+      payer_count(member_count, offers, member, price) == 0
+        or any line in bill { line.from <= price < line.to }
+    }
+}
+
+// The line is shared by the member's group, and is for part of a link that leads out of it.
+pub spec fn is_line(member_count: Int, offers: [Link], member: Int, line: Line) -> Bool {
+  0 <= line.from < line.to <= line.link.price and every price in line.from..line.to {
+    line.payer_count == payer_count(member_count, offers, member, price)
+      and are_joined(up_to(offers, price), member, line.link.a)
+        != are_joined(up_to(offers, price), member, line.link.b)
+  }
 }
 
 // How many share the rise from this price with the member, itself included. That's its whole group

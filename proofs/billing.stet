@@ -1,6 +1,6 @@
 // Why the bills pay for each link exactly, and name only links that their members use.
-import ../bills { bill_of, line_of, names_used_links, toward }
-import ../charges { Charge, charged_for, divide_evenly, is_payer, owed }
+import ../bills { bill_of, line_of, names_used_links, starts_with_fewest, toward }
+import ../charges { Charge, are_widening, charged_for, divide_evenly, is_payer, owed }
 import ../network { Link, is_downstream, source, without_link }
 import ../route { Route, Stop, far_end, position_of }
 import ./joining
@@ -149,4 +149,21 @@ proof fn feeds_its_payers(stops: [Stop], charge: Charge, position: Int) {
   claim feeds(stops, charge.start, position)
 
   if position > charge.start { feeds_its_payers(stops, charge, stops[position].feeder) }
+}
+
+pub proof fn all_are_in_order(charges: [Charge], links: [Link], positions: [Int]) {
+  require are_widening(charges)
+  claim every member in 1..=links.size {
+    starts_with_fewest(bill_of(charges, links, position_of(member, positions)))
+  } by {
+    is_in_order(charges, links, position_of(member, positions))
+  }
+}
+
+proof fn is_in_order(charges: [Charge], links: [Link], position: Int) {
+  require are_widening(charges)
+  decreases charges.size
+  claim starts_with_fewest(bill_of(charges, links, position))
+
+  if charges.size > 0 { is_in_order(charges[..charges.size - 1], links, position) }
 }

@@ -140,7 +140,7 @@ pub proof fn groups_are_charged(
   }
 }
 
-proof fn is_whole_group(
+pub proof fn is_whole_group(
   offers: [Link],
   route: Route,
   prices: [Int],
@@ -153,6 +153,10 @@ proof fn is_whole_group(
   require 1 <= member <= route.stops.size,
     pays_at(charge, position_of(member, route.positions), price)
   claim payer_count(route.stops.size, offers, member, price) == charge.end - charge.start
+  claim every other in 0..=route.stops.size {
+    are_joined(up_to(offers, price), member, other)
+      == is_payer(charge, position_of(other, route.positions))
+  }
 
   built = up_to(offers, price)
   positions = route.positions
