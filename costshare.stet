@@ -13,6 +13,7 @@ import ./groups
 import ./proofs/billing
 import ./proofs/downstream
 import ./proofs/equals
+import ./proofs/itemizing
 import ./proofs/joining
 import ./proofs/rising
 import ./proofs/spanning
@@ -27,7 +28,6 @@ import ./route { Route, position_of }
 import ./rule
 import ./shares { Shares }
 import ./tree
-import ./proofs/itemizing
 
 pub type Fraction = fraction.Fraction
 pub type Link = network.Link
@@ -133,6 +133,8 @@ pub fn plan(member_count: Size, offers: [Link]) -> Split fails Problem {
     is_true_of(problem, member_count, offers) and problem is not :closes_loop(_)
   }
 
+  // The only recursion is the library's, which halves a long number to multiply or divide it.
+  claim never panics except ["deep recursion"]
   claim terminates
 
   network.check_links(member_count, offers)
@@ -193,6 +195,7 @@ pub fn split_tree(member_count: Size, links: [Link]) -> Split fails Problem {
   claim if fails problem { is_true_of(problem, member_count, links) }
 
   claim terminates
+  claim never panics except ["deep recursion"]
 
   network.check_links(member_count, links)
   found = route.walk(member_count, links, :depth_first)
@@ -246,6 +249,7 @@ fn settle(given: [Link], take found: Route, take charges: List<Charge>) -> Split
 pub fn Split.share(self, member: Int) -> Fraction {
   require 1 <= member <= @member_count
   claim result.equals(@numerator(member), @denominator())
+  claim never panics except [fraction.divided, "deep recursion"]
 
   fraction.reduced(@shares.numerators[@positions[member]], @shares.denominator)
 }
@@ -254,11 +258,14 @@ pub fn Split.share(self, member: Int) -> Fraction {
 pub fn Split.items(self, member: Int) -> List<Item> {
   require 1 <= member <= @member_count
 
+  // The items are the bill that the other claims are about.
   claim result.map(item => item.line()) == @bill(member)
 
   // Each item's amount is an equal part of its cost, and the amounts add up to the member's share.
   claim every item in result { item.is_equal_part(@denominator()) }
   claim result.sum(item => item.numerator(@denominator())) == @numerator(member)
+
+  claim never panics except [fraction.divided, "deep recursion"]
 
   var items = List<Item>()
   for index, charge in @charges {
@@ -302,6 +309,8 @@ pub fn Split.rounded_shares(self) -> List<Int> {
       )
     }
   }
+
+  claim never panics except ["deep recursion"]
 
   numerators = @positions[1..].map(position => @shares.numerators[position])
   prove numerators.map(numerator => numerator.value())

@@ -1,6 +1,6 @@
 // Adds up each member's part of the charges, exactly.
 import big { Integer, Nat }
-import ./charges { Charge, divide_evenly, owed, part_of }
+import ./charges { Charge, divide_evenly, owed, paid, part_of }
 
 // The share of the member at each position. With one denominator for all, adding is cheap.
 pub data Shares { numerators: List<Nat>, denominator: Nat }
@@ -8,6 +8,7 @@ pub data Shares { numerators: List<Nat>, denominator: Nat }
 pub fn add_up(member_count: Size, charges: [Charge]) -> Shares {
   proved require every charge in charges { charge.end <= member_count }
   claim result.numerators.size == member_count and result.are_exact(charges)
+  claim never panics except ["deep recursion"]
 
   denominator = common_denominator(charges)
   var numerators = List<Nat>(), running = Integer.from_int(0)
@@ -16,6 +17,8 @@ pub fn add_up(member_count: Size, charges: [Charge]) -> Shares {
     invariant running.value() == owed(charges, position - 1, denominator.value())
 
     running = running.add(change)
+    prove every charge in charges { paid(charge, position, denominator.value()) >= 0 }
+    prove running.value() >= 0
     if running.negative { panic("no charge is negative") }
     numerators.push(running.magnitude)
   }
