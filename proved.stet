@@ -1,7 +1,7 @@
 // Rules about several calls of the package. This file is only here for its proofs.
 import ./bills
 import ./costshare { Item, Link, Split, plan }
-import ./network { is_renumbering, renumbered }
+import ./network { is_renumbering, renumbered, stands_for }
 import ./proofs/equals
 
 // A share doesn't depend on how the members are numbered, or on the order of the offers, and so
@@ -34,6 +34,55 @@ pub proof fn renumbering_changes_no_share(
       (new_split.numerator(moved), new_split.denominator()),
     )
   }
+}
+
+// On a ring, each member has a link to the source at one price, and to the next member at another.
+// Moving everyone on by a place keeps those prices, so each pays what the next does.
+pub proof fn ring_pays_equally(member_count: Size, offers: [Link], spoke: Int, rim: Int) {
+  require member_count > 1
+  require every offer in offers {
+    1 <= offer.a <= member_count
+      and ((offer.b == 0 and offer.price == spoke)
+        or (offer.b == next(offer.a, member_count) and offer.price == rim))
+  }
+
+  require every member in 1..=member_count {
+    is_listed(offers, member, 0) and is_listed(offers, member, next(member, member_count))
+  }
+
+  claim if plan(member_count, offers) returns split {
+    every member in 1..member_count { split.numerator(member) == split.numerator(member + 1) }
+  }
+
+  numbers = range_list(2, member_count + 1) + [1]
+  prove range_list(1, member_count + 1) == [1] + range_list(2, member_count + 1)
+  prove every member in 1..=member_count {
+    renumbered(member, numbers) == next(member, member_count)
+  }
+
+  prove every offer in offers {
+    after = next(offer.a, member_count)
+    is_listed(offers, after, 0) and is_listed(offers, after, next(after, member_count))
+  }
+
+  prove every other in offers {
+    any offer in offers {
+      stands_for(other, offer, numbers) and offer.price <= other.price
+    }
+  } by {
+    before = if other.a > 1 { other.a - 1 } else { member_count }
+    prove is_listed(offers, before, 0) and is_listed(offers, before, next(before, member_count))
+  }
+
+  prove is_renumbering(numbers, member_count, offers, offers)
+}
+
+spec fn is_listed(offers: [Link], a: Int, b: Int) -> Bool {
+  any offer in offers { offer.a == a and offer.b == b }
+}
+
+spec fn next(member: Int, member_count: Int) -> Int {
+  if member < member_count { member + 1 } else { 1 }
 }
 
 // Ask for every member's items. Those that name a link add up to exactly its price.
