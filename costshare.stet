@@ -142,6 +142,8 @@ pub fn plan(member_count: Size, offers: [Link]) -> Split fails Problem {
   prices = found.links(offers).map(link => link.price)
   charges = groups.charge_groups(prices)
   spec walked = found
+
+  // The walk connects everyone at the least cost, and each group is a branch of its tree.
   proof joining.along_walk(offers, offers, walked.stops, walked.positions, walked.strategy)
   proof subgroups.none_is_cheaper(offers, walked, prices, charges)
   proof billing.groups_are_branches(offers, walked, prices, charges)

@@ -38,9 +38,7 @@ pub fn check_links(member_count: Size, links: [Link]) fails Problem {
   claim if fails problem { is_true_of(problem, member_count, links) }
   claim never fails :cost_too_large
 
-  for index, link in links {
-    invariant are_valid(member_count, links[..index])
-
+  for link in links {
     if not (source <= link.a <= member_count and source <= link.b <= member_count) {
       fail :unknown_place(link)
     }

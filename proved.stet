@@ -100,10 +100,6 @@ pub proof fn items_pay_for_link(split: Split, all_items: [List<Item>], link: Lin
   } by {
     lines_pay_the_same(items, link, denominator)
   }
-
-  prove all_items.map(items => paid_toward(items, link, denominator))
-    == range_list(1, split.member_count + 1)
-      .map(member => bills.toward(split.bill(member), link, denominator))
 }
 
 spec fn paid_toward(items: [Item], link: Link, denominator: Int) -> Int {

@@ -27,13 +27,6 @@ pub spec fn is_branch(charge: Charge, stops: [Stop]) -> Bool {
 pub proof fn groups_are_branches(offers: [Link], route: Route, prices: [Int], charges: [Charge]) {
   require is_plan(offers, route, prices, charges)
   claim are_branches(charges, route.stops)
-
-  prove every charge in charges {
-    every inside in charge.start + 1..charge.end { route.stops[inside].feeder >= charge.start }
-  } by {
-    prove prices[inside] <= charge.from
-    leaving_is_dear(offers, route, prices, charges, offers[route.stops[inside].link])
-  }
 }
 
 pub proof fn links_differ(given: [Link], route: Route, links: [Link]) {
@@ -120,6 +113,8 @@ pub proof fn payer_is_downstream(
   stops = route.stops
   positions = route.positions
   feeds_its_payers(stops, charge, position_of(member, positions))
+
+  // Any other link has both of its ends below that stop, or neither.
   prove every index, link in links {
     index == charge.start
       or feeds(stops, charge.start, position_of(link.a, positions))
@@ -155,15 +150,5 @@ pub proof fn all_are_in_order(charges: [Charge], links: [Link], positions: [Int]
   require are_widening(charges)
   claim every member in 1..=links.size {
     starts_with_fewest(bill_of(charges, links, position_of(member, positions)))
-  } by {
-    is_in_order(charges, links, position_of(member, positions))
   }
-}
-
-proof fn is_in_order(charges: [Charge], links: [Link], position: Int) {
-  require are_widening(charges)
-  decreases charges.size
-  claim starts_with_fewest(bill_of(charges, links, position))
-
-  if charges.size > 0 { is_in_order(charges[..charges.size - 1], links, position) }
 }

@@ -11,10 +11,7 @@ pub proof fn gcd_scales(a: Int, b: Int, factor: Int) {
   decreases b
   claim gcd(a * factor, b * factor) == gcd(a, b) * factor
 
-  if b > 0 {
-    prove (a * factor) % (b * factor) == (a % b) * factor
-    gcd_scales(b, a % b, factor)
-  }
+  if b > 0 { gcd_scales(b, a % b, factor) }
 }
 
 // The two fractions are a/b and c/d.

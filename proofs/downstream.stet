@@ -86,11 +86,6 @@ proof fn users_are_counted(
   claim user_count(link, links) == charge.end - charge.start by {
     payers_are_users(given, route, links, charges, charge)
     count_of_run(route.stops, route.positions, charge)
-    count_same(
-      members(route.stops),
-      member => is_downstream(member, link, links),
-      member => is_payer(charge, position_of(member, route.positions)),
-    )
   }
 }
 
@@ -113,7 +108,6 @@ proof fn others_do_without(
     others_do_without(given, route, links, charges, charge, feeder)
   }
 
-  joining.to_itself(others, source)
   joining.from_either_end(others, links[position], source)
 }
 
@@ -163,8 +157,6 @@ proof fn end_pays_alone(
     == owed(charges, feeder, denominator) + charged_for(charges, stop) * denominator
 
   prove route.stops[stop].feeder == feeder and touches(links[stop], member)
-  prove stop + 1 == links.size or not touches(links[stop + 1], member)
-  prove stop + 1 == links.size or route.stops[stop + 1].feeder < stop
   adds_own_link(charges, stop, feeder, denominator)
 }
 

@@ -29,7 +29,6 @@ pub proof fn all_pay_alike(
     prove every member in 1..=member_count {
       numerator(renumbered(member, numbers)) == numerator(member)
     } by {
-      stays_member(numbers, member_count, member)
       keeps_share(
         numbers,
         member_count,
@@ -108,7 +107,6 @@ proof fn sums_are_in_proportion(
   require every price in prices { a * f(price) == b * g(price) }
   claim a * prices.sum(f) == b * prices.sum(g)
 
-  sum_scaled(prices, a, f, price => a * f(price))
   sum_scaled(prices, b, g, price => a * f(price))
 }
 
@@ -129,7 +127,6 @@ proof fn keeps_payer_count(
   built = up_to(offers, price)
   new_built = up_to(others, price)
   members = range_list(1, member_count + 1)
-  prove is_renumbering(numbers, member_count, built, new_built)
   keeps_paths(numbers, member_count, built, new_built, member, source)
   prove every other in members {
     are_joined(built, member, other) == are_joined(new_built, moved, renumbered(other, numbers))
@@ -158,11 +155,8 @@ proof fn keeps_paths(
 
   prove every other in others {
     are_joined(others, other.a, new_to) == are_joined(others, other.b, new_to)
-  } by {
-    joining.from_either_end(others, other, new_to)
   }
 
-  joining.to_itself(others, new_to)
   joining.not_across(
     links,
     place => are_joined(others, renumbered(place, numbers), new_to),
@@ -174,12 +168,9 @@ proof fn keeps_paths(
     are_joined(links, former(renumbered(link.a, numbers), numbers), to)
       == are_joined(links, former(renumbered(link.b, numbers), numbers), to)
   } by {
-    can_be_undone(numbers, member_count, link.a)
-    can_be_undone(numbers, member_count, link.b)
     joining.from_either_end(links, link, to)
   }
 
-  can_be_undone(numbers, member_count, from)
   can_be_undone(numbers, member_count, to)
   joining.to_itself(links, to)
   joining.not_across(
@@ -197,8 +188,6 @@ spec fn former(place: Int, numbers: [Int]) -> Int {
 proof fn can_be_undone(numbers: [Int], member_count: Int, place: Int) {
   require is_permutation(numbers, range_list(1, member_count + 1))
   claim former(renumbered(place, numbers), numbers) == place
-
-  permutation_distinct(numbers, range_list(1, member_count + 1), number => number)
 }
 
 pub proof fn stays_member(numbers: [Int], member_count: Int, member: Int) {

@@ -1,7 +1,6 @@
 // Why a planned network's bills list the rising price, group by group.
 import ../bills { bill_of, line_of }
 import ../charges { Charge, is_payer }
-import ../groups { are_stacked }
 import ../network { Link, are_joined }
 import ../route { Route, position_of }
 import ../rule { all_prices, is_bill, is_line, payer_count, up_to }
@@ -32,7 +31,6 @@ pub proof fn all_follow_rule(
       charge_is_line(offers, route, prices, charges, links, charge, member)
     }
 
-    lines_rise(charges, links, position)
     prove every price in all_prices() {
       payer_count(links.size, offers, member, price) == 0
         or any charge in charges { pays_at(charge, position, price) }
@@ -58,9 +56,6 @@ proof fn charge_is_line(
   claim is_line(links.size, offers, member, line_of(charge, links))
 
   link = links[charge.start]
-  prove link == offers[route.stops[charge.start].link]
-  prove is_payer(charge, position_of(link.a, route.positions))
-    != is_payer(charge, position_of(link.b, route.positions))
   prove every price in charge.from..charge.to {
     charge.end - charge.start == payer_count(links.size, offers, member, price)
       and are_joined(up_to(offers, price), member, link.a)
@@ -68,14 +63,4 @@ proof fn charge_is_line(
   } by {
     is_whole_group(offers, route, prices, charges, charge, member, price)
   }
-}
-
-proof fn lines_rise(charges: [Charge], links: [Link], position: Int) {
-  require are_stacked(charges)
-  decreases charges.size
-
-  spec bill = bill_of(charges, links, position)
-  claim every index in 1..bill.size { bill[index - 1].to <= bill[index].from }
-
-  if charges.size > 0 { lines_rise(charges[..charges.size - 1], links, position) }
 }

@@ -78,7 +78,6 @@ pub proof fn from_either_end(links: [Link], link: Link, place: Int) {
   by_link(links, link)
   both_ways(links, link.a, link.b)
   through(links, link.a, link.b, place)
-  through(links, link.b, link.a, place)
 }
 
 // Any links that include those which a walk took join its stops to the source.
@@ -125,7 +124,6 @@ proof fn back_to_source(
 
   stop = stops[index]
   from_either_end(links, given[stop.link], source)
-  to_itself(links, source)
   if stop.feeder >= 0 {
     back_to_source(links, given, stops, positions, strategy, stop.feeder)
   }
@@ -160,12 +158,8 @@ pub proof fn around_spare_links(given: [Link], route: Route) {
     }
   } by {
     others = given.without(index)
-    prove every stop in route.stops { others.has(given[stop.link]) } by {
-      prove others[stop.link - Int(stop.link > index)] == given[stop.link]
-    }
 
     along_walk(others, given, route.stops, route.positions, route.strategy)
-    to_itself(others, source)
     both_ways(others, spare.b, source)
     through(others, spare.a, source, spare.b)
   }

@@ -69,6 +69,8 @@ proof fn follows_rule(
         == charges.sum(charge => paid_at(charge, position, price, denominator))
   } by {
     groups_are_charged(offers, route, prices, charges, member, price)
+
+    // A member's charges are for different rises, so at most one term of the sum isn't 0.
     pays_once(charges, position, price, denominator)
   }
 
@@ -183,11 +185,6 @@ pub proof fn is_whole_group(
   }
 
   count_of_run(route.stops, positions, charge)
-  count_same(
-    members(route.stops),
-    other => are_joined(built, member, other),
-    other => is_payer(charge, position_of(other, positions)),
-  )
 }
 
 proof fn joins_first_payer(
@@ -210,7 +207,8 @@ proof fn joins_first_payer(
   joining.to_itself(up_to(offers, price), first)
   if position > charge.start {
     stop = route.stops[position]
-    prove prices[position] <= price
+
+    // The stop's link is too cheap to leave the group, so its feeder is a payer too.
     leaving_is_dear(offers, route, prices, charges, offers[stop.link])
     joins_first_payer(offers, route, prices, charges, charge, stop.feeder, price)
     joining.from_either_end(up_to(offers, price), offers[stop.link], first)
@@ -232,11 +230,12 @@ proof fn uncharged_is_connected(
 
   stop = route.stops[position]
   prove not is_charged(charges, position, price) and prices[position] <= price
+
+  // Any group that was charged with the feeder in it would have this member in it too.
   leaving_is_dear(offers, route, prices, charges, offers[stop.link])
   if stop.feeder >= 0 {
     uncharged_is_connected(offers, route, prices, charges, stop.feeder, price)
   }
 
-  joining.to_itself(up_to(offers, price), source)
   joining.from_either_end(up_to(offers, price), offers[stop.link], source)
 }

@@ -7,6 +7,7 @@ pub proof fn all_cost_the_same(given: [Link], outward: [Link]) {
   claim every own: List<Link> {
     if connects_all(own, given.size, given) { price_of(own) == price_of(given) }
   } by {
+    // Such a network is the given links in another order.
     needs_every_link(given, own)
   }
 }
@@ -41,8 +42,6 @@ proof fn each_reaches_one(own: [Link], member_count: Int) {
         member => reaches(own, member),
         member => reaches(before, member),
       )
-    } else {
-      count_same(members, member => reaches(own, member), member => reaches(before, member))
     }
   }
 }

@@ -67,6 +67,7 @@ pub proof fn none_is_cheaper(offers: [Link], route: Route, prices: [Int], charge
   claim every own: List<Link> {
     if connects_all(own, route.stops.size, offers) { cost_of(charges) <= price_of(own) }
   } by {
+    // As for a subgroup, none of its links undercuts a group that it enters.
     prove every link in own { outlasts(link, route.positions, charges) } by {
       leaving_is_dear(offers, route, prices, charges, link)
     }
