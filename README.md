@@ -41,23 +41,45 @@ Prices are whole numbers of any unit, such as cents. `plan` and `split_tree` fai
 Planning for 2,000 members with every pair priced takes about 0.3 s. The longest fractions come from one long street, where memory grows with the square of its length: 5,000 members are split in 20 ms, and 30,000 need about 1 GB.
 
 ## What's proved
+For both `plan` and `split_tree`:
 - The links that are returned were all given, and connect every member to the source.
 - The exact shares add up to the price of those links, and none is negative.
-- After `plan`, take any network that could be built from the offers and is connected to the source. The members on it pay no more together than it would cost. With everyone on it, that also means that no network is cheaper than the one planned.
-- After `plan`, two members pay the same if each has the same best price as the other to every third place.
-- After `split_tree`, each link's whole price is shared equally by just the members downstream of it.
-- Each item's amount is an equal part of what the item shares, and a member's items add up to its share.
-- The rounded shares add up to the cost, and each is the exact share rounded down or up.
-- A bad link is always refused. A network of good links, with at least one for each member, is refused only if some members have no way to the source, if a tree has a link too many, or if some price times the number of members wouldn't fit in an Int.
-- `plan` and `split_tree` come to an end, and no index or sum in the package goes out of range.
+- Each item's amount is an equal part of what the item shares, and a member's items add up to its share. They're listed from the fewest payers to the most.
+- Each item names a link of the network that's between its member and the source. Over everyone's bills, the items that name a link add up to exactly its price.
+- The rounded shares add up to the cost, and each is the exact share rounded down or up. The largest fractions go up, and among equal ones, the lowest-numbered member's.
 
-The proofs rely on the standard library's claims, and the longer arguments are in proofs/. Putting a fraction in lowest terms uses a `gcd` that isn't proved, so that it keeps the value is checked on every call.
+After `plan`:
+- Each share is exactly that of the rising price above, and the bill lists just those rises, each under a link that leads out of the group that shares it. rule.stet states this from the offers alone.
+- Take any network that could be built from the offers and is connected to the source. The members on it pay no more together than it would cost. With everyone on it, that also means that no network is cheaper than the one planned.
+- Two members pay the same if each has the same best price as the other to every third place, or if a renumbering that keeps all best prices puts one in the other's place. So everyone on a ring pays the same.
+- Two plans that differ only in the members' numbers or the order of the offers give everyone the same share.
+
+After `split_tree`:
+- A member's bill has each link between it and the source once, and no other. Each link's whole price is shared equally by just the members downstream of it.
+- Two members pay the same if they hang off one place at one price, and feed nobody.
+
+A call is refused only for one of these reasons, and only if none above it applies:
+1. A link is bad. The one that's named is the first bad one, and has the fault that's named. A bad link is never accepted.
+2. There are fewer links than members.
+3. Some members have no way to the source. Just those are named, in order.
+4. An existing tree has a link too many. The one that's named is on a loop.
+5. Every network that connects everyone costs more than an Int holds.
+
+`plan` and `split_tree` come to an end, and no index or sum in the package goes out of range. Those two and `rounded_shares` never panic, unless memory or stack runs out.
+
+A `Fraction`'s `add` and `compare` are exact at any size, and fractions that are `==` are the same amount.
+
+### Where the proofs stop
+- They rely on the claims of Stet's standard library and of `big`, and on some code there that isn't proved.
+- `big`'s `gcd` is only tested. That a fraction is in lowest terms, and so that equal amounts are `==`, is proved on the condition that it's right. That reducing a fraction keeps its value is checked on every call, and would panic. `share` and `items` have no other panic for a member, unless memory or stack runs out.
+- That `share` and `items` are asked about a member is checked on every call.
+
+The main claims are in costshare.stet, and those about several calls are in proved.stet. The longer arguments are in proofs/.
 
 ## What's only tested
-These are compared with slow, plain versions on generated networks, or checked on examples.
-- That a plan's shares are exactly those of the rising price above, and which link each item names.
-- That renumbering the members or reordering the offers changes nobody's share, so that everyone on a ring pays the same.
-- Which link is built in a tie, which shares are rounded up, and the order of a bill's items.
-- That a cost is refused only if it really is too large, that everyone who's cut off is named, and that the link named for a loop is on one.
-- A `Fraction`'s own arithmetic and printing, and that it's in lowest terms.
-- That the package's checks of its own arithmetic, which would panic, never fail.
+- Which link is built in a tie.
+- Which fault is named if one link has several.
+- That `gcd` is right and that `to_float` gives the nearest float, on generated fractions of some hundreds of digits.
+- How a `Fraction` or a `Problem` is printed, and the demo.
+
+The tests also compare links, bills, shares and rounding with slow, plain versions, on generated networks of up to 60 members whose costs reach the limit of an Int. test/large.stet does so for each member's share, with 2,000 and 5,000 members. The times and the memory above were measured by hand, and no test holds the package to them.
