@@ -196,6 +196,11 @@ pub fn split_tree(member_count: Size, links: [Link]) -> Split fails Problem {
   claim if succeeds { are_valid(member_count, links) }
   claim if fails problem { is_true_of(problem, member_count, links) }
 
+  // A loop is reported before a cost is.
+  claim if fails :cost_too_large {
+    links.size == member_count and price_of(links) > Int.max_value()
+  }
+
   claim terminates
   claim never panics except ["deep recursion"]
 

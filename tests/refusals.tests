@@ -64,3 +64,8 @@ test "all who are cut off are named, before a loop or a cost is" (town: Town, at
     expect call.refusal(town.member_count(), links) == Problem.cut_off(cut_off)
   }
 }
+
+test "a loop is reported before a cost is" {
+  links = [link(0, 1, Int.max_value()), link(1, 2, 9), link(1, 2, 9)]
+  expect split_tree(2, links) fails :closes_loop(link(1, 2, 9))
+}
