@@ -13,6 +13,13 @@ test "the largest fractions are rounded up" {
   expect split.rounded_shares() == [0, 0, 1, 1]
 }
 
+test "one street's odd unit isn't billed to another street" {
+  // Each street costs 111, so everyone's exact share is 55 1/2.
+  links = [link(0, 1, 101), link(1, 2, 10), link(0, 3, 101), link(3, 4, 10)]
+  expect plan(4, links).rounded_shares() == [0, 56, 55, 56, 55]
+  expect split_tree(4, links).rounded_shares() == [0, 56, 55, 56, 55]
+}
+
 expect plan(0, []).rounded_shares() == [0]
 expect plan(1, [link(0, 1, Int.max_value())]).rounded_shares() == [0, Int.max_value()]
 
