@@ -1,8 +1,18 @@
 // Rules about several calls of the package. This file is only here for its proofs.
 import ./bills
 import ./costshare { Item, Link, Split, plan }
-import ./network { is_renumbering, renumbered, stands_for }
+import ./network { can_be_built, is_renumbering, price_of, reaches, renumbered, stands_for }
 import ./proofs/equals
+
+// Even in whole units, no subgroup pays more than a network of its own would cost.
+pub proof fn rounding_overcharges_no_subgroup(member_count: Size, offers: [Link], own: List<Link>) {
+  require can_be_built(own, offers)
+  claim if plan(member_count, offers) returns split and split.rounded_shares() returns amounts {
+    range_list(1, member_count + 1)
+        .sum(member => if reaches(own, member) { amounts[member] } else { 0 })
+      <= price_of(own)
+  }
+}
 
 // A share doesn't depend on how the members are numbered, or on the order of the offers, and so
 // not on which link is built in a tie.

@@ -13,6 +13,14 @@ pub fn total(amounts: [Fraction]) -> Fraction {
   sum
 }
 
+pub fn subgroups(member_count: Size) -> List<List<Int>> {
+  members = List.filled_by(member_count, index => index + 1)
+  List.filled_by(
+    1 << member_count,
+    chosen => members.filter(member => ((chosen >> (member - 1)) & 1) == 1),
+  )
+}
+
 // There are few places and prices, so that ties, free links and rival offers are common.
 type Place = Int where 0 <= it <= 6
 type Price = Int where 0 <= it <= 9

@@ -1,5 +1,6 @@
 import costshare { Fraction, Split, plan, split_tree }
-import ./helpers { Sketch, Town, link, shares }
+import random
+import ./helpers { Sketch, Town, link, shares, subgroups }
 import ./model
 
 test "a unit that's left over goes to the lowest number among equals" {
@@ -44,5 +45,32 @@ test "each unit that's left over goes to whoever is furthest short" (town: Town)
     split_tree(town.member_count(), town.tree()),
   ] {
     expect split.rounded_shares() == [0] + model.rounded(shares(split), split.cost)
+  }
+}
+
+// Low prices leave a subgroup little to gain by staying, so that one unit can tip it.
+test "no subgroup's rounded shares come to more than its own network would" (seed: u64) {
+  var rng = random.new(seed)
+  for _ in 0..20 {
+    sketch = Sketch {
+      feeds: List.filled_by(6, _ => (rng.below(7), rng.below(4))),
+      extras: List.filled_by(rng.below(3), _ => (rng.below(7), rng.below(7), rng.below(4))),
+      seed,
+    }
+
+    offers = sketch.offers()
+    amounts = plan(6, offers).rounded_shares()
+    for subgroup in subgroups(6) {
+      alone = model.cost_alone(6, subgroup, offers) else continue
+      expect subgroup.sum(member => amounts[member]) <= alone
+    }
+  }
+}
+
+test "after rounding, each branch of a tree still pays for all of its own links" (town: Town) {
+  amounts = split_tree(town.member_count(), town.tree()).rounded_shares()
+  for _, branch in model.users_of(town.tree()) {
+    own = town.tree().filter(each => branch.has(each.a) or branch.has(each.b))
+    expect branch.sum(member => amounts[member]) >= own.sum(each => each.price)
   }
 }

@@ -1,5 +1,5 @@
 import costshare { Fraction, Link, plan }
-import ./helpers { Sketch, link, shares, total }
+import ./helpers { Sketch, link, shares, subgroups, total }
 import ./model
 
 test "three neighbors share a main line" {
@@ -21,10 +21,8 @@ test "a share is what the rising price adds up to" (sketch: Sketch) {
 test "no subgroup would pay less alone" (sketch: Sketch) {
   offers = sketch.offers()
   split = plan(sketch.member_count(), offers)
-  members = List.filled_by(split.member_count, index => index + 1)
-  for chosen in 0..(1 << members.size) {
-    subgroup = members.filter(member => ((chosen >> (member - 1)) & 1) == 1)
-    alone = model.cost_alone(members.size, subgroup, offers) else continue
+  for subgroup in subgroups(split.member_count) {
+    alone = model.cost_alone(split.member_count, subgroup, offers) else continue
     expect total(subgroup.map(member => split.share(member))).compare(Fraction(alone)) <= 0
   }
 }
