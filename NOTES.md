@@ -4,13 +4,13 @@
 - **Does "every possible link" mean every pair?** Taken as every link that could be built. A pair that isn't listed can't be linked directly, and a complete list is just one case of that.
 - **What are "identical positions"?** Taken as two members who are offered the same prices to every other place, or more widely, where a renumbering that keeps all prices would put one in the other's place, as on a ring. For an existing tree, only its links count, so it's two members who hang off the same place at the same price, and feed nobody.
 - **May a network have a junction that pays nothing?** The spec names only members and the source, so it may not.
-- **Should shares be rounded?** The spec speaks only of exact shares, which can't always be paid. So there's also `rounded_shares`, which keeps rules 2 and 3, and can miss 4 and 5 by the rounding.
+- **Should shares be rounded?** The spec speaks only of exact shares, which can't always be paid. So there's also `rounded_shares`, which keeps rules 2, 3 and 4. It can miss rule 5 by a unit, since three equal members can't share 100 in whole units. The alternative is equal amounts that don't add up to the cost.
 
 ## Rules that must always hold
 1. The links that we're told to build were all on offer, and connect every one of us to the source.
 2. Our exact shares add up to the cost of the network.
 3. Nobody's share is negative.
-4. In a newly planned network, no subgroup of us pays more than a network of its own would cost.
+4. In a newly planned network, no subgroup of us pays more than a network of its own would cost, whether we pay exact or rounded shares.
 5. Two of us in identical positions pay the same.
 6. In an existing tree, I pay for just the links between me and the source, and for each of them the same as everyone else who uses it.
 7. The items on my bill add up to my share.
@@ -23,5 +23,5 @@
 - With fewer links than members, the refusal says just that, and doesn't name who's cut off.
 - A bad link is refused even if it wouldn't have been built, and the first one in the list is named. That comes before any other refusal. If it has several faults, an unknown end comes first, and its price last.
 - In an existing tree, a member who's cut off is reported before a loop is. A cost that's too large is reported last of all.
-- When shares are rounded, the largest fractions go up, and among equal ones, the lowest-numbered member's.
+- When shares are rounded, the largest fractions go up, and among equal ones, the lowest-numbered member's. But a group that shares an item always covers the items that only its members share, so a smaller fraction in it may go up ahead of a larger one outside.
 - A planned network's bill has no items of zero. An existing tree's lists a free link too.

@@ -34,7 +34,7 @@ Picture a price that rises from 0, with each link built as the price reaches it,
 | `split.links`, `split.cost` | The links, from the source outward, and their total price. |
 | `split.share(member)` | A member's exact share, as a `Fraction`, which has `numerator`, `denominator`, `add`, `compare` and `to_float`. Make one to compare with by `Fraction(160, 3)`. |
 | `split.items(member)` | The lines of a member's bill: a link, a part of its price, how many share that part, and what each pays. |
-| `split.rounded_shares()` | Whole amounts that add up to the cost, indexed by place. Each is less than a unit from the exact share, so equal shares may end up a unit apart, and a subgroup may be over by less than a unit a member. |
+| `split.rounded_shares()` | Whole amounts that add up to the cost, indexed by place. Each is less than a unit from the exact share, so equal shares may end up a unit apart. A group always covers the items that only its members share, so after `plan`, still no subgroup would pay less alone. |
 
 Prices are whole numbers of any unit, such as cents. `plan` and `split_tree` fail with a `Problem` if a link has an unknown end, the same place at both ends or a negative price, if somebody can't be connected, or if the cost doesn't fit in an Int. `split_tree` also refuses a loop. Asking `share` or `items` about a number that isn't a member's panics.
 
@@ -46,11 +46,11 @@ For both `plan` and `split_tree`:
 - The exact shares add up to the price of those links, and none is negative.
 - Each item's amount is an equal part of what the item shares, and a member's items add up to its share. They're listed from the fewest payers to the most.
 - Each item names a link of the network that's between its member and the source. Over everyone's bills, the items that name a link add up to exactly its price.
-- The rounded shares add up to the cost, and each is the exact share rounded down or up. The largest fractions go up, and among equal ones, the lowest-numbered member's.
+- The rounded shares add up to the cost, and each is the exact share rounded down or up. Each group that shares an item covers all the items that nobody else shares. A share goes up only for such a group that has no unit to spare, and there the largest fractions go up, and among equal ones, the lowest-numbered member's.
 
 After `plan`:
 - Each share is exactly that of the rising price above, and the bill lists just those rises, each under a link that leads out of the group that shares it. rule.stet states this from the offers alone.
-- Take any network that could be built from the offers and is connected to the source. The members on it pay no more together than it would cost. With everyone on it, that also means that no network is cheaper than the one planned.
+- Take any network that could be built from the offers and is connected to the source. The members on it pay no more together than it would cost, in exact shares or in rounded ones. With everyone on it, that also means that no network is cheaper than the one planned.
 - Two members pay the same if each has the same best price as the other to every third place, or if a renumbering that keeps all best prices puts one in the other's place. So everyone on a ring pays the same.
 - Two plans that differ only in the members' numbers or the order of the offers give everyone the same share.
 

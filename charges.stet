@@ -52,3 +52,32 @@ pub spec fn are_widening(charges: [Charge]) -> Bool {
     }
   }
 }
+
+// Of two charges that have a payer in common, the later has all the payers of the earlier.
+pub spec fn are_nested(charges: [Charge]) -> Bool {
+  every index, later in charges {
+    every before in 0..index {
+      if charges[before].start < later.end and later.start < charges[before].end {
+        is_within(charges[before], later.start, later.end)
+      }
+    }
+  }
+}
+
+pub spec fn is_within(charge: Charge, start: Int, end: Int) -> Bool {
+  start <= charge.start and charge.end <= end
+}
+
+// The cost of the charges that only the members at these positions share.
+pub spec fn cost_within(charges: [Charge], start: Int, end: Int) -> Int {
+  charges.sum(charge => if is_within(charge, start, end) { charge.to - charge.from } else { 0 })
+}
+
+// How much more the payers of the charge `group` pay than that.
+pub spec fn surplus(group: Charge, charges: [Charge], amounts: [Int]) -> Int {
+  sum_between(amounts, group.start, group.end) - cost_within(charges, group.start, group.end)
+}
+
+pub spec fn sum_between(amounts: [Int], start: Int, end: Int) -> Int {
+  if 0 <= start <= end <= amounts.size { amounts[start..end].sum() } else { 0 }
+}

@@ -7,7 +7,7 @@ pub module
 must only panic explicitly
 
 import ./bills
-import ./charges { Charge, are_widening, charged_for, cost_of, owed }
+import ./charges { Charge, are_nested, are_widening, charged_for, cost_of, is_payer, owed, surplus }
 import ./fraction
 import ./groups
 import ./proofs/billing
@@ -46,6 +46,9 @@ pub type Split {
 
   // For each place, the index in `links` of the link that reaches it.
   positions: List<Int>,
+
+  // For each link, the member that it reaches.
+  members: List<Int>,
   charges: List<Charge>,
   shares: Shares,
 }
@@ -246,6 +249,7 @@ fn settle(given: [Link], take found: Route, take charges: List<Charge>) -> Split
     member_count: links.size,
     links,
     cost,
+    members: found.stops.map(stop => Int(stop.member)),
     positions: found.positions,
     charges,
     shares: exact,
@@ -296,7 +300,9 @@ pub fn Split.items(self, member: Int) -> List<Item> {
 
 // Returns a whole amount for each place to pay, so item 0, which is the source's, is 0. They add up
 // to the cost, and each is the exact share rounded down or up. The largest fractions are rounded
-// up, and among equal ones the lowest-numbered member's, so equal shares may end up a unit apart.
+// up, and among equal ones the lowest-numbered member's, except that a group always covers the
+// items that only its members share. So after `plan`, still no subgroup would pay less alone, but
+// equal shares may end up a unit apart.
 pub fn Split.rounded_shares(self) -> List<Int> {
   // The amounts add up to the cost, and each is the exact share rounded down or up.
   claim result.size == @member_count + 1 and result[source] == 0 and result.sum() == @cost
@@ -304,25 +310,23 @@ pub fn Split.rounded_shares(self) -> List<Int> {
     rounding.is_rounded(result[member], @numerator(member), @denominator())
   }
 
-  // The largest fractions go up, and among equal ones, the lowest-numbered member's.
-  claim every one in 1..=@member_count {
-    every other in one + 1..=@member_count {
-      rounding.are_rounded_in_turn(
-        result[one],
-        @numerator(one),
-        result[other],
-        @numerator(other),
-        @denominator(),
-      )
+  // Each group that shares an item covers all the items that nobody else shares.
+  claim every group in @charges { @surplus(group, result) >= 0 }
+
+  // A share goes up only for a group that has no unit to spare. In that group the largest fractions
+  // go up, and among equal ones, the lowest-numbered member's.
+  claim every member in 1..=@member_count {
+    if @is_up(member, result) {
+      any group in @charges {
+        @surplus(group, result) == 0 and @is_in_turn(member, group, result)
+      }
     }
   }
 
   claim never panics except ["deep recursion"]
 
-  numerators = @positions[1..].map(position => @shares.numerators[position])
-  prove numerators.map(numerator => numerator.value())
-    == range_list(1, @member_count + 1).map(member => @numerator(member))
-  [0] + rounding.round_to_total(numerators, @shares.denominator, @cost)
+  amounts = rounding.round_by_group(@shares, @charges, @members)
+  [0] + @positions[1..].map(position => amounts[position])
 }
 
 // The claims are written in these terms.
@@ -355,6 +359,30 @@ pub spec fn Item.line(self) -> Line {
 
 pub spec fn Split.is_shared_downstream(self) -> Bool {
   tree.are_downstream(@charges, @links, @positions) and position_of(source, @positions) < 0
+}
+
+// How much more a charge's payers pay than the cost of the items that nobody else shares.
+spec fn Split.surplus(self, group: Charge, amounts: [Int]) -> Int {
+  surplus(group, @charges, @members.map(member => amounts.get(member) else 0))
+}
+
+spec fn Split.is_up(self, member: Int, amounts: [Int]) -> Bool {
+  (amounts.get(member) else 0) > @numerator(member) / @denominator()
+}
+
+// The member is in the group, and whoever there is ahead of it was rounded up.
+spec fn Split.is_in_turn(self, member: Int, group: Charge, amounts: [Int]) -> Bool {
+  is_payer(group, position_of(member, @positions)) and every other in 1..=@member_count {
+    if is_payer(group, position_of(other, @positions))
+        and rounding.is_ahead(
+          other,
+          @numerator(other) % @denominator(),
+          member,
+          @numerator(member) % @denominator(),
+        ) {
+      @is_up(other, amounts)
+    }
+  }
 }
 
 // The item's amount, as a numerator over a denominator that `is_equal_part` accepts.

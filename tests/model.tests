@@ -82,22 +82,50 @@ pub fn tree_bill(member: Int, users: Map<Link, List<Int>>) -> List<Item> {
   bill.sorted_by(each => each.payer_count)
 }
 
-// Rounds each share down, and then hands out a unit at a time to the first who's furthest short.
-pub fn rounded(shares: [Fraction], cost: Int) -> List<Int> {
+// Who shares each item on these bills. Here and below, the members are counted from 0.
+fn payers_of(bills: [List<Item>]) -> Map<(Link, Int, Int), List<Int>> {
+  var payers = Map<(Link, Int, Int), List<Int>>()
+  for member, bill in bills {
+    for line in bill {
+      payers.get_or_insert((line.link, line.from, line.to), []).push(member)
+    }
+  }
+
+  payers
+}
+
+// Rounds each share up. Then, starting with whoever is furthest over, it takes each unit back,
+// unless some group would no longer cover the items that only its members share.
+pub fn rounded(shares: [Fraction], bills: [List<Item>]) -> List<Int> {
   var amounts = shares.map(share => {
     division = share.numerator.div_rem(share.denominator) else panic("a denominator isn't 0")
-    division.quotient.to_integer().to_int() else panic("a share fits in an Int")
+    units = division.quotient.to_integer().to_int() else panic("a share fits in an Int")
+    units + Int(not division.remainder.is_zero())
   })
 
-  while amounts.sum() < cost {
-    var best = 0
-    for at, share in shares {
-      if share.add(Fraction(amounts[best])).compare(shares[best].add(Fraction(amounts[at]))) > 0 {
-        best = at
-      }
-    }
+  var over = List.filled_by(shares.size, member => Int(member)).reversed()
+  over.retain(member => shares[member] != Fraction(amounts[member]))
+  over.sort_with(
+    (a, b) => shares[a].add(Fraction(amounts[b])).compare(shares[b].add(Fraction(amounts[a]))) < 0
+  )
 
-    amounts[best] += 1
+  payers = payers_of(bills)
+  own_costs = Map.of(payers.values(), group => {
+    inside = Set.of(group)
+    costs = payers.map((line, those) => if those.all(each => inside.has(each)) {
+      line.2 - line.1
+    } else {
+      0
+    })
+
+    (group, costs.sum())
+  })
+
+  for member in over {
+    amounts[member] -= 1
+    if own_costs.any((group, cost) => group.sum(each => i128(amounts[each])) < cost) {
+      amounts[member] += 1
+    }
   }
 
   amounts

@@ -15,10 +15,22 @@ test "the largest fractions are rounded up" {
 }
 
 test "one street's odd unit isn't billed to another street" {
-  // Each street costs 111, so everyone's exact share is 55 1/2.
+  // Each street costs 111, and everyone's exact share ends in a half.
   links = [link(0, 1, 101), link(1, 2, 10), link(0, 3, 101), link(3, 4, 10)]
   expect plan(4, links).rounded_shares() == [0, 56, 55, 56, 55]
-  expect split_tree(4, links).rounded_shares() == [0, 56, 55, 56, 55]
+  expect split_tree(4, links).rounded_shares() == [0, 51, 60, 51, 60]
+}
+
+test "a street's small fractions go up before another street is overcharged" {
+  // 100 members have 0.6 each, and 150 have 0.4.
+  links = List.filled_by(250, last => if last is 0 | 100 {
+    link(0, last + 1, 60)
+  } else {
+    link(last, last + 1, 0)
+  })
+
+  amounts = plan(250, links).rounded_shares()
+  expect amounts[..101].sum() == 60 and amounts[101..].sum() == 60
 }
 
 expect plan(0, []).rounded_shares() == [0]
@@ -39,12 +51,13 @@ test "rounded shares add up, and each is less than a unit from the exact one" (s
   expect_close_to_exact(split_tree(sketch.member_count(), Sketch { ..sketch, extras: [] }.offers()))
 }
 
-test "each unit that's left over goes to whoever is furthest short" (town: Town) {
+test "the largest fractions go up, as far as that leaves no group short" (town: Town) {
   for split in [
     plan(town.member_count(), town.offers()),
     split_tree(town.member_count(), town.tree()),
   ] {
-    expect split.rounded_shares() == [0] + model.rounded(shares(split), split.cost)
+    bills = List.filled_by(split.member_count, index => split.items(index + 1))
+    expect split.rounded_shares() == [0] + model.rounded(shares(split), bills)
   }
 }
 
