@@ -24,7 +24,7 @@ import ./network {
   price_of, reaches, renumbered,
 }
 import ./rounding
-import ./route { Route, position_of }
+import ./route { Route, are_inverse, position_of }
 import ./rule
 import ./shares { Shares }
 import ./tree
@@ -71,6 +71,8 @@ pub type Split {
 
   claim @links.size == @member_count and @positions.size == @member_count + 1
   claim every member in 1..=@member_count { 0 <= @positions[member] < @member_count }
+  claim are_inverse(@members, @positions)
+  claim are_nested(@charges) and are_widening(@charges) and cost_of(@charges) == @cost
   claim every charge in @charges { charge.end <= @member_count }
   claim @shares.numerators.size == @member_count and @shares.are_exact(@charges)
 
@@ -107,6 +109,13 @@ pub fn plan(member_count: Size, offers: [Link]) -> Split fails Problem {
       if can_be_built(own, offers) {
         result.numerator_of_users(own) <= price_of(own) * result.denominator()
       }
+    }
+  }
+
+  // Nor would it if it paid the whole of every item on its members' bills.
+  claim if succeeds {
+    every own: List<Link> {
+      if can_be_built(own, offers) { result.cost_shared_by_users(own) <= price_of(own) }
     }
   }
 
@@ -225,7 +234,8 @@ pub fn split_tree(member_count: Size, links: [Link]) -> Split fails Problem {
 
 fn settle(given: [Link], take found: Route, take charges: List<Charge>) -> Split fails Problem {
   proved require found.follows(given)
-  proved require billing.are_branches(charges, found.stops) and are_widening(charges)
+  proved require billing.are_branches(charges, found.stops)
+  proved require are_nested(charges) and are_widening(charges)
   proved require every index, stop in found.stops {
     charged_for(charges, index) == given[stop.link].price
   }
@@ -313,6 +323,11 @@ pub fn Split.rounded_shares(self) -> List<Int> {
   // Each group that shares an item covers all the items that nobody else shares.
   claim every group in @charges { @surplus(group, result) >= 0 }
 
+  // So no subgroup pays more than the whole of every item on its members' bills.
+  claim every own: List<Link> {
+    subgroups.paid_by_users(result, own) <= @cost_shared_by_users(own)
+  }
+
   // A share goes up only for a group that has no unit to spare. In that group the largest fractions
   // go up, and among equal ones, the lowest-numbered member's.
   claim every member in 1..=@member_count {
@@ -326,7 +341,12 @@ pub fn Split.rounded_shares(self) -> List<Int> {
   claim never panics except ["deep recursion"]
 
   amounts = rounding.round_by_group(@shares, @charges, @members)
-  [0] + @positions[1..].map(position => amounts[position])
+  prove every position in @positions[1..] { 0 <= position < amounts.size }
+  by_place = [0] + @positions[1..].map(position => amounts[position])
+  prove @members.map(member => by_place.get(member) else 0) == amounts
+  proof total.is_same_by_place(@members, @positions, amounts, by_place)
+  proof subgroups.others_cover_the_rest(@charges, @members, @positions, amounts, by_place)
+  by_place
 }
 
 // The claims are written in these terms.
@@ -342,6 +362,11 @@ pub spec fn Split.numerator_of_users(self, links: [Link]) -> Int {
 
   range_list(1, @member_count + 1)
     .sum(member => if reaches(links, member) { @numerator(member) } else { 0 })
+}
+
+// The whole cost of the items that any of those members has a part in.
+spec fn Split.cost_shared_by_users(self, links: [Link]) -> Int {
+  subgroups.entered_cost(@charges, @positions, links)
 }
 
 pub spec fn Split.denominator(self) -> Int { @shares.denominator.value() }

@@ -4,7 +4,7 @@
 // some members whom those links join to each other. A cheapest-first walk that enters a group
 // visits all of it before it leaves, so every group is a run of stops, and ends where the walk next
 // took a dearer link. So a group needs no list of its members, and only the stops' prices matter.
-import ./charges { Charge, are_widening, charged_for, cost_of }
+import ./charges { Charge, are_nested, are_widening, charged_for, cost_of }
 
 // Returns a charge for each group, which runs from the price at which it formed to the price at
 // which it joined another or the source. A group comes before any larger one that it's part of.
@@ -13,7 +13,8 @@ pub fn charge_groups(prices: [Int]) -> List<Charge> {
   claim every charge in result { is_group(charge, prices) }
   claim cost_of(result) == prices.sum()
   claim every stop, price in prices { charged_for(result, stop) == price }
-  claim are_stacked(result) and are_widening(result) and leave_no_gap(result, prices, 0)
+  claim are_stacked(result) and leave_no_gap(result, prices, 0)
+  claim are_nested(result) and are_widening(result)
 
   var charges = List<Charge>()
 
@@ -113,5 +114,5 @@ spec fn is_next_as_dear(prices: [Int], stop: Int, end: Int) -> Bool {
 
 proof fn stacked_groups_widen(charges: [Charge], prices: [Int]) {
   require are_stacked(charges), every charge in charges { is_group(charge, prices) }
-  claim are_widening(charges)
+  claim are_nested(charges) and are_widening(charges)
 }

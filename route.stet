@@ -187,6 +187,18 @@ pub spec fn are_numbered(stops: [Stop], positions: [Int]) -> Bool {
     }
 }
 
+// `members` has the member at each position, and `positions` the position of each place.
+pub spec fn are_inverse(members: [Int], positions: [Int]) -> Bool {
+  positions.size == members.size + 1
+    and positions[source] == source_position
+    and (every position, member in members {
+      1 <= member <= members.size and positions[member] == position
+    })
+    and every member in 1..=members.size {
+      0 <= positions[member] < members.size and members[positions[member]] == member
+    }
+}
+
 // The stop's fields agree with its link.
 pub spec fn is_offered(stop: Stop, links: [Link], positions: [Int], strategy: Strategy) -> Bool {
   link = links.get(stop.link) else return false

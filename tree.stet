@@ -2,7 +2,7 @@
 //
 // A depth-first walk visits everyone who's downstream of a link before it goes anywhere else, so
 // they're a run of stops.
-import ./charges { Charge, are_widening, charged_for, cost_of, is_payer }
+import ./charges { Charge, are_nested, are_widening, charged_for, cost_of, is_payer }
 import ./network { Link, price_of }
 import ./route { Route, Stop, far_end, near_end, position_of }
 
@@ -115,5 +115,6 @@ pub proof fn runs_are_downstream(given: [Link], route: Route, links: [Link], cha
       is_run(route.stops, charge.start, charge.end) and is_whole_link(charge, links, index)
     }
 
-  claim are_downstream(charges, links, route.positions) and are_widening(charges)
+  claim are_downstream(charges, links, route.positions)
+  claim are_nested(charges) and are_widening(charges)
 }

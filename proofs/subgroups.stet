@@ -5,11 +5,14 @@
 // just one end in the group, and such a link costs at least the price at which the group stopped
 // being charged. The charges that one link enters share a member, so they're for different rises in
 // price, and together they come to no more than that link.
-import ../charges { Charge, cost_of, divide_evenly, is_payer, owed, paid }
+import ../charges {
+  Charge, are_nested, cost_of, divide_evenly, is_payer, owed, paid, sum_between, surplus,
+}
 import ../groups { are_stacked, is_group, leave_no_gap }
 import ../network { Link, can_be_built, connects_all, grows_from_source, price_of, reaches }
-import ../route { Route, position_of }
-import ./total { are_all_numbered, charge_is_paid, members }
+import ../route { Route, are_inverse, position_of }
+import ./nesting
+import ./total { are_all_numbered, charge_is_paid, is_by_place, is_same_by_place, members }
 
 // The charges are those of the groups along a cheapest-first route.
 pub spec fn is_plan(offers: [Link], route: Route, prices: [Int], charges: [Charge]) -> Bool {
@@ -33,6 +36,7 @@ pub proof fn none_pays_more(
   claim every own: List<Link> {
     if can_be_built(own, offers) {
       owed_by_users(charges, route.positions, denominator, own) <= price_of(own) * denominator
+        and entered_cost(charges, route.positions, own) <= price_of(own)
     }
   } by {
     pays_no_more(offers, route, prices, charges, denominator, own)
@@ -50,6 +54,7 @@ proof fn pays_no_more(
   require is_plan(offers, route, prices, charges), divide_evenly(charges, denominator)
   require can_be_built(own, offers)
   claim owed_by_users(charges, route.positions, denominator, own) <= price_of(own) * denominator
+  claim entered_cost(charges, route.positions, own) <= price_of(own)
 
   // The subgroup's links are offers too, so none undercuts a group that it enters.
   prove every link in own { outlasts(link, route.positions, charges) } by {
@@ -111,7 +116,7 @@ spec fn cost_if_entered(charge: Charge, positions: [Int], own: [Link]) -> Int {
   if enters(own, charge, positions) { charge.to - charge.from } else { 0 }
 }
 
-spec fn entered_cost(charges: [Charge], positions: [Int], own: [Link]) -> Int {
+pub spec fn entered_cost(charges: [Charge], positions: [Int], own: [Link]) -> Int {
   charges.sum(charge => cost_if_entered(charge, positions, own))
 }
 
@@ -220,4 +225,69 @@ spec fn paid_if_entered(
   } else {
     0
   }
+}
+
+// What the places that these links reach pay together.
+pub spec fn paid_by_users(by_place: [Int], own: [Link]) -> Int {
+  range_list(1, by_place.size)
+    .sum(member => if reaches(own, member) { by_place.get(member) else 0 } else { 0 })
+}
+
+// In whole units too, a subgroup pays at most the charges that it enters, since the groups that it
+// doesn't enter cover their own.
+pub proof fn others_cover_the_rest(
+  charges: [Charge],
+  numbers: [Int],
+  positions: [Int],
+  amounts: [Int],
+  by_place: [Int],
+) {
+  require are_inverse(numbers, positions), is_by_place(by_place, amounts, positions)
+  require are_nested(charges),
+    amounts.sum() == cost_of(charges),
+    every amount in amounts { amount >= 0 }
+  require every group in charges {
+    group.end <= amounts.size and surplus(group, charges, amounts) >= 0
+  }
+
+  claim every own: List<Link> {
+    paid_by_users(by_place, own) <= entered_cost(charges, positions, own)
+  } by {
+    others = numbers.map(member => paid_if_outside(by_place, own, member))
+    prove every group in charges {
+      if not enters(own, group, positions) { surplus(group, charges, others) >= 0 }
+    } by {
+      prove every position in group.start..group.end { others[position] == amounts[position] }
+      nesting.sum_rises(others, amounts, group.start, group.end)
+    }
+
+    nesting.chosen_are_covered(
+      charges,
+      others,
+      group => not enters(own, group, positions),
+      0,
+      others.size,
+    )
+    prove cost_of(charges) - entered_cost(charges, positions, own) <= others.sum()
+    others_by_place =
+      range_list(0, by_place.size).map(place => paid_if_outside(by_place, own, place))
+    is_same_by_place(numbers, positions, others, others_by_place)
+    is_same_by_place(numbers, positions, amounts, by_place)
+    users_and_others(by_place, own, by_place.size)
+  }
+}
+
+spec fn paid_if_outside(by_place: [Int], own: [Link], place: Int) -> Int {
+  if reaches(own, place) { 0 } else { by_place.get(place) else 0 }
+}
+
+proof fn users_and_others(by_place: [Int], own: [Link], end: Int) {
+  require 1 <= end <= by_place.size, by_place[0] == 0
+  decreases end
+  claim range_list(1, end)
+        .sum(member => if reaches(own, member) { by_place.get(member) else 0 } else { 0 })
+      + range_list(0, end).sum(place => paid_if_outside(by_place, own, place))
+    == by_place[..end].sum()
+
+  if end > 1 { users_and_others(by_place, own, end - 1) }
 }

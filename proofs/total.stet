@@ -1,6 +1,6 @@
 // Why the shares add up to the charges: sum them by charge, and not by member.
 import ../charges { Charge, cost_of, divide_evenly, is_payer, owed, paid, part_of }
-import ../route { Stop, are_numbered, position_of }
+import ../route { Stop, are_inverse, are_numbered, position_of }
 
 pub spec fn members(stops: [Stop]) -> [Int] { range_list(1, stops.size + 1) }
 
@@ -71,6 +71,47 @@ proof fn sum_over_run(stops: [Stop], positions: [Int], start: Int, end: Int, par
       stops[end - 1].member - 1,
       member => if start <= position_of(member, positions) < end { part } else { 0 },
       member => if start <= position_of(member, positions) < end - 1 { part } else { 0 },
+    )
+  }
+}
+
+// `by_place` has the same amounts as `by_position`, after a 0 for the source.
+pub spec fn is_by_place(by_place: [Int], by_position: [Int], positions: [Int]) -> Bool {
+  by_place.size == positions.size
+    and by_position.size == positions.size - 1
+    and every place, amount in by_place { amount == (by_position.get(positions[place]) else 0) }
+}
+
+pub proof fn is_same_by_place(
+  numbers: [Int],
+  positions: [Int],
+  by_position: [Int],
+  by_place: [Int],
+) {
+  require are_inverse(numbers, positions), is_by_place(by_place, by_position, positions)
+  claim by_place.sum() == by_position.sum()
+
+  sum_up_to(numbers, positions, by_position, by_position.size)
+  prove by_place == positions.map(position => if position < by_position.size {
+    by_position.get(position) else 0
+  } else {
+    0
+  })
+}
+
+proof fn sum_up_to(numbers: [Int], positions: [Int], amounts: [Int], end: Int) {
+  require are_inverse(numbers, positions), amounts.size == numbers.size, 0 <= end <= amounts.size
+  decreases end
+  claim positions.sum(position => if position < end { amounts.get(position) else 0 } else { 0 })
+    == amounts[..end].sum()
+
+  if end > 0 {
+    sum_up_to(numbers, positions, amounts, end - 1)
+    sum_differs_at(
+      positions,
+      numbers[end - 1],
+      position => if position < end { amounts.get(position) else 0 } else { 0 },
+      position => if position < end - 1 { amounts.get(position) else 0 } else { 0 },
     )
   }
 }

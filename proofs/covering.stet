@@ -1,0 +1,204 @@
+// Why rounding group by group always has a fraction left to round up, and ends at the cost.
+import ../charges {
+  Charge, are_nested, are_widening, charged_for, cost_of, cost_within, divide_evenly, is_payer,
+  is_within, owed, paid, part_of, sum_between, surplus,
+}
+import ../rounding { Portion, are_portions, can_pay, ceilings, covers, had_turn, is_topped_up }
+import ../shares { Shares }
+import ./nesting
+
+spec fn are_shares(shares: Shares, charges: [Charge]) -> Bool {
+  shares.are_exact(charges) and every charge in charges { charge.end <= shares.numerators.size }
+}
+
+pub proof fn none_exceeds_cost(shares: Shares, charges: [Charge]) {
+  require are_shares(shares, charges), cost_of(charges) <= Int.max_value()
+  claim every position, numerator in shares.numerators {
+    numerator.value() <= Int.max_value() * shares.denominator.value()
+  } by {
+    owes_at_most_all(charges, position, shares.denominator.value())
+  }
+}
+
+proof fn owes_at_most_all(charges: [Charge], position: Int, denominator: Int) {
+  require denominator > 0
+  claim owed(charges, position, denominator) <= cost_of(charges) * denominator
+
+  prove every charge in charges {
+    paid(charge, position, denominator) <= denominator * (charge.to - charge.from)
+  }
+
+  sum_scaled(
+    charges,
+    denominator,
+    charge => charge.to - charge.from,
+    charge => denominator * (charge.to - charge.from),
+  )
+}
+
+spec fn owed_between(charges: [Charge], start: Int, end: Int, denominator: Int) -> Int {
+  range_list(start, end).sum(position => owed(charges, position, denominator))
+}
+
+// A run's exact shares cover the charges that only it shares, and no more if those are all.
+proof fn run_owes_own_cost(charges: [Charge], start: Int, end: Int, denominator: Int) {
+  require divide_evenly(charges, denominator), start <= end
+  decreases charges.size
+  claim owed_between(charges, start, end, denominator)
+    >= cost_within(charges, start, end) * denominator
+  claim if every charge in charges { is_within(charge, start, end) } {
+    owed_between(charges, start, end, denominator) == cost_of(charges) * denominator
+  }
+
+  if charges.last() is some(last) {
+    before = charges[..charges.size - 1]
+    run_owes_own_cost(before, start, end, denominator)
+    last_adds_its_parts(charges, start, end, denominator)
+    prove part_of(last, denominator) >= 0
+    prove part_of(last, denominator) * (last.end - last.start)
+      == (last.to - last.from) * denominator
+  }
+}
+
+proof fn last_adds_its_parts(charges: [Charge], start: Int, end: Int, denominator: Int) {
+  require charges.size > 0, start <= end
+  decreases end - start
+
+  spec last = charges[charges.size - 1]
+  claim owed_between(charges, start, end, denominator)
+    == owed_between(charges[..charges.size - 1], start, end, denominator)
+      + part_of(last, denominator) * max(min(end, last.end) - max(start, last.start), 0)
+
+  if start < end { last_adds_its_parts(charges, start, end - 1, denominator) }
+}
+
+// How far each amount is above its exact share, as a numerator.
+spec fn excesses(amounts: [Int], charges: [Charge], denominator: Int) -> [Int] {
+  range_list(0, amounts.size).map(
+    position => (amounts.get(position) else 0) * denominator - owed(charges, position, denominator)
+  )
+}
+
+proof fn excess_of_run(amounts: [Int], charges: [Charge], start: Int, end: Int, denominator: Int) {
+  require 0 <= start <= end <= amounts.size
+  decreases end - start
+  claim sum_between(excesses(amounts, charges, denominator), start, end)
+    == sum_between(amounts, start, end) * denominator
+      - owed_between(charges, start, end, denominator)
+
+  if start < end { excess_of_run(amounts, charges, start, end - 1, denominator) }
+}
+
+pub proof fn groups_can_pay(shares: Shares, charges: [Charge], portions: [Portion]) {
+  require are_shares(shares, charges), are_portions(portions, shares)
+  claim every group in charges {
+    can_pay(group, portions, cost_within(charges, group.start, group.end))
+  } by {
+    denominator = shares.denominator.value()
+    prove every excess in excesses(ceilings(portions), charges, denominator) { excess >= 0 }
+    prove sum_between(excesses(ceilings(portions), charges, denominator), group.start, group.end)
+      >= 0
+    excess_of_run(ceilings(portions), charges, group.start, group.end, denominator)
+    run_owes_own_cost(charges, group.start, group.end, denominator)
+  }
+}
+
+pub proof fn adds_up(shares: Shares, charges: [Charge], portions: [Portion], amounts: [Int]) {
+  require are_shares(shares, charges), are_portions(portions, shares), are_nested(charges)
+  require covers(amounts, portions, charges, charges)
+  claim amounts.sum() == cost_of(charges)
+
+  // It's no less, since the outermost groups have all the charges between them.
+  nesting.chosen_are_covered(charges, amounts, _ => true, 0, amounts.size)
+  prove amounts.sum() >= cost_of(charges)
+
+  // It's no more, since whoever went up is in a group that pays no more than its exact shares.
+  denominator = shares.denominator.value()
+  over = excesses(amounts, charges, denominator)
+  prove every group in charges {
+    if surplus(group, charges, amounts) == 0 { sum_between(over, group.start, group.end) <= 0 }
+  } by {
+    excess_of_run(amounts, charges, group.start, group.end, denominator)
+    run_owes_own_cost(charges, group.start, group.end, denominator)
+  }
+
+  prove every position, excess in over {
+    excess <= 0 or amounts[position] != portions[position].units
+  }
+
+  nesting.excess_is_offset(charges, over, 0, amounts.size)
+  excess_of_run(amounts, charges, 0, amounts.size, denominator)
+  run_owes_own_cost(charges, 0, amounts.size, denominator)
+}
+
+// The charges within a group are just those up to its own that start in it.
+pub proof fn own_cost_is_charged(charges: [Charge], index: Int, charged: [Int]) {
+  require are_nested(charges), are_widening(charges), 0 <= index < charges.size
+  require charges[index].end <= charged.size
+  require every position, part in charged { part == charged_for(charges[..index + 1], position) }
+
+  spec group = charges[index]
+  claim sum_between(charged, group.start, group.end) == cost_within(charges, group.start, group.end)
+  claim 0 <= cost_within(charges, group.start, group.end) <= cost_of(charges)
+  claim every part in charged { part >= 0 }
+
+  charged_between(charges[..index + 1], charged, group.start, group.end)
+  prove every charge in charges[..index + 1] {
+    is_within(charge, group.start, group.end) == (group.start <= charge.start < group.end)
+  }
+
+  prove sum_between(charged, group.start, group.end)
+    == cost_within(charges[..index + 1], group.start, group.end)
+  prove every charge in charges[index + 1..] { not is_within(charge, group.start, group.end) }
+  prove cost_within(charges[index + 1..], group.start, group.end) == 0
+}
+
+proof fn charged_between(charges: [Charge], charged: [Int], start: Int, end: Int) {
+  require 0 <= start <= end <= charged.size
+  require every position, part in charged { part == charged_for(charges, position) }
+  decreases end - start
+  claim sum_between(charged, start, end)
+    == charges.sum(charge => if start <= charge.start < end { charge.to - charge.from } else { 0 })
+
+  if start < end { charged_between(charges, charged, start, end - 1) }
+}
+
+// If a top-up gives an inner group a unit to spare, the outer group now needs those who went up.
+pub proof fn one_more(
+  portions: [Portion],
+  charges: [Charge],
+  index: Int,
+  before: [Int],
+  after: [Int],
+) {
+  require are_nested(charges), 0 <= index < charges.size
+  require every charge in charges { charge.end <= portions.size }
+  require covers(before, portions, charges[..index], charges)
+  require is_topped_up(
+    before,
+    after,
+    portions,
+    charges[index],
+    cost_within(charges, charges[index].start, charges[index].end),
+  )
+  claim covers(after, portions, charges[..index + 1], charges)
+
+  outer = charges[index]
+  prove every inner in charges[..index] {
+    surplus(inner, charges, after) == surplus(inner, charges, before)
+      or (surplus(inner, charges, after) > surplus(inner, charges, before)
+        and any position in inner.start..inner.end { after[position] != before[position] })
+  } by {
+    nesting.sum_rises(before, after, inner.start, inner.end)
+  }
+
+  prove every inner in charges[..index] {
+    every position in 0..after.size {
+      if had_turn(position, inner, portions, before) {
+        had_turn(position, inner, portions, after)
+          and (surplus(inner, charges, after) == surplus(inner, charges, before)
+            or (surplus(outer, charges, after) == 0 and had_turn(position, outer, portions, after)))
+      }
+    }
+  }
+}

@@ -1,0 +1,99 @@
+// Sums over groups that are nested. No earlier group reaches across an end of the last one, so a
+// run falls into three parts: that group, and what's on either side of it.
+import ../charges { Charge, are_nested, cost_within, is_payer, is_within, sum_between, surplus }
+
+// If each chosen group covers its own cost, then a run covers all the chosen charges within it.
+pub proof fn chosen_are_covered(
+  charges: [Charge],
+  amounts: [Int],
+  is_chosen: fn(Charge) -> Bool,
+  start: Int,
+  end: Int,
+) {
+  require are_nested(charges), 0 <= start <= end <= amounts.size
+  require every amount in amounts { amount >= 0 }
+  require every group in charges {
+    if is_chosen(group) { surplus(group, charges, amounts) >= 0 }
+  }
+
+  decreases charges.size
+  claim charges.sum(charge => cost_if(is_chosen(charge), charge, start, end))
+    <= sum_between(amounts, start, end)
+
+  if charges.last() is some(last) {
+    before = charges[..charges.size - 1]
+    prove every group in before {
+      surplus(group, before, amounts) >= surplus(group, charges, amounts)
+    }
+
+    if is_chosen(last) and is_within(last, start, end) {
+      chosen_are_covered(before, amounts, is_chosen, start, last.start)
+      chosen_are_covered(before, amounts, is_chosen, last.end, end)
+      prove every charge in before {
+        cost_if(is_chosen(charge), charge, start, end)
+          <= cost_if(is_chosen(charge), charge, start, last.start)
+            + cost_if(true, charge, last.start, last.end)
+            + cost_if(is_chosen(charge), charge, last.end, end)
+      }
+
+      prove before.sum(charge => cost_if(is_chosen(charge), charge, start, end))
+        <= before.sum(charge => cost_if(is_chosen(charge), charge, start, last.start))
+          + cost_within(before, last.start, last.end)
+          + before.sum(charge => cost_if(is_chosen(charge), charge, last.end, end))
+      in_three(amounts, start, last.start, last.end, end)
+    } else {
+      chosen_are_covered(before, amounts, is_chosen, start, end)
+    }
+  }
+}
+
+pub spec fn cost_if(is_chosen: Bool, charge: Charge, start: Int, end: Int) -> Int {
+  if is_chosen and is_within(charge, start, end) { charge.to - charge.from } else { 0 }
+}
+
+// If each excess is in a group that has none overall, then the run has none overall.
+pub proof fn excess_is_offset(charges: [Charge], excesses: [Int], start: Int, end: Int) {
+  require are_nested(charges), 0 <= start <= end <= excesses.size
+  require every position in start..end {
+    excesses[position] <= 0 or any group in charges {
+      is_payer(group, position)
+        and is_within(group, start, end)
+        and sum_between(excesses, group.start, group.end) <= 0
+    }
+  }
+
+  decreases charges.size
+  claim sum_between(excesses, start, end) <= 0
+
+  if charges.last() is some(last) {
+    before = charges[..charges.size - 1]
+    if is_within(last, start, end) and sum_between(excesses, last.start, last.end) <= 0 {
+      excess_is_offset(before, excesses, start, last.start)
+      excess_is_offset(before, excesses, last.end, end)
+      in_three(excesses, start, last.start, last.end, end)
+    } else {
+      excess_is_offset(before, excesses, start, end)
+    }
+  } else {
+    prove every excess in excesses[start..end] { excess <= 0 }
+  }
+}
+
+proof fn in_three(amounts: [Int], start: Int, second: Int, third: Int, end: Int) {
+  require 0 <= start <= second <= third <= end <= amounts.size
+  claim sum_between(amounts, start, end)
+    == sum_between(amounts, start, second)
+      + sum_between(amounts, second, third)
+      + sum_between(amounts, third, end)
+}
+
+pub proof fn sum_rises(before: [Int], after: [Int], start: Int, end: Int) {
+  require before.size == after.size, 0 <= start <= end <= after.size
+  require every position, amount in after { amount >= before[position] }
+  decreases end - start
+  claim sum_between(after, start, end) >= sum_between(before, start, end)
+  claim sum_between(after, start, end) == sum_between(before, start, end)
+    or any position in start..end { after[position] != before[position] }
+
+  if start < end { sum_rises(before, after, start, end - 1) }
+}
