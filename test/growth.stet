@@ -1,6 +1,7 @@
-// Checks that a large network takes about as long per member as a small one, if its bills are as
-// short. Both are timed in the same run, so the machine's speed doesn't matter.
-import costshare { Link }
+// Checks that every call takes about as long per member in a large network as in a small one, if
+// its bills are as short. Both are timed in the same run, so the machine's speed doesn't matter.
+import costshare { Link, Split }
+import random
 
 const small = 500
 const large = 64_000
@@ -8,24 +9,74 @@ const large = 64_000
 // Work that grew with the square of the size would be 128 times as slow per member.
 const max_slowdown = 12
 
-fn time_for_bills(member_count: Size) -> Duration {
-  links = List.filled_by(member_count, last => Link { a: 0, b: last + 1, price: 5 })
-  split = costshare.plan(member_count, links)
-  started = Clock.monotonic()
-  for _ in 0..large / member_count {
-    for member in 1..=member_count {
-      if split.items(member).size != 1 { panic("each member pays for its own link") }
+type Layout = star | short_streets | one_main
+type Method = plan | split_tree
+type Job = splitting | shares | items | rounding
+
+fn Layout.links(self, member_count: Size) -> List<Link> {
+  var rng = random.new(1)
+  List.filled_by(member_count, last => {
+    feeder = match self {
+      :star => 0
+      :short_streets => if last % 4 == 0 { 0 } else { last }
+      :one_main => min(last, 1)
     }
+
+    // The first link is the dearest, and there are few prices, so that the bills stay short.
+    Link {
+      a: feeder,
+      b: last + 1,
+      price: if last == 0 { member_count / 2 } else { 1 + rng.below(5) },
+    }
+  })
+}
+
+fn Method.split(self, links: [Link]) -> Split {
+  match self {
+    :plan => costshare.plan(links.size, links)
+    :split_tree => costshare.split_tree(links.size, links)
+  }
+}
+
+// Does the job for every member, and returns how many of them it gave an answer for.
+fn Job.run(self, method: Method, split: Split) -> Int {
+  members = List.filled_by(split.member_count, index => index + 1)
+  match self {
+    :splitting => method.split(split.links).member_count
+    :shares => members.count(member => not split.share(member).numerator.is_zero())
+    :items => members.count(member => not split.items(member).is_empty())
+    :rounding => split.rounded_shares().size - 1
+  }
+}
+
+// Repeats the job until it has covered as many members as the large network has.
+fn Job.time(self, method: Method, split: Split) -> Duration {
+  started = Clock.monotonic()
+  for _ in 0..large / split.member_count {
+    if @run(method, split) != split.member_count { panic("{self} left a member out") }
   }
 
   Clock.monotonic() - started
 }
 
-fn main() {
+fn Job.keeps_pace(self, method: Method, village: Split, city: Split) -> Bool {
   // A busy machine can stall any one try.
   for _ in 0..3 {
-    if time_for_bills(large) <= time_for_bills(small) * max_slowdown { return }
+    if @time(method, city) <= @time(method, village) * max_slowdown { return true }
   }
 
-  panic("listing the bills slows down as the network grows")
+  false
+}
+
+fn main() {
+  for layout in Layout.all {
+    for method in Method.all {
+      (village, city) = (method.split(layout.links(small)), method.split(layout.links(large)))
+      for job in Job.all {
+        if not job.keeps_pace(method, village, city) {
+          panic("{layout}, {method}: {job} slows down as the network grows")
+        }
+      }
+    }
+  }
 }
