@@ -8,8 +8,6 @@ pub fn Charge.cost(self) -> Int { @to - @from }
 
 pub fn Charge.payer_count(self) -> Int { @end - @start }
 
-pub fn Charge.covers(self, position: Int) -> Bool { @start <= position < @end }
-
 // The claims are written in these terms. A share is a numerator over a denominator that all have in
 // common.
 

@@ -7,6 +7,7 @@ pub module
 must only panic explicitly
 
 import ./bills
+import ./chains { Chains }
 import ./charges { Charge, are_nested, are_widening, charged_for, cost_of, is_payer, owed, surplus }
 import ./fraction
 import ./groups
@@ -50,6 +51,7 @@ pub type Split {
   // For each link, the member that it reaches.
   members: List<Int>,
   charges: List<Charge>,
+  chains: Chains,
   shares: Shares,
 }
   // The exact shares add up to the cost of the links, and none is negative.
@@ -74,6 +76,7 @@ pub type Split {
   claim are_inverse(@members, @positions)
   claim are_nested(@charges) and are_widening(@charges) and cost_of(@charges) == @cost
   claim every charge in @charges { charge.end <= @member_count }
+  claim @chains.first.size == @member_count and @chains.follow(@charges)
   claim @shares.numerators.size == @member_count and @shares.are_exact(@charges)
 
 // A line of a member's bill. The part of the link's price between `from` and `to` is shared equally
@@ -251,6 +254,7 @@ fn settle(given: [Link], take found: Route, take charges: List<Charge>) -> Split
   links = found.links(given)
   cost = network.total_price(links)
   exact = shares.add_up(links.size, charges)
+  linked = chains.link_up(links.size, charges)
   proof total.shares_add_up(found.stops, found.positions, charges, exact.denominator.value())
   proof billing.all_are_paid_for(given, found, links, charges, exact.denominator.value())
   proof billing.all_are_in_order(charges, links, found.positions)
@@ -262,6 +266,7 @@ fn settle(given: [Link], take found: Route, take charges: List<Charge>) -> Split
     members: found.stops.map(stop => Int(stop.member)),
     positions: found.positions,
     charges,
+    chains: linked,
     shares: exact,
   }
 }
@@ -288,14 +293,14 @@ pub fn Split.items(self, member: Int) -> List<Item> {
 
   claim never panics except [fraction.divided, "deep recursion"]
 
+  own = @chains.charges_at(@positions[member], @charges)
   var items = List<Item>()
-  for index, charge in @charges {
+  for index, charge in own {
     invariant items.map(item => item.line())
-      == bills.bill_of(@charges[..index], @links, @positions[member])
+      == own[..index].map(done => bills.line_of(done, @links))
     invariant items.sum(item => item.numerator(@denominator()))
-      == owed(@charges[..index], @positions[member], @denominator())
+      == owed(own[..index], @positions[member], @denominator())
 
-    if not charge.covers(@positions[member]) { continue }
     items.push(Item {
       link: @links[charge.start],
       from: charge.from,
