@@ -1,4 +1,6 @@
 import costshare { Link, Problem, plan, split_tree }
+import sim
+import tasks
 import ./helpers { Town, link, shares }
 import ./model
 
@@ -68,4 +70,12 @@ test "all who are cut off are named, before a loop or a cost is" (town: Town, at
 test "a loop is reported before a cost is" {
   links = [link(0, 1, Int.max_value()), link(1, 2, 9), link(1, 2, 9)]
   expect split_tree(2, links) fails :closes_loop(link(1, 2, 9))
+}
+
+test "neither the source nor a stranger is given a share or a bill" {
+  split = plan(2, [link(0, 1, 5), link(1, 2, 3)])
+  stranger = each(Int.min_value(), -1, 0, 3, Int.max_value())
+  sim.allow_panics(2)
+  expect tasks.isolated(() => split.share(stranger)) fails tasks.StopReport { reason: :panic, .. }
+  expect tasks.isolated(() => split.items(stranger)) fails tasks.StopReport { reason: :panic, .. }
 }

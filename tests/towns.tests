@@ -1,5 +1,5 @@
 // Compares everything that a caller gets with the model, on networks of real sizes and prices.
-import costshare { plan, split_tree }
+import costshare { Link, plan, split_tree }
 import random
 import ./helpers { Town, link, total }
 import ./model
@@ -54,4 +54,20 @@ test "two who hang off one place of a tree at one price pay the same" (
   links = [link(feeder, count + 1, price)] + others + [link(count + 2, feeder, price)]
   split = split_tree(count + 2, links)
   expect split.share(count + 1) == split.share(count + 2)
+}
+
+test "members in the same place on two identical branches pay the same" (town: Town, seed: u64) {
+  // Two copies of the town hang off one last member. Their prices are cut, to fit in the cost.
+  count = town.member_count()
+  fork = 2 * count + 1
+  var links: List<Link> = [link(0, fork, 100)], rng = random.new(seed)
+  for offset in [0, count] {
+    numbers = List.filled_by(count + 1, place => if place == 0 { fork } else { place + offset })
+    links.append(town.tree().map(each => link(numbers[each.a], numbers[each.b], each.price / 3)))
+  }
+
+  rng.shuffle(edit links)
+  for split in [plan(fork, links), split_tree(fork, links)] {
+    for member in 1..=count { expect split.share(member) == split.share(member + count) }
+  }
 }
