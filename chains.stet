@@ -13,8 +13,10 @@ pub fn link_up(member_count: Size, charges: [Charge]) -> Chains {
   var first = List<Size>.filled(member_count, charges.size)
   var next = List<Size>.filled(charges.size, charges.size)
   for index, charge in reverse charges {
-    invariant first.size == member_count and are_first(first, charges, index)
-    invariant are_next(next, charges, index)
+    // The chains are right for the charges from here on, and each new one goes on their front.
+    invariant first.size == member_count
+      and are_first(first, charges, index)
+      and are_next(next, charges, index)
 
     next[index] = first[charge.start]
     for position in charge.start..charge.end { first[position] = index }
@@ -29,13 +31,11 @@ pub fn Chains.charges_at(self, position: Int, charges: [Charge]) -> List<Charge>
   claim result == charges.filter(charge => is_payer(charge, position))
 
   var found = List<Charge>(), index = @first[position]
-  prove charges[..index].filter(charge => is_payer(charge, position)).is_empty()
   while index < charges.size {
     decreases charges.size - index
     invariant is_first(index, charges, position, index)
     invariant found == charges[..index].filter(charge => is_payer(charge, position))
 
-    prove is_first(@next[index], charges, position, index + 1)
     prove charges[index + 1..@next[index]].filter(charge => is_payer(charge, position)).is_empty()
     found.push(charges[index])
     index = @next[index]

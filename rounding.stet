@@ -56,13 +56,8 @@ fn portions_of(shares: Shares, members: [Int]) -> List<Portion> {
   var units = List<Int>(), remainders = List<Nat>()
   for position, numerator in shares.numerators {
     invariant units.size == position and remainders.size == position
-    invariant every done in 0..position {
-      units[done] == shares.numerators[done].value() / shares.denominator.value()
-        and remainders[done].value() == shares.numerators[done].value() % shares.denominator.value()
-    }
 
     division = numerator.div_rem(shares.denominator) else panic("a denominator isn't 0")
-    prove 0 <= division.quotient.value() <= Int.max_value()
     units.push(division.quotient.to_integer().to_int() else panic("no share exceeds the total"))
     remainders.push(division.remainder)
   }
@@ -97,16 +92,13 @@ fn turns_of(remainders: [Nat], members: [Int]) -> List<Int> {
   }
 
   var order = List.filled_by(members.size, position => position)
-  spec unsorted = order
   order.sort_with((a, b) => {
     sign = remainders[a].compare(remainders[b])
     sign > 0 or (sign == 0 and members[a] < members[b])
   })
 
-  prove every position in 0..members.size { unsorted[position] == position and order.has(position) }
   var turns = List.filled(members.size, 0)
   for turn, position in order {
-    invariant turns.size == members.size
     invariant every done in order[..turn] { order.get(turns[done]) == done }
 
     turns[position] = turn
@@ -116,6 +108,7 @@ fn turns_of(remainders: [Nat], members: [Int]) -> List<Int> {
   turns
 }
 
+// Starts from the whole units, and tops up each group after those that are within it.
 fn cover_groups(portions: [Portion], charges: [Charge]) -> List<Int> {
   proved require are_nested(charges) and are_widening(charges)
   proved require cost_of(charges) <= Int.max_value()
@@ -163,7 +156,6 @@ fn top_up(edit amounts: List<Int>, portions: [Portion], group: Charge, own_cost:
   spec before = amounts
   queue = waiting_in(group, portions, amounts)
   for done, position in queue[..shortfall] {
-    invariant amounts.size == before.size
     invariant every other, amount in amounts {
       amount == before[other] + Int(queue[..done].has(other))
     }
@@ -193,9 +185,6 @@ fn waiting_in(group: Charge, portions: [Portion], amounts: [Int]) -> List<Size> 
 
   var queue = List<Size>()
   for position in group.start..group.end {
-    invariant queue.size
-      == sum_between(ceilings(portions), group.start, position)
-        - sum_between(amounts, group.start, position)
     invariant queue.all_distinct(each => each)
     invariant every done in queue {
       done < position and is_waiting(done, group, portions, amounts)
@@ -209,9 +198,7 @@ fn waiting_in(group: Charge, portions: [Portion], amounts: [Int]) -> List<Size> 
     if amounts[position] == portion.units and not portion.is_whole { queue.push(position) }
   }
 
-  spec unsorted = queue
   queue.sort_by_int(position => portions[position].turn)
-  proof permutation_distinct(queue, unsorted, each => each)
   queue
 }
 
@@ -292,6 +279,7 @@ pub spec fn is_topped_up(
     }
 }
 
+// A share went up only for a group with no unit to spare, and after all who are ahead of it there.
 pub spec fn are_in_turn(amounts: [Int], shares: Shares, charges: [Charge], members: [Int]) -> Bool {
   every position in 0..amounts.size {
     if is_up_at(position, amounts, shares) {

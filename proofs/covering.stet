@@ -96,8 +96,6 @@ pub proof fn groups_can_pay(shares: Shares, charges: [Charge], portions: [Portio
   } by {
     denominator = shares.denominator.value()
     prove every excess in excesses(ceilings(portions), charges, denominator) { excess >= 0 }
-    prove sum_between(excesses(ceilings(portions), charges, denominator), group.start, group.end)
-      >= 0
     excess_of_run(ceilings(portions), charges, group.start, group.end, denominator)
     run_owes_own_cost(charges, group.start, group.end, denominator)
   }
@@ -118,12 +116,7 @@ pub proof fn adds_up(shares: Shares, charges: [Charge], portions: [Portion], amo
   prove every group in charges {
     if surplus(group, charges, amounts) == 0 { sum_between(over, group.start, group.end) <= 0 }
   } by {
-    excess_of_run(amounts, charges, group.start, group.end, denominator)
     run_owes_own_cost(charges, group.start, group.end, denominator)
-  }
-
-  prove every position, excess in over {
-    excess <= 0 or amounts[position] != portions[position].units
   }
 
   nesting.excess_is_offset(charges, over, 0, amounts.size)
@@ -143,14 +136,6 @@ pub proof fn own_cost_is_charged(charges: [Charge], index: Int, charged: [Int]) 
   claim every part in charged { part >= 0 }
 
   charged_between(charges[..index + 1], charged, group.start, group.end)
-  prove every charge in charges[..index + 1] {
-    is_within(charge, group.start, group.end) == (group.start <= charge.start < group.end)
-  }
-
-  prove sum_between(charged, group.start, group.end)
-    == cost_within(charges[..index + 1], group.start, group.end)
-  prove every charge in charges[index + 1..] { not is_within(charge, group.start, group.end) }
-  prove cost_within(charges[index + 1..], group.start, group.end) == 0
 }
 
 proof fn charged_between(charges: [Charge], charged: [Int], start: Int, end: Int) {
@@ -188,8 +173,6 @@ pub proof fn one_more(
     surplus(inner, charges, after) == surplus(inner, charges, before)
       or (surplus(inner, charges, after) > surplus(inner, charges, before)
         and any position in inner.start..inner.end { after[position] != before[position] })
-  } by {
-    nesting.sum_rises(before, after, inner.start, inner.end)
   }
 
   prove every inner in charges[..index] {

@@ -22,25 +22,10 @@ pub proof fn chosen_are_covered(
 
   if charges.last() is some(last) {
     before = charges[..charges.size - 1]
-    prove every group in before {
-      surplus(group, before, amounts) >= surplus(group, charges, amounts)
-    }
 
     if is_chosen(last) and is_within(last, start, end) {
       chosen_are_covered(before, amounts, is_chosen, start, last.start)
       chosen_are_covered(before, amounts, is_chosen, last.end, end)
-      prove every charge in before {
-        cost_if(is_chosen(charge), charge, start, end)
-          <= cost_if(is_chosen(charge), charge, start, last.start)
-            + cost_if(true, charge, last.start, last.end)
-            + cost_if(is_chosen(charge), charge, last.end, end)
-      }
-
-      prove before.sum(charge => cost_if(is_chosen(charge), charge, start, end))
-        <= before.sum(charge => cost_if(is_chosen(charge), charge, start, last.start))
-          + cost_within(before, last.start, last.end)
-          + before.sum(charge => cost_if(is_chosen(charge), charge, last.end, end))
-      in_three(amounts, start, last.start, last.end, end)
     } else {
       chosen_are_covered(before, amounts, is_chosen, start, end)
     }
@@ -70,30 +55,8 @@ pub proof fn excess_is_offset(charges: [Charge], excesses: [Int], start: Int, en
     if is_within(last, start, end) and sum_between(excesses, last.start, last.end) <= 0 {
       excess_is_offset(before, excesses, start, last.start)
       excess_is_offset(before, excesses, last.end, end)
-      in_three(excesses, start, last.start, last.end, end)
     } else {
       excess_is_offset(before, excesses, start, end)
     }
-  } else {
-    prove every excess in excesses[start..end] { excess <= 0 }
   }
-}
-
-proof fn in_three(amounts: [Int], start: Int, second: Int, third: Int, end: Int) {
-  require 0 <= start <= second <= third <= end <= amounts.size
-  claim sum_between(amounts, start, end)
-    == sum_between(amounts, start, second)
-      + sum_between(amounts, second, third)
-      + sum_between(amounts, third, end)
-}
-
-pub proof fn sum_rises(before: [Int], after: [Int], start: Int, end: Int) {
-  require before.size == after.size, 0 <= start <= end <= after.size
-  require every position, amount in after { amount >= before[position] }
-  decreases end - start
-  claim sum_between(after, start, end) >= sum_between(before, start, end)
-  claim sum_between(after, start, end) == sum_between(before, start, end)
-    or any position in start..end { after[position] != before[position] }
-
-  if start < end { sum_rises(before, after, start, end - 1) }
 }

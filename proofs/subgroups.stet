@@ -57,9 +57,7 @@ proof fn pays_no_more(
   claim entered_cost(charges, route.positions, own) <= price_of(own)
 
   // The subgroup's links are offers too, so none undercuts a group that it enters.
-  prove every link in own { outlasts(link, route.positions, charges) } by {
-    leaving_is_dear(offers, route, prices, charges, link)
-  }
+  prove every link in own { outlasts(link, route.positions, charges) }
 
   entering_costs_enough(route.positions, charges, own)
   pays_only_entered(route, charges, denominator, own)
@@ -73,9 +71,7 @@ pub proof fn none_is_cheaper(offers: [Link], route: Route, prices: [Int], charge
     if connects_all(own, route.stops.size, offers) { cost_of(charges) <= price_of(own) }
   } by {
     // As for a subgroup, none of its links undercuts a group that it enters.
-    prove every link in own { outlasts(link, route.positions, charges) } by {
-      leaving_is_dear(offers, route, prices, charges, link)
-    }
+    prove every link in own { outlasts(link, route.positions, charges) }
 
     entering_costs_enough(route.positions, charges, own)
     prove every charge in charges { enters(own, charge, route.positions) } by {
@@ -258,7 +254,6 @@ pub proof fn others_cover_the_rest(
       if not enters(own, group, positions) { surplus(group, charges, others) >= 0 }
     } by {
       prove every position in group.start..group.end { others[position] == amounts[position] }
-      nesting.sum_rises(others, amounts, group.start, group.end)
     }
 
     nesting.chosen_are_covered(

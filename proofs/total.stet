@@ -92,11 +92,6 @@ pub proof fn is_same_by_place(
   claim by_place.sum() == by_position.sum()
 
   sum_up_to(numbers, positions, by_position, by_position.size)
-  prove by_place == positions.map(position => if position < by_position.size {
-    by_position.get(position) else 0
-  } else {
-    0
-  })
 }
 
 proof fn sum_up_to(numbers: [Int], positions: [Int], amounts: [Int], end: Int) {
