@@ -5,6 +5,8 @@
 - **What are "identical positions"?** Taken as two members who are offered the same prices to every other place, or more widely, where a renumbering that keeps all prices would put one in the other's place, as on a ring. For an existing tree, only its links count, so it's two members who hang off the same place at the same price, and feed nobody.
 - **May a network have a junction that pays nothing?** The spec names only members and the source, so it may not.
 - **Should shares be rounded?** The spec speaks only of exact shares, which can't always be paid. So there's also `rounded_shares`, which keeps rules 2, 3 and 4. It can miss rule 5 by a unit, since three equal members can't share 100 in whole units. The alternative is equal amounts that don't add up to the cost.
+- **How large may a network be?** The spec gives no size, so there's no limit. Every exact share is kept, so memory can grow with the square of the size, and a street of 60,000 needs 1.3 GB. The alternatives are a limit, or adding up a share each time it's asked for, which would need little memory and make `share` slower.
+- **Should a missing link's refusal name who's cut off?** With fewer links than members it doesn't, so that a wild member count can't fill memory with names. But that includes an existing tree with one link left out. The alternative is to name the first few.
 
 ## Rules that must always hold
 1. The links that we're told to build were all on offer, and connect every one of us to the source.

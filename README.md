@@ -36,9 +36,16 @@ Picture a price that rises from 0, with each link built as the price reaches it,
 | `split.items(member)` | The lines of a member's bill: a link, a part of its price, how many share that part, and what each pays. |
 | `split.rounded_shares()` | Whole amounts that add up to the cost, indexed by place. Each is less than a unit from the exact share, so equal shares may end up a unit apart. A group always covers the items that only its members share, so after `plan`, still no subgroup would pay less alone. |
 
-Prices are whole numbers of any unit, such as cents. `plan` and `split_tree` fail with a `Problem` if a link has an unknown end, the same place at both ends or a negative price, if somebody can't be connected, or if the cost doesn't fit in an Int. `split_tree` also refuses a loop. Asking `share` or `items` about a number that isn't a member's panics.
+Prices are whole numbers of any unit, such as cents. `plan` and `split_tree` fail with a `Problem` if a link has an unknown end, the same place at both ends or a negative price, if somebody can't be connected, or if the cost doesn't fit in an Int. `split_tree` also refuses a loop. Asking `share` or `items` about a number that isn't a member's panics, and so does making a `Fraction` with a negative part or a denominator of 0.
 
-Planning for 2,000 members with every pair priced takes about 0.3 s. The longest fractions come from one long street, where memory grows with the square of its length: 5,000 members are split in 20 ms, and 30,000 need about 1 GB.
+Planning for 2,000 members with every pair priced takes about 0.3 s. Any network with groups of many different sizes has long fractions, and its memory can grow with the square of its size. Reading everyone's exact share or bill then takes far longer than planning does.
+
+| Network | `plan` | `rounded_shares` | Every `share` | Every `items` | Memory |
+|-|-|-|-|-|-|
+| A street of 5,000 | 20 ms | 20 ms | 0.4 s | 1 s | 15 MB |
+| A grid of 10,000 | 20 ms | 20 ms | 0.2 s | 0.2 s | 15 MB |
+| A street of 30,000 | 0.7 s | 0.7 s | 1 min | 45 s | 320 MB |
+| A grid of 100,000 | 1.3 s | 3.5 s | 1.5 min | 40 s | 860 MB |
 
 ## What's proved
 For both `plan` and `split_tree`:
@@ -78,8 +85,10 @@ The main claims are in costshare.stet, and those about several calls are in prov
 
 ## What's only tested
 - Which link is built in a tie.
+- In an existing tree, that members on two identical branches pay the same, and that a branch's rounded shares cover its links. Both follow from what's proved about the bills, but neither has a claim.
+- That the time per member doesn't grow much with the network, if its bills stay short (test/growth.stet).
 - Which fault is named if one link has several.
 - That `gcd` is right and that `to_float` gives the nearest float, on generated fractions of some hundreds of digits.
 - How a `Fraction` or a `Problem` is printed, and the demo.
 
-The tests also compare links, bills, shares and rounding with slow, plain versions, on generated networks of up to 60 members whose costs come near the limit of an Int. test/large.stet does so for each member's share, with 2,000 and 5,000 members. The times and the memory above were measured by hand, and no test holds the package to them.
+The tests also compare links, bills, shares and rounding with slow, plain versions, on generated networks of up to 60 members whose costs come near the limit of an Int. test/large.stet does so for each member's share, with 2,000 and 5,000 members. The times and the memory above were measured by hand, those for every member from one in a hundred, and no test holds the package to them.
