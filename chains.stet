@@ -29,6 +29,7 @@ pub fn link_up(member_count: Size, charges: [Charge]) -> Chains {
 pub fn Chains.charges_at(self, position: Int, charges: [Charge]) -> List<Charge> {
   proved require @follow(charges) and 0 <= position < @first.size
   claim result == charges.filter(charge => is_payer(charge, position))
+  claim terminates
 
   var found = List<Charge>(), index = @first[position]
   while index < charges.size {
