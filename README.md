@@ -36,7 +36,7 @@ Picture a price that rises from 0, with each link built as the price reaches it,
 | `split.items(member)` | The lines of a member's bill: a link, a part of its price, how many share that part, and what each pays. |
 | `split.rounded_shares()` | Whole amounts that add up to the cost, indexed by place. Each is less than a unit from the exact share, so equal shares may end up a unit apart. A group always covers the items that only its members share, so after `plan`, still no subgroup would pay less alone. |
 
-Prices are whole numbers of any unit, such as cents. `plan` and `split_tree` fail with a `Problem` if a link has an unknown end, the same place at both ends or a negative price, if somebody can't be connected, or if the cost doesn't fit in an Int. `split_tree` also refuses a loop. Asking `share` or `items` about a number that isn't a member's panics, and so does making a `Fraction` with a negative part or a denominator of 0.
+Prices are whole numbers of any unit, such as cents. `plan` and `split_tree` fail with a `Problem` if a link has an unknown end, the same place at both ends or a negative price, if somebody can't be connected, or if the cost doesn't fit in an Int. `split_tree` also refuses a loop. If links were left out, `cut_off` names everyone who has no way to the source. Only a member count that exceeds the number of links by more than 10,000 gets `too_few_links`, which names nobody. Asking `share` or `items` about a number that isn't a member's panics, and so does making a `Fraction` with a negative part or a denominator of 0.
 
 Planning for 2,000 members with every pair priced takes about 0.3 s. Any network with groups of many different sizes has long fractions, and its memory can grow with the square of its size. Reading everyone's exact share or bill then takes far longer than planning does.
 
@@ -67,7 +67,7 @@ After `split_tree`:
 
 A call is refused only for one of these reasons, and only if none above it applies:
 1. A link is bad. The one that's named is the first bad one, and has the fault that's named. A bad link is never accepted.
-2. There are fewer links than members.
+2. The member count is wild: it exceeds the number of links by more than 10,000.
 3. Some members have no way to the source. Just those are named, in order.
 4. An existing tree has a link too many. The one that's named is on a loop.
 5. Every network that connects everyone costs more than an Int holds.

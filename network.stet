@@ -12,7 +12,7 @@ pub type Problem =
   | unknown_place(Link)
   | same_ends(Link)
   | negative_price(Link)
-  | too_few_links
+  | too_few_links       // The member count exceeds the number of links by more than 10,000.
   | cut_off(List<Int>)  // All the members who have no way to the source, in order.
   | closes_loop(Link)   // Only an existing tree is refused for this.
   | cost_too_large
@@ -33,8 +33,12 @@ Problem is Shown {
 
 fn named(link: Link) -> Text { "the link between {link.a} and {link.b}" }
 
+// Naming who's cut off takes memory for each member, so a member count that's further than this
+// above the number of links is refused without names.
+const max_missing_links = 10_000
+
 pub fn check_links(member_count: Size, links: [Link]) fails Problem {
-  claim succeeds == (are_valid(member_count, links) and links.size >= member_count)
+  claim succeeds == (are_valid(member_count, links) and not is_wild_count(member_count, links))
   claim if fails problem { is_true_of(problem, member_count, links) }
   claim never fails :cost_too_large
 
@@ -47,8 +51,7 @@ pub fn check_links(member_count: Size, links: [Link]) fails Problem {
     if link.price < 0 { fail :negative_price(link) }
   }
 
-  // This also keeps a wild member count from deciding how much memory is allocated.
-  if links.size < member_count { fail :too_few_links }
+  if member_count - links.size > max_missing_links { fail :too_few_links }
 }
 
 pub fn total_price(links: [Link]) -> Int fails Problem {
@@ -83,6 +86,11 @@ pub spec fn are_valid(member_count: Int, links: [Link]) -> Bool {
 pub spec fn is_first_bad(link: Link, member_count: Int, links: [Link]) -> Bool {
   not is_valid(member_count, link)
     and any index, given in links { given == link and are_valid(member_count, links[..index]) }
+}
+
+// The limit is written out, so that a slip in `max_missing_links` can't change the claims too.
+pub spec fn is_wild_count(member_count: Int, links: [Link]) -> Bool {
+  member_count > links.size + 10_000
 }
 
 pub spec fn price_of(links: [Link]) -> Int { links.sum(link => link.price) }
@@ -193,7 +201,7 @@ pub spec fn stands_for(other: Link, offer: Link, numbers: [Int]) -> Bool {
 
 // What a refusal says is so, and no reason that comes before it applies.
 pub spec fn is_true_of(problem: Problem, member_count: Int, links: [Link]) -> Bool {
-  is_well_formed = are_valid(member_count, links) and links.size >= member_count
+  is_well_formed = are_valid(member_count, links) and not is_wild_count(member_count, links)
   is_connected = is_well_formed
     and every member in 1..=member_count { are_joined(links, member, source) }
   match problem {
@@ -201,7 +209,7 @@ pub spec fn is_true_of(problem: Problem, member_count: Int, links: [Link]) -> Bo
       and (min(link.a, link.b) < 0 or max(link.a, link.b) > member_count)
     :same_ends(link) => is_first_bad(link, member_count, links) and link.a == link.b
     :negative_price(link) => is_first_bad(link, member_count, links) and link.price < 0
-    :too_few_links => are_valid(member_count, links) and links.size < member_count
+    :too_few_links => are_valid(member_count, links) and is_wild_count(member_count, links)
     :cut_off(members) => is_well_formed and are_cut_off(member_count, links, members)
     :closes_loop(link) => is_connected and links.size > member_count and is_on_loop(link, links)
     :cost_too_large => is_connected and are_too_dear(member_count, links)

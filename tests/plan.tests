@@ -41,7 +41,7 @@ test "everyone who's cut off is named" {
   expect plan(4, offers) fails :cut_off([1, 3, 4])
 }
 
-expect plan(2, [link(0, 1, 1)]) fails :too_few_links
+expect plan(2, [link(0, 1, 1)]) fails :cut_off([2])
 expect plan(1 << 56, []) fails :too_few_links
 
 test "the cost may be the largest Int, and no more" {

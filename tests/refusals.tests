@@ -1,4 +1,5 @@
 import costshare { Link, Problem, plan, split_tree }
+import random
 import sim
 import tasks
 import ./helpers { Town, link, shares }
@@ -20,7 +21,7 @@ fn Call.refusal(self, member_count: Size, links: [Link]) -> Problem? {
 
 test "of two bad links the first is named, even if there are too few links" {
   faults = [
-    (link(1, 70, 5), Problem.unknown_place(link(1, 70, 5))),
+    (link(1, 1 << 50, 5), Problem.unknown_place(link(1, 1 << 50, 5))),
     (link(-1, 1, 4), Problem.unknown_place(link(-1, 1, 4))),
     (link(1, 1, 3), Problem.same_ends(link(1, 1, 3))),
     (link(0, 0, 6), Problem.same_ends(link(0, 0, 6))),
@@ -31,7 +32,7 @@ test "of two bad links the first is named, even if there are too few links" {
   (first, problem) = faults[each(0..6)]
   (second, _) = faults[each(0..6)]
   links = [link(0, 1, 1), first, link(0, 1, 2), second]
-  expect each(Call.all).refusal(each(1, 9), links) == problem
+  expect each(Call.all).refusal(each(1, 9, 1_000_000_000_000), links) == problem
 }
 
 test "a link with several faults is refused for its places before its price" {
@@ -65,6 +66,61 @@ test "all who are cut off are named, before a loop or a cost is" (town: Town, at
   for call in Call.all {
     expect call.refusal(town.member_count(), links) == Problem.cut_off(cut_off)
   }
+}
+
+test "those beyond a link that's left out are named" {
+  expect each(Call.all).refusal(3, [link(0, 1, 5), link(2, 3, 4)]) == Problem.cut_off([2, 3])
+}
+
+test "with no links everyone is named, unless there's nobody" {
+  expect each(Call.all).refusal(2, []) == Problem.cut_off([1, 2])
+  expect plan(0, []).cost == 0 and split_tree(0, []).cost == 0
+}
+
+test "with fewer links than members, who's cut off still comes before a loop or a cost" {
+  call = each(Call.all)
+  most = Int.max_value()
+  ring = [link(0, 1, 1), link(1, 2, 1), link(2, 0, 1)]
+  expect call.refusal(5, ring) == Problem.cut_off([3, 4, 5])
+  expect call.refusal(3, [link(0, 1, most), link(1, 2, most)]) == Problem.cut_off([3])
+}
+
+test "whichever link of a tree is left out, its users are named" (town: Town, at: u8) {
+  var links = town.tree()
+  left_out = links.remove(Int(at) % links.size)
+  cut_off = model.users_of(town.tree())[left_out]
+  for call in Call.all {
+    expect call.refusal(town.member_count(), links) == Problem.cut_off(cut_off)
+  }
+}
+
+test "however few links are kept, just those out of reach are named" (town: Town, seed: u64) {
+  count = town.member_count()
+  var rng = random.new(seed)
+  kept = rng.sample(town.offers(), rng.below(count))
+  reached = model.reached_from(0, kept)
+  cut_off = List.filled_by(count, index => index + 1).filter(member => not reached.has(member))
+  for call in Call.all { expect call.refusal(count, kept) == Problem.cut_off(cut_off) }
+}
+
+test "members are named when 10,000 links are missing" {
+  expect each(Call.all).refusal(10_001, [link(0, 1, 5)])
+    == Problem.cut_off(List.filled_by(10_000, index => index + 2))
+}
+
+test "with more than 10,000 missing, there are too few links" {
+  count = each(10_002, 1_000_000_000_000, 1 << 56)
+  expect each(Call.all).refusal(count, [link(0, 1, 5)]) == Problem.too_few_links
+}
+
+test "a repeated link counts among those given" {
+  expect each(Call.all).refusal(10_002, [link(0, 1, 5), link(0, 1, 5)])
+    == Problem.cut_off(List.filled_by(10_001, index => index + 2))
+}
+
+test "a bad link is reported before a wild member count is" {
+  bad = link(0, 1, -5)
+  expect each(Call.all).refusal(1_000_000_000_000, [bad]) == Problem.negative_price(bad)
 }
 
 test "a loop is reported before a cost is" {
