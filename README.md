@@ -72,6 +72,8 @@ A call is refused only for one of these reasons, and only if none above it appli
 4. An existing tree has a link too many. The one that's named is on a loop.
 5. Every network that connects everyone costs more than an Int holds.
 
+If the links are all good, the member count isn't wild and somebody has no way to the source, the call is always refused with exactly those names. A wild count is always refused, after at most one pass over the links and with no memory allocated.
+
 `plan` and `split_tree` come to an end, and no index or sum in the package goes out of range. Those two and `rounded_shares` never panic, unless memory or stack runs out.
 
 A `Fraction`'s `add` and `compare` are exact at any size, and fractions that are `==` are the same amount.
@@ -79,6 +81,7 @@ A `Fraction`'s `add` and `compare` are exact at any size, and fractions that are
 ### Where the proofs stop
 - They rely on the claims of Stet's standard library and of `big`, and on some code there that isn't proved.
 - `big`'s `gcd` is only tested. That a fraction is in lowest terms, and so that equal amounts are `==`, is proved on the condition that it's right. That reducing a fraction keeps its value is checked on every call, and would panic. `share` and `items` have no other panic for a member, unless memory or stack runs out.
+- The work and the memory for a wild count are proved of Stet's model of them, which is only tested against real builds.
 - That `share` and `items` are asked about a member is checked on every call.
 
 The main claims are in costshare.stet, and those about several calls are in proved.stet. The longer arguments are in proofs/.

@@ -6,6 +6,7 @@ pub module
 // Links come from outside, so no index or sum may go wrong on any of them.
 must only panic explicitly
 
+import cost
 import ./bills
 import ./chains { Chains }
 import ./charges { Charge, are_nested, are_widening, charged_for, cost_of, is_payer, owed, surplus }
@@ -21,8 +22,8 @@ import ./proofs/spanning
 import ./proofs/subgroups
 import ./proofs/total
 import ./network {
-  are_alike, are_twin_ends, are_valid, can_be_built, connects_all, is_renumbering, is_true_of,
-  price_of, reaches, renumbered,
+  are_alike, are_all_joined, are_cut_off, are_twin_ends, are_valid, can_be_built, connects_all,
+  is_renumbering, is_true_of, is_wild_count, price_of, reaches, renumbered,
 }
 import ./rounding
 import ./route { Route, are_inverse, position_of }
@@ -148,6 +149,18 @@ pub fn plan(member_count: Size, offers: [Link]) -> Split fails Problem {
     is_true_of(problem, member_count, offers) and problem is not :closes_loop(_)
   }
 
+  // If good links leave somebody cut off, the refusal says just who, unless the count is wild.
+  claim if are_valid(member_count, offers)
+      and not is_wild_count(member_count, offers)
+      and not are_all_joined(member_count, offers) {
+    fails :cut_off(members) and are_cut_off(member_count, offers, members)
+  }
+
+  // A wild count is refused after one pass over the links, and takes no memory.
+  claim if is_wild_count(member_count, offers) {
+    fails and cost.steps() <= offers.size and cost.memory() <= 0
+  }
+
   // The only recursion is the library's, which halves a long number to multiply or divide it.
   claim never panics except ["deep recursion"]
   claim terminates
@@ -211,6 +224,18 @@ pub fn split_tree(member_count: Size, links: [Link]) -> Split fails Problem {
   claim if succeeds { are_valid(member_count, links) }
   claim if fails problem { is_true_of(problem, member_count, links) }
 
+  // If good links leave somebody cut off, the refusal says just who, unless the count is wild.
+  claim if are_valid(member_count, links)
+      and not is_wild_count(member_count, links)
+      and not are_all_joined(member_count, links) {
+    fails :cut_off(members) and are_cut_off(member_count, links, members)
+  }
+
+  // A wild count is refused after one pass over the links, and takes no memory.
+  claim if is_wild_count(member_count, links) {
+    fails and cost.steps() <= links.size and cost.memory() <= 0
+  }
+
   // A loop is reported before a cost is.
   claim if fails :cost_too_large {
     links.size == member_count and price_of(links) > Int.max_value()
@@ -223,6 +248,9 @@ pub fn split_tree(member_count: Size, links: [Link]) -> Split fails Problem {
   found = route.walk(member_count, links, :depth_first)
   proof joining.along_walk(links, links, found.stops, found.positions, found.strategy)
   proof joining.around_spare_links(links, found)
+
+  // Each member was reached by a link of its own, so there are at least as many links as members.
+  proof pigeonhole_in_range(found.stops, stop => stop.link, 0, links.size)
   if tree.spare_link(links, found.stops) is some(link) { fail :closes_loop(link) }
   outward = found.links(links)
   charges = tree.charge_downstream(outward, found.stops)
@@ -231,6 +259,9 @@ pub fn split_tree(member_count: Size, links: [Link]) -> Split fails Problem {
   proof downstream.all_pay_for_their_way(links, found, outward, charges)
   spec walked = found
   split = settle(links, found, charges)
+
+  // This carries what's known about the bills over to the result, without a long search.
+  prove split.links == outward
   proof downstream.neighbors_pay_alike(links, walked, outward, split.charges, split.denominator())
   split
 }

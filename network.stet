@@ -136,6 +136,10 @@ pub spec fn are_joined(links: [Link], one: Int, other: Int) -> Bool {
     or (are_joined(before, one, last.b) and are_joined(before, last.a, other))
 }
 
+pub spec fn are_all_joined(member_count: Int, links: [Link]) -> Bool {
+  every member in 1..=member_count { are_joined(links, member, source) }
+}
+
 // The member would have no way to the source without this link.
 pub spec fn is_downstream(member: Int, link: Link, links: [Link]) -> Bool {
   not are_joined(without_link(links, link), member, source)
@@ -202,8 +206,7 @@ pub spec fn stands_for(other: Link, offer: Link, numbers: [Int]) -> Bool {
 // What a refusal says is so, and no reason that comes before it applies.
 pub spec fn is_true_of(problem: Problem, member_count: Int, links: [Link]) -> Bool {
   is_well_formed = are_valid(member_count, links) and not is_wild_count(member_count, links)
-  is_connected = is_well_formed
-    and every member in 1..=member_count { are_joined(links, member, source) }
+  is_connected = is_well_formed and are_all_joined(member_count, links)
   match problem {
     :unknown_place(link) => is_first_bad(link, member_count, links)
       and (min(link.a, link.b) < 0 or max(link.a, link.b) > member_count)
