@@ -94,4 +94,4 @@ The main claims are in costshare.stet, and those about several calls are in prov
 - That `gcd` is right and that `to_float` gives the nearest float, on generated fractions of some hundreds of digits.
 - How a `Fraction` or a `Problem` is printed, and the demo.
 
-The tests also compare links, bills, shares and rounding with slow, plain versions, on generated networks of up to 60 members whose costs come near the limit of an Int. test/large.stet does so for each member's share, with 2,000 and 5,000 members. The times and the memory above were measured by hand, those for every member from one in a hundred, and no test holds the package to them.
+The tests also compare links, bills, shares and rounding with slow, plain versions, on generated networks of up to 60 members whose costs come near the limit of an Int. test/large.stet does so for each member's share, with 2,000 and 5,000 members, and checks who's named when a network of a million is 10,000 links short. The times and the memory above were measured by hand, those for every member from one in a hundred, and no test holds the package to them.

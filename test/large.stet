@@ -1,5 +1,5 @@
 // Runs networks far larger than any neighborhood through the built package, and checks each
-// member's share against one that's worked out another way.
+// member's share against one that's worked out another way. It also leaves links out of one.
 import costshare { Fraction, Link, Split }
 import random
 
@@ -115,10 +115,27 @@ fn check_tree(name: Str, links: [Link]) fails costshare.Problem {
   check(name, tree_shares(links), () => costshare.split_tree(links.size, links))
 }
 
+fn check_refusal(member_count: Size, links: [Link], expected: costshare.Problem) {
+  if refusal(() => costshare.plan(member_count, links)) != expected
+      or refusal(() => costshare.split_tree(member_count, links)) != expected {
+    panic("{member_count} members with {links.size} links aren't refused as they should be")
+  }
+}
+
+fn refusal(make: fn() -> Split fails costshare.Problem) -> costshare.Problem? {
+  _ = make() catch problem { return problem }
+  none
+}
+
 fn main() {
   check_plan("2,000 members, every pair", 2000, every_pair(2000))
   check_plan("a new street of 5,000", 5000, street(5000))
   check_plan("a new valley of 5,000", 5000, valley(5000))
   check_tree("an old street of 5,000", street(5000))
   check_tree("an old valley of 5,000", valley(5000))
+
+  survey = valley(990_000)
+  check_refusal(1_000_000, survey, :cut_off(List.filled_by(10_000, index => 990_001 + index)))
+  check_refusal(1_000_001, survey, :too_few_links)
+  check_refusal(1_000_000_000_000, survey, :too_few_links)
 }
