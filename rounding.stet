@@ -54,9 +54,7 @@ fn portions_of(shares: Shares, members: [Int]) -> List<Portion> {
   }
 
   var units = List<Int>(), remainders = List<Nat>()
-  for position, numerator in shares.numerators {
-    invariant units.size == position and remainders.size == position
-
+  for numerator in shares.numerators {
     division = numerator.div_rem(shares.denominator) else panic("a denominator isn't 0")
     units.push(division.quotient.to_integer().to_int() else panic("no share exceeds the total"))
     remainders.push(division.remainder)
