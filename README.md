@@ -72,7 +72,7 @@ A call is refused only for one of these reasons, and only if none above it appli
 4. An existing tree has a link too many. The one that's named is on a loop.
 5. Every network that connects everyone costs more than an Int holds.
 
-If the links are all good, the member count isn't wild and somebody has no way to the source, the call is always refused with exactly those names. A wild count is always refused, after at most one pass over the links and with no memory allocated.
+If the links are all good, the member count isn't wild and somebody has no way to the source, the call is always refused with exactly those names. A wild count is always refused before the search for who's connected begins, and checking the links and the count allocates no memory.
 
 `plan` and `split_tree` come to an end, and no index or sum in the package goes out of range. Those two and `rounded_shares` never panic, unless memory or stack runs out.
 
@@ -81,7 +81,6 @@ A `Fraction`'s `add` and `compare` are exact at any size, and fractions that are
 ### Where the proofs stop
 - They rely on the claims of Stet's standard library and of `big`, and on some code there that isn't proved.
 - `big`'s `gcd` is only tested. That a fraction is in lowest terms, and so that equal amounts are `==`, is proved on the condition that it's right. That reducing a fraction keeps its value is checked on every call, and would panic. `share` and `items` have no other panic for a member, unless memory or stack runs out.
-- The work and the memory for a wild count are proved of Stet's model of them, which is only tested against real builds.
 - That `share` and `items` are asked about a member is checked on every call.
 
 The main claims are in costshare.stet, and those about several calls are in proved.stet. The longer arguments are in proofs/.
@@ -90,6 +89,7 @@ The main claims are in costshare.stet, and those about several calls are in prov
 - Which link is built in a tie.
 - In an existing tree, that members on two identical branches pay the same, and that a branch's rounded shares cover its links. Both follow from what's proved about the bills, but neither has a claim.
 - That the time per member doesn't grow much with the network, if its bills stay short (test/growth.stet).
+- That the whole of a call with a wild member count takes no memory, and ends at once even for a trillion members.
 - Which fault is named if one link has several.
 - That `gcd` is right and that `to_float` gives the nearest float, on generated fractions of some hundreds of digits.
 - How a `Fraction` or a `Problem` is printed, and the demo.

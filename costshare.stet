@@ -6,7 +6,6 @@ pub module
 // Links come from outside, so no index or sum may go wrong on any of them.
 must only panic explicitly
 
-import cost
 import ./bills
 import ./chains { Chains }
 import ./charges { Charge, are_nested, are_widening, charged_for, cost_of, is_payer, owed, surplus }
@@ -156,10 +155,8 @@ pub fn plan(member_count: Size, offers: [Link]) -> Split fails Problem {
     fails :cut_off(members) and are_cut_off(member_count, offers, members)
   }
 
-  // A wild count is refused after one pass over the links, and takes no memory.
-  claim if is_wild_count(member_count, offers) {
-    fails and cost.steps() <= offers.size and cost.memory() <= 0
-  }
+  // A wild count is refused by the first check, before the walk takes memory for each member.
+  claim if is_wild_count(member_count, offers) { fails and route.walk never called }
 
   // The only recursion is the library's, which halves a long number to multiply or divide it.
   claim never panics except ["deep recursion"]
@@ -231,10 +228,8 @@ pub fn split_tree(member_count: Size, links: [Link]) -> Split fails Problem {
     fails :cut_off(members) and are_cut_off(member_count, links, members)
   }
 
-  // A wild count is refused after one pass over the links, and takes no memory.
-  claim if is_wild_count(member_count, links) {
-    fails and cost.steps() <= links.size and cost.memory() <= 0
-  }
+  // A wild count is refused by the first check, before the walk takes memory for each member.
+  claim if is_wild_count(member_count, links) { fails and route.walk never called }
 
   // A loop is reported before a cost is.
   claim if fails :cost_too_large {

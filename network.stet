@@ -41,6 +41,7 @@ pub fn check_links(member_count: Size, links: [Link]) fails Problem {
   claim succeeds == (are_valid(member_count, links) and not is_wild_count(member_count, links))
   claim if fails problem { is_true_of(problem, member_count, links) }
   claim never fails :cost_too_large
+  claim never allocates
 
   for link in links {
     if not (source <= link.a <= member_count and source <= link.b <= member_count) {

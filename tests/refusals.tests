@@ -113,6 +113,12 @@ test "with more than 10,000 missing, there are too few links" {
   expect each(Call.all).refusal(count, [link(0, 1, 5)]) == Problem.too_few_links
 }
 
+test "a wild member count takes no memory" {
+  (call, count) = (each(Call.all), each(10_002, 1_000_000_000_000))
+  links = [link(0, 1, 5)]
+  expect sim.bytes_allocated(() => { _ = call.refusal(count, links) }) == 0
+}
+
 test "a repeated link counts among those given" {
   expect each(Call.all).refusal(10_002, [link(0, 1, 5), link(0, 1, 5)])
     == Problem.cut_off(List.filled_by(10_001, index => index + 2))
