@@ -1,8 +1,16 @@
 // Who pays for which part of each link.
 
-// The members at positions `start..end` of a route share a part of the price of the link that
-// reaches the first of them: the part between `from` and `to`.
-pub data Charge { start: Size, end: Size, from: Int, to: Int } where start < end and 0 <= from <= to
+// The members at positions `start..end` share a part of the price of the link that reaches a stop
+// of the route: the part between `from` and `to`. Their weights add up to `weight`.
+pub data Charge { start: Size, end: Size, stop: Size, from: Int, to: Int, weight: Int }
+  where start < end and 0 <= from <= to and weight > 0
+
+// A charge as it is when each stop is one member, of weight 1. It's for the first one's link.
+pub fn Charge.of_stops(start: Size, end: Size, from: Int, to: Int) -> Charge {
+  require start < end, 0 <= from <= to
+
+  Charge { start, end, stop: start, from, to, weight: end - start }
+}
 
 pub fn Charge.cost(self) -> Int { @to - @from }
 
@@ -18,9 +26,9 @@ pub spec fn charged_for(charges: [Charge], stop: Int) -> Int {
   charges.sum(charge => if charge.start == stop { charge.to - charge.from } else { 0 })
 }
 
-// What each of the charge's payers pays.
+// What the charge's payers pay for each unit of weight.
 pub spec fn part_of(charge: Charge, denominator: Int) -> Int {
-  (charge.to - charge.from) * (denominator / (charge.end - charge.start))
+  (charge.to - charge.from) * (denominator / charge.weight)
 }
 
 pub spec fn is_payer(charge: Charge, position: Int) -> Bool {
@@ -36,8 +44,21 @@ pub spec fn owed(charges: [Charge], position: Int, denominator: Int) -> Int {
 }
 
 // No payer's part is rounded.
+pub spec fn divide_by_weight(charges: [Charge], denominator: Int) -> Bool {
+  denominator > 0 and every charge in charges { denominator % charge.weight == 0 }
+}
+
+// Each stop is one member, of weight 1.
+pub spec fn is_of_stops(charge: Charge) -> Bool {
+  charge.stop == charge.start and charge.weight == charge.end - charge.start
+}
+
+pub spec fn are_of_stops(charges: [Charge]) -> Bool {
+  every charge in charges { is_of_stops(charge) }
+}
+
 pub spec fn divide_evenly(charges: [Charge], denominator: Int) -> Bool {
-  denominator > 0 and every charge in charges { denominator % (charge.end - charge.start) == 0 }
+  are_of_stops(charges) and divide_by_weight(charges, denominator)
 }
 
 // Of two charges that have a payer in common, the later has more payers.

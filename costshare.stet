@@ -8,7 +8,9 @@ must only panic explicitly
 
 import ./bills
 import ./chains { Chains }
-import ./charges { Charge, are_nested, are_widening, charged_for, cost_of, is_payer, owed, surplus }
+import ./charges {
+  Charge, are_nested, are_of_stops, are_widening, charged_for, cost_of, is_payer, owed, surplus,
+}
 import ./fraction
 import ./groups
 import ./proofs/billing
@@ -75,7 +77,7 @@ pub type Split {
   claim every member in 1..=@member_count { 0 <= @positions[member] < @member_count }
   claim are_inverse(@members, @positions)
   claim are_nested(@charges) and are_widening(@charges) and cost_of(@charges) == @cost
-  claim every charge in @charges { charge.end <= @member_count }
+  claim are_of_stops(@charges) and every charge in @charges { charge.end <= @member_count }
   claim @chains.first.size == @member_count and @chains.follow(@charges)
   claim @shares.numerators.size == @member_count and @shares.are_exact(@charges)
 
@@ -264,7 +266,7 @@ pub fn split_tree(member_count: Size, links: [Link]) -> Split fails Problem {
 fn settle(given: [Link], take found: Route, take charges: List<Charge>) -> Split fails Problem {
   proved require found.follows(given)
   proved require billing.are_branches(charges, found.stops)
-  proved require are_nested(charges) and are_widening(charges)
+  proved require are_of_stops(charges) and are_nested(charges) and are_widening(charges)
   proved require every index, stop in found.stops {
     charged_for(charges, index) == given[stop.link].price
   }
@@ -328,7 +330,7 @@ pub fn Split.items(self, member: Int) -> List<Item> {
       == owed(own[..index], @positions[member], @denominator())
 
     items.push(Item {
-      link: @links[charge.start],
+      link: @links[charge.stop],
       from: charge.from,
       to: charge.to,
       payer_count: charge.payer_count(),

@@ -4,7 +4,7 @@
 // some members whom those links join to each other. A cheapest-first walk that enters a group
 // visits all of it before it leaves, so every group is a run of stops, and ends where the walk next
 // took a dearer link. So a group needs no list of its members, and only the stops' prices matter.
-import ./charges { Charge, are_nested, are_widening, charged_for, cost_of }
+import ./charges { Charge, are_nested, are_widening, charged_for, cost_of, is_of_stops }
 
 // Returns a charge for each group, which runs from the price at which it formed to the price at
 // which it joined another or the source. A group comes before any larger one that it's part of.
@@ -52,7 +52,7 @@ pub fn charge_groups(prices: [Int]) -> List<Charge> {
       to = exit_price(prices, start, end)
 
       // Where prices tie, a group forms and joins another at the same price, and owes nothing.
-      if from < to { charges.push(Charge { start, end, from, to }) }
+      if from < to { charges.push(Charge.of_stops(start, end, from, to)) }
       if to == prices[start] { break }
       from = to
       end = ends[end]
@@ -76,7 +76,8 @@ fn exit_price(prices: [Int], start: Size, end: Size) -> Int {
 
 // The payers are joined to each other at the price `from`, and first join anything else at `to`.
 pub spec fn is_group(charge: Charge, prices: [Int]) -> Bool {
-  charge.end <= prices.size
+  is_of_stops(charge)
+    and charge.end <= prices.size
     and charge.from < charge.to
     and (every inside in charge.start + 1..charge.end { prices[inside] <= charge.from })
     and charge.to <= prices[charge.start]

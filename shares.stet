@@ -1,10 +1,11 @@
 // Adds up each member's part of the charges, exactly.
 import big { Integer, Nat }
-import ./charges { Charge, divide_evenly, owed, paid, part_of }
+import ./charges { Charge, divide_by_weight, owed, paid, part_of }
 
 // The share of the member at each position. With one denominator for all, adding is cheap.
 pub data Shares { numerators: List<Nat>, denominator: Nat }
 
+// The shares are for a weight of 1.
 pub fn add_up(member_count: Size, charges: [Charge]) -> Shares {
   proved require every charge in charges { charge.end <= member_count }
   claim result.numerators.size == member_count and result.are_exact(charges)
@@ -37,7 +38,7 @@ fn changes_by_position(member_count: Size, charges: [Charge], denominator: Nat) 
     invariant changes.size == member_count
       and are_changes(changes, charges[..index], denominator.value())
 
-    part = divide(denominator, charge.payer_count()).quotient.to_integer().mul_int(charge.cost())
+    part = divide(denominator, charge.weight).quotient.to_integer().mul_int(charge.cost())
     prove part.value() == part_of(charge, denominator.value())
     changes[charge.start] = changes[charge.start].add(part)
     if charge.end < member_count { changes[charge.end] = changes[charge.end].sub(part) }
@@ -46,12 +47,10 @@ fn changes_by_position(member_count: Size, charges: [Charge], denominator: Nat) 
   changes
 }
 
-// The least number that every charge's count of payers divides.
+// The least number that every charge's weight divides.
 fn common_denominator(charges: [Charge]) -> Nat {
   var multiple = Nat.from_u64(1)
-  for charge in charges {
-    multiple = least_common_multiple(multiple, charge.payer_count())
-  }
+  for charge in charges { multiple = least_common_multiple(multiple, charge.weight) }
 
   multiple
 }
@@ -77,7 +76,7 @@ fn divide(number: Nat, count: Int) -> big.NatDivision {
 // The claims are written in these terms.
 
 pub spec fn Shares.are_exact(self, charges: [Charge]) -> Bool {
-  divide_evenly(charges, @denominator.value()) and every position, numerator in @numerators {
+  divide_by_weight(charges, @denominator.value()) and every position, numerator in @numerators {
     numerator.value() == owed(charges, position, @denominator.value())
   }
 }

@@ -2,7 +2,7 @@
 //
 // A depth-first walk visits everyone who's downstream of a link before it goes anywhere else, so
 // they're a run of stops.
-import ./charges { Charge, are_nested, are_widening, charged_for, cost_of, is_payer }
+import ./charges { Charge, are_nested, are_widening, charged_for, cost_of, is_of_stops, is_payer }
 import ./network { Link, price_of }
 import ./route { Route, Stop, far_end, near_end, position_of }
 
@@ -40,7 +40,7 @@ pub fn charge_downstream(links: [Link], stops: [Stop]) -> List<Charge> {
     }
 
     ends[start] = end
-    charges.push(Charge { start, end, from: 0, to: links[start].price })
+    charges.push(Charge.of_stops(start, end, 0, links[start].price))
   }
 
   charges
@@ -88,7 +88,8 @@ pub spec fn are_downstream(charges: [Charge], links: [Link], positions: [Int]) -
 }
 
 spec fn is_whole_link(charge: Charge, links: [Link], index: Int) -> Bool {
-  charge.start == links.size - 1 - index
+  is_of_stops(charge)
+    and charge.start == links.size - 1 - index
     and charge.from == 0
     and charge.to == links.get(charge.start)?.price
 }
