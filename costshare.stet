@@ -3,6 +3,8 @@
 
 pub module
 
+part weighted
+
 // Links come from outside, so no index or sum may go wrong on any of them.
 must only panic explicitly
 
@@ -13,6 +15,7 @@ import ./charges {
 }
 import ./fraction
 import ./groups
+import ./households
 import ./proofs/billing
 import ./proofs/downstream
 import ./proofs/equals
@@ -26,6 +29,7 @@ import ./network {
   are_alike, are_all_joined, are_cut_off, are_twin_ends, are_valid, can_be_built, connects_all,
   is_renumbering, is_true_of, is_wild_count, price_of, reaches, renumbered,
 }
+import ./roll { Roll }
 import ./rounding
 import ./route { Route, are_inverse, position_of }
 import ./rule

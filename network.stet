@@ -31,7 +31,7 @@ Problem is Shown {
   }
 }
 
-fn named(link: Link) -> Text { "the link between {link.a} and {link.b}" }
+pub fn named(link: Link) -> Text { "the link between {link.a} and {link.b}" }
 
 // Naming who's cut off takes memory for each member, so a member count that's further than this
 // above the number of links is refused without names.
@@ -43,16 +43,23 @@ pub fn check_links(member_count: Size, links: [Link]) fails Problem {
   claim never fails :cost_too_large
   claim never allocates
 
+  check_each_link(member_count, links)
+  if has_too_few(member_count, links) { fail :too_few_links }
+}
+
+pub fn check_each_link(place_count: Size, links: [Link]) fails Problem {
   for link in links {
-    if not (source <= link.a <= member_count and source <= link.b <= member_count) {
+    if not (source <= link.a <= place_count and source <= link.b <= place_count) {
       fail :unknown_place(link)
     }
 
     if link.a == link.b { fail :same_ends(link) }
     if link.price < 0 { fail :negative_price(link) }
   }
+}
 
-  if member_count - links.size > max_missing_links { fail :too_few_links }
+pub fn has_too_few(place_count: Size, links: [Link]) -> Bool {
+  place_count - links.size > max_missing_links
 }
 
 pub fn total_price(links: [Link]) -> Int fails Problem {

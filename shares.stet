@@ -27,6 +27,15 @@ pub fn add_up(member_count: Size, charges: [Charge]) -> Shares {
   Shares { numerators, denominator }
 }
 
+// The shares of members who have these weights.
+pub fn Shares.times(take self, weights: [Int]) -> Shares {
+  for position, weight in weights {
+    @numerators[position] = @numerators[position].mul(Nat.from_u64(u64(weight)))
+  }
+
+  self
+}
+
 // How much more each member pays than the one before. A charge changes that at its two ends only,
 // however many members it covers.
 fn changes_by_position(member_count: Size, charges: [Charge], denominator: Nat) -> List<Integer> {

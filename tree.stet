@@ -76,6 +76,19 @@ pub fn spare_link(links: [Link], stops: [Stop]) -> Link? {
   links[try is_used.find(false)]
 }
 
+// Returns the links that no charge is for, in their own order.
+pub fn idle_links(links: [Link], stops: [Stop], charges: [Charge]) -> List<Link> {
+  var is_charged = List.filled(links.size, false)
+  for charge in charges { is_charged[stops[charge.stop].link] = true }
+
+  var idle = List<Link>()
+  for index, link in links {
+    if not is_charged[index] { idle.push(link) }
+  }
+
+  idle
+}
+
 // The claims are written in these terms.
 
 // There's one charge for each link, for its whole price. No other link joins its payers to anywhere

@@ -1,10 +1,22 @@
-import costshare { Fraction, Link, Split }
+import costshare { Fraction, Link, Member, Split, WeightedSplit }
 import random
 
 pub fn link(a: Int, b: Int, price: Int) -> Link { Link { a, b, price } }
 
 pub fn shares(split: Split) -> List<Fraction> {
   List.filled_by(split.member_count, index => split.share(index + 1))
+}
+
+// Members, from their places and weights.
+pub fn living(pairs: [(Int, Int)]) -> List<Member> {
+  pairs.map(((place, weight)) => Member { place, weight })
+}
+
+// Places 1 and 2 are tees, on the way to 3 and 4.
+pub const road: List<Link> = [link(0, 1, 100), link(1, 3, 10), link(1, 2, 60), link(2, 4, 20)]
+
+pub fn weighted_shares(split: WeightedSplit) -> List<Fraction> {
+  List.filled_by(split.members.size, index => split.share(index + 1))
 }
 
 pub fn total(amounts: [Fraction]) -> Fraction {

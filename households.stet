@@ -1,0 +1,59 @@
+// The members that a caller lists, and what can be wrong with a network that has such a list.
+import ./network { Link, Problem, source }
+
+// Somebody who lives at a place, and pays in proportion to a weight from 1 to 1,000,000.
+pub data Member { place: Int, weight: Int }
+
+const max_weight = 1_000_000
+
+// Why a network with a list of members was refused. A member is named by its number.
+pub type WeightedProblem =
+  | unknown_place(Link)
+  | same_ends(Link)
+  | negative_price(Link)
+  | unknown_home(Int)   // The member's place is unknown.
+  | bad_weight(Int)     // The member's weight is out of range.
+  | too_few_links       // The count of places exceeds the number of links by more than 10,000.
+  | cut_off(List<Int>)  // All the places that have no way to the source, in order.
+  | closes_loop(Link)   // Only an existing tree is refused for this.
+  | cost_too_large
+
+WeightedProblem is Shown {
+  fn text(self) -> Text {
+    match self {
+      :unknown_place(link) => "{network.named(link)} has an end at an unknown place"
+      :same_ends(link) => "{Problem.same_ends(link)}"
+      :negative_price(link) => "{Problem.negative_price(link)}"
+      :unknown_home(member) => "member {member} lives at an unknown place"
+      :bad_weight(member) => "member {member} has a weight that isn't from 1 to {max_weight}"
+      :too_few_links => "there are fewer links than places, so a place is cut off from the source"
+      :cut_off(places) => "these places have no way to the source: {places}"
+      :closes_loop(link) => "{Problem.closes_loop(link)}"
+      :cost_too_large => "{Problem.cost_too_large}"
+    }
+  }
+}
+
+// The same fault, for a caller whose places aren't members.
+pub fn WeightedProblem.of(take problem: Problem) -> WeightedProblem {
+  match take problem {
+    :unknown_place(link) => :unknown_place(link)
+    :same_ends(link) => :same_ends(link)
+    :negative_price(link) => :negative_price(link)
+    :too_few_links => :too_few_links
+    :cut_off(places) => :cut_off(places)
+    :closes_loop(link) => :closes_loop(link)
+    :cost_too_large => :cost_too_large
+  }
+}
+
+// Makes the checks that need no memory.
+pub fn check(place_count: Size, links: [Link], members: [Member]) fails WeightedProblem {
+  network.check_each_link(place_count, links) catch problem { fail WeightedProblem.of(problem) }
+  for index, member in members {
+    if not (source <= member.place <= place_count) { fail :unknown_home(index + 1) }
+    if not (1 <= member.weight <= max_weight) { fail :bad_weight(index + 1) }
+  }
+
+  if network.has_too_few(place_count, links) { fail :too_few_links }
+}

@@ -1,0 +1,71 @@
+import costshare { Link, Member, WeightedProblem, split_weighted_tree }
+import sim
+import tasks
+import ./helpers { link, living, road }
+
+type Call = splitting
+
+fn Call.refusal(self, place_count: Size, links: [Link], members: [Member]) -> WeightedProblem? {
+  _ = split_weighted_tree(place_count, links, members) catch problem { return problem }
+  none
+}
+
+const wild = 1_000_000_000_000
+
+test "the first bad link is refused before a bad member or a wild count" {
+  (bad, problem) = each(
+    (link(1, -1, 5), WeightedProblem.unknown_place(link(1, -1, 5))),
+    (link(2, 2, 5), WeightedProblem.same_ends(link(2, 2, 5))),
+    (link(1, 2, -5), WeightedProblem.negative_price(link(1, 2, -5))),
+  )
+
+  links = road + [bad, link(0, 0, 1)]
+  expect each(Call.all).refusal(each(4, wild), links, living([(-1, 0)])) == problem
+}
+
+test "the first bad member is refused, for its place before its weight" {
+  (call, count) = (each(Call.all), each(4, 5, wild))
+  expect call.refusal(count, road, living([(3, 1), (4, 0), (-1, 1)]))
+    == WeightedProblem.bad_weight(2)
+  expect call.refusal(count, road, living([(-1, 1_000_001)])) == WeightedProblem.unknown_home(1)
+}
+
+test "a place or a weight is refused as soon as it's out of range" {
+  (call, links) = (each(Call.all), [link(0, 1, 5)])
+  expect call.refusal(1, links, living([(0, 1), (1, 1_000_000)])) is none
+  for place in [Int.min_value(), -1, 2, Int.max_value()] {
+    expect call.refusal(1, links, living([(1, 1), (place, 1)])) == WeightedProblem.unknown_home(2)
+  }
+
+  // A member at the source pays nothing, but still needs a weight.
+  for weight in [Int.min_value(), -1, 0, 1_000_001, Int.max_value()] {
+    expect call.refusal(1, links, living([(0, weight), (1, 1)])) == WeightedProblem.bad_weight(1)
+  }
+}
+
+test "a count is wild once it's more than 10,000 above the links, however many members there are" {
+  call = each(Call.all)
+  members = List.filled(each(1, 20_000), Member { place: 3, weight: 1 })
+  expect call.refusal(10_004, road, members)
+    == WeightedProblem.cut_off(List.filled_by(10_000, index => index + 5))
+  expect call.refusal(each(10_005, wild, 1 << 56), road, members) == WeightedProblem.too_few_links
+}
+
+test "a wild count of places takes no memory" {
+  (call, members) = (each(Call.all), each(living([(3, 1)]), living([(3, 1), (4, 0)])))
+  expect sim.bytes_allocated(() => { _ = call.refusal(wild, road, members) }) == 0
+}
+
+test "a junction that's cut off is named, before any other junction, a loop or a cost" {
+  (call, members) = (each(Call.all), living([(3, 1), (4, 1)]))
+  expect call.refusal(5, road, members) == WeightedProblem.cut_off([5])
+  dear = (road + [link(3, 4, 1)]).map(each => link(each.a, each.b, Int.max_value()))
+  expect call.refusal(6, dear, members) == WeightedProblem.cut_off([5, 6])
+}
+
+test "a number that's no member's has no share, even if it's a place's" {
+  split = split_weighted_tree(4, road, living([(3, 1), (4, 1)]))
+  stranger = each(Int.min_value(), -1, 0, 3, Int.max_value())
+  sim.allow_panics(1)
+  expect tasks.isolated(() => split.share(stranger)) fails tasks.StopReport { reason: :panic, .. }
+}

@@ -1,0 +1,46 @@
+import costshare { Fraction, split_weighted_tree }
+import ./helpers { link, living, road, weighted_shares }
+
+test "a road's tees aren't billed" {
+  split = split_weighted_tree(4, road, living([(3, 1), (4, 1)]))
+  expect split.cost == 190 and split.idle_links.is_empty()
+  expect "{weighted_shares(split)}" == "[60, 130]"
+}
+
+test "each link is shared by weight, and a member at the source pays nothing" {
+  split = split_weighted_tree(4, road, living([(4, 3), (3, 1), (4, 2), (0, 5)]))
+  expect "{weighted_shares(split)}" == "[98, 80/3, 196/3, 0]"
+}
+
+test "idle links are listed as given, and are no part of the network or its cost" {
+  (dear, spur) = (link(5, 6, Int.max_value()), link(2, 5, 7))
+  members = living([(3, 1), (4, 1)])
+  split = split_weighted_tree(6, [dear] + road + [spur], members)
+  expect split.cost == 190 and split.idle_links == [dear, spur]
+  expect split.links == split_weighted_tree(4, road, members).links
+  expect split.links.size == 4 and Set.of(split.links) == Set.of(road)
+  expect "{weighted_shares(split)}" == "[60, 130]"
+}
+
+test "with nobody beyond the source, every link is idle" {
+  split = split_weighted_tree(4, road, each(living([]), living([(0, 2)])))
+  expect split.cost == 0 and split.links.is_empty() and split.idle_links == road
+  expect weighted_shares(split).all(share => share == Fraction(0))
+}
+
+test "the dearest link is shared exactly by the heaviest member and the lightest" {
+  split = split_weighted_tree(1, [link(0, 1, Int.max_value())], living([(1, 1_000_000), (1, 1)]))
+  expect "{weighted_shares(split)}"
+    == "[9223372036854775807000000/1000001, 9223372036854775807/1000001]"
+}
+
+test "a loop is refused even if it serves nobody, and before a cost is" {
+  links = [link(0, 1, Int.max_value()), link(1, 2, 1), link(0, 3, 9), link(3, 0, 9)]
+  expect split_weighted_tree(3, links, living([(2, 1)])) fails :closes_loop(link(3, 0, 9))
+}
+
+test "a cost is too large only if the links in use make it so" {
+  links = [link(0, 1, Int.max_value()), link(1, 2, 1)]
+  expect split_weighted_tree(2, links, living([(1, 1)])).cost == Int.max_value()
+  expect split_weighted_tree(2, links, living([(2, 1)])) fails :cost_too_large
+}

@@ -1,0 +1,71 @@
+// Plans and splits for a list of members, each with a place and a weight.
+
+part of costshare
+
+pub type Member = households.Member
+pub type WeightedProblem = households.WeightedProblem
+
+// A network, and how its cost is shared by a list of members, who are numbered from 1.
+pub type WeightedSplit {
+  pub readonly members: List<Member>,
+
+  // The links that are paid for, in an order in which each extends the network from the source.
+  pub readonly links: List<Link>,
+  pub readonly cost: Int,
+
+  // The links of an existing tree that have nobody downstream, in the order that they were given.
+  pub readonly idle_links: List<Link>,
+
+  roll: Roll,
+  shares: Shares,
+}
+
+// Shares each link of an existing tree among the members downstream of it, in proportion to their
+// weights. The places are 1 to `place_count` and the source, and any of them may have no members or
+// several. The links may be in any order, and face either way.
+pub fn split_weighted_tree(place_count: Size, links: [Link], members: [Member]) -> WeightedSplit
+    fails WeightedProblem {
+  found = survey(place_count, links, members, :depth_first)
+  if tree.spare_link(links, found.stops) is some(link) { fail :closes_loop(link) }
+  outward = found.links(links)
+  lined_up = roll.line_up(members, found)
+  charges = lined_up.pass_on(tree.charge_downstream(outward, found.stops))
+
+  // Each link that anybody uses has one charge, and they're listed from the last stop to the first.
+  used = charges.reversed().map(charge => outward[charge.stop])
+  idle = tree.idle_links(links, found.stops, charges)
+  settle_by_weight(members, lined_up, charges, used, idle)
+}
+
+// Checks what the caller gave, and walks to every place.
+fn survey(place_count: Size, links: [Link], members: [Member], strategy: route.Strategy) -> Route
+    fails WeightedProblem {
+  households.check(place_count, links, members)
+  route.walk(place_count, links, strategy) catch problem { fail WeightedProblem.of(problem) }
+}
+
+fn settle_by_weight(
+  members: [Member],
+  take lined_up: Roll,
+  take charges: List<Charge>,
+  take links: List<Link>,
+  take idle_links: List<Link>,
+) -> WeightedSplit fails WeightedProblem {
+  cost = network.total_price(links) catch problem { fail WeightedProblem.of(problem) }
+  weights = lined_up.numbers.map(number => members[number - 1].weight)
+  WeightedSplit {
+    members,
+    links,
+    cost,
+    idle_links,
+    roll: lined_up,
+    shares: shares.add_up(members.size, charges).times(weights),
+  }
+}
+
+// Returns exactly what a member pays, in the unit of the prices.
+pub fn WeightedSplit.share(self, member: Int) -> Fraction {
+  require 1 <= member <= @members.size
+
+  fraction.reduced(@shares.numerators[@roll.positions[member]], @shares.denominator)
+}
