@@ -48,6 +48,13 @@ pub fn Fraction.to_float(self) -> F64? {
   @numerator.to_integer().divide_to_float(@denominator.to_integer())
 }
 
+// Returns `amount * part / whole`, whose product may not fit in an Int.
+pub fn in_proportion(amount: Int, part: Int, whole: Int) -> Fraction {
+  require amount >= 0, part >= 0, whole > 0
+
+  reduced(Nat.from_u64(u64(amount)).mul(Nat.from_u64(u64(part))), Nat.from_u64(u64(whole)))
+}
+
 pub fn reduced(numerator: Nat, denominator: Nat) -> Fraction {
   require not denominator.is_zero()
   claim result.equals(numerator.value(), denominator.value())

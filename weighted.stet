@@ -16,8 +16,23 @@ pub type WeightedSplit {
   // The links of an existing tree that have nobody downstream, in the order that they were given.
   pub readonly idle_links: List<Link>,
 
+  // The link that reaches each stop, idle or not.
+  outward: List<Link>,
   roll: Roll,
+  charges: List<Charge>,
+  chains: Chains,
   shares: Shares,
+}
+
+// A line of a member's bill. The part of the link's price between `from` and `to` is shared by
+// `payer_count` members, whose weights add up to `total_weight`. This member pays `amount`.
+pub data WeightedItem {
+  link: Link,
+  from: Int,
+  to: Int,
+  payer_count: Int,
+  total_weight: Int,
+  amount: Fraction,
 }
 
 // Shares each link of an existing tree among the members downstream of it, in proportion to their
@@ -34,7 +49,7 @@ pub fn split_weighted_tree(place_count: Size, links: [Link], members: [Member]) 
   // Each link that anybody uses has one charge, and they're listed from the last stop to the first.
   used = charges.reversed().map(charge => outward[charge.stop])
   idle = tree.idle_links(links, found.stops, charges)
-  settle_by_weight(members, lined_up, charges, used, idle)
+  settle_by_weight(members, outward, lined_up, charges, used, idle)
 }
 
 // Checks what the caller gave, and walks to every place.
@@ -46,6 +61,7 @@ fn survey(place_count: Size, links: [Link], members: [Member], strategy: route.S
 
 fn settle_by_weight(
   members: [Member],
+  take outward: List<Link>,
   take lined_up: Roll,
   take charges: List<Charge>,
   take links: List<Link>,
@@ -58,8 +74,11 @@ fn settle_by_weight(
     links,
     cost,
     idle_links,
+    outward,
     roll: lined_up,
+    chains: chains.link_up(members.size, charges),
     shares: shares.add_up(members.size, charges).times(weights),
+    charges,
   }
 }
 
@@ -68,4 +87,20 @@ pub fn WeightedSplit.share(self, member: Int) -> Fraction {
   require 1 <= member <= @members.size
 
   fraction.reduced(@shares.numerators[@roll.positions[member]], @shares.denominator)
+}
+
+// Lists what a member pays for: from the lowest rise up in a plan, and from the member's place to
+// the source in an existing tree.
+pub fn WeightedSplit.items(self, member: Int) -> List<WeightedItem> {
+  require 1 <= member <= @members.size
+
+  weight = @members[member - 1].weight
+  @chains.charges_at(@roll.positions[member], @charges).map(charge => WeightedItem {
+    link: @outward[charge.stop],
+    from: charge.from,
+    to: charge.to,
+    payer_count: charge.payer_count(),
+    total_weight: charge.weight,
+    amount: fraction.in_proportion(charge.cost(), weight, charge.weight),
+  })
 }

@@ -1,4 +1,4 @@
-import costshare { Fraction, Link, Member, Split, WeightedSplit }
+import costshare { Fraction, Link, Member, Split, WeightedItem, WeightedSplit }
 import random
 
 pub fn link(a: Int, b: Int, price: Int) -> Link { Link { a, b, price } }
@@ -17,6 +17,24 @@ pub const road: List<Link> = [link(0, 1, 100), link(1, 3, 10), link(1, 2, 60), l
 
 pub fn weighted_shares(split: WeightedSplit) -> List<Fraction> {
   List.filled_by(split.members.size, index => split.share(index + 1))
+}
+
+// An item whose amount is a whole number.
+pub fn item(
+  link: Link,
+  rise: (Int, Int),
+  payer_count: Int,
+  total_weight: Int,
+  amount: Int,
+) -> WeightedItem {
+  WeightedItem {
+    link,
+    from: rise.0,
+    to: rise.1,
+    payer_count,
+    total_weight,
+    amount: Fraction(amount),
+  }
 }
 
 pub fn total(amounts: [Fraction]) -> Fraction {

@@ -63,9 +63,10 @@ test "a junction that's cut off is named, before any other junction, a loop or a
   expect call.refusal(6, dear, members) == WeightedProblem.cut_off([5, 6])
 }
 
-test "a number that's no member's has no share, even if it's a place's" {
+test "a number that's no member's has no share or bill, even if it's a place's" {
   split = split_weighted_tree(4, road, living([(3, 1), (4, 1)]))
   stranger = each(Int.min_value(), -1, 0, 3, Int.max_value())
-  sim.allow_panics(1)
+  sim.allow_panics(2)
   expect tasks.isolated(() => split.share(stranger)) fails tasks.StopReport { reason: :panic, .. }
+  expect tasks.isolated(() => split.items(stranger)) fails tasks.StopReport { reason: :panic, .. }
 }

@@ -1,15 +1,33 @@
 import costshare { Fraction, split_weighted_tree }
-import ./helpers { link, living, road, weighted_shares }
+import ./helpers { item, link, living, road, weighted_shares }
 
 test "a road's tees aren't billed" {
   split = split_weighted_tree(4, road, living([(3, 1), (4, 1)]))
   expect split.cost == 190 and split.idle_links.is_empty()
   expect "{weighted_shares(split)}" == "[60, 130]"
+  expect split.items(2) == [
+    item(link(2, 4, 20), (0, 20), 1, 1, 20),
+    item(link(1, 2, 60), (0, 60), 1, 1, 60),
+    item(link(0, 1, 100), (0, 100), 2, 2, 50),
+  ]
 }
 
 test "each link is shared by weight, and a member at the source pays nothing" {
   split = split_weighted_tree(4, road, living([(4, 3), (3, 1), (4, 2), (0, 5)]))
   expect "{weighted_shares(split)}" == "[98, 80/3, 196/3, 0]"
+  expect split.items(1) == [
+    item(link(2, 4, 20), (0, 20), 2, 5, 12),
+    item(link(1, 2, 60), (0, 60), 2, 5, 36),
+    item(link(0, 1, 100), (0, 100), 3, 6, 50),
+  ]
+
+  expect split.items(4).is_empty()
+}
+
+test "a tree's bill lists a free link" {
+  split = split_weighted_tree(2, [link(0, 1, 0), link(1, 2, 8)], living([(2, 4)]))
+  expect split.items(1)
+    == [item(link(1, 2, 8), (0, 8), 1, 4, 8), item(link(0, 1, 0), (0, 0), 1, 4, 0)]
 }
 
 test "idle links are listed as given, and are no part of the network or its cost" {
@@ -17,9 +35,12 @@ test "idle links are listed as given, and are no part of the network or its cost
   members = living([(3, 1), (4, 1)])
   split = split_weighted_tree(6, [dear] + road + [spur], members)
   expect split.cost == 190 and split.idle_links == [dear, spur]
-  expect split.links == split_weighted_tree(4, road, members).links
   expect split.links.size == 4 and Set.of(split.links) == Set.of(road)
   expect "{weighted_shares(split)}" == "[60, 130]"
+
+  bare = split_weighted_tree(4, road, members)
+  expect split.links == bare.links
+  for member in 1..=2 { expect split.items(member) == bare.items(member) }
 }
 
 test "with nobody beyond the source, every link is idle" {
@@ -32,6 +53,9 @@ test "the dearest link is shared exactly by the heaviest member and the lightest
   split = split_weighted_tree(1, [link(0, 1, Int.max_value())], living([(1, 1_000_000), (1, 1)]))
   expect "{weighted_shares(split)}"
     == "[9223372036854775807000000/1000001, 9223372036854775807/1000001]"
+  for member in 1..=2 {
+    expect split.items(member).map(line => line.amount) == [split.share(member)]
+  }
 }
 
 test "a loop is refused even if it serves nobody, and before a cost is" {
