@@ -11,11 +11,12 @@ pub type WeightedProblem =
   | unknown_place(Link)
   | same_ends(Link)
   | negative_price(Link)
-  | unknown_home(Int)   // The member's place is unknown.
-  | bad_weight(Int)     // The member's weight is out of range.
-  | too_few_links       // The count of places exceeds the number of links by more than 10,000.
-  | cut_off(List<Int>)  // All the places that have no way to the source, in order.
-  | closes_loop(Link)   // Only an existing tree is refused for this.
+  | unknown_home(Int)         // The member's place is unknown.
+  | bad_weight(Int)           // The member's weight is out of range.
+  | too_few_links             // There are over 10,000 more places than links.
+  | cut_off(List<Int>)        // All the places that have no way to the source, in order.
+  | has_junctions(List<Int>)  // All the places where nobody lives, in order. Only for a plan.
+  | closes_loop(Link)         // Only an existing tree is refused for this.
   | cost_too_large
 
 WeightedProblem is Shown {
@@ -28,6 +29,8 @@ WeightedProblem is Shown {
       :bad_weight(member) => "member {member} has a weight that isn't from 1 to {max_weight}"
       :too_few_links => "there are fewer links than places, so a place is cut off from the source"
       :cut_off(places) => "these places have no way to the source: {places}"
+      :has_junctions(places) =>
+        "nobody lives at these places, and a plan can't have junctions: {places}"
       :closes_loop(link) => "{Problem.closes_loop(link)}"
       :cost_too_large => "{Problem.cost_too_large}"
     }
@@ -56,4 +59,17 @@ pub fn check(place_count: Size, links: [Link], members: [Member]) fails Weighted
   }
 
   if network.has_too_few(place_count, links) { fail :too_few_links }
+}
+
+// Lists the places other than the source where nobody lives, in order.
+pub fn junctions(place_count: Size, members: [Member]) -> List<Int> {
+  var is_home = List.filled(place_count + 1, false)
+  for member in members { is_home[member.place] = true }
+
+  var places = List<Int>()
+  for place in 1..is_home.size {
+    if not is_home[place] { places.push(place) }
+  }
+
+  places
 }

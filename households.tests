@@ -11,6 +11,8 @@ test "a problem says what's wrong, and doesn't call a place a member" {
   expect "{WeightedProblem.too_few_links}"
     == "there are fewer links than places, so a place is cut off from the source"
   expect "{WeightedProblem.cut_off([2, 3])}" == "these places have no way to the source: [2, 3]"
+  expect "{WeightedProblem.has_junctions([1, 2])}"
+    == "nobody lives at these places, and a plan can't have junctions: [1, 2]"
   expect "{WeightedProblem.closes_loop(link)}"
     == "the link between 1 and 7 closes a loop, so the links aren't a tree"
   expect "{WeightedProblem.cost_too_large}" == "the network costs more than 9223372036854775807"

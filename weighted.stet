@@ -35,6 +35,20 @@ pub data WeightedItem {
   amount: Fraction,
 }
 
+// Chooses the network that `plan` would for places 1 to `place_count`, and shares each rise in the
+// price among a cut-off group's members, in proportion to their weights. Somebody has to live at
+// each of those places.
+pub fn plan_weighted(place_count: Size, offers: [Link], members: [Member]) -> WeightedSplit
+    fails WeightedProblem {
+  found = survey(place_count, offers, members, :cheapest_first)
+  junctions = households.junctions(place_count, members)
+  if not junctions.is_empty() { fail :has_junctions(junctions) }
+  outward = found.links(offers)
+  lined_up = roll.line_up(members, found)
+  charges = lined_up.pass_on(groups.charge_groups(outward.map(link => link.price)))
+  settle_by_weight(members, outward, lined_up, charges, outward, idle_links: [])
+}
+
 // Shares each link of an existing tree among the members downstream of it, in proportion to their
 // weights. The places are 1 to `place_count` and the source, and any of them may have no members or
 // several. The links may be in any order, and face either way.

@@ -1,12 +1,19 @@
-import costshare { Link, Member, WeightedProblem, split_weighted_tree }
+import costshare { Link, Member, WeightedProblem, plan_weighted, split_weighted_tree }
 import sim
 import tasks
 import ./helpers { link, living, road }
 
-type Call = splitting
+type Call = planning | splitting
 
 fn Call.refusal(self, place_count: Size, links: [Link], members: [Member]) -> WeightedProblem? {
-  _ = split_weighted_tree(place_count, links, members) catch problem { return problem }
+  _ = (if self is :planning {
+    plan_weighted(place_count, links, members)
+  } else {
+    split_weighted_tree(place_count, links, members)
+  }) catch problem {
+    return problem
+  }
+
   none
 }
 

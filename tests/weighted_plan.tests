@@ -1,0 +1,54 @@
+import costshare { Link, plan, plan_weighted }
+import ./helpers { item, link, living, road, weighted_shares }
+
+const village: List<Link> = [link(0, 1, 100), link(0, 3, 120), link(1, 2, 30), link(2, 3, 10)]
+
+test "each rise is shared by weight" {
+  split = plan_weighted(3, village, living([(1, 1), (2, 1), (2, 1), (3, 3)]))
+  expect split.cost == 140 and split.links == plan(3, village).links and split.idle_links.is_empty()
+  expect "{weighted_shares(split)}" == "[125/3, 62/3, 62/3, 57]"
+  expect split.items(4) == [
+    item(link(2, 3, 10), (0, 10), 1, 3, 10),
+    item(link(1, 2, 30), (10, 30), 3, 5, 12),
+    item(link(0, 1, 100), (30, 100), 4, 6, 35),
+  ]
+}
+
+test "one member of weight 1 at each place pays what a plain plan says" {
+  split = plan_weighted(3, village, living([(1, 1), (2, 1), (3, 1)]))
+  expect "{weighted_shares(split)}" == "[160/3, 130/3, 130/3]"
+}
+
+test "members at one place are one group from the start" {
+  members = living([(1, 2), (1, 2), (1, 2), (2, 1), (2, 1)])
+  split = plan_weighted(2, [link(0, 1, 5), link(0, 2, 5)], members)
+  expect "{weighted_shares(split)}" == "[5/3, 5/3, 5/3, 5/2, 5/2]"
+}
+
+test "the dearest link is shared exactly by the heaviest member and the lightest" {
+  split = plan_weighted(1, [link(0, 1, Int.max_value())], living([(1, 1_000_000), (1, 1)]))
+  expect "{weighted_shares(split)}"
+    == "[9223372036854775807000000/1000001, 9223372036854775807/1000001]"
+}
+
+test "neither a free link nor a member at the source gets an item" {
+  split = plan_weighted(2, [link(0, 1, 0), link(1, 2, 8)], living([(0, 9), (1, 2), (2, 4)]))
+  expect split.links.size == 2 and split.idle_links.is_empty()
+  expect "{weighted_shares(split)}" == "[0, 0, 8]"
+  expect split.items(1).is_empty() and split.items(2).is_empty()
+  expect split.items(3) == [item(link(1, 2, 8), (0, 8), 1, 4, 8)]
+}
+
+test "a plan's junctions are all named, in order" {
+  expect plan_weighted(4, road, living([(3, 1), (4, 1)])) fails :has_junctions([1, 2])
+  expect plan_weighted(4, road, living([(0, 1)])) fails :has_junctions([1, 2, 3, 4])
+}
+
+test "a junction is refused before a cost is" {
+  offers = [link(0, 1, Int.max_value()), link(1, 2, 1)]
+  expect plan_weighted(2, offers, living([(2, 1)])) fails :has_junctions([1])
+  expect plan_weighted(2, offers, living([(2, 1), (1, 1)])) fails :cost_too_large
+}
+
+expect plan_weighted(0, [], []).cost == 0
+expect plan_weighted(0, [], living([(0, 1)])).items(1).is_empty()
