@@ -40,6 +40,23 @@ pub fn round_by_group(shares: Shares, charges: [Charge], members: [Int]) -> List
   amounts
 }
 
+// Returns one charge for each group, as `round_by_group` needs. The links on both sides of a
+// junction can have the same payers, and then their charges are next to each other.
+pub fn pooled(charges: [Charge]) -> List<Charge> {
+  var groups = List<Charge>()
+  for charge in charges {
+    var cost = charge.cost()
+    if groups.last() is some(last) and last.start == charge.start and last.end == charge.end {
+      cost += last.cost()
+      _ = groups.pop()
+    }
+
+    groups.push(Charge { ..charge, from: 0, to: cost })
+  }
+
+  groups
+}
+
 fn portions_of(shares: Shares, members: [Int]) -> List<Portion> {
   proved require shares.numerators.size == members.size and shares.denominator.value() > 0
   proved require every numerator in shares.numerators {

@@ -118,3 +118,10 @@ pub fn WeightedSplit.items(self, member: Int) -> List<WeightedItem> {
     amount: fraction.in_proportion(charge.cost(), weight, charge.weight),
   })
 }
+
+// Returns a whole amount for each member to pay, indexed by number, so item 0 is nobody's and is 0.
+// They're rounded by the same rule as a `Split`'s.
+pub fn WeightedSplit.rounded_shares(self) -> List<Int> {
+  amounts = rounding.round_by_group(@shares, rounding.pooled(@charges), @roll.numbers)
+  [0] + @roll.positions[1..].map(position => amounts[position])
+}

@@ -7,6 +7,7 @@ test "each rise is shared by weight" {
   split = plan_weighted(3, village, living([(1, 1), (2, 1), (2, 1), (3, 3)]))
   expect split.cost == 140 and split.links == plan(3, village).links and split.idle_links.is_empty()
   expect "{weighted_shares(split)}" == "[125/3, 62/3, 62/3, 57]"
+  expect split.rounded_shares() == [0, 42, 21, 20, 57]
   expect split.items(4) == [
     item(link(2, 3, 10), (0, 10), 1, 3, 10),
     item(link(1, 2, 30), (10, 30), 3, 5, 12),
@@ -23,12 +24,16 @@ test "members at one place are one group from the start" {
   members = living([(1, 2), (1, 2), (1, 2), (2, 1), (2, 1)])
   split = plan_weighted(2, [link(0, 1, 5), link(0, 2, 5)], members)
   expect "{weighted_shares(split)}" == "[5/3, 5/3, 5/3, 5/2, 5/2]"
+
+  // Each building pays its own 5.
+  expect split.rounded_shares() == [0, 2, 2, 1, 3, 2]
 }
 
 test "the dearest link is shared exactly by the heaviest member and the lightest" {
   split = plan_weighted(1, [link(0, 1, Int.max_value())], living([(1, 1_000_000), (1, 1)]))
   expect "{weighted_shares(split)}"
     == "[9223372036854775807000000/1000001, 9223372036854775807/1000001]"
+  expect split.rounded_shares() == [0, 9223362813491962315, 9223362813492]
 }
 
 test "neither a free link nor a member at the source gets an item" {

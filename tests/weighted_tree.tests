@@ -15,6 +15,7 @@ test "a road's tees aren't billed" {
 test "each link is shared by weight, and a member at the source pays nothing" {
   split = split_weighted_tree(4, road, living([(4, 3), (3, 1), (4, 2), (0, 5)]))
   expect "{weighted_shares(split)}" == "[98, 80/3, 196/3, 0]"
+  expect split.rounded_shares() == [0, 98, 27, 65, 0]
   expect split.items(1) == [
     item(link(2, 4, 20), (0, 20), 2, 5, 12),
     item(link(1, 2, 60), (0, 60), 2, 5, 36),
@@ -47,15 +48,30 @@ test "with nobody beyond the source, every link is idle" {
   split = split_weighted_tree(4, road, each(living([]), living([(0, 2)])))
   expect split.cost == 0 and split.links.is_empty() and split.idle_links == road
   expect weighted_shares(split).all(share => share == Fraction(0))
+  expect split.rounded_shares() == List.filled(split.members.size + 1, 0)
 }
 
 test "the dearest link is shared exactly by the heaviest member and the lightest" {
   split = split_weighted_tree(1, [link(0, 1, Int.max_value())], living([(1, 1_000_000), (1, 1)]))
   expect "{weighted_shares(split)}"
     == "[9223372036854775807000000/1000001, 9223372036854775807/1000001]"
+  expect split.rounded_shares() == [0, 9223362813491962315, 9223362813492]
   for member in 1..=2 {
     expect split.items(member).map(line => line.amount) == [split.share(member)]
   }
+}
+
+test "a unit that's left over goes to the lowest number, wherever that member lives" {
+  links = [link(0, 1, 100), link(1, 2, 0), link(1, 3, 0)]
+  homes = each([(1, 2), (2, 2), (3, 2)], [(3, 2), (2, 2), (1, 2)], [(2, 2), (3, 2), (2, 2)])
+  expect split_weighted_tree(3, links, living(homes)).rounded_shares() == [0, 34, 33, 33]
+}
+
+test "a group covers every link of a drive that only it uses" {
+  // Each drive has three links, and everyone's exact share is 3/2.
+  links = List.filled_by(6, last => link(if last % 3 == 0 { 0 } else { last }, last + 1, 1))
+  split = split_weighted_tree(6, links, living([(3, 1), (3, 1), (6, 1), (6, 1)]))
+  expect split.rounded_shares() == [0, 2, 1, 2, 1]
 }
 
 test "a loop is refused even if it serves nobody, and before a cost is" {
