@@ -136,3 +136,37 @@ fn Town.draw_price(self, edit rng: random.Rng) -> Int {
     :every_size => rng.below(most) >> rng.below(60)
   }
 }
+
+type Weighing = all_one | light | heavy | extremes
+
+// Who lives in a generated network. There are up to twice as many members as places.
+pub data Census { weighing: Weighing, seed: u64 }
+
+// The members live anywhere, so some places are junctions.
+pub fn Census.scattered(self, place_count: Size) -> List<Member> {
+  var rng = random.new(@seed)
+  List.filled_by(rng.below(2 * place_count + 2), _ => @draw(rng.below(place_count + 1), edit rng))
+}
+
+// Somebody lives at each place, and maybe at the source.
+pub fn Census.everywhere(self, place_count: Size) -> List<Member> {
+  var rng = random.new(@seed)
+  var members = List.filled_by(place_count, index => @draw(index + 1, edit rng))
+  for _ in 0..rng.below(place_count + 2) {
+    members.push(@draw(rng.below(place_count + 1), edit rng))
+  }
+
+  rng.shuffle(edit members)
+  members
+}
+
+fn Census.draw(self, place: Int, edit rng: random.Rng) -> Member {
+  weight = match @weighing {
+    :all_one => 1
+    :light => rng.between(1, 5)
+    :heavy => rng.between(1, 1_000_000)
+    :extremes => if rng.chance(0.5) { 1 } else { 1_000_000 }
+  }
+
+  Member { place, weight }
+}

@@ -1,6 +1,6 @@
 // Slow, plain versions, written from the spec's words. Of the package's code, they use only
 // Fraction.
-import costshare { Fraction, Item, Link }
+import costshare { Fraction, Item, Link, Member, WeightedItem }
 
 // Joins groups from the cheapest link upward, and returns the links that joined two.
 pub fn joining_links(member_count: Size, offers: [Link]) -> List<Link> {
@@ -80,6 +80,53 @@ pub fn tree_bill(member: Int, users: Map<Link, List<Int>>) -> List<Item> {
   }
 
   bill.sorted_by(each => each.payer_count)
+}
+
+// The member's part of a rise, which all who live at these places share by weight.
+fn weighted_item(
+  link: Link,
+  rise: (Int, Int),
+  member: Member,
+  places: Set<Int>,
+  members: [Member],
+) -> WeightedItem {
+  (from, to) = rise
+  payers = members.filter(other => places.has(other.place))
+  total_weight = payers.sum(payer => payer.weight)
+  amount = times(Fraction(to - from, total_weight), member.weight)
+  WeightedItem { link, from, to, payer_count: payers.size, total_weight, amount }
+}
+
+// Multiplies by doubling and adding.
+pub fn times(amount: Fraction, count: Int) -> Fraction {
+  if count == 0 { return Fraction(0) }
+  half = times(amount, count / 2)
+  half.add(half).add(if count % 2 == 1 { amount } else { Fraction(0) })
+}
+
+// The member shares the rises that its place would, with all who live in the place's group.
+pub fn weighted_planned_bill(
+  member: Member,
+  members: [Member],
+  offers: [Link],
+  users: Map<Link, List<Int>>,
+) -> List<WeightedItem> {
+  planned_bill(member.place, offers, users).map(line => {
+    group = reached_from(member.place, offers.filter(offer => offer.price <= line.from))
+    weighted_item(line.link, (line.from, line.to), member, group, members)
+  })
+}
+
+// The member shares each link from its place to the source, with all who live downstream of it.
+pub fn weighted_tree_bill(
+  member: Member,
+  members: [Member],
+  users: Map<Link, List<Int>>,
+) -> List<WeightedItem> {
+  tree_bill(member.place, users).map(line => {
+    downstream = Set.of(users.get(line.link) else panic("it's one of the tree's links"))
+    weighted_item(line.link, (0, line.link.price), member, downstream, members)
+  })
 }
 
 // Who shares each item on these bills. Here and below, the members are counted from 0.
