@@ -100,3 +100,21 @@ pub spec fn surplus(group: Charge, charges: [Charge], amounts: [Int]) -> Int {
 pub spec fn sum_between(amounts: [Int], start: Int, end: Int) -> Int {
   if 0 <= start <= end <= amounts.size { amounts[start..end].sum() } else { 0 }
 }
+
+// Each charge's weight is that of its payers.
+pub spec fn are_weighed(charges: [Charge], weights: [Int]) -> Bool {
+  (every weight in weights { weight > 0 }) and every charge in charges {
+    charge.end <= weights.size and charge.weight == sum_between(weights, charge.start, charge.end)
+  }
+}
+
+// No charge starts after an earlier one does.
+pub spec fn go_backward(charges: [Charge]) -> Bool {
+  every index, later in charges {
+    every before in 0..index { later.start <= charges[before].start }
+  }
+}
+
+pub spec fn have_same_payers(one: Charge, other: Charge) -> Bool {
+  one.start == other.start and one.end == other.end
+}

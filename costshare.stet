@@ -11,12 +11,14 @@ must only panic explicitly
 import ./bills
 import ./chains { Chains }
 import ./charges {
-  Charge, are_nested, are_of_stops, are_widening, charged_for, cost_of, is_payer, owed, surplus,
+  Charge, are_nested, are_of_stops, are_weighed, are_widening, charged_for, cost_of, divide_evenly,
+  go_backward, is_payer, owed, surplus,
 }
 import ./fraction
 import ./groups
 import ./households
 import ./proofs/billing
+import ./proofs/covering
 import ./proofs/downstream
 import ./proofs/equals
 import ./proofs/itemizing
@@ -24,7 +26,9 @@ import ./proofs/joining
 import ./proofs/rising
 import ./proofs/spanning
 import ./proofs/subgroups
+import ./proofs/passing
 import ./proofs/total
+import ./proofs/weighing
 import ./network {
   are_alike, are_all_joined, are_cut_off, are_twin_ends, are_valid, can_be_built, connects_all,
   is_renumbering, is_true_of, is_wild_count, price_of, reaches, renumbered,
@@ -287,7 +291,12 @@ fn settle(given: [Link], take found: Route, take charges: List<Charge>) -> Split
   cost = network.total_price(links)
   exact = shares.add_up(links.size, charges)
   linked = chains.link_up(links.size, charges)
+  prove divide_evenly(charges, exact.denominator.value())
   proof total.shares_add_up(found.stops, found.positions, charges, exact.denominator.value())
+  prove cost == cost_of(charges) and links.size == found.stops.size
+  prove range_list(1, links.size + 1)
+      .sum(member => owed(charges, position_of(member, found.positions), exact.denominator.value()))
+    == cost * exact.denominator.value()
   proof billing.all_are_paid_for(given, found, links, charges, exact.denominator.value())
   proof billing.all_are_in_order(charges, links, found.positions)
   proof billing.all_are_used(given, found, links, charges)
@@ -377,6 +386,7 @@ pub fn Split.rounded_shares(self) -> List<Int> {
 
   claim never panics except ["deep recursion"]
 
+  proof weighing.equal_shares_cover(@shares, @charges)
   amounts = rounding.round_by_group(@shares, @charges, @members)
   prove every position in @positions[1..] { 0 <= position < amounts.size }
   by_place = [0] + @positions[1..].map(position => amounts[position])

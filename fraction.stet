@@ -51,6 +51,7 @@ pub fn Fraction.to_float(self) -> F64? {
 // Returns `amount * part / whole`, whose product may not fit in an Int.
 pub fn in_proportion(amount: Int, part: Int, whole: Int) -> Fraction {
   require amount >= 0, part >= 0, whole > 0
+  claim result.equals(amount * part, whole)
 
   reduced(Nat.from_u64(u64(amount)).mul(Nat.from_u64(u64(part))), Nat.from_u64(u64(whole)))
 }

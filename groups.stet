@@ -4,7 +4,9 @@
 // some members whom those links join to each other. A cheapest-first walk that enters a group
 // visits all of it before it leaves, so every group is a run of stops, and ends where the walk next
 // took a dearer link. So a group needs no list of its members, and only the stops' prices matter.
-import ./charges { Charge, are_nested, are_widening, charged_for, cost_of, is_of_stops }
+import ./charges {
+  Charge, are_nested, are_widening, charged_for, cost_of, go_backward, is_of_stops,
+}
 
 // Returns a charge for each group, which runs from the price at which it formed to the price at
 // which it joined another or the source. A group comes before any larger one that it's part of.
@@ -14,7 +16,7 @@ pub fn charge_groups(prices: [Int]) -> List<Charge> {
   claim cost_of(result) == prices.sum()
   claim every stop, price in prices { charged_for(result, stop) == price }
   claim are_stacked(result) and leave_no_gap(result, prices, 0)
-  claim are_nested(result) and are_widening(result)
+  claim are_nested(result) and are_widening(result) and go_backward(result)
 
   var charges = List<Charge>()
 
@@ -25,6 +27,7 @@ pub fn charge_groups(prices: [Int]) -> List<Charge> {
     invariant ends.size == prices.size
       and every stop in start..prices.size { is_next_as_dear(prices, stop, ends[stop]) }
     invariant every charge in charges { is_group(charge, prices) }
+    invariant go_backward(charges) and every charge in charges { charge.start >= start }
     invariant cost_of(charges) == prices[start..].sum() and leave_no_gap(charges, prices, start)
     invariant every stop, price in prices {
       charged_for(charges, stop) == if stop >= start { price } else { 0 }
@@ -43,6 +46,7 @@ pub fn charge_groups(prices: [Int]) -> List<Charge> {
       }
 
       invariant end > start + 1 or from == 0
+      invariant go_backward(charges)
       invariant are_stacked(charges) and leave_no_gap(charges, prices, start + 1)
       invariant every price in 0..from { is_charged(charges, start, price) }
       invariant every charge in charges {

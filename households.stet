@@ -1,5 +1,5 @@
 // The members that a caller lists, and what can be wrong with a network that has such a list.
-import ./network { Link, Problem, source }
+import ./network { Link, Problem, are_valid, is_wild_count, source }
 
 // Somebody who lives at a place, and pays in proportion to a weight from 1 to 1,000,000.
 pub data Member { place: Int, weight: Int }
@@ -52,6 +52,9 @@ pub fn WeightedProblem.of(take problem: Problem) -> WeightedProblem {
 
 // Makes the checks that need no memory.
 pub fn check(place_count: Size, links: [Link], members: [Member]) fails WeightedProblem {
+  claim succeeds == is_well_formed(place_count, links, members)
+  claim never allocates
+
   network.check_each_link(place_count, links) catch problem { fail WeightedProblem.of(problem) }
   for index, member in members {
     if not (source <= member.place <= place_count) { fail :unknown_home(index + 1) }
@@ -63,13 +66,55 @@ pub fn check(place_count: Size, links: [Link], members: [Member]) fails Weighted
 
 // Lists the places other than the source where nobody lives, in order.
 pub fn junctions(place_count: Size, members: [Member]) -> List<Int> {
-  var is_home = List.filled(place_count + 1, false)
-  for member in members { is_home[member.place] = true }
+  proved require are_good(place_count, members)
+  claim are_junctions(place_count, members, result)
+
+  var is_lived_in = List.filled(place_count + 1, false)
+  for done, member in members {
+    invariant is_lived_in.size == place_count + 1
+      and every place, is_so in is_lived_in { is_so == is_home(place, members[..done]) }
+
+    is_lived_in[member.place] = true
+  }
 
   var places = List<Int>()
-  for place in 1..is_home.size {
-    if not is_home[place] { places.push(place) }
+  for place in 1..is_lived_in.size {
+    invariant are_junctions(place - 1, members, places)
+
+    if not is_lived_in[place] { places.push(place) }
   }
 
   places
+}
+
+// The claims are written in these terms.
+
+// The limit is written out, so that a slip in `max_weight` can't change the claims too.
+pub spec fn is_good(place_count: Int, member: Member) -> Bool {
+  0 <= member.place <= place_count and 1 <= member.weight <= 1_000_000
+}
+
+pub spec fn are_good(place_count: Int, members: [Member]) -> Bool {
+  every member in members { is_good(place_count, member) }
+}
+
+pub spec fn is_well_formed(place_count: Int, links: [Link], members: [Member]) -> Bool {
+  are_valid(place_count, links)
+    and are_good(place_count, members)
+    and not is_wild_count(place_count, links)
+}
+
+pub spec fn numbered(members: [Member], number: Int) -> Member {
+  members.get(number - 1) else Member { place: source, weight: 0 }
+}
+
+pub spec fn is_home(place: Int, members: [Member]) -> Bool {
+  any member in members { member.place == place }
+}
+
+// These are all the places but the source where nobody lives, in order.
+pub spec fn are_junctions(place_count: Int, members: [Member], places: [Int]) -> Bool {
+  (every place in places { 1 <= place <= place_count })
+    and (every index in 1..places.size { places[index - 1] < places[index] })
+    and every place in 1..=place_count { places.has(place) != is_home(place, members) }
 }

@@ -1,8 +1,9 @@
 // Lines members up in the order that a route reaches their places. Those who live at a run of stops
 // are then a run of positions, as they are when each stop is one member.
-import ./charges { Charge }
-import ./households { Member }
-import ./route { Route, source_position }
+import ./charges { Charge, sum_between }
+import ./households { Member, are_good, numbered }
+import ./proofs/passing
+import ./route { Route, are_inverse, position_of, source_position }
 
 pub data Roll {
   // The number of the member at each position, and the position of each number.
@@ -13,35 +14,66 @@ pub data Roll {
   // first, so no charge covers them.
   starts: List<Size>,
 
-  // For each position, and the roll's end, the total weight before it.
+  // The weight at each position. Then for each, and the roll's end, the total weight before it.
+  weights: List<Int>,
   weights_before: List<Int>,
 }
 
 pub fn line_up(members: [Member], route: Route) -> Roll {
+  proved require route.positions.size == route.stops.size + 1
+    and are_good(route.stops.size, members)
+  claim result.lists(members) and result.follows(members, route.positions)
+
   homes = members.map(member => route.positions[member.place])
   var numbers = List.filled_by(members.size, index => index + 1)
   numbers.sort_by_int(number => homes[number - 1])
+  weights = numbers.map(number => members[number - 1].weight)
   Roll {
     positions: positions_of(numbers),
     starts: starts_of(numbers.map(number => homes[number - 1]), route.stops.size),
-    weights_before: running_totals(numbers.map(number => members[number - 1].weight)),
+    weights_before: running_totals(weights),
+    weights,
     numbers,
   }
 }
 
 fn positions_of(numbers: [Int]) -> List<Int> {
+  proved require is_permutation(numbers, range_list(1, numbers.size + 1))
+  claim are_inverse(numbers, result)
+
   var positions = List<Int>.filled(numbers.size + 1, source_position)
-  for position, number in numbers { positions[number] = position }
+  for position, number in numbers {
+    invariant positions.size == numbers.size + 1 and positions[0] == source_position
+    invariant every done in 0..position { positions[numbers[done]] == done }
+
+    positions[number] = position
+  }
+
+  prove every number in range_list(1, numbers.size + 1) { numbers.has(number) }
+  prove every number in 1..=numbers.size { numbers.get(positions[number]) == number } by {
+    prove range_list(1, numbers.size + 1)[number - 1] == number
+    prove numbers.has(number)
+  }
+
   positions
 }
 
 fn starts_of(homes: [Int], stop_count: Size) -> List<Size> {
+  proved require homes.is_sorted()
+  claim result.size == stop_count + 1 and every stop, start in result {
+    start <= homes.size and every position, home in homes { (position < start) == (home < stop) }
+  }
+
   List.filled_by(stop_count + 1, stop => Size(homes.partition_point(home => home < stop)))
 }
 
 fn running_totals(weights: [Int]) -> List<Int> {
+  claim are_totals(result, weights)
+
   var totals: List<Int> = [0], total = 0
-  for weight in weights {
+  for done, weight in weights {
+    invariant are_totals(totals, weights[..done]) and total == weights[..done].sum()
+
     total = total.checked_add(weight) else panic("that takes more members than memory holds")
     totals.push(total)
   }
@@ -51,14 +83,74 @@ fn running_totals(weights: [Int]) -> List<Int> {
 
 // Passes each charge on from its stops to those who live there, and drops it if nobody does.
 pub fn Roll.pass_on(self, charges: [Charge]) -> List<Charge> {
+  proved require @is_sound() and every charge in charges { charge.end < @starts.size }
+  claim result == @passed(charges)
+
   var passed = List<Charge>()
-  for charge in charges {
+  for done, charge in charges {
+    invariant passed == @passed(charges[..done])
+
     (start, end) = (@starts[charge.start], @starts[charge.end])
     if start < end {
+      proof passing.run_has_weight(self, start, end)
       weight = @weights_before[end] - @weights_before[start]
       passed.push(Charge { ..charge, start, end, weight })
     }
   }
 
   passed
+}
+
+// The claims are written in these terms.
+
+pub spec fn Roll.is_sound(self) -> Bool {
+  are_inverse(@numbers, @positions)
+    and @weights.size == @numbers.size
+    and (every weight in @weights { weight > 0 })
+    and are_totals(@weights_before, @weights)
+    and (every total in @weights_before { total <= Int.max_value() })
+    and every stop, start in @starts {
+      start <= @numbers.size and every before in 0..stop { @starts[before] <= start }
+    }
+}
+
+pub spec fn Roll.lists(self, members: [Member]) -> Bool {
+  @is_sound() and @numbers.size == members.size and every position, number in @numbers {
+    @weights[position] == numbered(members, number).weight
+  }
+}
+
+// Members come before a stop's start just if their places come before the stop.
+pub spec fn Roll.follows(self, members: [Member], stop_of_place: [Int]) -> Bool {
+  @starts.size == stop_of_place.size and every stop, start in @starts {
+    every number in 1..=members.size {
+      (position_of(number, @positions) < start)
+        == (position_of(numbered(members, number).place, stop_of_place) < stop)
+    }
+  }
+}
+
+pub spec fn Roll.passed(self, charges: [Charge]) -> [Charge] {
+  charges.filter(charge => @has_payers(charge)).map(charge => @moved(charge))
+}
+
+pub spec fn Roll.start_of(self, stop: Int) -> Size { @starts.get(stop) else 0 }
+
+pub spec fn Roll.has_payers(self, charge: Charge) -> Bool {
+  @start_of(charge.start) < @start_of(charge.end)
+}
+
+pub spec fn Roll.moved(self, charge: Charge) -> Charge {
+  (start, end) = (@start_of(charge.start), @start_of(charge.end))
+  weight = sum_between(@weights, start, end)
+  if start < end and 0 < weight <= Int.max_value() {
+    Charge { ..charge, start, end, weight }
+  } else {
+    charge
+  }
+}
+
+spec fn are_totals(totals: [Int], weights: [Int]) -> Bool {
+  totals.size == weights.size + 1
+    and every position, total in totals { total == weights[..position].sum() }
 }

@@ -6,8 +6,8 @@
 // it's short by rounding up its largest fractions.
 import big { Nat }
 import ./charges {
-  Charge, are_nested, are_widening, charged_for, cost_of, cost_within, is_payer, sum_between,
-  surplus,
+  Charge, are_nested, are_widening, charged_for, cost_of, cost_within, go_backward,
+  have_same_payers, is_payer, sum_between, surplus,
 }
 import ./proofs/covering
 import ./shares { Shares }
@@ -18,8 +18,7 @@ pub data Portion { units: Int, is_whole: Bool, turn: Int } where units >= 0
 
 // Returns a whole amount for the member at each position.
 pub fn round_by_group(shares: Shares, charges: [Charge], members: [Int]) -> List<Int> {
-  proved require shares.numerators.size == members.size and shares.are_exact(charges)
-  proved require every charge in charges { charge.end <= members.size }
+  proved require shares.numerators.size == members.size and shares.cover(charges)
   proved require are_nested(charges) and are_widening(charges)
   proved require cost_of(charges) <= Int.max_value()
 
@@ -43,8 +42,18 @@ pub fn round_by_group(shares: Shares, charges: [Charge], members: [Int]) -> List
 // Returns one charge for each group, as `round_by_group` needs. The links on both sides of a
 // junction can have the same payers, and then their charges are next to each other.
 pub fn pooled(charges: [Charge]) -> List<Charge> {
+  proved require are_nested(charges) and go_backward(charges)
+  proved require cost_of(charges) <= Int.max_value()
+  claim are_nested(result) and are_widening(result) and are_pooled(result, charges)
+
   var groups = List<Charge>()
-  for charge in charges {
+  for done, charge in charges {
+    invariant are_nested(groups) and are_widening(groups) and go_backward(groups)
+    invariant are_pooled(groups, charges[..done])
+    invariant done == 0
+      or (groups.last() is some(last) and have_same_payers(last, charges[done - 1]))
+
+    prove cost_of(groups) + charge.to - charge.from <= cost_of(charges)
     var cost = charge.cost()
     if groups.last() is some(last) and last.start == charge.start and last.end == charge.end {
       cost += last.cost()
@@ -218,6 +227,22 @@ fn waiting_in(group: Charge, portions: [Portion], amounts: [Int]) -> List<Size> 
 }
 
 // The claims are written in these terms.
+
+// They have the same groups of payers, and each run of positions has the same cost of its own.
+pub spec fn are_pooled(groups: [Charge], charges: [Charge]) -> Bool {
+  cost_of(groups) == cost_of(charges)
+    and (every group in groups {
+      any charge in charges { have_same_payers(group, charge) }
+    })
+    and (every charge in charges {
+      any group in groups { have_same_payers(group, charge) }
+    })
+    and every start: Int {
+      every end: Int {
+        cost_within(groups, start, end) == cost_within(charges, start, end)
+      }
+    }
+}
 
 pub spec fn are_portions(portions: [Portion], shares: Shares) -> Bool {
   denominator = shares.denominator.value()

@@ -1,6 +1,8 @@
 // Adds up each member's part of the charges, exactly.
 import big { Integer, Nat }
-import ./charges { Charge, divide_by_weight, owed, paid, part_of }
+import ./charges {
+  Charge, cost_of, cost_within, divide_by_weight, owed, paid, part_of, sum_between,
+}
 
 // The share of the member at each position. With one denominator for all, adding is cheap.
 pub data Shares { numerators: List<Nat>, denominator: Nat }
@@ -29,7 +31,22 @@ pub fn add_up(member_count: Size, charges: [Charge]) -> Shares {
 
 // The shares of members who have these weights.
 pub fn Shares.times(take self, weights: [Int]) -> Shares {
+  proved require weights.size == @numerators.size and every weight in weights { weight > 0 }
+  claim result.denominator == (old self).denominator and result.numerators.size == weights.size
+  claim every position, weight in weights {
+    result.numerators[position].value() == weight * (old self).numerators[position].value()
+  }
+
   for position, weight in weights {
+    invariant @numerators.size == weights.size and every at, numerator in @numerators {
+      numerator.value()
+        == if at < position {
+          weights[at] * (old self).numerators[at].value()
+        } else {
+          (old self).numerators[at].value()
+        }
+    }
+
     @numerators[position] = @numerators[position].mul(Nat.from_u64(u64(weight)))
   }
 
@@ -87,6 +104,26 @@ fn divide(number: Nat, count: Int) -> big.NatDivision {
 pub spec fn Shares.are_exact(self, charges: [Charge]) -> Bool {
   divide_by_weight(charges, @denominator.value()) and every position, numerator in @numerators {
     numerator.value() == owed(charges, position, @denominator.value())
+  }
+}
+
+pub spec fn Shares.are_by_weight(self, charges: [Charge], weights: [Int]) -> Bool {
+  divide_by_weight(charges, @denominator.value())
+    and @numerators.size == weights.size
+    and every position, numerator in @numerators {
+      numerator.value() == weights[position] * owed(charges, position, @denominator.value())
+    }
+}
+
+pub spec fn Shares.values(self) -> [Int] { @numerators.map(numerator => numerator.value()) }
+
+// The shares add up to the charges, and each group's cover those that nobody else shares.
+pub spec fn Shares.cover(self, charges: [Charge]) -> Bool {
+  denominator = @denominator.value()
+  denominator > 0 and @values().sum() == cost_of(charges) * denominator and every group in charges {
+    group.end <= @numerators.size
+      and sum_between(@values(), group.start, group.end)
+        >= cost_within(charges, group.start, group.end) * denominator
   }
 }
 

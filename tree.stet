@@ -78,6 +78,9 @@ pub fn spare_link(links: [Link], stops: [Stop]) -> Link? {
 
 // Returns the links that no charge is for, in their own order.
 pub fn idle_links(links: [Link], stops: [Stop], charges: [Charge]) -> List<Link> {
+  proved require every charge in charges { charge.stop < stops.size }
+  proved require every stop in stops { stop.link < links.size }
+
   var is_charged = List.filled(links.size, false)
   for charge in charges { is_charged[stops[charge.stop].link] = true }
 

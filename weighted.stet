@@ -23,6 +23,16 @@ pub type WeightedSplit {
   chains: Chains,
   shares: Shares,
 }
+  // The exact shares add up to the cost of the links, and none is negative.
+  claim @cost == price_of(@links) and @denominator() > 0
+  claim range_list(1, @members.size + 1).sum(member => @numerator(member)) == @cost * @denominator()
+  claim every member in 1..=@members.size { @numerator(member) >= 0 }
+
+  claim @roll.lists(@members) and are_weighed(@charges, @roll.weights)
+  claim are_nested(@charges) and go_backward(@charges) and cost_of(@charges) == @cost
+  claim every charge in @charges { charge.stop < @outward.size }
+  claim @chains.first.size == @members.size and @chains.follow(@charges)
+  claim @shares.are_by_weight(@charges, @roll.weights)
 
 // A line of a member's bill. The part of the link's price between `from` and `to` is shared by
 // `payer_count` members, whose weights add up to `total_weight`. This member pays `amount`.
@@ -45,7 +55,15 @@ pub fn plan_weighted(place_count: Size, offers: [Link], members: [Member]) -> We
   if not junctions.is_empty() { fail :has_junctions(junctions) }
   outward = found.links(offers)
   lined_up = roll.line_up(members, found)
-  charges = lined_up.pass_on(groups.charge_groups(outward.map(link => link.price)))
+  prices = outward.map(link => link.price)
+  by_stop = groups.charge_groups(prices)
+  charges = lined_up.pass_on(by_stop)
+  proof passing.keeps_order(lined_up, by_stop)
+  prove every charge in by_stop { lined_up.has_payers(charge) } by {
+    passing.is_lived_in(lined_up, members, found, charge)
+  }
+
+  proof passing.keeps_cost(lined_up, by_stop)
   settle_by_weight(members, outward, lined_up, charges, outward, idle_links: [])
 }
 
@@ -58,7 +76,11 @@ pub fn split_weighted_tree(place_count: Size, links: [Link], members: [Member]) 
   if tree.spare_link(links, found.stops) is some(link) { fail :closes_loop(link) }
   outward = found.links(links)
   lined_up = roll.line_up(members, found)
-  charges = lined_up.pass_on(tree.charge_downstream(outward, found.stops))
+  by_stop = tree.charge_downstream(outward, found.stops)
+  charges = lined_up.pass_on(by_stop)
+  proof tree.runs_are_downstream(links, found, outward, by_stop)
+  proof passing.keeps_order(lined_up, by_stop)
+  proof passing.keeps_whole_links(lined_up, by_stop, outward)
 
   // Each link that anybody uses has one charge, and they're listed from the last stop to the first.
   used = charges.reversed().map(charge => outward[charge.stop])
@@ -69,6 +91,13 @@ pub fn split_weighted_tree(place_count: Size, links: [Link], members: [Member]) 
 // Checks what the caller gave, and walks to every place.
 fn survey(place_count: Size, links: [Link], members: [Member], strategy: route.Strategy) -> Route
     fails WeightedProblem {
+  claim if succeeds {
+    households.is_well_formed(place_count, links, members)
+      and result.stops.size == place_count
+      and result.strategy == strategy
+      and result.follows(links)
+  }
+
   households.check(place_count, links, members)
   route.walk(place_count, links, strategy) catch problem { fail WeightedProblem.of(problem) }
 }
@@ -81,8 +110,15 @@ fn settle_by_weight(
   take links: List<Link>,
   take idle_links: List<Link>,
 ) -> WeightedSplit fails WeightedProblem {
+  proved require lined_up.lists(members) and are_weighed(charges, lined_up.weights)
+  proved require are_nested(charges) and go_backward(charges)
+  proved require every charge in charges { charge.stop < outward.size }
+  proved require cost_of(charges) == price_of(links) and every link in links { link.price >= 0 }
+
   cost = network.total_price(links) catch problem { fail WeightedProblem.of(problem) }
-  weights = lined_up.numbers.map(number => members[number - 1].weight)
+  exact = shares.add_up(members.size, charges).times(lined_up.weights)
+  linked = chains.link_up(members.size, charges)
+  proof weighing.members_pay_the_cost(members, lined_up, charges, exact)
   WeightedSplit {
     members,
     links,
@@ -90,8 +126,8 @@ fn settle_by_weight(
     idle_links,
     outward,
     roll: lined_up,
-    chains: chains.link_up(members.size, charges),
-    shares: shares.add_up(members.size, charges).times(weights),
+    chains: linked,
+    shares: exact,
     charges,
   }
 }
@@ -99,6 +135,8 @@ fn settle_by_weight(
 // Returns exactly what a member pays, in the unit of the prices.
 pub fn WeightedSplit.share(self, member: Int) -> Fraction {
   require 1 <= member <= @members.size
+  claim result.equals(@numerator(member), @denominator())
+  claim never panics except [fraction.divided, "deep recursion"]
 
   fraction.reduced(@shares.numerators[@roll.positions[member]], @shares.denominator)
 }
@@ -122,6 +160,19 @@ pub fn WeightedSplit.items(self, member: Int) -> List<WeightedItem> {
 // Returns a whole amount for each member to pay, indexed by number, so item 0 is nobody's and is 0.
 // They're rounded by the same rule as a `Split`'s.
 pub fn WeightedSplit.rounded_shares(self) -> List<Int> {
-  amounts = rounding.round_by_group(@shares, rounding.pooled(@charges), @roll.numbers)
+  pools = rounding.pooled(@charges)
+  proof weighing.shares_cover(@shares, @charges, @roll.weights)
+  proof covering.pooled_are_covered(@shares, @charges, pools)
+  amounts = rounding.round_by_group(@shares, pools, @roll.numbers)
+  prove every position in @roll.positions[1..] { 0 <= position < amounts.size }
   [0] + @roll.positions[1..].map(position => amounts[position])
 }
+
+// The claims are written in these terms.
+
+// A member's exact share is `numerator(member) / denominator()`.
+pub spec fn WeightedSplit.numerator(self, member: Int) -> Int {
+  weighing.owed_by(member, @members, @roll.positions, @charges, @denominator())
+}
+
+pub spec fn WeightedSplit.denominator(self) -> Int { @shares.denominator.value() }

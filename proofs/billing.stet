@@ -1,6 +1,6 @@
 // Why the bills pay for each link exactly, and name only links that their members use.
 import ../bills { bill_of, line_of, names_used_links, starts_with_fewest, toward }
-import ../charges { Charge, are_widening, charged_for, divide_evenly, is_payer, owed }
+import ../charges { Charge, are_of_stops, are_widening, charged_for, divide_evenly, is_payer, owed }
 import ../network { Link, is_downstream, source, without_link }
 import ../route { Route, Stop, far_end, position_of }
 import ./joining
@@ -72,7 +72,7 @@ proof fn toward_is_owed(
   position: Int,
   denominator: Int,
 ) {
-  require 0 <= index < links.size, links.all_distinct(link => link)
+  require 0 <= index < links.size, links.all_distinct(link => link), are_of_stops(charges)
   require every charge in charges { charge.end <= links.size }
   decreases charges.size
   claim toward(bill_of(charges, links, position), links[index], denominator)

@@ -1,108 +1,52 @@
 // Why rounding group by group always has a fraction left to round up, and ends at the cost.
 import ../charges {
-  Charge, are_nested, are_widening, charged_for, cost_of, cost_within, divide_evenly, is_payer,
-  is_within, owed, paid, part_of, sum_between, surplus,
+  Charge, are_nested, are_widening, charged_for, cost_of, cost_within, is_payer, sum_between,
+  surplus,
 }
-import ../rounding { Portion, are_portions, can_pay, ceilings, covers, had_turn, is_topped_up }
+import ../rounding {
+  Portion, are_pooled, are_portions, can_pay, ceilings, covers, had_turn, is_topped_up,
+}
 import ../shares { Shares }
 import ./nesting
 
-spec fn are_shares(shares: Shares, charges: [Charge]) -> Bool {
-  shares.are_exact(charges) and every charge in charges { charge.end <= shares.numerators.size }
-}
-
 pub proof fn none_exceeds_cost(shares: Shares, charges: [Charge]) {
-  require are_shares(shares, charges), cost_of(charges) <= Int.max_value()
+  require shares.cover(charges), cost_of(charges) <= Int.max_value()
   claim every position, numerator in shares.numerators {
     numerator.value() <= Int.max_value() * shares.denominator.value()
   } by {
-    owes_at_most_all(charges, position, shares.denominator.value())
+    prove every value in shares.values() { value >= 0 }
+    prove shares.values()[position] <= shares.values().sum()
   }
-}
-
-proof fn owes_at_most_all(charges: [Charge], position: Int, denominator: Int) {
-  require denominator > 0
-  claim owed(charges, position, denominator) <= cost_of(charges) * denominator
-
-  prove every charge in charges {
-    paid(charge, position, denominator) <= denominator * (charge.to - charge.from)
-  }
-
-  sum_scaled(
-    charges,
-    denominator,
-    charge => charge.to - charge.from,
-    charge => denominator * (charge.to - charge.from),
-  )
-}
-
-spec fn owed_between(charges: [Charge], start: Int, end: Int, denominator: Int) -> Int {
-  range_list(start, end).sum(position => owed(charges, position, denominator))
-}
-
-// A run's exact shares cover the charges that only it shares, and no more if those are all.
-proof fn run_owes_own_cost(charges: [Charge], start: Int, end: Int, denominator: Int) {
-  require divide_evenly(charges, denominator), start <= end
-  decreases charges.size
-  claim owed_between(charges, start, end, denominator)
-    >= cost_within(charges, start, end) * denominator
-  claim if every charge in charges { is_within(charge, start, end) } {
-    owed_between(charges, start, end, denominator) == cost_of(charges) * denominator
-  }
-
-  if charges.last() is some(last) {
-    before = charges[..charges.size - 1]
-    run_owes_own_cost(before, start, end, denominator)
-    last_adds_its_parts(charges, start, end, denominator)
-    prove part_of(last, denominator) >= 0
-    prove part_of(last, denominator) * (last.end - last.start)
-      == (last.to - last.from) * denominator
-  }
-}
-
-proof fn last_adds_its_parts(charges: [Charge], start: Int, end: Int, denominator: Int) {
-  require charges.size > 0, start <= end
-  decreases end - start
-
-  spec last = charges[charges.size - 1]
-  claim owed_between(charges, start, end, denominator)
-    == owed_between(charges[..charges.size - 1], start, end, denominator)
-      + part_of(last, denominator) * max(min(end, last.end) - max(start, last.start), 0)
-
-  if start < end { last_adds_its_parts(charges, start, end - 1, denominator) }
 }
 
 // How far each amount is above its exact share, as a numerator.
-spec fn excesses(amounts: [Int], charges: [Charge], denominator: Int) -> [Int] {
-  range_list(0, amounts.size).map(
-    position => (amounts.get(position) else 0) * denominator - owed(charges, position, denominator)
-  )
+spec fn excesses(amounts: [Int], exact: [Int], denominator: Int) -> [Int] {
+  range_list(0, amounts.size)
+    .map(position => (amounts.get(position) else 0) * denominator - (exact.get(position) else 0))
 }
 
-proof fn excess_of_run(amounts: [Int], charges: [Charge], start: Int, end: Int, denominator: Int) {
-  require 0 <= start <= end <= amounts.size
+proof fn excess_of_run(amounts: [Int], exact: [Int], start: Int, end: Int, denominator: Int) {
+  require 0 <= start <= end <= amounts.size, exact.size == amounts.size
   decreases end - start
-  claim sum_between(excesses(amounts, charges, denominator), start, end)
-    == sum_between(amounts, start, end) * denominator
-      - owed_between(charges, start, end, denominator)
+  claim sum_between(excesses(amounts, exact, denominator), start, end)
+    == sum_between(amounts, start, end) * denominator - sum_between(exact, start, end)
 
-  if start < end { excess_of_run(amounts, charges, start, end - 1, denominator) }
+  if start < end { excess_of_run(amounts, exact, start, end - 1, denominator) }
 }
 
 pub proof fn groups_can_pay(shares: Shares, charges: [Charge], portions: [Portion]) {
-  require are_shares(shares, charges), are_portions(portions, shares)
+  require shares.cover(charges), are_portions(portions, shares)
   claim every group in charges {
     can_pay(group, portions, cost_within(charges, group.start, group.end))
   } by {
     denominator = shares.denominator.value()
-    prove every excess in excesses(ceilings(portions), charges, denominator) { excess >= 0 }
-    excess_of_run(ceilings(portions), charges, group.start, group.end, denominator)
-    run_owes_own_cost(charges, group.start, group.end, denominator)
+    prove every excess in excesses(ceilings(portions), shares.values(), denominator) { excess >= 0 }
+    excess_of_run(ceilings(portions), shares.values(), group.start, group.end, denominator)
   }
 }
 
 pub proof fn adds_up(shares: Shares, charges: [Charge], portions: [Portion], amounts: [Int]) {
-  require are_shares(shares, charges), are_portions(portions, shares), are_nested(charges)
+  require shares.cover(charges), are_portions(portions, shares), are_nested(charges)
   require covers(amounts, portions, charges, charges)
   claim amounts.sum() == cost_of(charges)
 
@@ -112,16 +56,20 @@ pub proof fn adds_up(shares: Shares, charges: [Charge], portions: [Portion], amo
 
   // It's no more, since whoever went up is in a group that pays no more than its exact shares.
   denominator = shares.denominator.value()
-  over = excesses(amounts, charges, denominator)
+  over = excesses(amounts, shares.values(), denominator)
   prove every group in charges {
     if surplus(group, charges, amounts) == 0 { sum_between(over, group.start, group.end) <= 0 }
   } by {
-    run_owes_own_cost(charges, group.start, group.end, denominator)
+    excess_of_run(amounts, shares.values(), group.start, group.end, denominator)
   }
 
   nesting.excess_is_offset(charges, over, 0, amounts.size)
-  excess_of_run(amounts, charges, 0, amounts.size, denominator)
-  run_owes_own_cost(charges, 0, amounts.size, denominator)
+  excess_of_run(amounts, shares.values(), 0, amounts.size, denominator)
+}
+
+pub proof fn pooled_are_covered(shares: Shares, charges: [Charge], groups: [Charge]) {
+  require shares.cover(charges), are_pooled(groups, charges)
+  claim shares.cover(groups)
 }
 
 // The charges within a group are just those up to its own that start in it.

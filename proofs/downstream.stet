@@ -164,7 +164,7 @@ proof fn adds_own_link(charges: [Charge], stop: Int, feeder: Int, denominator: I
   require feeder < stop,
     every charge in charges {
       if charge.start == stop {
-        charge.end == stop + 1
+        charge.end == stop + 1 and charge.weight == 1
       } else {
         is_payer(charge, stop) == is_payer(charge, feeder)
       }

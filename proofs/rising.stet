@@ -38,7 +38,7 @@ pub spec fn pays_at(charge: Charge, position: Int, price: Int) -> Bool {
 }
 
 spec fn paid_at(charge: Charge, position: Int, price: Int, denominator: Int) -> Int {
-  if pays_at(charge, position, price) { part(charge.end - charge.start, denominator) } else { 0 }
+  if pays_at(charge, position, price) { part(charge.weight, denominator) } else { 0 }
 }
 
 // Sums what a member pays by price, and not by charge.
@@ -96,7 +96,7 @@ proof fn pays_once(charges: [Charge], position: Int, price: Int, denominator: In
 
   spec sum = charges.sum(charge => paid_at(charge, position, price, denominator))
   claim every charge in charges {
-    if pays_at(charge, position, price) { sum == part(charge.end - charge.start, denominator) }
+    if pays_at(charge, position, price) { sum == part(charge.weight, denominator) }
   }
 
   claim sum == 0 or any charge in charges { pays_at(charge, position, price) }
@@ -111,7 +111,7 @@ proof fn adds_up_by_price(charge: Charge, position: Int, denominator: Int, top: 
   decreases top
   claim range_list(0, top).sum(price => paid_at(charge, position, price, denominator))
     == if is_payer(charge, position) {
-      max(min(top, charge.to) - charge.from, 0) * part(charge.end - charge.start, denominator)
+      max(min(top, charge.to) - charge.from, 0) * part(charge.weight, denominator)
     } else {
       0
     }

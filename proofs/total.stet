@@ -1,5 +1,5 @@
 // Why the shares add up to the charges: sum them by charge, and not by member.
-import ../charges { Charge, cost_of, divide_evenly, is_payer, owed, paid, part_of }
+import ../charges { Charge, cost_of, divide_evenly, is_of_stops, is_payer, owed, paid, part_of }
 import ../route { Stop, are_inverse, are_numbered, position_of }
 
 pub spec fn members(stops: [Stop]) -> [Int] { range_list(1, stops.size + 1) }
@@ -41,7 +41,7 @@ pub proof fn shares_add_up(stops: [Stop], positions: [Int], charges: [Charge], d
 
 pub proof fn charge_is_paid(stops: [Stop], positions: [Int], charge: Charge, denominator: Int) {
   require are_all_numbered(stops, positions), charge.end <= stops.size
-  require denominator > 0, denominator % (charge.end - charge.start) == 0
+  require is_of_stops(charge), denominator > 0, denominator % charge.weight == 0
   claim members(stops).sum(member => paid(charge, position_of(member, positions), denominator))
     == denominator * (charge.to - charge.from)
 
@@ -92,6 +92,14 @@ pub proof fn is_same_by_place(
   claim by_place.sum() == by_position.sum()
 
   sum_up_to(numbers, positions, by_position, by_position.size)
+}
+
+pub proof fn sum_by_number(numbers: [Int], positions: [Int], amount: fn(Int) -> Int) {
+  require are_inverse(numbers, positions)
+  claim range_list(1, numbers.size + 1).sum(amount) == numbers.sum(amount)
+
+  by_number = [0] + range_list(1, numbers.size + 1).map(amount)
+  is_same_by_place(numbers, positions, numbers.map(amount), by_number)
 }
 
 proof fn sum_up_to(numbers: [Int], positions: [Int], amounts: [Int], end: Int) {

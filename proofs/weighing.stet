@@ -1,0 +1,152 @@
+// Why shares in proportion to weight pay for each charge exactly.
+import ../charges {
+  Charge, are_of_stops, are_weighed, cost_of, cost_within, divide_by_weight, is_within, owed,
+  part_of, sum_between,
+}
+import ../households { Member, numbered }
+import ../roll { Roll }
+import ../route { position_of }
+import ../shares { Shares }
+import ./total { sum_by_number }
+
+pub proof fn equal_shares_cover(shares: Shares, charges: [Charge]) {
+  require shares.are_exact(charges), are_of_stops(charges)
+  require every charge in charges { charge.end <= shares.numerators.size }
+  claim shares.cover(charges)
+
+  ones = shares.numerators.map(_ => 1)
+  prove are_weighed(charges, ones)
+  shares_cover(shares, charges, ones)
+}
+
+pub proof fn shares_cover(shares: Shares, charges: [Charge], weights: [Int]) {
+  require shares.are_by_weight(charges, weights), are_weighed(charges, weights)
+  claim shares.cover(charges)
+
+  denominator = shares.denominator.value()
+  prove every group in charges {
+    sum_between(shares.values(), group.start, group.end)
+      >= cost_within(charges, group.start, group.end) * denominator
+  } by {
+    run_owes_own_cost(charges, weights, group.start, group.end, denominator)
+    run_of_shares(shares, charges, weights, group.start, group.end)
+  }
+
+  run_owes_own_cost(charges, weights, 0, weights.size, denominator)
+  run_of_shares(shares, charges, weights, 0, weights.size)
+}
+
+pub spec fn owed_between(
+  charges: [Charge],
+  weights: [Int],
+  start: Int,
+  end: Int,
+  denominator: Int,
+) -> Int {
+  range_list(start, end)
+    .sum(position => (weights.get(position) else 0) * owed(charges, position, denominator))
+}
+
+proof fn run_of_shares(shares: Shares, charges: [Charge], weights: [Int], start: Int, end: Int) {
+  require shares.are_by_weight(charges, weights), 0 <= start <= end <= weights.size
+  decreases end - start
+  claim sum_between(shares.values(), start, end)
+    == owed_between(charges, weights, start, end, shares.denominator.value())
+
+  if start < end { run_of_shares(shares, charges, weights, start, end - 1) }
+}
+
+// A run's exact shares cover the charges that only it shares, and no more if those are all.
+pub proof fn run_owes_own_cost(
+  charges: [Charge],
+  weights: [Int],
+  start: Int,
+  end: Int,
+  denominator: Int,
+) {
+  require divide_by_weight(charges, denominator), are_weighed(charges, weights)
+  require 0 <= start <= end <= weights.size
+  decreases charges.size
+  claim owed_between(charges, weights, start, end, denominator)
+    >= cost_within(charges, start, end) * denominator
+  claim if every charge in charges { is_within(charge, start, end) } {
+    owed_between(charges, weights, start, end, denominator) == cost_of(charges) * denominator
+  }
+
+  if charges.last() is some(last) {
+    before = charges[..charges.size - 1]
+    run_owes_own_cost(before, weights, start, end, denominator)
+    last_adds_its_parts(charges, weights, start, end, denominator)
+    parts_make_whole(last, denominator)
+    prove sum_between(weights, max(start, last.start), min(end, last.end)) >= 0
+  }
+}
+
+pub proof fn parts_make_whole(charge: Charge, denominator: Int) {
+  require denominator > 0, denominator % charge.weight == 0
+  claim part_of(charge, denominator) >= 0
+  claim part_of(charge, denominator) * charge.weight == (charge.to - charge.from) * denominator
+}
+
+pub proof fn last_adds_its_parts(
+  charges: [Charge],
+  weights: [Int],
+  start: Int,
+  end: Int,
+  denominator: Int,
+) {
+  require charges.size > 0, 0 <= start <= end <= weights.size
+  decreases end - start
+
+  spec last = charges[charges.size - 1]
+  claim owed_between(charges, weights, start, end, denominator)
+    == owed_between(charges[..charges.size - 1], weights, start, end, denominator)
+      + part_of(last, denominator) * sum_between(
+        weights,
+        max(start, last.start),
+        min(end, last.end),
+      )
+
+  if start < end {
+    last_adds_its_parts(charges, weights, start, end - 1, denominator)
+  }
+}
+
+pub spec fn owed_by(
+  number: Int,
+  members: [Member],
+  positions: [Int],
+  charges: [Charge],
+  denominator: Int,
+) -> Int {
+  numbered(members, number).weight * owed(charges, position_of(number, positions), denominator)
+}
+
+pub proof fn members_pay_the_cost(
+  members: [Member],
+  roll: Roll,
+  charges: [Charge],
+  shares: Shares,
+) {
+  require roll.lists(members), are_weighed(charges, roll.weights)
+  require shares.are_by_weight(charges, roll.weights)
+
+  spec denominator = shares.denominator.value()
+  claim every number in 1..=members.size {
+    owed_by(number, members, roll.positions, charges, denominator)
+      == shares.numerators[roll.positions[number]].value()
+  }
+
+  claim range_list(1, members.size + 1)
+      .sum(number => owed_by(number, members, roll.positions, charges, denominator))
+    == cost_of(charges) * denominator
+
+  shares_cover(shares, charges, roll.weights)
+  prove shares.values()
+    == roll.numbers.map(number => owed_by(number, members, roll.positions, charges, denominator))
+  sum_by_number(
+    roll.numbers,
+    roll.positions,
+    number => owed_by(number, members, roll.positions, charges, denominator),
+  )
+}
