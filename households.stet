@@ -1,5 +1,5 @@
 // The members that a caller lists, and what can be wrong with a network that has such a list.
-import ./network { Link, Problem, are_valid, is_wild_count, source }
+import ./network { Link, Problem, are_all_joined, are_cut_off, are_valid, is_wild_count, source }
 
 // Somebody who lives at a place, and pays in proportion to a weight from 1 to 1,000,000.
 pub data Member { place: Int, weight: Int }
@@ -53,6 +53,8 @@ pub fn WeightedProblem.of(take problem: Problem) -> WeightedProblem {
 // Makes the checks that need no memory.
 pub fn check(place_count: Size, links: [Link], members: [Member]) fails WeightedProblem {
   claim succeeds == is_well_formed(place_count, links, members)
+  claim if fails problem { is_true_of(problem, place_count, links, members) }
+  claim never fails :cost_too_large
   claim never allocates
 
   network.check_each_link(place_count, links) catch problem { fail WeightedProblem.of(problem) }
@@ -117,4 +119,41 @@ pub spec fn are_junctions(place_count: Int, members: [Member], places: [Int]) ->
   (every place in places { 1 <= place <= place_count })
     and (every index in 1..places.size { places[index - 1] < places[index] })
     and every place in 1..=place_count { places.has(place) != is_home(place, members) }
+}
+
+pub spec fn is_first_bad(number: Int, place_count: Int, members: [Member]) -> Bool {
+  1 <= number <= members.size
+    and not is_good(place_count, members[number - 1])
+    and are_good(place_count, members[..number - 1])
+}
+
+// What a refusal says is so, and no reason that comes before it applies. Whether a cost is too
+// large depends on the call, which claims that for itself.
+pub spec fn is_true_of(
+  problem: WeightedProblem,
+  place_count: Int,
+  links: [Link],
+  members: [Member],
+) -> Bool {
+  has_good_links = are_valid(place_count, links)
+  is_checked = is_well_formed(place_count, links, members)
+  is_connected = is_checked and are_all_joined(place_count, links)
+  match problem {
+    :unknown_place(link) => network.is_true_of(:unknown_place(link), place_count, links)
+    :same_ends(link) => network.is_true_of(:same_ends(link), place_count, links)
+    :negative_price(link) => network.is_true_of(:negative_price(link), place_count, links)
+    :unknown_home(number) => has_good_links
+      and is_first_bad(number, place_count, members)
+      and not (0 <= numbered(members, number).place <= place_count)
+    :bad_weight(number) => has_good_links
+      and is_first_bad(number, place_count, members)
+      and 0 <= numbered(members, number).place <= place_count
+    :too_few_links =>
+      has_good_links and are_good(place_count, members) and is_wild_count(place_count, links)
+    :cut_off(places) => is_checked and are_cut_off(place_count, links, places)
+    :has_junctions(places) =>
+      is_connected and places.size > 0 and are_junctions(place_count, members, places)
+    :closes_loop(link) => is_checked and network.is_true_of(:closes_loop(link), place_count, links)
+    :cost_too_large => is_connected
+  }
 }

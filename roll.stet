@@ -67,7 +67,7 @@ fn starts_of(homes: [Int], stop_count: Size) -> List<Size> {
   List.filled_by(stop_count + 1, stop => Size(homes.partition_point(home => home < stop)))
 }
 
-fn running_totals(weights: [Int]) -> List<Int> {
+internal fn running_totals(weights: [Int]) -> List<Int> {
   claim are_totals(result, weights)
 
   var totals: List<Int> = [0], total = 0

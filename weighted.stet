@@ -50,6 +50,39 @@ pub data WeightedItem {
 // each of those places.
 pub fn plan_weighted(place_count: Size, offers: [Link], members: [Member]) -> WeightedSplit
     fails WeightedProblem {
+  // The links to build were all on offer, and connect every place to the source.
+  claim if succeeds {
+    result.members == members
+      and connects_all(result.links, place_count, offers)
+      and result.idle_links.is_empty()
+  }
+
+  // Bad input and junctions are refused, and a refusal's reason is true.
+  spec has_no_junction = every place in 1..=place_count { households.is_home(place, members) }
+  claim if succeeds {
+    households.is_well_formed(place_count, offers, members) and has_no_junction
+  }
+
+  claim if fails problem {
+    households.is_true_of(problem, place_count, offers, members) and problem is not :closes_loop(_)
+  }
+
+  claim if fails :cost_too_large {
+    has_no_junction and network.are_too_dear(place_count, offers)
+  }
+
+  // If good input leaves places cut off, the refusal says just which, unless the count is wild.
+  claim if households.is_well_formed(place_count, offers, members)
+      and not are_all_joined(place_count, offers) {
+    fails :cut_off(places) and are_cut_off(place_count, offers, places)
+  }
+
+  // A wild count is refused before the walk takes memory for each place.
+  claim if is_wild_count(place_count, offers) { fails and route.walk never called }
+
+  claim never panics except [roll.running_totals, "deep recursion"]
+  claim terminates
+
   found = survey(place_count, offers, members, :cheapest_first)
   junctions = households.junctions(place_count, members)
   if not junctions.is_empty() { fail :has_junctions(junctions) }
@@ -64,6 +97,7 @@ pub fn plan_weighted(place_count: Size, offers: [Link], members: [Member]) -> We
   }
 
   proof passing.keeps_cost(lined_up, by_stop)
+  proof subgroups.none_is_cheaper(offers, found, prices, by_stop)
   settle_by_weight(members, outward, lined_up, charges, outward, idle_links: [])
 }
 
@@ -72,7 +106,34 @@ pub fn plan_weighted(place_count: Size, offers: [Link], members: [Member]) -> We
 // several. The links may be in any order, and face either way.
 pub fn split_weighted_tree(place_count: Size, links: [Link], members: [Member]) -> WeightedSplit
     fails WeightedProblem {
+  // Bad input and loops are refused, and a refusal's reason is true.
+  claim if succeeds {
+    result.members == members
+      and households.is_well_formed(place_count, links, members)
+      and links.size == place_count
+  }
+
+  claim if fails problem {
+    households.is_true_of(problem, place_count, links, members) and problem is not :has_junctions(_)
+  }
+
+  claim if fails :cost_too_large { links.size == place_count }
+
+  // If good input leaves places cut off, the refusal says just which, unless the count is wild.
+  claim if households.is_well_formed(place_count, links, members)
+      and not are_all_joined(place_count, links) {
+    fails :cut_off(places) and are_cut_off(place_count, links, places)
+  }
+
+  // A wild count is refused before the walk takes memory for each place.
+  claim if is_wild_count(place_count, links) { fails and route.walk never called }
+
+  claim never panics except [roll.running_totals, "deep recursion"]
+  claim terminates
+
   found = survey(place_count, links, members, :depth_first)
+  proof joining.around_spare_links(links, found)
+  proof pigeonhole_in_range(found.stops, stop => stop.link, 0, links.size)
   if tree.spare_link(links, found.stops) is some(link) { fail :closes_loop(link) }
   outward = found.links(links)
   lined_up = roll.line_up(members, found)
@@ -96,10 +157,24 @@ fn survey(place_count: Size, links: [Link], members: [Member], strategy: route.S
       and result.stops.size == place_count
       and result.strategy == strategy
       and result.follows(links)
+      and are_all_joined(place_count, links)
   }
 
+  claim if fails problem {
+    households.is_true_of(problem, place_count, links, members)
+      and problem is not (:has_junctions(_) | :closes_loop(_) | :cost_too_large)
+  }
+
+  claim if fails and households.is_well_formed(place_count, links, members) { fails :cut_off(_) }
+  claim if is_wild_count(place_count, links) { fails and route.walk never called }
+
   households.check(place_count, links, members)
-  route.walk(place_count, links, strategy) catch problem { fail WeightedProblem.of(problem) }
+  found = route.walk(place_count, links, strategy) catch problem {
+    fail WeightedProblem.of(problem)
+  }
+
+  proof joining.along_walk(links, links, found.stops, found.positions, found.strategy)
+  found
 }
 
 fn settle_by_weight(
@@ -114,6 +189,15 @@ fn settle_by_weight(
   proved require are_nested(charges) and go_backward(charges)
   proved require every charge in charges { charge.stop < outward.size }
   proved require cost_of(charges) == price_of(links) and every link in links { link.price >= 0 }
+  claim if fails { fails :cost_too_large and price_of(links) > Int.max_value() }
+  claim if succeeds {
+    result.members == members
+      and result.links == links
+      and result.idle_links == idle_links
+      and result.outward == outward
+      and result.roll == lined_up
+      and result.charges == charges
+  }
 
   cost = network.total_price(links) catch problem { fail WeightedProblem.of(problem) }
   exact = shares.add_up(members.size, charges).times(lined_up.weights)
