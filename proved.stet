@@ -1,8 +1,9 @@
 // Rules about several calls of the package. This file is only here for its proofs.
 import ./bills
-import ./costshare { Item, Link, Split, plan }
+import ./costshare { Item, Link, Member, Split, plan, plan_weighted, split_weighted_tree }
 import ./network { can_be_built, is_renumbering, price_of, reaches, renumbered, stands_for }
 import ./proofs/equals
+import ./proofs/residents { paid_by_users }
 
 // Even in whole units, no subgroup pays more than a network of its own would cost.
 pub proof fn rounding_overcharges_no_subgroup(member_count: Size, offers: [Link], own: List<Link>) {
@@ -11,6 +12,25 @@ pub proof fn rounding_overcharges_no_subgroup(member_count: Size, offers: [Link]
     range_list(1, member_count + 1)
         .sum(member => if reaches(own, member) { amounts[member] } else { 0 })
       <= price_of(own)
+  }
+}
+
+// Nor does a subgroup of weighted members, in a plan or in an existing tree.
+pub proof fn rounding_overcharges_no_households(
+  place_count: Size,
+  links: [Link],
+  members: [Member],
+  own: List<Link>,
+) {
+  require can_be_built(own, links)
+  claim if plan_weighted(place_count, links, members) returns split
+      and split.rounded_shares() returns amounts {
+    paid_by_users(amounts, members, own) <= price_of(own)
+  }
+
+  claim if split_weighted_tree(place_count, links, members) returns split
+      and split.rounded_shares() returns amounts {
+    paid_by_users(amounts, members, own) <= price_of(own)
   }
 }
 

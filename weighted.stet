@@ -57,6 +57,17 @@ pub fn plan_weighted(place_count: Size, offers: [Link], members: [Member]) -> We
       and result.idle_links.is_empty()
   }
 
+  // No subgroup pays more than a network of its own would cost.
+  // Nor would it if it paid the whole of every item on its members' bills.
+  claim if succeeds {
+    every own: List<Link> {
+      if can_be_built(own, offers) {
+        result.numerator_of_users(own) <= price_of(own) * result.denominator()
+          and result.cost_shared_by_users(own) <= price_of(own)
+      }
+    }
+  }
+
   // Bad input and junctions are refused, and a refusal's reason is true.
   spec has_no_junction = every place in 1..=place_count { households.is_home(place, members) }
   claim if succeeds {
@@ -98,7 +109,11 @@ pub fn plan_weighted(place_count: Size, offers: [Link], members: [Member]) -> We
 
   proof passing.keeps_cost(lined_up, by_stop)
   proof subgroups.none_is_cheaper(offers, found, prices, by_stop)
-  settle_by_weight(members, outward, lined_up, charges, outward, idle_links: [])
+  split = settle_by_weight(members, outward, lined_up, charges, outward, idle_links: [])
+
+  proof subgroups.none_enters_for_less(offers, found, prices, by_stop)
+  proof residents.none_pays_more(offers, found, members, split.roll, by_stop, split.denominator())
+  split
 }
 
 // Shares each link of an existing tree among the members downstream of it, in proportion to their
@@ -106,6 +121,17 @@ pub fn plan_weighted(place_count: Size, offers: [Link], members: [Member]) -> We
 // several. The links may be in any order, and face either way.
 pub fn split_weighted_tree(place_count: Size, links: [Link], members: [Member]) -> WeightedSplit
     fails WeightedProblem {
+  // No subgroup pays more than the links that it uses cost.
+  // Nor would it if it paid the whole of every item on its members' bills.
+  claim if succeeds {
+    every own: List<Link> {
+      if can_be_built(own, links) {
+        result.numerator_of_users(own) <= price_of(own) * result.denominator()
+          and result.cost_shared_by_users(own) <= price_of(own)
+      }
+    }
+  }
+
   // Bad input and loops are refused, and a refusal's reason is true.
   claim if succeeds {
     result.members == members
@@ -136,6 +162,7 @@ pub fn split_weighted_tree(place_count: Size, links: [Link], members: [Member]) 
   proof pigeonhole_in_range(found.stops, stop => stop.link, 0, links.size)
   if tree.spare_link(links, found.stops) is some(link) { fail :closes_loop(link) }
   outward = found.links(links)
+  prove every link in links { outward.has(link) }
   lined_up = roll.line_up(members, found)
   by_stop = tree.charge_downstream(outward, found.stops)
   charges = lined_up.pass_on(by_stop)
@@ -146,7 +173,11 @@ pub fn split_weighted_tree(place_count: Size, links: [Link], members: [Member]) 
   // Each link that anybody uses has one charge, and they're listed from the last stop to the first.
   used = charges.reversed().map(charge => outward[charge.stop])
   idle = tree.idle_links(links, found.stops, charges)
-  settle_by_weight(members, outward, lined_up, charges, used, idle)
+  split = settle_by_weight(members, outward, lined_up, charges, used, idle)
+
+  proof subgroups.none_enters_tree_for_less(links, found, split.outward, by_stop)
+  proof residents.none_pays_more(links, found, members, split.roll, by_stop, split.denominator())
+  split
 }
 
 // Checks what the caller gave, and walks to every place.
@@ -244,12 +275,44 @@ pub fn WeightedSplit.items(self, member: Int) -> List<WeightedItem> {
 // Returns a whole amount for each member to pay, indexed by number, so item 0 is nobody's and is 0.
 // They're rounded by the same rule as a `Split`'s.
 pub fn WeightedSplit.rounded_shares(self) -> List<Int> {
+  // The amounts add up to the cost, and each is the exact share rounded down or up.
+  claim result.size == @members.size + 1 and result[0] == 0 and result.sum() == @cost
+  claim every member in 1..=@members.size {
+    result[member] >= 0 and rounding.is_rounded(result[member], @numerator(member), @denominator())
+  }
+
+  // Each group that shares an item covers all the items that nobody else shares.
+  claim every group in @charges { @surplus(group, result) >= 0 }
+
+  // So no subgroup pays more than the whole of every item on its members' bills.
+  claim every own: List<Link> {
+    residents.paid_by_users(result, @members, own) <= @cost_shared_by_users(own)
+  }
+
+  // A share goes up only for a group that has no unit to spare. In that group the largest fractions
+  // go up, and among equal ones, the lowest-numbered member's.
+  claim every member in 1..=@members.size {
+    if @is_up(member, result) {
+      any group in @charges {
+        @surplus(group, result) == 0 and @is_in_turn(member, group, result)
+      }
+    }
+  }
+
+  claim never panics except ["deep recursion"]
+
   pools = rounding.pooled(@charges)
   proof weighing.shares_cover(@shares, @charges, @roll.weights)
   proof covering.pooled_are_covered(@shares, @charges, pools)
   amounts = rounding.round_by_group(@shares, pools, @roll.numbers)
   prove every position in @roll.positions[1..] { 0 <= position < amounts.size }
-  [0] + @roll.positions[1..].map(position => amounts[position])
+  by_number = [0] + @roll.positions[1..].map(position => amounts[position])
+  prove @roll.numbers.map(member => by_number.get(member) else 0) == amounts
+  proof weighing.members_pay_the_cost(@members, @roll, @charges, @shares)
+  proof covering.pooled_have_same_surplus(@charges, pools, amounts)
+  proof total.is_same_by_place(@roll.numbers, @roll.positions, amounts, by_number)
+  proof residents.others_cover_the_rest(@members, @roll, @charges, amounts, by_number)
+  by_number
 }
 
 // The claims are written in these terms.
@@ -260,3 +323,43 @@ pub spec fn WeightedSplit.numerator(self, member: Int) -> Int {
 }
 
 pub spec fn WeightedSplit.denominator(self) -> Int { @shares.denominator.value() }
+
+// The same for all the members together who live at places that these links reach.
+pub spec fn WeightedSplit.numerator_of_users(self, links: [Link]) -> Int {
+  claim result == residents.owed_by_users(@members, @roll, @charges, @denominator(), links)
+
+  range_list(1, @members.size + 1).sum(member => if residents.is_reached(member, @members, links) {
+    @numerator(member)
+  } else {
+    0
+  })
+}
+
+// The whole cost of the items that any of those members has a part in.
+spec fn WeightedSplit.cost_shared_by_users(self, links: [Link]) -> Int {
+  residents.shared_cost(@members, @roll, @charges, links)
+}
+
+// How much more a charge's payers pay than the cost of the items that nobody else shares.
+spec fn WeightedSplit.surplus(self, group: Charge, amounts: [Int]) -> Int {
+  surplus(group, @charges, @roll.numbers.map(member => amounts.get(member) else 0))
+}
+
+spec fn WeightedSplit.is_up(self, member: Int, amounts: [Int]) -> Bool {
+  (amounts.get(member) else 0) > @numerator(member) / @denominator()
+}
+
+// The member is in the group, and whoever there is ahead of it was rounded up.
+spec fn WeightedSplit.is_in_turn(self, member: Int, group: Charge, amounts: [Int]) -> Bool {
+  is_payer(group, position_of(member, @roll.positions)) and every other in 1..=@members.size {
+    if is_payer(group, position_of(other, @roll.positions))
+        and rounding.is_ahead(
+          other,
+          @numerator(other) % @denominator(),
+          member,
+          @numerator(member) % @denominator(),
+        ) {
+      @is_up(other, amounts)
+    }
+  }
+}

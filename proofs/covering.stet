@@ -1,7 +1,7 @@
 // Why rounding group by group always has a fraction left to round up, and ends at the cost.
 import ../charges {
-  Charge, are_nested, are_widening, charged_for, cost_of, cost_within, is_payer, sum_between,
-  surplus,
+  Charge, are_nested, are_widening, charged_for, cost_of, cost_within, have_same_payers, is_payer,
+  sum_between, surplus,
 }
 import ../rounding {
   Portion, are_pooled, are_portions, can_pay, ceilings, covers, had_turn, is_topped_up,
@@ -70,6 +70,24 @@ pub proof fn adds_up(shares: Shares, charges: [Charge], portions: [Portion], amo
 pub proof fn pooled_are_covered(shares: Shares, charges: [Charge], groups: [Charge]) {
   require shares.cover(charges), are_pooled(groups, charges)
   claim shares.cover(groups)
+}
+
+pub proof fn pooled_have_same_surplus(charges: [Charge], groups: [Charge], amounts: [Int]) {
+  require are_pooled(groups, charges)
+  claim every charge in charges {
+    surplus(charge, groups, amounts) == surplus(charge, charges, amounts)
+  }
+
+  claim every group in groups {
+    any charge in charges {
+      have_same_payers(group, charge)
+        and surplus(charge, charges, amounts) == surplus(group, groups, amounts)
+    }
+  }
+
+  claim if every group in groups { surplus(group, groups, amounts) >= 0 } {
+    every charge in charges { surplus(charge, charges, amounts) >= 0 }
+  }
 }
 
 // The charges within a group are just those up to its own that start in it.

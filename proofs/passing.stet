@@ -1,5 +1,5 @@
 // What stays true of charges when they're passed on from stops to the members who live there.
-import ../charges { Charge, are_nested, are_weighed, cost_of, go_backward, sum_between }
+import ../charges { Charge, are_nested, are_weighed, cost_of, go_backward, is_payer, sum_between }
 import ../households { Member, is_home, numbered }
 import ../network { Link }
 import ../roll { Roll }
@@ -76,5 +76,19 @@ pub proof fn keeps_whole_links(roll: Roll, charges: [Charge], links: [Link]) {
 
   claim every charge in roll.passed(charges) {
     charge.stop < links.size and charge.from == 0 and charge.to == links[charge.stop].price
+  }
+}
+
+// A charge's new payers are just those who live at its stops.
+pub proof fn keeps_payers(roll: Roll, members: [Member], stops: [Int], charge: Charge) {
+  require roll.is_sound(), roll.follows(members, stops), charge.end < roll.starts.size
+  claim every number in 1..=members.size {
+    is_payer(charge, position_of(numbered(members, number).place, stops))
+      == (roll.has_payers(charge)
+        and is_payer(roll.moved(charge), position_of(number, roll.positions)))
+  }
+
+  if roll.has_payers(charge) {
+    run_has_weight(roll, roll.start_of(charge.start), roll.start_of(charge.end))
   }
 }

@@ -6,11 +6,13 @@
 // being charged. The charges that one link enters share a member, so they're for different rises in
 // price, and together they come to no more than that link.
 import ../charges {
-  Charge, are_nested, cost_of, divide_evenly, is_payer, owed, paid, sum_between, surplus,
+  Charge, are_nested, charged_for, cost_of, divide_evenly, is_payer, owed, paid, sum_between,
+  surplus,
 }
 import ../groups { are_stacked, is_group, leave_no_gap }
 import ../network { Link, can_be_built, connects_all, grows_from_source, price_of, reaches }
 import ../route { Route, are_inverse, position_of }
+import ../tree { are_downstream }
 import ./nesting
 import ./total { are_all_numbered, charge_is_paid, is_by_place, is_same_by_place, members }
 
@@ -63,6 +65,67 @@ proof fn pays_no_more(
   pays_only_entered(route, charges, denominator, own)
 }
 
+// No network that's built from the offers costs less than the charges that it enters.
+pub spec fn is_dear_to_enter(charges: [Charge], positions: [Int], offers: [Link]) -> Bool {
+  every own: List<Link> {
+    if can_be_built(own, offers) { entered_cost(charges, positions, own) <= price_of(own) }
+  }
+}
+
+pub proof fn none_enters_for_less(offers: [Link], route: Route, prices: [Int], charges: [Charge]) {
+  require is_plan(offers, route, prices, charges)
+  claim is_dear_to_enter(charges, route.positions, offers)
+
+  prove every own: List<Link> {
+    if can_be_built(own, offers) { entered_cost(charges, route.positions, own) <= price_of(own) }
+  } by {
+    prove every link in own { outlasts(link, route.positions, charges) }
+    entering_costs_enough(route.positions, charges, own)
+  }
+}
+
+// In an existing tree, the only way into a branch is by the link that its charge is for.
+pub proof fn none_enters_tree_for_less(
+  given: [Link],
+  route: Route,
+  links: [Link],
+  charges: [Charge],
+) {
+  require route.follows(given), are_downstream(charges, links, route.positions)
+  require every link in given { links.has(link) }
+  require every stop, link in links { charged_for(charges, stop) == link.price }
+  claim is_dear_to_enter(charges, route.positions, given)
+
+  prove every own: List<Link> {
+    if can_be_built(own, given) { entered_cost(charges, route.positions, own) <= price_of(own) }
+  } by {
+    entering_tree_costs_enough(route.positions, links, charges, own)
+  }
+}
+
+proof fn entering_tree_costs_enough(
+  positions: [Int],
+  links: [Link],
+  charges: [Charge],
+  own: [Link],
+) {
+  require are_downstream(charges, links, positions), position_of(0, positions) < 0
+  require every stop, link in links { charged_for(charges, stop) == link.price }
+  require can_be_built(own, links)
+  decreases own.size
+  claim entered_cost(charges, positions, own) <= price_of(own)
+
+  if own.last() is some(last) and links.find(last) is some(stop) {
+    before = own[..own.size - 1]
+    entering_tree_costs_enough(positions, links, charges, before)
+    prove every charge in charges {
+      cost_if_entered(charge, positions, own)
+        <= cost_if_entered(charge, positions, before)
+          + if charge.start == stop { charge.to - charge.from } else { 0 }
+    }
+  }
+}
+
 // A network that connects everyone enters every group. This needs no shares, so it holds even if
 // the cost is refused.
 pub proof fn none_is_cheaper(offers: [Link], route: Route, prices: [Int], charges: [Charge]) {
@@ -101,14 +164,14 @@ pub proof fn leaving_is_dear(
   claim outlasts(link, route.positions, charges)
 }
 
-spec fn enters(own: [Link], charge: Charge, positions: [Int]) -> Bool {
+pub spec fn enters(own: [Link], charge: Charge, positions: [Int]) -> Bool {
   any link in own {
     is_payer(charge, position_of(link.a, positions))
       or is_payer(charge, position_of(link.b, positions))
   }
 }
 
-spec fn cost_if_entered(charge: Charge, positions: [Int], own: [Link]) -> Int {
+pub spec fn cost_if_entered(charge: Charge, positions: [Int], own: [Link]) -> Int {
   if enters(own, charge, positions) { charge.to - charge.from } else { 0 }
 }
 
