@@ -50,3 +50,37 @@ pub spec fn user_count(link: Link, links: [Link]) -> Int {
 pub spec fn starts_with_fewest(bill: [Line]) -> Bool {
   every index in 1..bill.size { bill[index - 1].payer_count < bill[index].payer_count }
 }
+
+// The same for a list of members, who have weights.
+
+pub spec data WeightedLine { link: Link, from: Int, to: Int, payer_count: Int, total_weight: Int }
+
+pub spec fn weighted_bill_of(charges: [Charge], links: [Link], position: Int) -> [WeightedLine] {
+  charges
+    .filter(charge => is_payer(charge, position))
+    .map(charge => weighted_line_of(charge, links))
+}
+
+pub spec fn weighted_line_of(charge: Charge, links: [Link]) -> WeightedLine {
+  WeightedLine {
+    link: link_of(charge, links),
+    from: charge.from,
+    to: charge.to,
+    payer_count: charge.end - charge.start,
+    total_weight: charge.weight,
+  }
+}
+
+pub spec fn link_of(charge: Charge, links: [Link]) -> Link {
+  links.get(charge.stop) else Link { a: 0, b: 0, price: 0 }
+}
+
+// What the line costs for each unit of weight, as a numerator.
+pub spec fn WeightedLine.rate(self, denominator: Int) -> Int {
+  if @total_weight > 0 { (@to - @from) * (denominator / @total_weight) } else { 0 }
+}
+
+// The same for all of a bill's lines that name one link.
+pub spec fn rate_toward(bill: [WeightedLine], link: Link, denominator: Int) -> Int {
+  bill.sum(line => if line.link == link { line.rate(denominator) } else { 0 })
+}

@@ -23,6 +23,7 @@ import ./proofs/downstream
 import ./proofs/equals
 import ./proofs/itemizing
 import ./proofs/joining
+import ./proofs/receipts
 import ./proofs/residents
 import ./proofs/rising
 import ./proofs/spanning

@@ -28,6 +28,24 @@ pub type WeightedSplit {
   claim range_list(1, @members.size + 1).sum(member => @numerator(member)) == @cost * @denominator()
   claim every member in 1..=@members.size { @numerator(member) >= 0 }
 
+  // Two at one place pay the same for each unit of weight. One at the source pays nothing.
+  claim every one in 1..=@members.size {
+    every other in 1..=@members.size {
+      if @member(one).place == @member(other).place { @rate(one) == @rate(other) }
+    }
+  }
+
+  claim every member in 1..=@members.size {
+    if @member(member).place == source { @numerator(member) == 0 and @bill(member).is_empty() }
+  }
+
+  // The bills pay for each of the network's links exactly.
+  claim every link in @links {
+    range_list(1, @members.size + 1).sum(
+      member => @member(member).weight * bills.rate_toward(@bill(member), link, @denominator())
+    ) == link.price * @denominator()
+  }
+
   claim @roll.lists(@members) and are_weighed(@charges, @roll.weights)
   claim are_nested(@charges) and go_backward(@charges) and cost_of(@charges) == @cost
   claim every charge in @charges { charge.stop < @outward.size }
@@ -108,6 +126,8 @@ pub fn plan_weighted(place_count: Size, offers: [Link], members: [Member]) -> We
   }
 
   proof passing.keeps_cost(lined_up, by_stop)
+  proof receipts.passed_go_by_place(lined_up, members, found.positions, by_stop)
+  proof receipts.links_are_charged(offers, found, outward, lined_up, by_stop, outward)
   proof subgroups.none_is_cheaper(offers, found, prices, by_stop)
   split = settle_by_weight(members, outward, lined_up, charges, outward, idle_links: [])
 
@@ -173,6 +193,9 @@ pub fn split_weighted_tree(place_count: Size, links: [Link], members: [Member]) 
   // Each link that anybody uses has one charge, and they're listed from the last stop to the first.
   used = charges.reversed().map(charge => outward[charge.stop])
   idle = tree.idle_links(links, found.stops, charges)
+  proof receipts.passed_go_by_place(lined_up, members, found.positions, by_stop)
+  proof receipts.used_have_payers(links, found, outward, lined_up, by_stop, used)
+  proof receipts.links_are_charged(links, found, outward, lined_up, by_stop, used)
   split = settle_by_weight(members, outward, lined_up, charges, used, idle)
 
   proof subgroups.none_enters_tree_for_less(links, found, split.outward, by_stop)
@@ -220,6 +243,8 @@ fn settle_by_weight(
   proved require are_nested(charges) and go_backward(charges)
   proved require every charge in charges { charge.stop < outward.size }
   proved require cost_of(charges) == price_of(links) and every link in links { link.price >= 0 }
+  proved require receipts.go_by_place(charges, members, lined_up.positions)
+  proved require every link in links { receipts.charged_on(charges, outward, link) == link.price }
   claim if fails { fails :cost_too_large and price_of(links) > Int.max_value() }
   claim if succeeds {
     result.members == members
@@ -234,6 +259,21 @@ fn settle_by_weight(
   exact = shares.add_up(members.size, charges).times(lined_up.weights)
   linked = chains.link_up(members.size, charges)
   proof weighing.members_pay_the_cost(members, lined_up, charges, exact)
+  proof receipts.neighbors_pay_alike(
+    charges,
+    members,
+    lined_up.positions,
+    outward,
+    exact.denominator.value(),
+  )
+  proof receipts.all_are_paid_for(
+    members,
+    lined_up,
+    charges,
+    outward,
+    links,
+    exact.denominator.value(),
+  )
   WeightedSplit {
     members,
     links,
@@ -261,6 +301,17 @@ pub fn WeightedSplit.share(self, member: Int) -> Fraction {
 pub fn WeightedSplit.items(self, member: Int) -> List<WeightedItem> {
   require 1 <= member <= @members.size
 
+  // The items are the bill that the other claims are about.
+  claim result.map(item => item.line()) == @bill(member)
+
+  // Each item's amount is in proportion to the member's weight, and they add up to its share.
+  claim every item in result { item.is_part_for(@member(member).weight, @denominator()) }
+  claim @member(member).weight * result.sum(item => item.line().rate(@denominator()))
+    == @numerator(member)
+
+  claim never panics except [fraction.divided, "deep recursion"]
+
+  proof receipts.lines_add_up(@charges, @outward, @roll.positions[member], @denominator())
   weight = @members[member - 1].weight
   @chains.charges_at(@roll.positions[member], @charges).map(charge => WeightedItem {
     link: @outward[charge.stop],
@@ -320,6 +371,41 @@ pub fn WeightedSplit.rounded_shares(self) -> List<Int> {
 // A member's exact share is `numerator(member) / denominator()`.
 pub spec fn WeightedSplit.numerator(self, member: Int) -> Int {
   weighing.owed_by(member, @members, @roll.positions, @charges, @denominator())
+}
+
+// The same for each unit of the member's weight.
+pub spec fn WeightedSplit.rate(self, member: Int) -> Int {
+  claim @numerator(member) == @member(member).weight * result
+
+  owed(@charges, position_of(member, @roll.positions), @denominator())
+}
+
+pub spec fn WeightedSplit.member(self, number: Int) -> Member {
+  households.numbered(@members, number)
+}
+
+pub type WeightedLine = bills.WeightedLine
+
+// What `items(member)` returns, without the amounts.
+pub spec fn WeightedSplit.bill(self, member: Int) -> [WeightedLine] {
+  bills.weighted_bill_of(@charges, @outward, position_of(member, @roll.positions))
+}
+
+pub spec fn WeightedItem.line(self) -> WeightedLine {
+  WeightedLine {
+    link: @link,
+    from: @from,
+    to: @to,
+    payer_count: @payer_count,
+    total_weight: @total_weight,
+  }
+}
+
+// The amount is `weight * line().rate(denominator) / denominator`, with nothing rounded.
+pub spec fn WeightedItem.is_part_for(self, weight: Int, denominator: Int) -> Bool {
+  @total_weight > 0
+    and denominator % @total_weight == 0
+    and @amount.equals((@to - @from) * weight, @total_weight)
 }
 
 pub spec fn WeightedSplit.denominator(self) -> Int { @shares.denominator.value() }
