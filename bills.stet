@@ -1,5 +1,6 @@
 // What a member's bill holds. Only claims use this.
 import ./charges { Charge, is_payer }
+import ./households { Member }
 import ./network { Link, is_downstream }
 
 // An item without its amount, which follows from the rest.
@@ -83,4 +84,37 @@ pub spec fn WeightedLine.rate(self, denominator: Int) -> Int {
 // The same for all of a bill's lines that name one link.
 pub spec fn rate_toward(bill: [WeightedLine], link: Link, denominator: Int) -> Int {
   bill.sum(line => if line.link == link { line.rate(denominator) } else { 0 })
+}
+
+// The bill has each link between the place and the source once, and no other. The link's whole
+// price is shared by all who live downstream of it.
+pub spec fn is_weighted_tree_bill(
+  bill: [WeightedLine],
+  links: [Link],
+  members: [Member],
+  place: Int,
+) -> Bool {
+  (every link in links {
+    bill.count(line => line.link == link) == Int(is_downstream(place, link, links))
+  })
+    and every line in bill {
+      links.has(line.link) and is_shared_downstream(line, links, members)
+    }
+}
+
+pub spec fn is_shared_downstream(line: WeightedLine, links: [Link], members: [Member]) -> Bool {
+  line.from == 0
+    and line.to == line.link.price
+    and line.payer_count == members.count(member => is_downstream(member.place, line.link, links))
+    and line.total_weight
+      == members.sum(member => if is_downstream(member.place, line.link, links) {
+        member.weight
+      } else {
+        0
+      })
+}
+
+// Somebody lives downstream of the link.
+pub spec fn is_in_use(link: Link, links: [Link], members: [Member]) -> Bool {
+  any member in members { is_downstream(member.place, link, links) }
 }

@@ -18,6 +18,7 @@ import ./fraction
 import ./groups
 import ./households
 import ./proofs/billing
+import ./proofs/branches
 import ./proofs/covering
 import ./proofs/downstream
 import ./proofs/equals

@@ -80,12 +80,20 @@ pub fn spare_link(links: [Link], stops: [Stop]) -> Link? {
 pub fn idle_links(links: [Link], stops: [Stop], charges: [Charge]) -> List<Link> {
   proved require every charge in charges { charge.stop < stops.size }
   proved require every stop in stops { stop.link < links.size }
+  claim result == uncharged(links, stops, charges)
 
   var is_charged = List.filled(links.size, false)
-  for charge in charges { is_charged[stops[charge.stop].link] = true }
+  for done, charge in charges {
+    invariant is_charged.size == links.size
+      and every index, is_so in is_charged { is_so == has_charge(index, stops, charges[..done]) }
+
+    is_charged[stops[charge.stop].link] = true
+  }
 
   var idle = List<Link>()
   for index, link in links {
+    invariant idle == uncharged(links[..index], stops, charges)
+
     if not is_charged[index] { idle.push(link) }
   }
 
@@ -101,6 +109,16 @@ pub spec fn are_downstream(charges: [Charge], links: [Link], positions: [Int]) -
     is_whole_link(charge, links, index)
       and every stop, link in links { leaves(link, charge, positions) == (stop == charge.start) }
   }
+}
+
+pub spec fn uncharged(links: [Link], stops: [Stop], charges: [Charge]) -> [Link] {
+  last = links.last() else return []
+  before = uncharged(links[..links.size - 1], stops, charges)
+  if has_charge(links.size - 1, stops, charges) { before } else { before + [last] }
+}
+
+pub spec fn has_charge(link: Int, stops: [Stop], charges: [Charge]) -> Bool {
+  any charge in charges { stops.get(charge.stop)?.link == link }
 }
 
 spec fn is_whole_link(charge: Charge, links: [Link], index: Int) -> Bool {

@@ -141,6 +141,20 @@ pub fn plan_weighted(place_count: Size, offers: [Link], members: [Member]) -> We
 // several. The links may be in any order, and face either way.
 pub fn split_weighted_tree(place_count: Size, links: [Link], members: [Member]) -> WeightedSplit
     fails WeightedProblem {
+  // The network is just the links that somebody uses, and the rest are idle.
+  spec in_use = links.filter(link => bills.is_in_use(link, links, members))
+  claim if succeeds {
+    is_permutation(result.links, in_use)
+      and result.idle_links == links.filter(link => not bills.is_in_use(link, links, members))
+  }
+
+  // A bill has just the links between its member and the source, each shared by all downstream.
+  claim if succeeds {
+    every index, member in members {
+      bills.is_weighted_tree_bill(result.bill(index + 1), links, members, member.place)
+    }
+  }
+
   // No subgroup pays more than the links that it uses cost.
   // Nor would it if it paid the whole of every item on its members' bills.
   claim if succeeds {
@@ -157,13 +171,16 @@ pub fn split_weighted_tree(place_count: Size, links: [Link], members: [Member]) 
     result.members == members
       and households.is_well_formed(place_count, links, members)
       and links.size == place_count
+      and are_all_joined(place_count, links)
   }
 
   claim if fails problem {
     households.is_true_of(problem, place_count, links, members) and problem is not :has_junctions(_)
   }
 
-  claim if fails :cost_too_large { links.size == place_count }
+  claim if fails :cost_too_large {
+    links.size == place_count and price_of(in_use) > Int.max_value()
+  }
 
   // If good input leaves places cut off, the refusal says just which, unless the count is wild.
   claim if households.is_well_formed(place_count, links, members)
@@ -196,6 +213,9 @@ pub fn split_weighted_tree(place_count: Size, links: [Link], members: [Member]) 
   proof receipts.passed_go_by_place(lined_up, members, found.positions, by_stop)
   proof receipts.used_have_payers(links, found, outward, lined_up, by_stop, used)
   proof receipts.links_are_charged(links, found, outward, lined_up, by_stop, used)
+  proof branches.used_are_in_use(links, found, outward, by_stop, members, lined_up, used)
+  proof branches.rest_are_idle(links, found, outward, by_stop, members, lined_up)
+  proof branches.all_pay_for_their_way(links, found, outward, by_stop, members, lined_up)
   split = settle_by_weight(members, outward, lined_up, charges, used, idle)
 
   proof subgroups.none_enters_tree_for_less(links, found, split.outward, by_stop)

@@ -52,7 +52,7 @@ proof fn is_named_once(links: [Link], charges: [Charge], stop: Int, position: In
   }
 }
 
-proof fn payers_are_users(
+pub proof fn payers_are_users(
   given: [Link],
   route: Route,
   links: [Link],

@@ -80,6 +80,21 @@ pub proof fn from_either_end(links: [Link], link: Link, place: Int) {
   through(links, link.a, link.b, place)
 }
 
+// More links join no less.
+pub proof fn by_more_links(links: [Link], more: [Link], one: Int, other: Int) {
+  require every link in links { more.has(link) }
+  claim if are_joined(links, one, other) { are_joined(more, one, other) }
+
+  prove every link in links {
+    are_joined(more, link.a, other) == are_joined(more, link.b, other)
+  } by {
+    from_either_end(more, link, other)
+  }
+
+  to_itself(more, other)
+  not_across(links, place => are_joined(more, place, other), one, other)
+}
+
 // Any links that include those which a walk took join its stops to the source.
 pub proof fn along_walk(
   links: [Link],

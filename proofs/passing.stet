@@ -1,10 +1,11 @@
 // What stays true of charges when they're passed on from stops to the members who live there.
+import ../bills { WeightedLine, weighted_line_of }
 import ../charges { Charge, are_nested, are_weighed, cost_of, go_backward, is_payer, sum_between }
 import ../households { Member, is_home, numbered }
 import ../network { Link }
 import ../roll { Roll }
 import ../route { Route, position_of }
-import ./total { are_all_numbered }
+import ./total { are_all_numbered, sum_by_number }
 
 pub proof fn run_has_weight(roll: Roll, start: Int, end: Int) {
   require roll.is_sound(), 0 <= start < end <= roll.numbers.size
@@ -91,4 +92,108 @@ pub proof fn keeps_payers(roll: Roll, members: [Member], stops: [Int], charge: C
   if roll.has_payers(charge) {
     run_has_weight(roll, roll.start_of(charge.start), roll.start_of(charge.end))
   }
+}
+
+// The bill of anyone who lives at this stop.
+pub spec fn lines_at(home: Int, charges: [Charge], links: [Link], roll: Roll) -> [WeightedLine] {
+  charges
+    .filter(charge => is_payer(charge, home))
+    .map(charge => weighted_line_of(roll.moved(charge), links))
+}
+
+// A member's charges are those of the stop where it lives.
+pub proof fn keeps_bill(
+  roll: Roll,
+  members: [Member],
+  stops: [Int],
+  charges: [Charge],
+  number: Int,
+) {
+  require fit(roll, charges), roll.follows(members, stops), 1 <= number <= members.size
+  decreases charges.size
+
+  spec home = position_of(numbered(members, number).place, stops)
+  claim roll.passed(charges).filter(charge => is_payer(charge, position_of(number, roll.positions)))
+    == charges.filter(charge => is_payer(charge, home)).map(charge => roll.moved(charge))
+
+  if charges.last() is some(last) {
+    keeps_bill(roll, members, stops, charges[..charges.size - 1], number)
+    keeps_payers(roll, members, stops, last)
+  }
+}
+
+// A charge is passed on with the count and the total weight of those who live at its places.
+pub proof fn counts_payers(
+  roll: Roll,
+  members: [Member],
+  stops: [Int],
+  charge: Charge,
+  is_inside: fn(Int) -> Bool,
+) {
+  require roll.lists(members), roll.follows(members, stops), charge.end < roll.starts.size
+  require every member in members {
+    is_inside(member.place) == is_payer(charge, position_of(member.place, stops))
+  }
+
+  spec moved = roll.moved(charge)
+  claim roll.has_payers(charge) == any member in members { is_inside(member.place) }
+  claim if roll.has_payers(charge) {
+    is_moved(moved, charge, roll)
+      and moved.end - moved.start == members.count(member => is_inside(member.place))
+      and moved.weight
+        == members.sum(member => if is_inside(member.place) { member.weight } else { 0 })
+  }
+
+  (start, end) = (roll.start_of(charge.start), roll.start_of(charge.end))
+  prove every index, member in members {
+    is_inside(member.place) == (start <= position_of(index + 1, roll.positions) < end)
+  } by {
+    prove numbered(members, index + 1) == member
+  }
+
+  if start < end {
+    run_has_weight(roll, start, end)
+    prove is_inside(members[roll.numbers[start] - 1].place)
+    sum_of_run(
+      roll,
+      members,
+      start,
+      end,
+      member => Int(is_inside(member.place)),
+      roll.weights.map(_ => 1),
+    )
+    sum_of_run(
+      roll,
+      members,
+      start,
+      end,
+      member => if is_inside(member.place) { member.weight } else { 0 },
+      roll.weights,
+    )
+  }
+}
+
+// `amounts` has each member's amount at its position, and those outside the run have none.
+proof fn sum_of_run(
+  roll: Roll,
+  members: [Member],
+  start: Int,
+  end: Int,
+  amount: fn(Member) -> Int,
+  amounts: [Int],
+) {
+  require roll.lists(members), 0 <= start <= end <= members.size, amounts.size == members.size
+  require every position, number in roll.numbers {
+    amount(numbered(members, number)) == if start <= position < end { amounts[position] } else { 0 }
+  }
+
+  claim members.sum(amount) == sum_between(amounts, start, end)
+
+  prove members == range_list(1, members.size + 1).map(number => numbered(members, number))
+
+  sum_by_number(roll.numbers, roll.positions, number => amount(numbered(members, number)))
+  lined_up = roll.numbers.map(number => amount(numbered(members, number)))
+  prove lined_up[start..end] == amounts[start..end]
+  prove lined_up[..start].sum() == 0 and lined_up[end..].sum() == 0
+  prove lined_up.sum() == lined_up[start..end].sum()
 }
