@@ -86,6 +86,12 @@ pub spec fn rate_toward(bill: [WeightedLine], link: Link, denominator: Int) -> I
   bill.sum(line => if line.link == link { line.rate(denominator) } else { 0 })
 }
 
+pub spec fn names_links_used_at(bill: [WeightedLine], links: [Link], place: Int) -> Bool {
+  every line in bill {
+    links.has(line.link) and is_downstream(place, line.link, links)
+  }
+}
+
 // The bill has each link between the place and the source once, and no other. The link's whole
 // price is shared by all who live downstream of it.
 pub spec fn is_weighted_tree_bill(

@@ -24,6 +24,7 @@ import ./proofs/downstream
 import ./proofs/equals
 import ./proofs/itemizing
 import ./proofs/joining
+import ./proofs/rates
 import ./proofs/receipts
 import ./proofs/residents
 import ./proofs/rising

@@ -1,5 +1,7 @@
 // The members that a caller lists, and what can be wrong with a network that has such a list.
-import ./network { Link, Problem, are_all_joined, are_cut_off, are_valid, is_wild_count, source }
+import ./network {
+  Link, Problem, are_all_joined, are_cut_off, are_valid, is_wild_count, renumbered, source,
+}
 
 // Somebody who lives at a place, and pays in proportion to a weight from 1 to 1,000,000.
 pub data Member { place: Int, weight: Int }
@@ -112,6 +114,17 @@ pub spec fn numbered(members: [Member], number: Int) -> Member {
 
 pub spec fn is_home(place: Int, members: [Member]) -> Bool {
   any member in members { member.place == place }
+}
+
+// A member as a claim builds one, with numbers of any size.
+pub spec data Home { place: Int, weight: Int }
+
+// Once the places have these new numbers, each has the same weights living at it as before.
+pub spec fn keeps_weights(numbers: [Int], members: [Member]) -> Bool {
+  is_permutation(
+    members.map(member => Home { place: renumbered(member.place, numbers), weight: member.weight }),
+    members.map(member => Home { place: member.place, weight: member.weight }),
+  )
 }
 
 // These are all the places but the source where nobody lives, in order.

@@ -1,5 +1,6 @@
 // The spec's rule for sharing a planned network, in terms of the offers alone. Only claims use it.
-import ./bills { Line }
+import ./bills { Line, WeightedLine }
+import ./households { Member }
 import ./network { Link, are_joined, source }
 
 // The member's share is `numerator / denominator`: its part of each rise of one unit in the price,
@@ -44,6 +45,59 @@ pub spec fn payer_count(member_count: Int, offers: [Link], member: Int, price: I
   built = up_to(offers, price)
   if are_joined(built, member, source) { return 0 }
   range_list(1, member_count + 1).count(other => are_joined(built, member, other))
+}
+
+// The same rule for a list of members. Those at this place pay `rate / denominator` for each unit
+// of weight.
+pub spec fn is_rate(
+  offers: [Link],
+  members: [Member],
+  place: Int,
+  rate: Int,
+  denominator: Int,
+) -> Bool {
+  denominator > 0
+    and (every price in all_prices() {
+      divides(paying_weight(offers, members, place, price), denominator)
+    })
+    and rate
+      == all_prices().sum(price => part(paying_weight(offers, members, place, price), denominator))
+}
+
+pub spec fn is_weighted_bill(
+  offers: [Link],
+  members: [Member],
+  place: Int,
+  bill: [WeightedLine],
+) -> Bool {
+  (every line in bill { is_weighted_line(offers, members, place, line) })
+    and (every index in 1..bill.size { bill[index - 1].to <= bill[index].from })
+    and every price in all_prices() {
+      are_joined(up_to(offers, price), place, source)
+        or any line in bill { line.from <= price < line.to }
+    }
+}
+
+pub spec fn is_weighted_line(
+  offers: [Link],
+  members: [Member],
+  place: Int,
+  line: WeightedLine,
+) -> Bool {
+  0 <= line.from < line.to <= line.link.price and every price in line.from..line.to {
+    built = up_to(offers, price)
+    not are_joined(built, place, source)
+      and line.payer_count == members.count(member => are_joined(built, place, member.place))
+      and line.total_weight == paying_weight(offers, members, place, price)
+      and are_joined(built, place, line.link.a) != are_joined(built, place, line.link.b)
+  }
+}
+
+// The weight of all who live in the place's group while it's cut off from the source, and then 0.
+pub spec fn paying_weight(offers: [Link], members: [Member], place: Int, price: Int) -> Int {
+  built = up_to(offers, price)
+  if are_joined(built, place, source) { return 0 }
+  members.sum(member => if are_joined(built, place, member.place) { member.weight } else { 0 })
 }
 
 pub spec fn up_to(offers: [Link], price: Int) -> [Link] {

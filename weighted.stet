@@ -75,6 +75,37 @@ pub fn plan_weighted(place_count: Size, offers: [Link], members: [Member]) -> We
       and result.idle_links.is_empty()
   }
 
+  // Each rise in the price is shared, by weight, by all who live in a group that's still cut off.
+  claim if succeeds {
+    every index, member in members {
+      rule.is_rate(offers, members, member.place, result.rate(index + 1), result.denominator())
+    }
+  }
+
+  // The bills list just those rises, each under a link between the group and the source.
+  claim if succeeds {
+    every index, member in members {
+      rule.is_weighted_bill(offers, members, member.place, result.bill(index + 1))
+        and bills.names_links_used_at(result.bill(index + 1), result.links, member.place)
+    }
+  }
+
+  // Members in identical positions pay the same for each unit of weight.
+  claim if succeeds {
+    every numbers: List<Int> {
+      if is_renumbering(numbers, place_count, offers, offers)
+          and households.keeps_weights(numbers, members) {
+        every one in 1..=members.size {
+          every other in 1..=members.size {
+            if result.member(other).place == renumbered(result.member(one).place, numbers) {
+              result.rate(one) == result.rate(other)
+            }
+          }
+        }
+      }
+    }
+  }
+
   // No subgroup pays more than a network of its own would cost.
   // Nor would it if it paid the whole of every item on its members' bills.
   claim if succeeds {
@@ -131,6 +162,23 @@ pub fn plan_weighted(place_count: Size, offers: [Link], members: [Member]) -> We
   proof subgroups.none_is_cheaper(offers, found, prices, by_stop)
   split = settle_by_weight(members, outward, lined_up, charges, outward, idle_links: [])
 
+  proof rates.all_follow_rule(
+    offers,
+    found,
+    prices,
+    by_stop,
+    members,
+    split.roll,
+    split.denominator(),
+  )
+  proof rates.all_are_itemized(offers, found, prices, by_stop, members, split.roll, split.outward)
+  proof equals.all_pay_one_rate(
+    place_count,
+    offers,
+    members,
+    member => split.rate(member),
+    split.denominator(),
+  )
   proof subgroups.none_enters_for_less(offers, found, prices, by_stop)
   proof residents.none_pays_more(offers, found, members, split.roll, by_stop, split.denominator())
   split

@@ -2,10 +2,11 @@
 //
 // The rule looks only at the sizes of a member's groups, and a renumbering that keeps the prices
 // takes each group to one of the same size. Exchanging two members who are alike is one such.
+import ../households { Home, Member, keeps_weights, numbered }
 import ../network {
   Link, are_alike, are_joined, is_matched, is_renumbering, renumbered, source, stands_for,
 }
-import ../rule { all_prices, divides, is_share, part, payer_count, up_to }
+import ../rule { all_prices, divides, is_rate, is_share, part, payer_count, paying_weight, up_to }
 import ./joining
 
 pub proof fn all_pay_alike(
@@ -137,6 +138,76 @@ proof fn keeps_payer_count(
   prove members.map(other => renumbered(other, numbers)) == numbers
   prove members.count(other => are_joined(built, member, other))
     == numbers.count(other => are_joined(new_built, moved, other))
+}
+
+// With weights, a renumbering takes each group to one of the same weight.
+pub proof fn all_pay_one_rate(
+  place_count: Int,
+  offers: [Link],
+  members: [Member],
+  rate: fn(Int) -> Int,
+  denominator: Int,
+) {
+  require every index, member in members {
+    is_rate(offers, members, member.place, rate(index + 1), denominator)
+  }
+
+  claim every numbers: List<Int> {
+    if is_renumbering(numbers, place_count, offers, offers) and keeps_weights(numbers, members) {
+      every one in 1..=members.size {
+        every other in 1..=members.size {
+          if numbered(members, other).place == renumbered(numbered(members, one).place, numbers) {
+            rate(one) == rate(other)
+          }
+        }
+      }
+    }
+  } by {
+    prove every one in 1..=members.size {
+      every other in 1..=members.size {
+        if numbered(members, other).place == renumbered(numbered(members, one).place, numbers) {
+          rate(one) == rate(other)
+        }
+      }
+    } by {
+      place = members[one - 1].place
+      prove every price in all_prices() {
+        paying_weight(offers, members, members[other - 1].place, price)
+          == paying_weight(offers, members, place, price)
+      } by {
+        keeps_paying_weight(numbers, place_count, offers, members, place, price)
+      }
+    }
+  }
+}
+
+proof fn keeps_paying_weight(
+  numbers: [Int],
+  place_count: Int,
+  offers: [Link],
+  members: [Member],
+  place: Int,
+  price: Int,
+) {
+  require is_renumbering(numbers, place_count, offers, offers), keeps_weights(numbers, members)
+
+  spec moved = renumbered(place, numbers)
+  claim paying_weight(offers, members, moved, price) == paying_weight(offers, members, place, price)
+
+  built = up_to(offers, price)
+  keeps_paths(numbers, place_count, built, built, place, source)
+  prove every member in members {
+    are_joined(built, place, member.place)
+      == are_joined(built, moved, renumbered(member.place, numbers))
+  } by {
+    keeps_paths(numbers, place_count, built, built, place, member.place)
+  }
+
+  permutation_sum(
+    members.map(member => Home { place: renumbered(member.place, numbers), weight: member.weight }),
+    members.map(member => Home { place: member.place, weight: member.weight }),
+    home => if are_joined(built, moved, home.place) { home.weight } else { 0 },
+  )
 }
 
 proof fn keeps_paths(

@@ -3,7 +3,7 @@
 // At any price that a charge is for, its payers are joined by their own stops' links, and no offer
 // that cheap leaves them, so they're a whole group. And a member who isn't charged at some price
 // has a link that's no dearer, to a place that isn't charged either, and so on back to the source.
-import ../charges { Charge, divide_evenly, is_payer, owed, paid }
+import ../charges { Charge, divide_by_weight, divide_evenly, is_payer, owed, paid }
 import ../groups { are_stacked, is_charged }
 import ../network { Link, are_joined, source }
 import ../route { Route, position_of }
@@ -41,7 +41,6 @@ spec fn paid_at(charge: Charge, position: Int, price: Int, denominator: Int) -> 
   if pays_at(charge, position, price) { part(charge.weight, denominator) } else { 0 }
 }
 
-// Sums what a member pays by price, and not by charge.
 proof fn follows_rule(
   offers: [Link],
   route: Route,
@@ -64,12 +63,38 @@ proof fn follows_rule(
 
   count = route.stops.size
   prove every price in all_prices() {
-    divides(payer_count(count, offers, member, price), denominator)
-      and part(payer_count(count, offers, member, price), denominator)
-        == charges.sum(charge => paid_at(charge, position, price, denominator))
+    is_weight_at(payer_count(count, offers, member, price), charges, position, price)
   } by {
     groups_are_charged(offers, route, prices, charges, member, price)
+  }
 
+  sums_by_price(charges, position, denominator, price => payer_count(count, offers, member, price))
+}
+
+// It's the weight of the position's charge for this price, or 0 if there's none.
+pub spec fn is_weight_at(weight: Int, charges: [Charge], position: Int, price: Int) -> Bool {
+  (every charge in charges {
+    if pays_at(charge, position, price) { weight == charge.weight }
+  }) and (weight == 0 or any charge in charges { pays_at(charge, position, price) })
+}
+
+// Sums what a member pays by price, and not by charge.
+pub proof fn sums_by_price(
+  charges: [Charge],
+  position: Int,
+  denominator: Int,
+  weight_at: fn(Int) -> Int,
+) {
+  require are_stacked(charges), divide_by_weight(charges, denominator)
+  require every price in all_prices() { is_weight_at(weight_at(price), charges, position, price) }
+  claim every price in all_prices() { divides(weight_at(price), denominator) }
+  claim owed(charges, position, denominator)
+    == all_prices().sum(price => part(weight_at(price), denominator))
+
+  prove every price in all_prices() {
+    part(weight_at(price), denominator)
+      == charges.sum(charge => paid_at(charge, position, price, denominator))
+  } by {
     // A member's charges are for different rises, so at most one term of the sum isn't 0.
     pays_once(charges, position, price, denominator)
   }
@@ -85,7 +110,7 @@ proof fn follows_rule(
     all_prices(),
     charges,
     (price, charge) => paid_at(charge, position, price, denominator),
-    price => part(payer_count(count, offers, member, price), denominator),
+    price => part(weight_at(price), denominator),
     charge => paid(charge, position, denominator),
   )
 }
@@ -215,7 +240,7 @@ proof fn joins_first_payer(
   }
 }
 
-proof fn uncharged_is_connected(
+pub proof fn uncharged_is_connected(
   offers: [Link],
   route: Route,
   prices: [Int],
