@@ -11,8 +11,8 @@ must only panic explicitly
 import ./bills
 import ./chains { Chains }
 import ./charges {
-  Charge, are_nested, are_of_stops, are_weighed, are_widening, charged_for, cost_of, divide_evenly,
-  go_backward, is_payer, owed, surplus,
+  Charge, are_nested, are_of_stops, are_weighed, are_widening, charged_for, cost_of, go_backward,
+  is_payer, owed, surplus,
 }
 import ./fraction
 import ./groups
@@ -295,7 +295,6 @@ fn settle(given: [Link], take found: Route, take charges: List<Charge>) -> Split
   cost = network.total_price(links)
   exact = shares.add_up(links.size, charges)
   linked = chains.link_up(links.size, charges)
-  prove divide_evenly(charges, exact.denominator.value())
   proof total.shares_add_up(found.stops, found.positions, charges, exact.denominator.value())
   prove cost == cost_of(charges) and links.size == found.stops.size
   prove range_list(1, links.size + 1)

@@ -43,16 +43,13 @@ fn positions_of(numbers: [Int]) -> List<Int> {
 
   var positions = List<Int>.filled(numbers.size + 1, source_position)
   for position, number in numbers {
-    invariant positions.size == numbers.size + 1 and positions[0] == source_position
     invariant every done in 0..position { positions[numbers[done]] == done }
 
     positions[number] = position
   }
 
-  prove every number in range_list(1, numbers.size + 1) { numbers.has(number) }
   prove every number in 1..=numbers.size { numbers.get(positions[number]) == number } by {
     prove range_list(1, numbers.size + 1)[number - 1] == number
-    prove numbers.has(number)
   }
 
   positions
@@ -71,9 +68,7 @@ internal fn running_totals(weights: [Int]) -> List<Int> {
   claim are_totals(result, weights)
 
   var totals: List<Int> = [0], total = 0
-  for done, weight in weights {
-    invariant are_totals(totals, weights[..done]) and total == weights[..done].sum()
-
+  for weight in weights {
     total = total.checked_add(weight) else panic("that takes more members than memory holds")
     totals.push(total)
   }
@@ -92,7 +87,6 @@ pub fn Roll.pass_on(self, charges: [Charge]) -> List<Charge> {
 
     (start, end) = (@starts[charge.start], @starts[charge.end])
     if start < end {
-      proof passing.run_has_weight(self, start, end)
       weight = @weights_before[end] - @weights_before[start]
       passed.push(Charge { ..charge, start, end, weight })
     }

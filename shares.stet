@@ -38,15 +38,6 @@ pub fn Shares.times(take self, weights: [Int]) -> Shares {
   }
 
   for position, weight in weights {
-    invariant @numerators.size == weights.size and every at, numerator in @numerators {
-      numerator.value()
-        == if at < position {
-          weights[at] * (old self).numerators[at].value()
-        } else {
-          (old self).numerators[at].value()
-        }
-    }
-
     @numerators[position] = @numerators[position].mul(Nat.from_u64(u64(weight)))
   }
 

@@ -421,12 +421,12 @@ pub fn WeightedSplit.rounded_shares(self) -> List<Int> {
   claim never panics except ["deep recursion"]
 
   pools = rounding.pooled(@charges)
+
+  // Each group's exact shares cover its own cost, which pooling doesn't change.
   proof weighing.shares_cover(@shares, @charges, @roll.weights)
   proof covering.pooled_are_covered(@shares, @charges, pools)
   amounts = rounding.round_by_group(@shares, pools, @roll.numbers)
-  prove every position in @roll.positions[1..] { 0 <= position < amounts.size }
   by_number = [0] + @roll.positions[1..].map(position => amounts[position])
-  prove @roll.numbers.map(member => by_number.get(member) else 0) == amounts
   proof weighing.members_pay_the_cost(@members, @roll, @charges, @shares)
   proof covering.pooled_have_same_surplus(@charges, pools, amounts)
   proof total.is_same_by_place(@roll.numbers, @roll.positions, amounts, by_number)

@@ -133,8 +133,6 @@ proof fn pays_for_its_way(
     if is_payer(charge, home) {
       roll.has_payers(charge) and given.has(link_of(roll.moved(charge), outward))
     }
-  } by {
-    payers_are_downstream(given, route, outward, by_stop, charge)
   }
 }
 
@@ -170,7 +168,6 @@ pub proof fn used_are_in_use(
   prove by_stop.reversed().map(charge => link_of(charge, outward)) == outward
   links_differ(given, route, outward)
   same_links_reordered(given, outward)
-  permutation_filter(outward, given, link => is_in_use(link, given, members))
 }
 
 proof fn passed_are_chosen(
@@ -194,8 +191,6 @@ proof fn passed_are_chosen(
     if roll.has_payers(last) {
       prove roll.passed(by_stop) == roll.passed(before) + [roll.moved(last)]
       prove roll.passed(by_stop).reversed() == [roll.moved(last)] + roll.passed(before).reversed()
-    } else {
-      prove roll.passed(by_stop) == roll.passed(before)
     }
   }
 }
@@ -230,9 +225,6 @@ pub proof fn rest_are_idle(
     == given.filter(link => not is_in_use(link, given, members))
 
   all_are_shared(given, route, outward, by_stop, members, roll)
-  prove every charge in passed {
-    charge.stop < outward.size and is_in_use(outward[charge.stop], given, members)
-  }
 
   prove every position, stop in route.stops {
     has_charge(stop.link, route.stops, passed) == is_in_use(given[stop.link], given, members)

@@ -14,7 +14,6 @@ pub proof fn none_exceeds_cost(shares: Shares, charges: [Charge]) {
   claim every position, numerator in shares.numerators {
     numerator.value() <= Int.max_value() * shares.denominator.value()
   } by {
-    prove every value in shares.values() { value >= 0 }
     prove shares.values()[position] <= shares.values().sum()
   }
 }
@@ -141,6 +140,7 @@ pub proof fn one_more(
         and any position in inner.start..inner.end { after[position] != before[position] })
   }
 
+  // Whoever had a turn in an inner group still has, there or in the outer one.
   prove every inner in charges[..index] {
     every position in 0..after.size {
       if had_turn(position, inner, portions, before) {

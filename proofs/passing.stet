@@ -57,7 +57,6 @@ pub proof fn keeps_stack(roll: Roll, charges: [Charge]) {
   kept = charges.filter(charge => roll.has_payers(charge))
   prove are_stacked(kept) and fit(roll, kept)
   all_are_moved(roll, kept)
-  prove every index, charge in kept { is_moved(roll.passed(charges)[index], charge, roll) }
 }
 
 // If somebody lives at every stop, no charge is dropped.
@@ -71,13 +70,6 @@ pub proof fn is_lived_in(roll: Roll, members: [Member], route: Route, charge: Ch
   require are_all_numbered(route.stops, route.positions), charge.end <= route.stops.size
   require is_home(route.stops[charge.start].member, members)
   claim roll.has_payers(charge)
-
-  if members.find_where(member => member.place == route.stops[charge.start].member) is some(index) {
-    prove position_of(numbered(members, index + 1).place, route.positions) == charge.start
-    prove roll.starts[charge.start]
-      <= position_of(index + 1, roll.positions)
-      < roll.starts[charge.end]
-  }
 }
 
 // Each of a tree's charges is for the whole of one link.
@@ -156,15 +148,9 @@ pub proof fn counts_payers(
   }
 
   (start, end) = (roll.start_of(charge.start), roll.start_of(charge.end))
-  prove every index, member in members {
-    is_inside(member.place) == (start <= position_of(index + 1, roll.positions) < end)
-  } by {
-    prove numbered(members, index + 1) == member
-  }
 
   if start < end {
     run_has_weight(roll, start, end)
-    prove is_inside(members[roll.numbers[start] - 1].place)
     sum_of_run(
       roll,
       members,

@@ -69,7 +69,6 @@ proof fn pays_with_group(
   claim if every charge in by_stop { not pays_at(charge, home, price) } {
     are_joined(built, place, source)
   } by {
-    joining.to_itself(built, source)
     if place != source {
       uncharged_is_connected(offers, route, prices, by_stop, home, price)
     }
@@ -152,10 +151,6 @@ proof fn keeps_weight_at(
       == (roll.has_payers(charge) and pays_at(roll.moved(charge), position, price))
   } by {
     passing.keeps_payers(roll, members, stops, charge)
-  }
-
-  prove every charge in by_stop {
-    if roll.has_payers(charge) { roll.passed(by_stop).has(roll.moved(charge)) }
   }
 }
 
@@ -249,7 +244,6 @@ proof fn charge_is_line(
   spec line = weighted_line_of(roll.moved(charge), links)
   claim is_weighted_line(offers, members, member.place, line)
 
-  prove line.link == links[charge.start] and line.from == charge.from and line.to == charge.to
   prove every price in charge.from..charge.to {
     built = up_to(offers, price)
     not are_joined(built, member.place, source)

@@ -93,7 +93,6 @@ pub proof fn links_are_charged(
   claim every link in links {
     charged_on(roll.passed(by_stop), outward, link) == link.price
   } by {
-    links_differ(given, route, outward)
     if outward.find(link) is some(stop) { keeps_charge(outward, roll, by_stop, stop) }
   }
 }

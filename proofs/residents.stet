@@ -105,8 +105,6 @@ proof fn shares_only_entered(
     if roll.has_payers(charge) {
       cost_if_shared(roll.moved(charge), members, roll, own) <= cost_if_entered(charge, stops, own)
     }
-  } by {
-    passing.keeps_payers(roll, members, stops, charge)
   }
 }
 
@@ -165,7 +163,6 @@ proof fn users_pay_their_part(
   if charges.last() is some(last) {
     users_pay_their_part(members, roll, charges[..charges.size - 1], denominator, own)
     last_adds_its_parts(charges, weights, 0, weights.size, denominator)
-    parts_make_whole(last, denominator)
     inside = sum_between(weights, last.start, last.end)
     prove every position, weight in weights { 0 <= weight <= roll.weights[position] }
     prove 0 <= inside <= last.weight

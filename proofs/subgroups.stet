@@ -79,6 +79,7 @@ pub proof fn none_enters_for_less(offers: [Link], route: Route, prices: [Int], c
   prove every own: List<Link> {
     if can_be_built(own, offers) { entered_cost(charges, route.positions, own) <= price_of(own) }
   } by {
+    // Its links are offers, so none undercuts a group that it enters.
     prove every link in own { outlasts(link, route.positions, charges) }
     entering_costs_enough(route.positions, charges, own)
   }
@@ -118,6 +119,8 @@ proof fn entering_tree_costs_enough(
   if own.last() is some(last) and links.find(last) is some(stop) {
     before = own[..own.size - 1]
     entering_tree_costs_enough(positions, links, charges, before)
+
+    // The last link enters no branch but its own.
     prove every charge in charges {
       cost_if_entered(charge, positions, own)
         <= cost_if_entered(charge, positions, before)

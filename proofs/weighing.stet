@@ -15,7 +15,6 @@ pub proof fn equal_shares_cover(shares: Shares, charges: [Charge]) {
   claim shares.cover(charges)
 
   ones = shares.numerators.map(_ => 1)
-  prove are_weighed(charges, ones)
   shares_cover(shares, charges, ones)
 }
 
@@ -29,7 +28,6 @@ pub proof fn shares_cover(shares: Shares, charges: [Charge], weights: [Int]) {
       >= cost_within(charges, group.start, group.end) * denominator
   } by {
     run_owes_own_cost(charges, weights, group.start, group.end, denominator)
-    run_of_shares(shares, charges, weights, group.start, group.end)
   }
 
   run_owes_own_cost(charges, weights, 0, weights.size, denominator)
@@ -77,8 +75,6 @@ pub proof fn run_owes_own_cost(
     before = charges[..charges.size - 1]
     run_owes_own_cost(before, weights, start, end, denominator)
     last_adds_its_parts(charges, weights, start, end, denominator)
-    parts_make_whole(last, denominator)
-    prove sum_between(weights, max(start, last.start), min(end, last.end)) >= 0
   }
 }
 
