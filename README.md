@@ -47,7 +47,73 @@ Planning for 2,000 members with every pair priced takes about 0.3 s. Any network
 | A street of 30,000 | 0.7 s | 0.7 s | 1 min | 45 s | 320 MB |
 | A grid of 100,000 | 1.3 s | 3.5 s | 1.5 min | 40 s | 860 MB |
 
+## Households, weights and junctions
+`plan` and `split_tree` take every place but the source for one paying member. If your line has tees where nobody lives, buildings with several households or a farm that counts for three houses, use the calls below. They take the number of places besides the source, the links, and a list of members, who are numbered from 1 in its order. Each `Member` has a `place` and a whole `weight` from 1 to 1,000,000. Several may live at one place, and one at the source pays 0 and has an empty bill. Any other place where nobody lives is a junction.
+
+This road has tees at 1 and 2, and is split as a tree:
+
+```stet
+import local/costshare { Link, Member }
+
+fn main() {
+  //  0 --100-- 1 --60-- 2
+  //            |        |
+  //            10       20
+  //            |        |
+  //            3        4
+  road = [
+    Link { a: 0, b: 1, price: 100 },
+    Link { a: 1, b: 3, price: 10 },
+    Link { a: 1, b: 2, price: 60 },
+    Link { a: 2, b: 4, price: 20 },
+  ]
+
+  split = costshare.split_weighted_tree(4, road, [
+    Member { place: 4, weight: 3 },
+    Member { place: 3, weight: 1 },
+    Member { place: 4, weight: 2 },
+  ])
+
+  Console.print("{split.cost}")  // 190
+  Console.print("{split.share(2)}")  // 80/3
+  Console.print("{split.items(1).map(item => item.amount)}")  // [12, 36, 50]
+  Console.print("{split.rounded_shares()}")  // [0, 98, 27, 65]
+}
+```
+
+**A plan with junctions is refused,** since there may be no split that every subgroup would accept. Choose the links yourself, and split them as a tree, as above.
+
+| Call | What it gives |
+|-|-|
+| `plan_weighted(place_count, offers, members)` | The links that `plan` builds, with each rise in the price shared by a cut-off group's members in proportion to their weights. Members at one place are one group from the start. |
+| `split_weighted_tree(place_count, links, members)` | An existing tree, with each link shared by the members downstream of it in proportion to their weights. |
+| `split.links`, `split.cost`, `split.members` | The links that aren't idle, from the source outward, their total price, and the members as given. |
+| `split.idle_links` | A tree's links that have nobody downstream, in the order given. They're on no bill. A plan has none. |
+| `split.share(member)` | The exact share of the member with that number. |
+| `split.items(member)` | Its bill. Each `WeightedItem` has the `link`, the part of its price (`from` and `to`), the `payer_count`, their `total_weight` and this member's `amount`. They run from the lowest rise up in a plan, and from the member's place to the source in a tree. |
+| `split.rounded_shares()` | Whole amounts by the same rule as above, indexed by member number, so item 0 is 0. A tie goes to the lowest number, wherever that member lives. |
+
+Both calls return a `WeightedSplit`, or fail with the first `WeightedProblem` that applies:
+1. `unknown_place`, `same_ends` or `negative_price`, for the first bad link.
+2. `unknown_home` or `bad_weight`, with the number of the first member whose place is unknown or whose weight is out of range. If both, it's the place.
+3. `too_few_links`, if the count of places exceeds the number of links by more than 10,000.
+4. `cut_off`, with all the places that have no way to the source, junctions included.
+5. `has_junctions` in a plan, with all of them in rising order, or `closes_loop` in a tree, even if the loop serves nobody.
+6. `cost_too_large`. Idle links don't count toward it.
+
+Large weights make for longer fractions, so prefer 1, 2 and 3 to measurements such as square feet if you'll read every exact share. These are for 5,000 members with random weights, each at a place of its own:
+
+| Network | Weights up to | The call | `rounded_shares` | Every `share` | Every `items` | Memory |
+|-|-|-|-|-|-|-|
+| A street, planned | 5 | 30 ms | 20 ms | 0.9 s | 1.3 s | 22 MB |
+| A street, planned | 1,000,000 | 0.3 s | 0.1 s | 40 s | 1.2 s | 150 MB |
+| A grid, planned | 5 | 10 ms | 5 ms | 0.1 s | 0.2 s | 13 MB |
+| A grid, planned | 1,000,000 | 0.2 s | 30 ms | 5 s | 0.2 s | 105 MB |
+| A road with a tee for each, as a tree | 5 | 30 ms | 20 ms | 0.7 s | 1.3 s | 22 MB |
+| A road with a tee for each, as a tree | 1,000,000 | 0.3 s | 0.1 s | 30 s | 1.1 s | 150 MB |
+
 ## What's proved
+### With one member at each place
 For both `plan` and `split_tree`:
 - The links that are returned were all given, and connect every member to the source.
 - The exact shares add up to the price of those links, and none is negative.
@@ -78,20 +144,42 @@ If the links are all good, the member count isn't wild and somebody has no way t
 
 A `Fraction`'s `add` and `compare` are exact at any size, and fractions that are `==` are the same amount.
 
+### With a list of members
+For both `plan_weighted` and `split_weighted_tree`:
+- The exact shares add up to the price of the network's links, and so do the rounded ones. None is negative.
+- Each item's amount is its member's part by weight, and a member's items add up to its share. Over everyone's bills, the items that name one of the network's links add up to exactly its price.
+- Take any network that could be built from the given links and is connected to the source. The members who live on it pay no more together than it would cost, in exact shares or in rounded ones. In a tree, the links that a subgroup uses are such a network.
+- Two members at one place pay the same for each unit of weight. A member at the source pays 0 and has an empty bill.
+- The rounded shares follow the rule that's proved above, by member number.
+- A call is refused only for one of the six reasons in its list, and only if none before it applies. The link, member or places that it names are the right ones. A bad link or member, a wild count, a place that's cut off, a plan's junction and a tree's loop are never accepted.
+- A wild count is refused before the search for what's connected begins, and checking the links, the members and the count allocates no memory.
+- Both calls come to an end. They and `rounded_shares` never panic, unless memory or stack runs out, or the weights add up to more than an Int holds, which takes over 9 trillion members.
+
+After `plan_weighted`:
+- The links were all on offer, and connect every place to the source.
+- Each share is exactly that of the rising price, shared by weight. The bill lists just those rises, from the lowest up, each with its group's count and total weight, and under a link that leads out of the group toward the source.
+- If a renumbering of the places keeps all best prices, and the weights that live at each place, then members at a place and at the one that it moves to pay the same for each unit of weight.
+
+After `split_weighted_tree`:
+- The network's links are just those with a member downstream, and the idle links are the rest, in the order given.
+- A member's bill has each link between its place and the source once, and no other. Each is for the link's whole price, with the count and total weight of just the members downstream of it.
+
 ### Where the proofs stop
 - They rely on the claims of Stet's standard library and of `big`, and on some code there that isn't proved.
 - `big`'s `gcd` is only tested. That a fraction is in lowest terms, and so that equal amounts are `==`, is proved on the condition that it's right. That reducing a fraction keeps its value is checked on every call, and would panic. `share` and `items` have no other panic for a member, unless memory or stack runs out.
 - That `share` and `items` are asked about a member is checked on every call.
 
-The main claims are in costshare.stet, and those about several calls are in proved.stet. The longer arguments are in proofs/.
+The main claims are in costshare.stet and weighted.stet, and those about several calls are in proved.stet. The longer arguments are in proofs/.
 
 ## What's only tested
 - Which link is built in a tie.
 - In an existing tree, that members on two identical branches pay the same, and that a branch's rounded shares cover its links. Both follow from what's proved about the bills, but neither has a claim.
-- That the time per member doesn't grow much with the network, if its bills stay short (test/growth.stet).
-- That the whole of a call with a wild member count takes no memory, and ends at once even for a trillion members.
+- With a list of members: that a plan builds the same links as `plan`, the order of the network's links and of a tree's bill, and that members on two identical branches of a tree pay the same.
+- That with one member of weight 1 at each place, in order, the links, shares, items and rounded shares are those of `plan` and `split_tree`.
+- That the time per member of `plan`, `split_tree` and their results doesn't grow much with the network, if its bills stay short (test/growth.stet).
+- That the whole of a call with a wild count takes no memory, and ends at once even for a trillion places.
 - Which fault is named if one link has several.
 - That `gcd` is right and that `to_float` gives the nearest float, on generated fractions of some hundreds of digits.
-- How a `Fraction` or a `Problem` is printed, and the demo.
+- How a `Fraction`, a `Problem` or a `WeightedProblem` is printed, and the demo.
 
-The tests also compare links, bills, shares and rounding with slow, plain versions, on generated networks of up to 60 members whose costs come near the limit of an Int. test/large.stet does so for each member's share, with 2,000 and 5,000 members, and checks who's named when a network of a million is 10,000 links short. The times and the memory above were measured by hand, those for every member from one in a hundred, and no test holds the package to them.
+The tests also compare links, bills, shares and rounding with slow, plain versions, on generated networks of up to 60 places, with and without weights, whose costs come near the limit of an Int. test/large.stet does so for each member's share, with 2,000 and 5,000 members, and checks who's named when a network of a million is 10,000 links short. test/large_weighted.stet checks 5,000 weighted members' rounded shares, and a few exact ones, against floats. The times and the memory above were measured by hand, the first table's for every member from one in a hundred, and no test holds the package to them.
