@@ -1,14 +1,14 @@
 # Notes
 
 ## Open questions about the spec
-None.
+- What should happen when a member's part of a grant is more than its rounded share? With shares of 1 and 99, a grant of 10 in equal parts would leave -4 and 94, and a member at the source would be paid too. That breaks rules 3 and 13, so for now such a member pays 0 and the others get the rest of the grant, which leaves 0 and 90. README.md has the exact rule. The alternatives are to pay the difference out, or to refuse the grant.
 
 ## Rules that must always hold
 In `plan` and `split_tree`, each place but the source is one member of weight 1.
 
 1. The links that we're told to build were all on offer, and connect every one of us to the source.
 2. Our shares, exact or rounded, add up to the cost of the network.
-3. Nobody's share is negative.
+3. Nobody's share is negative, and nor is what anyone has left to pay after a grant.
 4. No subgroup of us pays more, exact or rounded, than it would alone: in a plan, the cheapest network that joins just our places to the source, and in an existing tree, the links that we use.
 5. Two of us at one place, or in identical positions, pay the same exact amount per unit of weight.
 6. In an existing tree, I pay for just the links between me and the source, and for each of them the same per unit of weight as everyone else who uses it.
@@ -18,8 +18,10 @@ In `plan` and `split_tree`, each place but the source is one member of weight 1.
 10. A cost is refused as too large only if the cheapest network's is. Idle links don't count.
 11. If my links and members are all good, and I'm no more than 10,000 links short, and some places can't reach the source, I'm told exactly which.
 12. A wild count of places, which exceeds the number of links by more than 10,000, is refused at once, and never fills memory.
-13. If I live at the source, I pay 0 and my bill is empty.
+13. If I live at the source, I pay 0, with or without a grant, and my bill is empty.
 14. A plan with junctions is refused, and I'm told all of them.
+15. What we have left to pay and the grant add up to exactly the network's cost.
+16. Nobody pays more with a grant than without it.
 
 ## Other rules
 - A pair that isn't listed can't be linked directly.
@@ -34,3 +36,5 @@ In `plan` and `split_tree`, each place but the source is one member of weight 1.
 - After a bad link, the refusals come in this order: the first bad member (for its place before its weight), a wild count, places that are cut off (junctions too), a plan's junctions or a tree's loop (even one that serves nobody), and a cost that's too large.
 - When shares are rounded, the largest fractions go up, and among equal ones, the lowest-numbered member's, wherever it lives. But a group that shares an item always covers the items that only its members share, so a smaller fraction in it may go up ahead of a larger one outside.
 - A planned network's bill has no items of zero. An existing tree's lists a free link too.
+- A member at the source counts when a grant is first divided, like anyone else. If every whole part then fits its share, those parts stand, even if one was more than its share before it was rounded down.
+- Each grant is divided afresh, so a slightly larger one can leave a member a unit more to pay than a smaller one did.
