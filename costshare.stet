@@ -15,6 +15,7 @@ import ./charges {
   is_payer, owed, surplus,
 }
 import ./fraction
+import ./grants
 import ./groups
 import ./households
 import ./proofs/billing
@@ -45,6 +46,7 @@ import ./shares { Shares }
 import ./tree
 
 pub type Fraction = fraction.Fraction
+pub type GrantProblem = grants.GrantProblem
 pub type Link = network.Link
 pub type Problem = network.Problem
 
@@ -397,6 +399,14 @@ pub fn Split.rounded_shares(self) -> List<Int> {
   proof total.is_same_by_place(@members, @positions, amounts, by_place)
   proof subgroups.others_cover_the_rest(@charges, @members, @positions, amounts, by_place)
   by_place
+}
+
+// Returns what each member has left to pay after a grant, listed as `rounded_shares` is. The grant
+// comes off the rounded shares in equal, whole parts, and the units left over go to the largest
+// shares, and then to the lowest numbers. Nobody is paid: if a part is more than its share, that
+// member pays 0, and the others get the rest.
+pub fn Split.after_grant(self, grant: Int) -> List<Int> fails GrantProblem {
+  grants.take_off(grant, @rounded_shares(), [0] + List.filled(@member_count, 1))
 }
 
 // The claims are written in these terms.

@@ -434,6 +434,13 @@ pub fn WeightedSplit.rounded_shares(self) -> List<Int> {
   by_number
 }
 
+// Returns what each member has left to pay after a grant, listed as `rounded_shares` is. The rule
+// is a `Split`'s, but the parts go by weight, and the units left over go first to the largest
+// fractions.
+pub fn WeightedSplit.after_grant(self, grant: Int) -> List<Int> fails GrantProblem {
+  grants.take_off(grant, @rounded_shares(), [0] + @members.map(member => member.weight))
+}
+
 // The claims are written in these terms.
 
 // A member's exact share is `numerator(member) / denominator()`.

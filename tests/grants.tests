@@ -1,0 +1,93 @@
+import costshare { GrantProblem, Link, plan, plan_weighted, split_tree, split_weighted_tree }
+import ./helpers { link, living, road, shares }
+
+const village: List<Link> = [link(0, 1, 100), link(0, 3, 120), link(1, 2, 30), link(2, 3, 10)]
+
+// Each place has a link of its own to the source.
+fn star(prices: [Int]) -> List<Link> {
+  List.filled_by(prices.size, index => link(0, index + 1, prices[index]))
+}
+
+test "several grants can be tried on one split, which stays as it was" {
+  split = plan(3, village)
+  expect split.after_grant(30) == [0, 44, 33, 33]
+  expect split.after_grant(32) == [0, 43, 32, 33]
+  expect split.after_grant(0) == [0, 54, 43, 43]
+  expect split.cost == 140 and split.rounded_shares() == [0, 54, 43, 43]
+  expect "{shares(split)}" == "[160/3, 130/3, 130/3]"
+}
+
+test "among equal fractions, the larger share gets the unit that's left over" {
+  expect split_tree(2, [link(0, 1, 100), link(1, 2, 30)]).after_grant(21) == [0, 40, 69]
+
+  split = plan_weighted(2, star([11, 11]), living([(1, 1), (1, 1), (2, 1), (2, 1)]))
+  expect split.rounded_shares() == [0, 6, 5, 6, 5]
+  expect split.after_grant(2) == [0, 5, 5, 5, 5]
+}
+
+test "a tree's grant goes by weight" {
+  split = split_weighted_tree(4, road, living([(4, 3), (3, 1), (4, 2)]))
+  expect split.after_grant(60) == [0, 68, 17, 45]
+  expect split.after_grant(10) == [0, 93, 25, 62]
+}
+
+test "a plan's grant goes by weight" {
+  split = plan_weighted(3, village, living([(1, 1), (2, 1), (2, 1), (3, 3)]))
+  expect split.after_grant(25) == [0, 38, 17, 16, 44]
+}
+
+test "the largest cost and weight don't overflow" {
+  (links, members) = (star([Int.max_value()]), living([(1, 1_000_000), (1, 1)]))
+  for split in [plan_weighted(1, links, members), split_weighted_tree(1, links, members)] {
+    expect split.after_grant(1_000_000_000_000_000_000)
+      == [0, 8_223_363_813_490_962_316, 8_223_363_813_491]
+    expect split.after_grant(Int.max_value()) == [0, 0, 0]
+  }
+}
+
+test "a grant has to be from 0 to the cost" {
+  split = plan(3, village)
+  expect split.after_grant(each(-1, Int.min_value())) fails :negative
+  expect split.after_grant(each(141, Int.max_value())) fails :more_than_cost
+  expect split.after_grant(140) == [0, 0, 0, 0]
+}
+
+test "a refusal says what's wrong with the grant" {
+  expect "{GrantProblem.negative}" == "the grant is negative"
+  expect "{GrantProblem.more_than_cost}" == "the grant is more than the network's cost"
+}
+
+test "idle links don't count toward the cost" {
+  empty = split_weighted_tree(4, road, [])
+  expect empty.after_grant(0) == [0]
+  expect empty.after_grant(1) fails :more_than_cost
+
+  split = split_weighted_tree(4, road, living([(3, 1)]))
+  expect split.after_grant(110) == [0, 0]
+  expect split.after_grant(111) fails :more_than_cost
+}
+
+test "a plan for nobody takes only a grant of 0" {
+  expect plan(0, []).after_grant(0) == [0]
+  expect plan(0, []).after_grant(1) fails :more_than_cost
+}
+
+test "a member whose part is more than its share pays 0, and the others get the rest" {
+  expect plan(2, star([1, 99])).after_grant(10) == [0, 0, 90]
+
+  // Member 2's part only becomes too large once member 1 is paid off.
+  expect split_tree(3, star([1, 12, 99])).after_grant(30) == [0, 0, 0, 82]
+}
+
+test "a member at the source pays 0 and is paid nothing" {
+  split = plan_weighted(1, star([90]), living([(0, 5), (1, 2), (1, 1)]))
+  expect split.after_grant(30) == [0, 0, 40, 20]
+  expect split.after_grant(1) == [0, 0, 59, 30]
+}
+
+test "if every whole part fits its share, the parts stand" {
+  // The parts are 1/3, 4/3 and 1/3. Without the member at the source, member 2 would get both
+  // units.
+  split = plan_weighted(2, star([10, 20]), living([(0, 1), (1, 4), (2, 1)]))
+  expect split.after_grant(2) == [0, 0, 9, 19]
+}
