@@ -177,3 +177,37 @@ pub fn rounded(shares: [Fraction], bills: [List<Item>]) -> List<Int> {
 
   amounts
 }
+
+// Gives each of these members the whole units of its exact part. Then each unit that's left goes to
+// whoever is furthest short of its exact part.
+fn grant_parts(grant: Int, members: [Int], shares: [Int], weights: [Int]) -> Map<Int, Int> {
+  total = members.sum(member => weights[member])
+  var parts = Map.of(members, member => (member, Int(i128(grant) * weights[member] / total)))
+  while parts.values().sum() < grant {
+    next = members.min_by(member => {
+      (i128(parts[member]) * total - i128(grant) * weights[member], -shares[member], member)
+    })
+
+    parts[next else panic("a grant has somebody to go to")] += 1
+  }
+
+  parts
+}
+
+// While anyone's part is too large, those whose exact parts cover their shares pay nothing, and the
+// others divide what remains.
+pub fn after_grant(grant: Int, shares: [Int], weights: [Int]) -> List<Int> {
+  var paying = List.filled_by(shares.size, member => Int(member))
+  loop {
+    rest = grant - (shares.sum() - paying.sum(member => shares[member]))
+    parts = grant_parts(rest, paying, shares, weights)
+    if parts.all((member, part) => part <= shares[member]) {
+      var left = List.filled(shares.size, 0)
+      for member, part in parts { left[member] = shares[member] - part }
+      return left
+    }
+
+    rate = Fraction(rest, paying.sum(member => weights[member]))
+    paying.retain(member => times(rate, weights[member]).compare(Fraction(shares[member])) < 0)
+  }
+}
