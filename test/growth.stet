@@ -11,7 +11,7 @@ const max_slowdown = 12
 
 type Layout = star | short_streets | one_main
 type Method = plan | split_tree
-type Job = splitting | shares | items | rounding
+type Job = splitting | shares | items | rounding | granting
 
 fn Layout.links(self, member_count: Size) -> List<Link> {
   var rng = random.new(1)
@@ -46,6 +46,7 @@ fn Job.run(self, method: Method, split: Split) -> Int {
     :shares => members.count(member => not split.share(member).numerator.is_zero())
     :items => members.count(member => not split.items(member).is_empty())
     :rounding => split.rounded_shares().size - 1
+    :granting => split.after_grant(split.cost - split.cost / 10).size - 1
   }
 }
 
