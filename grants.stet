@@ -1,4 +1,6 @@
 // Takes a grant off the members' rounded shares. The lists here are all indexed by member number.
+import ./proofs/dividing
+import ./rounding { is_rounded }
 
 // Why a grant was refused.
 pub type GrantProblem = negative | more_than_cost
@@ -16,13 +18,29 @@ GrantProblem is Shown {
 type Pool { amount: Int, shares: List<Int>, weights: List<Int> }
 
 // Returns what's left of each share.
-pub fn take_off(grant: Int, take shares: List<Int>, take weights: List<Int>) -> List<Int>
-    fails GrantProblem {
+pub fn take_off(grant: Int, shares: [Int], weights: [Int]) -> List<Int> fails GrantProblem {
+  proved require are_weighed(shares, weights) and shares.sum() <= Int.max_value()
+  claim if grant < 0 {
+    fails :negative
+  } else if grant > shares.sum() {
+    fails :more_than_cost
+  } else {
+    succeeds
+  }
+
+  claim if succeeds {
+    result.sum() + grant == shares.sum() and fit_in(result, shares)
+  }
+
   if grant < 0 { fail :negative }
   if grant > shares.sum() { fail :more_than_cost }
 
   var pool = Pool { amount: grant, shares, weights }
   while pool.amount > 0 {
+    invariant pool.amount >= 0 and pool.shares.sum() - pool.amount == shares.sum() - grant
+    invariant are_weighed(pool.shares, pool.weights) and fit_in(pool.shares, shares)
+    decreases pool.weights.sum()
+
     parts = divide(pool.amount, pool.weights, pool.shares)
     left = List.filled_by(parts.size, member => pool.shares[member] - parts[member])
     if left.all(amount => amount >= 0) { return left }
@@ -35,7 +53,18 @@ pub fn take_off(grant: Int, take shares: List<Int>, take weights: List<Int>) -> 
 // Pays the whole of each share that its member's part covers. A part that would have to be rounded
 // up doesn't count, since that would leave the others less than their parts.
 fn Pool.pay_off_covered(edit self) {
+  proved require are_weighed(@shares, @weights) and can_divide(@amount, @weights)
+  claim @has_paid_off(old self, @shares.size)
+  claim every member in 0..@shares.size {
+    if (old self).covers(member) and (old @weights)[member] > 0 {
+      @weights.sum() < (old @weights).sum()
+    }
+  }
+
+  spec before = self
   for member, part in rounded_down(@amount, @weights) {
+    invariant @has_paid_off(before, member)
+
     if part >= @shares[member] {
       @amount -= @shares[member]
       @shares[member] = 0
@@ -47,25 +76,97 @@ fn Pool.pay_off_covered(edit self) {
 // Divides an amount into whole parts, in proportion to the weights. The units left over go to the
 // largest fractions, then to the largest shares, and then to the lowest numbers.
 fn divide(amount: Int, weights: [Int], shares: [Int]) -> List<Int> {
+  proved require can_divide(amount, weights) and shares.size == weights.size
+  proved require every share in shares { share >= 0 }
+  claim result.size == weights.size and result.sum() == amount
+  claim every member, part in result { is_rounded(part, amount * weights[member], weights.sum()) }
+
   total = total_of(weights)
   var parts = rounded_down(amount, weights)
   remainders = weights.map(weight => i128(amount) * weight % total)
+  proof dividing.leaves_few_units(amount, weights, total)
+  prove every part in parts { part >= 0 }
+  prove remainders == weights.map(weight => amount * weight % total)
+  prove parts.sum() <= amount <= parts.sum() + remainders.count(remainder => remainder > 0)
   left_over = amount - parts.sum()
-  for member in in_turn(remainders, shares)[..left_over] { parts[member] += 1 }
+  queue = in_turn(remainders, shares)
+  spec before = parts
+  for done, member in queue[..left_over] {
+    invariant parts.sum() == before.sum() + done
+    invariant every other, part in parts { part == before[other] + Int(queue[..done].has(other)) }
+
+    prove every part in parts { part >= 0 }
+    prove parts[member] <= parts.sum()
+    parts[member] += 1
+  }
+
   parts
 }
 
 fn rounded_down(amount: Int, weights: [Int]) -> List<Int> {
+  proved require can_divide(amount, weights)
+  claim result == weights.map(weight => amount * weight / weights.sum())
+
   total = total_of(weights)
   weights.map(weight => Int(i128(amount) * weight / total))
 }
 
 // The members whose parts aren't whole, with the next to be rounded up first.
 fn in_turn(remainders: [i128], shares: [Int]) -> List<Int> {
+  proved require remainders.size == shares.size and every share in shares { share >= 0 }
+  claim result.size == remainders.count(remainder => remainder > 0)
+  claim every member in result { 0 <= member < shares.size and remainders[member] > 0 }
+  claim result.all_distinct(member => member)
+
   var queue = List.filled_by(shares.size, member => Int(member))
   queue.retain(member => remainders[member] > 0)
   queue.sort_by(member => (-remainders[member], -shares[member], member))
   queue
 }
 
-fn total_of(weights: [Int]) -> i128 { weights.sum(weight => i128(weight)) }
+fn total_of(weights: [Int]) -> i128 {
+  claim result == weights.sum()
+
+  weights.sum(weight => i128(weight))
+}
+
+// The claims are written in these terms.
+
+// Each amount is from 0 to its member's share.
+pub spec fn fit_in(amounts: [Int], shares: [Int]) -> Bool {
+  amounts.size == shares.size and every member, amount in amounts { 0 <= amount <= shares[member] }
+}
+
+// Nothing is negative, and whoever has anything to pay has a weight.
+spec fn are_weighed(shares: [Int], weights: [Int]) -> Bool {
+  shares.size == weights.size and every member, weight in weights {
+    weight >= 0 and shares[member] >= 0 and (weight > 0 or shares[member] == 0)
+  }
+}
+
+spec fn can_divide(amount: Int, weights: [Int]) -> Bool {
+  amount >= 0 and weights.sum() > 0 and every weight in weights { weight >= 0 }
+}
+
+// The member's exact part is at least its share.
+spec fn Pool.covers(self, member: Int) -> Bool {
+  (@shares.get(member) else 0) * @weights.sum() <= @amount * (@weights.get(member) else 0)
+}
+
+// Of the members below `end`, just those who were covered are paid off. That leaves the others no
+// less for each unit of weight.
+spec fn Pool.has_paid_off(self, before: Pool, end: Int) -> Bool {
+  are_weighed(@shares, @weights)
+    and @shares.size == before.shares.size
+    and @weights.size == before.weights.size
+    and @amount >= 0
+    and @shares.sum() - @amount == before.shares.sum() - before.amount
+    and @amount * before.weights.sum() >= before.amount * @weights.sum()
+    and every member in 0..@shares.size {
+      if member < end and before.covers(member) {
+        @shares[member] == 0 and @weights[member] == 0
+      } else {
+        @shares[member] == before.shares[member] and @weights[member] == before.weights[member]
+      }
+    }
+}

@@ -438,6 +438,19 @@ pub fn WeightedSplit.rounded_shares(self) -> List<Int> {
 // is a `Split`'s, but the parts go by weight, and the units left over go first to the largest
 // fractions.
 pub fn WeightedSplit.after_grant(self, grant: Int) -> List<Int> fails GrantProblem {
+  // Every grant from 0 to the cost is accepted, and no other.
+  claim if grant < 0 { fails :negative }
+  claim if grant > @cost { fails :more_than_cost }
+  claim if 0 <= grant <= @cost { succeeds }
+
+  // What's left to pay and the grant add up to the cost. Nobody pays more for it, or less than 0.
+  claim if succeeds {
+    result.sum() + grant == @cost and grants.fit_in(result, @rounded_shares())
+  }
+
+  claim never panics except ["deep recursion"]
+  claim terminates
+
   grants.take_off(grant, @rounded_shares(), [0] + @members.map(member => member.weight))
 }
 
