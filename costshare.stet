@@ -416,6 +416,15 @@ pub fn Split.after_grant(self, grant: Int) -> List<Int> fails GrantProblem {
     result.sum() + grant == @cost and grants.fit_in(result, @rounded_shares())
   }
 
+  // Each member's part comes off its share if they all fit, and in any case nobody is favored.
+  claim if succeeds {
+    grants.follows_rule(result, grant, @rounded_shares(), @weights())
+  }
+
+  claim if succeeds {
+    grants.is_in_proportion(result, grant, @rounded_shares(), @weights())
+  }
+
   claim never panics except ["deep recursion"]
   claim terminates
 
@@ -443,6 +452,9 @@ spec fn Split.cost_shared_by_users(self, links: [Link]) -> Int {
 }
 
 pub spec fn Split.denominator(self) -> Int { @shares.denominator.value() }
+
+// Each member's weight, by number.
+pub spec fn Split.weights(self) -> [Int] { [0] + range_list(0, @member_count).map(_ => 1) }
 
 pub type Line = bills.Line
 

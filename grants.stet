@@ -32,6 +32,9 @@ pub fn take_off(grant: Int, shares: [Int], weights: [Int]) -> List<Int> fails Gr
     result.sum() + grant == shares.sum() and fit_in(result, shares)
   }
 
+  claim if succeeds { follows_rule(result, grant, shares, weights) }
+  claim if succeeds { is_in_proportion(result, grant, shares, weights) }
+
   if grant < 0 { fail :negative }
   if grant > shares.sum() { fail :more_than_cost }
 
@@ -39,11 +42,25 @@ pub fn take_off(grant: Int, shares: [Int], weights: [Int]) -> List<Int> fails Gr
   while pool.amount > 0 {
     invariant pool.amount >= 0 and pool.shares.sum() - pool.amount == shares.sum() - grant
     invariant are_weighed(pool.shares, pool.weights) and fit_in(pool.shares, shares)
+    invariant pool.is_rest_of(grant, shares, weights)
+    invariant (pool.amount == grant and pool.shares == shares and pool.weights == weights)
+      or every parts: List<Int> {
+        not (is_division(parts, grant, weights, shares) and fit_in(parts, shares))
+      }
+
     decreases pool.weights.sum()
 
     parts = divide(pool.amount, pool.weights, pool.shares)
+    proof dividing.is_only_division(parts, pool.amount, pool.weights, pool.shares)
     left = List.filled_by(parts.size, member => pool.shares[member] - parts[member])
-    if left.all(amount => amount >= 0) { return left }
+    if left.all(amount => amount >= 0) {
+      proof dividing.one_rate_is_fair(left, grant, shares, weights, pool.amount, pool.weights.sum())
+      return left
+    }
+
+    // A part that's too large still covers its share when it's rounded down, so the pool shrinks.
+    spec overpaid = left.find_where(amount => amount < 0) else 0
+    prove pool.covers(overpaid) and pool.weights[overpaid] > 0
     pool.pay_off_covered()
   }
 
@@ -78,8 +95,7 @@ fn Pool.pay_off_covered(edit self) {
 fn divide(amount: Int, weights: [Int], shares: [Int]) -> List<Int> {
   proved require can_divide(amount, weights) and shares.size == weights.size
   proved require every share in shares { share >= 0 }
-  claim result.size == weights.size and result.sum() == amount
-  claim every member, part in result { is_rounded(part, amount * weights[member], weights.sum()) }
+  claim is_division(result, amount, weights, shares)
 
   total = total_of(weights)
   var parts = rounded_down(amount, weights)
@@ -116,7 +132,18 @@ fn in_turn(remainders: [i128], shares: [Int]) -> List<Int> {
   proved require remainders.size == shares.size and every share in shares { share >= 0 }
   claim result.size == remainders.count(remainder => remainder > 0)
   claim every member in result { 0 <= member < shares.size and remainders[member] > 0 }
-  claim result.all_distinct(member => member)
+  claim every member, remainder in remainders {
+    if remainder > 0 { result.has(member) }
+  }
+
+  claim every index, later in result {
+    every earlier in result[..index] {
+      is_ahead(
+        (remainders[earlier], shares[earlier], earlier),
+        (remainders[later], shares[later], later),
+      )
+    }
+  }
 
   var queue = List.filled_by(shares.size, member => Int(member))
   queue.retain(member => remainders[member] > 0)
@@ -135,6 +162,57 @@ fn total_of(weights: [Int]) -> i128 {
 // Each amount is from 0 to its member's share.
 pub spec fn fit_in(amounts: [Int], shares: [Int]) -> Bool {
   amounts.size == shares.size and every member, amount in amounts { 0 <= amount <= shares[member] }
+}
+
+// If the grant's whole parts all fit their shares, they're just what comes off.
+pub spec fn follows_rule(left: [Int], grant: Int, shares: [Int], weights: [Int]) -> Bool {
+  left.size == shares.size and every parts: List<Int> {
+    if is_division(parts, grant, weights, shares) and fit_in(parts, shares) {
+      every member, part in parts { left[member] == shares[member] - part }
+    }
+  }
+}
+
+// The parts add up to the amount. Each is its exact part rounded down, or up if those of all who
+// are ahead of it were too.
+pub spec fn is_division(parts: [Int], amount: Int, weights: [Int], shares: [Int]) -> Bool {
+  total = weights.sum()
+  parts.size == weights.size
+    and parts.size == shares.size
+    and parts.sum() == amount
+    and total > 0
+    and (every member, part in parts { is_rounded(part, amount * weights[member], total) })
+    and every one, weight in weights {
+      every other, other_weight in weights {
+        if parts[other] > amount * other_weight / total
+            and is_ahead(
+              (amount * weight % total, shares[one], one),
+              (amount * other_weight % total, shares[other], other),
+            ) {
+          parts[one] > amount * weight / total
+        }
+      }
+    }
+}
+
+// Each is a member's remainder, share and number.
+spec fn is_ahead(one: (Int, Int, Int), other: (Int, Int, Int)) -> Bool {
+  if one.0 != other.0 { return one.0 > other.0 }
+  if one.1 != other.1 { return one.1 > other.1 }
+  one.2 < other.2
+}
+
+// Whoever still pays got at least its part of the grant, rounded down. Nobody got more than it did
+// for each unit of weight, apart from less than a unit of rounding on each side.
+pub spec fn is_in_proportion(left: [Int], grant: Int, shares: [Int], weights: [Int]) -> Bool {
+  left.size == shares.size and left.size == weights.size and every payer, amount in left {
+    got = shares[payer] - amount
+    if amount > 0 {
+      (got + 1) * weights.sum() > grant * weights[payer] and every other, weight in weights {
+        (got + 1) * weight > (shares[other] - left[other] - 1) * weights[payer]
+      }
+    }
+  }
 }
 
 // Nothing is negative, and whoever has anything to pay has a weight.
@@ -168,5 +246,18 @@ spec fn Pool.has_paid_off(self, before: Pool, end: Int) -> Bool {
       } else {
         @shares[member] == before.shares[member] and @weights[member] == before.weights[member]
       }
+    }
+}
+
+// Each member is as it was, or else is paid off and got no more for each unit of weight than the
+// others now would. That's at least what they would have got at first.
+spec fn Pool.is_rest_of(self, grant: Int, shares: [Int], weights: [Int]) -> Bool {
+  @shares.size == shares.size
+    and @weights.size == shares.size
+    and weights.size == shares.size
+    and @amount * weights.sum() >= grant * @weights.sum()
+    and every member, share in shares {
+      (@shares[member] == share and @weights[member] == weights[member])
+        or (@weights[member] == 0 and share * @weights.sum() <= @amount * weights[member])
     }
 }

@@ -448,6 +448,15 @@ pub fn WeightedSplit.after_grant(self, grant: Int) -> List<Int> fails GrantProbl
     result.sum() + grant == @cost and grants.fit_in(result, @rounded_shares())
   }
 
+  // Each member's part comes off its share if they all fit, and in any case nobody is favored.
+  claim if succeeds {
+    grants.follows_rule(result, grant, @rounded_shares(), @weights())
+  }
+
+  claim if succeeds {
+    grants.is_in_proportion(result, grant, @rounded_shares(), @weights())
+  }
+
   claim never panics except ["deep recursion"]
   claim terminates
 
@@ -471,6 +480,9 @@ pub spec fn WeightedSplit.rate(self, member: Int) -> Int {
 pub spec fn WeightedSplit.member(self, number: Int) -> Member {
   households.numbered(@members, number)
 }
+
+// Each member's weight, by number.
+pub spec fn WeightedSplit.weights(self) -> [Int] { [0] + @members.map(member => member.weight) }
 
 pub type WeightedLine = bills.WeightedLine
 
