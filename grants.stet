@@ -43,6 +43,8 @@ pub fn take_off(grant: Int, shares: [Int], weights: [Int]) -> List<Int> fails Gr
     invariant pool.amount >= 0 and pool.shares.sum() - pool.amount == shares.sum() - grant
     invariant are_weighed(pool.shares, pool.weights) and fit_in(pool.shares, shares)
     invariant pool.is_rest_of(grant, shares, weights)
+
+    // The grant is only divided again if its first parts didn't fit.
     invariant (pool.amount == grant and pool.shares == shares and pool.weights == weights)
       or every parts: List<Int> {
         not (is_division(parts, grant, weights, shares) and fit_in(parts, shares))
@@ -100,6 +102,8 @@ fn divide(amount: Int, weights: [Int], shares: [Int]) -> List<Int> {
   total = total_of(weights)
   var parts = rounded_down(amount, weights)
   remainders = weights.map(weight => i128(amount) * weight % total)
+
+  // No more units are left over than there are fractions to round up.
   proof dividing.leaves_few_units(amount, weights, total)
   prove every part in parts { part >= 0 }
   prove remainders == weights.map(weight => amount * weight % total)

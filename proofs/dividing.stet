@@ -12,13 +12,14 @@ pub proof fn leaves_few_units(amount: Int, weights: [Int], total: Int) {
   if weights.size > 0 { leaves_few_units(amount, weights[..weights.size - 1], total) }
 }
 
-// If two divisions differed, each would round up somebody whom the other doesn't, and each of those
-// members would have to be ahead of the other.
+// The rule leaves no choice.
 pub proof fn is_only_division(parts: [Int], amount: Int, weights: [Int], shares: [Int]) {
   require is_division(parts, amount, weights, shares)
   claim every others: List<Int> {
     if is_division(others, amount, weights, shares) { others == parts }
   } by {
+    // If they differed, each would round up somebody whom the other doesn't, and each of those
+    // members would have to be ahead of the other.
     one_is_smaller(parts, others)
     one_is_smaller(others, parts)
   }
