@@ -112,6 +112,30 @@ Large weights make for longer fractions, so prefer 1, 2 and 3 to measurements su
 | A road with a tee for each, as a tree | 5 | 30 ms | 20 ms | 0.7 s | 1.3 s | 22 MB |
 | A road with a tee for each, as a tree | 1,000,000 | 0.3 s | 0.1 s | 30 s | 1.1 s | 150 MB |
 
+## Taking off a grant
+`split.after_grant(grant)` gives what each member has left to pay after a lump sum, in whole amounts that are listed as `rounded_shares` lists them. It works on the result of any of the four calls. The split stays as it was, so you can try several amounts.
+
+```stet
+import local/costshare { Link }
+
+fn main() {
+  split = costshare.split_tree(2, [Link { a: 0, b: 1, price: 100 }, Link { a: 1, b: 2, price: 30 }])
+  Console.print("{split.rounded_shares()}")  // [0, 50, 80]
+  Console.print("{split.after_grant(21)}")  // [0, 40, 69]
+  Console.print("{split.after_grant(120)}")  // [0, 0, 10]
+
+  _ = split.after_grant(131) catch problem {
+    Console.print("{problem}")  // the grant is more than the network's cost
+  }
+}
+```
+
+The grant is divided in proportion to the members' weights, or equally if there's no list of members, and each part comes off its member's rounded share. Each part is rounded down, and the units left over go one each to the largest fractions. Among equal fractions the larger rounded share comes first, and then the lowest number.
+
+**Nobody is left with less than 0 to pay.** Above, half of 120 is more than member 1's share. If any whole part is too large like that, everyone whose exact part covers their share pays 0, and what remains of the grant is divided among the others by the same rule. That's repeated until the parts fit. So a member at the source always pays 0, and the whole grant goes toward the network.
+
+It fails with a `GrantProblem`, which is `negative`, or `more_than_cost` if the grant exceeds `split.cost`. Idle links don't count toward that. A call takes the time of `rounded_shares`, and up to about 0.6 s more for a million members.
+
 ## What's proved
 ### With one member at each place
 For both `plan` and `split_tree`:
@@ -164,6 +188,15 @@ After `split_weighted_tree`:
 - The network's links are just those with a member downstream, and the idle links are the rest, in the order given.
 - A member's bill has each link between its place and the source once, and no other. Each is for the link's whole price, with the count and total weight of just the members downstream of it.
 
+### With a grant
+For `after_grant`, on any split:
+- What's left to pay and the grant add up to exactly the cost.
+- Nobody pays more than their rounded share, or less than 0.
+- If every whole part fits its member's rounded share, just those parts come off, with the units left over given out as described.
+- Whether or not they fit, a member who still pays got at least its part of the grant, rounded down. Nobody got more than that member for each unit of weight, apart from less than a unit of rounding on each side.
+- Every grant from 0 to the cost is accepted, and any other is refused for the right reason.
+- The call comes to an end, and never panics, unless memory or stack runs out.
+
 ### Where the proofs stop
 - They rely on the claims of Stet's standard library and of `big`, and on some code there that isn't proved.
 - `big`'s `gcd` is only tested. That a fraction is in lowest terms, and so that equal amounts are `==`, is proved on the condition that it's right. That reducing a fraction keeps its value is checked on every call, and would panic. `share` and `items` have no other panic for a member, unless memory or stack runs out.
@@ -178,8 +211,9 @@ The main claims are in costshare.stet and weighted.stet, and those about several
 - That with one member of weight 1 at each place, in order, the links, shares, items and rounded shares are those of `plan` and `split_tree`.
 - That the time per member of `plan`, `split_tree` and their results doesn't grow much with the network, if its bills stay short (test/growth.stet).
 - That the whole of a call with a wild count takes no memory, and ends at once even for a trillion places.
+- When a grant has to be divided again, just which members get the units left over.
 - Which fault is named if one link has several.
 - That `gcd` is right and that `to_float` gives the nearest float, on generated fractions of some hundreds of digits.
-- How a `Fraction`, a `Problem` or a `WeightedProblem` is printed, and the demo.
+- How a `Fraction`, a `Problem`, a `WeightedProblem` or a `GrantProblem` is printed, and the demo.
 
-The tests also compare links, bills, shares and rounding with slow, plain versions, on generated networks of up to 60 places, with and without weights, whose costs come near the limit of an Int. test/large.stet does so for each member's share, with 2,000 and 5,000 members, and checks who's named when a network of a million is 10,000 links short. test/large_weighted.stet checks 5,000 weighted members' rounded shares, and a few exact ones, against floats. The times and the memory above were measured by hand, the first table's for every member from one in a hundred, and no test holds the package to them.
+The tests also compare links, bills, shares, rounding and grants with slow, plain versions, on generated networks of up to 60 places, with and without weights, whose costs come near the limit of an Int. test/large.stet does so for each member's share, with 2,000 and 5,000 members, and checks who's named when a network of a million is 10,000 links short. test/large_weighted.stet checks 5,000 weighted members' rounded shares, and a few exact ones, against floats. test/large_grant.stet takes grants off 100,000 members' shares. The times and the memory above were measured by hand, the first table's for every member from one in a hundred, and no test holds the package to them.
