@@ -137,19 +137,23 @@ The grant is divided in proportion to the members' weights, or equally if there'
 It fails with a `GrantProblem`, which is `negative`, or `more_than_cost` if the grant exceeds `split.cost`. Idle links don't count toward that. A call takes the time of `rounded_shares`, and up to about 0.6 s more for a million members.
 
 ## What's proved
+Wherever members are said to pay the same, that's in exact shares. Rounding can leave equals a unit apart, and their numbers can decide who pays that unit.
+
 ### With one member at each place
 For both `plan` and `split_tree`:
 - The links that are returned were all given, and connect every member to the source.
 - The exact shares add up to the price of those links, and none is negative.
 - Each item's amount is an equal part of what the item shares, and a member's items add up to its share. They're listed from the fewest payers to the most.
 - Each item names a link of the network that's between its member and the source. Over everyone's bills, the items that name a link add up to exactly its price.
-- The rounded shares add up to the cost, and each is the exact share rounded down or up. Each group that shares an item covers all the items that nobody else shares. A share goes up only for such a group that has no unit to spare, and there the largest fractions go up, and among equal ones, the lowest-numbered member's.
+- The rounded shares add up to the cost, and each is the exact share rounded down or up.
+- After rounding, a group that shares an item still pays enough to cover all the items that only its members share.
+- A share is rounded up only if such a group would otherwise fall short. In that group the largest fractions go up first, and a tie goes to the lowest number.
 
 After `plan`:
 - Each share is exactly that of the rising price above, and the bill lists just those rises, each under a link that leads out of the group that shares it. rule.stet states this from the offers alone.
 - Take any network that could be built from the offers and is connected to the source. The members on it pay no more together than it would cost, in exact shares or in rounded ones. With everyone on it, that also means that no network is cheaper than the one planned.
-- Two members pay the same if each has the same best price as the other to every third place, or if a renumbering that keeps all best prices puts one in the other's place. So everyone on a ring pays the same.
-- Two plans that differ only in the members' numbers or the order of the offers give everyone the same share.
+- Two members pay the same if each has the same best price as the other to every third place, or if a renumbering that keeps all best prices puts one in the other's place. So members in a ring pay the same if all are offered one price to the source, and one price to their two neighbors.
+- Two plans that differ only in the members' numbers or the order of the offers give each member the same exact share.
 
 After `split_tree`:
 - A member's bill has each link between it and the source once, and no other. Each link's whole price is shared equally by just the members downstream of it.
@@ -174,7 +178,7 @@ For both `plan_weighted` and `split_weighted_tree`:
 - Each item's amount is its member's part by weight, and a member's items add up to its share. Over everyone's bills, the items that name one of the network's links add up to exactly its price.
 - Take any network that could be built from the given links and is connected to the source. The members who live on it pay no more together than it would cost, in exact shares or in rounded ones. In a tree, the links that a subgroup uses are such a network.
 - Two members at one place pay the same for each unit of weight. A member at the source pays 0 and has an empty bill.
-- The rounded shares follow the rule that's proved above, by member number.
+- The rounded shares follow the three rules for rounding above. A tie goes by a member's number, and not by its place.
 - A call is refused only for one of the six reasons in its list, and only if none before it applies. The link, member or places that it names are the right ones. A bad link or member, a wild count, a place that's cut off, a plan's junction and a tree's loop are never accepted.
 - A wild count is refused before the search for what's connected begins, and checking the links, the members and the count allocates no memory.
 - Both calls come to an end. They and `rounded_shares` never panic, unless memory or stack runs out, or the weights add up to more than an Int holds, which takes over 9 trillion members.
@@ -182,7 +186,7 @@ For both `plan_weighted` and `split_weighted_tree`:
 After `plan_weighted`:
 - The links were all on offer, and connect every place to the source.
 - Each share is exactly that of the rising price, shared by weight. The bill lists just those rises, from the lowest up, each with its group's count and total weight, and under a link that leads out of the group toward the source.
-- If a renumbering of the places keeps all best prices, and the weights that live at each place, then members at a place and at the one that it moves to pay the same for each unit of weight.
+- Members at two identical places pay the same for each unit of weight. Places are identical if a renumbering turns one into the other, and keeps all best prices and the weights of the members at each place.
 
 After `split_weighted_tree`:
 - The network's links are just those with a member downstream, and the idle links are the rest, in the order given.
@@ -193,7 +197,7 @@ For `after_grant`, on any split:
 - What's left to pay and the grant add up to exactly the cost.
 - Nobody pays more than their rounded share, or less than 0.
 - If every whole part fits its member's rounded share, just those parts come off, with the units left over given out as described.
-- Whether or not they fit, a member who still pays got at least its part of the grant, rounded down. Nobody got more than that member for each unit of weight, apart from less than a unit of rounding on each side.
+- Whether or not they fit, a member who still has something to pay gets at least its part of the grant, rounded down. Nobody gets more for each unit of weight than that member does, apart from rounding, which moves each one's part by less than a unit.
 - Every grant from 0 to the cost is accepted, and any other is refused for the right reason.
 - The call comes to an end, and never panics, unless memory or stack runs out.
 
@@ -201,6 +205,7 @@ For `after_grant`, on any split:
 - They rely on the claims of Stet's standard library and of `big`, and on some code there that isn't proved.
 - `big`'s `gcd` is only tested. That a fraction is in lowest terms, and so that equal amounts are `==`, is proved on the condition that it's right. That reducing a fraction keeps its value is checked on every call, and would panic. `share` and `items` have no other panic for a member, unless memory or stack runs out.
 - That `share` and `items` are asked about a member is checked on every call.
+- They cover counts of members or places from 0 to 2^56, which is the range of a `Size`. Any other count isn't refused, but panics in your own code as you pass it. So check a count from outside with `Size.of`.
 
 The main claims are in costshare.stet and weighted.stet, and those about several calls are in proved.stet. The longer arguments are in proofs/.
 
