@@ -1,8 +1,11 @@
 // Checks that cheap or free links don't slow rounding down. Each network is timed against one of
 // the same shape with dear links, in the same run, so the machine's speed doesn't matter.
 import costshare { Link, Member, Split, WeightedSplit }
+import random
 
 const max_slowdown = 2
+
+type Fault = too_slow(Text) | shares_changed(Text)
 
 fn time(round: fn() -> List<Int>) -> Duration {
   started = Clock.monotonic()
@@ -16,14 +19,14 @@ fn check_pace(name: Str, cheap: fn() -> List<Int>, dear: fn() -> List<Int>) {
     if time(cheap) <= time(dear) * max_slowdown { return }
   }
 
-  panic("{name}: rounding is over {max_slowdown} times as slow as with dear links")
+  fail Fault.too_slow(name)
 }
 
 // The digest stands for the whole list, so that no unit can move between members unnoticed.
 fn check_amounts(name: Str, amounts: [Int], cost: Int, digest: Int) {
   var found = 0
   for amount in amounts { found = found *% 1_000_003 +% amount }
-  if amounts.sum() != cost or found != digest { panic("{name}: the rounded shares have changed") }
+  if amounts.sum() != cost or found != digest { fail Fault.shares_changed(name) }
 }
 
 // Past the first link, the one from place i to the next costs i.
@@ -68,7 +71,84 @@ fn check_tees() {
   }
 }
 
+// The rest of the networks are drawn at random, in every shape and at every kind of price.
+const place_count = 12_000
+
+// How far back a place's feeder may be. The less it is, the longer the way to the source.
+table Shape | reach: Int {
+  street    | 1
+  winding   | 4
+  scattered | place_count
+}
+
+type Pricing = dear | rising | falling | few_units | one_unit | free
+type Method = plan | split_tree | plan_weighted | split_weighted_tree
+type AnySplit = plain(Split) | weighted(WeightedSplit)
+
+// The price of the link to each place but the first. Dear links rise too, so that a plan has as
+// many groups with them as with any others.
+fn Pricing.price(self, place: Int, edit rng: random.Rng) -> Int {
+  match self {
+    :dear => 1_000_000 * place + rng.below(1_000_000)
+    :rising => place / 2
+    :falling => (place_count - place) / 2
+    :few_units => rng.below(4)
+    :one_unit => 1
+    :free => 0
+  }
+}
+
+// Everyone shares the first link, and unless it's dear, that comes to about half a unit each. The
+// numbers are shuffled, so that members whose fractions tie aren't in turn already.
+fn Shape.links(self, pricing: Pricing) -> List<Link> {
+  var rng = random.new(1), numbers = List.filled_by(place_count + 1, place => Int(place))
+  rng.shuffle(edit numbers[1..])
+  feeders = List.filled_by(place_count + 1, place => max(1, place - rng.between(1, @reach)))
+
+  first_price = if pricing == :dear { 1_000_000_000_000_001 } else { place_count / 2 + 1 }
+  var links: List<Link> = [Link { a: 0, b: numbers[1], price: first_price }]
+  for place in 2..=place_count {
+    price = pricing.price(place, edit rng)
+    links.push(Link { a: numbers[feeders[place]], b: numbers[place], price })
+  }
+
+  links
+}
+
+fn Method.split(self, links: [Link]) -> AnySplit {
+  members = List.filled_by(place_count, at => Member { place: at + 1, weight: 1 + at % 3 })
+  match self {
+    :plan => :plain(costshare.plan(place_count, links))
+    :split_tree => :plain(costshare.split_tree(place_count, links))
+    :plan_weighted => :weighted(costshare.plan_weighted(place_count, links, members))
+    :split_weighted_tree => :weighted(costshare.split_weighted_tree(place_count, links, members))
+  }
+}
+
+fn AnySplit.rounded_shares(self) -> List<Int> {
+  match self {
+    :plain(split) => split.rounded_shares()
+    :weighted(split) => split.rounded_shares()
+  }
+}
+
+fn check_drawn(shape: Shape, method: Method) {
+  dear = method.split(shape.links(:dear))
+  for pricing in Pricing.all.filter(each => each != :dear) {
+    cheap = method.split(shape.links(pricing))
+    check_pace(
+      "{shape}, {method}, {pricing}",
+      () => cheap.rounded_shares(),
+      () => dear.rounded_shares(),
+    )
+  }
+}
+
 fn main() {
+  for shape in Shape.all {
+    for method in Method.all { check_drawn(shape, method) }
+  }
+
   check_street()
   check_tees()
 }
