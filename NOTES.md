@@ -22,6 +22,7 @@ In `plan` and `split_tree`, each place but the source is one member of weight 1.
 14. A plan with junctions is refused, and I'm told all of them.
 15. What we have left to pay and the grant add up to exactly the network's cost.
 16. Nobody pays more with a grant than without it.
+17. Cheap or free links don't make rounding many times slower.
 
 ## Other rules
 - A pair that isn't listed can't be linked directly.

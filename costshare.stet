@@ -20,7 +20,6 @@ import ./groups
 import ./households
 import ./proofs/billing
 import ./proofs/branches
-import ./proofs/covering
 import ./proofs/downstream
 import ./proofs/equals
 import ./proofs/itemizing
@@ -90,7 +89,8 @@ pub type Split {
   claim @links.size == @member_count and @positions.size == @member_count + 1
   claim every member in 1..=@member_count { 0 <= @positions[member] < @member_count }
   claim are_inverse(@members, @positions)
-  claim are_nested(@charges) and are_widening(@charges) and cost_of(@charges) == @cost
+  claim are_nested(@charges) and are_widening(@charges) and go_backward(@charges)
+  claim cost_of(@charges) == @cost
   claim are_of_stops(@charges) and every charge in @charges { charge.end <= @member_count }
   claim @chains.first.size == @member_count and @chains.follow(@charges)
   claim @shares.numerators.size == @member_count and @shares.are_exact(@charges)
@@ -279,8 +279,8 @@ pub fn split_tree(member_count: Size, links: [Link]) -> Split fails Problem {
 
 fn settle(given: [Link], take found: Route, take charges: List<Charge>) -> Split fails Problem {
   proved require found.follows(given)
-  proved require billing.are_branches(charges, found.stops)
-  proved require are_of_stops(charges) and are_nested(charges) and are_widening(charges)
+  proved require billing.are_branches(charges, found.stops) and are_of_stops(charges)
+  proved require are_nested(charges) and are_widening(charges) and go_backward(charges)
   proved require every index, stop in found.stops {
     charged_for(charges, index) == given[stop.link].price
   }
@@ -392,7 +392,7 @@ pub fn Split.rounded_shares(self) -> List<Int> {
   claim never panics except ["deep recursion"]
 
   proof weighing.equal_shares_cover(@shares, @charges)
-  amounts = rounding.round_by_group(@shares, @charges, @members)
+  amounts = rounding.round_by_group(@shares, @charges, @chains, @members)
   prove every position in @positions[1..] { 0 <= position < amounts.size }
   by_place = [0] + @positions[1..].map(position => amounts[position])
   prove @members.map(member => by_place.get(member) else 0) == amounts

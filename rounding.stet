@@ -5,21 +5,27 @@
 // So every share is rounded down, and then each group, from the innermost outward, makes up what
 // it's short by rounding up its largest fractions.
 import big { Nat }
+import ./chains { Chains }
 import ./charges {
-  Charge, are_nested, are_widening, charged_for, cost_of, cost_within, go_backward,
-  have_same_payers, is_payer, sum_between, surplus,
+  Charge, are_nested, cost_of, cost_within, go_backward, have_same_payers, is_payer, sum_between,
+  surplus,
 }
 import ./proofs/covering
 import ./shares { Shares }
 
-// An exact share's whole units, and its turn to be rounded up. The turn saves comparing long
-// fractions again for each group.
-pub data Portion { units: Int, is_whole: Bool, turn: Int } where units >= 0
+// An exact share's whole units, and whether that's all of it.
+pub data Portion { units: Int, is_whole: Bool } where units >= 0
 
 // Returns a whole amount for the member at each position.
-pub fn round_by_group(shares: Shares, charges: [Charge], members: [Int]) -> List<Int> {
+pub fn round_by_group(
+  shares: Shares,
+  charges: [Charge],
+  chains: Chains,
+  members: [Int],
+) -> List<Int> {
   proved require shares.numerators.size == members.size and shares.cover(charges)
-  proved require are_nested(charges) and are_widening(charges)
+  proved require are_nested(charges) and go_backward(charges)
+  proved require chains.first.size == members.size and chains.follow(charges)
   proved require cost_of(charges) <= Int.max_value()
 
   claim result.size == members.size and result.sum() == cost_of(charges)
@@ -32,217 +38,153 @@ pub fn round_by_group(shares: Shares, charges: [Charge], members: [Int]) -> List
   claim are_in_turn(result, shares, charges, members)
 
   proof covering.none_exceeds_cost(shares, charges)
-  portions = portions_of(shares, members)
+  (portions, queue) = portions_of(shares, members)
   proof covering.groups_can_pay(shares, charges, portions)
-  amounts = cover_groups(portions, charges)
-  proof covering.adds_up(shares, charges, portions, amounts)
+  amounts = cover_groups(portions, queue, charges, chains)
+  proof covering.adds_up(shares, charges, portions, queue, amounts)
+  proof covering.keeps_turns(shares, charges, members, portions, queue, amounts)
   amounts
 }
 
-// Returns one charge for each group, as `round_by_group` needs. The links on both sides of a
-// junction can have the same payers, and then their charges are next to each other.
-pub fn pooled(charges: [Charge]) -> List<Charge> {
-  proved require are_nested(charges) and go_backward(charges)
-  proved require cost_of(charges) <= Int.max_value()
-  claim are_nested(result) and are_widening(result) and are_pooled(result, charges)
-
-  var groups = List<Charge>()
-  for done, charge in charges {
-    invariant are_nested(groups) and are_widening(groups) and go_backward(groups)
-    invariant are_pooled(groups, charges[..done])
-    invariant done == 0
-      or (groups.last() is some(last) and have_same_payers(last, charges[done - 1]))
-
-    prove cost_of(groups) + charge.to - charge.from <= cost_of(charges)
-    var cost = charge.cost()
-    if groups.last() is some(last) and last.start == charge.start and last.end == charge.end {
-      cost += last.cost()
-      _ = groups.pop()
-    }
-
-    groups.push(Charge { ..charge, from: 0, to: cost })
-  }
-
-  groups
-}
-
-fn portions_of(shares: Shares, members: [Int]) -> List<Portion> {
+// Returns each position's portion, and the positions in their turn to be rounded up.
+fn portions_of(shares: Shares, members: [Int]) -> (List<Portion>, List<Size>) {
   proved require shares.numerators.size == members.size and shares.denominator.value() > 0
   proved require every numerator in shares.numerators {
     numerator.value() <= Int.max_value() * shares.denominator.value()
   }
 
-  claim are_portions(result, shares)
-  claim every one, portion in result {
-    every other, later in result {
-      if is_ahead_at(one, other, shares, members) { portion.turn < later.turn }
-    }
-  }
+  claim are_portions(result.0, shares) and lists_all(result.1, members.size)
+  claim is_by_turn(result.1, shares, members)
 
-  var units = List<Int>(), remainders = List<Nat>()
+  var portions = List<Portion>(), remainders = List<Nat>()
   for numerator in shares.numerators {
     division = numerator.div_rem(shares.denominator) else panic("a denominator isn't 0")
-    units.push(division.quotient.to_integer().to_int() else panic("no share exceeds the total"))
+    units = division.quotient.to_integer().to_int() else panic("no share exceeds the total")
+    portions.push(Portion { units, is_whole: division.remainder.is_zero() })
     remainders.push(division.remainder)
   }
 
-  var portions = List<Portion>()
-  for position, turn in turns_of(remainders, members) {
-    portions.push(Portion {
-      units: units[position],
-      is_whole: remainders[position].is_zero(),
-      turn,
-    })
-  }
-
-  portions
+  (portions, in_turn(remainders, members))
 }
 
-// Ranks the positions by their fractions, largest first, and then by their members' numbers.
-fn turns_of(remainders: [Nat], members: [Int]) -> List<Int> {
+// Sorts the positions by their fractions, largest first, and then by their members' numbers.
+fn in_turn(remainders: [Nat], members: [Int]) -> List<Size> {
   proved require remainders.size == members.size
-  claim result.size == members.size
-  claim every one, turn in result {
-    every other, later in result {
-      if is_ahead(
-        members[one],
-        remainders[one].value(),
-        members[other],
-        remainders[other].value(),
-      ) {
-        turn < later
-      }
+  claim lists_all(result, members.size)
+  claim every turn, later in result {
+    every before in 0..turn {
+      not is_ahead(
+        members[later],
+        remainders[later].value(),
+        members[result[before]],
+        remainders[result[before]].value(),
+      )
     }
   }
 
-  var order = List.filled_by(members.size, position => position)
-  order.sort_with((a, b) => {
-    sign = remainders[a].compare(remainders[b])
+  // Equal fractions would be read to their last digits each time that they were compared, and free
+  // links give many members the same one.
+  firsts = first_equals(remainders)
+  var queue = List<Size>.filled_by(members.size, position => position)
+  queue.sort_with((a, b) => {
+    sign = if firsts[a] == firsts[b] { 0 } else { remainders[a].compare(remainders[b]) }
     sign > 0 or (sign == 0 and members[a] < members[b])
   })
 
-  var turns = List.filled(members.size, 0)
-  for turn, position in order {
-    invariant every done in order[..turn] { order.get(turns[done]) == done }
-
-    turns[position] = turn
-  }
-
-  prove every position, turn in turns { order.get(turn) == position }
-  turns
+  queue
 }
 
-// Starts from the whole units, and tops up each group after those that are within it.
-fn cover_groups(portions: [Portion], charges: [Charge]) -> List<Int> {
-  proved require are_nested(charges) and are_widening(charges)
-  proved require cost_of(charges) <= Int.max_value()
+// For each number, the index of an equal one, which is nearly always the first. They're looked up
+// by their last 192 bits, since hashing all of each would take almost as long as dividing it did.
+fn first_equals(numbers: [Nat]) -> List<Size> {
+  claim result.size == numbers.size
+  claim every index, first in result {
+    first < numbers.size and numbers[first].value() == numbers[index].value()
+  }
+
+  var seen = Map<[u64], Size>(), firsts = List<Size>()
+  for index, number in numbers {
+    first = seen.get_or_insert(number.limbs.first_items(3), index)
+    firsts.push(if first < index and numbers[first] == number { first } else { index })
+  }
+
+  firsts
+}
+
+// Starts from the whole units. Each member in its turn then goes up for the innermost of its groups
+// that's still short, if there is one. Groups can be nested as deep as there are members, so
+// nothing here may go through all of a group's payers, or all of a payer's groups.
+fn cover_groups(
+  portions: [Portion],
+  queue: [Size],
+  charges: [Charge],
+  take chains: Chains,
+) -> List<Int> {
+  proved require are_nested(charges) and go_backward(charges) and lists_all(queue, portions.size)
+  proved require chains.first.size == portions.size and chains.follow(charges)
+  proved require every portion in portions { portion.ceiling() <= Int.max_value() }
   proved require every group in charges {
     can_pay(group, portions, cost_within(charges, group.start, group.end))
   }
 
-  claim covers(result, portions, charges, charges)
+  claim covers(result, portions, queue, charges)
 
   var amounts = portions.map(portion => portion.units)
+  var unpaid = left_unpaid(amounts, charges)
+  for turn, position in queue {
+    invariant chains.first.size == portions.size and chains.skip_only_paid(unpaid)
+    invariant have_had_turns(turn, queue, amounts, portions, charges, unpaid)
 
-  // How much of the link that reaches each position has been charged so far.
-  var charged = List.filled(portions.size, 0)
-  for done, group in charges {
-    invariant covers(amounts, portions, charges[..done], charges)
-    invariant charged.size == portions.size
-      and every position, part in charged { part == charged_for(charges[..done], position) }
-
-    prove charged_for(charges[..done + 1], group.start) <= cost_of(charges)
-    charged[group.start] += group.cost()
-    proof covering.own_cost_is_charged(charges, done, charged)
-    spec before = amounts
-    top_up(edit amounts, portions, group, charged[group.start..group.end].sum())
-    proof covering.one_more(portions, charges, done, before, amounts)
+    if portions[position].is_whole { continue }
+    index = chains.first_unpaid(position, unpaid) else continue
+    spec before = (amounts, unpaid)
+    amounts[position] += 1
+    unpaid[index].from += 1
+    proof covering.one_more(
+      turn, queue, portions, charges, index, before.0, before.1, amounts, unpaid,
+    )
   }
 
+  proof covering.all_is_paid(queue, amounts, portions, charges, unpaid)
   amounts
 }
 
-// Rounds up the group's largest fractions until it pays its own cost.
-fn top_up(edit amounts: List<Int>, portions: [Portion], group: Charge, own_cost: Int) {
-  proved require are_rounded(amounts, portions)
-    and can_pay(group, portions, own_cost)
-    and own_cost >= 0
-  claim is_topped_up(old amounts, amounts, portions, group, own_cost)
+// The part of each charge that its payers' amounts don't cover, after all the charges before it.
+fn left_unpaid(amounts: [Int], charges: [Charge]) -> List<Charge> {
+  proved require are_nested(charges) and go_backward(charges)
+  proved require every charge in charges { charge.end <= amounts.size }
+  proved require every amount in amounts { amount >= 0 }
+  claim are_shortfalls(result, amounts, charges)
 
-  var shortfall = own_cost
-  for position in group.start..group.end {
-    invariant shortfall >= 0 and shortfall == own_cost - sum_between(amounts, group.start, position)
+  // How much the members from each position on have left to spend. Those before `reached` aren't
+  // worked out yet, and those inside a group that's been charged aren't needed again.
+  var balances = List.filled(amounts.size + 1, i128(0)), reached = amounts.size
+  var unpaid = List<Charge>()
+  for done, charge in charges {
+    invariant reached == if done == 0 { amounts.size } else { charges[done - 1].start }
+    invariant are_shortfalls(unpaid, amounts, charges[..done])
+    invariant are_balances(balances, reached, amounts, charges[..done], unpaid)
 
-    shortfall -= amounts[position]
-    if shortfall < 0 { return }
-  }
+    for position in reverse charge.start..reached {
+      invariant are_balances(balances, position, amounts, charges[..done], unpaid)
 
-  spec before = amounts
-  queue = waiting_in(group, portions, amounts)
-  for done, position in queue[..shortfall] {
-    invariant every other, amount in amounts {
-      amount == before[other] + Int(queue[..done].has(other))
+      balances[position] = balances[position + 1] + amounts[position]
     }
 
-    invariant sum_between(amounts, group.start, group.end) == own_cost - shortfall + done
+    reached = charge.start
 
-    amounts[position] += 1
-  }
-}
-
-// The positions in the group that pay less than their exact shares, with the next to go up first.
-fn waiting_in(group: Charge, portions: [Portion], amounts: [Int]) -> List<Size> {
-  proved require are_rounded(amounts, portions) and group.end <= amounts.size
-  claim result.size
-    == sum_between(ceilings(portions), group.start, group.end)
-      - sum_between(amounts, group.start, group.end)
-  claim every position in result { is_waiting(position, group, portions, amounts) }
-  claim every position in group.start..group.end {
-    if is_waiting(position, group, portions, amounts) { result.has(position) }
+    // No earlier group reaches across an end of this one, so their balances tell what it has left.
+    prove balances[charge.start] - balances[charge.end]
+      == spare(charge, amounts, charges[..done], unpaid)
+    covered = Int(min(balances[charge.start] - balances[charge.end], charge.cost()))
+    balances[charge.start] -= covered
+    unpaid.push(Charge { ..charge, from: charge.from + covered })
   }
 
-  claim every index, later in result {
-    every before in 0..index {
-      result[before] != later and portions[result[before]].turn <= portions[later].turn
-    }
-  }
-
-  var queue = List<Size>()
-  for position in group.start..group.end {
-    invariant queue.all_distinct(each => each)
-    invariant every done in queue {
-      done < position and is_waiting(done, group, portions, amounts)
-    }
-
-    invariant every done in group.start..position {
-      if is_waiting(done, group, portions, amounts) { queue.has(done) }
-    }
-
-    portion = portions[position]
-    if amounts[position] == portion.units and not portion.is_whole { queue.push(position) }
-  }
-
-  queue.sort_by_int(position => portions[position].turn)
-  queue
+  unpaid
 }
 
 // The claims are written in these terms.
-
-// They have the same groups of payers, and each run of positions has the same cost of its own.
-pub spec fn are_pooled(groups: [Charge], charges: [Charge]) -> Bool {
-  cost_of(groups) == cost_of(charges)
-    and (every group in groups {
-      any charge in charges { have_same_payers(group, charge) }
-    })
-    and (every charge in charges {
-      any group in groups { have_same_payers(group, charge) }
-    })
-    and every start: Int {
-      every end: Int {
-        cost_within(groups, start, end) == cost_within(charges, start, end)
-      }
-    }
-}
 
 pub spec fn are_portions(portions: [Portion], shares: Shares) -> Bool {
   denominator = shares.denominator.value()
@@ -277,46 +219,115 @@ pub spec fn is_waiting(position: Int, group: Charge, portions: [Portion], amount
     and amounts[position] < portions[position].ceiling()
 }
 
-// The position is in the group, and nobody who's still waiting there has an earlier turn.
-pub spec fn had_turn(position: Int, group: Charge, portions: [Portion], amounts: [Int]) -> Bool {
-  is_payer(group, position) and position < portions.size and every other, portion in portions {
-    if is_waiting(other, group, portions, amounts) { portions[position].turn <= portion.turn }
+// The queue has each position once.
+pub spec fn lists_all(queue: [Size], count: Int) -> Bool {
+  (every position in 0..count { queue.has(position) }) and every turn, position in queue {
+    position < count and every before in 0..turn { queue[before] != position }
   }
 }
 
-// Each of the groups pays its own cost, and a share went up only for one that pays no more.
-pub spec fn covers(
-  amounts: [Int],
+// Nobody is ahead of someone who's earlier in the queue.
+pub spec fn is_by_turn(queue: [Size], shares: Shares, members: [Int]) -> Bool {
+  every turn, later in queue {
+    every before in 0..turn { not is_ahead_at(later, queue[before], shares, members) }
+  }
+}
+
+// Nobody in the group whose turn is before this one is still waiting.
+pub spec fn has_reached(
+  turn: Int,
+  queue: [Size],
+  group: Charge,
   portions: [Portion],
-  groups: [Charge],
-  charges: [Charge],
+  amounts: [Int],
 ) -> Bool {
+  every before, position in queue {
+    before >= turn or not is_waiting(position, group, portions, amounts)
+  }
+}
+
+// Each group pays its own cost, and a share went up only in its turn, for one that pays no more.
+pub spec fn covers(amounts: [Int], portions: [Portion], queue: [Size], charges: [Charge]) -> Bool {
   are_rounded(amounts, portions)
-    and (every group in groups { surplus(group, charges, amounts) >= 0 })
-    and every position, amount in amounts {
-      amount == portions[position].units or any group in groups {
-        surplus(group, charges, amounts) == 0 and had_turn(position, group, portions, amounts)
+    and lists_all(queue, portions.size)
+    and (every group in charges { surplus(group, charges, amounts) >= 0 })
+    and every turn, position in queue {
+      amounts[position] == portions[position].units or any group in charges {
+        surplus(group, charges, amounts) == 0
+          and is_payer(group, position)
+          and has_reached(turn, queue, group, portions, amounts)
       }
     }
 }
 
-pub spec fn is_topped_up(
-  before: [Int],
-  after: [Int],
+// The surplus that the group will have once the unpaid parts within it are made up.
+pub spec fn spare(group: Charge, amounts: [Int], charges: [Charge], unpaid: [Charge]) -> Int {
+  surplus(group, charges, amounts) + cost_within(unpaid, group.start, group.end)
+}
+
+// The unpaid parts are enough to cover each group, and one that has such a part needs all of it.
+pub spec fn are_shortfalls(unpaid: [Charge], amounts: [Int], charges: [Charge]) -> Bool {
+  unpaid.size == charges.size and every index, group in charges {
+    have_same_payers(unpaid[index], group)
+      and spare(group, amounts, charges, unpaid) >= 0
+      and (unpaid[index].from == unpaid[index].to or spare(group, amounts, charges, unpaid) == 0)
+  }
+}
+
+// That many members have had their turns. Nobody was passed over in a group that's still short, and
+// whoever went up did so in turn, for a group with nothing to spare.
+pub spec fn have_had_turns(
+  count: Int,
+  queue: [Size],
+  amounts: [Int],
   portions: [Portion],
-  group: Charge,
-  own_cost: Int,
+  charges: [Charge],
+  unpaid: [Charge],
 ) -> Bool {
-  paid = sum_between(after, group.start, group.end)
-  after.size == before.size
-    and are_rounded(after, portions)
-    and paid >= own_cost
-    and every position, amount in after {
-      amount == before[position]
-        or (amount > before[position]
-          and paid == own_cost
-          and had_turn(position, group, portions, after))
+  are_rounded(amounts, portions)
+    and lists_all(queue, portions.size)
+    and are_shortfalls(unpaid, amounts, charges)
+    and (every index, group in charges {
+      unpaid[index].from == unpaid[index].to or has_reached(count, queue, group, portions, amounts)
+    })
+    and every turn, position in queue {
+      amounts[position] == portions[position].units
+        or (turn < count and any group in charges {
+          spare(group, amounts, charges, unpaid) == 0
+            and is_payer(group, position)
+            and has_reached(turn, queue, group, portions, amounts)
+        })
     }
+}
+
+// From the position `first` on, the balances between groups are right, and none is below a later
+// one.
+spec fn are_balances(
+  balances: [i128],
+  first: Int,
+  amounts: [Int],
+  charges: [Charge],
+  unpaid: [Charge],
+) -> Bool {
+  end = amounts.size
+  first >= 0
+    and balances.size == end + 1
+    and (every position, balance in balances { 0 <= balance <= (end - position) * Int.max_value() })
+    and every position in first..=end {
+      if is_between_groups(position, charges) {
+        balances[position]
+            == sum_between(amounts, position, end)
+              - cost_within(charges, position, end)
+              + cost_within(unpaid, position, end)
+          and every later in position..=end {
+            if is_between_groups(later, charges) { balances[position] >= balances[later] }
+          }
+      }
+    }
+}
+
+spec fn is_between_groups(position: Int, charges: [Charge]) -> Bool {
+  every charge in charges { position <= charge.start or charge.end <= position }
 }
 
 // A share went up only for a group with no unit to spare, and after all who are ahead of it there.
@@ -334,14 +345,14 @@ pub spec fn are_in_turn(amounts: [Int], shares: Shares, charges: [Charge], membe
   }
 }
 
-spec fn is_up_at(position: Int, amounts: [Int], shares: Shares) -> Bool {
+pub spec fn is_up_at(position: Int, amounts: [Int], shares: Shares) -> Bool {
   0 <= position < amounts.size
     and position < shares.numerators.size
     and shares.denominator.value() > 0
     and amounts[position] > shares.numerators[position].value() / shares.denominator.value()
 }
 
-spec fn is_ahead_at(one: Int, other: Int, shares: Shares, members: [Int]) -> Bool {
+pub spec fn is_ahead_at(one: Int, other: Int, shares: Shares, members: [Int]) -> Bool {
   denominator = shares.denominator.value()
   denominator > 0
     and members.size == shares.numerators.size

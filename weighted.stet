@@ -420,15 +420,11 @@ pub fn WeightedSplit.rounded_shares(self) -> List<Int> {
 
   claim never panics except ["deep recursion"]
 
-  pools = rounding.pooled(@charges)
-
-  // Each group's exact shares cover its own cost, which pooling doesn't change.
+  // Each group's exact shares cover its own cost.
   proof weighing.shares_cover(@shares, @charges, @roll.weights)
-  proof covering.pooled_are_covered(@shares, @charges, pools)
-  amounts = rounding.round_by_group(@shares, pools, @roll.numbers)
+  amounts = rounding.round_by_group(@shares, @charges, @chains, @roll.numbers)
   by_number = [0] + @roll.positions[1..].map(position => amounts[position])
   proof weighing.members_pay_the_cost(@members, @roll, @charges, @shares)
-  proof covering.pooled_have_same_surplus(@charges, pools, amounts)
   proof total.is_same_by_place(@roll.numbers, @roll.positions, amounts, by_number)
   proof residents.others_cover_the_rest(@members, @roll, @charges, amounts, by_number)
   by_number

@@ -1,10 +1,11 @@
 // Why rounding group by group always has a fraction left to round up, and ends at the cost.
+import ../chains { skips_only_paid }
 import ../charges {
-  Charge, are_nested, are_widening, charged_for, cost_of, cost_within, have_same_payers, is_payer,
-  sum_between, surplus,
+  Charge, are_nested, cost_of, cost_within, is_payer, is_within, sum_between, surplus,
 }
 import ../rounding {
-  Portion, are_pooled, are_portions, can_pay, ceilings, covers, had_turn, is_topped_up,
+  Portion, are_in_turn, are_portions, can_pay, ceilings, covers, has_reached, have_had_turns,
+  is_ahead_at, is_by_turn, is_up_at, spare,
 }
 import ../shares { Shares }
 import ./nesting
@@ -44,9 +45,15 @@ pub proof fn groups_can_pay(shares: Shares, charges: [Charge], portions: [Portio
   }
 }
 
-pub proof fn adds_up(shares: Shares, charges: [Charge], portions: [Portion], amounts: [Int]) {
+pub proof fn adds_up(
+  shares: Shares,
+  charges: [Charge],
+  portions: [Portion],
+  queue: [Size],
+  amounts: [Int],
+) {
   require shares.cover(charges), are_portions(portions, shares), are_nested(charges)
-  require covers(amounts, portions, charges, charges)
+  require covers(amounts, portions, queue, charges)
   claim amounts.sum() == cost_of(charges)
 
   // It's no less, since the outermost groups have all the charges between them.
@@ -66,87 +73,97 @@ pub proof fn adds_up(shares: Shares, charges: [Charge], portions: [Portion], amo
   excess_of_run(amounts, shares.values(), 0, amounts.size, denominator)
 }
 
-pub proof fn pooled_are_covered(shares: Shares, charges: [Charge], groups: [Charge]) {
-  require shares.cover(charges), are_pooled(groups, charges)
-  claim shares.cover(groups)
-}
-
-pub proof fn pooled_have_same_surplus(charges: [Charge], groups: [Charge], amounts: [Int]) {
-  require are_pooled(groups, charges)
-  claim every charge in charges {
-    surplus(charge, groups, amounts) == surplus(charge, charges, amounts)
-  }
-
-  claim every group in groups {
-    any charge in charges {
-      have_same_payers(group, charge)
-        and surplus(charge, charges, amounts) == surplus(group, groups, amounts)
-    }
-  }
-
-  claim if every group in groups { surplus(group, groups, amounts) >= 0 } {
-    every charge in charges { surplus(charge, charges, amounts) >= 0 }
-  }
-}
-
-// The charges within a group are just those up to its own that start in it.
-pub proof fn own_cost_is_charged(charges: [Charge], index: Int, charged: [Int]) {
-  require are_nested(charges), are_widening(charges), 0 <= index < charges.size
-  require charges[index].end <= charged.size
-  require every position, part in charged { part == charged_for(charges[..index + 1], position) }
-
-  spec group = charges[index]
-  claim sum_between(charged, group.start, group.end) == cost_within(charges, group.start, group.end)
-  claim 0 <= cost_within(charges, group.start, group.end) <= cost_of(charges)
-  claim every part in charged { part >= 0 }
-
-  charged_between(charges[..index + 1], charged, group.start, group.end)
-}
-
-proof fn charged_between(charges: [Charge], charged: [Int], start: Int, end: Int) {
-  require 0 <= start <= end <= charged.size
-  require every position, part in charged { part == charged_for(charges, position) }
-  decreases end - start
-  claim sum_between(charged, start, end)
-    == charges.sum(charge => if start <= charge.start < end { charge.to - charge.from } else { 0 })
-
-  if start < end { charged_between(charges, charged, start, end - 1) }
-}
-
-// If a top-up gives an inner group a unit to spare, the outer group now needs those who went up.
+// The member whose turn it is pays a unit of the charge at `index`.
 pub proof fn one_more(
+  turn: Int,
+  queue: [Size],
   portions: [Portion],
   charges: [Charge],
   index: Int,
   before: [Int],
+  was_unpaid: [Charge],
   after: [Int],
+  unpaid: [Charge],
 ) {
-  require are_nested(charges), 0 <= index < charges.size
+  require are_nested(charges), 0 <= index < charges.size, 0 <= turn < queue.size
   require every charge in charges { charge.end <= portions.size }
-  require covers(before, portions, charges[..index], charges)
-  require is_topped_up(
-    before,
-    after,
-    portions,
-    charges[index],
-    cost_within(charges, charges[index].start, charges[index].end),
-  )
-  claim covers(after, portions, charges[..index + 1], charges)
+  require have_had_turns(turn, queue, before, portions, charges, was_unpaid)
+  require not portions[queue[turn]].is_whole, skips_only_paid(index, was_unpaid, queue[turn], 0)
+  require after == before.with_item_at(queue[turn], before[queue[turn]] + 1)
+  require was_unpaid[index].from < was_unpaid[index].to
+  require unpaid == was_unpaid.with_item_at(index, Charge {
+    ..was_unpaid[index],
+    from: was_unpaid[index].from + 1,
+  })
 
+  claim have_had_turns(turn + 1, queue, after, portions, charges, unpaid)
+
+  // That gives a unit to spare to just the member's groups that are inside the charge's.
   outer = charges[index]
-  prove every inner in charges[..index] {
-    surplus(inner, charges, after) == surplus(inner, charges, before)
-      or (surplus(inner, charges, after) > surplus(inner, charges, before)
-        and any position in inner.start..inner.end { after[position] != before[position] })
+  prove every group in charges {
+    spare(group, after, charges, unpaid)
+      == spare(group, before, charges, was_unpaid)
+        + Int(is_payer(group, queue[turn]) and not is_within(outer, group.start, group.end))
   }
 
-  // Whoever had a turn in an inner group still has, there or in the outer one.
-  prove every inner in charges[..index] {
-    every position in 0..after.size {
-      if had_turn(position, inner, portions, before) {
-        had_turn(position, inner, portions, after)
-          and (surplus(inner, charges, after) == surplus(inner, charges, before)
-            or (surplus(outer, charges, after) == 0 and had_turn(position, outer, portions, after)))
+  prove every inner, group in charges {
+    if is_payer(group, queue[turn]) and not is_within(outer, group.start, group.end) {
+      inner < index and is_within(group, outer.start, outer.end)
+    }
+  }
+
+  // Whoever went up for one of those is now needed by the outer group.
+  prove spare(outer, after, charges, unpaid) == 0
+    and has_reached(turn + 1, queue, outer, portions, after)
+}
+
+// A group that was still short would have all its shares rounded up, and those cover its cost.
+pub proof fn all_is_paid(
+  queue: [Size],
+  amounts: [Int],
+  portions: [Portion],
+  charges: [Charge],
+  unpaid: [Charge],
+) {
+  require have_had_turns(queue.size, queue, amounts, portions, charges, unpaid)
+  require every group in charges {
+    can_pay(group, portions, cost_within(charges, group.start, group.end))
+  }
+
+  claim covers(amounts, portions, queue, charges)
+
+  prove every index, rest in unpaid { rest.from == rest.to } by {
+    group = charges[index]
+    if rest.from < rest.to {
+      prove every position in group.start..group.end {
+        amounts[position] == portions[position].ceiling()
+      }
+
+      prove amounts[group.start..group.end] == ceilings(portions)[group.start..group.end]
+      prove cost_within(unpaid, group.start, group.end) > 0
+    }
+  }
+
+  prove every group in charges { cost_within(unpaid, group.start, group.end) == 0 }
+}
+
+// Whoever is ahead of a member who went up has a fraction too, and an earlier place in the queue.
+pub proof fn keeps_turns(
+  shares: Shares,
+  charges: [Charge],
+  members: [Int],
+  portions: [Portion],
+  queue: [Size],
+  amounts: [Int],
+) {
+  require are_portions(portions, shares), is_by_turn(queue, shares, members)
+  require covers(amounts, portions, queue, charges)
+  claim are_in_turn(amounts, shares, charges, members)
+
+  prove every turn, position in queue {
+    every other in 0..amounts.size {
+      if is_up_at(position, amounts, shares) and is_ahead_at(other, position, shares, members) {
+        not portions[other].is_whole and any before in 0..turn { queue[before] == other }
       }
     }
   }
