@@ -74,6 +74,7 @@ test "a plan for nobody takes only a grant of 0" {
 
 test "a member whose part is more than its share pays 0, and the others get the rest" {
   expect plan(2, star([1, 99])).after_grant(10) == [0, 0, 90]
+  expect split_tree(2, star([1, 99])).after_grant(10) == [0, 0, 90]
 
   // Member 2's part only becomes too large once member 1 is paid off.
   expect split_tree(3, star([1, 12, 99])).after_grant(30) == [0, 0, 0, 82]
@@ -90,4 +91,29 @@ test "if every whole part fits its share, the parts stand" {
   // units.
   split = plan_weighted(2, star([10, 20]), living([(0, 1), (1, 4), (2, 1)]))
   expect split.after_grant(2) == [0, 0, 9, 19]
+}
+
+test "listing a member at the source moves no unit of a grant between the others" {
+  links = star([100_000])
+  (last, first) = (living([(1, 16), (1, 3), (0, 1)]), living([(0, 1), (1, 16), (1, 3)]))
+  expect plan_weighted(1, links, last[..2]).after_grant(3) == [0, 84_208, 15_789]
+  for split in [plan_weighted(1, links, last), split_weighted_tree(1, links, last)] {
+    expect split.rounded_shares() == [0, 84_211, 15_789, 0]
+    expect split.after_grant(3) == [0, 84_208, 15_789, 0]
+  }
+
+  for split in [plan_weighted(1, links, first), split_weighted_tree(1, links, first)] {
+    expect split.after_grant(3) == [0, 0, 84_208, 15_789]
+  }
+}
+
+test "a member whose link is free moves no unit of a grant between the others" {
+  split = split_weighted_tree(2, star([100_000, 0]), living([(1, 16), (1, 3), (2, 1)]))
+  expect split.after_grant(3) == [0, 84_208, 15_789, 0]
+}
+
+test "if nobody pays, only a grant of 0 is taken" {
+  split = split_weighted_tree(1, star([100]), living([(0, 1), (0, 2)]))
+  expect split.cost == 0 and split.after_grant(0) == [0, 0, 0]
+  expect split.after_grant(1) fails :more_than_cost
 }
