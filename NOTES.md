@@ -1,7 +1,7 @@
 # Notes
 
 ## Open questions about the spec
-- What should happen when a member's part of a grant is more than its rounded share? With shares of 1 and 99, a grant of 10 in equal parts would leave -4 and 94, and a member at the source would be paid too. That breaks rules 3 and 13, so for now such a member pays 0 and the others get the rest of the grant, which leaves 0 and 90. README.md has the exact rule. The alternatives are to pay the difference out, or to refuse the grant.
+None.
 
 ## Rules that must always hold
 In `plan` and `split_tree`, each place but the source is one member of weight 1.
@@ -23,6 +23,7 @@ In `plan` and `split_tree`, each place but the source is one member of weight 1.
 15. What we have left to pay and the grant add up to exactly the network's cost.
 16. Nobody pays more with a grant than without it.
 17. Cheap or free links don't make rounding many times slower.
+18. A member whose rounded share is 0, wherever it lives, has no effect on how a grant is divided among the rest of us.
 
 ## Other rules
 - A pair that isn't listed can't be linked directly.
@@ -37,5 +38,6 @@ In `plan` and `split_tree`, each place but the source is one member of weight 1.
 - After a bad link, the refusals come in this order: the first bad member (for its place before its weight), a wild count, places that are cut off (junctions too), a plan's junctions or a tree's loop (even one that serves nobody), and a cost that's too large.
 - When shares are rounded, the largest fractions go up, and among equal ones, the lowest-numbered member's, wherever it lives. But a group that shares an item always covers the items that only its members share, so a smaller fraction in it may go up ahead of a larger one outside.
 - A planned network's bill has no items of zero. An existing tree's lists a free link too.
-- A member at the source counts when a grant is first divided, like anyone else. If every whole part then fits its share, those parts stand, even if one was more than its share before it was rounded down.
+- If every whole part of a grant fits its share, those parts stand, even if one was more than its share before it was rounded down.
+- Rounding a grant may leave a smaller household a unit more to pay than a larger one at its place.
 - Each grant is divided afresh, so a slightly larger one can leave a member a unit more to pay than a smaller one did.

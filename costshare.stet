@@ -417,12 +417,23 @@ pub fn Split.after_grant(self, grant: Int) -> List<Int> fails GrantProblem {
   }
 
   // Each member's part comes off its share if they all fit, and in any case nobody is favored.
+  // Only those who have something to pay count.
   claim if succeeds {
-    grants.follows_rule(result, grant, @rounded_shares(), @weights())
+    grants.follows_rule(
+      result,
+      grant,
+      @rounded_shares(),
+      grants.of_payers(@weights(), @rounded_shares()),
+    )
   }
 
   claim if succeeds {
-    grants.is_in_proportion(result, grant, @rounded_shares(), @weights())
+    grants.is_in_proportion(
+      result,
+      grant,
+      @rounded_shares(),
+      grants.of_payers(@weights(), @rounded_shares()),
+    )
   }
 
   claim never panics except ["deep recursion"]

@@ -32,8 +32,13 @@ pub fn take_off(grant: Int, shares: [Int], weights: [Int]) -> List<Int> fails Gr
     result.sum() + grant == shares.sum() and fit_in(result, shares)
   }
 
-  claim if succeeds { follows_rule(result, grant, shares, weights) }
-  claim if succeeds { is_in_proportion(result, grant, shares, weights) }
+  claim if succeeds {
+    follows_rule(result, grant, shares, of_payers(weights, shares))
+  }
+
+  claim if succeeds {
+    is_in_proportion(result, grant, shares, of_payers(weights, shares))
+  }
 
   if grant < 0 { fail :negative }
   if grant > shares.sum() { fail :more_than_cost }
@@ -166,6 +171,12 @@ fn total_of(weights: [Int]) -> i128 {
 // Each amount is from 0 to its member's share.
 pub spec fn fit_in(amounts: [Int], shares: [Int]) -> Bool {
   amounts.size == shares.size and every member, amount in amounts { 0 <= amount <= shares[member] }
+}
+
+// The weights, with 0 for each member who has nothing to pay.
+pub spec fn of_payers(weights: [Int], shares: [Int]) -> [Int] {
+  range_list(0, weights.size)
+    .map(member => if shares.get(member) == 0 { 0 } else { weights.get(member) else 0 })
 }
 
 // If the grant's whole parts all fit their shares, they're just what comes off.

@@ -1,7 +1,9 @@
 // Takes grants of every size off generated networks.
-import costshare { WeightedSplit, plan, plan_weighted, split_tree, split_weighted_tree }
+import costshare {
+  Link, Member, WeightedSplit, plan, plan_weighted, split_tree, split_weighted_tree,
+}
 import random
-import ./helpers { Census, Town }
+import ./helpers { Census, Town, link }
 import ./model
 
 // Small grants tend to fit every share, and large ones to pay some members off.
@@ -50,6 +52,37 @@ test "the cost is met, and nobody pays more or is paid" (town: Town, census: Cen
       left = split.after_grant(grant)
       expect left.sum() + grant == split.cost
       for member, share in shares { expect 0 <= left[member] <= share }
+    }
+  }
+}
+
+test "a member who pays nothing changes what nobody else has left to pay" (
+  town: Town,
+  census: Census,
+  seed: u64,
+) {
+  count = town.member_count()
+  (members, tree, offers) =
+    (census.everywhere(count).filter(member => member.place != 0), town.tree(), town.offers())
+
+  // The newcomer lives at the source or beyond a free link, and has any weight and any number.
+  var rng = random.new(seed), more = copy members
+  place = each(0, count + 1)
+  free: List<Link> = if place == 0 { [] } else { [link(0, place, 0)] }
+  at = rng.between(0, members.size)
+  more.insert(at, Member { place, weight: 1 + (rng.below(1_000_000) >> rng.below(20)) })
+
+  for (before, after) in [
+    (plan_weighted(count, offers, members), plan_weighted(count + free.size, offers + free, more)),
+    (
+      split_weighted_tree(count, tree, members),
+      split_weighted_tree(count + free.size, tree + free, more),
+    ),
+  ] {
+    for grant in grants_up_to(before.cost, seed) {
+      var expected = before.after_grant(grant)
+      expected.insert(at + 1, 0)
+      expect after.after_grant(grant) == expected
     }
   }
 }
