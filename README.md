@@ -130,9 +130,9 @@ fn main() {
 }
 ```
 
-The grant is divided in proportion to the members' weights, or equally if there's no list of members, and each part comes off its member's rounded share. Each part is rounded down, and the units left over go one each to the largest fractions. Among equal fractions the larger rounded share comes first, and then the lowest number.
+A member whose rounded share is 0, at the source or anywhere else, takes no part, and its weight doesn't count. The grant is divided among the others in proportion to their weights, or equally if there's no list of members, and each part comes off its member's rounded share. Each part is rounded down, and the units left over go one each to the largest fractions. Among equal fractions the larger rounded share comes first, and then the lowest number.
 
-**Nobody is left with less than 0 to pay.** Above, half of 120 is more than member 1's share. If any whole part is too large like that, everyone whose exact part covers their share pays 0, and what remains of the grant is divided among the others by the same rule. That's repeated until the parts fit. So a member at the source always pays 0, and the whole grant goes toward the network.
+**Nobody is left with less than 0 to pay.** Above, half of 120 is more than member 1's share. If any whole part is too large like that, everyone whose exact part covers their share pays 0, and what remains of the grant is divided among the others by the same rule. That's repeated until the parts fit. So nobody is paid out, and the whole grant goes toward the network.
 
 It fails with a `GrantProblem`, which is `negative`, or `more_than_cost` if the grant exceeds `split.cost`. Idle links don't count toward that. A call takes the time of `rounded_shares`, and up to about 0.6 s more for a million members.
 
@@ -196,6 +196,7 @@ After `split_weighted_tree`:
 For `after_grant`, on any split:
 - What's left to pay and the grant add up to exactly the cost.
 - Nobody pays more than their rounded share, or less than 0.
+- The weight of a member whose rounded share is 0 makes no difference to what anyone has left to pay. The parts below are worked out without such members.
 - If every whole part fits its member's rounded share, just those parts come off, with the units left over given out as described.
 - Whether or not they fit, a member who still has something to pay gets at least its part of the grant, rounded down. Nobody gets more for each unit of weight than that member does, apart from rounding, which moves each one's part by less than a unit.
 - Every grant from 0 to the cost is accepted, and any other is refused for the right reason.
@@ -217,7 +218,7 @@ The main claims are in costshare.stet and weighted.stet, and those about several
 - That the time per member of `plan`, `split_tree` and their results doesn't grow much with the network, if its bills stay short (test/growth.stet).
 - That cheap or free links make rounding at most twice as slow as dear ones, on streets, mains and random trees of 12,000 to 40,000 members (test/cheap_links.stet).
 - That the whole of a call with a wild count takes no memory, and ends at once even for a trillion places.
-- When a grant has to be divided again, just which members get the units left over.
+- When a grant has to be divided again, just which members get the units left over, and that listing one more member who pays nothing moves none of them.
 - Which fault is named if one link has several.
 - That `gcd` is right and that `to_float` gives the nearest float, on generated fractions of some hundreds of digits.
 - How a `Fraction`, a `Problem`, a `WeightedProblem` or a `GrantProblem` is printed, and the demo.

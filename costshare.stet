@@ -404,7 +404,7 @@ pub fn Split.rounded_shares(self) -> List<Int> {
 // Returns what each member has left to pay after a grant, listed as `rounded_shares` is. The grant
 // comes off the rounded shares in equal, whole parts, and the units left over go to the largest
 // shares, and then to the lowest numbers. Nobody is paid: if a part is more than its share, that
-// member pays 0, and the others get the rest.
+// member pays 0, and the others get the rest. A member whose rounded share is 0 takes no part.
 pub fn Split.after_grant(self, grant: Int) -> List<Int> fails GrantProblem {
   // Every grant from 0 to the cost is accepted, and no other.
   claim if grant < 0 { fails :negative }

@@ -17,7 +17,7 @@ GrantProblem is Shown {
 // What's left of a grant, and who shares it. A member who's paid off has a share and a weight of 0.
 type Pool { amount: Int, shares: List<Int>, weights: List<Int> }
 
-// Returns what's left of each share.
+// Returns what's left of each share. A member whose share is 0 takes no part.
 pub fn take_off(grant: Int, shares: [Int], weights: [Int]) -> List<Int> fails GrantProblem {
   proved require are_weighed(shares, weights) and shares.sum() <= Int.max_value()
   claim if grant < 0 {
@@ -42,6 +42,19 @@ pub fn take_off(grant: Int, shares: [Int], weights: [Int]) -> List<Int> fails Gr
 
   if grant < 0 { fail :negative }
   if grant > shares.sum() { fail :more_than_cost }
+
+  counted =
+    List.filled_by(weights.size, member => if shares[member] == 0 { 0 } else { weights[member] })
+  prove counted == of_payers(weights, shares)
+  spread(grant, shares, counted)
+}
+
+// Divides the grant by these weights until its parts fit, and returns what's left of each share.
+fn spread(grant: Int, shares: [Int], weights: [Int]) -> List<Int> {
+  proved require are_weighed(shares, weights) and 0 <= grant <= shares.sum() <= Int.max_value()
+  claim result.sum() + grant == shares.sum() and fit_in(result, shares)
+  claim follows_rule(result, grant, shares, weights)
+  claim is_in_proportion(result, grant, shares, weights)
 
   var pool = Pool { amount: grant, shares, weights }
   while pool.amount > 0 {

@@ -1,6 +1,9 @@
 // Rules about several calls of the package. This file is only here for its proofs.
 import ./bills
-import ./costshare { Item, Link, Member, Split, plan, plan_weighted, split_weighted_tree }
+import ./costshare {
+  Item, Link, Member, Split, WeightedSplit, plan, plan_weighted, split_weighted_tree,
+}
+import ./grants
 import ./network { can_be_built, is_renumbering, price_of, reaches, renumbered, stands_for }
 import ./proofs/equals
 import ./proofs/residents { paid_by_users }
@@ -139,4 +142,24 @@ spec fn paid_toward(items: [Item], link: Link, denominator: Int) -> Int {
 proof fn lines_pay_the_same(items: [Item], link: Link, denominator: Int) {
   claim paid_toward(items, link, denominator)
     == bills.toward(items.map(item => item.line()), link, denominator)
+}
+
+// However often a grant has to be divided, the weights of those who pay nothing play no part.
+pub proof fn grant_ignores_nonpayers(
+  one: WeightedSplit,
+  other: WeightedSplit,
+  shares: List<Int>,
+  grant: Int,
+) {
+  require one.rounded_shares() returns _ and one.rounded_shares() == shares
+  require other.rounded_shares() returns _ and other.rounded_shares() == shares
+  require every member, share in shares {
+    share == 0 or one.weights().get(member) == other.weights().get(member)
+  }
+
+  claim if one.after_grant(grant) returns left and other.after_grant(grant) returns other_left {
+    left == other_left
+  }
+
+  prove grants.of_payers(one.weights(), shares) == grants.of_payers(other.weights(), shares)
 }

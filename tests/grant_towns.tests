@@ -16,7 +16,7 @@ fn grants_up_to(cost: Int, seed: u64) -> List<Int> {
 fn splits(town: Town, census: Census) -> List<WeightedSplit> {
   count = town.member_count()
 
-  // A member at the source has room for no part at all, so one split has nobody there.
+  // A member at the source takes no part in a grant, so one split has nobody there.
   away_from_source = census.everywhere(count).filter(member => member.place != 0)
   [
     plan_weighted(count, town.offers(), away_from_source),

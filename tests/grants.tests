@@ -84,13 +84,16 @@ test "a member at the source pays 0 and is paid nothing" {
   split = plan_weighted(1, star([90]), living([(0, 5), (1, 2), (1, 1)]))
   expect split.after_grant(30) == [0, 0, 40, 20]
   expect split.after_grant(1) == [0, 0, 59, 30]
+
+  // Its weight doesn't count, so the parts are 8/5 and 2/5.
+  uneven = plan_weighted(2, star([10, 20]), living([(0, 1), (1, 4), (2, 1)]))
+  expect uneven.after_grant(2) == [0, 0, 8, 20]
 }
 
 test "if every whole part fits its share, the parts stand" {
-  // The parts are 1/3, 4/3 and 1/3. Without the member at the source, member 2 would get both
-  // units.
-  split = plan_weighted(2, star([10, 20]), living([(0, 1), (1, 4), (2, 1)]))
-  expect split.after_grant(2) == [0, 0, 9, 19]
+  // The parts are 4/3, 16/3 and 4/3. If member 1 were paid off first, member 2 would get 6.
+  split = plan_weighted(3, star([1, 10, 20]), living([(1, 1), (2, 4), (3, 1)]))
+  expect split.after_grant(8) == [0, 0, 5, 18]
 }
 
 test "listing a member at the source moves no unit of a grant between the others" {
@@ -110,6 +113,12 @@ test "listing a member at the source moves no unit of a grant between the others
 test "a member whose link is free moves no unit of a grant between the others" {
   split = split_weighted_tree(2, star([100_000, 0]), living([(1, 16), (1, 3), (2, 1)]))
   expect split.after_grant(3) == [0, 84_208, 15_789, 0]
+}
+
+test "a member whose share is rounded down to 0 takes no part either" {
+  split = plan_weighted(1, star([1000]), living([(1, 1), (1, 10_000), (1, 40_000), (1, 10_000)]))
+  expect split.rounded_shares() == [0, 0, 167, 666, 167]
+  expect split.after_grant(2) == [0, 0, 167, 664, 167]
 }
 
 test "if nobody pays, only a grant of 0 is taken" {
