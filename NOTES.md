@@ -27,7 +27,7 @@ In `plan` and `split_tree`, each place but the source is one member of weight 1.
 
 ## Other rules
 - A pair that isn't listed can't be linked directly.
-- Two members are in identical positions if they're offered the same prices to every other place, or more widely, if a renumbering that keeps all prices and weights would put one in the other's place, as on a ring. In an existing tree only its links count, so it's two members who hang off the same place at the same price and feed nobody, or who are in the same place on two identical branches.
+- Two members are in identical positions only if the weights of those who live at their two places match, in a plan or a tree. In a plan, those places must also be offered the same prices to every other place, or more widely, a renumbering that keeps all prices and weights must turn one into the other, as on a ring. In an existing tree only its links count, so they must hang off the same place at the same price and feed nobody, or be the same place on two branches that have the same prices and weights.
 - A link with nobody downstream is idle. It's on no bill, and isn't among the network's links.
 - The source is never a junction, whether or not anyone lives there.
 - Rounded shares keep rules 2, 3 and 4, which come before rule 5. So equal members' rounded amounts may be a unit apart.

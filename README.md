@@ -213,7 +213,7 @@ The main claims are in costshare.stet and weighted.stet, and those about several
 ## What's only tested
 - Which link is built in a tie.
 - In an existing tree, that members on two identical branches pay the same, and that a branch's rounded shares cover its links. Both follow from what's proved about the bills, but neither has a claim.
-- With a list of members: that a plan builds the same links as `plan`, the order of the network's links and of a tree's bill, and that members on two identical branches of a tree pay the same.
+- With a list of members: that a plan builds the same links as `plan`, the order of the network's links and of a tree's bill, and that members on two branches of a tree with the same prices and weights pay the same.
 - That with one member of weight 1 at each place, in order, the links, shares, items and rounded shares are those of `plan` and `split_tree`.
 - That the time per member of `plan`, `split_tree` and their results doesn't grow much with the network, if its bills stay short (test/growth.stet).
 - That cheap or free links make rounding at most twice as slow as dear ones, on streets, mains and random trees of 12,000 to 40,000 members (test/cheap_links.stet).

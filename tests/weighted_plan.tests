@@ -1,4 +1,4 @@
-import costshare { Link, plan, plan_weighted }
+import costshare { Fraction, Link, plan, plan_weighted }
 import ./helpers { item, link, living, road, weighted_shares }
 
 const village: List<Link> = [link(0, 1, 100), link(0, 3, 120), link(1, 2, 30), link(2, 3, 10)]
@@ -57,3 +57,8 @@ test "a junction is refused before a cost is" {
 
 expect plan_weighted(0, [], []).cost == 0
 expect plan_weighted(0, [], living([(0, 1)])).items(1).is_empty()
+
+test "places with the same prices aren't identical if their weights differ" {
+  (links, members) = ([link(0, 1, 100), link(0, 2, 100)], living([(1, 1), (2, 4)]))
+  expect weighted_shares(plan_weighted(2, links, members)) == [Fraction(100), Fraction(100)]
+}
