@@ -38,14 +38,14 @@ Picture a price that rises from 0, with each link built as the price reaches it,
 
 Prices are whole numbers of any unit, such as cents. `plan` and `split_tree` fail with a `Problem` if a link has an unknown end, the same place at both ends or a negative price, if somebody can't be connected, or if the cost doesn't fit in an Int. `split_tree` also refuses a loop. If links were left out, `cut_off` names everyone who has no way to the source. Only a member count that exceeds the number of links by more than 10,000 gets `too_few_links`, which names nobody. Asking `share` or `items` about a number that isn't a member's panics, and so does making a `Fraction` with a negative part or a denominator of 0.
 
-Planning for 2,000 members with every pair priced takes about 0.3 s. Any network with groups of many different sizes has long fractions, and its memory can grow with the square of its size. Reading everyone's exact share or bill then takes far longer than planning does.
+Planning for 2,000 members with every pair priced takes about 0.3 s. Any network with groups of many different sizes has long fractions, and its memory can grow with the square of its size. Reading everyone's exact share or bill then takes far longer than planning does. Rounding's time goes with that memory, and cheap or free links don't slow it down.
 
 | Network | `plan` | `rounded_shares` | Every `share` | Every `items` | Memory |
 |-|-|-|-|-|-|
-| A street of 5,000 | 20 ms | 20 ms | 0.4 s | 1 s | 15 MB |
-| A grid of 10,000 | 20 ms | 20 ms | 0.2 s | 0.2 s | 15 MB |
-| A street of 30,000 | 0.7 s | 0.7 s | 1 min | 45 s | 320 MB |
-| A grid of 100,000 | 1.3 s | 3.5 s | 1.5 min | 40 s | 860 MB |
+| A street of 5,000 | 20 ms | 10 ms | 0.4 s | 1 s | 15 MB |
+| A grid of 10,000 | 20 ms | 10 ms | 0.2 s | 0.2 s | 15 MB |
+| A street of 30,000 | 0.7 s | 0.2 s | 1 min | 45 s | 320 MB |
+| A grid of 100,000 | 1.3 s | 0.7 s | 1.5 min | 40 s | 860 MB |
 
 ## Households, weights and junctions
 `plan` and `split_tree` take every place but the source for one paying member. If your line has tees where nobody lives, buildings with several households or a farm that counts for three houses, use the calls below. They take the number of places besides the source, the links, and a list of members, who are numbered from 1 in its order. Each `Member` has a `place` and a whole `weight` from 1 to 1,000,000. Several may live at one place, and one at the source pays 0 and has an empty bill. Any other place where nobody lives is a junction.
