@@ -101,7 +101,27 @@ Both calls return a `WeightedSplit`, or fail with the first `WeightedProblem` th
 5. `has_junctions` in a plan, with all of them in rising order, or `closes_loop` in a tree, even if the loop serves nobody.
 6. `cost_too_large`. Idle links don't count toward it.
 
-Large weights make for longer fractions, so prefer 1, 2 and 3 to measurements such as square feet if you'll read every exact share. These are for 5,000 members with random weights, each at a place of its own:
+### Memory and time with weights
+**Many different weights can take gigabytes, even if you never read an exact share.** So prefer a few small ones, such as 1, 2 and 3, to measurements such as square feet.
+
+A split keeps every share over one denominator: the least common multiple of the total weights of the groups that share an item, including a member who pays one alone. Each different total can lengthen it, and every member who pays holds a number that long, even if its share is whole. So memory grows with **the number of members times the number of different totals**, and twice the members can take four times as much. With weights up to 1,000,000, allow about 5 bytes for each member and total. The split holds about half of that, and `rounded_shares` or `after_grant` takes the rest while it runs.
+
+This is the peak for splitting and rounding, with random weights and one member at each place:
+
+| Network | Weights | 10,000 members | 40,000 | 100,000 |
+|-|-|-|-|-|
+| A link to the source for each, as a tree | 1 to 5 | 15 MB | 15 MB | 45 MB |
+| A link to the source for each, as a tree | 500 to 5,000 | 25 MB | 100 MB | 250 MB |
+| A link to the source for each, as a tree | 1 to 1,000,000 | 180 MB | 1.9 GB | 9 GB |
+| A grid, planned | 1 to 5 | 15 MB | 200 MB | 1.2 GB |
+| A grid, planned | 500 to 5,000 | 80 MB | 900 MB | 3.3 to 4.6 GB |
+| A grid, planned | 1 to 1,000,000 | 370 MB | 4.5 GB | 22 GB |
+| A street, as a tree | 1 to 5 | 65 MB | 1 GB | 6 GB |
+| A street, as a tree | 500 to 5,000 | 300 MB | 4.6 GB | 28 GB (estimated) |
+
+A street has a different total at every link, whatever the weights. A plan's groups depend on its prices, so another grid of the same size can take half or twice as much.
+
+Long fractions also make exact shares slow to read. These times are for 5,000 members with random weights, each at a place of its own:
 
 | Network | Weights up to | The call | `rounded_shares` | Every `share` | Every `items` | Memory |
 |-|-|-|-|-|-|-|
