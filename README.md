@@ -190,6 +190,8 @@ If the links are all good, the member count isn't wild and somebody has no way t
 
 `plan` and `split_tree` come to an end, and no index or sum in the package goes out of range. Those two and `rounded_shares` never panic, unless memory or stack runs out.
 
+**Even so, a caller under `must not panic` can't be released.** Stet rejects its calls to plan or split a network, with or without weights, and to `rounded_shares` and `after_grant`. Use `must only panic explicitly`, under which they all pass.
+
 A `Fraction`'s `add` and `compare` are exact at any size, and fractions that are `==` are the same amount.
 
 ### With a list of members
@@ -201,7 +203,7 @@ For both `plan_weighted` and `split_weighted_tree`:
 - The rounded shares follow the three rules for rounding above. A tie goes by a member's number, and not by its place.
 - A call is refused only for one of the six reasons in its list, and only if none before it applies. The link, member or places that it names are the right ones. A bad link or member, a wild count, a place that's cut off, a plan's junction and a tree's loop are never accepted.
 - A wild count is refused before the search for what's connected begins, and checking the links, the members and the count allocates no memory.
-- Both calls come to an end. They and `rounded_shares` never panic, unless memory or stack runs out, or the weights add up to more than an Int holds, which takes over 9 trillion members.
+- Both calls come to an end. They and `rounded_shares` never panic, unless memory or stack runs out, or the weights add up to more than an Int holds, which takes over 9 trillion members. As above, a caller can use `must only panic explicitly`, but not `must not panic`.
 
 After `plan_weighted`:
 - The links were all on offer, and connect every place to the source.
@@ -220,7 +222,7 @@ For `after_grant`, on any split:
 - If every whole part fits its member's rounded share, just those parts come off, with the units left over given out as described.
 - Whether or not they fit, a member who still has something to pay gets at least its part of the grant, rounded down. Nobody gets more for each unit of weight than that member does, apart from rounding, which moves each one's part by less than a unit.
 - Every grant from 0 to the cost is accepted, and any other is refused for the right reason.
-- The call comes to an end, and never panics, unless memory or stack runs out.
+- The call comes to an end, and never panics, unless memory or stack runs out. As above, a caller can use `must only panic explicitly`, but not `must not panic`.
 
 ### Where the proofs stop
 - They rely on the claims of Stet's standard library and of `big`, and on some code there that isn't proved.
