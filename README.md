@@ -218,7 +218,7 @@ After `split_weighted_tree`:
 For `after_grant`, on any split:
 - What's left to pay and the grant add up to exactly the cost.
 - Nobody pays more than their rounded share, or less than 0.
-- The weight of a member whose rounded share is 0 makes no difference to what anyone has left to pay. The parts below are worked out without such members.
+- Given the rounded shares, the weight of a member whose share is 0 makes no difference to what anyone has left to pay. The parts below are worked out without such members.
 - If every whole part fits its member's rounded share, just those parts come off, with the units left over given out as described.
 - Whether or not they fit, a member who still has something to pay gets at least its part of the grant, rounded down. Nobody gets more for each unit of weight than that member does, apart from rounding, which moves each one's part by less than a unit.
 - Every grant from 0 to the cost is accepted, and any other is refused for the right reason.

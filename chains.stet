@@ -58,6 +58,8 @@ pub fn Chains.first_unpaid(edit self, position: Size, unpaid: [Charge]) -> Size?
   var index = @first[position]
   while index < unpaid.size {
     decreases unpaid.size - index
+
+    // All of the position's charges before this one are paid.
     invariant @skip_only_paid(unpaid) and skips_only_paid(index, unpaid, position, 0)
 
     if unpaid[index].cost() > 0 { return index }

@@ -45,7 +45,6 @@ pub fn take_off(grant: Int, shares: [Int], weights: [Int]) -> List<Int> fails Gr
 
   counted =
     List.filled_by(weights.size, member => if shares[member] == 0 { 0 } else { weights[member] })
-  prove counted == of_payers(weights, shares)
   spread(grant, shares, counted)
 }
 

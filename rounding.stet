@@ -3,7 +3,8 @@
 // A group is the payers of a charge, and its own cost is that of all the charges that nobody else
 // shares. If a group paid less than that, the others would pay the rest, and could do better alone.
 // So every share is rounded down, and then each group, from the innermost outward, makes up what
-// it's short by rounding up its largest fractions.
+// it's short by rounding up its largest fractions. For speed, the code gets the same result by
+// going through the members once, from the largest fraction down.
 import big { Nat }
 import ./chains { Chains }
 import ./charges {
@@ -345,14 +346,14 @@ pub spec fn are_in_turn(amounts: [Int], shares: Shares, charges: [Charge], membe
   }
 }
 
-pub spec fn is_up_at(position: Int, amounts: [Int], shares: Shares) -> Bool {
+spec fn is_up_at(position: Int, amounts: [Int], shares: Shares) -> Bool {
   0 <= position < amounts.size
     and position < shares.numerators.size
     and shares.denominator.value() > 0
     and amounts[position] > shares.numerators[position].value() / shares.denominator.value()
 }
 
-pub spec fn is_ahead_at(one: Int, other: Int, shares: Shares, members: [Int]) -> Bool {
+spec fn is_ahead_at(one: Int, other: Int, shares: Shares, members: [Int]) -> Bool {
   denominator = shares.denominator.value()
   denominator > 0
     and members.size == shares.numerators.size

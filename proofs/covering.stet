@@ -5,7 +5,7 @@ import ../charges {
 }
 import ../rounding {
   Portion, are_in_turn, are_portions, can_pay, ceilings, covers, has_reached, have_had_turns,
-  is_ahead_at, is_by_turn, is_up_at, spare,
+  is_by_turn, spare,
 }
 import ../shares { Shares }
 import ./nesting
@@ -58,15 +58,12 @@ pub proof fn adds_up(
 
   // It's no less, since the outermost groups have all the charges between them.
   nesting.chosen_are_covered(charges, amounts, _ => true, 0, amounts.size)
-  prove amounts.sum() >= cost_of(charges)
 
   // It's no more, since whoever went up is in a group that pays no more than its exact shares.
   denominator = shares.denominator.value()
   over = excesses(amounts, shares.values(), denominator)
   prove every group in charges {
     if surplus(group, charges, amounts) == 0 { sum_between(over, group.start, group.end) <= 0 }
-  } by {
-    excess_of_run(amounts, shares.values(), group.start, group.end, denominator)
   }
 
   nesting.excess_is_offset(charges, over, 0, amounts.size)
@@ -106,12 +103,6 @@ pub proof fn one_more(
         + Int(is_payer(group, queue[turn]) and not is_within(outer, group.start, group.end))
   }
 
-  prove every inner, group in charges {
-    if is_payer(group, queue[turn]) and not is_within(outer, group.start, group.end) {
-      inner < index and is_within(group, outer.start, outer.end)
-    }
-  }
-
   // Whoever went up for one of those is now needed by the outer group.
   prove spare(outer, after, charges, unpaid) == 0
     and has_reached(turn + 1, queue, outer, portions, after)
@@ -138,13 +129,8 @@ pub proof fn all_is_paid(
       prove every position in group.start..group.end {
         amounts[position] == portions[position].ceiling()
       }
-
-      prove amounts[group.start..group.end] == ceilings(portions)[group.start..group.end]
-      prove cost_within(unpaid, group.start, group.end) > 0
     }
   }
-
-  prove every group in charges { cost_within(unpaid, group.start, group.end) == 0 }
 }
 
 // Whoever is ahead of a member who went up has a fraction too, and an earlier place in the queue.
@@ -159,12 +145,4 @@ pub proof fn keeps_turns(
   require are_portions(portions, shares), is_by_turn(queue, shares, members)
   require covers(amounts, portions, queue, charges)
   claim are_in_turn(amounts, shares, charges, members)
-
-  prove every turn, position in queue {
-    every other in 0..amounts.size {
-      if is_up_at(position, amounts, shares) and is_ahead_at(other, position, shares, members) {
-        not portions[other].is_whole and any before in 0..turn { queue[before] == other }
-      }
-    }
-  }
 }
