@@ -1,5 +1,5 @@
 import costshare { GrantProblem, Link, plan, plan_weighted, split_tree, split_weighted_tree }
-import ./helpers { link, living, road, shares }
+import ./helpers { link, living, road, shares, weighted_shares }
 
 const village: List<Link> = [link(0, 1, 100), link(0, 3, 120), link(1, 2, 30), link(2, 3, 10)]
 
@@ -125,4 +125,22 @@ test "if nobody pays, only a grant of 0 is taken" {
   split = split_weighted_tree(1, star([100]), living([(0, 1), (0, 2)]))
   expect split.cost == 0 and split.after_grant(0) == [0, 0, 0]
   expect split.after_grant(1) fails :more_than_cost
+}
+
+test "a larger grant can leave a member a unit more to pay" {
+  split = split_weighted_tree(1, star([1400]), living([(1, 6), (1, 6), (1, 2)]))
+  expect split.rounded_shares() == [0, 600, 600, 200]
+  expect split.after_grant(10) == [0, 596, 596, 198]
+  expect split.after_grant(11) == [0, 595, 595, 199]
+}
+
+test "a grant can leave a smaller household more to pay than a larger one" {
+  split = split_weighted_tree(1, star([2]), living([(1, 5), (1, 4)]))
+  expect "{weighted_shares(split)}" == "[10/9, 8/9]"
+  expect split.rounded_shares() == [0, 1, 1]
+  expect split.after_grant(1) == [0, 0, 1]
+}
+
+test "when a grant is divided again, the odd unit goes to the larger share" {
+  expect split_tree(3, star([1, 50, 60])).after_grant(12) == [0, 0, 45, 54]
 }

@@ -1,4 +1,4 @@
-import costshare { Fraction, Item, plan }
+import costshare { Fraction, Item, plan, split_tree }
 import ./helpers { Sketch, link }
 import ./model
 
@@ -49,4 +49,13 @@ test "a link is paid for in full, and only by members who use it" (sketch: Sketc
 
     expect paid == Fraction(built.price)
   }
+}
+
+test "a free link is on a tree's bills, but not on a plan's" {
+  links = [link(0, 1, 0), link(1, 2, 8)]
+  free = Item { link: links[0], from: 0, to: 0, payer_count: 2, amount: Fraction(0) }
+  own = Item { link: links[1], from: 0, to: 8, payer_count: 1, amount: Fraction(8) }
+  (existing, planned) = (split_tree(2, links), plan(2, links))
+  expect existing.items(1) == [free] and existing.items(2) == [own, free]
+  expect planned.items(1).is_empty() and planned.items(2) == [own]
 }

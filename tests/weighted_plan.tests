@@ -62,3 +62,12 @@ test "places with the same prices aren't identical if their weights differ" {
   (links, members) = ([link(0, 1, 100), link(0, 2, 100)], living([(1, 1), (2, 4)]))
   expect weighted_shares(plan_weighted(2, links, members)) == [Fraction(100), Fraction(100)]
 }
+
+test "a bill names a link once for each group that pays toward it" {
+  offers = [link(1, 2, 8), link(0, 2, 20), link(0, 1, 20), link(2, 1, 4)]
+  split = plan_weighted(2, offers, living([(1, 1), (2, 3)]))
+  expect split.links == [link(0, 2, 20), link(2, 1, 4)] and split.cost == 24
+  expect "{weighted_shares(split)}" == "[8, 16]"
+  expect split.items(2)
+    == [item(link(0, 2, 20), (0, 4), 1, 3, 4), item(link(0, 2, 20), (4, 20), 2, 4, 12)]
+}

@@ -84,3 +84,24 @@ test "a cost is too large only if the links in use make it so" {
   expect split_weighted_tree(2, links, living([(1, 1)])).cost == Int.max_value()
   expect split_weighted_tree(2, links, living([(2, 1)])) fails :cost_too_large
 }
+
+test "multiplying all the weights changes only the items' total weights" {
+  split = split_weighted_tree(4, road, living([(4, 300_000), (3, 100_000), (4, 200_000)]))
+  expect "{weighted_shares(split)}" == "[98, 80/3, 196/3]"
+  expect split.rounded_shares() == [0, 98, 27, 65]
+  expect split.after_grant(10) == [0, 93, 25, 62]
+  expect split.items(2).map(line => (line.total_weight, line.amount))
+    == [(100_000, Fraction(10)), (600_000, Fraction(50, 3))]
+}
+
+test "a tee that cuts a link in two changes no share, and each half has an item" {
+  links = [link(0, 5, 70), link(5, 1, 30)] + road[1..]
+  split = split_weighted_tree(5, links, living([(4, 3), (3, 1), (4, 2)]))
+  expect "{weighted_shares(split)}" == "[98, 80/3, 196/3]"
+  expect split.rounded_shares() == [0, 98, 27, 65]
+  expect split.items(2).map(line => (line.link, line.amount)) == [
+    (link(1, 3, 10), Fraction(10)),
+    (link(5, 1, 30), Fraction(5)),
+    (link(0, 5, 70), Fraction(35, 3)),
+  ]
+}
