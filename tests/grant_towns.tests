@@ -1,9 +1,7 @@
 // Takes grants of every size off generated networks.
-import costshare {
-  Link, Member, WeightedSplit, plan, plan_weighted, split_tree, split_weighted_tree,
-}
+import costshare { Link, Member, plan, plan_weighted, split_tree, split_weighted_tree }
 import random
-import ./helpers { Census, Town, link }
+import ./helpers { Census, Town, link, weighted_splits }
 import ./model
 
 // Small grants tend to fit every share, and large ones to pay some members off.
@@ -11,18 +9,6 @@ fn grants_up_to(cost: Int, seed: u64) -> List<Int> {
   var rng = random.new(seed)
   small = rng.between(0, min(cost, 100))
   [0, small, rng.between(0, cost) >> rng.below(12), rng.between(0, cost), cost - small, cost]
-}
-
-fn splits(town: Town, census: Census) -> List<WeightedSplit> {
-  count = town.member_count()
-
-  // A member at the source takes no part in a grant, so one split has nobody there.
-  away_from_source = census.everywhere(count).filter(member => member.place != 0)
-  [
-    plan_weighted(count, town.offers(), away_from_source),
-    plan_weighted(count, town.offers(), census.everywhere(count)),
-    split_weighted_tree(count, town.tree(), census.scattered(count)),
-  ]
 }
 
 test "a grant in equal parts leaves what the model says" (town: Town, seed: u64) {
@@ -37,7 +23,7 @@ test "a grant in equal parts leaves what the model says" (town: Town, seed: u64)
 }
 
 test "a grant by weight leaves what the model says" (town: Town, census: Census, seed: u64) {
-  for split in splits(town, census) {
+  for split in weighted_splits(town, census) {
     (shares, weights) = (split.rounded_shares(), split.members.map(member => member.weight))
     for grant in grants_up_to(split.cost, seed) {
       expect split.after_grant(grant) == [0] + model.after_grant(grant, shares[1..], weights)
@@ -46,7 +32,7 @@ test "a grant by weight leaves what the model says" (town: Town, census: Census,
 }
 
 test "the cost is met, and nobody pays more or is paid" (town: Town, census: Census, seed: u64) {
-  for split in splits(town, census) {
+  for split in weighted_splits(town, census) {
     shares = split.rounded_shares()
     for grant in grants_up_to(split.cost, seed) {
       left = split.after_grant(grant)

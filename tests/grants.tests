@@ -1,7 +1,5 @@
 import costshare { GrantProblem, Link, plan, plan_weighted, split_tree, split_weighted_tree }
-import ./helpers { link, living, road, shares, weighted_shares }
-
-const village: List<Link> = [link(0, 1, 100), link(0, 3, 120), link(1, 2, 30), link(2, 3, 10)]
+import ./helpers { link, living, road, shares, village, weighted_shares }
 
 // Each place has a link of its own to the source.
 fn star(prices: [Int]) -> List<Link> {

@@ -1,4 +1,6 @@
-import costshare { Fraction, Link, Member, Split, WeightedItem, WeightedSplit }
+import costshare {
+  Fraction, Link, Member, Split, WeightedItem, WeightedSplit, plan_weighted, split_weighted_tree,
+}
 import random
 
 pub fn link(a: Int, b: Int, price: Int) -> Link { Link { a, b, price } }
@@ -11,6 +13,8 @@ pub fn shares(split: Split) -> List<Fraction> {
 pub fn living(pairs: [(Int, Int)]) -> List<Member> {
   pairs.map(((place, weight)) => Member { place, weight })
 }
+
+pub const village: List<Link> = [link(0, 1, 100), link(0, 3, 120), link(1, 2, 30), link(2, 3, 10)]
 
 // Places 1 and 2 are tees, on the way to 3 and 4.
 pub const road: List<Link> = [link(0, 1, 100), link(1, 3, 10), link(1, 2, 60), link(2, 4, 20)]
@@ -51,6 +55,35 @@ pub fn subgroups(member_count: Size) -> List<List<Int>> {
   )
 }
 
+// A new number for each place. The source keeps its own.
+pub fn shuffled_numbers(place_count: Size, edit rng: random.Rng) -> List<Int> {
+  var numbers = List.filled_by(place_count + 1, place => Int(place))
+  rng.shuffle(edit numbers[1..])
+  numbers
+}
+
+// Two copies of a network hang off one more place, so a renumbering can exchange them.
+pub fn twice(
+  count: Size,
+  links: [Link],
+  members: [Member],
+  seed: u64,
+) -> (List<Link>, List<Member>) {
+  fork = 2 * count + 1
+  var all_links: List<Link> = [link(0, fork, 100)], all_members = List<Member>()
+  for offset in [0, count] {
+    places = List.filled_by(count + 1, place => if place == 0 { fork } else { place + offset })
+
+    // The prices are cut, to fit in the cost.
+    all_links.append(links.map(each => link(places[each.a], places[each.b], each.price / 3)))
+    all_members.append(members.map(each => Member { ..each, place: places[each.place] }))
+  }
+
+  var rng = random.new(seed)
+  rng.shuffle(edit all_links)
+  (all_links, all_members + [Member { place: fork, weight: 3 }])
+}
+
 // There are few places and prices, so that ties, free links and rival offers are common.
 type Place = Int where 0 <= it <= 6
 type Price = Int where 0 <= it <= 9
@@ -63,8 +96,8 @@ pub fn Sketch.member_count(self) -> Size { min(@feeds.size, 6) }
 // The links, with their order and the members' numbers shuffled.
 pub fn Sketch.offers(self) -> List<Link> {
   place_count = @member_count() + 1
-  var rng = random.new(@seed), numbers = List.filled_by(place_count, place => Int(place))
-  rng.shuffle(edit numbers[1..])
+  var rng = random.new(@seed)
+  numbers = shuffled_numbers(@member_count(), edit rng)
 
   var links = List<Link>()
   for member in 1..place_count {
@@ -102,8 +135,8 @@ pub fn Town.offers(self) -> List<Link> { @links(Int(@seed % 4) * @member_count()
 
 fn Town.links(self, extra_count: Int) -> List<Link> {
   place_count = @member_count() + 1
-  var rng = random.new(@seed), numbers = List.filled_by(place_count, place => Int(place))
-  rng.shuffle(edit numbers[1..])
+  var rng = random.new(@seed)
+  numbers = shuffled_numbers(@member_count(), edit rng)
 
   var links = List<Link>()
   for member in 1..place_count {
@@ -169,4 +202,16 @@ fn Census.draw(self, place: Int, edit rng: random.Rng) -> Member {
   }
 
   Member { place, weight }
+}
+
+// Three splits of one town: a plan with nobody at the source, a plan that may have members there,
+// and an existing tree that may also have junctions and idle links.
+pub fn weighted_splits(town: Town, census: Census) -> List<WeightedSplit> {
+  count = town.member_count()
+  away_from_source = census.everywhere(count).filter(member => member.place != 0)
+  [
+    plan_weighted(count, town.offers(), away_from_source),
+    plan_weighted(count, town.offers(), census.everywhere(count)),
+    split_weighted_tree(count, town.tree(), census.scattered(count)),
+  ]
 }

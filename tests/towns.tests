@@ -1,7 +1,7 @@
 // Compares everything that a caller gets with the model, on networks of real sizes and prices.
-import costshare { Link, plan, split_tree }
+import costshare { plan, split_tree }
 import random
-import ./helpers { Town, link, total }
+import ./helpers { Town, link, shuffled_numbers, total, twice }
 import ./model
 
 test "a town's planned links, bills and shares are the model's" (town: Town) {
@@ -30,8 +30,8 @@ test "an existing town's bills and shares are the model's" (town: Town) {
 
 test "any renumbering and reordering leaves a town's shares alone" (town: Town, seed: u64) {
   count = town.member_count()
-  var rng = random.new(seed), numbers = List.filled_by(count + 1, place => Int(place))
-  rng.shuffle(edit numbers[1..])
+  var rng = random.new(seed)
+  numbers = shuffled_numbers(count, edit rng)
   var offers = town.offers().map(each => link(numbers[each.b], numbers[each.a], each.price))
   rng.shuffle(edit offers)
 
@@ -57,17 +57,9 @@ test "two who hang off one place of a tree at one price pay the same" (
 }
 
 test "members in the same place on two identical branches pay the same" (town: Town, seed: u64) {
-  // Two copies of the town hang off one last member. Their prices are cut, to fit in the cost.
   count = town.member_count()
-  fork = 2 * count + 1
-  var links: List<Link> = [link(0, fork, 100)], rng = random.new(seed)
-  for offset in [0, count] {
-    numbers = List.filled_by(count + 1, place => if place == 0 { fork } else { place + offset })
-    links.append(town.tree().map(each => link(numbers[each.a], numbers[each.b], each.price / 3)))
-  }
-
-  rng.shuffle(edit links)
-  for split in [plan(fork, links), split_tree(fork, links)] {
+  (links, _) = twice(count, town.tree(), [], seed)
+  for split in [plan(2 * count + 1, links), split_tree(2 * count + 1, links)] {
     for member in 1..=count { expect split.share(member) == split.share(member + count) }
   }
 }

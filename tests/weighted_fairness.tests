@@ -1,19 +1,10 @@
 // What must never happen to weighted members, whatever the rule for sharing says.
-import costshare { Fraction, Link, Member, WeightedSplit, plan_weighted, split_weighted_tree }
-import random
-import ./helpers { Census, Sketch, Town, link, subgroups, total, weighted_shares }
+import costshare { Fraction, WeightedSplit, plan_weighted, split_weighted_tree }
+import ./helpers { Census, Sketch, Town, subgroups, total, twice, weighted_shares, weighted_splits }
 import ./model
 
-fn splits(town: Town, census: Census) -> List<WeightedSplit> {
-  count = town.member_count()
-  [
-    plan_weighted(count, town.offers(), census.everywhere(count)),
-    split_weighted_tree(count, town.tree(), census.scattered(count)),
-  ]
-}
-
 test "shares add up to the cost, and items to each link's price" (town: Town, census: Census) {
-  for split in splits(town, census) {
+  for split in weighted_splits(town, census) {
     expect total(weighted_shares(split)) == Fraction(split.cost)
     rounded = split.rounded_shares()
     expect rounded.sum() == split.cost and rounded.all(amount => amount >= 0)
@@ -56,7 +47,7 @@ test "no subgroup pays more than the links that it uses" (sketch: Sketch, census
 }
 
 test "two at one place pay the same for each unit of weight" (town: Town, census: Census) {
-  for split in splits(town, census) {
+  for split in weighted_splits(town, census) {
     for index, member in split.members {
       first =
         split.members.find_where(other => other.place == member.place) else panic("it's there")
@@ -64,23 +55,6 @@ test "two at one place pay the same for each unit of weight" (town: Town, census
         == model.times(split.share(first + 1), member.weight)
     }
   }
-}
-
-// Two copies of a network hang off one more place, so a renumbering can exchange them.
-fn twice(count: Size, links: [Link], members: [Member], seed: u64) -> (List<Link>, List<Member>) {
-  fork = 2 * count + 1
-  var all_links: List<Link> = [link(0, fork, 100)], all_members = List<Member>()
-  for offset in [0, count] {
-    places = List.filled_by(count + 1, place => if place == 0 { fork } else { place + offset })
-
-    // The prices are cut, to fit in the cost.
-    all_links.append(links.map(each => link(places[each.a], places[each.b], each.price / 3)))
-    all_members.append(members.map(each => Member { ..each, place: places[each.place] }))
-  }
-
-  var rng = random.new(seed)
-  rng.shuffle(edit all_links)
-  (all_links, all_members + [Member { place: fork, weight: 3 }])
 }
 
 test "members in identical positions pay the same" (town: Town, census: Census, seed: u64) {

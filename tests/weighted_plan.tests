@@ -1,7 +1,5 @@
-import costshare { Fraction, Link, plan, plan_weighted }
-import ./helpers { item, link, living, road, weighted_shares }
-
-const village: List<Link> = [link(0, 1, 100), link(0, 3, 120), link(1, 2, 30), link(2, 3, 10)]
+import costshare { Fraction, plan, plan_weighted }
+import ./helpers { item, link, living, road, village, weighted_shares }
 
 test "each rise is shared by weight" {
   split = plan_weighted(3, village, living([(1, 1), (2, 1), (2, 1), (3, 3)]))
