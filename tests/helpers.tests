@@ -1,9 +1,32 @@
 import costshare {
-  Fraction, Link, Member, Split, WeightedItem, WeightedSplit, plan_weighted, split_weighted_tree,
+  Fraction, Link, Member, Split, WeightedItem, WeightedSplit, plan, plan_weighted, split_tree,
+  split_weighted_tree,
 }
 import random
 
 pub fn link(a: Int, b: Int, price: Int) -> Link { Link { a, b, price } }
+
+// Lets one test try both a plan and an existing tree.
+pub type Call = planning | splitting
+
+pub fn Call.split(self, member_count: Size, links: [Link]) -> Split {
+  match self {
+    :planning => plan(member_count, links)
+    :splitting => split_tree(member_count, links)
+  }
+}
+
+pub fn Call.weighted_split(
+  self,
+  place_count: Size,
+  links: [Link],
+  members: [Member],
+) -> WeightedSplit {
+  match self {
+    :planning => plan_weighted(place_count, links, members)
+    :splitting => split_weighted_tree(place_count, links, members)
+  }
+}
 
 pub fn shares(split: Split) -> List<Fraction> {
   List.filled_by(split.member_count, index => split.share(index + 1))

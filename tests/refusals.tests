@@ -1,23 +1,9 @@
-import costshare { Link, Problem, plan, split_tree }
+import costshare { Problem, plan, split_tree }
 import random
 import sim
 import tasks
-import ./helpers { Town, link, shares }
+import ./helpers { Call, Town, link, shares }
 import ./model
-
-type Call = planning | splitting
-
-fn Call.refusal(self, member_count: Size, links: [Link]) -> Problem? {
-  _ = (if self is :planning {
-    plan(member_count, links)
-  } else {
-    split_tree(member_count, links)
-  }) catch problem {
-    return problem
-  }
-
-  none
-}
 
 test "of two bad links the first is named, even if there are too few links" {
   faults = [
@@ -32,13 +18,13 @@ test "of two bad links the first is named, even if there are too few links" {
   (first, problem) = faults[each(0..6)]
   (second, _) = faults[each(0..6)]
   links = [link(0, 1, 1), first, link(0, 1, 2), second]
-  expect each(Call.all).refusal(each(1, 9, 1_000_000_000_000), links) == problem
+  expect each(Call.all).split(each(1, 9, 1_000_000_000_000), links) fails problem
 }
 
 test "a link with several faults is refused for its places before its price" {
   call = each(Call.all)
-  expect call.refusal(1, [link(2, 2, -1)]) == Problem.unknown_place(link(2, 2, -1))
-  expect call.refusal(1, [link(1, 1, -1)]) == Problem.same_ends(link(1, 1, -1))
+  expect call.split(1, [link(2, 2, -1)]) fails :unknown_place(link(2, 2, -1))
+  expect call.split(1, [link(1, 1, -1)]) fails :same_ends(link(1, 1, -1))
 }
 
 test "a dear offer that wouldn't be built changes nothing" (town: Town) {
@@ -50,11 +36,9 @@ test "a dear offer that wouldn't be built changes nothing" (town: Town) {
 test "a cost is refused as soon as it passes the largest Int" (town: Town) {
   var links = town.tree()
   links[0].price += Int.max_value() - links.sum(each => each.price)
-  for call in Call.all { expect call.refusal(links.size, links) is none }
+  for call in Call.all { _ = call.split(links.size, links) }
   links[1].price += 1
-  for call in Call.all {
-    expect call.refusal(links.size, links) == Problem.cost_too_large
-  }
+  for call in Call.all { expect call.split(links.size, links) fails :cost_too_large }
 }
 
 test "all who are cut off are named, before a loop or a cost is" (town: Town, at: u8) {
@@ -64,16 +48,16 @@ test "all who are cut off are named, before a loop or a cost is" (town: Town, at
   links.extend([links[0], links[1]])
   for edit each in links { each.price = Int.max_value() }
   for call in Call.all {
-    expect call.refusal(town.member_count(), links) == Problem.cut_off(cut_off)
+    expect call.split(town.member_count(), links) fails :cut_off(cut_off)
   }
 }
 
 test "those beyond a link that's left out are named" {
-  expect each(Call.all).refusal(3, [link(0, 1, 5), link(2, 3, 4)]) == Problem.cut_off([2, 3])
+  expect each(Call.all).split(3, [link(0, 1, 5), link(2, 3, 4)]) fails :cut_off([2, 3])
 }
 
 test "with no links everyone is named, unless there's nobody" {
-  expect each(Call.all).refusal(2, []) == Problem.cut_off([1, 2])
+  expect each(Call.all).split(2, []) fails :cut_off([1, 2])
   expect plan(0, []).cost == 0 and split_tree(0, []).cost == 0
 }
 
@@ -81,8 +65,8 @@ test "with fewer links than members, who's cut off still comes before a loop or 
   call = each(Call.all)
   most = Int.max_value()
   ring = [link(0, 1, 1), link(1, 2, 1), link(2, 0, 1)]
-  expect call.refusal(5, ring) == Problem.cut_off([3, 4, 5])
-  expect call.refusal(3, [link(0, 1, most), link(1, 2, most)]) == Problem.cut_off([3])
+  expect call.split(5, ring) fails :cut_off([3, 4, 5])
+  expect call.split(3, [link(0, 1, most), link(1, 2, most)]) fails :cut_off([3])
 }
 
 test "whichever link of a tree is left out, its users are named" (town: Town, at: u8) {
@@ -90,7 +74,7 @@ test "whichever link of a tree is left out, its users are named" (town: Town, at
   left_out = links.remove(Int(at) % links.size)
   cut_off = model.users_of(town.tree())[left_out]
   for call in Call.all {
-    expect call.refusal(town.member_count(), links) == Problem.cut_off(cut_off)
+    expect call.split(town.member_count(), links) fails :cut_off(cut_off)
   }
 }
 
@@ -100,33 +84,35 @@ test "however few links are kept, just those out of reach are named" (town: Town
   kept = rng.sample(town.offers(), rng.below(count))
   reached = model.reached_from(0, kept)
   cut_off = List.filled_by(count, index => index + 1).filter(member => not reached.has(member))
-  for call in Call.all { expect call.refusal(count, kept) == Problem.cut_off(cut_off) }
+  for call in Call.all { expect call.split(count, kept) fails :cut_off(cut_off) }
 }
 
 test "members are named when 10,000 links are missing" {
-  expect each(Call.all).refusal(10_001, [link(0, 1, 5)])
-    == Problem.cut_off(List.filled_by(10_000, index => index + 2))
+  cut_off = List.filled_by(10_000, index => index + 2)
+  expect each(Call.all).split(10_001, [link(0, 1, 5)]) fails :cut_off(cut_off)
 }
 
 test "with more than 10,000 missing, there are too few links" {
   count = each(10_002, 1_000_000_000_000, 1 << 56)
-  expect each(Call.all).refusal(count, [link(0, 1, 5)]) == Problem.too_few_links
+  expect each(Call.all).split(count, [link(0, 1, 5)]) fails :too_few_links
 }
 
 test "a wild member count takes no memory" {
   (call, count) = (each(Call.all), each(10_002, 1_000_000_000_000))
   links = [link(0, 1, 5)]
-  expect sim.bytes_allocated(() => { _ = call.refusal(count, links) }) == 0
+  expect sim.bytes_allocated(() => {
+    _ = call.split(count, links) catch _ {}
+  }) == 0
 }
 
 test "a repeated link counts among those given" {
-  expect each(Call.all).refusal(10_002, [link(0, 1, 5), link(0, 1, 5)])
-    == Problem.cut_off(List.filled_by(10_001, index => index + 2))
+  cut_off = List.filled_by(10_001, index => index + 2)
+  expect each(Call.all).split(10_002, [link(0, 1, 5), link(0, 1, 5)]) fails :cut_off(cut_off)
 }
 
 test "a bad link is reported before a wild member count is" {
   bad = link(0, 1, -5)
-  expect each(Call.all).refusal(1_000_000_000_000, [bad]) == Problem.negative_price(bad)
+  expect each(Call.all).split(1_000_000_000_000, [bad]) fails :negative_price(bad)
 }
 
 test "a loop is reported before a cost is" {

@@ -1,21 +1,7 @@
-import costshare { Link, Member, WeightedProblem, plan_weighted, split_weighted_tree }
+import costshare { Member, WeightedProblem, plan_weighted, split_weighted_tree }
 import sim
 import tasks
-import ./helpers { link, living, road }
-
-type Call = planning | splitting
-
-fn Call.refusal(self, place_count: Size, links: [Link], members: [Member]) -> WeightedProblem? {
-  _ = (if self is :planning {
-    plan_weighted(place_count, links, members)
-  } else {
-    split_weighted_tree(place_count, links, members)
-  }) catch problem {
-    return problem
-  }
-
-  none
-}
+import ./helpers { Call, link, living, road }
 
 const wild = 1_000_000_000_000
 
@@ -27,47 +13,48 @@ test "the first bad link is refused before a bad member or a wild count" {
   )
 
   links = road + [bad, link(0, 0, 1)]
-  expect each(Call.all).refusal(each(4, wild), links, living([(-1, 0)])) == problem
+  expect each(Call.all).weighted_split(each(4, wild), links, living([(-1, 0)])) fails problem
 }
 
 test "the first bad member is refused, for its place before its weight" {
   (call, count) = (each(Call.all), each(4, 5, wild))
-  expect call.refusal(count, road, living([(3, 1), (4, 0), (-1, 1)]))
-    == WeightedProblem.bad_weight(2)
-  expect call.refusal(count, road, living([(-1, 1_000_001)])) == WeightedProblem.unknown_home(1)
+  expect call.weighted_split(count, road, living([(3, 1), (4, 0), (-1, 1)])) fails :bad_weight(2)
+  expect call.weighted_split(count, road, living([(-1, 1_000_001)])) fails :unknown_home(1)
 }
 
 test "a place or a weight is refused as soon as it's out of range" {
   (call, links) = (each(Call.all), [link(0, 1, 5)])
-  expect call.refusal(1, links, living([(0, 1), (1, 1_000_000)])) is none
+  _ = call.weighted_split(1, links, living([(0, 1), (1, 1_000_000)]))
   for place in [Int.min_value(), -1, 2, Int.max_value()] {
-    expect call.refusal(1, links, living([(1, 1), (place, 1)])) == WeightedProblem.unknown_home(2)
+    expect call.weighted_split(1, links, living([(1, 1), (place, 1)])) fails :unknown_home(2)
   }
 
   // A member at the source pays nothing, but still needs a weight.
   for weight in [Int.min_value(), -1, 0, 1_000_001, Int.max_value()] {
-    expect call.refusal(1, links, living([(0, weight), (1, 1)])) == WeightedProblem.bad_weight(1)
+    expect call.weighted_split(1, links, living([(0, weight), (1, 1)])) fails :bad_weight(1)
   }
 }
 
 test "a count is wild once it's more than 10,000 above the links, however many members there are" {
   call = each(Call.all)
   members = List.filled(each(1, 20_000), Member { place: 3, weight: 1 })
-  expect call.refusal(10_004, road, members)
-    == WeightedProblem.cut_off(List.filled_by(10_000, index => index + 5))
-  expect call.refusal(each(10_005, wild, 1 << 56), road, members) == WeightedProblem.too_few_links
+  cut_off = List.filled_by(10_000, index => index + 5)
+  expect call.weighted_split(10_004, road, members) fails :cut_off(cut_off)
+  expect call.weighted_split(each(10_005, wild, 1 << 56), road, members) fails :too_few_links
 }
 
 test "a wild count of places takes no memory" {
   (call, members) = (each(Call.all), each(living([(3, 1)]), living([(3, 1), (4, 0)])))
-  expect sim.bytes_allocated(() => { _ = call.refusal(wild, road, members) }) == 0
+  expect sim.bytes_allocated(() => {
+    _ = call.weighted_split(wild, road, members) catch _ {}
+  }) == 0
 }
 
 test "a junction that's cut off is named, before any other junction, a loop or a cost" {
   (call, members) = (each(Call.all), living([(3, 1), (4, 1)]))
-  expect call.refusal(5, road, members) == WeightedProblem.cut_off([5])
+  expect call.weighted_split(5, road, members) fails :cut_off([5])
   dear = (road + [link(3, 4, 1)]).map(each => link(each.a, each.b, Int.max_value()))
-  expect call.refusal(6, dear, members) == WeightedProblem.cut_off([5, 6])
+  expect call.weighted_split(6, dear, members) fails :cut_off([5, 6])
 }
 
 test "a number that's no member's has no share or bill, even if it's a place's" {
