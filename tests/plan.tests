@@ -27,25 +27,3 @@ test "the links are those that join groups from the cheapest upward" (sketch: Sk
   expect split.links.size == expected.size and Set.of(split.links) == Set.of(expected)
   expect split.cost == expected.sum(each => each.price)
 }
-
-test "a bad link is refused, even if it wouldn't be built" {
-  good = link(0, 1, 1)
-  stray = each(link(1, 2, 9), link(2, 1, 9), link(-1, 1, 9), link(1, -1, 9))
-  expect plan(1, [good, stray]) fails :unknown_place(stray)
-  expect plan(1, [good, link(1, 1, 9)]) fails :same_ends(link(1, 1, 9))
-  expect plan(1, [good, link(0, 1, -1)]) fails :negative_price(link(0, 1, -1))
-}
-
-test "everyone who's cut off is named" {
-  offers = [link(0, 2, 1), link(2, 0, 2), link(1, 4, 1), link(4, 1, 2)]
-  expect plan(4, offers) fails :cut_off([1, 3, 4])
-}
-
-expect plan(2, [link(0, 1, 1)]) fails :cut_off([2])
-expect plan(1 << 56, []) fails :too_few_links
-
-test "the cost may be the largest Int, and no more" {
-  most = Int.max_value()
-  expect plan(2, [link(0, 1, most - 1), link(1, 2, 1), link(0, 2, most)]).cost == most
-  expect plan(2, [link(0, 1, most), link(1, 2, 1)]) fails :cost_too_large
-}

@@ -2,8 +2,18 @@ import costshare { Problem, plan, split_tree }
 import random
 import sim
 import tasks
-import ./helpers { Call, Town, link, shares }
+import ./helpers { Call, Sketch, Town, link, shares }
 import ./model
+
+test "a bad link is refused, even if it wouldn't be built" {
+  good = link(0, 1, 1)
+  stray = each(link(1, 2, 9), link(2, 1, 9), link(-1, 1, 9), link(1, -1, 9))
+  expect plan(1, [good, stray]) fails :unknown_place(stray)
+  expect plan(1, [good, link(1, 1, 9)]) fails :same_ends(link(1, 1, 9))
+  expect plan(1, [good, link(0, 1, -1)]) fails :negative_price(link(0, 1, -1))
+}
+
+expect split_tree(1, [link(0, 1, -5)]) fails :negative_price(link(0, 1, -5))
 
 test "of two bad links the first is named, even if there are too few links" {
   faults = [
@@ -33,6 +43,14 @@ test "a dear offer that wouldn't be built changes nothing" (town: Town) {
   expect shares(plan(count, dear + town.offers())) == shares(plan(count, town.offers()))
 }
 
+test "the cost may be the largest Int, and no more" {
+  most = Int.max_value()
+  expect plan(2, [link(0, 1, most - 1), link(1, 2, 1), link(0, 2, most)]).cost == most
+  expect plan(2, [link(0, 1, most), link(1, 2, 1)]) fails :cost_too_large
+}
+
+expect split_tree(2, [link(0, 1, Int.max_value()), link(1, 2, 1)]) fails :cost_too_large
+
 test "a cost is refused as soon as it passes the largest Int" (town: Town) {
   var links = town.tree()
   links[0].price += Int.max_value() - links.sum(each => each.price)
@@ -40,6 +58,14 @@ test "a cost is refused as soon as it passes the largest Int" (town: Town) {
   links[1].price += 1
   for call in Call.all { expect call.split(links.size, links) fails :cost_too_large }
 }
+
+test "everyone who's cut off is named" {
+  offers = [link(0, 2, 1), link(2, 0, 2), link(1, 4, 1), link(4, 1, 2)]
+  expect plan(4, offers) fails :cut_off([1, 3, 4])
+}
+
+expect plan(2, [link(0, 1, 1)]) fails :cut_off([2])
+expect split_tree(3, [link(0, 1, 5), link(2, 3, 5), link(3, 2, 5)]) fails :cut_off([2, 3])
 
 test "all who are cut off are named, before a loop or a cost is" (town: Town, at: u8) {
   var links = town.tree()
@@ -97,6 +123,8 @@ test "with more than 10,000 missing, there are too few links" {
   expect each(Call.all).split(count, [link(0, 1, 5)]) fails :too_few_links
 }
 
+expect plan(1 << 56, []) fails :too_few_links
+
 test "a wild member count takes no memory" {
   (call, count) = (each(Call.all), each(10_002, 1_000_000_000_000))
   links = [link(0, 1, 5)]
@@ -114,6 +142,20 @@ test "a bad link is reported before a wild member count is" {
   bad = link(0, 1, -5)
   expect each(Call.all).split(1_000_000_000_000, [bad]) fails :negative_price(bad)
 }
+
+test "a link too many is refused, and the one that's named is on a loop" (sketch: Sketch) {
+  links = sketch.offers()
+  _ = split_tree(sketch.member_count(), links) catch :closes_loop(spare) {
+    var others = copy links
+    _ = others.remove(links.find(spare) else panic("it's one of the links"))
+    expect model.reached_from(spare.a, others).has(spare.b)
+    return
+  }
+
+  expect links.size == sketch.member_count()
+}
+
+expect split_tree(1, [link(0, 1, 5), link(0, 1, 5)]) fails :closes_loop(link(0, 1, 5))
 
 test "a loop is reported before a cost is" {
   links = [link(0, 1, Int.max_value()), link(1, 2, 9), link(1, 2, 9)]

@@ -33,20 +33,4 @@ test "a member pays equally for each link that it would be cut off without" (ske
   expect total(shares(split)) == Fraction(links.sum(each => each.price))
 }
 
-test "a link too many is refused, and the one that's named is on a loop" (sketch: Sketch) {
-  links = sketch.offers()
-  _ = split_tree(sketch.member_count(), links) catch :closes_loop(spare) {
-    var others = copy links
-    _ = others.remove(links.find(spare) else panic("it's one of the links"))
-    expect model.reached_from(spare.a, others).has(spare.b)
-    return
-  }
-
-  expect links.size == sketch.member_count()
-}
-
 expect split_tree(0, []).cost == 0
-expect split_tree(1, [link(0, 1, 5), link(0, 1, 5)]) fails :closes_loop(link(0, 1, 5))
-expect split_tree(3, [link(0, 1, 5), link(2, 3, 5), link(3, 2, 5)]) fails :cut_off([2, 3])
-expect split_tree(1, [link(0, 1, -5)]) fails :negative_price(link(0, 1, -5))
-expect split_tree(2, [link(0, 1, Int.max_value()), link(1, 2, 1)]) fails :cost_too_large

@@ -42,17 +42,6 @@ test "neither a free link nor a member at the source gets an item" {
   expect split.items(3) == [item(link(1, 2, 8), (0, 8), 1, 4, 8)]
 }
 
-test "a plan's junctions are all named, in order" {
-  expect plan_weighted(4, road, living([(3, 1), (4, 1)])) fails :has_junctions([1, 2])
-  expect plan_weighted(4, road, living([(0, 1)])) fails :has_junctions([1, 2, 3, 4])
-}
-
-test "a junction is refused before a cost is" {
-  offers = [link(0, 1, Int.max_value()), link(1, 2, 1)]
-  expect plan_weighted(2, offers, living([(2, 1)])) fails :has_junctions([1])
-  expect plan_weighted(2, offers, living([(2, 1), (1, 1)])) fails :cost_too_large
-}
-
 expect plan_weighted(0, [], []).cost == 0
 expect plan_weighted(0, [], living([(0, 1)])).items(1).is_empty()
 

@@ -1,7 +1,7 @@
 import costshare { Member, WeightedProblem, plan_weighted, split_weighted_tree }
 import sim
 import tasks
-import ./helpers { Call, link, living, road }
+import ./helpers { Call, Census, Town, link, living, road }
 
 const wild = 1_000_000_000_000
 
@@ -55,6 +55,37 @@ test "a junction that's cut off is named, before any other junction, a loop or a
   expect call.weighted_split(5, road, members) fails :cut_off([5])
   dear = (road + [link(3, 4, 1)]).map(each => link(each.a, each.b, Int.max_value()))
   expect call.weighted_split(6, dear, members) fails :cut_off([5, 6])
+}
+
+test "a plan's junctions are all named, in order" {
+  expect plan_weighted(4, road, living([(3, 1), (4, 1)])) fails :has_junctions([1, 2])
+  expect plan_weighted(4, road, living([(0, 1)])) fails :has_junctions([1, 2, 3, 4])
+}
+
+test "a junction is refused before a cost is" {
+  offers = [link(0, 1, Int.max_value()), link(1, 2, 1)]
+  expect plan_weighted(2, offers, living([(2, 1)])) fails :has_junctions([1])
+  expect plan_weighted(2, offers, living([(2, 1), (1, 1)])) fails :cost_too_large
+}
+
+test "a plan is refused for just the places where nobody lives" (town: Town, census: Census) {
+  count = town.member_count()
+  members = census.scattered(count).filter(member => member.place != count / 2)
+  empty = List
+    .filled_by(count, index => index + 1)
+    .filter(place => not members.any(member => member.place == place))
+  expect plan_weighted(count, town.offers(), members) fails :has_junctions(empty)
+}
+
+test "a loop is refused even if it serves nobody, and before a cost is" {
+  links = [link(0, 1, Int.max_value()), link(1, 2, 1), link(0, 3, 9), link(3, 0, 9)]
+  expect split_weighted_tree(3, links, living([(2, 1)])) fails :closes_loop(link(3, 0, 9))
+}
+
+test "a cost is too large only if the links in use make it so" {
+  links = [link(0, 1, Int.max_value()), link(1, 2, 1)]
+  expect split_weighted_tree(2, links, living([(1, 1)])).cost == Int.max_value()
+  expect split_weighted_tree(2, links, living([(2, 1)])) fails :cost_too_large
 }
 
 test "a number that's no member's has no share or bill, even if it's a place's" {

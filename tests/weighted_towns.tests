@@ -66,12 +66,3 @@ test "with one member of weight 1 at each place, nothing changes" (town: Town) {
     }
   }
 }
-
-test "a plan is refused for just the places where nobody lives" (town: Town, census: Census) {
-  count = town.member_count()
-  members = census.scattered(count).filter(member => member.place != count / 2)
-  empty = List
-    .filled_by(count, index => index + 1)
-    .filter(place => not members.any(member => member.place == place))
-  expect plan_weighted(count, town.offers(), members) fails :has_junctions(empty)
-}

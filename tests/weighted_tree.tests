@@ -74,17 +74,6 @@ test "a group covers every link of a drive that only it uses" {
   expect split.rounded_shares() == [0, 2, 1, 2, 1]
 }
 
-test "a loop is refused even if it serves nobody, and before a cost is" {
-  links = [link(0, 1, Int.max_value()), link(1, 2, 1), link(0, 3, 9), link(3, 0, 9)]
-  expect split_weighted_tree(3, links, living([(2, 1)])) fails :closes_loop(link(3, 0, 9))
-}
-
-test "a cost is too large only if the links in use make it so" {
-  links = [link(0, 1, Int.max_value()), link(1, 2, 1)]
-  expect split_weighted_tree(2, links, living([(1, 1)])).cost == Int.max_value()
-  expect split_weighted_tree(2, links, living([(2, 1)])) fails :cost_too_large
-}
-
 test "multiplying all the weights changes only the items' total weights" {
   split = split_weighted_tree(4, road, living([(4, 300_000), (3, 100_000), (4, 200_000)]))
   expect "{weighted_shares(split)}" == "[98, 80/3, 196/3]"
