@@ -2,24 +2,18 @@
 // the same shape with dear links, in the same run, so the machine's speed doesn't matter.
 import costshare { Link, Member, Split, WeightedSplit }
 import random
+import ./common { Method, Pace, street }
 
-const max_slowdown = 2
+const pace = Pace { max_slowdown: 2, try_count: 5 }
 
 type Fault = too_slow(Text) | shares_changed(Text)
 
-fn time(round: fn() -> List<Int>) -> Duration {
-  started = Clock.monotonic()
+fn run(round: fn() -> List<Int>) {
   if round().is_empty() { panic("rounding gave no amounts") }
-  Clock.monotonic() - started
 }
 
 fn check_pace(name: Str, cheap: fn() -> List<Int>, dear: fn() -> List<Int>) {
-  // A busy machine can stall any one try.
-  for _ in 0..5 {
-    if time(cheap) <= time(dear) * max_slowdown { return }
-  }
-
-  fail Fault.too_slow(name)
+  if not pace.is_kept(() => run(cheap), () => run(dear)) { fail Fault.too_slow(name) }
 }
 
 // The digest stands for the whole list, so that no unit can move between members unnoticed.
@@ -30,16 +24,12 @@ fn check_amounts(name: Str, amounts: [Int], cost: Int, digest: Int) {
 }
 
 // Past the first link, the one from place i to the next costs i.
-fn street(first_price: Int) -> Split {
-  costshare.plan(30_000, List.filled_by(30_000, a => Link {
-    a,
-    b: a + 1,
-    price: if a == 0 { first_price } else { a },
-  }))
+fn rising_street(first_price: Int) -> Split {
+  costshare.plan(30_000, street(30_000, a => if a == 0 { first_price } else { a }))
 }
 
 fn check_street() {
-  (cheap, dear) = (street(30_000), street(1_000_000_000))
+  (cheap, dear) = (rising_street(30_000), rising_street(1_000_000_000))
   check_amounts("a street", cheap.rounded_shares(), 450_015_000, 3_962_012_817_624_436_774)
   check_pace("a street", () => cheap.rounded_shares(), () => dear.rounded_shares())
 }
@@ -49,7 +39,7 @@ fn main_with_tees(price: Int) -> WeightedSplit {
   tee_count = 20_000
   costshare.split_weighted_tree(
     2 * tee_count,
-    List.filled_by(tee_count, a => Link { a, b: a + 1, price })
+    street(tee_count, _ => price)
       + List.filled_by(tee_count, at => Link { a: at + 1, b: tee_count + at + 1, price: 1000 }),
     List.filled_by(2 * tee_count, at => Member {
       place: tee_count + at / 2 + 1,
@@ -82,8 +72,6 @@ table Shape | reach: Int {
 }
 
 type Pricing = dear | rising | falling | few_units | one_unit | free
-type Method = plan | split_tree | plan_weighted | split_weighted_tree
-type AnySplit = plain(Split) | weighted(WeightedSplit)
 
 // The price of the link to each place but the first. Dear links rise too, so that a plan has as
 // many groups with them as with any others.
@@ -115,31 +103,18 @@ fn Shape.links(self, pricing: Pricing) -> List<Link> {
   links
 }
 
-fn Method.split(self, links: [Link]) -> AnySplit {
-  members = List.filled_by(place_count, at => Member { place: at + 1, weight: 1 + at % 3 })
-  match self {
-    :plan => :plain(costshare.plan(place_count, links))
-    :split_tree => :plain(costshare.split_tree(place_count, links))
-    :plan_weighted => :weighted(costshare.plan_weighted(place_count, links, members))
-    :split_weighted_tree => :weighted(costshare.split_weighted_tree(place_count, links, members))
-  }
-}
-
-fn AnySplit.rounded_shares(self) -> List<Int> {
-  match self {
-    :plain(split) => split.rounded_shares()
-    :weighted(split) => split.rounded_shares()
-  }
-}
-
 fn check_drawn(shape: Shape, method: Method) {
+  members = List.filled_by(place_count, at => Member { place: at + 1, weight: 1 + at % 3 })
   dear = method.split(shape.links(:dear))
+  weighted_dear = method.weighted_split(shape.links(:dear), members)
   for pricing in Pricing.all.filter(each => each != :dear) {
-    cheap = method.split(shape.links(pricing))
+    (name, links) = ("{shape}, {method}, {pricing}", shape.links(pricing))
+    (cheap, weighted_cheap) = (method.split(links), method.weighted_split(links, members))
+    check_pace(name, () => cheap.rounded_shares(), () => dear.rounded_shares())
     check_pace(
-      "{shape}, {method}, {pricing}",
-      () => cheap.rounded_shares(),
-      () => dear.rounded_shares(),
+      "{name}, weighted",
+      () => weighted_cheap.rounded_shares(),
+      () => weighted_dear.rounded_shares(),
     )
   }
 }

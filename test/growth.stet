@@ -2,15 +2,15 @@
 // its bills are as short. Both are timed in the same run, so the machine's speed doesn't matter.
 import costshare { Link, Split }
 import random
+import ./common { Method, Pace }
 
 const small = 500
 const large = 64_000
 
 // Work that grew with the square of the size would be 128 times as slow per member.
-const max_slowdown = 12
+const pace = Pace { max_slowdown: 12, try_count: 3 }
 
 type Layout = star | short_streets | one_main
-type Method = plan | split_tree
 type Job = splitting | shares | items | rounding | granting
 
 fn Layout.links(self, member_count: Size) -> List<Link> {
@@ -31,13 +31,6 @@ fn Layout.links(self, member_count: Size) -> List<Link> {
   })
 }
 
-fn Method.split(self, links: [Link]) -> Split {
-  match self {
-    :plan => costshare.plan(links.size, links)
-    :split_tree => costshare.split_tree(links.size, links)
-  }
-}
-
 // Does the job for every member, and returns how many of them it gave an answer for.
 fn Job.run(self, method: Method, split: Split) -> Int {
   members = List.filled_by(split.member_count, index => index + 1)
@@ -50,23 +43,11 @@ fn Job.run(self, method: Method, split: Split) -> Int {
   }
 }
 
-// Repeats the job until it has covered as many members as the large network has.
-fn Job.time(self, method: Method, split: Split) -> Duration {
-  started = Clock.monotonic()
+// Repeats the job until it has been done for as many members as the large network has.
+fn Job.repeat(self, method: Method, split: Split) {
   for _ in 0..large / split.member_count {
     if @run(method, split) != split.member_count { panic("{self} left a member out") }
   }
-
-  Clock.monotonic() - started
-}
-
-fn Job.keeps_pace(self, method: Method, village: Split, city: Split) -> Bool {
-  // A busy machine can stall any one try.
-  for _ in 0..3 {
-    if @time(method, city) <= @time(method, village) * max_slowdown { return true }
-  }
-
-  false
 }
 
 fn main() {
@@ -74,7 +55,7 @@ fn main() {
     for method in Method.all {
       (village, city) = (method.split(layout.links(small)), method.split(layout.links(large)))
       for job in Job.all {
-        if not job.keeps_pace(method, village, city) {
+        if not pace.is_kept(() => job.repeat(method, city), () => job.repeat(method, village)) {
           panic("{layout}, {method}: {job} slows down as the network grows")
         }
       }

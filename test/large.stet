@@ -2,6 +2,7 @@
 // member's share against one that's worked out another way. It also leaves links out of one.
 import costshare { Fraction, Link, Split }
 import random
+import ./common { falling_street }
 
 // A price for every pair of places, by the distance between random points.
 fn every_pair(member_count: Size) -> List<Link> {
@@ -14,11 +15,6 @@ fn every_pair(member_count: Size) -> List<Link> {
   }
 
   offers
-}
-
-// One long street, which has a group of every size, and so the longest fractions.
-fn street(member_count: Size) -> List<Link> {
-  List.filled_by(member_count, a => Link { a, b: a + 1, price: 1000 * (member_count - a) + 1 })
 }
 
 // A tree with long branches, in which link i leads from a lower place to member i + 1.
@@ -129,9 +125,9 @@ fn refusal(make: fn() -> Split fails costshare.Problem) -> costshare.Problem? {
 
 fn main() {
   check_plan("2,000 members, every pair", 2000, every_pair(2000))
-  check_plan("a new street of 5,000", 5000, street(5000))
+  check_plan("a new street of 5,000", 5000, falling_street(5000, 1000))
   check_plan("a new valley of 5,000", 5000, valley(5000))
-  check_tree("an old street of 5,000", street(5000))
+  check_tree("an old street of 5,000", falling_street(5000, 1000))
   check_tree("an old valley of 5,000", valley(5000))
 
   survey = valley(990_000)

@@ -2,13 +2,9 @@
 // and the most junctions, and checks their shares against ones that are worked out in floats.
 import costshare { Link, Member, WeightedSplit }
 import random
+import ./common { falling_street }
 
 const member_count = 5000
-
-// Link i leads from place i to the next, and each is cheaper than the one before.
-fn street(place_count: Size) -> List<Link> {
-  List.filled_by(place_count, a => Link { a, b: a + 1, price: 100 * (place_count - a) + 1 })
-}
 
 // Member i lives at the i-th of the street's last places.
 fn at_far_end(place_count: Size, max_weight: Int) -> List<Member> {
@@ -49,7 +45,7 @@ fn check(name: Str, split: WeightedSplit, expected: fn(Member) -> F64) {
 }
 
 fn check_tree(place_count: Size, max_weight: Int) fails costshare.WeightedProblem {
-  (links, members) = (street(place_count), at_far_end(place_count, max_weight))
+  (links, members) = (falling_street(place_count, 100), at_far_end(place_count, max_weight))
   rate = rates(links.map(link => link.price), members)
   check(
     "a tree of {place_count} places, with weights up to {max_weight}",
@@ -61,7 +57,7 @@ fn check_tree(place_count: Size, max_weight: Int) fails costshare.WeightedProble
 // A place pays alone until the link beyond it is built. After that it shares each rise with all
 // who live beyond the nearest link that is still unbuilt.
 fn check_plan(max_weight: Int) fails costshare.WeightedProblem {
-  (offers, members) = (street(member_count), at_far_end(member_count, max_weight))
+  (offers, members) = (falling_street(member_count, 100), at_far_end(member_count, max_weight))
   next_prices = offers[1..].map(link => link.price) + [0]
   rate = rates(List.filled_by(member_count, at => offers[at].price - next_prices[at]), members)
   check(
