@@ -517,7 +517,7 @@ pub spec fn WeightedItem.is_part_for(self, weight: Int, denominator: Int) -> Boo
 
 pub spec fn WeightedSplit.denominator(self) -> Int { @shares.denominator.value() }
 
-// The same for all the members together who live at places that these links reach.
+// The sum of the numerators of all the members who live at places that these links reach.
 pub spec fn WeightedSplit.numerator_of_users(self, links: [Link]) -> Int {
   claim result == residents.owed_by_users(@members, @roll, @charges, @denominator(), links)
 

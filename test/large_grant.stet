@@ -29,7 +29,7 @@ fn all_different() -> WeightedSplit {
   )
 }
 
-// Each member at the source comes before the only one who pays, in the turn for a unit left over.
+// All but one live at the source and take no part, so the last member gets the whole of each grant.
 fn crowded_source() -> WeightedSplit {
   costshare.split_weighted_tree(
     1,
