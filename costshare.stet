@@ -309,7 +309,7 @@ fn settle(given: [Link], take found: Route, take charges: List<Charge>) -> Split
     member_count: links.size,
     links,
     cost,
-    members: found.stops.map(stop => Int(stop.member)),
+    members: found.stops.map(stop => Int(stop.place)),
     positions: found.positions,
     charges,
     chains: linked,
@@ -394,11 +394,11 @@ pub fn Split.rounded_shares(self) -> List<Int> {
   proof weighing.equal_shares_cover(@shares, @charges)
   amounts = rounding.round_by_group(@shares, @charges, @chains, @members)
   prove every position in @positions[1..] { 0 <= position < amounts.size }
-  by_place = [0] + @positions[1..].map(position => amounts[position])
-  prove @members.map(member => by_place.get(member) else 0) == amounts
-  proof total.is_same_by_place(@members, @positions, amounts, by_place)
-  proof subgroups.others_cover_the_rest(@charges, @members, @positions, amounts, by_place)
-  by_place
+  by_number = [0] + @positions[1..].map(position => amounts[position])
+  prove @members.map(member => by_number.get(member) else 0) == amounts
+  proof total.is_same_by_number(@members, @positions, amounts, by_number)
+  proof subgroups.others_cover_the_rest(@charges, @members, @positions, amounts, by_number)
+  by_number
 }
 
 // Returns what each member has left to pay after a grant, listed as `rounded_shares` is. The grant

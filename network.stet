@@ -1,6 +1,6 @@
 // The links that a caller gives, and what can be wrong with them.
 
-// The place that everyone has to be connected to. Members are numbered from 1.
+// The place that everyone has to be connected to. The others are numbered from 1.
 pub const source = 0
 
 // A link between two places, which works in both directions. Its price is a whole number of any
@@ -12,11 +12,12 @@ pub type Problem =
   | unknown_place(Link)
   | same_ends(Link)
   | negative_price(Link)
-  | too_few_links       // The member count exceeds the number of links by more than 10,000.
-  | cut_off(List<Int>)  // All the members who have no way to the source, in order.
+  | too_few_links       // The count of places exceeds the number of links by more than 10,000.
+  | cut_off(List<Int>)  // All the places that have no way to the source, in order.
   | closes_loop(Link)   // Only an existing tree is refused for this.
   | cost_too_large
 
+// Only `plan` and `split_tree` fail with these, and their callers know each place as a member.
 Problem is Shown {
   fn text(self) -> Text {
     match self {
@@ -24,7 +25,7 @@ Problem is Shown {
       :same_ends(link) => "{named(link)} joins a place to itself"
       :negative_price(link) => "{named(link)} has a negative price, {link.price}"
       :too_few_links => "there are fewer links than members, so somebody is cut off from the source"
-      :cut_off(members) => "these members have no way to the source: {members}"
+      :cut_off(places) => "these members have no way to the source: {places}"
       :closes_loop(link) => "{named(link)} closes a loop, so the links aren't a tree"
       :cost_too_large => "the network costs more than {Int.max_value()}"
     }
@@ -33,18 +34,18 @@ Problem is Shown {
 
 pub fn named(link: Link) -> Text { "the link between {link.a} and {link.b}" }
 
-// Naming who's cut off takes memory for each member, so a member count that's further than this
+// Naming what's cut off takes memory for each place, so a count of places that's further than this
 // above the number of links is refused without names.
 const max_missing_links = 10_000
 
-pub fn check_links(member_count: Size, links: [Link]) fails Problem {
-  claim succeeds == (are_valid(member_count, links) and not is_wild_count(member_count, links))
-  claim if fails problem { is_true_of(problem, member_count, links) }
+pub fn check_links(place_count: Size, links: [Link]) fails Problem {
+  claim succeeds == (are_valid(place_count, links) and not is_wild_count(place_count, links))
+  claim if fails problem { is_true_of(problem, place_count, links) }
   claim never fails :cost_too_large
   claim never allocates
 
-  check_each_link(member_count, links)
-  if has_too_few(member_count, links) { fail :too_few_links }
+  check_each_link(place_count, links)
+  if has_too_few(place_count, links) { fail :too_few_links }
 }
 
 pub fn check_each_link(place_count: Size, links: [Link]) fails Problem {
@@ -80,25 +81,22 @@ pub fn total_price(links: [Link]) -> Int fails Problem {
 
 // The claims are written in these terms.
 
-pub spec fn is_valid(member_count: Int, link: Link) -> Bool {
-  0 <= link.a <= member_count
-    and 0 <= link.b <= member_count
-    and link.a != link.b
-    and link.price >= 0
+pub spec fn is_valid(place_count: Int, link: Link) -> Bool {
+  0 <= link.a <= place_count and 0 <= link.b <= place_count and link.a != link.b and link.price >= 0
 }
 
-pub spec fn are_valid(member_count: Int, links: [Link]) -> Bool {
-  every link in links { is_valid(member_count, link) }
+pub spec fn are_valid(place_count: Int, links: [Link]) -> Bool {
+  every link in links { is_valid(place_count, link) }
 }
 
-pub spec fn is_first_bad(link: Link, member_count: Int, links: [Link]) -> Bool {
-  not is_valid(member_count, link)
-    and any index, given in links { given == link and are_valid(member_count, links[..index]) }
+pub spec fn is_first_bad(link: Link, place_count: Int, links: [Link]) -> Bool {
+  not is_valid(place_count, link)
+    and any index, given in links { given == link and are_valid(place_count, links[..index]) }
 }
 
 // The limit is written out, so that a slip in `max_missing_links` can't change the claims too.
-pub spec fn is_wild_count(member_count: Int, links: [Link]) -> Bool {
-  member_count > links.size + 10_000
+pub spec fn is_wild_count(place_count: Int, links: [Link]) -> Bool {
+  place_count > links.size + 10_000
 }
 
 pub spec fn price_of(links: [Link]) -> Int { links.sum(link => link.price) }
@@ -115,16 +113,16 @@ pub spec fn grows_from_source(links: [Link]) -> Bool {
   }
 }
 
-// A network that some of the members could build for themselves.
+// A network that a subgroup could build for itself.
 pub spec fn can_be_built(own: [Link], offers: [Link]) -> Bool {
   (every link in own { offers.has(link) }) and grows_from_source(own)
 }
 
-// The network is made of the given links, one for each member, and connects everyone to the source.
-pub spec fn connects_all(built: [Link], member_count: Int, given: [Link]) -> Bool {
-  built.size == member_count
+// The network is made of the given links, one for each place, and connects everyone to the source.
+pub spec fn connects_all(built: [Link], place_count: Int, given: [Link]) -> Bool {
+  built.size == place_count
     and can_be_built(built, given)
-    and every member in 1..=member_count { reaches(built, member) }
+    and every place in 1..=place_count { reaches(built, place) }
 }
 
 pub spec fn touches(link: Link, place: Int) -> Bool { link.a == place or link.b == place }
@@ -144,13 +142,13 @@ pub spec fn are_joined(links: [Link], one: Int, other: Int) -> Bool {
     or (are_joined(before, one, last.b) and are_joined(before, last.a, other))
 }
 
-pub spec fn are_all_joined(member_count: Int, links: [Link]) -> Bool {
-  every member in 1..=member_count { are_joined(links, member, source) }
+pub spec fn are_all_joined(place_count: Int, links: [Link]) -> Bool {
+  every place in 1..=place_count { are_joined(links, place, source) }
 }
 
-// The member would have no way to the source without this link.
-pub spec fn is_downstream(member: Int, link: Link, links: [Link]) -> Bool {
-  not are_joined(without_link(links, link), member, source)
+// The place would have no way to the source without this link.
+pub spec fn is_downstream(place: Int, link: Link, links: [Link]) -> Bool {
+  not are_joined(without_link(links, link), place, source)
 }
 
 pub spec fn without_link(links: [Link], link: Link) -> [Link] {
@@ -162,11 +160,11 @@ pub spec fn are_alike(offers: [Link], one: Int, other: Int) -> Bool {
   is_matched(offers, one, other) and is_matched(offers, other, one)
 }
 
-pub spec fn is_matched(offers: [Link], member: Int, rival: Int) -> Bool {
+pub spec fn is_matched(offers: [Link], place: Int, rival: Int) -> Bool {
   every offer in offers {
-    if (offer.a == member or offer.b == member) and not joins(offer, member, rival) {
+    if (offer.a == place or offer.b == place) and not joins(offer, place, rival) {
       any reply in offers {
-        joins(reply, rival, offer.a + offer.b - member) and reply.price <= offer.price
+        joins(reply, rival, offer.a + offer.b - place) and reply.price <= offer.price
       }
     }
   }
@@ -183,15 +181,15 @@ pub spec fn are_twin_ends(links: [Link], one: Int, other: Int) -> Bool {
   }
 }
 
-// `others` has the same best prices as `offers`, once the members have these new numbers. The
+// `others` has the same best prices as `offers`, once the places have these new numbers. The
 // offers may be in any order, and face either way.
 pub spec fn is_renumbering(
   numbers: [Int],
-  member_count: Int,
+  place_count: Int,
   offers: [Link],
   others: [Link],
 ) -> Bool {
-  is_permutation(numbers, range_list(1, member_count + 1))
+  is_permutation(numbers, range_list(1, place_count + 1))
     and (every offer in offers {
       any other in others {
         stands_for(other, offer, numbers) and other.price <= offer.price
@@ -204,7 +202,7 @@ pub spec fn is_renumbering(
     }
 }
 
-// `numbers` starts with member 1's new number. The source keeps its own.
+// `numbers` starts with place 1's new number. The source keeps its own.
 pub spec fn renumbered(place: Int, numbers: [Int]) -> Int { numbers.get(place - 1) else place }
 
 pub spec fn stands_for(other: Link, offer: Link, numbers: [Int]) -> Bool {
@@ -212,29 +210,27 @@ pub spec fn stands_for(other: Link, offer: Link, numbers: [Int]) -> Bool {
 }
 
 // What a refusal says is so, and no reason that comes before it applies.
-pub spec fn is_true_of(problem: Problem, member_count: Int, links: [Link]) -> Bool {
-  is_well_formed = are_valid(member_count, links) and not is_wild_count(member_count, links)
-  is_connected = is_well_formed and are_all_joined(member_count, links)
+pub spec fn is_true_of(problem: Problem, place_count: Int, links: [Link]) -> Bool {
+  is_well_formed = are_valid(place_count, links) and not is_wild_count(place_count, links)
+  is_connected = is_well_formed and are_all_joined(place_count, links)
   match problem {
-    :unknown_place(link) => is_first_bad(link, member_count, links)
-      and (min(link.a, link.b) < 0 or max(link.a, link.b) > member_count)
-    :same_ends(link) => is_first_bad(link, member_count, links) and link.a == link.b
-    :negative_price(link) => is_first_bad(link, member_count, links) and link.price < 0
-    :too_few_links => are_valid(member_count, links) and is_wild_count(member_count, links)
-    :cut_off(members) => is_well_formed and are_cut_off(member_count, links, members)
-    :closes_loop(link) => is_connected and links.size > member_count and is_on_loop(link, links)
-    :cost_too_large => is_connected and are_too_dear(member_count, links)
+    :unknown_place(link) => is_first_bad(link, place_count, links)
+      and (min(link.a, link.b) < 0 or max(link.a, link.b) > place_count)
+    :same_ends(link) => is_first_bad(link, place_count, links) and link.a == link.b
+    :negative_price(link) => is_first_bad(link, place_count, links) and link.price < 0
+    :too_few_links => are_valid(place_count, links) and is_wild_count(place_count, links)
+    :cut_off(places) => is_well_formed and are_cut_off(place_count, links, places)
+    :closes_loop(link) => is_connected and links.size > place_count and is_on_loop(link, links)
+    :cost_too_large => is_connected and are_too_dear(place_count, links)
   }
 }
 
-// These are all the members who have no way to the source, in order.
-pub spec fn are_cut_off(member_count: Int, links: [Link], members: [Int]) -> Bool {
-  members.size > 0
-    and (every member in members { 1 <= member <= member_count })
-    and (every index in 1..members.size { members[index - 1] < members[index] })
-    and every member in 1..=member_count {
-      members.has(member) != are_joined(links, member, source)
-    }
+// These are all the places that have no way to the source, in order.
+pub spec fn are_cut_off(place_count: Int, links: [Link], places: [Int]) -> Bool {
+  places.size > 0
+    and (every place in places { 1 <= place <= place_count })
+    and (every index in 1..places.size { places[index - 1] < places[index] })
+    and every place in 1..=place_count { places.has(place) != are_joined(links, place, source) }
 }
 
 pub spec fn is_on_loop(link: Link, links: [Link]) -> Bool {
@@ -244,8 +240,8 @@ pub spec fn is_on_loop(link: Link, links: [Link]) -> Bool {
 }
 
 // Even the cheapest network that connects everyone costs more than an Int holds.
-pub spec fn are_too_dear(member_count: Int, links: [Link]) -> Bool {
+pub spec fn are_too_dear(place_count: Int, links: [Link]) -> Bool {
   every built: List<Link> {
-    if connects_all(built, member_count, links) { price_of(built) > Int.max_value() }
+    if connects_all(built, place_count, links) { price_of(built) > Int.max_value() }
   }
 }

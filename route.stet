@@ -1,8 +1,8 @@
-// Walks outward from the source, one link at a time, and lists the members as it reaches them.
+// Walks outward from the source, one link at a time, and lists the places as it reaches them.
 import ./network { Link, Problem, are_cut_off, are_valid, connects_all, reaches, source }
 import ./proofs/joining
 
-// How the walk chooses among the links that lead to somebody new.
+// How the walk chooses among the links that lead to a new place.
 pub type Strategy =
   // Prim's algorithm. It chooses the same links as joining groups from the cheapest link upward.
   | cheapest_first
@@ -18,38 +18,38 @@ fn Strategy.rank(self, link: Link, feeder: Int) -> Int {
   }
 }
 
-// A member, the index of the link that reaches it, and the position of that link's other end.
-pub data Stop { member: Size, link: Size, feeder: Int, rank: Int }
+// A place, the index of the link that reaches it, and the position of that link's other end.
+pub data Stop { place: Size, link: Size, feeder: Int, rank: Int }
 
-// The members in the order that they were reached, and each place's position in that order.
+// The places in the order that they were reached, and each place's position in that order.
 pub data Route { strategy: Strategy, stops: List<Stop>, positions: List<Int> }
 
 // The source comes before every stop.
 pub const source_position = -1
 
-pub fn walk(member_count: Size, links: [Link], strategy: Strategy) -> Route fails Problem {
-  proved require are_valid(member_count, links)
+pub fn walk(place_count: Size, links: [Link], strategy: Strategy) -> Route fails Problem {
+  proved require are_valid(place_count, links)
   claim if succeeds {
-    result.stops.size == member_count and result.strategy == strategy and result.follows(links)
+    result.stops.size == place_count and result.strategy == strategy and result.follows(links)
   }
 
   claim if fails {
-    fails :cut_off(members) and are_cut_off(member_count, links, members)
+    fails :cut_off(places) and are_cut_off(place_count, links, places)
   }
 
-  links_at = links_by_place(member_count, links)
+  links_at = links_by_place(place_count, links)
 
-  // A member who hasn't been reached comes after every stop.
-  unreached = member_count
-  var positions = List<Int>.filled(member_count + 1, unreached)
+  // A place that hasn't been reached comes after every stop.
+  unreached = place_count
+  var positions = List<Int>.filled(place_count + 1, unreached)
   var stops = List<Stop>(), frontier = Heap<Stop>()
   positions[source] = source_position
   offer_links(edit frontier, links, links_at[source], source, positions, strategy)
 
-  while stops.size < member_count {
-    decreases (member_count - stops.size, frontier.size)
-    invariant positions.size == member_count + 1 and stops.size <= member_count
-    invariant positions.count(position => position == unreached) == member_count - stops.size
+  while stops.size < place_count {
+    decreases (place_count - stops.size, frontier.size)
+    invariant positions.size == place_count + 1 and stops.size <= place_count
+    invariant positions.count(position => position == unreached) == place_count - stops.size
     invariant are_numbered(stops, positions)
     invariant every stop in stops { is_offered(stop, links, positions, strategy) }
     invariant every index, stop in stops { stop.feeder < index }
@@ -71,10 +71,10 @@ pub fn walk(member_count: Size, links: [Link], strategy: Strategy) -> Route fail
       fail :cut_off(places_at(positions, unreached))
     }
 
-    if positions[stop.member] != unreached { continue }
-    positions[stop.member] = stops.size
+    if positions[stop.place] != unreached { continue }
+    positions[stop.place] = stops.size
     stops.push(stop)
-    offer_links(edit frontier, links, links_at[stop.member], stop.member, positions, strategy)
+    offer_links(edit frontier, links, links_at[stop.place], stop.place, positions, strategy)
   }
 
   Route { strategy, stops, positions }
@@ -95,13 +95,13 @@ fn comes_first(a: Stop, b: Stop) -> Bool {
 }
 
 // Lists, for each place, the indexes of the links that touch it.
-fn links_by_place(member_count: Size, links: [Link]) -> List<List<Size>> {
-  proved require are_valid(member_count, links)
-  claim result.size == member_count + 1
+fn links_by_place(place_count: Size, links: [Link]) -> List<List<Size>> {
+  proved require are_valid(place_count, links)
+  claim result.size == place_count + 1
   claim every place, indexes in result { all_touch(links, indexes, place) }
   claim every index, link in links { result[link.a].has(index) and result[link.b].has(index) }
 
-  var links_at = List.filled(member_count + 1, List<Size>())
+  var links_at = List.filled(place_count + 1, List<Size>())
   for index, link in links {
     links_at[link.a].push(index)
     links_at[link.b].push(index)
@@ -110,7 +110,7 @@ fn links_by_place(member_count: Size, links: [Link]) -> List<List<Size>> {
   links_at
 }
 
-// Adds the links that lead from a place that was just reached to somebody new.
+// Adds the links that lead from a place that was just reached to a new place.
 fn offer_links(
   edit frontier: Heap<Stop>,
   links: [Link],
@@ -138,9 +138,9 @@ fn offer_links(
   feeder = positions[place]
   for index in indexes {
     link = links[index]
-    member = if link.a == place { link.b } else { link.a }
-    if positions[member] > feeder {
-      stop = Stop { member, link: index, feeder, rank: strategy.rank(link, feeder) }
+    neighbor = if link.a == place { link.b } else { link.a }
+    if positions[neighbor] > feeder {
+      stop = Stop { place: neighbor, link: index, feeder, rank: strategy.rank(link, feeder) }
       frontier.push(stop, comes_first)
     }
   }
@@ -163,7 +163,7 @@ fn places_at(positions: [Int], wanted: Int) -> List<Int> {
 
 // The claims are written in these terms.
 
-// The route reaches every member once, each from an earlier place, and by the lowest-ranked link.
+// The route reaches every place once, each from an earlier place, and by the lowest-ranked link.
 pub spec fn Route.follows(self, links: [Link]) -> Bool {
   @positions.size == @stops.size + 1
     and are_valid(@stops.size, links)
@@ -174,20 +174,20 @@ pub spec fn Route.follows(self, links: [Link]) -> Bool {
     and are_greedy(@stops, links, @positions, @strategy)
 }
 
-// `positions` and `stops` are each other's inverse, apart from members who haven't been reached.
+// `positions` and `stops` are each other's inverse, apart from places that haven't been reached.
 pub spec fn are_numbered(stops: [Stop], positions: [Int]) -> Bool {
   positions.size > stops.size
     and positions[source] == source_position
     and (every index, stop in stops {
-      stop.member < positions.size and positions[stop.member] == index
+      stop.place < positions.size and positions[stop.place] == index
     })
-    and every member in 1..positions.size {
-      positions[member] == positions.size - 1
-        or (0 <= positions[member] < stops.size and stops[positions[member]].member == member)
+    and every place in 1..positions.size {
+      positions[place] == positions.size - 1
+        or (0 <= positions[place] < stops.size and stops[positions[place]].place == place)
     }
 }
 
-// `members` has the member at each position, and `positions` the position of each place.
+// `members` has the member at each position, and `positions` the position of each member.
 pub spec fn are_inverse(members: [Int], positions: [Int]) -> Bool {
   positions.size == members.size + 1
     and positions[source] == source_position
@@ -202,8 +202,8 @@ pub spec fn are_inverse(members: [Int], positions: [Int]) -> Bool {
 // The stop's fields agree with its link.
 pub spec fn is_offered(stop: Stop, links: [Link], positions: [Int], strategy: Strategy) -> Bool {
   link = links.get(stop.link) else return false
-  feeder_place = if link.a == stop.member { link.b } else { link.a }
-  (link.a == stop.member or link.b == stop.member)
+  feeder_place = if link.a == stop.place { link.b } else { link.a }
+  (link.a == stop.place or link.b == stop.place)
     and positions.get(feeder_place) == stop.feeder
     and stop.rank == rank_of(strategy, link, stop.feeder)
 }

@@ -425,7 +425,7 @@ pub fn WeightedSplit.rounded_shares(self) -> List<Int> {
   amounts = rounding.round_by_group(@shares, @charges, @chains, @roll.numbers)
   by_number = [0] + @roll.positions[1..].map(position => amounts[position])
   proof weighing.members_pay_the_cost(@members, @roll, @charges, @shares)
-  proof total.is_same_by_place(@roll.numbers, @roll.positions, amounts, by_number)
+  proof total.is_same_by_number(@roll.numbers, @roll.positions, amounts, by_number)
   proof residents.others_cover_the_rest(@members, @roll, @charges, amounts, by_number)
   by_number
 }

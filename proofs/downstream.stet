@@ -100,7 +100,7 @@ proof fn others_do_without(
   require is_tree(given, route, links, charges), charges.has(charge)
   require 0 <= position < links.size, not is_payer(charge, position)
   decreases position
-  claim not is_downstream(route.stops[position].member, links[charge.start], links)
+  claim not is_downstream(route.stops[position].place, links[charge.start], links)
 
   others = without_link(links, links[charge.start])
   feeder = route.stops[position].feeder

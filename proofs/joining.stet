@@ -105,9 +105,9 @@ pub proof fn along_walk(
   strategy: Strategy,
 ) {
   require is_walk(links, given, stops, positions, strategy)
-  claim every stop in stops { are_joined(links, stop.member, source) }
+  claim every stop in stops { are_joined(links, stop.place, source) }
 
-  prove every index, stop in stops { are_joined(links, stop.member, source) } by {
+  prove every index, stop in stops { are_joined(links, stop.place, source) } by {
     back_to_source(links, given, stops, positions, strategy, index)
   }
 }
@@ -136,7 +136,7 @@ proof fn back_to_source(
 ) {
   require is_walk(links, given, stops, positions, strategy), 0 <= index < stops.size
   decreases index
-  claim are_joined(links, stops[index].member, source)
+  claim are_joined(links, stops[index].place, source)
 
   stop = stops[index]
   from_either_end(links, given[stop.link], source)
@@ -157,11 +157,11 @@ pub proof fn just_those_reached(
     (position_of(link.a, positions) < stops.size) == (position_of(link.b, positions) < stops.size)
   }
 
-  claim every member in 1..positions.size {
-    are_joined(links, member, source) == (positions[member] < stops.size)
+  claim every place in 1..positions.size {
+    are_joined(links, place, source) == (positions[place] < stops.size)
   } by {
     along_walk(links, links, stops, positions, strategy)
-    not_across(links, place => position_of(place, positions) < stops.size, member, source)
+    not_across(links, other => position_of(other, positions) < stops.size, place, source)
   }
 }
 

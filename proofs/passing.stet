@@ -68,7 +68,7 @@ pub proof fn keeps_cost(roll: Roll, charges: [Charge]) {
 pub proof fn is_lived_in(roll: Roll, members: [Member], route: Route, charge: Charge) {
   require roll.lists(members), roll.follows(members, route.positions)
   require are_all_numbered(route.stops, route.positions), charge.end <= route.stops.size
-  require is_home(route.stops[charge.start].member, members)
+  require is_home(route.stops[charge.start].place, members)
   claim roll.has_payers(charge)
 }
 

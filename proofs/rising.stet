@@ -201,7 +201,7 @@ pub proof fn is_whole_group(
       other,
     )
     if is_payer(charge, position_of(other, positions)) {
-      first = route.stops[charge.start].member
+      first = route.stops[charge.start].place
       joins_first_payer(offers, route, prices, charges, charge, positions[member], price)
       joins_first_payer(offers, route, prices, charges, charge, positions[other], price)
       joining.both_ways(built, first, other)
@@ -226,8 +226,8 @@ proof fn joins_first_payer(
     pays_at(charge, position, price)
   decreases position
 
-  spec first = route.stops[charge.start].member
-  claim are_joined(up_to(offers, price), route.stops[position].member, first)
+  spec first = route.stops[charge.start].place
+  claim are_joined(up_to(offers, price), route.stops[position].place, first)
 
   joining.to_itself(up_to(offers, price), first)
   if position > charge.start {
@@ -251,7 +251,7 @@ pub proof fn uncharged_is_connected(
   require is_plan(offers, route, prices, charges), 0 <= position < route.stops.size, price >= 0
   require every charge in charges { not pays_at(charge, position, price) }
   decreases position
-  claim are_joined(up_to(offers, price), route.stops[position].member, source)
+  claim are_joined(up_to(offers, price), route.stops[position].place, source)
 
   stop = route.stops[position]
   prove not is_charged(charges, position, price) and prices[position] <= price

@@ -20,27 +20,25 @@ proof fn needs_every_link(given: [Link], own: [Link]) {
   same_links_cost_the_same(given, own)
 }
 
-// Each link reaches at most one more member, and a repeated one reaches none.
-proof fn each_reaches_one(own: [Link], member_count: Int) {
+// Each link reaches at most one more place, and a repeated one reaches none.
+proof fn each_reaches_one(own: [Link], place_count: Int) {
   require grows_from_source(own)
   decreases own.size
 
-  spec members = range_list(1, member_count + 1)
-  claim members.count(member => reaches(own, member)) <= own.size
-  claim if members.count(member => reaches(own, member)) == own.size {
-    own.all_distinct(link => link)
-  }
+  spec places = range_list(1, place_count + 1)
+  claim places.count(place => reaches(own, place)) <= own.size
+  claim if places.count(place => reaches(own, place)) == own.size { own.all_distinct(link => link) }
 
   if own.last() is some(last) {
     before = own[..own.size - 1]
-    each_reaches_one(before, member_count)
+    each_reaches_one(before, place_count)
     far = if reaches(before, last.a) { last.b } else { last.a }
-    if 1 <= far <= member_count and not reaches(before, far) {
+    if 1 <= far <= place_count and not reaches(before, far) {
       count_differs_at(
-        members,
+        places,
         far - 1,
-        member => reaches(own, member),
-        member => reaches(before, member),
+        place => reaches(own, place),
+        place => reaches(before, place),
       )
     }
   }

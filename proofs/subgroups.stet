@@ -14,7 +14,7 @@ import ../network { Link, can_be_built, connects_all, grows_from_source, price_o
 import ../route { Route, are_inverse, position_of }
 import ../tree { are_downstream }
 import ./nesting
-import ./total { are_all_numbered, charge_is_paid, is_by_place, is_same_by_place, members }
+import ./total { are_all_numbered, charge_is_paid, is_by_number, is_same_by_number, members }
 
 // The charges are those of the groups along a cheapest-first route.
 pub spec fn is_plan(offers: [Link], route: Route, prices: [Int], charges: [Charge]) -> Bool {
@@ -141,7 +141,7 @@ pub proof fn none_is_cheaper(offers: [Link], route: Route, prices: [Int], charge
 
     entering_costs_enough(route.positions, charges, own)
     prove every charge in charges { enters(own, charge, route.positions) } by {
-      prove reaches(own, route.stops[charge.start].member)
+      prove reaches(own, route.stops[charge.start].place)
     }
   }
 }
@@ -290,9 +290,9 @@ spec fn paid_if_entered(
 }
 
 // What the places that these links reach pay together.
-pub spec fn paid_by_users(by_place: [Int], own: [Link]) -> Int {
-  range_list(1, by_place.size)
-    .sum(member => if reaches(own, member) { by_place.get(member) else 0 } else { 0 })
+pub spec fn paid_by_users(by_number: [Int], own: [Link]) -> Int {
+  range_list(1, by_number.size)
+    .sum(member => if reaches(own, member) { by_number.get(member) else 0 } else { 0 })
 }
 
 // In whole units too, a subgroup pays at most the charges that it enters, since the groups that it
@@ -302,9 +302,9 @@ pub proof fn others_cover_the_rest(
   numbers: [Int],
   positions: [Int],
   amounts: [Int],
-  by_place: [Int],
+  by_number: [Int],
 ) {
-  require are_inverse(numbers, positions), is_by_place(by_place, amounts, positions)
+  require are_inverse(numbers, positions), is_by_number(by_number, amounts, positions)
   require are_nested(charges),
     amounts.sum() == cost_of(charges),
     every amount in amounts { amount >= 0 }
@@ -313,9 +313,9 @@ pub proof fn others_cover_the_rest(
   }
 
   claim every own: List<Link> {
-    paid_by_users(by_place, own) <= entered_cost(charges, positions, own)
+    paid_by_users(by_number, own) <= entered_cost(charges, positions, own)
   } by {
-    others = numbers.map(member => paid_if_outside(by_place, own, member))
+    others = numbers.map(member => paid_if_outside(by_number, own, member))
     prove every group in charges {
       if not enters(own, group, positions) { surplus(group, charges, others) >= 0 }
     } by {
@@ -330,25 +330,25 @@ pub proof fn others_cover_the_rest(
       others.size,
     )
     prove cost_of(charges) - entered_cost(charges, positions, own) <= others.sum()
-    others_by_place =
-      range_list(0, by_place.size).map(place => paid_if_outside(by_place, own, place))
-    is_same_by_place(numbers, positions, others, others_by_place)
-    is_same_by_place(numbers, positions, amounts, by_place)
-    users_and_others(by_place, own, by_place.size)
+    others_by_number =
+      range_list(0, by_number.size).map(place => paid_if_outside(by_number, own, place))
+    is_same_by_number(numbers, positions, others, others_by_number)
+    is_same_by_number(numbers, positions, amounts, by_number)
+    users_and_others(by_number, own, by_number.size)
   }
 }
 
-spec fn paid_if_outside(by_place: [Int], own: [Link], place: Int) -> Int {
-  if reaches(own, place) { 0 } else { by_place.get(place) else 0 }
+spec fn paid_if_outside(by_number: [Int], own: [Link], place: Int) -> Int {
+  if reaches(own, place) { 0 } else { by_number.get(place) else 0 }
 }
 
-proof fn users_and_others(by_place: [Int], own: [Link], end: Int) {
-  require 1 <= end <= by_place.size, by_place[0] == 0
+proof fn users_and_others(by_number: [Int], own: [Link], end: Int) {
+  require 1 <= end <= by_number.size, by_number[0] == 0
   decreases end
   claim range_list(1, end)
-        .sum(member => if reaches(own, member) { by_place.get(member) else 0 } else { 0 })
-      + range_list(0, end).sum(place => paid_if_outside(by_place, own, place))
-    == by_place[..end].sum()
+        .sum(member => if reaches(own, member) { by_number.get(member) else 0 } else { 0 })
+      + range_list(0, end).sum(place => paid_if_outside(by_number, own, place))
+    == by_number[..end].sum()
 
-  if end > 1 { users_and_others(by_place, own, end - 1) }
+  if end > 1 { users_and_others(by_number, own, end - 1) }
 }

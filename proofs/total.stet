@@ -68,28 +68,28 @@ proof fn sum_over_run(stops: [Stop], positions: [Int], start: Int, end: Int, par
     sum_over_run(stops, positions, start, end - 1, part)
     sum_differs_at(
       members(stops),
-      stops[end - 1].member - 1,
+      stops[end - 1].place - 1,
       member => if start <= position_of(member, positions) < end { part } else { 0 },
       member => if start <= position_of(member, positions) < end - 1 { part } else { 0 },
     )
   }
 }
 
-// `by_place` has the same amounts as `by_position`, after a 0 for the source.
-pub spec fn is_by_place(by_place: [Int], by_position: [Int], positions: [Int]) -> Bool {
-  by_place.size == positions.size
+// `by_number` has the same amounts as `by_position`, after a 0 that's nobody's.
+pub spec fn is_by_number(by_number: [Int], by_position: [Int], positions: [Int]) -> Bool {
+  by_number.size == positions.size
     and by_position.size == positions.size - 1
-    and every place, amount in by_place { amount == (by_position.get(positions[place]) else 0) }
+    and every number, amount in by_number { amount == (by_position.get(positions[number]) else 0) }
 }
 
-pub proof fn is_same_by_place(
+pub proof fn is_same_by_number(
   numbers: [Int],
   positions: [Int],
   by_position: [Int],
-  by_place: [Int],
+  by_number: [Int],
 ) {
-  require are_inverse(numbers, positions), is_by_place(by_place, by_position, positions)
-  claim by_place.sum() == by_position.sum()
+  require are_inverse(numbers, positions), is_by_number(by_number, by_position, positions)
+  claim by_number.sum() == by_position.sum()
 
   sum_up_to(numbers, positions, by_position, by_position.size)
 }
@@ -99,7 +99,7 @@ pub proof fn sum_by_number(numbers: [Int], positions: [Int], amount: fn(Int) -> 
   claim range_list(1, numbers.size + 1).sum(amount) == numbers.sum(amount)
 
   by_number = [0] + range_list(1, numbers.size + 1).map(amount)
-  is_same_by_place(numbers, positions, numbers.map(amount), by_number)
+  is_same_by_number(numbers, positions, numbers.map(amount), by_number)
 }
 
 proof fn sum_up_to(numbers: [Int], positions: [Int], amounts: [Int], end: Int) {

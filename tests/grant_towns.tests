@@ -12,7 +12,7 @@ fn grants_up_to(cost: Int, seed: u64) -> List<Int> {
 }
 
 test "a grant in equal parts leaves what the model says" (town: Town, seed: u64) {
-  count = town.member_count()
+  count = town.place_count()
   for split in [plan(count, town.offers()), split_tree(count, town.tree())] {
     shares = split.rounded_shares()
     for grant in grants_up_to(split.cost, seed) {
@@ -47,7 +47,7 @@ test "a member who pays nothing changes what nobody else has left to pay" (
   census: Census,
   seed: u64,
 ) {
-  count = town.member_count()
+  count = town.place_count()
   (members, tree, offers) =
     (census.everywhere(count).filter(member => member.place != 0), town.tree(), town.offers())
 

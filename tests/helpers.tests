@@ -111,26 +111,25 @@ pub fn twice(
 type Place = Int where 0 <= it <= 6
 type Price = Int where 0 <= it <= 9
 
-// What a test generates. Each member gets one link to a lower place, so nobody is cut off.
+// What a test generates. Each place gets one link to a lower one, so none is cut off.
 pub data Sketch { feeds: List<(Place, Price)>, extras: List<(Place, Place, Price)>, seed: u64 }
 
-pub fn Sketch.member_count(self) -> Size { min(@feeds.size, 6) }
+pub fn Sketch.place_count(self) -> Size { min(@feeds.size, 6) }
 
-// The links, with their order and the members' numbers shuffled.
+// The links, with their order and the places' numbers shuffled.
 pub fn Sketch.offers(self) -> List<Link> {
-  place_count = @member_count() + 1
   var rng = random.new(@seed)
-  numbers = shuffled_numbers(@member_count(), edit rng)
+  numbers = shuffled_numbers(@place_count(), edit rng)
 
   var links = List<Link>()
-  for member in 1..place_count {
-    (feeder, price) = @feeds[member - 1]
-    links.push(link(numbers[feeder % member], numbers[member], price))
+  for place in 1..numbers.size {
+    (feeder, price) = @feeds[place - 1]
+    links.push(link(numbers[feeder % place], numbers[place], price))
   }
 
   for (a, b, price) in @extras {
-    if a % place_count != b % place_count {
-      links.push(link(a % place_count, b % place_count, price))
+    if a % numbers.size != b % numbers.size {
+      links.push(link(a % numbers.size, b % numbers.size, price))
     }
   }
 
@@ -138,39 +137,38 @@ pub fn Sketch.offers(self) -> List<Link> {
   links
 }
 
-// Whom each member's first link comes from.
+// Where each place's first link comes from.
 type Layout = scattered | street | branching | hubs
 
 type Pricing = tied | spread | near_limit | every_size
 
-// A larger network than a Sketch, of 7 to 60 members, with prices up to the most that can't make
+// A larger network than a Sketch, of 7 to 60 places, with prices up to the most that can't make
 // the cost overflow. It's drawn from a seed, since generated lists and numbers lean toward small.
 pub data Town { layout: Layout, pricing: Pricing, seed: u64 }
 
-pub fn Town.member_count(self) -> Size {
+pub fn Town.place_count(self) -> Size {
   var rng = random.new(@seed)
   rng.between(7, 60)
 }
 
 pub fn Town.tree(self) -> List<Link> { @links(0) }
 
-pub fn Town.offers(self) -> List<Link> { @links(Int(@seed % 4) * @member_count()) }
+pub fn Town.offers(self) -> List<Link> { @links(Int(@seed % 4) * @place_count()) }
 
 fn Town.links(self, extra_count: Int) -> List<Link> {
-  place_count = @member_count() + 1
   var rng = random.new(@seed)
-  numbers = shuffled_numbers(@member_count(), edit rng)
+  numbers = shuffled_numbers(@place_count(), edit rng)
 
   var links = List<Link>()
-  for member in 1..place_count {
+  for place in 1..numbers.size {
     feeder = match @layout {
-      :scattered => rng.below(member)
-      :street => member - 1
-      :branching => member / 2
-      :hubs => rng.below(min(member, 4))
+      :scattered => rng.below(place)
+      :street => place - 1
+      :branching => place / 2
+      :hubs => rng.below(min(place, 4))
     }
 
-    (a, b) = if rng.chance(0.5) { (feeder, member) } else { (member, feeder) }
+    (a, b) = if rng.chance(0.5) { (feeder, place) } else { (place, feeder) }
     links.push(link(numbers[a], numbers[b], @draw_price(edit rng)))
   }
 
@@ -184,7 +182,7 @@ fn Town.links(self, extra_count: Int) -> List<Link> {
 }
 
 fn Town.draw_price(self, edit rng: random.Rng) -> Int {
-  most = Int.max_value() / @member_count()
+  most = Int.max_value() / @place_count()
   match @pricing {
     :tied => rng.below(4)
     :spread => rng.below(1_000_000)
@@ -230,7 +228,7 @@ fn Census.draw(self, place: Int, edit rng: random.Rng) -> Member {
 // Three splits of one town: a plan with nobody at the source, a plan that may have members there,
 // and an existing tree that may also have junctions and idle links.
 pub fn weighted_splits(town: Town, census: Census) -> List<WeightedSplit> {
-  count = town.member_count()
+  count = town.place_count()
   away_from_source = census.everywhere(count).filter(member => member.place != 0)
   [
     plan_weighted(count, town.offers(), away_from_source),

@@ -22,7 +22,7 @@ test "a member with a free link to the source has no items" {
 }
 
 test "each increment is charged equally to the group that's cut off" (sketch: Sketch) {
-  split = plan(sketch.member_count(), sketch.offers())
+  split = plan(sketch.place_count(), sketch.offers())
   for member in 1..=split.member_count {
     var sizes = List<Int>()
     for item in split.items(member) {
@@ -36,7 +36,7 @@ test "each increment is charged equally to the group that's cut off" (sketch: Sk
 }
 
 test "a link is paid for in full, and only by members who use it" (sketch: Sketch) {
-  split = plan(sketch.member_count(), sketch.offers())
+  split = plan(sketch.place_count(), sketch.offers())
   for built in split.links {
     upstream = model.reached_from(0, split.links.filter(other => other != built))
     var paid = Fraction(0)

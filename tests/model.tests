@@ -3,8 +3,8 @@
 import costshare { Fraction, Item, Link, Member, WeightedItem }
 
 // Joins groups from the cheapest link upward, and returns the links that joined two.
-pub fn joining_links(member_count: Size, offers: [Link]) -> List<Link> {
-  var group_of = List.filled_by(member_count + 1, place => Int(place)), built = List<Link>()
+pub fn joining_links(place_count: Size, offers: [Link]) -> List<Link> {
+  var group_of = List.filled_by(place_count + 1, place => Int(place)), built = List<Link>()
   for offer in offers.sorted_by(each => each.price) {
     kept = group_of[offer.a]
     joined = group_of[offer.b]
@@ -46,7 +46,7 @@ pub fn cost_alone(member_count: Size, subgroup: [Int], offers: [Link]) -> Int? {
   if own.size == subgroup.size { own.sum(link => link.price) } else { none }
 }
 
-// For each link of a tree, the members who would be cut off without it.
+// For each link of a tree, the places that would be cut off without it.
 pub fn users_of(tree: [Link]) -> Map<Link, List<Int>> {
   Map.of(tree, link => {
     upstream = reached_from(0, tree.filter(other => other != link))

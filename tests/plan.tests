@@ -22,8 +22,8 @@ test "the earlier offer wins a tie" {
 }
 
 test "the links are those that join groups from the cheapest upward" (sketch: Sketch) {
-  split = plan(sketch.member_count(), sketch.offers())
-  expected = model.joining_links(sketch.member_count(), sketch.offers())
+  split = plan(sketch.place_count(), sketch.offers())
+  expected = model.joining_links(sketch.place_count(), sketch.offers())
   expect split.links.size == expected.size and Set.of(split.links) == Set.of(expected)
   expect split.cost == expected.sum(each => each.price)
 }

@@ -38,7 +38,7 @@ test "a link with several faults is refused for its places before its price" {
 }
 
 test "a dear offer that wouldn't be built changes nothing" (town: Town) {
-  count = town.member_count()
+  count = town.place_count()
   dear = List.filled_by(count, index => link(0, index + 1, Int.max_value()))
   expect shares(plan(count, dear + town.offers())) == shares(plan(count, town.offers()))
 }
@@ -74,7 +74,7 @@ test "all who are cut off are named, before a loop or a cost is" (town: Town, at
   links.extend([links[0], links[1]])
   for edit each in links { each.price = Int.max_value() }
   for call in Call.all {
-    expect call.split(town.member_count(), links) fails :cut_off(cut_off)
+    expect call.split(town.place_count(), links) fails :cut_off(cut_off)
   }
 }
 
@@ -100,12 +100,12 @@ test "whichever link of a tree is left out, its users are named" (town: Town, at
   left_out = links.remove(Int(at) % links.size)
   cut_off = model.users_of(town.tree())[left_out]
   for call in Call.all {
-    expect call.split(town.member_count(), links) fails :cut_off(cut_off)
+    expect call.split(town.place_count(), links) fails :cut_off(cut_off)
   }
 }
 
 test "however few links are kept, just those out of reach are named" (town: Town, seed: u64) {
-  count = town.member_count()
+  count = town.place_count()
   var rng = random.new(seed)
   kept = rng.sample(town.offers(), rng.below(count))
   reached = model.reached_from(0, kept)
@@ -145,14 +145,14 @@ test "a bad link is reported before a wild member count is" {
 
 test "a link too many is refused, and the one that's named is on a loop" (sketch: Sketch) {
   links = sketch.offers()
-  _ = split_tree(sketch.member_count(), links) catch :closes_loop(spare) {
+  _ = split_tree(sketch.place_count(), links) catch :closes_loop(spare) {
     var others = copy links
     _ = others.remove(links.find(spare) else panic("it's one of the links"))
     expect model.reached_from(spare.a, others).has(spare.b)
     return
   }
 
-  expect links.size == sketch.member_count()
+  expect links.size == sketch.place_count()
 }
 
 expect split_tree(1, [link(0, 1, 5), link(0, 1, 5)]) fails :closes_loop(link(0, 1, 5))

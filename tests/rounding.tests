@@ -47,14 +47,14 @@ fn expect_close_to_exact(split: Split) {
 }
 
 test "rounded shares add up, and each is less than a unit from the exact one" (sketch: Sketch) {
-  expect_close_to_exact(plan(sketch.member_count(), sketch.offers()))
-  expect_close_to_exact(split_tree(sketch.member_count(), Sketch { ..sketch, extras: [] }.offers()))
+  expect_close_to_exact(plan(sketch.place_count(), sketch.offers()))
+  expect_close_to_exact(split_tree(sketch.place_count(), Sketch { ..sketch, extras: [] }.offers()))
 }
 
 test "the largest fractions go up, as far as that leaves no group short" (town: Town) {
   for split in [
-    plan(town.member_count(), town.offers()),
-    split_tree(town.member_count(), town.tree()),
+    plan(town.place_count(), town.offers()),
+    split_tree(town.place_count(), town.tree()),
   ] {
     bills = List.filled_by(split.member_count, index => split.items(index + 1))
     expect split.rounded_shares() == [0] + model.rounded(shares(split), bills)
@@ -81,7 +81,7 @@ test "no subgroup's rounded shares come to more than its own network would" (see
 }
 
 test "after rounding, each branch of a tree still pays for all of its own links" (town: Town) {
-  amounts = split_tree(town.member_count(), town.tree()).rounded_shares()
+  amounts = split_tree(town.place_count(), town.tree()).rounded_shares()
   for _, branch in model.users_of(town.tree()) {
     own = town.tree().filter(each => branch.has(each.a) or branch.has(each.b))
     expect branch.sum(member => amounts[member]) >= own.sum(each => each.price)

@@ -8,7 +8,7 @@ test "three neighbors share a main line" {
 }
 
 test "a share is what the rising price adds up to" (sketch: Sketch) {
-  split = plan(sketch.member_count(), sketch.offers())
+  split = plan(sketch.place_count(), sketch.offers())
   for member in 1..=split.member_count {
     expected = total(model.group_sizes(member, sketch.offers()).map(size => Fraction(1, size)))
     expect split.share(member) == expected
@@ -20,7 +20,7 @@ test "a share is what the rising price adds up to" (sketch: Sketch) {
 
 test "no subgroup would pay less alone" (sketch: Sketch) {
   offers = sketch.offers()
-  split = plan(sketch.member_count(), offers)
+  split = plan(sketch.place_count(), offers)
   for subgroup in subgroups(split.member_count) {
     alone = model.cost_alone(split.member_count, subgroup, offers) else continue
     expect total(subgroup.map(member => split.share(member))).compare(Fraction(alone)) <= 0
@@ -28,8 +28,8 @@ test "no subgroup would pay less alone" (sketch: Sketch) {
 }
 
 test "a member who's offered the same prices as another pays the same" (sketch: Sketch, gap: u8?) {
-  if sketch.member_count() == 0 { return }
-  twin = sketch.member_count() + 1
+  if sketch.place_count() == 0 { return }
+  twin = sketch.place_count() + 1
   var offers = sketch.offers()
   for offer in sketch.offers().filter(each => each.a == 1 or each.b == 1) {
     offers.push(link(twin, offer.a + offer.b - 1, offer.price))
@@ -41,7 +41,7 @@ test "a member who's offered the same prices as another pays the same" (sketch: 
 }
 
 test "shares don't depend on members' numbers or the order of offers" (sketch: Sketch) {
-  count = sketch.member_count()
+  count = sketch.place_count()
   numbers = List.filled_by(count + 1, place => if place == 0 { 0 } else { count + 1 - place })
   mirrored =
     sketch.offers().reversed().map(each => link(numbers[each.b], numbers[each.a], each.price))

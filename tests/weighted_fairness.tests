@@ -29,7 +29,7 @@ fn expect_at_most(cost: Int, places: [Int], split: WeightedSplit) {
 }
 
 test "no subgroup would pay less for a network of its own" (sketch: Sketch, census: Census) {
-  (count, offers) = (sketch.member_count(), sketch.offers())
+  (count, offers) = (sketch.place_count(), sketch.offers())
   split = plan_weighted(count, offers, census.everywhere(count))
   for places in subgroups(count) {
     if model.cost_alone(count, places, offers) is some(cost) { expect_at_most(cost, places, split) }
@@ -58,7 +58,7 @@ test "two at one place pay the same for each unit of weight" (town: Town, census
 }
 
 test "members in identical positions pay the same" (town: Town, census: Census, seed: u64) {
-  count = town.member_count()
+  count = town.place_count()
   (offers, everywhere) = twice(count, town.offers(), census.everywhere(count), seed)
   (links, scattered) = twice(count, town.tree(), census.scattered(count), seed)
   for split in [

@@ -69,7 +69,7 @@ test "a junction is refused before a cost is" {
 }
 
 test "a plan is refused for just the places where nobody lives" (town: Town, census: Census) {
-  count = town.member_count()
+  count = town.place_count()
   members = census.scattered(count).filter(member => member.place != count / 2)
   empty = List
     .filled_by(count, index => index + 1)

@@ -25,7 +25,7 @@ fn expect_bills(split: WeightedSplit, bills: [List<WeightedItem>]) {
 }
 
 test "a plan's links, bills and shares are the model's" (town: Town, census: Census) {
-  (count, offers) = (town.member_count(), town.offers())
+  (count, offers) = (town.place_count(), town.offers())
   members = census.everywhere(count)
   (split, plain) = (plan_weighted(count, offers, members), plan(count, offers))
   expect split.links == plain.links and split.cost == plain.cost and split.idle_links.is_empty()
@@ -38,7 +38,7 @@ test "a plan's links, bills and shares are the model's" (town: Town, census: Cen
 }
 
 test "a tree's links, bills and shares are the model's" (town: Town, census: Census) {
-  (count, links) = (town.member_count(), town.tree())
+  (count, links) = (town.place_count(), town.tree())
   members = census.scattered(count)
   split = split_weighted_tree(count, links, members)
 
@@ -51,7 +51,7 @@ test "a tree's links, bills and shares are the model's" (town: Town, census: Cen
 }
 
 test "with one member of weight 1 at each place, nothing changes" (town: Town) {
-  count = town.member_count()
+  count = town.place_count()
   members = List.filled_by(count, index => Member { place: index + 1, weight: 1 })
   for (split, plain) in [
     (plan_weighted(count, town.offers(), members), plan(count, town.offers())),
