@@ -45,32 +45,6 @@ pub fn Chains.charges_at(self, position: Int, charges: [Charge]) -> List<Charge>
   found
 }
 
-// The index of the first charge that the position shares and that isn't all paid. It shortens the
-// chain on its way, so that later searches pass fewer of the paid ones.
-pub fn Chains.first_unpaid(edit self, position: Size, unpaid: [Charge]) -> Size? {
-  proved require @skip_only_paid(unpaid) and position < @first.size
-  claim @skip_only_paid(unpaid) and @first == old @first
-  claim skips_only_paid(result else unpaid.size, unpaid, position, 0)
-  claim if result is some(found) {
-    found < unpaid.size and unpaid[found].from < unpaid[found].to
-  }
-
-  var index = @first[position]
-  while index < unpaid.size {
-    decreases unpaid.size - index
-
-    // All of the position's charges before this one are paid.
-    invariant @skip_only_paid(unpaid) and skips_only_paid(index, unpaid, position, 0)
-
-    if unpaid[index].cost() > 0 { return index }
-    after = @next[index]
-    if after < unpaid.size and unpaid[after].cost() == 0 { @next[index] = @next[after] }
-    index = @next[index]
-  }
-
-  none
-}
-
 // The claims are written in these terms.
 
 pub spec fn Chains.follow(self, charges: [Charge]) -> Bool {
@@ -95,23 +69,4 @@ spec fn is_first(index: Int, charges: [Charge], position: Int, from: Int) -> Boo
   0 <= from <= index <= charges.size
     and (index == charges.size or is_payer(charges[index], position))
     and every skipped in from..index { not is_payer(charges[skipped], position) }
-}
-
-// The chains follow the charges, but may leave out those with nothing left to pay.
-pub spec fn Chains.skip_only_paid(self, unpaid: [Charge]) -> Bool {
-  (every position, index in @first { skips_only_paid(index, unpaid, position, 0) })
-    and @next.size == unpaid.size
-    and every index, charge in unpaid {
-      every position in charge.start..charge.end {
-        skips_only_paid(@next[index], unpaid, position, index + 1)
-      }
-    }
-}
-
-pub spec fn skips_only_paid(index: Int, unpaid: [Charge], position: Int, from: Int) -> Bool {
-  0 <= from <= index <= unpaid.size
-    and (index == unpaid.size or is_payer(unpaid[index], position))
-    and every skipped in from..index {
-      if is_payer(unpaid[skipped], position) { unpaid[skipped].from == unpaid[skipped].to }
-    }
 }

@@ -114,7 +114,3 @@ pub spec fn go_backward(charges: [Charge]) -> Bool {
     every before in 0..index { later.start <= charges[before].start }
   }
 }
-
-pub spec fn have_same_payers(one: Charge, other: Charge) -> Bool {
-  one.start == other.start and one.end == other.end
-}

@@ -8,11 +8,11 @@
 import big { Nat }
 import ./chains { Chains }
 import ./charges {
-  Charge, are_nested, cost_of, cost_within, go_backward, have_same_payers, is_payer, sum_between,
-  surplus,
+  Charge, are_nested, cost_of, cost_within, go_backward, is_payer, sum_between, surplus,
 }
 import ./proofs/covering
 import ./shares { Shares }
+import ./shortfalls { Shortfall, are_shortfalls, spare }
 
 // An exact share's whole units, and whether that's all of it.
 pub data Portion { units: Int, is_whole: Bool } where units >= 0
@@ -119,7 +119,7 @@ fn cover_groups(
   portions: [Portion],
   queue: [Size],
   charges: [Charge],
-  take chains: Chains,
+  chains: Chains,
 ) -> List<Int> {
   proved require are_nested(charges) and go_backward(charges) and lists_all(queue, portions.size)
   proved require chains.first.size == portions.size and chains.follow(charges)
@@ -131,16 +131,16 @@ fn cover_groups(
   claim covers(result, portions, queue, charges)
 
   var amounts = portions.map(portion => portion.units)
-  var unpaid = left_unpaid(amounts, charges)
+  var unpaid = shortfalls.measure(amounts, charges), finder = shortfalls.Finder(chains)
   for turn, position in queue {
-    invariant chains.first.size == portions.size and chains.skip_only_paid(unpaid)
+    invariant finder.first.size == portions.size and finder.skips_only_paid(unpaid)
     invariant have_had_turns(turn, queue, amounts, portions, charges, unpaid)
 
     if portions[position].is_whole { continue }
-    index = chains.first_unpaid(position, unpaid) else continue
+    index = finder.first_unpaid(position, unpaid) else continue
     spec before = (amounts, unpaid)
     amounts[position] += 1
-    unpaid[index].from += 1
+    unpaid[index].units -= 1
     proof covering.one_more(
       turn, queue, portions, charges, index, before.0, before.1, amounts, unpaid,
     )
@@ -148,41 +148,6 @@ fn cover_groups(
 
   proof covering.all_is_paid(queue, amounts, portions, charges, unpaid)
   amounts
-}
-
-// The part of each charge that its payers' amounts don't cover, after all the charges before it.
-fn left_unpaid(amounts: [Int], charges: [Charge]) -> List<Charge> {
-  proved require are_nested(charges) and go_backward(charges)
-  proved require every charge in charges { charge.end <= amounts.size }
-  proved require every amount in amounts { amount >= 0 }
-  claim are_shortfalls(result, amounts, charges)
-
-  // How much the members from each position on have left to spend. Those before `reached` aren't
-  // worked out yet, and those inside a group that's been charged aren't needed again.
-  var balances = List.filled(amounts.size + 1, i128(0)), reached = amounts.size
-  var unpaid = List<Charge>()
-  for done, charge in charges {
-    invariant reached == if done == 0 { amounts.size } else { charges[done - 1].start }
-    invariant are_shortfalls(unpaid, amounts, charges[..done])
-    invariant are_balances(balances, reached, amounts, charges[..done], unpaid)
-
-    for position in reverse charge.start..reached {
-      invariant are_balances(balances, position, amounts, charges[..done], unpaid)
-
-      balances[position] = balances[position + 1] + amounts[position]
-    }
-
-    reached = charge.start
-
-    // No earlier group reaches across an end of this one, so their balances tell what it has left.
-    prove balances[charge.start] - balances[charge.end]
-      == spare(charge, amounts, charges[..done], unpaid)
-    covered = Int(min(balances[charge.start] - balances[charge.end], charge.cost()))
-    balances[charge.start] -= covered
-    unpaid.push(Charge { ..charge, from: charge.from + covered })
-  }
-
-  unpaid
 }
 
 // The claims are written in these terms.
@@ -261,20 +226,6 @@ pub spec fn covers(amounts: [Int], portions: [Portion], queue: [Size], charges: 
     }
 }
 
-// The surplus that the group will have once the unpaid parts within it are made up.
-pub spec fn spare(group: Charge, amounts: [Int], charges: [Charge], unpaid: [Charge]) -> Int {
-  surplus(group, charges, amounts) + cost_within(unpaid, group.start, group.end)
-}
-
-// The unpaid parts are enough to cover each group, and one that has such a part needs all of it.
-pub spec fn are_shortfalls(unpaid: [Charge], amounts: [Int], charges: [Charge]) -> Bool {
-  unpaid.size == charges.size and every index, group in charges {
-    have_same_payers(unpaid[index], group)
-      and spare(group, amounts, charges, unpaid) >= 0
-      and (unpaid[index].from == unpaid[index].to or spare(group, amounts, charges, unpaid) == 0)
-  }
-}
-
 // That many members have had their turns. Nobody was passed over in a group that's still short, and
 // whoever went up did so in turn, for a group with nothing to spare.
 pub spec fn have_had_turns(
@@ -283,13 +234,13 @@ pub spec fn have_had_turns(
   amounts: [Int],
   portions: [Portion],
   charges: [Charge],
-  unpaid: [Charge],
+  unpaid: [Shortfall],
 ) -> Bool {
   are_rounded(amounts, portions)
     and lists_all(queue, portions.size)
     and are_shortfalls(unpaid, amounts, charges)
     and (every index, group in charges {
-      unpaid[index].from == unpaid[index].to or has_reached(count, queue, group, portions, amounts)
+      unpaid[index].units == 0 or has_reached(count, queue, group, portions, amounts)
     })
     and every turn, position in queue {
       amounts[position] == portions[position].units
@@ -299,36 +250,6 @@ pub spec fn have_had_turns(
             and has_reached(turn, queue, group, portions, amounts)
         })
     }
-}
-
-// From the position `first` on, the balances between groups are right, and none is below a later
-// one.
-spec fn are_balances(
-  balances: [i128],
-  first: Int,
-  amounts: [Int],
-  charges: [Charge],
-  unpaid: [Charge],
-) -> Bool {
-  end = amounts.size
-  first >= 0
-    and balances.size == end + 1
-    and (every position, balance in balances { 0 <= balance <= (end - position) * Int.max_value() })
-    and every position in first..=end {
-      if is_between_groups(position, charges) {
-        balances[position]
-            == sum_between(amounts, position, end)
-              - cost_within(charges, position, end)
-              + cost_within(unpaid, position, end)
-          and every later in position..=end {
-            if is_between_groups(later, charges) { balances[position] >= balances[later] }
-          }
-      }
-    }
-}
-
-spec fn is_between_groups(position: Int, charges: [Charge]) -> Bool {
-  every charge in charges { position <= charge.start or charge.end <= position }
 }
 
 // A share went up only for a group with no unit to spare, and after all who are ahead of it there.

@@ -1,13 +1,13 @@
 // Why rounding group by group always has a fraction left to round up, and ends at the cost.
-import ../chains { skips_only_paid }
 import ../charges {
   Charge, are_nested, cost_of, cost_within, is_payer, is_within, sum_between, surplus,
 }
 import ../rounding {
   Portion, are_in_turn, are_portions, can_pay, ceilings, covers, has_reached, have_had_turns,
-  is_by_turn, spare,
+  is_by_turn,
 }
 import ../shares { Shares }
+import ../shortfalls { Shortfall, is_past_only_paid, spare }
 import ./nesting
 
 pub proof fn none_exceeds_cost(shares: Shares, charges: [Charge]) {
@@ -78,19 +78,19 @@ pub proof fn one_more(
   charges: [Charge],
   index: Int,
   before: [Int],
-  was_unpaid: [Charge],
+  was_unpaid: [Shortfall],
   after: [Int],
-  unpaid: [Charge],
+  unpaid: [Shortfall],
 ) {
   require are_nested(charges), 0 <= index < charges.size, 0 <= turn < queue.size
   require every charge in charges { charge.end <= portions.size }
   require have_had_turns(turn, queue, before, portions, charges, was_unpaid)
-  require not portions[queue[turn]].is_whole, skips_only_paid(index, was_unpaid, queue[turn], 0)
+  require not portions[queue[turn]].is_whole, is_past_only_paid(index, was_unpaid, queue[turn], 0)
   require after == before.with_item_at(queue[turn], before[queue[turn]] + 1)
-  require was_unpaid[index].from < was_unpaid[index].to
-  require unpaid == was_unpaid.with_item_at(index, Charge {
+  require was_unpaid[index].units > 0
+  require unpaid == was_unpaid.with_item_at(index, Shortfall {
     ..was_unpaid[index],
-    from: was_unpaid[index].from + 1,
+    units: was_unpaid[index].units - 1,
   })
 
   claim have_had_turns(turn + 1, queue, after, portions, charges, unpaid)
@@ -114,7 +114,7 @@ pub proof fn all_is_paid(
   amounts: [Int],
   portions: [Portion],
   charges: [Charge],
-  unpaid: [Charge],
+  unpaid: [Shortfall],
 ) {
   require have_had_turns(queue.size, queue, amounts, portions, charges, unpaid)
   require every group in charges {
@@ -123,9 +123,9 @@ pub proof fn all_is_paid(
 
   claim covers(amounts, portions, queue, charges)
 
-  prove every index, rest in unpaid { rest.from == rest.to } by {
+  prove every index, short in unpaid { short.units == 0 } by {
     group = charges[index]
-    if rest.from < rest.to {
+    if short.units > 0 {
       prove every position in group.start..group.end {
         amounts[position] == portions[position].ceiling()
       }
