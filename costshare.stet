@@ -391,7 +391,7 @@ pub fn Split.rounded_shares(self) -> List<Int> {
 
   claim never panics except ["deep recursion"]
 
-  proof weighing.equal_shares_cover(@shares, @charges)
+  proof weighing.equal_shares_pay_for_charges(@shares, @charges)
   amounts = rounding.round_by_group(@shares, @charges, @chains, @members)
   prove every position in @positions[1..] { 0 <= position < amounts.size }
   by_number = [0] + @positions[1..].map(position => amounts[position])

@@ -19,7 +19,7 @@ type Pool { amount: Int, shares: List<Int>, weights: List<Int> }
 
 // Returns what's left of each share. A member whose share is 0 takes no part.
 pub fn take_off(grant: Int, shares: [Int], weights: [Int]) -> List<Int> fails GrantProblem {
-  proved require are_weighed(shares, weights) and shares.sum() <= Int.max_value()
+  proved require payers_have_weights(shares, weights) and shares.sum() <= Int.max_value()
   claim if grant < 0 {
     fails :negative
   } else if grant > shares.sum() {
@@ -50,7 +50,8 @@ pub fn take_off(grant: Int, shares: [Int], weights: [Int]) -> List<Int> fails Gr
 
 // Divides the grant by these weights until its parts fit, and returns what's left of each share.
 fn spread(grant: Int, shares: [Int], weights: [Int]) -> List<Int> {
-  proved require are_weighed(shares, weights) and 0 <= grant <= shares.sum() <= Int.max_value()
+  proved require payers_have_weights(shares, weights)
+    and 0 <= grant <= shares.sum() <= Int.max_value()
   claim result.sum() + grant == shares.sum() and fit_in(result, shares)
   claim follows_rule(result, grant, shares, weights)
   claim is_in_proportion(result, grant, shares, weights)
@@ -58,7 +59,7 @@ fn spread(grant: Int, shares: [Int], weights: [Int]) -> List<Int> {
   var pool = Pool { amount: grant, shares, weights }
   while pool.amount > 0 {
     invariant pool.amount >= 0 and pool.shares.sum() - pool.amount == shares.sum() - grant
-    invariant are_weighed(pool.shares, pool.weights) and fit_in(pool.shares, shares)
+    invariant payers_have_weights(pool.shares, pool.weights) and fit_in(pool.shares, shares)
     invariant pool.is_rest_of(grant, shares, weights)
 
     // The grant is only divided again if its first parts didn't fit.
@@ -77,22 +78,22 @@ fn spread(grant: Int, shares: [Int], weights: [Int]) -> List<Int> {
       return left
     }
 
-    // A part that's too large still covers its share when it's rounded down, so the pool shrinks.
+    // A part that's too large still reaches its share when it's rounded down, so the pool shrinks.
     spec overpaid = left.find_where(amount => amount < 0) else 0
-    prove pool.covers(overpaid) and pool.weights[overpaid] > 0
-    pool.pay_off_covered()
+    prove pool.can_pay_off(overpaid) and pool.weights[overpaid] > 0
+    pool.pay_off()
   }
 
   pool.shares
 }
 
-// Pays the whole of each share that its member's part covers. A part that would have to be rounded
+// Pays the whole of each share that its member's part reaches. A part that would have to be rounded
 // up doesn't count, since that would leave the others less than their parts.
-fn Pool.pay_off_covered(edit self) {
-  proved require are_weighed(@shares, @weights) and can_divide(@amount, @weights)
+fn Pool.pay_off(edit self) {
+  proved require payers_have_weights(@shares, @weights) and can_divide(@amount, @weights)
   claim @has_paid_off(old self, @shares.size)
   claim every member in 0..@shares.size {
-    if (old self).covers(member) and (old @weights)[member] > 0 {
+    if (old self).can_pay_off(member) and (old @weights)[member] > 0 {
       @weights.sum() < (old @weights).sum()
     }
   }
@@ -126,7 +127,7 @@ fn divide(amount: Int, weights: [Int], shares: [Int]) -> List<Int> {
   prove remainders == weights.map(weight => amount * weight % total)
   prove parts.sum() <= amount <= parts.sum() + remainders.count(remainder => remainder > 0)
   left_over = amount - parts.sum()
-  queue = in_turn(remainders, shares)
+  queue = queue_for_left_over(remainders, shares)
   spec before = parts
   for done, member in queue[..left_over] {
     invariant parts.sum() == before.sum() + done
@@ -149,7 +150,7 @@ fn rounded_down(amount: Int, weights: [Int]) -> List<Int> {
 }
 
 // The members whose parts aren't whole, with the next to be rounded up first.
-fn in_turn(remainders: [i128], shares: [Int]) -> List<Int> {
+fn queue_for_left_over(remainders: [i128], shares: [Int]) -> List<Int> {
   proved require remainders.size == shares.size and every share in shares { share >= 0 }
   claim result.size == remainders.count(remainder => remainder > 0)
   claim every member in result { 0 <= member < shares.size and remainders[member] > 0 }
@@ -159,7 +160,7 @@ fn in_turn(remainders: [i128], shares: [Int]) -> List<Int> {
 
   claim every index, later in result {
     every earlier in result[..index] {
-      is_ahead(
+      gets_unit_first(
         (remainders[earlier], shares[earlier], earlier),
         (remainders[later], shares[later], later),
       )
@@ -201,7 +202,7 @@ pub spec fn follows_rule(left: [Int], grant: Int, shares: [Int], weights: [Int])
 }
 
 // The parts add up to the amount. Each is its exact part rounded down, or up if those of all who
-// are ahead of it were too.
+// get a unit first were too.
 pub spec fn is_division(parts: [Int], amount: Int, weights: [Int], shares: [Int]) -> Bool {
   total = weights.sum()
   parts.size == weights.size
@@ -212,7 +213,7 @@ pub spec fn is_division(parts: [Int], amount: Int, weights: [Int], shares: [Int]
     and every one, weight in weights {
       every other, other_weight in weights {
         if parts[other] > amount * other_weight / total
-            and is_ahead(
+            and gets_unit_first(
               (amount * weight % total, shares[one], one),
               (amount * other_weight % total, shares[other], other),
             ) {
@@ -223,7 +224,7 @@ pub spec fn is_division(parts: [Int], amount: Int, weights: [Int], shares: [Int]
 }
 
 // Each is a member's remainder, share and number.
-spec fn is_ahead(one: (Int, Int, Int), other: (Int, Int, Int)) -> Bool {
+spec fn gets_unit_first(one: (Int, Int, Int), other: (Int, Int, Int)) -> Bool {
   if one.0 != other.0 { return one.0 > other.0 }
   if one.1 != other.1 { return one.1 > other.1 }
   one.2 < other.2
@@ -243,7 +244,7 @@ pub spec fn is_in_proportion(left: [Int], grant: Int, shares: [Int], weights: [I
 }
 
 // Nothing is negative, and whoever has anything to pay has a weight.
-spec fn are_weighed(shares: [Int], weights: [Int]) -> Bool {
+spec fn payers_have_weights(shares: [Int], weights: [Int]) -> Bool {
   shares.size == weights.size and every member, weight in weights {
     weight >= 0 and shares[member] >= 0 and (weight > 0 or shares[member] == 0)
   }
@@ -254,21 +255,21 @@ spec fn can_divide(amount: Int, weights: [Int]) -> Bool {
 }
 
 // The member's exact part is at least its share.
-spec fn Pool.covers(self, member: Int) -> Bool {
+spec fn Pool.can_pay_off(self, member: Int) -> Bool {
   (@shares.get(member) else 0) * @weights.sum() <= @amount * (@weights.get(member) else 0)
 }
 
-// Of the members below `end`, just those who were covered are paid off. That leaves the others no
-// less for each unit of weight.
+// Of the members below `end`, just those who could be paid off have been. That leaves the others
+// no less for each unit of weight.
 spec fn Pool.has_paid_off(self, before: Pool, end: Int) -> Bool {
-  are_weighed(@shares, @weights)
+  payers_have_weights(@shares, @weights)
     and @shares.size == before.shares.size
     and @weights.size == before.weights.size
     and @amount >= 0
     and @shares.sum() - @amount == before.shares.sum() - before.amount
     and @amount * before.weights.sum() >= before.amount * @weights.sum()
     and every member in 0..@shares.size {
-      if member < end and before.covers(member) {
+      if member < end and before.can_pay_off(member) {
         @shares[member] == 0 and @weights[member] == 0
       } else {
         @shares[member] == before.shares[member] and @weights[member] == before.weights[member]

@@ -11,7 +11,7 @@ pub data Roll {
   positions: List<Int>,
 
   // For each stop, and the route's end, how many members live before it. Those at the source come
-  // first, so no charge covers them.
+  // first, and share no charge.
   starts: List<Size>,
 
   // The weight at each position. Then for each, and the roll's end, the total weight before it.

@@ -1,10 +1,12 @@
-// Turns exact shares into amounts that can be paid.
+// Turns exact shares into whole amounts that can be paid.
 //
 // A group is the payers of a charge, and its own cost is that of all the charges that nobody else
-// shares. If a group paid less than that, the others would pay the rest, and could do better alone.
-// So every share is rounded down, and then each group, from the innermost outward, makes up what
-// it's short by rounding up its largest fractions. For speed, the code gets the same result by
-// going through the members once, from the largest fraction down.
+// shares. It covers that cost if its members pay at least as much between them. Every group has to,
+// or the others would pay the rest, and could do better alone.
+//
+// Every share is rounded down, which leaves some groups short. The members then take one turn each,
+// from the largest fraction down, and among equal ones from the lowest number up. A member who's in
+// a group that's still short is rounded up, and its unit goes to the innermost such group.
 import big { Nat }
 import ./chains { Chains }
 import ./charges {
@@ -12,7 +14,7 @@ import ./charges {
 }
 import ./proofs/covering
 import ./shares { Shares }
-import ./shortfalls { Shortfall, are_shortfalls, spare }
+import ./shortfalls { Finder, Shortfall, are_shortfalls, spare }
 
 // An exact share's whole units, and whether that's all of it.
 pub data Portion { units: Int, is_whole: Bool } where units >= 0
@@ -24,7 +26,7 @@ pub fn round_by_group(
   chains: Chains,
   members: [Int],
 ) -> List<Int> {
-  proved require shares.numerators.size == members.size and shares.cover(charges)
+  proved require shares.numerators.size == members.size and shares.pay_for(charges)
   proved require are_nested(charges) and go_backward(charges)
   proved require chains.first.size == members.size and chains.follow(charges)
   proved require cost_of(charges) <= Int.max_value()
@@ -41,7 +43,7 @@ pub fn round_by_group(
   proof covering.none_exceeds_cost(shares, charges)
   (portions, queue) = portions_of(shares, members)
   proof covering.groups_can_pay(shares, charges, portions)
-  amounts = cover_groups(portions, queue, charges, chains)
+  amounts = take_turns(portions, queue, charges, chains)
   proof covering.adds_up(shares, charges, portions, queue, amounts)
   proof covering.keeps_turns(shares, charges, members, portions, queue, amounts)
   amounts
@@ -65,11 +67,11 @@ fn portions_of(shares: Shares, members: [Int]) -> (List<Portion>, List<Size>) {
     remainders.push(division.remainder)
   }
 
-  (portions, in_turn(remainders, members))
+  (portions, by_fraction(remainders, members))
 }
 
 // Sorts the positions by their fractions, largest first, and then by their members' numbers.
-fn in_turn(remainders: [Nat], members: [Int]) -> List<Size> {
+fn by_fraction(remainders: [Nat], members: [Int]) -> List<Size> {
   proved require remainders.size == members.size
   claim lists_all(result, members.size)
   claim every turn, later in result {
@@ -115,12 +117,7 @@ fn first_equals(numbers: [Nat]) -> List<Size> {
 // Starts from the whole units. Each member in its turn then goes up for the innermost of its groups
 // that's still short, if there is one. Groups can be nested as deep as there are members, so
 // nothing here may go through all of a group's payers, or all of a payer's groups.
-fn cover_groups(
-  portions: [Portion],
-  queue: [Size],
-  charges: [Charge],
-  chains: Chains,
-) -> List<Int> {
+fn take_turns(portions: [Portion], queue: [Size], charges: [Charge], chains: Chains) -> List<Int> {
   proved require are_nested(charges) and go_backward(charges) and lists_all(queue, portions.size)
   proved require chains.first.size == portions.size and chains.follow(charges)
   proved require every portion in portions { portion.ceiling() <= Int.max_value() }
@@ -128,10 +125,10 @@ fn cover_groups(
     can_pay(group, portions, cost_within(charges, group.start, group.end))
   }
 
-  claim covers(result, portions, queue, charges)
+  claim is_finished(result, portions, queue, charges)
 
   var amounts = portions.map(portion => portion.units)
-  var unpaid = shortfalls.measure(amounts, charges), finder = shortfalls.Finder(chains)
+  var unpaid = shortfalls.measure(amounts, charges), finder = Finder(chains)
   for turn, position in queue {
     invariant finder.first.size == portions.size and finder.skips_only_paid(unpaid)
     invariant have_had_turns(turn, queue, amounts, portions, charges, unpaid)
@@ -212,8 +209,13 @@ pub spec fn has_reached(
   }
 }
 
-// Each group pays its own cost, and a share went up only in its turn, for one that pays no more.
-pub spec fn covers(amounts: [Int], portions: [Portion], queue: [Size], charges: [Charge]) -> Bool {
+// Each group covers its own cost, and a share went up only in its turn, for one that pays no more.
+pub spec fn is_finished(
+  amounts: [Int],
+  portions: [Portion],
+  queue: [Size],
+  charges: [Charge],
+) -> Bool {
   are_rounded(amounts, portions)
     and lists_all(queue, portions.size)
     and (every group in charges { surplus(group, charges, amounts) >= 0 })

@@ -45,7 +45,7 @@ pub fn Shares.times(take self, weights: [Int]) -> Shares {
 }
 
 // How much more each member pays than the one before. A charge changes that at its two ends only,
-// however many members it covers.
+// however many members share it.
 fn changes_by_position(member_count: Size, charges: [Charge], denominator: Nat) -> List<Integer> {
   proved require every charge in charges { charge.end <= member_count }
   claim result.size == member_count and are_changes(result, charges, denominator.value())
@@ -109,7 +109,7 @@ pub spec fn Shares.are_by_weight(self, charges: [Charge], weights: [Int]) -> Boo
 pub spec fn Shares.values(self) -> [Int] { @numerators.map(numerator => numerator.value()) }
 
 // The shares add up to the charges, and each group's cover those that nobody else shares.
-pub spec fn Shares.cover(self, charges: [Charge]) -> Bool {
+pub spec fn Shares.pay_for(self, charges: [Charge]) -> Bool {
   denominator = @denominator.value()
   denominator > 0 and @values().sum() == cost_of(charges) * denominator and every group in charges {
     group.end <= @numerators.size

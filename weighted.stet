@@ -421,7 +421,7 @@ pub fn WeightedSplit.rounded_shares(self) -> List<Int> {
   claim never panics except ["deep recursion"]
 
   // Each group's exact shares cover its own cost.
-  proof weighing.shares_cover(@shares, @charges, @roll.weights)
+  proof weighing.shares_pay_for_charges(@shares, @charges, @roll.weights)
   amounts = rounding.round_by_group(@shares, @charges, @chains, @roll.numbers)
   by_number = [0] + @roll.positions[1..].map(position => amounts[position])
   proof weighing.members_pay_the_cost(@members, @roll, @charges, @shares)

@@ -3,7 +3,7 @@ import ../charges {
   Charge, are_nested, cost_of, cost_within, is_payer, is_within, sum_between, surplus,
 }
 import ../rounding {
-  Portion, are_in_turn, are_portions, can_pay, ceilings, covers, has_reached, have_had_turns,
+  Portion, are_in_turn, are_portions, can_pay, ceilings, is_finished, has_reached, have_had_turns,
   is_by_turn,
 }
 import ../shares { Shares }
@@ -11,7 +11,7 @@ import ../shortfalls { Shortfall, is_past_only_paid, spare }
 import ./nesting
 
 pub proof fn none_exceeds_cost(shares: Shares, charges: [Charge]) {
-  require shares.cover(charges), cost_of(charges) <= Int.max_value()
+  require shares.pay_for(charges), cost_of(charges) <= Int.max_value()
   claim every position, numerator in shares.numerators {
     numerator.value() <= Int.max_value() * shares.denominator.value()
   } by {
@@ -35,7 +35,7 @@ proof fn excess_of_run(amounts: [Int], exact: [Int], start: Int, end: Int, denom
 }
 
 pub proof fn groups_can_pay(shares: Shares, charges: [Charge], portions: [Portion]) {
-  require shares.cover(charges), are_portions(portions, shares)
+  require shares.pay_for(charges), are_portions(portions, shares)
   claim every group in charges {
     can_pay(group, portions, cost_within(charges, group.start, group.end))
   } by {
@@ -52,8 +52,8 @@ pub proof fn adds_up(
   queue: [Size],
   amounts: [Int],
 ) {
-  require shares.cover(charges), are_portions(portions, shares), are_nested(charges)
-  require covers(amounts, portions, queue, charges)
+  require shares.pay_for(charges), are_portions(portions, shares), are_nested(charges)
+  require is_finished(amounts, portions, queue, charges)
   claim amounts.sum() == cost_of(charges)
 
   // It's no less, since the outermost groups have all the charges between them.
@@ -121,7 +121,7 @@ pub proof fn all_is_paid(
     can_pay(group, portions, cost_within(charges, group.start, group.end))
   }
 
-  claim covers(amounts, portions, queue, charges)
+  claim is_finished(amounts, portions, queue, charges)
 
   prove every index, short in unpaid { short.units == 0 } by {
     group = charges[index]
@@ -143,6 +143,6 @@ pub proof fn keeps_turns(
   amounts: [Int],
 ) {
   require are_portions(portions, shares), is_by_turn(queue, shares, members)
-  require covers(amounts, portions, queue, charges)
+  require is_finished(amounts, portions, queue, charges)
   claim are_in_turn(amounts, shares, charges, members)
 }

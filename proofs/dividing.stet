@@ -19,7 +19,7 @@ pub proof fn is_only_division(parts: [Int], amount: Int, weights: [Int], shares:
     if is_division(others, amount, weights, shares) { others == parts }
   } by {
     // If they differed, each would round up somebody whom the other doesn't, and each of those
-    // members would have to be ahead of the other.
+    // members would have to get its unit first.
     one_is_smaller(parts, others)
     one_is_smaller(others, parts)
   }

@@ -1,7 +1,7 @@
 // Why no subgroup of weighted members would pay less alone.
 //
 // However a charge is divided, a subgroup pays at most the whole of it, and only if one of them
-// lives at a stop that it covers. So what subgroups.stet shows for places holds for those who live
+// lives at one of its stops. So what subgroups.stet shows for places holds for those who live
 // there.
 import ../charges {
   Charge, are_nested, are_weighed, cost_of, divide_by_weight, is_payer, owed, part_of, sum_between,

@@ -9,18 +9,18 @@ import ../route { position_of }
 import ../shares { Shares }
 import ./total { sum_by_number }
 
-pub proof fn equal_shares_cover(shares: Shares, charges: [Charge]) {
+pub proof fn equal_shares_pay_for_charges(shares: Shares, charges: [Charge]) {
   require shares.are_exact(charges), are_of_stops(charges)
   require every charge in charges { charge.end <= shares.numerators.size }
-  claim shares.cover(charges)
+  claim shares.pay_for(charges)
 
   ones = shares.numerators.map(_ => 1)
-  shares_cover(shares, charges, ones)
+  shares_pay_for_charges(shares, charges, ones)
 }
 
-pub proof fn shares_cover(shares: Shares, charges: [Charge], weights: [Int]) {
+pub proof fn shares_pay_for_charges(shares: Shares, charges: [Charge], weights: [Int]) {
   require shares.are_by_weight(charges, weights), are_weighed(charges, weights)
-  claim shares.cover(charges)
+  claim shares.pay_for(charges)
 
   denominator = shares.denominator.value()
   prove every group in charges {
@@ -137,7 +137,7 @@ pub proof fn members_pay_the_cost(
       .sum(number => owed_by(number, members, roll.positions, charges, denominator))
     == cost_of(charges) * denominator
 
-  shares_cover(shares, charges, roll.weights)
+  shares_pay_for_charges(shares, charges, roll.weights)
   prove shares.values()
     == roll.numbers.map(number => owed_by(number, members, roll.positions, charges, denominator))
   sum_by_number(
