@@ -9,39 +9,35 @@ part weighted
 must only panic explicitly
 
 import ./bills
-import ./chains { Chains }
 import ./charges {
   Charge, are_nested, are_of_stops, are_weighed, are_widening, charged_for, cost_of, go_backward,
-  is_payer, owed, surplus,
 }
 import ./fraction
 import ./grants
 import ./groups
-import ./households
+import ./households { one_at_each_place }
+import ./ledger { Ledger }
+import ./network {
+  are_alike, are_all_joined, are_cut_off, are_twin_ends, are_valid, can_be_built, connects_all,
+  is_renumbering, is_true_of, is_wild_count, price_of, reaches, renumbered,
+}
 import ./proofs/billing
 import ./proofs/branches
 import ./proofs/downstream
 import ./proofs/equals
 import ./proofs/itemizing
 import ./proofs/joining
+import ./proofs/passing
 import ./proofs/rates
 import ./proofs/receipts
 import ./proofs/residents
 import ./proofs/rising
 import ./proofs/spanning
 import ./proofs/subgroups
-import ./proofs/passing
 import ./proofs/total
-import ./proofs/weighing
-import ./network {
-  are_alike, are_all_joined, are_cut_off, are_twin_ends, are_valid, can_be_built, connects_all,
-  is_renumbering, is_true_of, is_wild_count, price_of, reaches, renumbered,
-}
 import ./roll { Roll }
-import ./rounding
-import ./route { Route, are_inverse, position_of }
+import ./route { Route, position_of }
 import ./rule
-import ./shares { Shares }
 import ./tree
 
 pub type Fraction = fraction.Fraction
@@ -59,15 +55,7 @@ pub type Split {
   // One link for each member, in an order in which each extends the network from the source.
   pub readonly links: List<Link>,
   pub readonly cost: Int,
-
-  // For each place, the index in `links` of the link that reaches it.
-  positions: List<Int>,
-
-  // For each link, the member that it reaches.
-  members: List<Int>,
-  charges: List<Charge>,
-  chains: Chains,
-  shares: Shares,
+  ledger: Ledger,
 }
   // The exact shares add up to the cost of the links, and none is negative.
   claim @cost == price_of(@links) and @denominator() > 0
@@ -86,14 +74,9 @@ pub type Split {
   // A bill starts with what the fewest others share.
   claim every member in 1..=@member_count { bills.starts_with_fewest(@bill(member)) }
 
-  claim @links.size == @member_count and @positions.size == @member_count + 1
-  claim every member in 1..=@member_count { 0 <= @positions[member] < @member_count }
-  claim are_inverse(@members, @positions)
-  claim are_nested(@charges) and are_widening(@charges) and go_backward(@charges)
-  claim cost_of(@charges) == @cost
-  claim are_of_stops(@charges) and every charge in @charges { charge.end <= @member_count }
-  claim @chains.first.size == @member_count and @chains.follow(@charges)
-  claim @shares.numerators.size == @member_count and @shares.are_exact(@charges)
+  claim @links.size == @member_count and @ledger.cost() == @cost and are_of_stops(@ledger.charges)
+  claim @ledger.roll.lists(one_at_each_place(@member_count)) and @ledger.roll.is_unweighted()
+  claim @ledger.member_count() == @member_count
 
 // A line of a member's bill. The part of the link's price between `from` and `to` is shared equally
 // by `payer_count` members, who each pay `amount`.
@@ -190,9 +173,9 @@ pub fn plan(member_count: Size, offers: [Link]) -> Split fails Problem {
   proof billing.groups_are_branches(offers, walked, prices, charges)
   split = settle(offers, found, charges)
 
-  proof rising.all_follow_rule(offers, walked, prices, split.charges, split.denominator())
-  proof itemizing.all_follow_rule(offers, walked, prices, split.charges, split.links)
-  proof subgroups.none_pays_more(offers, walked, prices, split.charges, split.denominator())
+  proof rising.all_follow_rule(offers, walked, prices, split.ledger.charges, split.denominator())
+  proof itemizing.all_follow_rule(offers, walked, prices, split.ledger.charges, split.links)
+  proof subgroups.none_pays_more(offers, walked, prices, split.ledger.charges, split.denominator())
   proof equals.all_pay_alike(
     member_count,
     offers,
@@ -273,7 +256,13 @@ pub fn split_tree(member_count: Size, links: [Link]) -> Split fails Problem {
 
   // This carries what's known about the bills over to the result, without a long search.
   prove split.links == outward
-  proof downstream.neighbors_pay_alike(links, walked, outward, split.charges, split.denominator())
+  proof downstream.neighbors_pay_alike(
+    links,
+    walked,
+    outward,
+    split.ledger.charges,
+    split.denominator(),
+  )
   split
 }
 
@@ -288,33 +277,21 @@ fn settle(given: [Link], take found: Route, take charges: List<Charge>) -> Split
   proved require cost_of(charges) == price_of(found.links(given))
   claim if fails { fails :cost_too_large and cost_of(charges) > Int.max_value() }
   claim if succeeds {
-    result.charges == charges
-      and result.positions == found.positions
+    result.ledger.charges == charges
+      and result.ledger.roll.positions == found.positions
       and billing.is_taken(given, found, result.links)
   }
 
   links = found.links(given)
   cost = network.total_price(links)
-  exact = shares.add_up(links.size, charges)
-  linked = chains.link_up(links.size, charges)
-  proof total.shares_add_up(found.stops, found.positions, charges, exact.denominator.value())
-  prove cost == cost_of(charges) and links.size == found.stops.size
-  prove range_list(1, links.size + 1)
-      .sum(member => owed(charges, position_of(member, found.positions), exact.denominator.value()))
-    == cost * exact.denominator.value()
-  proof billing.all_are_paid_for(given, found, links, charges, exact.denominator.value())
-  proof billing.all_are_in_order(charges, links, found.positions)
-  proof billing.all_are_used(given, found, links, charges)
-  Split {
-    member_count: links.size,
-    links,
-    cost,
-    members: found.stops.map(stop => Int(stop.place)),
-    positions: found.positions,
-    charges,
-    chains: linked,
-    shares: exact,
-  }
+  spec walked = found
+  lined_up = roll.one_at_each_stop(found)
+  settled = Ledger(lined_up, charges)
+  proof total.shares_add_up(walked.stops, walked.positions, settled.charges, settled.denominator())
+  proof billing.all_are_paid_for(given, walked, links, settled.charges, settled.denominator())
+  proof billing.all_are_in_order(settled.charges, links, walked.positions)
+  proof billing.all_are_used(given, walked, links, settled.charges)
+  Split { member_count: links.size, links, cost, ledger: settled }
 }
 
 // Returns exactly what a member pays, in the unit of the prices.
@@ -323,7 +300,7 @@ pub fn Split.share(self, member: Int) -> Fraction {
   claim result.equals(@numerator(member), @denominator())
   claim never panics except [fraction.divided, "deep recursion"]
 
-  fraction.reduced(@shares.numerators[@positions[member]], @shares.denominator)
+  @ledger.share(member)
 }
 
 // Lists what a member pays for, starting with what the fewest others share.
@@ -339,24 +316,13 @@ pub fn Split.items(self, member: Int) -> List<Item> {
 
   claim never panics except [fraction.divided, "deep recursion"]
 
-  own = @chains.charges_at(@positions[member], @charges)
-  var items = List<Item>()
-  for index, charge in own {
-    invariant items.map(item => item.line())
-      == own[..index].map(done => bills.line_of(done, @links))
-    invariant items.sum(item => item.numerator(@denominator()))
-      == owed(own[..index], @positions[member], @denominator())
-
-    items.push(Item {
-      link: @links[charge.stop],
-      from: charge.from,
-      to: charge.to,
-      payer_count: charge.payer_count(),
-      amount: Fraction(charge.cost(), charge.payer_count()),
-    })
-  }
-
-  items
+  @ledger.charges_of(member).map(charge => Item {
+    link: @links[charge.stop],
+    from: charge.from,
+    to: charge.to,
+    payer_count: charge.payer_count(),
+    amount: Fraction(charge.cost(), charge.payer_count()),
+  })
 }
 
 // Returns a whole amount for each place to pay, so item 0, which is the source's, is 0. They add up
@@ -367,12 +333,10 @@ pub fn Split.items(self, member: Int) -> List<Item> {
 pub fn Split.rounded_shares(self) -> List<Int> {
   // The amounts add up to the cost, and each is the exact share rounded down or up.
   claim result.size == @member_count + 1 and result[source] == 0 and result.sum() == @cost
-  claim every member in 1..=@member_count {
-    rounding.is_rounded(result[member], @numerator(member), @denominator())
-  }
+  claim @ledger.are_rounded(result)
 
   // Each group that shares an item covers all the items that nobody else shares.
-  claim every group in @charges { @surplus(group, result) >= 0 }
+  claim @ledger.cover_own_costs(result)
 
   // So no subgroup pays more than the whole of every item on its members' bills.
   claim every own: List<Link> {
@@ -381,24 +345,19 @@ pub fn Split.rounded_shares(self) -> List<Int> {
 
   // A share goes up only for a group that has no unit to spare. In that group the largest fractions
   // go up, and among equal ones, the lowest-numbered member's.
-  claim every member in 1..=@member_count {
-    if @is_up(member, result) {
-      any group in @charges {
-        @surplus(group, result) == 0 and @is_in_turn(member, group, result)
-      }
-    }
-  }
+  claim @ledger.are_up_in_turn(result)
 
   claim never panics except ["deep recursion"]
 
-  proof weighing.equal_shares_pay_for_charges(@shares, @charges)
-  amounts = rounding.round_by_group(@shares, @charges, @chains, @members)
-  prove every position in @positions[1..] { 0 <= position < amounts.size }
-  by_number = [0] + @positions[1..].map(position => amounts[position])
-  prove @members.map(member => by_number.get(member) else 0) == amounts
-  proof total.is_same_by_number(@members, @positions, amounts, by_number)
-  proof subgroups.others_cover_the_rest(@charges, @members, @positions, amounts, by_number)
-  by_number
+  amounts = @ledger.rounded_shares()
+  proof subgroups.others_cover_the_rest(
+    @ledger.charges,
+    @ledger.roll.numbers,
+    @ledger.roll.positions,
+    @ledger.by_position(amounts),
+    amounts,
+  )
+  amounts
 }
 
 // Returns what each member has left to pay after a grant, listed as `rounded_shares` is. The grant
@@ -445,13 +404,12 @@ pub fn Split.after_grant(self, grant: Int) -> List<Int> fails GrantProblem {
 // The claims are written in these terms.
 
 // A member's exact share is `numerator(member) / denominator()`.
-pub spec fn Split.numerator(self, member: Int) -> Int {
-  owed(@charges, position_of(member, @positions), @denominator())
-}
+pub spec fn Split.numerator(self, member: Int) -> Int { @ledger.rate(member) }
 
 // The same for all the members together whom these links reach.
 pub spec fn Split.numerator_of_users(self, links: [Link]) -> Int {
-  claim result == subgroups.owed_by_users(@charges, @positions, @denominator(), links)
+  claim result
+    == subgroups.owed_by_users(@ledger.charges, @ledger.roll.positions, @denominator(), links)
 
   range_list(1, @member_count + 1)
     .sum(member => if reaches(links, member) { @numerator(member) } else { 0 })
@@ -459,10 +417,10 @@ pub spec fn Split.numerator_of_users(self, links: [Link]) -> Int {
 
 // The whole cost of the items that any of those members has a part in.
 spec fn Split.cost_shared_by_users(self, links: [Link]) -> Int {
-  subgroups.entered_cost(@charges, @positions, links)
+  subgroups.entered_cost(@ledger.charges, @ledger.roll.positions, links)
 }
 
-pub spec fn Split.denominator(self) -> Int { @shares.denominator.value() }
+pub spec fn Split.denominator(self) -> Int { @ledger.denominator() }
 
 // Each member's weight, by number.
 pub spec fn Split.weights(self) -> [Int] { [0] + range_list(0, @member_count).map(_ => 1) }
@@ -471,7 +429,7 @@ pub type Line = bills.Line
 
 // What `items(member)` returns, without the amounts.
 pub spec fn Split.bill(self, member: Int) -> [Line] {
-  bills.bill_of(@charges, @links, position_of(member, @positions))
+  bills.bill_of(@ledger.charges, @links, position_of(member, @ledger.roll.positions))
 }
 
 pub spec fn Item.line(self) -> Line {
@@ -479,31 +437,8 @@ pub spec fn Item.line(self) -> Line {
 }
 
 pub spec fn Split.is_shared_downstream(self) -> Bool {
-  tree.are_downstream(@charges, @links, @positions) and position_of(source, @positions) < 0
-}
-
-// How much more a charge's payers pay than the cost of the items that nobody else shares.
-spec fn Split.surplus(self, group: Charge, amounts: [Int]) -> Int {
-  surplus(group, @charges, @members.map(member => amounts.get(member) else 0))
-}
-
-spec fn Split.is_up(self, member: Int, amounts: [Int]) -> Bool {
-  (amounts.get(member) else 0) > @numerator(member) / @denominator()
-}
-
-// The member is in the group, and whoever there is ahead of it was rounded up.
-spec fn Split.is_in_turn(self, member: Int, group: Charge, amounts: [Int]) -> Bool {
-  is_payer(group, position_of(member, @positions)) and every other in 1..=@member_count {
-    if is_payer(group, position_of(other, @positions))
-        and rounding.is_ahead(
-          other,
-          @numerator(other) % @denominator(),
-          member,
-          @numerator(member) % @denominator(),
-        ) {
-      @is_up(other, amounts)
-    }
-  }
+  tree.are_downstream(@ledger.charges, @links, @ledger.roll.positions)
+    and position_of(source, @ledger.roll.positions) < 0
 }
 
 // The item's amount, as a numerator over a denominator that `is_equal_part` accepts.

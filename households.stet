@@ -112,6 +112,15 @@ pub spec fn numbered(members: [Member], number: Int) -> Member {
   members.get(number - 1) else Member { place: source, weight: 0 }
 }
 
+// The members that `plan` and `split_tree` stand for.
+pub spec fn one_at_each_place(place_count: Size) -> [Member] {
+  claim result.size == place_count
+  claim every index, member in result { member.place == index + 1 and member.weight == 1 }
+
+  if place_count == 0 { return [] }
+  one_at_each_place(place_count - 1) + [Member { place: place_count, weight: 1 }]
+}
+
 pub spec fn is_home(place: Int, members: [Member]) -> Bool {
   any member in members { member.place == place }
 }

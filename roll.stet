@@ -1,9 +1,8 @@
 // Lines members up in the order that a route reaches their places. Those who live at a run of stops
 // are then a run of positions, as they are when each stop is one member.
 import ./charges { Charge, sum_between }
-import ./households { Member, are_good, numbered }
-import ./proofs/passing
-import ./route { Route, are_inverse, position_of, source_position }
+import ./households { Member, are_good, numbered, one_at_each_place }
+import ./route { Route, are_all_numbered, are_inverse, position_of, source_position }
 
 pub data Roll {
   // The number of the member at each position, and the position of each number.
@@ -34,6 +33,25 @@ pub fn line_up(members: [Member], route: Route) -> Roll {
     weights_before: running_totals(weights),
     weights,
     numbers,
+  }
+}
+
+// The roll with one member of weight 1 at each stop, who has that place's number. They're in line
+// already, so this is quicker than `line_up`.
+pub fn one_at_each_stop(take route: Route) -> Roll {
+  proved require are_all_numbered(route.stops, route.positions)
+
+  spec members = one_at_each_place((old route).stops.size)
+  claim result.lists(members) and result.follows(members, (old route).positions)
+  claim result.is_unweighted() and result.positions == (old route).positions
+
+  count = route.stops.size
+  Roll {
+    numbers: route.stops.map(stop => Int(stop.place)),
+    positions: route.positions,
+    starts: List.filled_by(count + 1, stop => stop),
+    weights: List.filled(count, 1),
+    weights_before: List.filled_by(count + 1, position => Int(position)),
   }
 }
 
@@ -107,6 +125,17 @@ pub spec fn Roll.is_sound(self) -> Bool {
       start <= @numbers.size and every before in 0..stop { @starts[before] <= start }
     }
 }
+
+// Each stop has one member, of weight 1, and the source has none.
+pub spec fn Roll.is_unweighted(self) -> Bool {
+  @starts.size == @numbers.size + 1
+    and (every stop, start in @starts { start == stop })
+    and every weight in @weights { weight == 1 }
+}
+
+pub spec fn Roll.position_of(self, member: Int) -> Int { position_of(member, @positions) }
+
+pub spec fn Roll.weight_of(self, member: Int) -> Int { @weights.get(@position_of(member)) else 0 }
 
 pub spec fn Roll.lists(self, members: [Member]) -> Bool {
   @is_sound() and @numbers.size == members.size and every position, number in @numbers {

@@ -1,5 +1,5 @@
 // Walks outward from the source, one link at a time, and lists the places as it reaches them.
-import ./network { Link, Problem, are_cut_off, are_valid, connects_all, reaches, source }
+import ./network { Link, Problem, are_cut_off, are_valid, connects_all, source }
 import ./proofs/joining
 
 // How the walk chooses among the links that lead to a new place.
@@ -185,6 +185,12 @@ pub spec fn are_numbered(stops: [Stop], positions: [Int]) -> Bool {
       positions[place] == positions.size - 1
         or (0 <= positions[place] < stops.size and stops[positions[place]].place == place)
     }
+}
+
+pub spec fn are_all_numbered(stops: [Stop], positions: [Int]) -> Bool {
+  positions.size == stops.size + 1
+    and are_numbered(stops, positions)
+    and every position in positions { position < stops.size }
 }
 
 // `members` has the member at each position, and `positions` the position of each member.

@@ -38,7 +38,9 @@ pub fn Shares.times(take self, weights: [Int]) -> Shares {
   }
 
   for position, weight in weights {
-    @numerators[position] = @numerators[position].mul(Nat.from_u64(u64(weight)))
+    if weight > 1 {
+      @numerators[position] = @numerators[position].mul(Nat.from_u64(u64(weight)))
+    }
   }
 
   self

@@ -4,7 +4,7 @@
 // they're a run of stops.
 import ./charges { Charge, are_nested, are_widening, charged_for, cost_of, is_of_stops, is_payer }
 import ./network { Link, price_of }
-import ./route { Route, Stop, far_end, near_end, position_of }
+import ./route { Route, Stop, position_of }
 
 // Returns a charge for each of `links`, which are the stops' links, in the same order. A link's
 // charge comes before that of any link upstream of it.

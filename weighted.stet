@@ -18,10 +18,7 @@ pub type WeightedSplit {
 
   // The link that reaches each stop, idle or not.
   outward: List<Link>,
-  roll: Roll,
-  charges: List<Charge>,
-  chains: Chains,
-  shares: Shares,
+  ledger: Ledger,
 }
   // The exact shares add up to the cost of the links, and none is negative.
   claim @cost == price_of(@links) and @denominator() > 0
@@ -46,11 +43,8 @@ pub type WeightedSplit {
     ) == link.price * @denominator()
   }
 
-  claim @roll.lists(@members) and are_weighed(@charges, @roll.weights)
-  claim are_nested(@charges) and go_backward(@charges) and cost_of(@charges) == @cost
-  claim every charge in @charges { charge.stop < @outward.size }
-  claim @chains.first.size == @members.size and @chains.follow(@charges)
-  claim @shares.are_by_weight(@charges, @roll.weights)
+  claim @ledger.roll.lists(@members) and @ledger.cost() == @cost
+  claim every charge in @ledger.charges { charge.stop < @outward.size }
 
 // A line of a member's bill. The part of the link's price between `from` and `to` is shared by
 // `payer_count` members, whose weights add up to `total_weight`. This member pays `amount`.
@@ -168,10 +162,12 @@ pub fn plan_weighted(place_count: Size, offers: [Link], members: [Member]) -> We
     prices,
     by_stop,
     members,
-    split.roll,
+    split.ledger.roll,
     split.denominator(),
   )
-  proof rates.all_are_itemized(offers, found, prices, by_stop, members, split.roll, split.outward)
+  proof rates.all_are_itemized(
+    offers, found, prices, by_stop, members, split.ledger.roll, split.outward,
+  )
   proof equals.all_pay_one_rate(
     place_count,
     offers,
@@ -180,7 +176,14 @@ pub fn plan_weighted(place_count: Size, offers: [Link], members: [Member]) -> We
     split.denominator(),
   )
   proof subgroups.none_enters_for_less(offers, found, prices, by_stop)
-  proof residents.none_pays_more(offers, found, members, split.roll, by_stop, split.denominator())
+  proof residents.none_pays_more(
+    offers,
+    found,
+    members,
+    split.ledger.roll,
+    by_stop,
+    split.denominator(),
+  )
   split
 }
 
@@ -267,7 +270,14 @@ pub fn split_weighted_tree(place_count: Size, links: [Link], members: [Member]) 
   split = settle_by_weight(members, outward, lined_up, charges, used, idle)
 
   proof subgroups.none_enters_tree_for_less(links, found, split.outward, by_stop)
-  proof residents.none_pays_more(links, found, members, split.roll, by_stop, split.denominator())
+  proof residents.none_pays_more(
+    links,
+    found,
+    members,
+    split.ledger.roll,
+    by_stop,
+    split.denominator(),
+  )
   split
 }
 
@@ -319,40 +329,21 @@ fn settle_by_weight(
       and result.links == links
       and result.idle_links == idle_links
       and result.outward == outward
-      and result.roll == lined_up
-      and result.charges == charges
+      and result.ledger.roll == lined_up
+      and result.ledger.charges == charges
   }
 
   cost = network.total_price(links) catch problem { fail WeightedProblem.of(problem) }
-  exact = shares.add_up(members.size, charges).times(lined_up.weights)
-  linked = chains.link_up(members.size, charges)
-  proof weighing.members_pay_the_cost(members, lined_up, charges, exact)
+  settled = Ledger(lined_up, charges)
+  spec denominator = settled.denominator()
+  proof receipts.all_pay_the_cost(members, settled.roll, settled.charges, denominator)
   proof receipts.neighbors_pay_alike(
-    charges,
-    members,
-    lined_up.positions,
-    outward,
-    exact.denominator.value(),
+    settled.charges, members, settled.roll.positions, outward, denominator,
   )
   proof receipts.all_are_paid_for(
-    members,
-    lined_up,
-    charges,
-    outward,
-    links,
-    exact.denominator.value(),
+    members, settled.roll, settled.charges, outward, links, denominator,
   )
-  WeightedSplit {
-    members,
-    links,
-    cost,
-    idle_links,
-    outward,
-    roll: lined_up,
-    chains: linked,
-    shares: exact,
-    charges,
-  }
+  WeightedSplit { members, links, cost, idle_links, outward, ledger: settled }
 }
 
 // Returns exactly what a member pays, in the unit of the prices.
@@ -361,7 +352,7 @@ pub fn WeightedSplit.share(self, member: Int) -> Fraction {
   claim result.equals(@numerator(member), @denominator())
   claim never panics except [fraction.divided, "deep recursion"]
 
-  fraction.reduced(@shares.numerators[@roll.positions[member]], @shares.denominator)
+  @ledger.share(member)
 }
 
 // Lists what a member pays for: from the lowest rise up in a plan, and from the member's place to
@@ -379,9 +370,14 @@ pub fn WeightedSplit.items(self, member: Int) -> List<WeightedItem> {
 
   claim never panics except [fraction.divided, "deep recursion"]
 
-  proof receipts.lines_add_up(@charges, @outward, @roll.positions[member], @denominator())
+  proof receipts.lines_add_up(
+    @ledger.charges,
+    @outward,
+    @ledger.roll.positions[member],
+    @denominator(),
+  )
   weight = @members[member - 1].weight
-  @chains.charges_at(@roll.positions[member], @charges).map(charge => WeightedItem {
+  @ledger.charges_of(member).map(charge => WeightedItem {
     link: @outward[charge.stop],
     from: charge.from,
     to: charge.to,
@@ -396,12 +392,10 @@ pub fn WeightedSplit.items(self, member: Int) -> List<WeightedItem> {
 pub fn WeightedSplit.rounded_shares(self) -> List<Int> {
   // The amounts add up to the cost, and each is the exact share rounded down or up.
   claim result.size == @members.size + 1 and result[0] == 0 and result.sum() == @cost
-  claim every member in 1..=@members.size {
-    result[member] >= 0 and rounding.is_rounded(result[member], @numerator(member), @denominator())
-  }
+  claim @ledger.are_rounded(result)
 
   // Each group that shares an item covers all the items that nobody else shares.
-  claim every group in @charges { @surplus(group, result) >= 0 }
+  claim @ledger.cover_own_costs(result)
 
   // So no subgroup pays more than the whole of every item on its members' bills.
   claim every own: List<Link> {
@@ -410,24 +404,19 @@ pub fn WeightedSplit.rounded_shares(self) -> List<Int> {
 
   // A share goes up only for a group that has no unit to spare. In that group the largest fractions
   // go up, and among equal ones, the lowest-numbered member's.
-  claim every member in 1..=@members.size {
-    if @is_up(member, result) {
-      any group in @charges {
-        @surplus(group, result) == 0 and @is_in_turn(member, group, result)
-      }
-    }
-  }
+  claim @ledger.are_up_in_turn(result)
 
   claim never panics except ["deep recursion"]
 
-  // Each group's exact shares cover its own cost.
-  proof weighing.shares_pay_for_charges(@shares, @charges, @roll.weights)
-  amounts = rounding.round_by_group(@shares, @charges, @chains, @roll.numbers)
-  by_number = [0] + @roll.positions[1..].map(position => amounts[position])
-  proof weighing.members_pay_the_cost(@members, @roll, @charges, @shares)
-  proof total.is_same_by_number(@roll.numbers, @roll.positions, amounts, by_number)
-  proof residents.others_cover_the_rest(@members, @roll, @charges, amounts, by_number)
-  by_number
+  amounts = @ledger.rounded_shares()
+  proof residents.others_cover_the_rest(
+    @members,
+    @ledger.roll,
+    @ledger.charges,
+    @ledger.by_position(amounts),
+    amounts,
+  )
+  amounts
 }
 
 // Returns what each member has left to pay after a grant, listed as `rounded_shares` is. The rule
@@ -474,14 +463,14 @@ pub fn WeightedSplit.after_grant(self, grant: Int) -> List<Int> fails GrantProbl
 
 // A member's exact share is `numerator(member) / denominator()`.
 pub spec fn WeightedSplit.numerator(self, member: Int) -> Int {
-  weighing.owed_by(member, @members, @roll.positions, @charges, @denominator())
+  @member(member).weight * @ledger.rate(member)
 }
 
 // The same for each unit of the member's weight.
 pub spec fn WeightedSplit.rate(self, member: Int) -> Int {
   claim @numerator(member) == @member(member).weight * result
 
-  owed(@charges, position_of(member, @roll.positions), @denominator())
+  @ledger.rate(member)
 }
 
 pub spec fn WeightedSplit.member(self, number: Int) -> Member {
@@ -495,7 +484,7 @@ pub type WeightedLine = bills.WeightedLine
 
 // What `items(member)` returns, without the amounts.
 pub spec fn WeightedSplit.bill(self, member: Int) -> [WeightedLine] {
-  bills.weighted_bill_of(@charges, @outward, position_of(member, @roll.positions))
+  @ledger.bill(member, @outward)
 }
 
 pub spec fn WeightedItem.line(self) -> WeightedLine {
@@ -515,11 +504,12 @@ pub spec fn WeightedItem.is_part_for(self, weight: Int, denominator: Int) -> Boo
     and @amount.equals((@to - @from) * weight, @total_weight)
 }
 
-pub spec fn WeightedSplit.denominator(self) -> Int { @shares.denominator.value() }
+pub spec fn WeightedSplit.denominator(self) -> Int { @ledger.denominator() }
 
 // The sum of the numerators of all the members who live at places that these links reach.
 pub spec fn WeightedSplit.numerator_of_users(self, links: [Link]) -> Int {
-  claim result == residents.owed_by_users(@members, @roll, @charges, @denominator(), links)
+  claim result
+    == residents.owed_by_users(@members, @ledger.roll, @ledger.charges, @denominator(), links)
 
   range_list(1, @members.size + 1).sum(member => if residents.is_reached(member, @members, links) {
     @numerator(member)
@@ -530,29 +520,5 @@ pub spec fn WeightedSplit.numerator_of_users(self, links: [Link]) -> Int {
 
 // The whole cost of the items that any of those members has a part in.
 spec fn WeightedSplit.cost_shared_by_users(self, links: [Link]) -> Int {
-  residents.shared_cost(@members, @roll, @charges, links)
-}
-
-// How much more a charge's payers pay than the cost of the items that nobody else shares.
-spec fn WeightedSplit.surplus(self, group: Charge, amounts: [Int]) -> Int {
-  surplus(group, @charges, @roll.numbers.map(member => amounts.get(member) else 0))
-}
-
-spec fn WeightedSplit.is_up(self, member: Int, amounts: [Int]) -> Bool {
-  (amounts.get(member) else 0) > @numerator(member) / @denominator()
-}
-
-// The member is in the group, and whoever there is ahead of it was rounded up.
-spec fn WeightedSplit.is_in_turn(self, member: Int, group: Charge, amounts: [Int]) -> Bool {
-  is_payer(group, position_of(member, @roll.positions)) and every other in 1..=@members.size {
-    if is_payer(group, position_of(other, @roll.positions))
-        and rounding.is_ahead(
-          other,
-          @numerator(other) % @denominator(),
-          member,
-          @numerator(member) % @denominator(),
-        ) {
-      @is_up(other, amounts)
-    }
-  }
+  residents.shared_cost(@members, @ledger.roll, @ledger.charges, links)
 }

@@ -1,10 +1,10 @@
 // Why the bills pay for each link exactly, and name only links that their members use.
-import ../bills { bill_of, line_of, names_used_links, starts_with_fewest, toward }
+import ../bills { bill_of, names_used_links, starts_with_fewest, toward }
 import ../charges { Charge, are_of_stops, are_widening, charged_for, divide_evenly, is_payer, owed }
 import ../network { Link, is_downstream, source, without_link }
 import ../route { Route, Stop, far_end, position_of }
 import ./joining
-import ./subgroups { is_plan, leaving_is_dear }
+import ./subgroups { is_plan }
 import ./total { members, shares_add_up }
 
 // `links` are those that the route took.

@@ -5,7 +5,7 @@ import ../bills {
   weighted_line_of,
 }
 import ../charges { Charge, is_payer }
-import ../households { Member, are_good, numbered }
+import ../households { Member, are_good }
 import ../network { Link, is_downstream, price_of, source, without_link }
 import ../roll { Roll }
 import ../route { Route, Stop, position_of }

@@ -3,8 +3,8 @@ import ../charges {
   Charge, are_nested, cost_of, cost_within, is_payer, is_within, sum_between, surplus,
 }
 import ../rounding {
-  Portion, are_in_turn, are_portions, can_pay, ceilings, is_finished, has_reached, have_had_turns,
-  is_by_turn,
+  Portion, are_in_turn, are_portions, can_pay, ceilings, has_reached, have_had_turns, is_by_turn,
+  is_finished,
 }
 import ../shares { Shares }
 import ../shortfalls { Shortfall, is_past_only_paid, spare }

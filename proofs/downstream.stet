@@ -2,14 +2,14 @@
 //
 // Only a charge's own link leaves its payers. So anyone else's way back to the source stays clear
 // of them, and doesn't need that link.
-import ../bills { bill_of, is_tree_bill, line_of, user_count }
-import ../charges { Charge, charged_for, is_payer, owed, paid }
+import ../bills { bill_of, is_tree_bill, user_count }
+import ../charges { Charge, charged_for, is_payer, owed }
 import ../network { Link, are_twin_ends, is_downstream, source, touches, without_link }
 import ../route { Route, position_of }
 import ../tree { are_downstream }
 import ./billing { are_branches, is_taken, links_differ, payer_is_downstream }
 import ./joining
-import ./total { count_of_run, members }
+import ./total { count_of_run }
 
 pub spec fn is_tree(given: [Link], route: Route, links: [Link], charges: [Charge]) -> Bool {
   is_taken(given, route, links)

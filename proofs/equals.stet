@@ -3,9 +3,7 @@
 // The rule looks only at the sizes of a member's groups, and a renumbering that keeps the prices
 // takes each group to one of the same size. Exchanging two members who are alike is one such.
 import ../households { Home, Member, keeps_weights, numbered }
-import ../network {
-  Link, are_alike, are_joined, is_matched, is_renumbering, renumbered, source, stands_for,
-}
+import ../network { Link, are_alike, are_joined, is_renumbering, renumbered, source }
 import ../rule { all_prices, divides, is_rate, is_share, part, payer_count, paying_weight, up_to }
 import ./joining
 

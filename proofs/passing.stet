@@ -5,8 +5,8 @@ import ../groups { are_stacked }
 import ../households { Member, is_home, numbered }
 import ../network { Link }
 import ../roll { Roll }
-import ../route { Route, position_of }
-import ./total { are_all_numbered, sum_by_number }
+import ../route { Route, are_all_numbered, position_of }
+import ./total { sum_by_number }
 
 pub proof fn run_has_weight(roll: Roll, start: Int, end: Int) {
   require roll.is_sound(), 0 <= start < end <= roll.numbers.size

@@ -8,7 +8,6 @@ import ../roll { Roll }
 import ../route { Route, position_of }
 import ../rule { all_prices, is_rate, is_weighted_bill, is_weighted_line, paying_weight, up_to }
 import ./billing { groups_are_branches, is_taken, payer_is_downstream }
-import ./joining
 import ./passing { is_moved, lines_at }
 import ./rising { is_weight_at, is_whole_group, pays_at, sums_by_price, uncharged_is_connected }
 import ./subgroups { is_plan }

@@ -184,7 +184,7 @@ proof fn toward_is_owed(
   }
 }
 
-proof fn all_pay_the_cost(members: [Member], roll: Roll, charges: [Charge], denominator: Int) {
+pub proof fn all_pay_the_cost(members: [Member], roll: Roll, charges: [Charge], denominator: Int) {
   require roll.lists(members),
     are_weighed(charges, roll.weights),
     divide_by_weight(charges, denominator)

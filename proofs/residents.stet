@@ -13,9 +13,9 @@ import ../roll { Roll }
 import ../route { Route, position_of }
 import ./nesting
 import ./passing { fit }
-import ./subgroups { cost_if_entered, entered_cost, enters, is_dear_to_enter }
+import ./subgroups { cost_if_entered, entered_cost, is_dear_to_enter }
 import ./total { sum_by_number }
-import ./weighing { last_adds_its_parts, owed_between, owed_by, parts_make_whole }
+import ./weighing { last_adds_its_parts, owed_between, owed_by }
 
 // The member lives at the source, or at an end of one of the links.
 pub spec fn is_reached(number: Int, members: [Member], own: [Link]) -> Bool {

@@ -10,7 +10,7 @@ import ../route { Route, position_of }
 import ../rule { all_prices, divides, is_share, part, payer_count, up_to }
 import ./joining
 import ./subgroups { is_plan, leaving_is_dear, outlasts }
-import ./total { count_of_run, members }
+import ./total { count_of_run }
 
 pub proof fn all_follow_rule(
   offers: [Link],

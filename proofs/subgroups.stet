@@ -6,15 +6,14 @@
 // being charged. The charges that one link enters share a member, so they're for different rises in
 // price, and together they come to no more than that link.
 import ../charges {
-  Charge, are_nested, charged_for, cost_of, divide_evenly, is_payer, owed, paid, sum_between,
-  surplus,
+  Charge, are_nested, charged_for, cost_of, divide_evenly, is_payer, owed, paid, surplus,
 }
 import ../groups { are_stacked, is_group, leave_no_gap }
 import ../network { Link, can_be_built, connects_all, grows_from_source, price_of, reaches }
-import ../route { Route, are_inverse, position_of }
+import ../route { Route, are_all_numbered, are_inverse, position_of }
 import ../tree { are_downstream }
 import ./nesting
-import ./total { are_all_numbered, charge_is_paid, is_by_number, is_same_by_number, members }
+import ./total { charge_is_paid, is_by_number, is_same_by_number, members }
 
 // The charges are those of the groups along a cheapest-first route.
 pub spec fn is_plan(offers: [Link], route: Route, prices: [Int], charges: [Charge]) -> Bool {

@@ -1,14 +1,8 @@
 // Why the shares add up to the charges: sum them by charge, and not by member.
 import ../charges { Charge, cost_of, divide_evenly, is_of_stops, is_payer, owed, paid, part_of }
-import ../route { Stop, are_inverse, are_numbered, position_of }
+import ../route { Stop, are_all_numbered, are_inverse, position_of }
 
 pub spec fn members(stops: [Stop]) -> [Int] { range_list(1, stops.size + 1) }
-
-pub spec fn are_all_numbered(stops: [Stop], positions: [Int]) -> Bool {
-  positions.size == stops.size + 1
-    and are_numbered(stops, positions)
-    and every position in positions { position < stops.size }
-}
 
 pub proof fn shares_add_up(stops: [Stop], positions: [Int], charges: [Charge], denominator: Int) {
   require are_all_numbered(stops, positions), divide_evenly(charges, denominator)

@@ -1,22 +1,11 @@
 // Why shares in proportion to weight pay for each charge exactly.
 import ../charges {
-  Charge, are_of_stops, are_weighed, cost_of, cost_within, divide_by_weight, is_within, owed,
-  part_of, sum_between,
+  Charge, are_weighed, cost_of, cost_within, divide_by_weight, is_within, owed, part_of,
+  sum_between,
 }
 import ../households { Member, numbered }
-import ../roll { Roll }
 import ../route { position_of }
 import ../shares { Shares }
-import ./total { sum_by_number }
-
-pub proof fn equal_shares_pay_for_charges(shares: Shares, charges: [Charge]) {
-  require shares.are_exact(charges), are_of_stops(charges)
-  require every charge in charges { charge.end <= shares.numerators.size }
-  claim shares.pay_for(charges)
-
-  ones = shares.numerators.map(_ => 1)
-  shares_pay_for_charges(shares, charges, ones)
-}
 
 pub proof fn shares_pay_for_charges(shares: Shares, charges: [Charge], weights: [Int]) {
   require shares.are_by_weight(charges, weights), are_weighed(charges, weights)
@@ -116,33 +105,4 @@ pub spec fn owed_by(
   denominator: Int,
 ) -> Int {
   numbered(members, number).weight * owed(charges, position_of(number, positions), denominator)
-}
-
-pub proof fn members_pay_the_cost(
-  members: [Member],
-  roll: Roll,
-  charges: [Charge],
-  shares: Shares,
-) {
-  require roll.lists(members), are_weighed(charges, roll.weights)
-  require shares.are_by_weight(charges, roll.weights)
-
-  spec denominator = shares.denominator.value()
-  claim every number in 1..=members.size {
-    owed_by(number, members, roll.positions, charges, denominator)
-      == shares.numerators[roll.positions[number]].value()
-  }
-
-  claim range_list(1, members.size + 1)
-      .sum(number => owed_by(number, members, roll.positions, charges, denominator))
-    == cost_of(charges) * denominator
-
-  shares_pay_for_charges(shares, charges, roll.weights)
-  prove shares.values()
-    == roll.numbers.map(number => owed_by(number, members, roll.positions, charges, denominator))
-  sum_by_number(
-    roll.numbers,
-    roll.positions,
-    number => owed_by(number, members, roll.positions, charges, denominator),
-  )
 }
