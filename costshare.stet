@@ -30,11 +30,11 @@ import ./proofs/joining
 import ./proofs/passing
 import ./proofs/rates
 import ./proofs/receipts
-import ./proofs/residents
 import ./proofs/rising
 import ./proofs/spanning
 import ./proofs/subgroups
 import ./proofs/total
+import ./proofs/unweighted
 import ./roll { Roll }
 import ./route { Route, position_of }
 import ./rule
@@ -75,7 +75,7 @@ pub type Split {
   claim every member in 1..=@member_count { bills.starts_with_fewest(@bill(member)) }
 
   claim @links.size == @member_count and @ledger.cost() == @cost and are_of_stops(@ledger.charges)
-  claim @ledger.roll.lists(one_at_each_place(@member_count)) and @ledger.roll.is_unweighted()
+  claim @ledger.roll.lists(@members()) and @ledger.roll.is_unweighted()
   claim @ledger.member_count() == @member_count
 
 // A line of a member's bill. The part of the link's price between `from` and `to` is shared equally
@@ -175,7 +175,15 @@ pub fn plan(member_count: Size, offers: [Link]) -> Split fails Problem {
 
   proof rising.all_follow_rule(offers, walked, prices, split.ledger.charges, split.denominator())
   proof itemizing.all_follow_rule(offers, walked, prices, split.ledger.charges, split.links)
-  proof subgroups.none_pays_more(offers, walked, prices, split.ledger.charges, split.denominator())
+  proof subgroups.none_enters_for_less(offers, walked, prices, charges)
+  proof subgroups.none_pays_more(
+    offers,
+    walked,
+    split.members(),
+    split.ledger.roll,
+    charges,
+    split.denominator(),
+  )
   proof equals.all_pay_alike(
     member_count,
     offers,
@@ -266,7 +274,7 @@ pub fn split_tree(member_count: Size, links: [Link]) -> Split fails Problem {
   split
 }
 
-fn settle(given: [Link], take found: Route, take charges: List<Charge>) -> Split fails Problem {
+fn settle(given: [Link], take found: Route, charges: [Charge]) -> Split fails Problem {
   proved require found.follows(given)
   proved require billing.are_branches(charges, found.stops) and are_of_stops(charges)
   proved require are_nested(charges) and are_widening(charges) and go_backward(charges)
@@ -278,6 +286,8 @@ fn settle(given: [Link], take found: Route, take charges: List<Charge>) -> Split
   claim if fails { fails :cost_too_large and cost_of(charges) > Int.max_value() }
   claim if succeeds {
     result.ledger.charges == charges
+      and result.ledger.charges == result.ledger.roll.passed(charges)
+      and result.ledger.roll.follows(result.members(), found.positions)
       and result.ledger.roll.positions == found.positions
       and billing.is_taken(given, found, result.links)
   }
@@ -286,7 +296,9 @@ fn settle(given: [Link], take found: Route, take charges: List<Charge>) -> Split
   cost = network.total_price(links)
   spec walked = found
   lined_up = roll.one_at_each_stop(found)
-  settled = Ledger(lined_up, charges)
+  passed = lined_up.pass_on(charges)
+  proof unweighted.passes_each_on(lined_up, charges)
+  settled = Ledger(lined_up, passed)
   proof total.shares_add_up(walked.stops, walked.positions, settled.charges, settled.denominator())
   proof billing.all_are_paid_for(given, walked, links, settled.charges, settled.denominator())
   proof billing.all_are_in_order(settled.charges, links, walked.positions)
@@ -340,7 +352,7 @@ pub fn Split.rounded_shares(self) -> List<Int> {
 
   // So no subgroup pays more than the whole of every item on its members' bills.
   claim every own: List<Link> {
-    subgroups.paid_by_users(result, own) <= @cost_shared_by_users(own)
+    subgroups.paid_by_users(result, @members(), own) <= @cost_shared_by_users(own)
   }
 
   // A share goes up only for a group that has no unit to spare. In that group the largest fractions
@@ -350,13 +362,7 @@ pub fn Split.rounded_shares(self) -> List<Int> {
   claim never panics except ["deep recursion"]
 
   amounts = @ledger.rounded_shares()
-  proof subgroups.others_cover_the_rest(
-    @ledger.charges,
-    @ledger.roll.numbers,
-    @ledger.roll.positions,
-    @ledger.by_position(amounts),
-    amounts,
-  )
+  proof subgroups.others_cover_the_rest(@members(), @ledger, amounts)
   amounts
 }
 
@@ -409,7 +415,7 @@ pub spec fn Split.numerator(self, member: Int) -> Int { @ledger.rate(member) }
 // The same for all the members together whom these links reach.
 pub spec fn Split.numerator_of_users(self, links: [Link]) -> Int {
   claim result
-    == subgroups.owed_by_users(@ledger.charges, @ledger.roll.positions, @denominator(), links)
+    == subgroups.owed_by_users(@members(), @ledger.roll, @ledger.charges, @denominator(), links)
 
   range_list(1, @member_count + 1)
     .sum(member => if reaches(links, member) { @numerator(member) } else { 0 })
@@ -417,10 +423,13 @@ pub spec fn Split.numerator_of_users(self, links: [Link]) -> Int {
 
 // The whole cost of the items that any of those members has a part in.
 spec fn Split.cost_shared_by_users(self, links: [Link]) -> Int {
-  subgroups.entered_cost(@ledger.charges, @ledger.roll.positions, links)
+  subgroups.shared_cost(@members(), @ledger.roll, @ledger.charges, links)
 }
 
 pub spec fn Split.denominator(self) -> Int { @ledger.denominator() }
+
+// The members as a `WeightedSplit` would list them.
+spec fn Split.members(self) -> [Member] { one_at_each_place(@member_count) }
 
 // Each member's weight, by number.
 pub spec fn Split.weights(self) -> [Int] { [0] + range_list(0, @member_count).map(_ => 1) }

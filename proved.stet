@@ -6,7 +6,7 @@ import ./costshare {
 import ./grants
 import ./network { can_be_built, is_renumbering, price_of, reaches, renumbered, stands_for }
 import ./proofs/equals
-import ./proofs/residents { paid_by_users }
+import ./proofs/subgroups { paid_by_users }
 
 // Even in whole units, no subgroup pays more than a network of its own would cost.
 pub proof fn rounding_overcharges_no_subgroup(member_count: Size, offers: [Link], own: List<Link>) {

@@ -176,7 +176,7 @@ pub fn plan_weighted(place_count: Size, offers: [Link], members: [Member]) -> We
     split.denominator(),
   )
   proof subgroups.none_enters_for_less(offers, found, prices, by_stop)
-  proof residents.none_pays_more(
+  proof subgroups.none_pays_more(
     offers,
     found,
     members,
@@ -270,7 +270,7 @@ pub fn split_weighted_tree(place_count: Size, links: [Link], members: [Member]) 
   split = settle_by_weight(members, outward, lined_up, charges, used, idle)
 
   proof subgroups.none_enters_tree_for_less(links, found, split.outward, by_stop)
-  proof residents.none_pays_more(
+  proof subgroups.none_pays_more(
     links,
     found,
     members,
@@ -399,7 +399,7 @@ pub fn WeightedSplit.rounded_shares(self) -> List<Int> {
 
   // So no subgroup pays more than the whole of every item on its members' bills.
   claim every own: List<Link> {
-    residents.paid_by_users(result, @members, own) <= @cost_shared_by_users(own)
+    subgroups.paid_by_users(result, @members, own) <= @cost_shared_by_users(own)
   }
 
   // A share goes up only for a group that has no unit to spare. In that group the largest fractions
@@ -409,13 +409,7 @@ pub fn WeightedSplit.rounded_shares(self) -> List<Int> {
   claim never panics except ["deep recursion"]
 
   amounts = @ledger.rounded_shares()
-  proof residents.others_cover_the_rest(
-    @members,
-    @ledger.roll,
-    @ledger.charges,
-    @ledger.by_position(amounts),
-    amounts,
-  )
+  proof subgroups.others_cover_the_rest(@members, @ledger, amounts)
   amounts
 }
 
@@ -509,9 +503,9 @@ pub spec fn WeightedSplit.denominator(self) -> Int { @ledger.denominator() }
 // The sum of the numerators of all the members who live at places that these links reach.
 pub spec fn WeightedSplit.numerator_of_users(self, links: [Link]) -> Int {
   claim result
-    == residents.owed_by_users(@members, @ledger.roll, @ledger.charges, @denominator(), links)
+    == subgroups.owed_by_users(@members, @ledger.roll, @ledger.charges, @denominator(), links)
 
-  range_list(1, @members.size + 1).sum(member => if residents.is_reached(member, @members, links) {
+  range_list(1, @members.size + 1).sum(member => if subgroups.is_reached(member, @members, links) {
     @numerator(member)
   } else {
     0
@@ -520,5 +514,5 @@ pub spec fn WeightedSplit.numerator_of_users(self, links: [Link]) -> Int {
 
 // The whole cost of the items that any of those members has a part in.
 spec fn WeightedSplit.cost_shared_by_users(self, links: [Link]) -> Int {
-  residents.shared_cost(@members, @ledger.roll, @ledger.charges, links)
+  subgroups.shared_cost(@members, @ledger.roll, @ledger.charges, links)
 }

@@ -1,4 +1,5 @@
-// Why no subgroup would pay less alone.
+// Why no subgroup would pay less alone, in exact or rounded shares. It serves `plan`,
+// `plan_weighted`, `split_weighted_tree` and both kinds of `rounded_shares`.
 //
 // A subgroup pays at most the whole of each charge that one of its members is in. Build its own
 // network outward from the source. Whenever that first enters a group, it does so by a link with
@@ -6,14 +7,20 @@
 // being charged. The charges that one link enters share a member, so they're for different rises in
 // price, and together they come to no more than that link.
 import ../charges {
-  Charge, are_nested, charged_for, cost_of, divide_evenly, is_payer, owed, paid, surplus,
+  Charge, are_weighed, charged_for, cost_of, divide_by_weight, is_payer, owed, part_of, sum_between,
+  surplus,
 }
 import ../groups { are_stacked, is_group, leave_no_gap }
+import ../households { Member, numbered }
+import ../ledger { Ledger }
 import ../network { Link, can_be_built, connects_all, grows_from_source, price_of, reaches }
-import ../route { Route, are_all_numbered, are_inverse, position_of }
+import ../roll { Roll }
+import ../route { Route, position_of }
 import ../tree { are_downstream }
 import ./nesting
-import ./total { charge_is_paid, is_by_number, is_same_by_number, members }
+import ./passing { fit }
+import ./total { is_same_by_number, sum_by_number }
+import ./weighing { last_adds_its_parts, owed_between, owed_by }
 
 // The charges are those of the groups along a cheapest-first route.
 pub spec fn is_plan(offers: [Link], route: Route, prices: [Int], charges: [Charge]) -> Bool {
@@ -24,44 +31,6 @@ pub spec fn is_plan(offers: [Link], route: Route, prices: [Int], charges: [Charg
     and (every charge in charges { is_group(charge, prices) })
     and are_stacked(charges)
     and leave_no_gap(charges, prices, 0)
-}
-
-pub proof fn none_pays_more(
-  offers: [Link],
-  route: Route,
-  prices: [Int],
-  charges: [Charge],
-  denominator: Int,
-) {
-  require is_plan(offers, route, prices, charges), divide_evenly(charges, denominator)
-  claim every own: List<Link> {
-    if can_be_built(own, offers) {
-      owed_by_users(charges, route.positions, denominator, own) <= price_of(own) * denominator
-        and entered_cost(charges, route.positions, own) <= price_of(own)
-    }
-  } by {
-    pays_no_more(offers, route, prices, charges, denominator, own)
-  }
-}
-
-proof fn pays_no_more(
-  offers: [Link],
-  route: Route,
-  prices: [Int],
-  charges: [Charge],
-  denominator: Int,
-  own: [Link],
-) {
-  require is_plan(offers, route, prices, charges), divide_evenly(charges, denominator)
-  require can_be_built(own, offers)
-  claim owed_by_users(charges, route.positions, denominator, own) <= price_of(own) * denominator
-  claim entered_cost(charges, route.positions, own) <= price_of(own)
-
-  // The subgroup's links are offers too, so none undercuts a group that it enters.
-  prove every link in own { outlasts(link, route.positions, charges) }
-
-  entering_costs_enough(route.positions, charges, own)
-  pays_only_entered(route, charges, denominator, own)
 }
 
 // No network that's built from the offers costs less than the charges that it enters.
@@ -189,26 +158,6 @@ spec fn cost_if_between(charge: Charge, inside: Int, outside: Int) -> Int {
   }
 }
 
-pub spec fn owed_by_users(
-  charges: [Charge],
-  positions: [Int],
-  denominator: Int,
-  own: [Link],
-) -> Int {
-  range_list(1, positions.size)
-    .sum(member => owed_if_reached(charges, positions, denominator, own, member))
-}
-
-spec fn owed_if_reached(
-  charges: [Charge],
-  positions: [Int],
-  denominator: Int,
-  own: [Link],
-  member: Int,
-) -> Int {
-  if reaches(own, member) { owed(charges, position_of(member, positions), denominator) } else { 0 }
-}
-
 // One member's charges are for different rises, so those below a price add up to no more than it.
 proof fn stack_fits(charges: [Charge], inside: Int, outside: Int, price: Int) {
   require are_stacked(charges), price >= 0
@@ -245,78 +194,193 @@ proof fn entering_costs_enough(positions: [Int], charges: [Charge], own: [Link])
   }
 }
 
-proof fn pays_only_entered(route: Route, charges: [Charge], denominator: Int, own: [Link]) {
-  require are_all_numbered(route.stops, route.positions), divide_evenly(charges, denominator)
-  require every charge in charges { charge.end <= route.stops.size }
-  claim owed_by_users(charges, route.positions, denominator, own)
-    <= denominator * entered_cost(charges, route.positions, own)
+// That was about places, and the rest is about the members who live there. However a charge is
+// divided, a subgroup pays at most the whole of it, and only if one of them lives at one of its
+// stops.
 
-  // Count a charge that's entered as if all its payers were in the subgroup.
-  positions = route.positions
-  prove every charge in charges {
-    members(route.stops).sum(member => paid_if_entered(charge, positions, denominator, own, member))
-      == denominator * cost_if_entered(charge, positions, own)
-  } by {
-    charge_is_paid(route.stops, positions, charge, denominator)
-  }
+// The member lives at the source, or at an end of one of the links.
+pub spec fn is_reached(number: Int, members: [Member], own: [Link]) -> Bool {
+  reaches(own, numbered(members, number).place)
+}
 
-  sum_by_rows_or_columns(
-    members(route.stops),
-    charges,
-    (member, charge) => paid_if_entered(charge, positions, denominator, own, member),
-    member => charges.sum(charge => paid_if_entered(charge, positions, denominator, own, member)),
-    charge => denominator * cost_if_entered(charge, positions, own),
-  )
-
-  prove every member in members(route.stops) {
-    owed_if_reached(charges, positions, denominator, own, member)
-      <= charges.sum(charge => paid_if_entered(charge, positions, denominator, own, member))
+spec fn is_shared(charge: Charge, members: [Member], roll: Roll, own: [Link]) -> Bool {
+  any position, number in roll.numbers {
+    is_payer(charge, position) and is_reached(number, members, own)
   }
 }
 
-spec fn paid_if_entered(
-  charge: Charge,
-  positions: [Int],
+spec fn cost_if_shared(charge: Charge, members: [Member], roll: Roll, own: [Link]) -> Int {
+  if is_shared(charge, members, roll, own) { charge.to - charge.from } else { 0 }
+}
+
+pub spec fn shared_cost(members: [Member], roll: Roll, charges: [Charge], own: [Link]) -> Int {
+  charges.sum(charge => cost_if_shared(charge, members, roll, own))
+}
+
+pub spec fn owed_by_users(
+  members: [Member],
+  roll: Roll,
+  charges: [Charge],
   denominator: Int,
   own: [Link],
-  member: Int,
 ) -> Int {
-  if enters(own, charge, positions) {
-    paid(charge, position_of(member, positions), denominator)
+  range_list(1, members.size + 1)
+    .sum(number => owed_if_reached(number, members, roll, charges, denominator, own))
+}
+
+spec fn owed_if_reached(
+  number: Int,
+  members: [Member],
+  roll: Roll,
+  charges: [Charge],
+  denominator: Int,
+  own: [Link],
+) -> Int {
+  if is_reached(number, members, own) {
+    owed_by(number, members, roll.positions, charges, denominator)
   } else {
     0
   }
 }
 
-// What the places that these links reach pay together.
-pub spec fn paid_by_users(by_number: [Int], own: [Link]) -> Int {
-  range_list(1, by_number.size)
-    .sum(member => if reaches(own, member) { by_number.get(member) else 0 } else { 0 })
-}
-
-// In whole units too, a subgroup pays at most the charges that it enters, since the groups that it
-// doesn't enter cover their own.
-pub proof fn others_cover_the_rest(
-  charges: [Charge],
-  numbers: [Int],
-  positions: [Int],
-  amounts: [Int],
-  by_number: [Int],
+pub proof fn none_pays_more(
+  offers: [Link],
+  route: Route,
+  members: [Member],
+  roll: Roll,
+  by_stop: [Charge],
+  denominator: Int,
 ) {
-  require are_inverse(numbers, positions), is_by_number(by_number, amounts, positions)
-  require are_nested(charges),
-    amounts.sum() == cost_of(charges),
-    every amount in amounts { amount >= 0 }
-  require every group in charges {
-    group.end <= amounts.size and surplus(group, charges, amounts) >= 0
-  }
+  spec charges = roll.passed(by_stop)
+
+  require roll.lists(members), roll.follows(members, route.positions), fit(roll, by_stop)
+  require position_of(0, route.positions) < 0, is_dear_to_enter(by_stop, route.positions, offers)
+  require are_weighed(charges, roll.weights), divide_by_weight(charges, denominator)
 
   claim every own: List<Link> {
-    paid_by_users(by_number, own) <= entered_cost(charges, positions, own)
+    if can_be_built(own, offers) {
+      owed_by_users(members, roll, charges, denominator, own) <= price_of(own) * denominator
+        and shared_cost(members, roll, charges, own) <= price_of(own)
+    }
   } by {
-    others = numbers.map(member => paid_if_outside(by_number, own, member))
+    shares_only_entered(route.positions, members, roll, by_stop, own)
+    pays_only_shared(members, roll, charges, denominator, own)
+  }
+}
+
+proof fn shares_only_entered(
+  stops: [Int],
+  members: [Member],
+  roll: Roll,
+  by_stop: [Charge],
+  own: [Link],
+) {
+  require roll.lists(members),
+    roll.follows(members, stops),
+    fit(roll, by_stop),
+    position_of(0, stops) < 0
+  claim shared_cost(members, roll, roll.passed(by_stop), own) <= entered_cost(by_stop, stops, own)
+
+  passing.all_are_moved(roll, by_stop)
+  prove every charge in by_stop {
+    if roll.has_payers(charge) {
+      cost_if_shared(roll.moved(charge), members, roll, own) <= cost_if_entered(charge, stops, own)
+    }
+  }
+}
+
+proof fn pays_only_shared(
+  members: [Member],
+  roll: Roll,
+  charges: [Charge],
+  denominator: Int,
+  own: [Link],
+) {
+  require roll.lists(members),
+    are_weighed(charges, roll.weights),
+    divide_by_weight(charges, denominator)
+  claim owed_by_users(members, roll, charges, denominator, own)
+    <= shared_cost(members, roll, charges, own) * denominator
+
+  weights = weights_of_users(members, roll, own)
+  users_pay_their_part(members, roll, charges, denominator, own)
+  sum_by_number(
+    roll.numbers,
+    roll.positions,
+    number => owed_if_reached(number, members, roll, charges, denominator, own),
+  )
+  prove roll.numbers.map(
+    number => owed_if_reached(number, members, roll, charges, denominator, own)
+  )
+    == range_list(0, weights.size)
+      .map(position => (weights.get(position) else 0) * owed(charges, position, denominator))
+}
+
+// Everyone else is given a weight of 0.
+spec fn weights_of_users(members: [Member], roll: Roll, own: [Link]) -> [Int] {
+  roll.numbers.map(number => if is_reached(number, members, own) {
+    numbered(members, number).weight
+  } else {
+    0
+  })
+}
+
+proof fn users_pay_their_part(
+  members: [Member],
+  roll: Roll,
+  charges: [Charge],
+  denominator: Int,
+  own: [Link],
+) {
+  require roll.lists(members),
+    are_weighed(charges, roll.weights),
+    divide_by_weight(charges, denominator)
+  decreases charges.size
+
+  spec weights = weights_of_users(members, roll, own)
+  claim owed_between(charges, weights, 0, weights.size, denominator)
+    <= shared_cost(members, roll, charges, own) * denominator
+
+  if charges.last() is some(last) {
+    users_pay_their_part(members, roll, charges[..charges.size - 1], denominator, own)
+    last_adds_its_parts(charges, weights, 0, weights.size, denominator)
+    inside = sum_between(weights, last.start, last.end)
+    prove every position, weight in weights { 0 <= weight <= roll.weights[position] }
+    prove 0 <= inside <= last.weight
+    prove is_shared(last, members, roll, own) or inside == 0
+    prove part_of(last, denominator) * inside
+      <= cost_if_shared(last, members, roll, own) * denominator
+  }
+}
+
+// What the members whom these links reach pay together.
+pub spec fn paid_by_users(by_number: [Int], members: [Member], own: [Link]) -> Int {
+  range_list(1, members.size + 1).sum(number => paid_if_reached(number, by_number, members, own))
+}
+
+spec fn paid_if_reached(number: Int, by_number: [Int], members: [Member], own: [Link]) -> Int {
+  if is_reached(number, members, own) { by_number.get(number) else 0 } else { 0 }
+}
+
+// In whole units too, a subgroup pays at most the charges that it shares, since the other groups
+// cover their own.
+pub proof fn others_cover_the_rest(members: [Member], ledger: Ledger, by_number: [Int]) {
+  spec roll = ledger.roll
+  spec charges = ledger.charges
+
+  require roll.lists(members), ledger.are_rounded(by_number), ledger.cover_own_costs(by_number)
+  require by_number[0] == 0, by_number.sum() == ledger.cost()
+
+  claim every own: List<Link> {
+    paid_by_users(by_number, members, own) <= shared_cost(members, roll, charges, own)
+  } by {
+    amounts = ledger.by_position(by_number)
+    is_same_by_number(roll.numbers, roll.positions, amounts, by_number)
+    others = roll.numbers.map(
+      number => (by_number.get(number) else 0) - paid_if_reached(number, by_number, members, own)
+    )
     prove every group in charges {
-      if not enters(own, group, positions) { surplus(group, charges, others) >= 0 }
+      if not is_shared(group, members, roll, own) { surplus(group, charges, others) >= 0 }
     } by {
       prove every position in group.start..group.end { others[position] == amounts[position] }
     }
@@ -324,30 +388,15 @@ pub proof fn others_cover_the_rest(
     nesting.chosen_are_covered(
       charges,
       others,
-      group => not enters(own, group, positions),
+      group => not is_shared(group, members, roll, own),
       0,
       others.size,
     )
-    prove cost_of(charges) - entered_cost(charges, positions, own) <= others.sum()
-    others_by_number =
-      range_list(0, by_number.size).map(place => paid_if_outside(by_number, own, place))
-    is_same_by_number(numbers, positions, others, others_by_number)
-    is_same_by_number(numbers, positions, amounts, by_number)
-    users_and_others(by_number, own, by_number.size)
+    prove cost_of(charges) - shared_cost(members, roll, charges, own) <= others.sum()
+    sum_by_number(
+      roll.numbers,
+      roll.positions,
+      number => paid_if_reached(number, by_number, members, own),
+    )
   }
-}
-
-spec fn paid_if_outside(by_number: [Int], own: [Link], place: Int) -> Int {
-  if reaches(own, place) { 0 } else { by_number.get(place) else 0 }
-}
-
-proof fn users_and_others(by_number: [Int], own: [Link], end: Int) {
-  require 1 <= end <= by_number.size, by_number[0] == 0
-  decreases end
-  claim range_list(1, end)
-        .sum(member => if reaches(own, member) { by_number.get(member) else 0 } else { 0 })
-      + range_list(0, end).sum(place => paid_if_outside(by_number, own, place))
-    == by_number[..end].sum()
-
-  if end > 1 { users_and_others(by_number, own, end - 1) }
 }
