@@ -7,12 +7,25 @@ import ./network { Link, is_downstream }
 pub spec data Line { link: Link, from: Int, to: Int, payer_count: Int }
 
 pub spec fn bill_of(charges: [Charge], links: [Link], position: Int) -> [Line] {
-  charges.filter(charge => is_payer(charge, position)).map(charge => line_of(charge, links))
+  without_weights(weighted_bill_of(charges, links, position))
+}
+
+pub spec fn without_weights(bill: [WeightedLine]) -> [Line] {
+  bill.map(line => Line {
+    link: line.link,
+    from: line.from,
+    to: line.to,
+    payer_count: line.payer_count,
+  })
 }
 
 pub spec fn line_of(charge: Charge, links: [Link]) -> Line {
-  link = links.get(charge.start) else Link { a: 0, b: 0, price: 0 }
-  Line { link, from: charge.from, to: charge.to, payer_count: charge.end - charge.start }
+  Line {
+    link: link_of(charge, links),
+    from: charge.from,
+    to: charge.to,
+    payer_count: charge.end - charge.start,
+  }
 }
 
 // What the bill pays toward one link, as a numerator.

@@ -29,12 +29,11 @@ import ./proofs/itemizing
 import ./proofs/joining
 import ./proofs/passing
 import ./proofs/rates
-import ./proofs/receipts
 import ./proofs/rising
 import ./proofs/spanning
 import ./proofs/subgroups
-import ./proofs/total
 import ./proofs/unweighted
+import ./proofs/weighing
 import ./roll { Roll }
 import ./route { Route, position_of }
 import ./rule
@@ -299,10 +298,12 @@ fn settle(given: [Link], take found: Route, charges: [Charge]) -> Split fails Pr
   passed = lined_up.pass_on(charges)
   proof unweighted.passes_each_on(lined_up, charges)
   settled = Ledger(lined_up, passed)
-  proof total.shares_add_up(walked.stops, walked.positions, settled.charges, settled.denominator())
-  proof billing.all_are_paid_for(given, walked, links, settled.charges, settled.denominator())
-  proof billing.all_are_in_order(settled.charges, links, walked.positions)
-  proof billing.all_are_used(given, walked, links, settled.charges)
+  spec members = one_at_each_place(links.size)
+  proof billing.links_are_charged(given, walked, links, settled.roll, charges, links)
+  proof billing.all_are_used(given, walked, links, charges, members, settled.roll)
+  proof unweighted.shares_add_up(settled, links.size)
+  proof unweighted.bills_pay_for_links(settled, links.size, links)
+  proof unweighted.bills_start_with_fewest(settled, links)
   Split { member_count: links.size, links, cost, ledger: settled }
 }
 
@@ -438,7 +439,7 @@ pub type Line = bills.Line
 
 // What `items(member)` returns, without the amounts.
 pub spec fn Split.bill(self, member: Int) -> [Line] {
-  bills.bill_of(@ledger.charges, @links, position_of(member, @ledger.roll.positions))
+  bills.without_weights(@ledger.bill(member, @links))
 }
 
 pub spec fn Item.line(self) -> Line {

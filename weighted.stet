@@ -151,8 +151,8 @@ pub fn plan_weighted(place_count: Size, offers: [Link], members: [Member]) -> We
   }
 
   proof passing.keeps_cost(lined_up, by_stop)
-  proof receipts.passed_go_by_place(lined_up, members, found.positions, by_stop)
-  proof receipts.links_are_charged(offers, found, outward, lined_up, by_stop, outward)
+  proof equals.passed_go_by_place(lined_up, members, found.positions, by_stop)
+  proof billing.links_are_charged(offers, found, outward, lined_up, by_stop, outward)
   proof subgroups.none_is_cheaper(offers, found, prices, by_stop)
   split = settle_by_weight(members, outward, lined_up, charges, outward, idle_links: [])
 
@@ -168,6 +168,8 @@ pub fn plan_weighted(place_count: Size, offers: [Link], members: [Member]) -> We
   proof rates.all_are_itemized(
     offers, found, prices, by_stop, members, split.ledger.roll, split.outward,
   )
+  proof billing.groups_are_branches(offers, found, prices, by_stop)
+  proof billing.all_are_used(offers, found, split.outward, by_stop, members, split.ledger.roll)
   proof equals.all_pay_one_rate(
     place_count,
     offers,
@@ -261,9 +263,9 @@ pub fn split_weighted_tree(place_count: Size, links: [Link], members: [Member]) 
   // Each link that anybody uses has one charge, and they're listed from the last stop to the first.
   used = charges.reversed().map(charge => outward[charge.stop])
   idle = tree.idle_links(links, found.stops, charges)
-  proof receipts.passed_go_by_place(lined_up, members, found.positions, by_stop)
-  proof receipts.used_have_payers(links, found, outward, lined_up, by_stop, used)
-  proof receipts.links_are_charged(links, found, outward, lined_up, by_stop, used)
+  proof equals.passed_go_by_place(lined_up, members, found.positions, by_stop)
+  proof billing.used_have_payers(links, found, outward, lined_up, by_stop, used)
+  proof billing.links_are_charged(links, found, outward, lined_up, by_stop, used)
   proof branches.used_are_in_use(links, found, outward, by_stop, members, lined_up, used)
   proof branches.rest_are_idle(links, found, outward, by_stop, members, lined_up)
   proof branches.all_pay_for_their_way(links, found, outward, by_stop, members, lined_up)
@@ -321,8 +323,8 @@ fn settle_by_weight(
   proved require are_nested(charges) and go_backward(charges)
   proved require every charge in charges { charge.stop < outward.size }
   proved require cost_of(charges) == price_of(links) and every link in links { link.price >= 0 }
-  proved require receipts.go_by_place(charges, members, lined_up.positions)
-  proved require every link in links { receipts.charged_on(charges, outward, link) == link.price }
+  proved require equals.go_by_place(charges, members, lined_up.positions)
+  proved require every link in links { billing.charged_on(charges, outward, link) == link.price }
   claim if fails { fails :cost_too_large and price_of(links) > Int.max_value() }
   claim if succeeds {
     result.members == members
@@ -336,11 +338,11 @@ fn settle_by_weight(
   cost = network.total_price(links) catch problem { fail WeightedProblem.of(problem) }
   settled = Ledger(lined_up, charges)
   spec denominator = settled.denominator()
-  proof receipts.all_pay_the_cost(members, settled.roll, settled.charges, denominator)
-  proof receipts.neighbors_pay_alike(
+  proof weighing.all_pay_the_cost(members, settled.roll, settled.charges, denominator)
+  proof equals.housemates_pay_alike(
     settled.charges, members, settled.roll.positions, outward, denominator,
   )
-  proof receipts.all_are_paid_for(
+  proof billing.all_are_paid_for(
     members, settled.roll, settled.charges, outward, links, denominator,
   )
   WeightedSplit { members, links, cost, idle_links, outward, ledger: settled }
@@ -370,7 +372,7 @@ pub fn WeightedSplit.items(self, member: Int) -> List<WeightedItem> {
 
   claim never panics except [fraction.divided, "deep recursion"]
 
-  proof receipts.lines_add_up(
+  proof billing.lines_add_up(
     @ledger.charges,
     @outward,
     @ledger.roll.positions[member],

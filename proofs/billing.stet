@@ -1,11 +1,18 @@
-// Why the bills pay for each link exactly, and name only links that their members use.
-import ../bills { bill_of, names_used_links, starts_with_fewest, toward }
-import ../charges { Charge, are_of_stops, are_widening, charged_for, divide_evenly, is_payer, owed }
+// Why the bills name only links that their members use, and pay for each link exactly. It serves
+// all four calls, and `items`.
+import ../bills { link_of, names_links_used_at, rate_toward, weighted_bill_of }
+import ../charges {
+  Charge, are_of_stops, are_weighed, charged_for, cost_of, divide_by_weight, is_payer, owed,
+}
+import ../households { Member, numbered }
 import ../network { Link, is_downstream, source, without_link }
+import ../roll { Roll }
 import ../route { Route, Stop, far_end, position_of }
+import ../tree { are_downstream }
 import ./joining
+import ./passing
 import ./subgroups { is_plan }
-import ./total { members, shares_add_up }
+import ./weighing { all_pay_the_cost }
 
 // `links` are those that the route took.
 pub spec fn is_taken(given: [Link], route: Route, links: [Link]) -> Bool {
@@ -34,66 +41,26 @@ pub proof fn links_differ(given: [Link], route: Route, links: [Link]) {
   claim every index, link in links { far_end(link, route.positions) == index }
 }
 
-pub proof fn all_are_paid_for(
+pub proof fn all_are_used(
   given: [Link],
   route: Route,
-  links: [Link],
-  charges: [Charge],
-  denominator: Int,
+  outward: [Link],
+  by_stop: [Charge],
+  members: [Member],
+  roll: Roll,
 ) {
-  require is_taken(given, route, links), divide_evenly(charges, denominator)
-  require every charge in charges { charge.end <= links.size }
-  claim every index, link in links {
-    members(route.stops).sum(
-      member => toward(
-        bill_of(charges, links, position_of(member, route.positions)),
-        link,
-        denominator,
-      )
-    ) == charged_for(charges, index) * denominator
+  require is_taken(given, route, outward), are_branches(by_stop, route.stops), are_of_stops(by_stop)
+  require roll.lists(members), roll.follows(members, route.positions)
+  claim every index, member in members {
+    bill = weighted_bill_of(roll.passed(by_stop), outward, position_of(index + 1, roll.positions))
+    names_links_used_at(bill, outward, member.place)
   } by {
-    own = charges.filter(charge => charge.start == index)
-    links_differ(given, route, links)
-    prove every member in members(route.stops) {
-      toward(bill_of(charges, links, position_of(member, route.positions)), link, denominator)
-        == owed(own, position_of(member, route.positions), denominator)
+    home = position_of(member.place, route.positions)
+    passing.keeps_bill(roll, members, route.positions, by_stop, index + 1)
+    prove every charge in by_stop {
+      if is_payer(charge, home) { is_downstream(member.place, outward[charge.start], outward) }
     } by {
-      toward_is_owed(links, charges, index, position_of(member, route.positions), denominator)
-    }
-
-    shares_add_up(route.stops, route.positions, own, denominator)
-  }
-}
-
-proof fn toward_is_owed(
-  links: [Link],
-  charges: [Charge],
-  index: Int,
-  position: Int,
-  denominator: Int,
-) {
-  require 0 <= index < links.size, links.all_distinct(link => link), are_of_stops(charges)
-  require every charge in charges { charge.end <= links.size }
-  decreases charges.size
-  claim toward(bill_of(charges, links, position), links[index], denominator)
-    == owed(charges.filter(charge => charge.start == index), position, denominator)
-
-  if charges.size > 0 {
-    toward_is_owed(links, charges[..charges.size - 1], index, position, denominator)
-  }
-}
-
-pub proof fn all_are_used(given: [Link], route: Route, links: [Link], charges: [Charge]) {
-  require is_taken(given, route, links), are_branches(charges, route.stops)
-  claim every member in 1..=links.size {
-    names_used_links(bill_of(charges, links, position_of(member, route.positions)), links, member)
-  } by {
-    prove every charge in charges {
-      if is_payer(charge, position_of(member, route.positions)) {
-        is_downstream(member, links[charge.start], links)
-      }
-    } by {
-      payer_is_downstream(given, route, links, charge, member)
+      payer_is_downstream(given, route, outward, charge, member.place)
     }
   }
 }
@@ -146,9 +113,122 @@ proof fn feeds_its_payers(stops: [Stop], charge: Charge, position: Int) {
   if position > charge.start { feeds_its_payers(stops, charge, stops[position].feeder) }
 }
 
-pub proof fn all_are_in_order(charges: [Charge], links: [Link], positions: [Int]) {
-  require are_widening(charges)
-  claim every member in 1..=links.size {
-    starts_with_fewest(bill_of(charges, links, position_of(member, positions)))
+pub proof fn lines_add_up(charges: [Charge], links: [Link], position: Int, denominator: Int) {
+  claim weighted_bill_of(charges, links, position).sum(line => line.rate(denominator))
+    == owed(charges, position, denominator)
+}
+
+pub spec fn charged_on(charges: [Charge], outward: [Link], link: Link) -> Int {
+  charges.sum(charge => if link_of(charge, outward) == link { charge.to - charge.from } else { 0 })
+}
+
+// A link is still charged in full if none of its charges is dropped.
+pub proof fn links_are_charged(
+  given: [Link],
+  route: Route,
+  outward: [Link],
+  roll: Roll,
+  by_stop: [Charge],
+  links: [Link],
+) {
+  require is_taken(given, route, outward), are_of_stops(by_stop)
+  require every charge in by_stop { charge.end <= outward.size }
+  require every stop, link in outward { charged_for(by_stop, stop) == link.price }
+  require every link in links { outward.has(link) }
+  require every charge in by_stop {
+    if links.has(outward[charge.start]) { roll.has_payers(charge) }
+  }
+
+  claim every link in links {
+    charged_on(roll.passed(by_stop), outward, link) == link.price
+  } by {
+    if outward.find(link) is some(stop) { keeps_charge(outward, roll, by_stop, stop) }
+  }
+}
+
+// In a tree, the links in use are those whose charges aren't dropped.
+pub proof fn used_have_payers(
+  given: [Link],
+  route: Route,
+  outward: [Link],
+  roll: Roll,
+  by_stop: [Charge],
+  used: [Link],
+) {
+  require is_taken(given, route, outward), are_downstream(by_stop, outward, route.positions)
+  require used == roll.passed(by_stop).reversed().map(charge => link_of(charge, outward))
+  claim every charge in by_stop { used.has(outward[charge.start]) == roll.has_payers(charge) } by {
+    links_differ(given, route, outward)
+    prove every link in used {
+      any other in by_stop { roll.has_payers(other) and outward[other.start] == link }
+    }
+
+    prove if roll.has_payers(charge) { roll.passed(by_stop).has(roll.moved(charge)) }
+  }
+}
+
+proof fn keeps_charge(outward: [Link], roll: Roll, by_stop: [Charge], stop: Int) {
+  require 0 <= stop < outward.size, outward.all_distinct(link => link), are_of_stops(by_stop)
+  require every charge in by_stop {
+    charge.end <= outward.size and (charge.start != stop or roll.has_payers(charge))
+  }
+
+  decreases by_stop.size
+  claim charged_on(roll.passed(by_stop), outward, outward[stop]) == charged_for(by_stop, stop)
+
+  if by_stop.size > 0 {
+    keeps_charge(outward, roll, by_stop[..by_stop.size - 1], stop)
+  }
+}
+
+pub proof fn all_are_paid_for(
+  members: [Member],
+  roll: Roll,
+  charges: [Charge],
+  outward: [Link],
+  links: [Link],
+  denominator: Int,
+) {
+  require roll.lists(members),
+    are_weighed(charges, roll.weights),
+    divide_by_weight(charges, denominator)
+  claim every link in links {
+    range_list(1, members.size + 1).sum(
+      number => numbered(members, number).weight * rate_toward(
+        weighted_bill_of(charges, outward, position_of(number, roll.positions)),
+        link,
+        denominator,
+      )
+    ) == charged_on(charges, outward, link) * denominator
+  } by {
+    own = charges.filter(charge => link_of(charge, outward) == link)
+    prove every number in range_list(1, members.size + 1) {
+      rate_toward(
+        weighted_bill_of(charges, outward, position_of(number, roll.positions)),
+        link,
+        denominator,
+      ) == owed(own, position_of(number, roll.positions), denominator)
+    } by {
+      toward_is_owed(charges, outward, link, position_of(number, roll.positions), denominator)
+    }
+
+    prove cost_of(own) == charged_on(charges, outward, link)
+    all_pay_the_cost(members, roll, own, denominator)
+  }
+}
+
+proof fn toward_is_owed(
+  charges: [Charge],
+  outward: [Link],
+  link: Link,
+  position: Int,
+  denominator: Int,
+) {
+  decreases charges.size
+  claim rate_toward(weighted_bill_of(charges, outward, position), link, denominator)
+    == owed(charges.filter(charge => link_of(charge, outward) == link), position, denominator)
+
+  if charges.size > 0 {
+    toward_is_owed(charges[..charges.size - 1], outward, link, position, denominator)
   }
 }

@@ -42,7 +42,7 @@ pub proof fn all_pay_for_their_way(given: [Link], route: Route, links: [Link], c
 
 proof fn is_named_once(links: [Link], charges: [Charge], stop: Int, position: Int) {
   require 0 <= stop < links.size, links.all_distinct(link => link)
-  require every index, charge in charges { charge.start == links.size - 1 - index }
+  require every index, charge in charges { charge.stop == links.size - 1 - index }
   decreases charges.size
   claim bill_of(charges, links, position).count(line => line.link == links[stop])
     == Int(charges.get(links.size - 1 - stop) is some(charge) and is_payer(charge, position))

@@ -2,10 +2,15 @@
 //
 // The rule looks only at the sizes of a member's groups, and a renumbering that keeps the prices
 // takes each group to one of the same size. Exchanging two members who are alike is one such.
+import ../bills { weighted_bill_of }
+import ../charges { Charge, is_payer, owed }
 import ../households { Home, Member, keeps_weights, numbered }
 import ../network { Link, are_alike, are_joined, is_renumbering, renumbered, source }
+import ../roll { Roll }
+import ../route { position_of }
 import ../rule { all_prices, divides, is_rate, is_share, part, payer_count, paying_weight, up_to }
 import ./joining
+import ./passing { fit }
 
 pub proof fn all_pay_alike(
   member_count: Int,
@@ -276,4 +281,55 @@ proof fn exchange_keeps_prices(member_count: Int, offers: [Link], one: Int, othe
 
   spec numbers = exchange(member_count, one, other)
   claim is_renumbering(numbers, member_count, offers, offers) and renumbered(one, numbers) == other
+}
+
+// All who live at a place share a charge, or none of them does. Those at the source don't.
+pub spec fn go_by_place(charges: [Charge], members: [Member], positions: [Int]) -> Bool {
+  every charge in charges {
+    every one in 1..=members.size {
+      if is_payer(charge, position_of(one, positions)) {
+        numbered(members, one).place != source and every other in 1..=members.size {
+          if numbered(members, one).place == numbered(members, other).place {
+            is_payer(charge, position_of(other, positions))
+          }
+        }
+      }
+    }
+  }
+}
+
+pub proof fn passed_go_by_place(roll: Roll, members: [Member], stops: [Int], by_stop: [Charge]) {
+  require fit(roll, by_stop), roll.follows(members, stops), position_of(source, stops) < 0
+  claim go_by_place(roll.passed(by_stop), members, roll.positions)
+
+  prove every charge in by_stop {
+    if roll.has_payers(charge) { go_by_place([roll.moved(charge)], members, roll.positions) }
+  } by {
+    passing.keeps_payers(roll, members, stops, charge)
+  }
+}
+
+pub proof fn housemates_pay_alike(
+  charges: [Charge],
+  members: [Member],
+  positions: [Int],
+  links: [Link],
+  denominator: Int,
+) {
+  require go_by_place(charges, members, positions)
+  claim every one in 1..=members.size {
+    every other in 1..=members.size {
+      if numbered(members, one).place == numbered(members, other).place {
+        owed(charges, position_of(one, positions), denominator)
+          == owed(charges, position_of(other, positions), denominator)
+      }
+    }
+  }
+
+  claim every number in 1..=members.size {
+    if numbered(members, number).place == source {
+      owed(charges, position_of(number, positions), denominator) == 0
+        and weighted_bill_of(charges, links, position_of(number, positions)).is_empty()
+    }
+  }
 }

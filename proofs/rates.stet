@@ -1,13 +1,13 @@
 // Why a weighted plan follows the rising price. rising.stet shows that a charge's stops are a whole
 // group, so those who share it are just the members who live in that group.
-import ../bills { names_links_used_at, weighted_bill_of, weighted_line_of }
+import ../bills { weighted_bill_of, weighted_line_of }
 import ../charges { Charge, divide_by_weight, is_payer, owed }
 import ../households { Member, are_good, numbered }
-import ../network { Link, are_joined, is_downstream, source }
+import ../network { Link, are_joined, source }
 import ../roll { Roll }
 import ../route { Route, position_of }
 import ../rule { all_prices, is_rate, is_weighted_bill, is_weighted_line, paying_weight, up_to }
-import ./billing { groups_are_branches, is_taken, payer_is_downstream }
+import ./billing { is_taken }
 import ./passing { is_moved, lines_at }
 import ./rising { is_weight_at, is_whole_group, pays_at, sums_by_price, uncharged_is_connected }
 import ./subgroups { is_plan }
@@ -167,7 +167,6 @@ pub proof fn all_are_itemized(
   claim every index, member in members {
     bill = weighted_bill_of(roll.passed(by_stop), links, position_of(index + 1, roll.positions))
     is_weighted_bill(offers, members, member.place, bill)
-      and names_links_used_at(bill, links, member.place)
   } by {
     home = position_of(member.place, route.positions)
     passing.keeps_bill(roll, members, route.positions, by_stop, index + 1)
@@ -194,19 +193,15 @@ proof fn is_itemized(
   spec place = member.place
   spec home = position_of(place, route.positions)
   spec bill = lines_at(home, by_stop, links, roll)
-  claim is_weighted_bill(offers, members, place, bill) and names_links_used_at(bill, links, place)
+  claim is_weighted_bill(offers, members, place, bill)
 
   prove every charge in by_stop {
     if is_payer(charge, home) {
       line = weighted_line_of(roll.moved(charge), links)
       is_weighted_line(offers, members, place, line)
-        and links.has(line.link)
-        and is_downstream(place, line.link, links)
     }
   } by {
     charge_is_line(offers, route, prices, by_stop, members, roll, links, member, charge)
-    groups_are_branches(offers, route, prices, by_stop)
-    payer_is_downstream(offers, route, links, charge, place)
   }
 
   own = by_stop.filter(charge => is_payer(charge, home))

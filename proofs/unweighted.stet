@@ -1,8 +1,14 @@
 // Why `plan` and `split_tree` keep the rules that the other files prove for a list of members. They
 // are the case of one member of weight 1 at each place, where every total weight is a count.
-import ../charges { Charge, are_of_stops }
+import ../bills { rate_toward, starts_with_fewest, toward, without_weights }
+import ../charges { Charge, are_of_stops, are_widening }
+import ../households { numbered, one_at_each_place }
+import ../ledger { Ledger }
+import ../network { Link }
 import ../roll { Roll }
+import ./billing { charged_on }
 import ./passing { fit }
+import ./weighing
 
 pub proof fn passes_each_on(roll: Roll, by_stop: [Charge]) {
   require fit(roll, by_stop), roll.is_unweighted(), are_of_stops(by_stop)
@@ -10,4 +16,52 @@ pub proof fn passes_each_on(roll: Roll, by_stop: [Charge]) {
 
   passing.all_are_moved(roll, by_stop)
   prove by_stop.filter(charge => roll.has_payers(charge)) == by_stop
+}
+
+pub spec fn is_unweighted(ledger: Ledger, count: Size) -> Bool {
+  ledger.member_count() == count
+    and ledger.roll.lists(one_at_each_place(count))
+    and every charge in ledger.charges { charge.weight == charge.end - charge.start }
+}
+
+pub proof fn shares_add_up(ledger: Ledger, count: Size) {
+  require is_unweighted(ledger, count)
+  claim range_list(1, count + 1).sum(member => ledger.rate(member))
+    == ledger.cost() * ledger.denominator()
+
+  weighing.all_pay_the_cost(
+    one_at_each_place(count),
+    ledger.roll,
+    ledger.charges,
+    ledger.denominator(),
+  )
+}
+
+pub proof fn bills_pay_for_links(ledger: Ledger, count: Size, links: [Link]) {
+  require is_unweighted(ledger, count)
+
+  spec denominator = ledger.denominator()
+  claim every link in links {
+    range_list(1, count + 1)
+        .sum(member => toward(without_weights(ledger.bill(member, links)), link, denominator))
+      == charged_on(ledger.charges, links, link) * denominator
+  } by {
+    members = one_at_each_place(count)
+    billing.all_are_paid_for(members, ledger.roll, ledger.charges, links, links, denominator)
+    prove every member in range_list(1, count + 1) {
+      toward(without_weights(ledger.bill(member, links)), link, denominator)
+        == numbered(members, member).weight
+          * rate_toward(ledger.bill(member, links), link, denominator)
+    } by {
+      prove every line in ledger.bill(member, links) { line.total_weight == line.payer_count }
+    }
+  }
+}
+
+// With a list of members, two items on a bill can have the same payers.
+pub proof fn bills_start_with_fewest(ledger: Ledger, links: [Link]) {
+  require are_widening(ledger.charges)
+  claim every member in 1..=links.size {
+    starts_with_fewest(without_weights(ledger.bill(member, links)))
+  }
 }

@@ -4,8 +4,10 @@ import ../charges {
   sum_between,
 }
 import ../households { Member, numbered }
+import ../roll { Roll }
 import ../route { position_of }
 import ../shares { Shares }
+import ./total { sum_by_number }
 
 pub proof fn shares_pay_for_charges(shares: Shares, charges: [Charge], weights: [Int]) {
   require shares.are_by_weight(charges, weights), are_weighed(charges, weights)
@@ -105,4 +107,23 @@ pub spec fn owed_by(
   denominator: Int,
 ) -> Int {
   numbered(members, number).weight * owed(charges, position_of(number, positions), denominator)
+}
+
+pub proof fn all_pay_the_cost(members: [Member], roll: Roll, charges: [Charge], denominator: Int) {
+  require roll.lists(members),
+    are_weighed(charges, roll.weights),
+    divide_by_weight(charges, denominator)
+  claim range_list(1, members.size + 1)
+      .sum(number => owed_by(number, members, roll.positions, charges, denominator))
+    == cost_of(charges) * denominator
+
+  run_owes_own_cost(charges, roll.weights, 0, members.size, denominator)
+  sum_by_number(
+    roll.numbers,
+    roll.positions,
+    number => owed_by(number, members, roll.positions, charges, denominator),
+  )
+  prove roll.numbers.map(number => owed_by(number, members, roll.positions, charges, denominator))
+    == range_list(0, members.size)
+      .map(position => (roll.weights.get(position) else 0) * owed(charges, position, denominator))
 }
