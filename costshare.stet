@@ -22,9 +22,8 @@ import ./network {
   is_renumbering, is_true_of, is_wild_count, price_of, reaches, renumbered,
 }
 import ./proofs/billing
-import ./proofs/branches
-import ./proofs/downstream
 import ./proofs/equals
+import ./proofs/idle_rule
 import ./proofs/itemizing
 import ./proofs/joining
 import ./proofs/passing
@@ -32,6 +31,7 @@ import ./proofs/rates
 import ./proofs/rising
 import ./proofs/spanning
 import ./proofs/subgroups
+import ./proofs/tree_rule
 import ./proofs/unweighted
 import ./proofs/weighing
 import ./roll { Roll }
@@ -257,13 +257,22 @@ pub fn split_tree(member_count: Size, links: [Link]) -> Split fails Problem {
   charges = tree.charge_downstream(outward, found.stops)
   proof tree.runs_are_downstream(links, found, outward, charges)
   proof spanning.all_cost_the_same(links, outward)
-  proof downstream.all_pay_for_their_way(links, found, outward, charges)
   spec walked = found
   split = settle(links, found, charges)
 
   // This carries what's known about the bills over to the result, without a long search.
   prove split.links == outward
-  proof downstream.neighbors_pay_alike(
+  prove every link in links { outward.has(link) }
+  proof tree_rule.all_pay_for_their_way(
+    links,
+    walked,
+    outward,
+    charges,
+    split.members(),
+    split.ledger.roll,
+  )
+  proof unweighted.follows_tree_rule(split.ledger, member_count, links, outward)
+  proof equals.twin_ends_pay_alike(
     links,
     walked,
     outward,

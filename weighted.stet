@@ -264,11 +264,11 @@ pub fn split_weighted_tree(place_count: Size, links: [Link], members: [Member]) 
   used = charges.reversed().map(charge => outward[charge.stop])
   idle = tree.idle_links(links, found.stops, charges)
   proof equals.passed_go_by_place(lined_up, members, found.positions, by_stop)
-  proof billing.used_have_payers(links, found, outward, lined_up, by_stop, used)
+  proof idle_rule.used_have_payers(links, found, outward, lined_up, by_stop, used)
   proof billing.links_are_charged(links, found, outward, lined_up, by_stop, used)
-  proof branches.used_are_in_use(links, found, outward, by_stop, members, lined_up, used)
-  proof branches.rest_are_idle(links, found, outward, by_stop, members, lined_up)
-  proof branches.all_pay_for_their_way(links, found, outward, by_stop, members, lined_up)
+  proof idle_rule.used_are_in_use(links, found, outward, by_stop, members, lined_up, used)
+  proof idle_rule.rest_are_idle(links, found, outward, by_stop, members, lined_up)
+  proof tree_rule.all_pay_for_their_way(links, found, outward, by_stop, members, lined_up)
   split = settle_by_weight(members, outward, lined_up, charges, used, idle)
 
   proof subgroups.none_enters_tree_for_less(links, found, split.outward, by_stop)

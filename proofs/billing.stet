@@ -8,7 +8,6 @@ import ../households { Member, numbered }
 import ../network { Link, is_downstream, source, without_link }
 import ../roll { Roll }
 import ../route { Route, Stop, far_end, position_of }
-import ../tree { are_downstream }
 import ./joining
 import ./passing
 import ./subgroups { is_plan }
@@ -143,27 +142,6 @@ pub proof fn links_are_charged(
     charged_on(roll.passed(by_stop), outward, link) == link.price
   } by {
     if outward.find(link) is some(stop) { keeps_charge(outward, roll, by_stop, stop) }
-  }
-}
-
-// In a tree, the links in use are those whose charges aren't dropped.
-pub proof fn used_have_payers(
-  given: [Link],
-  route: Route,
-  outward: [Link],
-  roll: Roll,
-  by_stop: [Charge],
-  used: [Link],
-) {
-  require is_taken(given, route, outward), are_downstream(by_stop, outward, route.positions)
-  require used == roll.passed(by_stop).reversed().map(charge => link_of(charge, outward))
-  claim every charge in by_stop { used.has(outward[charge.start]) == roll.has_payers(charge) } by {
-    links_differ(given, route, outward)
-    prove every link in used {
-      any other in by_stop { roll.has_payers(other) and outward[other.start] == link }
-    }
-
-    prove if roll.has_payers(charge) { roll.passed(by_stop).has(roll.moved(charge)) }
   }
 }
 

@@ -3,14 +3,17 @@
 // The rule looks only at the sizes of a member's groups, and a renumbering that keeps the prices
 // takes each group to one of the same size. Exchanging two members who are alike is one such.
 import ../bills { weighted_bill_of }
-import ../charges { Charge, is_payer, owed }
+import ../charges { Charge, charged_for, is_payer, owed }
 import ../households { Home, Member, keeps_weights, numbered }
-import ../network { Link, are_alike, are_joined, is_renumbering, renumbered, source }
+import ../network {
+  Link, are_alike, are_joined, are_twin_ends, is_renumbering, renumbered, source, touches,
+}
 import ../roll { Roll }
-import ../route { position_of }
+import ../route { Route, position_of }
 import ../rule { all_prices, divides, is_rate, is_share, part, payer_count, paying_weight, up_to }
 import ./joining
 import ./passing { fit }
+import ./tree_rule { is_tree }
 
 pub proof fn all_pay_alike(
   member_count: Int,
@@ -331,5 +334,73 @@ pub proof fn housemates_pay_alike(
       owed(charges, position_of(number, positions), denominator) == 0
         and weighted_bill_of(charges, links, position_of(number, positions)).is_empty()
     }
+  }
+}
+
+pub proof fn twin_ends_pay_alike(
+  given: [Link],
+  route: Route,
+  links: [Link],
+  charges: [Charge],
+  denominator: Int,
+) {
+  require is_tree(given, route, links, charges),
+    every stop, link in links { charged_for(charges, stop) == link.price }
+  claim every one in 1..=links.size {
+    every other in 1..=links.size {
+      if are_twin_ends(given, one, other) {
+        owed(charges, position_of(one, route.positions), denominator)
+          == owed(charges, position_of(other, route.positions), denominator)
+      }
+    }
+  } by {
+    own = links[route.positions[one]]
+    place = own.a + own.b - one
+    prove touches(own, one) and touches(links[route.positions[other]], other)
+    end_pays_alone(given, route, links, charges, denominator, one, place)
+    end_pays_alone(given, route, links, charges, denominator, other, place)
+  }
+}
+
+// A member who feeds nobody pays what the place before it does, and all of its own link.
+proof fn end_pays_alone(
+  given: [Link],
+  route: Route,
+  links: [Link],
+  charges: [Charge],
+  denominator: Int,
+  member: Int,
+  place: Int,
+) {
+  require is_tree(given, route, links, charges), 1 <= member <= links.size
+  require every link in links {
+    not touches(link, member) or link.a + link.b - member == place
+  }
+
+  spec stop = position_of(member, route.positions)
+  spec feeder = position_of(place, route.positions)
+  claim owed(charges, stop, denominator)
+    == owed(charges, feeder, denominator) + charged_for(charges, stop) * denominator
+
+  prove route.stops[stop].feeder == feeder and touches(links[stop], member)
+  adds_own_link(charges, stop, feeder, denominator)
+}
+
+proof fn adds_own_link(charges: [Charge], stop: Int, feeder: Int, denominator: Int) {
+  require feeder < stop,
+    every charge in charges {
+      if charge.start == stop {
+        charge.end == stop + 1 and charge.weight == 1
+      } else {
+        is_payer(charge, stop) == is_payer(charge, feeder)
+      }
+    }
+
+  decreases charges.size
+  claim owed(charges, stop, denominator)
+    == owed(charges, feeder, denominator) + charged_for(charges, stop) * denominator
+
+  if charges.size > 0 {
+    adds_own_link(charges[..charges.size - 1], stop, feeder, denominator)
   }
 }

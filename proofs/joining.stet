@@ -1,6 +1,6 @@
 // What it is for two places to be joined. These lemmas say all there is to know of `are_joined`:
 // it's the least equivalence that holds between the ends of each link.
-import ../network { Link, are_joined, source }
+import ../network { Link, are_joined, is_downstream, source, without_link }
 import ../route { Route, Stop, Strategy, are_numbered, is_offered, position_of }
 
 pub proof fn to_itself(links: [Link], place: Int) {
@@ -94,6 +94,15 @@ pub proof fn by_more_links(links: [Link], more: [Link], one: Int, other: Int) {
   // So none of the links leads out of what the others join to `other`.
   to_itself(more, other)
   not_across(links, place => are_joined(more, place, other), one, other)
+}
+
+// What's downstream of a link doesn't depend on how the links are listed.
+pub proof fn in_any_order(links: [Link], others: [Link], link: Link, place: Int) {
+  require every each in links { others.has(each) }, every each in others { links.has(each) }
+  claim is_downstream(place, link, links) == is_downstream(place, link, others)
+
+  by_more_links(without_link(links, link), without_link(others, link), place, source)
+  by_more_links(without_link(others, link), without_link(links, link), place, source)
 }
 
 // Any links that include those which a walk took join its stops to the source.

@@ -17,7 +17,7 @@ proof fn needs_every_link(given: [Link], own: [Link]) {
   claim price_of(own) == price_of(given)
 
   each_reaches_one(own, given.size)
-  same_links_cost_the_same(given, own)
+  same_links_reordered(given, own)
 }
 
 // Each link reaches at most one more place, and a repeated one reaches none.
@@ -44,14 +44,14 @@ proof fn each_reaches_one(own: [Link], place_count: Int) {
   }
 }
 
-proof fn same_links_cost_the_same(given: [Link], own: [Link]) {
+pub proof fn same_links_reordered(given: [Link], own: [Link]) {
   require own.size == given.size,
     own.all_distinct(link => link),
     every link in own { given.has(link) }
   decreases own.size
-  claim price_of(own) == price_of(given)
+  claim is_permutation(own, given)
 
   if own.last() is some(last) and given.find(last) is some(at) {
-    same_links_cost_the_same(given.without(at), own[..own.size - 1])
+    same_links_reordered(given.without(at), own[..own.size - 1])
   }
 }

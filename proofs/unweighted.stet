@@ -1,12 +1,16 @@
 // Why `plan` and `split_tree` keep the rules that the other files prove for a list of members. They
 // are the case of one member of weight 1 at each place, where every total weight is a count.
-import ../bills { rate_toward, starts_with_fewest, toward, without_weights }
+import ../bills {
+  WeightedLine, is_tree_bill, is_weighted_tree_bill, rate_toward, starts_with_fewest, toward,
+  user_count, without_weights,
+}
 import ../charges { Charge, are_of_stops, are_widening }
 import ../households { numbered, one_at_each_place }
 import ../ledger { Ledger }
-import ../network { Link }
+import ../network { Link, is_downstream }
 import ../roll { Roll }
 import ./billing { charged_on }
+import ./joining
 import ./passing { fit }
 import ./weighing
 
@@ -63,5 +67,66 @@ pub proof fn bills_start_with_fewest(ledger: Ledger, links: [Link]) {
   require are_widening(ledger.charges)
   claim every member in 1..=links.size {
     starts_with_fewest(without_weights(ledger.bill(member, links)))
+  }
+}
+
+proof fn members_are_places(count: Size, is_inside: fn(Int) -> Bool) {
+  decreases count
+
+  spec members = one_at_each_place(count)
+  spec place_count = range_list(1, count + 1).count(is_inside)
+  claim members.count(member => is_inside(member.place)) == place_count
+  claim members.sum(member => if is_inside(member.place) { member.weight } else { 0 })
+    == place_count
+
+  if count > 0 { members_are_places(count - 1, is_inside) }
+}
+
+pub proof fn follows_tree_rule(ledger: Ledger, count: Size, given: [Link], outward: [Link]) {
+  require outward.size == count
+  require every link in given { outward.has(link) }, every link in outward { given.has(link) }
+  require every index, member in one_at_each_place(count) {
+    is_weighted_tree_bill(
+      ledger.bill(index + 1, outward),
+      given,
+      one_at_each_place(count),
+      member.place,
+    )
+  }
+
+  claim every member in 1..=count {
+    is_tree_bill(without_weights(ledger.bill(member, outward)), outward, member)
+  } by {
+    prove one_at_each_place(count)[member - 1].place == member
+    tree_bill_holds(ledger.bill(member, outward), count, given, outward, member)
+  }
+}
+
+proof fn tree_bill_holds(
+  bill: [WeightedLine],
+  count: Size,
+  given: [Link],
+  outward: [Link],
+  member: Int,
+) {
+  require outward.size == count, 1 <= member <= count
+  require every link in given { outward.has(link) }, every link in outward { given.has(link) }
+  require is_weighted_tree_bill(bill, given, one_at_each_place(count), member)
+  claim is_tree_bill(without_weights(bill), outward, member)
+
+  prove every link in outward {
+    without_weights(bill).count(line => line.link == link)
+      == Int(is_downstream(member, link, outward))
+  } by {
+    joining.in_any_order(given, outward, link, member)
+  }
+
+  prove every line in bill { line.payer_count == user_count(line.link, outward) } by {
+    members_are_places(count, place => is_downstream(place, line.link, given))
+    prove every place in range_list(1, count + 1) {
+      is_downstream(place, line.link, given) == is_downstream(place, line.link, outward)
+    } by {
+      joining.in_any_order(given, outward, line.link, place)
+    }
   }
 }

@@ -1,19 +1,70 @@
-// Why a link of an existing tree is shared by just the members who live downstream of it, and is
-// idle if none does. downstream.stet shows which places those are.
+// Why a bill in an existing tree has just the links between its member and the source, each shared
+// by just those who live downstream of it. It serves `split_tree` and `split_weighted_tree`.
+//
+// Only a charge's own link leaves its payers. So anyone else's way back to the source stays clear
+// of them, and doesn't need that link.
 import ../bills {
   is_in_use, is_shared_downstream, is_weighted_tree_bill, link_of, weighted_bill_of,
   weighted_line_of,
 }
 import ../charges { Charge, is_payer }
 import ../households { Member, are_good }
-import ../network { Link, is_downstream, price_of, source, without_link }
+import ../network { Link, is_downstream, source, without_link }
 import ../roll { Roll }
-import ../route { Route, Stop, position_of }
-import ../tree { has_charge, uncharged }
-import ./billing { links_differ }
-import ./downstream { is_tree, payers_are_users }
+import ../route { Route, position_of }
+import ../tree { are_downstream }
+import ./billing { are_branches, is_taken, links_differ, payer_is_downstream }
 import ./joining
 import ./passing { lines_at }
+
+pub spec fn is_tree(given: [Link], route: Route, links: [Link], charges: [Charge]) -> Bool {
+  is_taken(given, route, links)
+    and are_branches(charges, route.stops)
+    and are_downstream(charges, links, route.positions)
+}
+
+pub proof fn payers_are_users(
+  given: [Link],
+  route: Route,
+  links: [Link],
+  charges: [Charge],
+  charge: Charge,
+) {
+  require is_tree(given, route, links, charges), charges.has(charge)
+
+  spec link = links[charge.start]
+  claim every member in 1..=links.size {
+    is_downstream(member, link, links) == is_payer(charge, position_of(member, route.positions))
+  } by {
+    if is_payer(charge, position_of(member, route.positions)) {
+      payer_is_downstream(given, route, links, charge, member)
+    } else {
+      others_do_without(given, route, links, charges, charge, route.positions[member])
+    }
+  }
+}
+
+proof fn others_do_without(
+  given: [Link],
+  route: Route,
+  links: [Link],
+  charges: [Charge],
+  charge: Charge,
+  position: Int,
+) {
+  require is_tree(given, route, links, charges), charges.has(charge)
+  require 0 <= position < links.size, not is_payer(charge, position)
+  decreases position
+  claim not is_downstream(route.stops[position].place, links[charge.start], links)
+
+  others = without_link(links, links[charge.start])
+  feeder = route.stops[position].feeder
+  if feeder >= 0 {
+    others_do_without(given, route, links, charges, charge, feeder)
+  }
+
+  joining.from_either_end(others, links[position], source)
+}
 
 pub spec fn is_lived_in_tree(
   given: [Link],
@@ -47,12 +98,11 @@ proof fn payers_are_downstream(
   } by {
     payers_are_users(given, route, outward, by_stop, charge)
     joining.to_itself(without_link(given, link), source)
-    joining.by_more_links(without_link(given, link), without_link(outward, link), place, source)
-    joining.by_more_links(without_link(outward, link), without_link(given, link), place, source)
+    joining.in_any_order(given, outward, link, place)
   }
 }
 
-proof fn all_are_shared(
+pub proof fn all_are_shared(
   given: [Link],
   route: Route,
   outward: [Link],
@@ -145,108 +195,5 @@ proof fn is_named_once(home: Int, by_stop: [Charge], outward: [Link], roll: Roll
 
   if by_stop.size > 0 {
     is_named_once(home, by_stop[..by_stop.size - 1], outward, roll, stop)
-  }
-}
-
-pub proof fn used_are_in_use(
-  given: [Link],
-  route: Route,
-  outward: [Link],
-  by_stop: [Charge],
-  members: [Member],
-  roll: Roll,
-  used: [Link],
-) {
-  require is_lived_in_tree(given, route, outward, by_stop, members, roll)
-  require used == roll.passed(by_stop).reversed().map(charge => link_of(charge, outward))
-
-  spec in_use = given.filter(link => is_in_use(link, given, members))
-  claim is_permutation(used, in_use) and price_of(used) == price_of(in_use)
-
-  all_are_shared(given, route, outward, by_stop, members, roll)
-  passed_are_chosen(roll, by_stop, outward, link => is_in_use(link, given, members))
-  prove by_stop.reversed().map(charge => link_of(charge, outward)) == outward
-  links_differ(given, route, outward)
-  same_links_reordered(given, outward)
-}
-
-proof fn passed_are_chosen(
-  roll: Roll,
-  by_stop: [Charge],
-  outward: [Link],
-  is_chosen: fn(Link) -> Bool,
-) {
-  require every charge in by_stop {
-    roll.has_payers(charge) == is_chosen(link_of(charge, outward))
-  }
-
-  decreases by_stop.size
-  claim roll.passed(by_stop).reversed().map(charge => link_of(charge, outward))
-    == by_stop.reversed().map(charge => link_of(charge, outward)).filter(is_chosen)
-
-  if by_stop.last() is some(last) {
-    before = by_stop[..by_stop.size - 1]
-    passed_are_chosen(roll, before, outward, is_chosen)
-    prove by_stop.reversed() == [last] + before.reversed()
-    if roll.has_payers(last) {
-      prove roll.passed(by_stop) == roll.passed(before) + [roll.moved(last)]
-      prove roll.passed(by_stop).reversed() == [roll.moved(last)] + roll.passed(before).reversed()
-    }
-  }
-}
-
-proof fn same_links_reordered(given: [Link], own: [Link]) {
-  require own.size == given.size,
-    own.all_distinct(link => link),
-    every link in own { given.has(link) }
-  decreases own.size
-  claim is_permutation(own, given)
-
-  if own.last() is some(last) and given.find(last) is some(at) {
-    same_links_reordered(given.without(at), own[..own.size - 1])
-  }
-}
-
-pub proof fn rest_are_idle(
-  given: [Link],
-  route: Route,
-  outward: [Link],
-  by_stop: [Charge],
-  members: [Member],
-  roll: Roll,
-) {
-  require is_lived_in_tree(given, route, outward, by_stop, members, roll)
-  require every index in 0..given.size {
-    any stop in route.stops { stop.link == index }
-  }
-
-  spec passed = roll.passed(by_stop)
-  claim uncharged(given, route.stops, passed)
-    == given.filter(link => not is_in_use(link, given, members))
-
-  all_are_shared(given, route, outward, by_stop, members, roll)
-
-  prove every position, stop in route.stops {
-    has_charge(stop.link, route.stops, passed) == is_in_use(given[stop.link], given, members)
-  } by {
-    charge = by_stop[outward.size - 1 - position]
-    prove if roll.has_payers(charge) { passed.has(roll.moved(charge)) }
-  }
-
-  uncharged_are_chosen(given, route.stops, passed, link => not is_in_use(link, given, members))
-}
-
-proof fn uncharged_are_chosen(
-  links: [Link],
-  stops: [Stop],
-  charges: [Charge],
-  is_chosen: fn(Link) -> Bool,
-) {
-  require every index, link in links { has_charge(index, stops, charges) != is_chosen(link) }
-  decreases links.size
-  claim uncharged(links, stops, charges) == links.filter(is_chosen)
-
-  if links.size > 0 {
-    uncharged_are_chosen(links[..links.size - 1], stops, charges, is_chosen)
   }
 }
