@@ -6,10 +6,6 @@ import ./network { Link, is_downstream }
 // An item without its amount, which follows from the rest.
 pub spec data Line { link: Link, from: Int, to: Int, payer_count: Int }
 
-pub spec fn bill_of(charges: [Charge], links: [Link], position: Int) -> [Line] {
-  without_weights(weighted_bill_of(charges, links, position))
-}
-
 pub spec fn without_weights(bill: [WeightedLine]) -> [Line] {
   bill.map(line => Line {
     link: line.link,
@@ -17,15 +13,6 @@ pub spec fn without_weights(bill: [WeightedLine]) -> [Line] {
     to: line.to,
     payer_count: line.payer_count,
   })
-}
-
-pub spec fn line_of(charge: Charge, links: [Link]) -> Line {
-  Line {
-    link: link_of(charge, links),
-    from: charge.from,
-    to: charge.to,
-    payer_count: charge.end - charge.start,
-  }
 }
 
 // What the bill pays toward one link, as a numerator.

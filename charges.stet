@@ -57,10 +57,6 @@ pub spec fn are_of_stops(charges: [Charge]) -> Bool {
   every charge in charges { is_of_stops(charge) }
 }
 
-pub spec fn divide_evenly(charges: [Charge], denominator: Int) -> Bool {
-  are_of_stops(charges) and divide_by_weight(charges, denominator)
-}
-
 // Of two charges that have a payer in common, the later has more payers.
 pub spec fn are_widening(charges: [Charge]) -> Bool {
   every index, later in charges {

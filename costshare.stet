@@ -24,11 +24,9 @@ import ./network {
 import ./proofs/billing
 import ./proofs/equals
 import ./proofs/idle_rule
-import ./proofs/itemizing
 import ./proofs/joining
 import ./proofs/passing
-import ./proofs/rates
-import ./proofs/rising
+import ./proofs/plan_rule
 import ./proofs/spanning
 import ./proofs/subgroups
 import ./proofs/tree_rule
@@ -169,11 +167,19 @@ pub fn plan(member_count: Size, offers: [Link]) -> Split fails Problem {
   // The walk connects everyone at the least cost, and each group is a branch of its tree.
   proof joining.along_walk(offers, offers, walked.stops, walked.positions, walked.strategy)
   proof subgroups.none_is_cheaper(offers, walked, prices, charges)
-  proof billing.groups_are_branches(offers, walked, prices, charges)
+  proof plan_rule.groups_are_branches(offers, walked, prices, charges)
   split = settle(offers, found, charges)
 
-  proof rising.all_follow_rule(offers, walked, prices, split.ledger.charges, split.denominator())
-  proof itemizing.all_follow_rule(offers, walked, prices, split.ledger.charges, split.links)
+  proof plan_rule.all_follow_rule(
+    offers,
+    walked,
+    prices,
+    charges,
+    split.members(),
+    split.ledger,
+    split.links,
+  )
+  proof unweighted.follows_plan_rule(split.ledger, member_count, offers, split.links)
   proof subgroups.none_enters_for_less(offers, walked, prices, charges)
   proof subgroups.none_pays_more(
     offers,

@@ -156,19 +156,10 @@ pub fn plan_weighted(place_count: Size, offers: [Link], members: [Member]) -> We
   proof subgroups.none_is_cheaper(offers, found, prices, by_stop)
   split = settle_by_weight(members, outward, lined_up, charges, outward, idle_links: [])
 
-  proof rates.all_follow_rule(
-    offers,
-    found,
-    prices,
-    by_stop,
-    members,
-    split.ledger.roll,
-    split.denominator(),
+  proof plan_rule.all_follow_rule(
+    offers, found, prices, by_stop, members, split.ledger, split.outward,
   )
-  proof rates.all_are_itemized(
-    offers, found, prices, by_stop, members, split.ledger.roll, split.outward,
-  )
-  proof billing.groups_are_branches(offers, found, prices, by_stop)
+  proof plan_rule.groups_are_branches(offers, found, prices, by_stop)
   proof billing.all_are_used(offers, found, split.outward, by_stop, members, split.ledger.roll)
   proof equals.all_pay_one_rate(
     place_count,
@@ -372,12 +363,7 @@ pub fn WeightedSplit.items(self, member: Int) -> List<WeightedItem> {
 
   claim never panics except [fraction.divided, "deep recursion"]
 
-  proof billing.lines_add_up(
-    @ledger.charges,
-    @outward,
-    @ledger.roll.positions[member],
-    @denominator(),
-  )
+  proof billing.lines_add_up(@ledger, @outward, member)
   weight = @members[member - 1].weight
   @ledger.charges_of(member).map(charge => WeightedItem {
     link: @outward[charge.stop],

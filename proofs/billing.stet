@@ -5,12 +5,12 @@ import ../charges {
   Charge, are_of_stops, are_weighed, charged_for, cost_of, divide_by_weight, is_payer, owed,
 }
 import ../households { Member, numbered }
+import ../ledger { Ledger }
 import ../network { Link, is_downstream, source, without_link }
 import ../roll { Roll }
 import ../route { Route, Stop, far_end, position_of }
 import ./joining
 import ./passing
-import ./subgroups { is_plan }
 import ./weighing { all_pay_the_cost }
 
 // `links` are those that the route took.
@@ -28,11 +28,6 @@ pub spec fn are_branches(charges: [Charge], stops: [Stop]) -> Bool {
 pub spec fn is_branch(charge: Charge, stops: [Stop]) -> Bool {
   charge.end <= stops.size
     and every inside in charge.start + 1..charge.end { stops[inside].feeder >= charge.start }
-}
-
-pub proof fn groups_are_branches(offers: [Link], route: Route, prices: [Int], charges: [Charge]) {
-  require is_plan(offers, route, prices, charges)
-  claim are_branches(charges, route.stops)
 }
 
 pub proof fn links_differ(given: [Link], route: Route, links: [Link]) {
@@ -112,9 +107,13 @@ proof fn feeds_its_payers(stops: [Stop], charge: Charge, position: Int) {
   if position > charge.start { feeds_its_payers(stops, charge, stops[position].feeder) }
 }
 
-pub proof fn lines_add_up(charges: [Charge], links: [Link], position: Int, denominator: Int) {
-  claim weighted_bill_of(charges, links, position).sum(line => line.rate(denominator))
-    == owed(charges, position, denominator)
+pub proof fn lines_add_up(ledger: Ledger, outward: [Link], member: Int) {
+  spec bill = ledger.bill(member, outward)
+
+  claim bill.sum(line => line.rate(ledger.denominator())) == ledger.rate(member)
+  claim every line in bill {
+    line.total_weight > 0 and ledger.denominator() % line.total_weight == 0
+  }
 }
 
 pub spec fn charged_on(charges: [Charge], outward: [Link], link: Link) -> Int {

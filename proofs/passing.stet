@@ -1,7 +1,6 @@
 // What stays true of charges when they're passed on from stops to the members who live there.
 import ../bills { WeightedLine, weighted_line_of }
 import ../charges { Charge, are_nested, are_weighed, cost_of, go_backward, is_payer, sum_between }
-import ../groups { are_stacked }
 import ../households { Member, is_home, numbered }
 import ../network { Link }
 import ../roll { Roll }
@@ -48,15 +47,6 @@ pub proof fn keeps_order(roll: Roll, charges: [Charge]) {
   prove are_nested(kept) and go_backward(kept) and fit(roll, kept)
   all_are_moved(roll, kept)
   prove every index, charge in kept { is_moved(passed[index], charge, roll) }
-}
-
-pub proof fn keeps_stack(roll: Roll, charges: [Charge]) {
-  require fit(roll, charges), are_stacked(charges)
-  claim are_stacked(roll.passed(charges))
-
-  kept = charges.filter(charge => roll.has_payers(charge))
-  prove are_stacked(kept) and fit(roll, kept)
-  all_are_moved(roll, kept)
 }
 
 // If somebody lives at every stop, no charge is dropped.

@@ -10,7 +10,7 @@ import ../charges {
   Charge, are_weighed, charged_for, cost_of, divide_by_weight, is_payer, owed, part_of, sum_between,
   surplus,
 }
-import ../groups { are_stacked, is_group, leave_no_gap }
+import ../groups { are_stacked }
 import ../households { Member, numbered }
 import ../ledger { Ledger }
 import ../network { Link, can_be_built, connects_all, grows_from_source, price_of, reaches }
@@ -19,19 +19,9 @@ import ../route { Route, position_of }
 import ../tree { are_downstream }
 import ./nesting
 import ./passing { fit }
+import ./plan_rule { is_plan, outlasts }
 import ./total { is_same_by_number, sum_by_number }
 import ./weighing { last_adds_its_parts, owed_between, owed_by }
-
-// The charges are those of the groups along a cheapest-first route.
-pub spec fn is_plan(offers: [Link], route: Route, prices: [Int], charges: [Charge]) -> Bool {
-  route.follows(offers)
-    and route.strategy is :cheapest_first
-    and prices.size == route.stops.size
-    and (every index, stop in route.stops { prices[index] == stop.rank })
-    and (every charge in charges { is_group(charge, prices) })
-    and are_stacked(charges)
-    and leave_no_gap(charges, prices, 0)
-}
 
 // No network that's built from the offers costs less than the charges that it enters.
 pub spec fn is_dear_to_enter(charges: [Charge], positions: [Int], offers: [Link]) -> Bool {
@@ -112,27 +102,6 @@ pub proof fn none_is_cheaper(offers: [Link], route: Route, prices: [Int], charge
       prove reaches(own, route.stops[charge.start].place)
     }
   }
-}
-
-// The link is too dear to have been built while any group that it leaves was being charged.
-pub spec fn outlasts(link: Link, positions: [Int], charges: [Charge]) -> Bool {
-  every charge in charges {
-    if is_payer(charge, position_of(link.a, positions))
-        != is_payer(charge, position_of(link.b, positions)) {
-      charge.to <= link.price
-    }
-  }
-}
-
-pub proof fn leaving_is_dear(
-  offers: [Link],
-  route: Route,
-  prices: [Int],
-  charges: [Charge],
-  link: Link,
-) {
-  require is_plan(offers, route, prices, charges), offers.has(link)
-  claim outlasts(link, route.positions, charges)
 }
 
 pub spec fn enters(own: [Link], charge: Charge, positions: [Int]) -> Bool {

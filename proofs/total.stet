@@ -1,35 +1,5 @@
 // Why the shares add up to the charges: sum them by charge, and not by member.
-import ../charges { Charge, is_payer }
-import ../route { Stop, are_all_numbered, are_inverse, position_of }
-
-pub spec fn members(stops: [Stop]) -> [Int] { range_list(1, stops.size + 1) }
-
-pub proof fn count_of_run(stops: [Stop], positions: [Int], charge: Charge) {
-  require are_all_numbered(stops, positions), charge.end <= stops.size
-  claim members(stops).count(member => is_payer(charge, position_of(member, positions)))
-    == charge.end - charge.start
-
-  sum_over_run(stops, positions, charge.start, charge.end, 1)
-}
-
-// Each position in a run has exactly one member.
-proof fn sum_over_run(stops: [Stop], positions: [Int], start: Int, end: Int, part: Int) {
-  require are_all_numbered(stops, positions), 0 <= start <= end <= stops.size
-  decreases end - start
-  claim members(stops)
-      .sum(member => if start <= position_of(member, positions) < end { part } else { 0 })
-    == part * (end - start)
-
-  if start < end {
-    sum_over_run(stops, positions, start, end - 1, part)
-    sum_differs_at(
-      members(stops),
-      stops[end - 1].place - 1,
-      member => if start <= position_of(member, positions) < end { part } else { 0 },
-      member => if start <= position_of(member, positions) < end - 1 { part } else { 0 },
-    )
-  }
-}
+import ../route { are_inverse }
 
 // `by_number` has the same amounts as `by_position`, after a 0 that's nobody's.
 pub spec fn is_by_number(by_number: [Int], by_position: [Int], positions: [Int]) -> Bool {

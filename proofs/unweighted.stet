@@ -7,8 +7,9 @@ import ../bills {
 import ../charges { Charge, are_of_stops, are_widening }
 import ../households { numbered, one_at_each_place }
 import ../ledger { Ledger }
-import ../network { Link, is_downstream }
+import ../network { Link, are_joined, is_downstream }
 import ../roll { Roll }
+import ../rule { is_bill, is_rate, is_share, is_weighted_bill, payer_count, paying_weight, up_to }
 import ./billing { charged_on }
 import ./joining
 import ./passing { fit }
@@ -82,6 +83,57 @@ proof fn members_are_places(count: Size, is_inside: fn(Int) -> Bool) {
   if count > 0 { members_are_places(count - 1, is_inside) }
 }
 
+pub proof fn follows_plan_rule(ledger: Ledger, count: Size, offers: [Link], outward: [Link]) {
+  spec members = one_at_each_place(count)
+
+  require every index, member in members {
+    is_weighted_bill(offers, members, member.place, ledger.bill(index + 1, outward))
+      and is_rate(offers, members, member.place, ledger.rate(index + 1), ledger.denominator())
+  }
+
+  claim every member in 1..=count {
+    is_bill(count, offers, member, without_weights(ledger.bill(member, outward)))
+      and is_share(count, offers, member, ledger.rate(member), ledger.denominator())
+  } by {
+    prove members[member - 1].place == member
+    plan_rules_agree(
+      count,
+      offers,
+      member,
+      ledger.bill(member, outward),
+      ledger.rate(member),
+      ledger.denominator(),
+    )
+  }
+}
+
+proof fn plan_rules_agree(
+  count: Size,
+  offers: [Link],
+  member: Int,
+  bill: [WeightedLine],
+  rate: Int,
+  denominator: Int,
+) {
+  spec members = one_at_each_place(count)
+
+  require is_weighted_bill(offers, members, member, bill),
+    is_rate(offers, members, member, rate, denominator)
+
+  claim is_bill(count, offers, member, without_weights(bill))
+  claim is_share(count, offers, member, rate, denominator)
+
+  prove every price in 0..Int.max_value() {
+    paying_weight(offers, members, member, price) == payer_count(count, offers, member, price)
+  } by {
+    members_are_places(count, other => are_joined(up_to(offers, price), member, other))
+  }
+
+  prove every line in bill { line.payer_count == line.total_weight } by {
+    members_are_places(count, other => are_joined(up_to(offers, line.from), member, other))
+  }
+}
+
 pub proof fn follows_tree_rule(ledger: Ledger, count: Size, given: [Link], outward: [Link]) {
   require outward.size == count
   require every link in given { outward.has(link) }, every link in outward { given.has(link) }
@@ -98,11 +150,11 @@ pub proof fn follows_tree_rule(ledger: Ledger, count: Size, given: [Link], outwa
     is_tree_bill(without_weights(ledger.bill(member, outward)), outward, member)
   } by {
     prove one_at_each_place(count)[member - 1].place == member
-    tree_bill_holds(ledger.bill(member, outward), count, given, outward, member)
+    tree_rules_agree(ledger.bill(member, outward), count, given, outward, member)
   }
 }
 
-proof fn tree_bill_holds(
+proof fn tree_rules_agree(
   bill: [WeightedLine],
   count: Size,
   given: [Link],

@@ -1,0 +1,402 @@
+// Why a plan's shares and bills are those of the spec's rising price. It serves `plan` and
+// `plan_weighted`.
+//
+// At any price that a charge is for, its payers are joined by their own stops' links, and no offer
+// that cheap leaves them, so they're a whole group. And a member who isn't charged at some price
+// has a link that's no dearer, to a place that isn't charged either, and so on back to the source.
+import ../bills { WeightedLine, weighted_line_of }
+import ../charges { Charge, is_payer }
+import ../groups { are_stacked, is_charged, is_group, leave_no_gap }
+import ../households { Member, are_good }
+import ../ledger { Ledger }
+import ../network { Link, are_joined, source }
+import ../roll { Roll }
+import ../route { Route, position_of }
+import ../rule {
+  all_prices, divides, is_rate, is_weighted_bill, is_weighted_line, part, paying_weight, up_to,
+}
+import ./billing { are_branches, is_taken }
+import ./joining
+import ./passing { is_moved, lines_at }
+
+// The charges are those of the groups along a cheapest-first route.
+pub spec fn is_plan(offers: [Link], route: Route, prices: [Int], charges: [Charge]) -> Bool {
+  route.follows(offers)
+    and route.strategy is :cheapest_first
+    and prices.size == route.stops.size
+    and (every index, stop in route.stops { prices[index] == stop.rank })
+    and (every charge in charges { is_group(charge, prices) })
+    and are_stacked(charges)
+    and leave_no_gap(charges, prices, 0)
+}
+
+// The link is too dear to have been built while any group that it leaves was being charged.
+pub spec fn outlasts(link: Link, positions: [Int], charges: [Charge]) -> Bool {
+  every charge in charges {
+    if is_payer(charge, position_of(link.a, positions))
+        != is_payer(charge, position_of(link.b, positions)) {
+      charge.to <= link.price
+    }
+  }
+}
+
+pub proof fn leaving_is_dear(
+  offers: [Link],
+  route: Route,
+  prices: [Int],
+  charges: [Charge],
+  link: Link,
+) {
+  require is_plan(offers, route, prices, charges), offers.has(link)
+  claim outlasts(link, route.positions, charges)
+}
+
+pub proof fn groups_are_branches(offers: [Link], route: Route, prices: [Int], charges: [Charge]) {
+  require is_plan(offers, route, prices, charges)
+  claim are_branches(charges, route.stops)
+}
+
+spec fn pays_at(charge: Charge, position: Int, price: Int) -> Bool {
+  is_payer(charge, position) and charge.from <= price < charge.to
+}
+
+proof fn is_whole_group(
+  offers: [Link],
+  route: Route,
+  prices: [Int],
+  charges: [Charge],
+  charge: Charge,
+  member: Int,
+  price: Int,
+) {
+  require is_plan(offers, route, prices, charges), charges.has(charge)
+  require 1 <= member <= route.stops.size,
+    pays_at(charge, position_of(member, route.positions), price)
+  claim every other in 0..=route.stops.size {
+    are_joined(up_to(offers, price), member, other)
+      == is_payer(charge, position_of(other, route.positions))
+  }
+
+  built = up_to(offers, price)
+  positions = route.positions
+  prove every link in built { link.price <= price and outlasts(link, positions, charges) } by {
+    leaving_is_dear(offers, route, prices, charges, link)
+  }
+
+  prove every other in 0..=route.stops.size {
+    are_joined(built, member, other) == is_payer(charge, position_of(other, positions))
+  } by {
+    joining.not_across(
+      built,
+      place => is_payer(charge, position_of(place, positions)),
+      member,
+      other,
+    )
+    if is_payer(charge, position_of(other, positions)) {
+      first = route.stops[charge.start].place
+      joins_first_payer(offers, route, prices, charges, charge, positions[member], price)
+      joins_first_payer(offers, route, prices, charges, charge, positions[other], price)
+      joining.both_ways(built, first, other)
+      joining.through(built, member, first, other)
+    }
+  }
+}
+
+proof fn joins_first_payer(
+  offers: [Link],
+  route: Route,
+  prices: [Int],
+  charges: [Charge],
+  charge: Charge,
+  position: Int,
+  price: Int,
+) {
+  require is_plan(offers, route, prices, charges),
+    charges.has(charge),
+    pays_at(charge, position, price)
+  decreases position
+
+  spec first = route.stops[charge.start].place
+  claim are_joined(up_to(offers, price), route.stops[position].place, first)
+
+  joining.to_itself(up_to(offers, price), first)
+  if position > charge.start {
+    stop = route.stops[position]
+
+    // The stop's link is too cheap to leave the group, so its feeder is a payer too.
+    leaving_is_dear(offers, route, prices, charges, offers[stop.link])
+    joins_first_payer(offers, route, prices, charges, charge, stop.feeder, price)
+    joining.from_either_end(up_to(offers, price), offers[stop.link], first)
+  }
+}
+
+proof fn uncharged_is_connected(
+  offers: [Link],
+  route: Route,
+  prices: [Int],
+  charges: [Charge],
+  position: Int,
+  price: Int,
+) {
+  require is_plan(offers, route, prices, charges), 0 <= position < route.stops.size, price >= 0
+  require every charge in charges { not pays_at(charge, position, price) }
+  decreases position
+  claim are_joined(up_to(offers, price), route.stops[position].place, source)
+
+  stop = route.stops[position]
+  prove not is_charged(charges, position, price) and prices[position] <= price
+
+  // Any group that was charged with the feeder in it would have this member in it too.
+  leaving_is_dear(offers, route, prices, charges, offers[stop.link])
+  if stop.feeder >= 0 {
+    uncharged_is_connected(offers, route, prices, charges, stop.feeder, price)
+  }
+
+  joining.from_either_end(up_to(offers, price), offers[stop.link], source)
+}
+
+// That was about places. Those who share a charge are just the members who live in its group.
+
+pub spec fn is_lived_in_plan(
+  offers: [Link],
+  route: Route,
+  prices: [Int],
+  by_stop: [Charge],
+  members: [Member],
+  roll: Roll,
+) -> Bool {
+  is_plan(offers, route, prices, by_stop)
+    and are_good(route.stops.size, members)
+    and roll.lists(members)
+    and roll.follows(members, route.positions)
+}
+
+// At one price, the member's place is charged along with its whole group, or has reached the
+// source.
+proof fn pays_with_group(
+  offers: [Link],
+  route: Route,
+  prices: [Int],
+  by_stop: [Charge],
+  members: [Member],
+  roll: Roll,
+  member: Member,
+  price: Int,
+) {
+  require is_lived_in_plan(offers, route, prices, by_stop, members, roll),
+    members.has(member),
+    price >= 0
+
+  spec place = member.place
+  spec home = position_of(place, route.positions)
+  spec built = up_to(offers, price)
+  claim every charge in by_stop {
+    if pays_at(charge, home, price) {
+      moved = roll.moved(charge)
+      roll.has_payers(charge)
+        and is_moved(moved, charge, roll)
+        and not are_joined(built, place, source)
+        and moved.end - moved.start == members.count(other => are_joined(built, place, other.place))
+        and moved.weight == paying_weight(offers, members, place, price)
+    }
+  } by {
+    is_whole_group(offers, route, prices, by_stop, charge, place, price)
+    passing.counts_payers(
+      roll,
+      members,
+      route.positions,
+      charge,
+      other => are_joined(built, place, other),
+    )
+  }
+
+  claim if every charge in by_stop { not pays_at(charge, home, price) } {
+    are_joined(built, place, source)
+  } by {
+    if place != source {
+      uncharged_is_connected(offers, route, prices, by_stop, home, price)
+    }
+  }
+}
+
+pub proof fn all_follow_rule(
+  offers: [Link],
+  route: Route,
+  prices: [Int],
+  by_stop: [Charge],
+  members: [Member],
+  ledger: Ledger,
+  outward: [Link],
+) {
+  spec roll = ledger.roll
+
+  require is_lived_in_plan(offers, route, prices, by_stop, members, roll)
+  require is_taken(offers, route, outward), ledger.charges == roll.passed(by_stop)
+
+  claim every index, member in members {
+    is_weighted_bill(offers, members, member.place, ledger.bill(index + 1, outward))
+      and is_rate(offers, members, member.place, ledger.rate(index + 1), ledger.denominator())
+  } by {
+    home = position_of(member.place, route.positions)
+    bill = ledger.bill(index + 1, outward)
+    passing.keeps_bill(roll, members, route.positions, by_stop, index + 1)
+    prove bill == lines_at(home, by_stop, outward, roll)
+    is_itemized(offers, route, prices, by_stop, members, roll, outward, member)
+    billing.lines_add_up(ledger, outward, index + 1)
+    bill_gives_rate(offers, members, member.place, bill, ledger.denominator())
+  }
+}
+
+proof fn is_itemized(
+  offers: [Link],
+  route: Route,
+  prices: [Int],
+  by_stop: [Charge],
+  members: [Member],
+  roll: Roll,
+  links: [Link],
+  member: Member,
+) {
+  require is_lived_in_plan(offers, route, prices, by_stop, members, roll),
+    is_taken(offers, route, links)
+  require members.has(member)
+
+  spec place = member.place
+  spec home = position_of(place, route.positions)
+  spec bill = lines_at(home, by_stop, links, roll)
+  claim is_weighted_bill(offers, members, place, bill)
+
+  prove every charge in by_stop {
+    if is_payer(charge, home) {
+      line = weighted_line_of(roll.moved(charge), links)
+      is_weighted_line(offers, members, place, line)
+    }
+  } by {
+    charge_is_line(offers, route, prices, by_stop, members, roll, links, member, charge)
+  }
+
+  own = by_stop.filter(charge => is_payer(charge, home))
+  prove every index, charge in own {
+    bill[index].from == charge.from and bill[index].to == charge.to
+  }
+
+  prove every index in 1..own.size { own[index - 1].to <= own[index].from }
+  prove every price in all_prices() {
+    are_joined(up_to(offers, price), place, source)
+      or any charge in own { charge.from <= price < charge.to }
+  } by {
+    pays_with_group(offers, route, prices, by_stop, members, roll, member, price)
+  }
+}
+
+proof fn charge_is_line(
+  offers: [Link],
+  route: Route,
+  prices: [Int],
+  by_stop: [Charge],
+  members: [Member],
+  roll: Roll,
+  links: [Link],
+  member: Member,
+  charge: Charge,
+) {
+  require is_lived_in_plan(offers, route, prices, by_stop, members, roll),
+    is_taken(offers, route, links)
+  require members.has(member),
+    by_stop.has(charge),
+    is_payer(charge, position_of(member.place, route.positions))
+
+  spec line = weighted_line_of(roll.moved(charge), links)
+  claim is_weighted_line(offers, members, member.place, line)
+
+  prove every price in charge.from..charge.to {
+    built = up_to(offers, price)
+    not are_joined(built, member.place, source)
+      and line.payer_count == members.count(other => are_joined(built, member.place, other.place))
+      and line.total_weight == paying_weight(offers, members, member.place, price)
+      and are_joined(built, member.place, line.link.a)
+        != are_joined(built, member.place, line.link.b)
+  } by {
+    pays_with_group(offers, route, prices, by_stop, members, roll, member, price)
+    is_whole_group(offers, route, prices, by_stop, charge, member.place, price)
+  }
+}
+
+// Sums a bill by price, and not by line.
+proof fn bill_gives_rate(
+  offers: [Link],
+  members: [Member],
+  place: Int,
+  bill: [WeightedLine],
+  denominator: Int,
+) {
+  require is_weighted_bill(offers, members, place, bill), denominator > 0
+  require every line in bill { divides(line.total_weight, denominator) }
+  claim is_rate(offers, members, place, bill.sum(line => line.rate(denominator)), denominator)
+
+  lines_rise(bill)
+  prove every price in all_prices() {
+    weight = paying_weight(offers, members, place, price)
+    divides(weight, denominator)
+      and part(weight, denominator) == bill.sum(line => paid_at(line, price, denominator))
+  } by {
+    // A bill's lines are for different rises, so at most one term of the sum isn't 0.
+    pays_once(bill, price, denominator)
+  }
+
+  prove every line in bill {
+    line.rate(denominator) == all_prices().sum(price => paid_at(line, price, denominator))
+  } by {
+    adds_up_by_price(line, denominator, Int.max_value())
+  }
+
+  sum_by_rows_or_columns(
+    all_prices(),
+    bill,
+    (price, line) => paid_at(line, price, denominator),
+    price => part(paying_weight(offers, members, place, price), denominator),
+    line => line.rate(denominator),
+  )
+}
+
+spec fn paid_at(line: WeightedLine, price: Int, denominator: Int) -> Int {
+  if line.from <= price < line.to { part(line.total_weight, denominator) } else { 0 }
+}
+
+spec fn is_rising(bill: [WeightedLine]) -> Bool {
+  every index, later in bill {
+    every before in 0..index { bill[before].to <= later.from }
+  }
+}
+
+proof fn lines_rise(bill: [WeightedLine]) {
+  require every line in bill { line.from <= line.to }
+  require every index in 1..bill.size { bill[index - 1].to <= bill[index].from }
+  decreases bill.size
+  claim is_rising(bill)
+
+  if bill.size > 0 { lines_rise(bill[..bill.size - 1]) }
+}
+
+proof fn pays_once(bill: [WeightedLine], price: Int, denominator: Int) {
+  require is_rising(bill)
+  decreases bill.size
+
+  spec sum = bill.sum(line => paid_at(line, price, denominator))
+  claim every line in bill {
+    if line.from <= price < line.to { sum == part(line.total_weight, denominator) }
+  }
+
+  claim sum == 0 or any line in bill { line.from <= price < line.to }
+
+  if bill.size > 0 { pays_once(bill[..bill.size - 1], price, denominator) }
+}
+
+proof fn adds_up_by_price(line: WeightedLine, denominator: Int, top: Int) {
+  require top >= 0, line.from >= 0
+  decreases top
+  claim range_list(0, top).sum(price => paid_at(line, price, denominator))
+    == max(min(top, line.to) - line.from, 0) * part(line.total_weight, denominator)
+
+  if top > 0 { adds_up_by_price(line, denominator, top - 1) }
+}
