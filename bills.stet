@@ -64,7 +64,7 @@ pub spec fn weighted_bill_of(charges: [Charge], links: [Link], position: Int) ->
 
 pub spec fn weighted_line_of(charge: Charge, links: [Link]) -> WeightedLine {
   WeightedLine {
-    link: link_of(charge, links),
+    link: link_to(charge.stop, links),
     from: charge.from,
     to: charge.to,
     payer_count: charge.end - charge.start,
@@ -72,8 +72,8 @@ pub spec fn weighted_line_of(charge: Charge, links: [Link]) -> WeightedLine {
   }
 }
 
-pub spec fn link_of(charge: Charge, links: [Link]) -> Link {
-  links.get(charge.stop) else Link { a: 0, b: 0, price: 0 }
+pub spec fn link_to(stop: Int, outward: [Link]) -> Link {
+  outward.get(stop) else Link { a: 0, b: 0, price: 0 }
 }
 
 // What the line costs for each unit of weight, as a numerator.

@@ -1,16 +1,9 @@
 // Who pays for which part of each link.
 
-// The members at positions `start..end` share a part of the price of the link that reaches a stop
-// of the route: the part between `from` and `to`. Their weights add up to `weight`.
+// The members at positions `start..end` of a roll share the part between `from` and `to` of the
+// price of the link that reaches `stop`. Their weights add up to `weight`.
 pub data Charge { start: Size, end: Size, stop: Size, from: Int, to: Int, weight: Int }
   where start < end and 0 <= from <= to and weight > 0
-
-// A charge as it is when each stop is one member, of weight 1. It's for the first one's link.
-pub fn Charge.of_stops(start: Size, end: Size, from: Int, to: Int) -> Charge {
-  require start < end, 0 <= from <= to
-
-  Charge { start, end, stop: start, from, to, weight: end - start }
-}
 
 pub fn Charge.cost(self) -> Int { @to - @from }
 
@@ -20,11 +13,6 @@ pub fn Charge.payer_count(self) -> Int { @end - @start }
 // common.
 
 pub spec fn cost_of(charges: [Charge]) -> Int { charges.sum(charge => charge.to - charge.from) }
-
-// The same for just the link that reaches this stop.
-pub spec fn charged_for(charges: [Charge], stop: Int) -> Int {
-  charges.sum(charge => if charge.start == stop { charge.to - charge.from } else { 0 })
-}
 
 // What the charge's payers pay for each unit of weight.
 pub spec fn part_of(charge: Charge, denominator: Int) -> Int {
@@ -46,26 +34,6 @@ pub spec fn owed(charges: [Charge], position: Int, denominator: Int) -> Int {
 // No payer's part is rounded.
 pub spec fn divide_by_weight(charges: [Charge], denominator: Int) -> Bool {
   denominator > 0 and every charge in charges { denominator % charge.weight == 0 }
-}
-
-// Each stop is one member, of weight 1.
-pub spec fn is_of_stops(charge: Charge) -> Bool {
-  charge.stop == charge.start and charge.weight == charge.end - charge.start
-}
-
-pub spec fn are_of_stops(charges: [Charge]) -> Bool {
-  every charge in charges { is_of_stops(charge) }
-}
-
-// Of two charges that have a payer in common, the later has more payers.
-pub spec fn are_widening(charges: [Charge]) -> Bool {
-  every index, later in charges {
-    every before in 0..index {
-      if charges[before].start < later.end and later.start < charges[before].end {
-        charges[before].end - charges[before].start < later.end - later.start
-      }
-    }
-  }
 }
 
 // Of two charges that have a payer in common, the later has all the payers of the earlier.

@@ -9,9 +9,7 @@ part weighted
 must only panic explicitly
 
 import ./bills
-import ./charges {
-  Charge, are_nested, are_of_stops, are_weighed, are_widening, charged_for, cost_of, go_backward,
-}
+import ./charges { Charge, are_nested, are_weighed, cost_of, go_backward }
 import ./fraction
 import ./grants
 import ./groups
@@ -33,8 +31,9 @@ import ./proofs/tree_rule
 import ./proofs/unweighted
 import ./proofs/weighing
 import ./roll { Roll }
-import ./route { Route, position_of }
+import ./route { Route }
 import ./rule
+import ./tolls { Toll, are_widening, head_for_source, toll_for, total_toll }
 import ./tree
 
 pub type Fraction = fraction.Fraction
@@ -71,9 +70,9 @@ pub type Split {
   // A bill starts with what the fewest others share.
   claim every member in 1..=@member_count { bills.starts_with_fewest(@bill(member)) }
 
-  claim @links.size == @member_count and @ledger.cost() == @cost and are_of_stops(@ledger.charges)
-  claim @ledger.roll.lists(@members()) and @ledger.roll.is_unweighted()
-  claim @ledger.member_count() == @member_count
+  claim @links.size == @member_count and @ledger.cost() == @cost
+  claim unweighted.is_unweighted(@ledger, @member_count)
+  claim every charge in @ledger.charges { charge.stop < @links.size }
 
 // A line of a member's bill. The part of the link's price between `from` and `to` is shared equally
 // by `payer_count` members, who each pay `amount`.
@@ -160,33 +159,35 @@ pub fn plan(member_count: Size, offers: [Link]) -> Split fails Problem {
 
   network.check_links(member_count, offers)
   found = route.walk(member_count, offers, :cheapest_first)
-  prices = found.links(offers).map(link => link.price)
-  charges = groups.charge_groups(prices)
-  spec walked = found
+  outward = found.links(offers)
+  prices = outward.map(link => link.price)
+  tolls = groups.toll_groups(prices)
 
   // The walk connects everyone at the least cost, and each group is a branch of its tree.
-  proof joining.along_walk(offers, offers, walked.stops, walked.positions, walked.strategy)
-  proof subgroups.none_is_cheaper(offers, walked, prices, charges)
-  proof plan_rule.groups_are_branches(offers, walked, prices, charges)
-  split = settle(offers, found, charges)
+  proof joining.along_walk(offers, offers, found.stops, found.positions, found.strategy)
+  proof subgroups.none_is_cheaper(offers, found, prices, tolls)
+  proof plan_rule.groups_are_branches(offers, found, prices, tolls)
+  spec walked = found
+  spec levied = tolls
+  split = settle(offers, found, outward, tolls)
 
   proof plan_rule.all_follow_rule(
     offers,
     walked,
     prices,
-    charges,
+    levied,
     split.members(),
     split.ledger,
     split.links,
   )
   proof unweighted.follows_plan_rule(split.ledger, member_count, offers, split.links)
-  proof subgroups.none_enters_for_less(offers, walked, prices, charges)
+  proof subgroups.none_enters_for_less(offers, walked, prices, levied)
   proof subgroups.none_pays_more(
     offers,
     walked,
     split.members(),
     split.ledger.roll,
-    charges,
+    levied,
     split.denominator(),
   )
   proof equals.all_pay_alike(
@@ -260,65 +261,64 @@ pub fn split_tree(member_count: Size, links: [Link]) -> Split fails Problem {
   proof pigeonhole_in_range(found.stops, stop => stop.link, 0, links.size)
   if tree.spare_link(links, found.stops) is some(link) { fail :closes_loop(link) }
   outward = found.links(links)
-  charges = tree.charge_downstream(outward, found.stops)
-  proof tree.runs_are_downstream(links, found, outward, charges)
+  tolls = tree.toll_downstream(outward, found.stops)
+  proof tree.runs_are_downstream(links, found, outward, tolls)
   proof spanning.all_cost_the_same(links, outward)
   spec walked = found
-  split = settle(links, found, charges)
+  spec levied = tolls
+  split = settle(links, found, outward, tolls)
 
-  // This carries what's known about the bills over to the result, without a long search.
-  prove split.links == outward
-  prove every link in links { outward.has(link) }
+  prove every link in links { split.links.has(link) }
   proof tree_rule.all_pay_for_their_way(
     links,
     walked,
-    outward,
-    charges,
+    split.links,
+    levied,
     split.members(),
     split.ledger.roll,
   )
-  proof unweighted.follows_tree_rule(split.ledger, member_count, links, outward)
-  proof equals.twin_ends_pay_alike(
-    links,
-    walked,
-    outward,
-    split.ledger.charges,
-    split.denominator(),
-  )
+  proof unweighted.follows_tree_rule(split.ledger, member_count, links, split.links)
+  proof equals.twin_ends_pay_alike(links, walked, split.links, levied, split.ledger)
   split
 }
 
-fn settle(given: [Link], take found: Route, charges: [Charge]) -> Split fails Problem {
-  proved require found.follows(given)
-  proved require billing.are_branches(charges, found.stops) and are_of_stops(charges)
-  proved require are_nested(charges) and are_widening(charges) and go_backward(charges)
-  proved require every index, stop in found.stops {
-    charged_for(charges, index) == given[stop.link].price
+// Passes the tolls on to one member at each stop.
+fn settle(given: [Link], take found: Route, take links: List<Link>, take tolls: List<Toll>) -> Split
+    fails Problem {
+  proved require billing.is_taken(given, found, links)
+  proved require billing.are_branches(tolls, found.stops)
+  proved require are_widening(tolls) and head_for_source(tolls)
+  proved require every stop, link in links { toll_for(tolls, stop) == link.price }
+  proved require total_toll(tolls) == price_of(links)
+  claim if fails {
+    fails :cost_too_large and total_toll(tolls) > Int.max_value()
   }
 
-  proved require cost_of(charges) == price_of(found.links(given))
-  claim if fails { fails :cost_too_large and cost_of(charges) > Int.max_value() }
   claim if succeeds {
-    result.ledger.charges == charges
-      and result.ledger.charges == result.ledger.roll.passed(charges)
-      and result.ledger.roll.follows(result.members(), found.positions)
-      and result.ledger.roll.positions == found.positions
-      and billing.is_taken(given, found, result.links)
+    result.links == links and result.ledger.roll.positions == found.positions
   }
 
-  links = found.links(given)
+  claim if succeeds {
+    result.ledger.roll.follows(result.members(), found.positions)
+  }
+
+  claim if succeeds { result.ledger.charges == result.ledger.roll.passed(tolls) }
+  claim if succeeds { unweighted.mirror(result.ledger.charges, tolls) }
+
   cost = network.total_price(links)
   spec walked = found
   lined_up = roll.one_at_each_stop(found)
-  passed = lined_up.pass_on(charges)
-  proof unweighted.passes_each_on(lined_up, charges)
+  spec levied = tolls
+  passed = lined_up.pass_on(tolls)
+  proof unweighted.charges_mirror_tolls(lined_up, levied)
+  proof passing.keeps_order(lined_up, levied)
   settled = Ledger(lined_up, passed)
   spec members = one_at_each_place(links.size)
-  proof billing.links_are_charged(given, walked, links, settled.roll, charges, links)
-  proof billing.all_are_used(given, walked, links, charges, members, settled.roll)
+  proof billing.links_are_charged(given, walked, links, settled.roll, levied, links)
+  proof billing.all_are_used(given, walked, links, levied, members, settled.roll)
   proof unweighted.shares_add_up(settled, links.size)
   proof unweighted.bills_pay_for_links(settled, links.size, links)
-  proof unweighted.bills_start_with_fewest(settled, links)
+  proof unweighted.bills_start_with_fewest(settled, levied, links)
   Split { member_count: links.size, links, cost, ledger: settled }
 }
 
@@ -344,6 +344,7 @@ pub fn Split.items(self, member: Int) -> List<Item> {
 
   claim never panics except [fraction.divided, "deep recursion"]
 
+  proof billing.lines_add_up(@ledger, @links, member)
   @ledger.charges_of(member).map(charge => Item {
     link: @links[charge.stop],
     from: charge.from,
@@ -461,9 +462,20 @@ pub spec fn Item.line(self) -> Line {
   Line { link: @link, from: @from, to: @to, payer_count: @payer_count }
 }
 
+// There's one charge for each link, for its whole price. No other link joins its payers to anywhere
+// else, and the source never pays, so they're just the members downstream of it.
 pub spec fn Split.is_shared_downstream(self) -> Bool {
-  tree.are_downstream(@ledger.charges, @links, @ledger.roll.positions)
-    and position_of(source, @ledger.roll.positions) < 0
+  @ledger.charges.size == @links.size and every index, charge in @ledger.charges {
+    charge.stop == @links.size - 1 - index
+      and charge.from == 0
+      and charge.to == @links[charge.stop].price
+      and charge.weight == charge.end - charge.start
+      and not @ledger.is_payer(source, charge)
+      and every stop, link in @links {
+        (@ledger.is_payer(link.a, charge) != @ledger.is_payer(link.b, charge))
+          == (stop == charge.stop)
+      }
+  }
 }
 
 // The item's amount, as a numerator over a denominator that `is_equal_part` accepts.

@@ -4,21 +4,19 @@
 // some members whom those links join to each other. A cheapest-first walk that enters a group
 // visits all of it before it leaves, so every group is a run of stops, and ends where the walk next
 // took a dearer link. So a group needs no list of its members, and only the stops' prices matter.
-import ./charges {
-  Charge, are_nested, are_widening, charged_for, cost_of, go_backward, is_of_stops,
-}
+import ./tolls { Toll, are_widening, head_for_source, toll_for, total_toll }
 
-// Returns a charge for each group, which runs from the price at which it formed to the price at
+// Returns a toll for each group, which runs from the price at which it formed to the price at
 // which it joined another or the source. A group comes before any larger one that it's part of.
-pub fn charge_groups(prices: [Int]) -> List<Charge> {
+pub fn toll_groups(prices: [Int]) -> List<Toll> {
   proved require every price in prices { price >= 0 }
-  claim every charge in result { is_group(charge, prices) }
-  claim cost_of(result) == prices.sum()
-  claim every stop, price in prices { charged_for(result, stop) == price }
+  claim every toll in result { is_group(toll, prices) }
+  claim total_toll(result) == prices.sum()
+  claim every stop, price in prices { toll_for(result, stop) == price }
   claim are_stacked(result) and leave_no_gap(result, prices, 0)
-  claim are_nested(result) and are_widening(result) and go_backward(result)
+  claim are_widening(result) and head_for_source(result)
 
-  var charges = List<Charge>()
+  var tolls = List<Toll>()
 
   // For each stop, the first later one that costs at least as much, or else the route's end.
   var ends = List.filled(prices.size, prices.size)
@@ -26,11 +24,11 @@ pub fn charge_groups(prices: [Int]) -> List<Charge> {
   for start in reverse 0..prices.size {
     invariant ends.size == prices.size
       and every stop in start..prices.size { is_next_as_dear(prices, stop, ends[stop]) }
-    invariant every charge in charges { is_group(charge, prices) }
-    invariant go_backward(charges) and every charge in charges { charge.start >= start }
-    invariant cost_of(charges) == prices[start..].sum() and leave_no_gap(charges, prices, start)
+    invariant every toll in tolls { is_group(toll, prices) }
+    invariant head_for_source(tolls) and every toll in tolls { toll.stop >= start }
+    invariant total_toll(tolls) == prices[start..].sum() and leave_no_gap(tolls, prices, start)
     invariant every stop, price in prices {
-      charged_for(charges, stop) == if stop >= start { price } else { 0 }
+      toll_for(tolls, stop) == if stop >= start { price } else { 0 }
     }
 
     // The group that starts here grows until it has paid for the link that reaches it.
@@ -39,24 +37,23 @@ pub fn charge_groups(prices: [Int]) -> List<Charge> {
       decreases prices.size - end
       invariant start < end <= prices.size and 0 <= from <= exit_price(prices, start, end)
       invariant every inside in start + 1..end { prices[inside] <= from }
-      invariant cost_of(charges) == prices[start + 1..].sum() + from
+      invariant total_toll(tolls) == prices[start + 1..].sum() + from
       invariant every stop, price in prices {
-        charged_for(charges, stop)
-          == if stop > start { price } else if stop == start { from } else { 0 }
+        toll_for(tolls, stop) == if stop > start { price } else if stop == start { from } else { 0 }
       }
 
       invariant end > start + 1 or from == 0
-      invariant go_backward(charges)
-      invariant are_stacked(charges) and leave_no_gap(charges, prices, start + 1)
-      invariant every price in 0..from { is_charged(charges, start, price) }
-      invariant every charge in charges {
-        charge.start > start or (charge.start == start and charge.to <= from)
+      invariant head_for_source(tolls)
+      invariant are_stacked(tolls) and leave_no_gap(tolls, prices, start + 1)
+      invariant every price in 0..from { is_tolled(tolls, start, price) }
+      invariant every toll in tolls {
+        toll.stop > start or (toll.stop == start and toll.to <= from)
       }
 
       to = exit_price(prices, start, end)
 
       // Where prices tie, a group forms and joins another at the same price, and owes nothing.
-      if from < to { charges.push(Charge.of_stops(start, end, from, to)) }
+      if from < to { tolls.push(Toll { stop: start, end_stop: end, from, to }) }
       if to == prices[start] { break }
       from = to
       end = ends[end]
@@ -65,8 +62,8 @@ pub fn charge_groups(prices: [Int]) -> List<Charge> {
     ends[start] = end
   }
 
-  proof stacked_groups_widen(charges, prices)
-  charges
+  proof stacked_groups_widen(tolls, prices)
+  tolls
 }
 
 // The price at which the group `start..end` joins what's before it or after it.
@@ -78,37 +75,36 @@ fn exit_price(prices: [Int], start: Size, end: Size) -> Int {
 
 // The claims are written in these terms.
 
-// The payers are joined to each other at the price `from`, and first join anything else at `to`.
-pub spec fn is_group(charge: Charge, prices: [Int]) -> Bool {
-  is_of_stops(charge)
-    and charge.end <= prices.size
-    and charge.from < charge.to
-    and (every inside in charge.start + 1..charge.end { prices[inside] <= charge.from })
-    and charge.to <= prices[charge.start]
-    and (charge.end == prices.size or charge.to <= prices[charge.end])
-    and (charge.to == prices[charge.start] or charge.to == prices.get(charge.end))
+// The stops are joined to each other at the price `from`, and first join anything else at `to`.
+pub spec fn is_group(toll: Toll, prices: [Int]) -> Bool {
+  toll.end_stop <= prices.size
+    and toll.from < toll.to
+    and (every inside in toll.stop + 1..toll.end_stop { prices[inside] <= toll.from })
+    and toll.to <= prices[toll.stop]
+    and (toll.end_stop == prices.size or toll.to <= prices[toll.end_stop])
+    and (toll.to == prices[toll.stop] or toll.to == prices.get(toll.end_stop))
 }
 
 // No member pays twice for the same rise in price.
-pub spec fn are_stacked(charges: [Charge]) -> Bool {
-  every index, later in charges {
+pub spec fn are_stacked(tolls: [Toll]) -> Bool {
+  every index, later in tolls {
     every before in 0..index {
-      if charges[before].start < later.end and later.start < charges[before].end {
-        charges[before].to <= later.from
+      if tolls[before].stop < later.end_stop and later.stop < tolls[before].end_stop {
+        tolls[before].to <= later.from
       }
     }
   }
 }
 
 // From the stop `first` on, each unit of each link's price is charged to some group.
-pub spec fn leave_no_gap(charges: [Charge], prices: [Int], first: Int) -> Bool {
+pub spec fn leave_no_gap(tolls: [Toll], prices: [Int], first: Int) -> Bool {
   every stop, whole in prices {
-    stop < first or every price in 0..whole { is_charged(charges, stop, price) }
+    stop < first or every price in 0..whole { is_tolled(tolls, stop, price) }
   }
 }
 
-pub spec fn is_charged(charges: [Charge], stop: Int, price: Int) -> Bool {
-  any charge in charges { charge.start == stop and charge.from <= price < charge.to }
+pub spec fn is_tolled(tolls: [Toll], stop: Int, price: Int) -> Bool {
+  any toll in tolls { toll.stop == stop and toll.from <= price < toll.to }
 }
 
 spec fn is_next_as_dear(prices: [Int], stop: Int, end: Int) -> Bool {
@@ -117,7 +113,7 @@ spec fn is_next_as_dear(prices: [Int], stop: Int, end: Int) -> Bool {
     and (end == prices.size or prices[end] >= prices[stop])
 }
 
-proof fn stacked_groups_widen(charges: [Charge], prices: [Int]) {
-  require are_stacked(charges), every charge in charges { is_group(charge, prices) }
-  claim are_nested(charges) and are_widening(charges)
+proof fn stacked_groups_widen(tolls: [Toll], prices: [Int]) {
+  require are_stacked(tolls), every toll in tolls { is_group(toll, prices) }
+  claim are_widening(tolls)
 }

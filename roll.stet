@@ -3,6 +3,7 @@
 import ./charges { Charge, sum_between }
 import ./households { Member, are_good, numbered, one_at_each_place }
 import ./route { Route, are_all_numbered, are_inverse, position_of, source_position }
+import ./tolls { Toll }
 
 pub data Roll {
   // The number of the member at each position, and the position of each number.
@@ -94,19 +95,21 @@ internal fn running_totals(weights: [Int]) -> List<Int> {
   totals
 }
 
-// Passes each charge on from its stops to those who live there, and drops it if nobody does.
-pub fn Roll.pass_on(self, charges: [Charge]) -> List<Charge> {
-  proved require @is_sound() and every charge in charges { charge.end < @starts.size }
-  claim result == @passed(charges)
+// Passes each toll on from its stops to those who live there, and drops it if nobody does.
+// It takes the tolls so that their memory is free before the shares are added up.
+pub fn Roll.pass_on(self, take tolls: List<Toll>) -> List<Charge> {
+  proved require @is_sound() and every toll in tolls { toll.end_stop < @starts.size }
+  claim result == @passed(tolls)
 
   var passed = List<Charge>()
-  for done, charge in charges {
-    invariant passed == @passed(charges[..done])
+  passed.reserve(tolls.size)
+  for done, toll in tolls {
+    invariant passed == @passed(tolls[..done])
 
-    (start, end) = (@starts[charge.start], @starts[charge.end])
+    (start, end) = (@starts[toll.stop], @starts[toll.end_stop])
     if start < end {
       weight = @weights_before[end] - @weights_before[start]
-      passed.push(Charge { ..charge, start, end, weight })
+      passed.push(Charge { start, end, stop: toll.stop, from: toll.from, to: toll.to, weight })
     }
   }
 
@@ -153,23 +156,24 @@ pub spec fn Roll.follows(self, members: [Member], stop_of_place: [Int]) -> Bool 
   }
 }
 
-pub spec fn Roll.passed(self, charges: [Charge]) -> [Charge] {
-  charges.filter(charge => @has_payers(charge)).map(charge => @moved(charge))
+pub spec fn Roll.passed(self, tolls: [Toll]) -> [Charge] {
+  tolls.filter(toll => @has_payers(toll)).map(toll => @moved(toll))
 }
 
 pub spec fn Roll.start_of(self, stop: Int) -> Size { @starts.get(stop) else 0 }
 
-pub spec fn Roll.has_payers(self, charge: Charge) -> Bool {
-  @start_of(charge.start) < @start_of(charge.end)
+pub spec fn Roll.has_payers(self, toll: Toll) -> Bool {
+  @start_of(toll.stop) < @start_of(toll.end_stop)
 }
 
-pub spec fn Roll.moved(self, charge: Charge) -> Charge {
-  (start, end) = (@start_of(charge.start), @start_of(charge.end))
+// The toll's charge. If it has no payers, the positions and the weight are made up.
+pub spec fn Roll.moved(self, toll: Toll) -> Charge {
+  (start, end) = (@start_of(toll.stop), @start_of(toll.end_stop))
   weight = sum_between(@weights, start, end)
   if start < end and 0 < weight <= Int.max_value() {
-    Charge { ..charge, start, end, weight }
+    Charge { start, end, stop: toll.stop, from: toll.from, to: toll.to, weight }
   } else {
-    charge
+    Charge { start: 0, end: 1, stop: toll.stop, from: toll.from, to: toll.to, weight: 1 }
   }
 }
 

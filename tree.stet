@@ -2,22 +2,23 @@
 //
 // A depth-first walk visits everyone who's downstream of a link before it goes anywhere else, so
 // they're a run of stops.
-import ./charges { Charge, are_nested, are_widening, charged_for, cost_of, is_of_stops, is_payer }
+import ./charges { Charge }
 import ./network { Link, price_of }
 import ./route { Route, Stop, position_of }
+import ./tolls { Toll, are_widening, falls_on, toll_for, total_toll }
 
-// Returns a charge for each of `links`, which are the stops' links, in the same order. A link's
-// charge comes before that of any link upstream of it.
-pub fn charge_downstream(links: [Link], stops: [Stop]) -> List<Charge> {
+// Returns a toll for each of `links`, which are the stops' links, in the same order. A link's
+// toll comes before that of any link upstream of it.
+pub fn toll_downstream(links: [Link], stops: [Stop]) -> List<Toll> {
   proved require links.size == stops.size and every link in links { link.price >= 0 }
-  claim every charge in result { charge.end <= stops.size }
-  claim cost_of(result) == price_of(links)
-  claim every stop, link in links { charged_for(result, stop) == link.price }
-  claim result.size == stops.size and every index, charge in result {
-    is_run(stops, charge.start, charge.end) and is_whole_link(charge, links, index)
+  claim every toll in result { toll.end_stop <= stops.size }
+  claim total_toll(result) == price_of(links)
+  claim every stop, link in links { toll_for(result, stop) == link.price }
+  claim result.size == stops.size and every index, toll in result {
+    is_run(stops, toll.stop, toll.end_stop) and is_whole_link(toll, links, index)
   }
 
-  var charges = List<Charge>()
+  var tolls = List<Toll>()
 
   // For each stop, where the run of those downstream of it ends.
   var ends = List.filled(stops.size, stops.size)
@@ -25,9 +26,9 @@ pub fn charge_downstream(links: [Link], stops: [Stop]) -> List<Charge> {
   for start in reverse 0..stops.size {
     invariant ends.size == stops.size
       and every stop in start..stops.size { is_run(stops, stop, ends[stop]) }
-    invariant cost_of(charges) == price_of(links[start..])
+    invariant total_toll(tolls) == price_of(links[start..])
     invariant every stop, link in links {
-      charged_for(charges, stop) == if stop >= start { link.price } else { 0 }
+      toll_for(tolls, stop) == if stop >= start { link.price } else { 0 }
     }
 
     var end: Size = start + 1
@@ -40,10 +41,10 @@ pub fn charge_downstream(links: [Link], stops: [Stop]) -> List<Charge> {
     }
 
     ends[start] = end
-    charges.push(Charge.of_stops(start, end, 0, links[start].price))
+    tolls.push(Toll { stop: start, end_stop: end, from: 0, to: links[start].price })
   }
 
-  charges
+  tolls
 }
 
 // Returns a link that the walk didn't need, which must close a loop.
@@ -102,12 +103,12 @@ pub fn idle_links(links: [Link], stops: [Stop], charges: [Charge]) -> List<Link>
 
 // The claims are written in these terms.
 
-// There's one charge for each link, for its whole price. No other link joins its payers to anywhere
+// There's one toll for each link, for its whole price. No other link joins its stops to anywhere
 // else, and the source never pays, so in a connected network they're just those downstream of it.
-pub spec fn are_downstream(charges: [Charge], links: [Link], positions: [Int]) -> Bool {
-  charges.size == links.size and every index, charge in charges {
-    is_whole_link(charge, links, index)
-      and every stop, link in links { leaves(link, charge, positions) == (stop == charge.start) }
+pub spec fn are_downstream(tolls: [Toll], links: [Link], positions: [Int]) -> Bool {
+  tolls.size == links.size and every index, toll in tolls {
+    is_whole_link(toll, links, index)
+      and every stop, link in links { leaves(link, toll, positions) == (stop == toll.stop) }
   }
 }
 
@@ -121,16 +122,12 @@ pub spec fn has_charge(link: Int, stops: [Stop], charges: [Charge]) -> Bool {
   any charge in charges { stops.get(charge.stop)?.link == link }
 }
 
-spec fn is_whole_link(charge: Charge, links: [Link], index: Int) -> Bool {
-  is_of_stops(charge)
-    and charge.start == links.size - 1 - index
-    and charge.from == 0
-    and charge.to == links.get(charge.start)?.price
+spec fn is_whole_link(toll: Toll, links: [Link], index: Int) -> Bool {
+  toll.stop == links.size - 1 - index and toll.from == 0 and toll.to == links.get(toll.stop)?.price
 }
 
-spec fn leaves(link: Link, charge: Charge, positions: [Int]) -> Bool {
-  is_payer(charge, position_of(link.a, positions))
-    != is_payer(charge, position_of(link.b, positions))
+spec fn leaves(link: Link, toll: Toll, positions: [Int]) -> Bool {
+  falls_on(toll, position_of(link.a, positions)) != falls_on(toll, position_of(link.b, positions))
 }
 
 // The stops after `start` are fed from within the run, up to `end`, which is the first that isn't.
@@ -141,15 +138,15 @@ spec fn is_run(stops: [Stop], start: Int, end: Int) -> Bool {
 }
 
 // A depth-first walk never comes back to a run that it has left.
-pub proof fn runs_are_downstream(given: [Link], route: Route, links: [Link], charges: [Charge]) {
+pub proof fn runs_are_downstream(given: [Link], route: Route, links: [Link], tolls: [Toll]) {
   require route.follows(given), route.strategy is :depth_first
   require links.size == route.stops.size,
     every index, stop in route.stops { links[index] == given[stop.link] }
-  require charges.size == links.size,
-    every index, charge in charges {
-      is_run(route.stops, charge.start, charge.end) and is_whole_link(charge, links, index)
+  require tolls.size == links.size,
+    every index, toll in tolls {
+      is_run(route.stops, toll.stop, toll.end_stop) and is_whole_link(toll, links, index)
     }
 
-  claim are_downstream(charges, links, route.positions)
-  claim are_nested(charges) and are_widening(charges)
+  claim are_downstream(tolls, links, route.positions)
+  claim are_widening(tolls)
 }

@@ -143,24 +143,25 @@ pub fn plan_weighted(place_count: Size, offers: [Link], members: [Member]) -> We
   outward = found.links(offers)
   lined_up = roll.line_up(members, found)
   prices = outward.map(link => link.price)
-  by_stop = groups.charge_groups(prices)
-  charges = lined_up.pass_on(by_stop)
-  proof passing.keeps_order(lined_up, by_stop)
-  prove every charge in by_stop { lined_up.has_payers(charge) } by {
-    passing.is_lived_in(lined_up, members, found, charge)
+  tolls = groups.toll_groups(prices)
+  spec levied = tolls
+  charges = lined_up.pass_on(tolls)
+  proof passing.keeps_order(lined_up, levied)
+  prove every toll in levied { lined_up.has_payers(toll) } by {
+    passing.is_lived_in(lined_up, members, found, toll)
   }
 
-  proof passing.keeps_cost(lined_up, by_stop)
-  proof equals.passed_go_by_place(lined_up, members, found.positions, by_stop)
-  proof billing.links_are_charged(offers, found, outward, lined_up, by_stop, outward)
-  proof subgroups.none_is_cheaper(offers, found, prices, by_stop)
+  proof passing.keeps_cost(lined_up, levied)
+  proof equals.passed_go_by_place(lined_up, members, found.positions, levied)
+  proof billing.links_are_charged(offers, found, outward, lined_up, levied, outward)
+  proof subgroups.none_is_cheaper(offers, found, prices, levied)
   split = settle_by_weight(members, outward, lined_up, charges, outward, idle_links: [])
 
   proof plan_rule.all_follow_rule(
-    offers, found, prices, by_stop, members, split.ledger, split.outward,
+    offers, found, prices, levied, members, split.ledger, split.outward,
   )
-  proof plan_rule.groups_are_branches(offers, found, prices, by_stop)
-  proof billing.all_are_used(offers, found, split.outward, by_stop, members, split.ledger.roll)
+  proof plan_rule.groups_are_branches(offers, found, prices, levied)
+  proof billing.all_are_used(offers, found, split.outward, levied, members, split.ledger.roll)
   proof equals.all_pay_one_rate(
     place_count,
     offers,
@@ -168,13 +169,13 @@ pub fn plan_weighted(place_count: Size, offers: [Link], members: [Member]) -> We
     member => split.rate(member),
     split.denominator(),
   )
-  proof subgroups.none_enters_for_less(offers, found, prices, by_stop)
+  proof subgroups.none_enters_for_less(offers, found, prices, levied)
   proof subgroups.none_pays_more(
     offers,
     found,
     members,
     split.ledger.roll,
-    by_stop,
+    levied,
     split.denominator(),
   )
   split
@@ -245,30 +246,31 @@ pub fn split_weighted_tree(place_count: Size, links: [Link], members: [Member]) 
   outward = found.links(links)
   prove every link in links { outward.has(link) }
   lined_up = roll.line_up(members, found)
-  by_stop = tree.charge_downstream(outward, found.stops)
-  charges = lined_up.pass_on(by_stop)
-  proof tree.runs_are_downstream(links, found, outward, by_stop)
-  proof passing.keeps_order(lined_up, by_stop)
-  proof passing.keeps_whole_links(lined_up, by_stop, outward)
+  tolls = tree.toll_downstream(outward, found.stops)
+  spec levied = tolls
+  charges = lined_up.pass_on(tolls)
+  proof tree.runs_are_downstream(links, found, outward, levied)
+  proof passing.keeps_order(lined_up, levied)
+  proof passing.keeps_whole_links(lined_up, levied, outward)
 
   // Each link that anybody uses has one charge, and they're listed from the last stop to the first.
   used = charges.reversed().map(charge => outward[charge.stop])
   idle = tree.idle_links(links, found.stops, charges)
-  proof equals.passed_go_by_place(lined_up, members, found.positions, by_stop)
-  proof idle_rule.used_have_payers(links, found, outward, lined_up, by_stop, used)
-  proof billing.links_are_charged(links, found, outward, lined_up, by_stop, used)
-  proof idle_rule.used_are_in_use(links, found, outward, by_stop, members, lined_up, used)
-  proof idle_rule.rest_are_idle(links, found, outward, by_stop, members, lined_up)
-  proof tree_rule.all_pay_for_their_way(links, found, outward, by_stop, members, lined_up)
+  proof equals.passed_go_by_place(lined_up, members, found.positions, levied)
+  proof idle_rule.used_have_payers(links, found, outward, lined_up, levied, used)
+  proof billing.links_are_charged(links, found, outward, lined_up, levied, used)
+  proof idle_rule.used_are_in_use(links, found, outward, levied, members, lined_up, used)
+  proof idle_rule.rest_are_idle(links, found, outward, levied, members, lined_up)
+  proof tree_rule.all_pay_for_their_way(links, found, outward, levied, members, lined_up)
   split = settle_by_weight(members, outward, lined_up, charges, used, idle)
 
-  proof subgroups.none_enters_tree_for_less(links, found, split.outward, by_stop)
+  proof subgroups.none_enters_tree_for_less(links, found, split.outward, levied)
   proof subgroups.none_pays_more(
     links,
     found,
     members,
     split.ledger.roll,
-    by_stop,
+    levied,
     split.denominator(),
   )
   split

@@ -1,14 +1,13 @@
 // Why the bills name only links that their members use, and pay for each link exactly. It serves
 // all four calls, and `items`.
-import ../bills { link_of, names_links_used_at, rate_toward, weighted_bill_of }
-import ../charges {
-  Charge, are_of_stops, are_weighed, charged_for, cost_of, divide_by_weight, is_payer, owed,
-}
+import ../bills { link_to, names_links_used_at, rate_toward, weighted_bill_of }
+import ../charges { Charge, are_weighed, cost_of, divide_by_weight, owed }
 import ../households { Member, numbered }
 import ../ledger { Ledger }
 import ../network { Link, is_downstream, source, without_link }
 import ../roll { Roll }
 import ../route { Route, Stop, far_end, position_of }
+import ../tolls { Toll, falls_on, toll_for }
 import ./joining
 import ./passing
 import ./weighing { all_pay_the_cost }
@@ -20,14 +19,14 @@ pub spec fn is_taken(given: [Link], route: Route, links: [Link]) -> Bool {
     and every index, stop in route.stops { links[index] == given[stop.link] }
 }
 
-// Every payer of a charge but the first is fed by another of its payers.
-pub spec fn are_branches(charges: [Charge], stops: [Stop]) -> Bool {
-  every charge in charges { is_branch(charge, stops) }
+// Every stop of a toll but the first is fed by another of its stops.
+pub spec fn are_branches(tolls: [Toll], stops: [Stop]) -> Bool {
+  every toll in tolls { is_branch(toll, stops) }
 }
 
-pub spec fn is_branch(charge: Charge, stops: [Stop]) -> Bool {
-  charge.end <= stops.size
-    and every inside in charge.start + 1..charge.end { stops[inside].feeder >= charge.start }
+pub spec fn is_branch(toll: Toll, stops: [Stop]) -> Bool {
+  toll.end_stop <= stops.size
+    and every inside in toll.stop + 1..toll.end_stop { stops[inside].feeder >= toll.stop }
 }
 
 pub proof fn links_differ(given: [Link], route: Route, links: [Link]) {
@@ -39,22 +38,22 @@ pub proof fn all_are_used(
   given: [Link],
   route: Route,
   outward: [Link],
-  by_stop: [Charge],
+  tolls: [Toll],
   members: [Member],
   roll: Roll,
 ) {
-  require is_taken(given, route, outward), are_branches(by_stop, route.stops), are_of_stops(by_stop)
+  require is_taken(given, route, outward), are_branches(tolls, route.stops)
   require roll.lists(members), roll.follows(members, route.positions)
   claim every index, member in members {
-    bill = weighted_bill_of(roll.passed(by_stop), outward, position_of(index + 1, roll.positions))
+    bill = weighted_bill_of(roll.passed(tolls), outward, position_of(index + 1, roll.positions))
     names_links_used_at(bill, outward, member.place)
   } by {
     home = position_of(member.place, route.positions)
-    passing.keeps_bill(roll, members, route.positions, by_stop, index + 1)
-    prove every charge in by_stop {
-      if is_payer(charge, home) { is_downstream(member.place, outward[charge.start], outward) }
+    passing.keeps_bill(roll, members, route.positions, tolls, index + 1)
+    prove every toll in tolls {
+      if falls_on(toll, home) { is_downstream(member.place, outward[toll.stop], outward) }
     } by {
-      payer_is_downstream(given, route, outward, charge, member.place)
+      payer_is_downstream(given, route, outward, toll, member.place)
     }
   }
 }
@@ -64,27 +63,27 @@ pub proof fn payer_is_downstream(
   given: [Link],
   route: Route,
   links: [Link],
-  charge: Charge,
+  toll: Toll,
   member: Int,
 ) {
-  require is_taken(given, route, links), is_branch(charge, route.stops)
-  require is_payer(charge, position_of(member, route.positions))
-  claim is_downstream(member, links[charge.start], links)
+  require is_taken(given, route, links), is_branch(toll, route.stops)
+  require falls_on(toll, position_of(member, route.positions))
+  claim is_downstream(member, links[toll.stop], links)
 
   stops = route.stops
   positions = route.positions
-  feeds_its_payers(stops, charge, position_of(member, positions))
+  feeds_its_payers(stops, toll, position_of(member, positions))
 
   // Any other link has both of its ends below that stop, or neither.
   prove every index, link in links {
-    index == charge.start
-      or feeds(stops, charge.start, position_of(link.a, positions))
-        == feeds(stops, charge.start, position_of(link.b, positions))
+    index == toll.stop
+      or feeds(stops, toll.stop, position_of(link.a, positions))
+        == feeds(stops, toll.stop, position_of(link.b, positions))
   }
 
   joining.not_across(
-    without_link(links, links[charge.start]),
-    place => feeds(stops, charge.start, position_of(place, positions)),
+    without_link(links, links[toll.stop]),
+    place => feeds(stops, toll.stop, position_of(place, positions)),
     member,
     source,
   )
@@ -98,13 +97,13 @@ spec fn feeds(stops: [Stop], first: Int, position: Int) -> Bool {
   position == first or (stop.feeder < position and feeds(stops, first, stop.feeder))
 }
 
-proof fn feeds_its_payers(stops: [Stop], charge: Charge, position: Int) {
-  require is_branch(charge, stops), is_payer(charge, position)
+proof fn feeds_its_payers(stops: [Stop], toll: Toll, position: Int) {
+  require is_branch(toll, stops), falls_on(toll, position)
   require every index, stop in stops { stop.feeder < index }
   decreases position
-  claim feeds(stops, charge.start, position)
+  claim feeds(stops, toll.stop, position)
 
-  if position > charge.start { feeds_its_payers(stops, charge, stops[position].feeder) }
+  if position > toll.stop { feeds_its_payers(stops, toll, stops[position].feeder) }
 }
 
 pub proof fn lines_add_up(ledger: Ledger, outward: [Link], member: Int) {
@@ -117,7 +116,11 @@ pub proof fn lines_add_up(ledger: Ledger, outward: [Link], member: Int) {
 }
 
 pub spec fn charged_on(charges: [Charge], outward: [Link], link: Link) -> Int {
-  charges.sum(charge => if link_of(charge, outward) == link { charge.to - charge.from } else { 0 })
+  charges.sum(charge => if link_to(charge.stop, outward) == link {
+    charge.to - charge.from
+  } else {
+    0
+  })
 }
 
 // A link is still charged in full if none of its charges is dropped.
@@ -126,36 +129,32 @@ pub proof fn links_are_charged(
   route: Route,
   outward: [Link],
   roll: Roll,
-  by_stop: [Charge],
+  tolls: [Toll],
   links: [Link],
 ) {
-  require is_taken(given, route, outward), are_of_stops(by_stop)
-  require every charge in by_stop { charge.end <= outward.size }
-  require every stop, link in outward { charged_for(by_stop, stop) == link.price }
+  require is_taken(given, route, outward)
+  require every toll in tolls { toll.end_stop <= outward.size }
+  require every stop, link in outward { toll_for(tolls, stop) == link.price }
   require every link in links { outward.has(link) }
-  require every charge in by_stop {
-    if links.has(outward[charge.start]) { roll.has_payers(charge) }
+  require every toll in tolls {
+    if links.has(outward[toll.stop]) { roll.has_payers(toll) }
   }
 
-  claim every link in links {
-    charged_on(roll.passed(by_stop), outward, link) == link.price
-  } by {
-    if outward.find(link) is some(stop) { keeps_charge(outward, roll, by_stop, stop) }
+  claim every link in links { charged_on(roll.passed(tolls), outward, link) == link.price } by {
+    if outward.find(link) is some(stop) { keeps_charge(outward, roll, tolls, stop) }
   }
 }
 
-proof fn keeps_charge(outward: [Link], roll: Roll, by_stop: [Charge], stop: Int) {
-  require 0 <= stop < outward.size, outward.all_distinct(link => link), are_of_stops(by_stop)
-  require every charge in by_stop {
-    charge.end <= outward.size and (charge.start != stop or roll.has_payers(charge))
+proof fn keeps_charge(outward: [Link], roll: Roll, tolls: [Toll], stop: Int) {
+  require 0 <= stop < outward.size, outward.all_distinct(link => link)
+  require every toll in tolls {
+    toll.end_stop <= outward.size and (toll.stop != stop or roll.has_payers(toll))
   }
 
-  decreases by_stop.size
-  claim charged_on(roll.passed(by_stop), outward, outward[stop]) == charged_for(by_stop, stop)
+  decreases tolls.size
+  claim charged_on(roll.passed(tolls), outward, outward[stop]) == toll_for(tolls, stop)
 
-  if by_stop.size > 0 {
-    keeps_charge(outward, roll, by_stop[..by_stop.size - 1], stop)
-  }
+  if tolls.size > 0 { keeps_charge(outward, roll, tolls[..tolls.size - 1], stop) }
 }
 
 pub proof fn all_are_paid_for(
@@ -178,7 +177,7 @@ pub proof fn all_are_paid_for(
       )
     ) == charged_on(charges, outward, link) * denominator
   } by {
-    own = charges.filter(charge => link_of(charge, outward) == link)
+    own = charges.filter(charge => link_to(charge.stop, outward) == link)
     prove every number in range_list(1, members.size + 1) {
       rate_toward(
         weighted_bill_of(charges, outward, position_of(number, roll.positions)),
@@ -203,7 +202,7 @@ proof fn toward_is_owed(
 ) {
   decreases charges.size
   claim rate_toward(weighted_bill_of(charges, outward, position), link, denominator)
-    == owed(charges.filter(charge => link_of(charge, outward) == link), position, denominator)
+    == owed(charges.filter(charge => link_to(charge.stop, outward) == link), position, denominator)
 
   if charges.size > 0 {
     toward_is_owed(charges[..charges.size - 1], outward, link, position, denominator)

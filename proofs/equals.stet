@@ -3,17 +3,20 @@
 // The rule looks only at the sizes of a member's groups, and a renumbering that keeps the prices
 // takes each group to one of the same size. Exchanging two members who are alike is one such.
 import ../bills { weighted_bill_of }
-import ../charges { Charge, charged_for, is_payer, owed }
+import ../charges { Charge, is_payer, owed }
 import ../households { Home, Member, keeps_weights, numbered }
+import ../ledger { Ledger }
 import ../network {
   Link, are_alike, are_joined, are_twin_ends, is_renumbering, renumbered, source, touches,
 }
 import ../roll { Roll }
 import ../route { Route, position_of }
 import ../rule { all_prices, divides, is_rate, is_share, part, payer_count, paying_weight, up_to }
+import ../tolls { Toll, falls_on, toll_for }
 import ./joining
 import ./passing { fit }
 import ./tree_rule { is_tree }
+import ./unweighted { equal_share, mirror, owes_equal_share }
 
 pub proof fn all_pay_alike(
   member_count: Int,
@@ -301,14 +304,14 @@ pub spec fn go_by_place(charges: [Charge], members: [Member], positions: [Int]) 
   }
 }
 
-pub proof fn passed_go_by_place(roll: Roll, members: [Member], stops: [Int], by_stop: [Charge]) {
-  require fit(roll, by_stop), roll.follows(members, stops), position_of(source, stops) < 0
-  claim go_by_place(roll.passed(by_stop), members, roll.positions)
+pub proof fn passed_go_by_place(roll: Roll, members: [Member], stops: [Int], tolls: [Toll]) {
+  require fit(roll, tolls), roll.follows(members, stops), position_of(source, stops) < 0
+  claim go_by_place(roll.passed(tolls), members, roll.positions)
 
-  prove every charge in by_stop {
-    if roll.has_payers(charge) { go_by_place([roll.moved(charge)], members, roll.positions) }
+  prove every toll in tolls {
+    if roll.has_payers(toll) { go_by_place([roll.moved(toll)], members, roll.positions) }
   } by {
-    passing.keeps_payers(roll, members, stops, charge)
+    passing.keeps_payers(roll, members, stops, toll)
   }
 }
 
@@ -341,24 +344,25 @@ pub proof fn twin_ends_pay_alike(
   given: [Link],
   route: Route,
   links: [Link],
-  charges: [Charge],
-  denominator: Int,
+  tolls: [Toll],
+  ledger: Ledger,
 ) {
-  require is_tree(given, route, links, charges),
-    every stop, link in links { charged_for(charges, stop) == link.price }
+  require is_tree(given, route, links, tolls),
+    every stop, link in links { toll_for(tolls, stop) == link.price }
+  require mirror(ledger.charges, tolls), ledger.roll.positions == route.positions
   claim every one in 1..=links.size {
     every other in 1..=links.size {
-      if are_twin_ends(given, one, other) {
-        owed(charges, position_of(one, route.positions), denominator)
-          == owed(charges, position_of(other, route.positions), denominator)
-      }
+      if are_twin_ends(given, one, other) { ledger.rate(one) == ledger.rate(other) }
     }
   } by {
+    denominator = ledger.denominator()
+    owes_equal_share(ledger.charges, tolls, route.positions[one], denominator)
+    owes_equal_share(ledger.charges, tolls, route.positions[other], denominator)
     own = links[route.positions[one]]
     place = own.a + own.b - one
     prove touches(own, one) and touches(links[route.positions[other]], other)
-    end_pays_alone(given, route, links, charges, denominator, one, place)
-    end_pays_alone(given, route, links, charges, denominator, other, place)
+    end_pays_alone(given, route, links, tolls, denominator, one, place)
+    end_pays_alone(given, route, links, tolls, denominator, other, place)
   }
 }
 
@@ -367,40 +371,40 @@ proof fn end_pays_alone(
   given: [Link],
   route: Route,
   links: [Link],
-  charges: [Charge],
+  tolls: [Toll],
   denominator: Int,
   member: Int,
   place: Int,
 ) {
-  require is_tree(given, route, links, charges), 1 <= member <= links.size
+  require is_tree(given, route, links, tolls), 1 <= member <= links.size
   require every link in links {
     not touches(link, member) or link.a + link.b - member == place
   }
 
   spec stop = position_of(member, route.positions)
   spec feeder = position_of(place, route.positions)
-  claim owed(charges, stop, denominator)
-    == owed(charges, feeder, denominator) + charged_for(charges, stop) * denominator
+  claim equal_share(tolls, stop, denominator)
+    == equal_share(tolls, feeder, denominator) + toll_for(tolls, stop) * denominator
 
   prove route.stops[stop].feeder == feeder and touches(links[stop], member)
-  adds_own_link(charges, stop, feeder, denominator)
+  adds_own_link(tolls, stop, feeder, denominator)
 }
 
-proof fn adds_own_link(charges: [Charge], stop: Int, feeder: Int, denominator: Int) {
+proof fn adds_own_link(tolls: [Toll], stop: Int, feeder: Int, denominator: Int) {
   require feeder < stop,
-    every charge in charges {
-      if charge.start == stop {
-        charge.end == stop + 1 and charge.weight == 1
+    every toll in tolls {
+      if toll.stop == stop {
+        toll.end_stop == stop + 1
       } else {
-        is_payer(charge, stop) == is_payer(charge, feeder)
+        falls_on(toll, stop) == falls_on(toll, feeder)
       }
     }
 
-  decreases charges.size
-  claim owed(charges, stop, denominator)
-    == owed(charges, feeder, denominator) + charged_for(charges, stop) * denominator
+  decreases tolls.size
+  claim equal_share(tolls, stop, denominator)
+    == equal_share(tolls, feeder, denominator) + toll_for(tolls, stop) * denominator
 
-  if charges.size > 0 {
-    adds_own_link(charges[..charges.size - 1], stop, feeder, denominator)
+  if tolls.size > 0 {
+    adds_own_link(tolls[..tolls.size - 1], stop, feeder, denominator)
   }
 }

@@ -1,11 +1,12 @@
 // Why a link of an existing tree is idle just if nobody lives downstream of it. It serves only
 // `split_weighted_tree`.
-import ../bills { is_in_use, link_of }
+import ../bills { is_in_use, link_to }
 import ../charges { Charge }
 import ../households { Member }
 import ../network { Link, price_of }
 import ../roll { Roll }
 import ../route { Route, Stop }
+import ../tolls { Toll }
 import ../tree { are_downstream, has_charge, uncharged }
 import ./billing { is_taken, links_differ }
 import ./spanning { same_links_reordered }
@@ -15,45 +16,45 @@ pub proof fn used_are_in_use(
   given: [Link],
   route: Route,
   outward: [Link],
-  by_stop: [Charge],
+  tolls: [Toll],
   members: [Member],
   roll: Roll,
   used: [Link],
 ) {
-  require is_lived_in_tree(given, route, outward, by_stop, members, roll)
-  require used == roll.passed(by_stop).reversed().map(charge => link_of(charge, outward))
+  require is_lived_in_tree(given, route, outward, tolls, members, roll)
+  require used == roll.passed(tolls).reversed().map(charge => link_to(charge.stop, outward))
 
   spec in_use = given.filter(link => is_in_use(link, given, members))
   claim is_permutation(used, in_use) and price_of(used) == price_of(in_use)
 
-  all_are_shared(given, route, outward, by_stop, members, roll)
-  passed_are_chosen(roll, by_stop, outward, link => is_in_use(link, given, members))
-  prove by_stop.reversed().map(charge => link_of(charge, outward)) == outward
+  all_are_shared(given, route, outward, tolls, members, roll)
+  passed_are_chosen(roll, tolls, outward, link => is_in_use(link, given, members))
+  prove tolls.reversed().map(toll => link_to(toll.stop, outward)) == outward
   links_differ(given, route, outward)
   same_links_reordered(given, outward)
 }
 
 proof fn passed_are_chosen(
   roll: Roll,
-  by_stop: [Charge],
+  tolls: [Toll],
   outward: [Link],
   is_chosen: fn(Link) -> Bool,
 ) {
-  require every charge in by_stop {
-    roll.has_payers(charge) == is_chosen(link_of(charge, outward))
+  require every toll in tolls {
+    roll.has_payers(toll) == is_chosen(link_to(toll.stop, outward))
   }
 
-  decreases by_stop.size
-  claim roll.passed(by_stop).reversed().map(charge => link_of(charge, outward))
-    == by_stop.reversed().map(charge => link_of(charge, outward)).filter(is_chosen)
+  decreases tolls.size
+  claim roll.passed(tolls).reversed().map(charge => link_to(charge.stop, outward))
+    == tolls.reversed().map(toll => link_to(toll.stop, outward)).filter(is_chosen)
 
-  if by_stop.last() is some(last) {
-    before = by_stop[..by_stop.size - 1]
+  if tolls.last() is some(last) {
+    before = tolls[..tolls.size - 1]
     passed_are_chosen(roll, before, outward, is_chosen)
-    prove by_stop.reversed() == [last] + before.reversed()
+    prove tolls.reversed() == [last] + before.reversed()
     if roll.has_payers(last) {
-      prove roll.passed(by_stop) == roll.passed(before) + [roll.moved(last)]
-      prove roll.passed(by_stop).reversed() == [roll.moved(last)] + roll.passed(before).reversed()
+      prove roll.passed(tolls) == roll.passed(before) + [roll.moved(last)]
+      prove roll.passed(tolls).reversed() == [roll.moved(last)] + roll.passed(before).reversed()
     }
   }
 }
@@ -62,26 +63,26 @@ pub proof fn rest_are_idle(
   given: [Link],
   route: Route,
   outward: [Link],
-  by_stop: [Charge],
+  tolls: [Toll],
   members: [Member],
   roll: Roll,
 ) {
-  require is_lived_in_tree(given, route, outward, by_stop, members, roll)
+  require is_lived_in_tree(given, route, outward, tolls, members, roll)
   require every index in 0..given.size {
     any stop in route.stops { stop.link == index }
   }
 
-  spec passed = roll.passed(by_stop)
+  spec passed = roll.passed(tolls)
   claim uncharged(given, route.stops, passed)
     == given.filter(link => not is_in_use(link, given, members))
 
-  all_are_shared(given, route, outward, by_stop, members, roll)
+  all_are_shared(given, route, outward, tolls, members, roll)
 
   prove every position, stop in route.stops {
     has_charge(stop.link, route.stops, passed) == is_in_use(given[stop.link], given, members)
   } by {
-    charge = by_stop[outward.size - 1 - position]
-    prove if roll.has_payers(charge) { passed.has(roll.moved(charge)) }
+    toll = tolls[outward.size - 1 - position]
+    prove if roll.has_payers(toll) { passed.has(roll.moved(toll)) }
   }
 
   uncharged_are_chosen(given, route.stops, passed, link => not is_in_use(link, given, members))
@@ -108,17 +109,17 @@ pub proof fn used_have_payers(
   route: Route,
   outward: [Link],
   roll: Roll,
-  by_stop: [Charge],
+  tolls: [Toll],
   used: [Link],
 ) {
-  require is_taken(given, route, outward), are_downstream(by_stop, outward, route.positions)
-  require used == roll.passed(by_stop).reversed().map(charge => link_of(charge, outward))
-  claim every charge in by_stop { used.has(outward[charge.start]) == roll.has_payers(charge) } by {
+  require is_taken(given, route, outward), are_downstream(tolls, outward, route.positions)
+  require used == roll.passed(tolls).reversed().map(charge => link_to(charge.stop, outward))
+  claim every toll in tolls { used.has(outward[toll.stop]) == roll.has_payers(toll) } by {
     links_differ(given, route, outward)
     prove every link in used {
-      any other in by_stop { roll.has_payers(other) and outward[other.start] == link }
+      any other in tolls { roll.has_payers(other) and outward[other.stop] == link }
     }
 
-    prove if roll.has_payers(charge) { roll.passed(by_stop).has(roll.moved(charge)) }
+    prove if roll.has_payers(toll) { roll.passed(tolls).has(roll.moved(toll)) }
   }
 }

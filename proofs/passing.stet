@@ -1,10 +1,12 @@
-// What stays true of charges when they're passed on from stops to the members who live there.
+// What stays true of tolls when they're passed on, as charges, to the members who live at their
+// stops. The arguments for all four calls use it.
 import ../bills { WeightedLine, weighted_line_of }
 import ../charges { Charge, are_nested, are_weighed, cost_of, go_backward, is_payer, sum_between }
 import ../households { Member, is_home, numbered }
 import ../network { Link }
 import ../roll { Roll }
 import ../route { Route, are_all_numbered, position_of }
+import ../tolls { Toll, are_widening, falls_on, head_for_source, total_toll }
 import ./total { sum_by_number }
 
 pub proof fn run_has_weight(roll: Roll, start: Int, end: Int) {
@@ -15,129 +17,120 @@ pub proof fn run_has_weight(roll: Roll, start: Int, end: Int) {
   claim 0 < sum_between(roll.weights, start, end) <= Int.max_value()
 }
 
-pub spec fn fit(roll: Roll, charges: [Charge]) -> Bool {
-  roll.is_sound() and every charge in charges { charge.end < roll.starts.size }
+pub spec fn fit(roll: Roll, tolls: [Toll]) -> Bool {
+  roll.is_sound() and every toll in tolls { toll.end_stop < roll.starts.size }
 }
 
-pub spec fn is_moved(moved: Charge, charge: Charge, roll: Roll) -> Bool {
-  moved.start == roll.start_of(charge.start)
-    and moved.end == roll.start_of(charge.end)
+pub spec fn is_moved(moved: Charge, toll: Toll, roll: Roll) -> Bool {
+  moved.start == roll.start_of(toll.stop)
+    and moved.end == roll.start_of(toll.end_stop)
     and moved.weight == sum_between(roll.weights, moved.start, moved.end)
-    and moved.stop == charge.stop
-    and moved.from == charge.from
-    and moved.to == charge.to
+    and moved.stop == toll.stop
+    and moved.from == toll.from
+    and moved.to == toll.to
 }
 
-pub proof fn all_are_moved(roll: Roll, charges: [Charge]) {
-  require fit(roll, charges)
-  claim every charge in charges {
-    if roll.has_payers(charge) { is_moved(roll.moved(charge), charge, roll) }
+pub proof fn all_are_moved(roll: Roll, tolls: [Toll]) {
+  require fit(roll, tolls)
+  claim every toll in tolls {
+    if roll.has_payers(toll) { is_moved(roll.moved(toll), toll, roll) }
   } by {
-    run_has_weight(roll, roll.start_of(charge.start), roll.start_of(charge.end))
+    run_has_weight(roll, roll.start_of(toll.stop), roll.start_of(toll.end_stop))
   }
 }
 
-pub proof fn keeps_order(roll: Roll, charges: [Charge]) {
-  require fit(roll, charges), are_nested(charges), go_backward(charges)
+pub proof fn keeps_order(roll: Roll, tolls: [Toll]) {
+  require fit(roll, tolls), are_widening(tolls), head_for_source(tolls)
 
-  spec passed = roll.passed(charges)
+  spec passed = roll.passed(tolls)
   claim are_weighed(passed, roll.weights) and are_nested(passed) and go_backward(passed)
 
-  kept = charges.filter(charge => roll.has_payers(charge))
-  prove are_nested(kept) and go_backward(kept) and fit(roll, kept)
+  kept = tolls.filter(toll => roll.has_payers(toll))
+  prove are_widening(kept) and head_for_source(kept) and fit(roll, kept)
   all_are_moved(roll, kept)
-  prove every index, charge in kept { is_moved(passed[index], charge, roll) }
+  prove every index, toll in kept { is_moved(passed[index], toll, roll) }
 }
 
-// If somebody lives at every stop, no charge is dropped.
-pub proof fn keeps_cost(roll: Roll, charges: [Charge]) {
-  require every charge in charges { roll.has_payers(charge) }
-  claim cost_of(roll.passed(charges)) == cost_of(charges)
+// If somebody lives at every stop, no toll is dropped.
+pub proof fn keeps_cost(roll: Roll, tolls: [Toll]) {
+  require every toll in tolls { roll.has_payers(toll) }
+  claim cost_of(roll.passed(tolls)) == total_toll(tolls)
 }
 
-pub proof fn is_lived_in(roll: Roll, members: [Member], route: Route, charge: Charge) {
+pub proof fn is_lived_in(roll: Roll, members: [Member], route: Route, toll: Toll) {
   require roll.lists(members), roll.follows(members, route.positions)
-  require are_all_numbered(route.stops, route.positions), charge.end <= route.stops.size
-  require is_home(route.stops[charge.start].place, members)
-  claim roll.has_payers(charge)
+  require are_all_numbered(route.stops, route.positions), toll.end_stop <= route.stops.size
+  require is_home(route.stops[toll.stop].place, members)
+  claim roll.has_payers(toll)
 }
 
 // Each of a tree's charges is for the whole of one link.
-pub proof fn keeps_whole_links(roll: Roll, charges: [Charge], links: [Link]) {
-  require every charge in charges {
-    charge.stop < links.size and charge.from == 0 and charge.to == links[charge.stop].price
+pub proof fn keeps_whole_links(roll: Roll, tolls: [Toll], links: [Link]) {
+  require every toll in tolls {
+    toll.stop < links.size and toll.from == 0 and toll.to == links[toll.stop].price
   }
 
-  claim every charge in roll.passed(charges) {
+  claim every charge in roll.passed(tolls) {
     charge.stop < links.size and charge.from == 0 and charge.to == links[charge.stop].price
   }
 }
 
-// A charge's new payers are just those who live at its stops.
-pub proof fn keeps_payers(roll: Roll, members: [Member], stops: [Int], charge: Charge) {
-  require roll.is_sound(), roll.follows(members, stops), charge.end < roll.starts.size
+// A toll's new payers are just those who live at its stops.
+pub proof fn keeps_payers(roll: Roll, members: [Member], stops: [Int], toll: Toll) {
+  require roll.is_sound(), roll.follows(members, stops), toll.end_stop < roll.starts.size
   claim every number in 1..=members.size {
-    is_payer(charge, position_of(numbered(members, number).place, stops))
-      == (roll.has_payers(charge)
-        and is_payer(roll.moved(charge), position_of(number, roll.positions)))
+    falls_on(toll, position_of(numbered(members, number).place, stops))
+      == (roll.has_payers(toll) and is_payer(roll.moved(toll), position_of(number, roll.positions)))
   }
 
-  if roll.has_payers(charge) {
-    run_has_weight(roll, roll.start_of(charge.start), roll.start_of(charge.end))
+  if roll.has_payers(toll) {
+    run_has_weight(roll, roll.start_of(toll.stop), roll.start_of(toll.end_stop))
   }
 }
 
 // The bill of anyone who lives at this stop.
-pub spec fn lines_at(home: Int, charges: [Charge], links: [Link], roll: Roll) -> [WeightedLine] {
-  charges
-    .filter(charge => is_payer(charge, home))
-    .map(charge => weighted_line_of(roll.moved(charge), links))
+pub spec fn lines_at(home: Int, tolls: [Toll], links: [Link], roll: Roll) -> [WeightedLine] {
+  tolls.filter(toll => falls_on(toll, home)).map(toll => weighted_line_of(roll.moved(toll), links))
 }
 
 // A member's charges are those of the stop where it lives.
-pub proof fn keeps_bill(
-  roll: Roll,
-  members: [Member],
-  stops: [Int],
-  charges: [Charge],
-  number: Int,
-) {
-  require fit(roll, charges), roll.follows(members, stops), 1 <= number <= members.size
-  decreases charges.size
+pub proof fn keeps_bill(roll: Roll, members: [Member], stops: [Int], tolls: [Toll], number: Int) {
+  require fit(roll, tolls), roll.follows(members, stops), 1 <= number <= members.size
+  decreases tolls.size
 
   spec home = position_of(numbered(members, number).place, stops)
-  claim roll.passed(charges).filter(charge => is_payer(charge, position_of(number, roll.positions)))
-    == charges.filter(charge => is_payer(charge, home)).map(charge => roll.moved(charge))
+  claim roll.passed(tolls).filter(charge => is_payer(charge, position_of(number, roll.positions)))
+    == tolls.filter(toll => falls_on(toll, home)).map(toll => roll.moved(toll))
 
-  if charges.last() is some(last) {
-    keeps_bill(roll, members, stops, charges[..charges.size - 1], number)
+  if tolls.last() is some(last) {
+    keeps_bill(roll, members, stops, tolls[..tolls.size - 1], number)
     keeps_payers(roll, members, stops, last)
   }
 }
 
-// A charge is passed on with the count and the total weight of those who live at its places.
+// A toll is passed on with the count and the total weight of those who live at its places.
 pub proof fn counts_payers(
   roll: Roll,
   members: [Member],
   stops: [Int],
-  charge: Charge,
+  toll: Toll,
   is_inside: fn(Int) -> Bool,
 ) {
-  require roll.lists(members), roll.follows(members, stops), charge.end < roll.starts.size
+  require roll.lists(members), roll.follows(members, stops), toll.end_stop < roll.starts.size
   require every member in members {
-    is_inside(member.place) == is_payer(charge, position_of(member.place, stops))
+    is_inside(member.place) == falls_on(toll, position_of(member.place, stops))
   }
 
-  spec moved = roll.moved(charge)
-  claim roll.has_payers(charge) == any member in members { is_inside(member.place) }
-  claim if roll.has_payers(charge) {
-    is_moved(moved, charge, roll)
+  spec moved = roll.moved(toll)
+  claim roll.has_payers(toll) == any member in members { is_inside(member.place) }
+  claim if roll.has_payers(toll) {
+    is_moved(moved, toll, roll)
       and moved.end - moved.start == members.count(member => is_inside(member.place))
       and moved.weight
         == members.sum(member => if is_inside(member.place) { member.weight } else { 0 })
   }
 
-  (start, end) = (roll.start_of(charge.start), roll.start_of(charge.end))
+  (start, end) = (roll.start_of(toll.stop), roll.start_of(toll.end_stop))
 
   if start < end {
     run_has_weight(roll, start, end)

@@ -5,8 +5,7 @@
 // that cheap leaves them, so they're a whole group. And a member who isn't charged at some price
 // has a link that's no dearer, to a place that isn't charged either, and so on back to the source.
 import ../bills { WeightedLine, weighted_line_of }
-import ../charges { Charge, is_payer }
-import ../groups { are_stacked, is_charged, is_group, leave_no_gap }
+import ../groups { are_stacked, is_group, is_tolled, leave_no_gap }
 import ../households { Member, are_good }
 import ../ledger { Ledger }
 import ../network { Link, are_joined, source }
@@ -15,27 +14,28 @@ import ../route { Route, position_of }
 import ../rule {
   all_prices, divides, is_rate, is_weighted_bill, is_weighted_line, part, paying_weight, up_to,
 }
+import ../tolls { Toll, falls_on }
 import ./billing { are_branches, is_taken }
 import ./joining
 import ./passing { is_moved, lines_at }
 
-// The charges are those of the groups along a cheapest-first route.
-pub spec fn is_plan(offers: [Link], route: Route, prices: [Int], charges: [Charge]) -> Bool {
+// The tolls are those of the groups along a cheapest-first route.
+pub spec fn is_plan(offers: [Link], route: Route, prices: [Int], tolls: [Toll]) -> Bool {
   route.follows(offers)
     and route.strategy is :cheapest_first
     and prices.size == route.stops.size
     and (every index, stop in route.stops { prices[index] == stop.rank })
-    and (every charge in charges { is_group(charge, prices) })
-    and are_stacked(charges)
-    and leave_no_gap(charges, prices, 0)
+    and (every toll in tolls { is_group(toll, prices) })
+    and are_stacked(tolls)
+    and leave_no_gap(tolls, prices, 0)
 }
 
 // The link is too dear to have been built while any group that it leaves was being charged.
-pub spec fn outlasts(link: Link, positions: [Int], charges: [Charge]) -> Bool {
-  every charge in charges {
-    if is_payer(charge, position_of(link.a, positions))
-        != is_payer(charge, position_of(link.b, positions)) {
-      charge.to <= link.price
+pub spec fn outlasts(link: Link, positions: [Int], tolls: [Toll]) -> Bool {
+  every toll in tolls {
+    if falls_on(toll, position_of(link.a, positions))
+        != falls_on(toll, position_of(link.b, positions)) {
+      toll.to <= link.price
     }
   }
 }
@@ -44,58 +44,53 @@ pub proof fn leaving_is_dear(
   offers: [Link],
   route: Route,
   prices: [Int],
-  charges: [Charge],
+  tolls: [Toll],
   link: Link,
 ) {
-  require is_plan(offers, route, prices, charges), offers.has(link)
-  claim outlasts(link, route.positions, charges)
+  require is_plan(offers, route, prices, tolls), offers.has(link)
+  claim outlasts(link, route.positions, tolls)
 }
 
-pub proof fn groups_are_branches(offers: [Link], route: Route, prices: [Int], charges: [Charge]) {
-  require is_plan(offers, route, prices, charges)
-  claim are_branches(charges, route.stops)
+pub proof fn groups_are_branches(offers: [Link], route: Route, prices: [Int], tolls: [Toll]) {
+  require is_plan(offers, route, prices, tolls)
+  claim are_branches(tolls, route.stops)
 }
 
-spec fn pays_at(charge: Charge, position: Int, price: Int) -> Bool {
-  is_payer(charge, position) and charge.from <= price < charge.to
+spec fn pays_at(toll: Toll, position: Int, price: Int) -> Bool {
+  falls_on(toll, position) and toll.from <= price < toll.to
 }
 
 proof fn is_whole_group(
   offers: [Link],
   route: Route,
   prices: [Int],
-  charges: [Charge],
-  charge: Charge,
+  tolls: [Toll],
+  toll: Toll,
   member: Int,
   price: Int,
 ) {
-  require is_plan(offers, route, prices, charges), charges.has(charge)
+  require is_plan(offers, route, prices, tolls), tolls.has(toll)
   require 1 <= member <= route.stops.size,
-    pays_at(charge, position_of(member, route.positions), price)
+    pays_at(toll, position_of(member, route.positions), price)
   claim every other in 0..=route.stops.size {
     are_joined(up_to(offers, price), member, other)
-      == is_payer(charge, position_of(other, route.positions))
+      == falls_on(toll, position_of(other, route.positions))
   }
 
   built = up_to(offers, price)
   positions = route.positions
-  prove every link in built { link.price <= price and outlasts(link, positions, charges) } by {
-    leaving_is_dear(offers, route, prices, charges, link)
+  prove every link in built { link.price <= price and outlasts(link, positions, tolls) } by {
+    leaving_is_dear(offers, route, prices, tolls, link)
   }
 
   prove every other in 0..=route.stops.size {
-    are_joined(built, member, other) == is_payer(charge, position_of(other, positions))
+    are_joined(built, member, other) == falls_on(toll, position_of(other, positions))
   } by {
-    joining.not_across(
-      built,
-      place => is_payer(charge, position_of(place, positions)),
-      member,
-      other,
-    )
-    if is_payer(charge, position_of(other, positions)) {
-      first = route.stops[charge.start].place
-      joins_first_payer(offers, route, prices, charges, charge, positions[member], price)
-      joins_first_payer(offers, route, prices, charges, charge, positions[other], price)
+    joining.not_across(built, place => falls_on(toll, position_of(place, positions)), member, other)
+    if falls_on(toll, position_of(other, positions)) {
+      first = route.stops[toll.stop].place
+      joins_first_payer(offers, route, prices, tolls, toll, positions[member], price)
+      joins_first_payer(offers, route, prices, tolls, toll, positions[other], price)
       joining.both_ways(built, first, other)
       joining.through(built, member, first, other)
     }
@@ -106,26 +101,24 @@ proof fn joins_first_payer(
   offers: [Link],
   route: Route,
   prices: [Int],
-  charges: [Charge],
-  charge: Charge,
+  tolls: [Toll],
+  toll: Toll,
   position: Int,
   price: Int,
 ) {
-  require is_plan(offers, route, prices, charges),
-    charges.has(charge),
-    pays_at(charge, position, price)
+  require is_plan(offers, route, prices, tolls), tolls.has(toll), pays_at(toll, position, price)
   decreases position
 
-  spec first = route.stops[charge.start].place
+  spec first = route.stops[toll.stop].place
   claim are_joined(up_to(offers, price), route.stops[position].place, first)
 
   joining.to_itself(up_to(offers, price), first)
-  if position > charge.start {
+  if position > toll.stop {
     stop = route.stops[position]
 
-    // The stop's link is too cheap to leave the group, so its feeder is a payer too.
-    leaving_is_dear(offers, route, prices, charges, offers[stop.link])
-    joins_first_payer(offers, route, prices, charges, charge, stop.feeder, price)
+    // The stop's link is too cheap to leave the group, so its feeder is a stop too.
+    leaving_is_dear(offers, route, prices, tolls, offers[stop.link])
+    joins_first_payer(offers, route, prices, tolls, toll, stop.feeder, price)
     joining.from_either_end(up_to(offers, price), offers[stop.link], first)
   }
 }
@@ -134,22 +127,22 @@ proof fn uncharged_is_connected(
   offers: [Link],
   route: Route,
   prices: [Int],
-  charges: [Charge],
+  tolls: [Toll],
   position: Int,
   price: Int,
 ) {
-  require is_plan(offers, route, prices, charges), 0 <= position < route.stops.size, price >= 0
-  require every charge in charges { not pays_at(charge, position, price) }
+  require is_plan(offers, route, prices, tolls), 0 <= position < route.stops.size, price >= 0
+  require every toll in tolls { not pays_at(toll, position, price) }
   decreases position
   claim are_joined(up_to(offers, price), route.stops[position].place, source)
 
   stop = route.stops[position]
-  prove not is_charged(charges, position, price) and prices[position] <= price
+  prove not is_tolled(tolls, position, price) and prices[position] <= price
 
   // Any group that was charged with the feeder in it would have this member in it too.
-  leaving_is_dear(offers, route, prices, charges, offers[stop.link])
+  leaving_is_dear(offers, route, prices, tolls, offers[stop.link])
   if stop.feeder >= 0 {
-    uncharged_is_connected(offers, route, prices, charges, stop.feeder, price)
+    uncharged_is_connected(offers, route, prices, tolls, stop.feeder, price)
   }
 
   joining.from_either_end(up_to(offers, price), offers[stop.link], source)
@@ -161,11 +154,11 @@ pub spec fn is_lived_in_plan(
   offers: [Link],
   route: Route,
   prices: [Int],
-  by_stop: [Charge],
+  tolls: [Toll],
   members: [Member],
   roll: Roll,
 ) -> Bool {
-  is_plan(offers, route, prices, by_stop)
+  is_plan(offers, route, prices, tolls)
     and are_good(route.stops.size, members)
     and roll.lists(members)
     and roll.follows(members, route.positions)
@@ -177,44 +170,44 @@ proof fn pays_with_group(
   offers: [Link],
   route: Route,
   prices: [Int],
-  by_stop: [Charge],
+  tolls: [Toll],
   members: [Member],
   roll: Roll,
   member: Member,
   price: Int,
 ) {
-  require is_lived_in_plan(offers, route, prices, by_stop, members, roll),
+  require is_lived_in_plan(offers, route, prices, tolls, members, roll),
     members.has(member),
     price >= 0
 
   spec place = member.place
   spec home = position_of(place, route.positions)
   spec built = up_to(offers, price)
-  claim every charge in by_stop {
-    if pays_at(charge, home, price) {
-      moved = roll.moved(charge)
-      roll.has_payers(charge)
-        and is_moved(moved, charge, roll)
+  claim every toll in tolls {
+    if pays_at(toll, home, price) {
+      moved = roll.moved(toll)
+      roll.has_payers(toll)
+        and is_moved(moved, toll, roll)
         and not are_joined(built, place, source)
         and moved.end - moved.start == members.count(other => are_joined(built, place, other.place))
         and moved.weight == paying_weight(offers, members, place, price)
     }
   } by {
-    is_whole_group(offers, route, prices, by_stop, charge, place, price)
+    is_whole_group(offers, route, prices, tolls, toll, place, price)
     passing.counts_payers(
       roll,
       members,
       route.positions,
-      charge,
+      toll,
       other => are_joined(built, place, other),
     )
   }
 
-  claim if every charge in by_stop { not pays_at(charge, home, price) } {
+  claim if every toll in tolls { not pays_at(toll, home, price) } {
     are_joined(built, place, source)
   } by {
     if place != source {
-      uncharged_is_connected(offers, route, prices, by_stop, home, price)
+      uncharged_is_connected(offers, route, prices, tolls, home, price)
     }
   }
 }
@@ -223,15 +216,15 @@ pub proof fn all_follow_rule(
   offers: [Link],
   route: Route,
   prices: [Int],
-  by_stop: [Charge],
+  tolls: [Toll],
   members: [Member],
   ledger: Ledger,
   outward: [Link],
 ) {
   spec roll = ledger.roll
 
-  require is_lived_in_plan(offers, route, prices, by_stop, members, roll)
-  require is_taken(offers, route, outward), ledger.charges == roll.passed(by_stop)
+  require is_lived_in_plan(offers, route, prices, tolls, members, roll)
+  require is_taken(offers, route, outward), ledger.charges == roll.passed(tolls)
 
   claim every index, member in members {
     is_weighted_bill(offers, members, member.place, ledger.bill(index + 1, outward))
@@ -239,9 +232,9 @@ pub proof fn all_follow_rule(
   } by {
     home = position_of(member.place, route.positions)
     bill = ledger.bill(index + 1, outward)
-    passing.keeps_bill(roll, members, route.positions, by_stop, index + 1)
-    prove bill == lines_at(home, by_stop, outward, roll)
-    is_itemized(offers, route, prices, by_stop, members, roll, outward, member)
+    passing.keeps_bill(roll, members, route.positions, tolls, index + 1)
+    prove bill == lines_at(home, tolls, outward, roll)
+    is_itemized(offers, route, prices, tolls, members, roll, outward, member)
     billing.lines_add_up(ledger, outward, index + 1)
     bill_gives_rate(offers, members, member.place, bill, ledger.denominator())
   }
@@ -251,41 +244,39 @@ proof fn is_itemized(
   offers: [Link],
   route: Route,
   prices: [Int],
-  by_stop: [Charge],
+  tolls: [Toll],
   members: [Member],
   roll: Roll,
   links: [Link],
   member: Member,
 ) {
-  require is_lived_in_plan(offers, route, prices, by_stop, members, roll),
+  require is_lived_in_plan(offers, route, prices, tolls, members, roll),
     is_taken(offers, route, links)
   require members.has(member)
 
   spec place = member.place
   spec home = position_of(place, route.positions)
-  spec bill = lines_at(home, by_stop, links, roll)
+  spec bill = lines_at(home, tolls, links, roll)
   claim is_weighted_bill(offers, members, place, bill)
 
-  prove every charge in by_stop {
-    if is_payer(charge, home) {
-      line = weighted_line_of(roll.moved(charge), links)
+  prove every toll in tolls {
+    if falls_on(toll, home) {
+      line = weighted_line_of(roll.moved(toll), links)
       is_weighted_line(offers, members, place, line)
     }
   } by {
-    charge_is_line(offers, route, prices, by_stop, members, roll, links, member, charge)
+    charge_is_line(offers, route, prices, tolls, members, roll, links, member, toll)
   }
 
-  own = by_stop.filter(charge => is_payer(charge, home))
-  prove every index, charge in own {
-    bill[index].from == charge.from and bill[index].to == charge.to
-  }
+  own = tolls.filter(toll => falls_on(toll, home))
+  prove every index, toll in own { bill[index].from == toll.from and bill[index].to == toll.to }
 
   prove every index in 1..own.size { own[index - 1].to <= own[index].from }
   prove every price in all_prices() {
     are_joined(up_to(offers, price), place, source)
-      or any charge in own { charge.from <= price < charge.to }
+      or any toll in own { toll.from <= price < toll.to }
   } by {
-    pays_with_group(offers, route, prices, by_stop, members, roll, member, price)
+    pays_with_group(offers, route, prices, tolls, members, roll, member, price)
   }
 }
 
@@ -293,23 +284,23 @@ proof fn charge_is_line(
   offers: [Link],
   route: Route,
   prices: [Int],
-  by_stop: [Charge],
+  tolls: [Toll],
   members: [Member],
   roll: Roll,
   links: [Link],
   member: Member,
-  charge: Charge,
+  toll: Toll,
 ) {
-  require is_lived_in_plan(offers, route, prices, by_stop, members, roll),
+  require is_lived_in_plan(offers, route, prices, tolls, members, roll),
     is_taken(offers, route, links)
   require members.has(member),
-    by_stop.has(charge),
-    is_payer(charge, position_of(member.place, route.positions))
+    tolls.has(toll),
+    falls_on(toll, position_of(member.place, route.positions))
 
-  spec line = weighted_line_of(roll.moved(charge), links)
+  spec line = weighted_line_of(roll.moved(toll), links)
   claim is_weighted_line(offers, members, member.place, line)
 
-  prove every price in charge.from..charge.to {
+  prove every price in toll.from..toll.to {
     built = up_to(offers, price)
     not are_joined(built, member.place, source)
       and line.payer_count == members.count(other => are_joined(built, member.place, other.place))
@@ -317,8 +308,8 @@ proof fn charge_is_line(
       and are_joined(built, member.place, line.link.a)
         != are_joined(built, member.place, line.link.b)
   } by {
-    pays_with_group(offers, route, prices, by_stop, members, roll, member, price)
-    is_whole_group(offers, route, prices, by_stop, charge, member.place, price)
+    pays_with_group(offers, route, prices, tolls, members, roll, member, price)
+    is_whole_group(offers, route, prices, tolls, toll, member.place, price)
   }
 }
 

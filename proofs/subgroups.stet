@@ -7,8 +7,7 @@
 // being charged. The charges that one link enters share a member, so they're for different rises in
 // price, and together they come to no more than that link.
 import ../charges {
-  Charge, are_weighed, charged_for, cost_of, divide_by_weight, is_payer, owed, part_of, sum_between,
-  surplus,
+  Charge, are_weighed, cost_of, divide_by_weight, is_payer, owed, part_of, sum_between, surplus,
 }
 import ../groups { are_stacked }
 import ../households { Member, numbered }
@@ -16,6 +15,7 @@ import ../ledger { Ledger }
 import ../network { Link, can_be_built, connects_all, grows_from_source, price_of, reaches }
 import ../roll { Roll }
 import ../route { Route, position_of }
+import ../tolls { Toll, falls_on, toll_for, total_toll }
 import ../tree { are_downstream }
 import ./nesting
 import ./passing { fit }
@@ -23,142 +23,127 @@ import ./plan_rule { is_plan, outlasts }
 import ./total { is_same_by_number, sum_by_number }
 import ./weighing { last_adds_its_parts, owed_between, owed_by }
 
-// No network that's built from the offers costs less than the charges that it enters.
-pub spec fn is_dear_to_enter(charges: [Charge], positions: [Int], offers: [Link]) -> Bool {
+// No network that's built from the offers costs less than the tolls that it enters.
+pub spec fn is_dear_to_enter(tolls: [Toll], positions: [Int], offers: [Link]) -> Bool {
   every own: List<Link> {
-    if can_be_built(own, offers) { entered_cost(charges, positions, own) <= price_of(own) }
+    if can_be_built(own, offers) { entered_cost(tolls, positions, own) <= price_of(own) }
   }
 }
 
-pub proof fn none_enters_for_less(offers: [Link], route: Route, prices: [Int], charges: [Charge]) {
-  require is_plan(offers, route, prices, charges)
-  claim is_dear_to_enter(charges, route.positions, offers)
+pub proof fn none_enters_for_less(offers: [Link], route: Route, prices: [Int], tolls: [Toll]) {
+  require is_plan(offers, route, prices, tolls)
+  claim is_dear_to_enter(tolls, route.positions, offers)
 
   prove every own: List<Link> {
-    if can_be_built(own, offers) { entered_cost(charges, route.positions, own) <= price_of(own) }
+    if can_be_built(own, offers) { entered_cost(tolls, route.positions, own) <= price_of(own) }
   } by {
     // Its links are offers, so none undercuts a group that it enters.
-    prove every link in own { outlasts(link, route.positions, charges) }
-    entering_costs_enough(route.positions, charges, own)
+    prove every link in own { outlasts(link, route.positions, tolls) }
+    entering_costs_enough(route.positions, tolls, own)
   }
 }
 
-// In an existing tree, the only way into a branch is by the link that its charge is for.
-pub proof fn none_enters_tree_for_less(
-  given: [Link],
-  route: Route,
-  links: [Link],
-  charges: [Charge],
-) {
-  require route.follows(given), are_downstream(charges, links, route.positions)
+// In an existing tree, the only way into a branch is by the link that its toll is for.
+pub proof fn none_enters_tree_for_less(given: [Link], route: Route, links: [Link], tolls: [Toll]) {
+  require route.follows(given), are_downstream(tolls, links, route.positions)
   require every link in given { links.has(link) }
-  require every stop, link in links { charged_for(charges, stop) == link.price }
-  claim is_dear_to_enter(charges, route.positions, given)
+  require every stop, link in links { toll_for(tolls, stop) == link.price }
+  claim is_dear_to_enter(tolls, route.positions, given)
 
   prove every own: List<Link> {
-    if can_be_built(own, given) { entered_cost(charges, route.positions, own) <= price_of(own) }
+    if can_be_built(own, given) { entered_cost(tolls, route.positions, own) <= price_of(own) }
   } by {
-    entering_tree_costs_enough(route.positions, links, charges, own)
+    entering_tree_costs_enough(route.positions, links, tolls, own)
   }
 }
 
-proof fn entering_tree_costs_enough(
-  positions: [Int],
-  links: [Link],
-  charges: [Charge],
-  own: [Link],
-) {
-  require are_downstream(charges, links, positions), position_of(0, positions) < 0
-  require every stop, link in links { charged_for(charges, stop) == link.price }
+proof fn entering_tree_costs_enough(positions: [Int], links: [Link], tolls: [Toll], own: [Link]) {
+  require are_downstream(tolls, links, positions), position_of(0, positions) < 0
+  require every stop, link in links { toll_for(tolls, stop) == link.price }
   require can_be_built(own, links)
   decreases own.size
-  claim entered_cost(charges, positions, own) <= price_of(own)
+  claim entered_cost(tolls, positions, own) <= price_of(own)
 
   if own.last() is some(last) and links.find(last) is some(stop) {
     before = own[..own.size - 1]
-    entering_tree_costs_enough(positions, links, charges, before)
+    entering_tree_costs_enough(positions, links, tolls, before)
 
     // The last link enters no branch but its own.
-    prove every charge in charges {
-      cost_if_entered(charge, positions, own)
-        <= cost_if_entered(charge, positions, before)
-          + if charge.start == stop { charge.to - charge.from } else { 0 }
+    prove every toll in tolls {
+      cost_if_entered(toll, positions, own)
+        <= cost_if_entered(toll, positions, before)
+          + if toll.stop == stop { toll.to - toll.from } else { 0 }
     }
   }
 }
 
 // A network that connects everyone enters every group. This needs no shares, so it holds even if
 // the cost is refused.
-pub proof fn none_is_cheaper(offers: [Link], route: Route, prices: [Int], charges: [Charge]) {
-  require is_plan(offers, route, prices, charges)
+pub proof fn none_is_cheaper(offers: [Link], route: Route, prices: [Int], tolls: [Toll]) {
+  require is_plan(offers, route, prices, tolls)
   claim every own: List<Link> {
-    if connects_all(own, route.stops.size, offers) { cost_of(charges) <= price_of(own) }
+    if connects_all(own, route.stops.size, offers) { total_toll(tolls) <= price_of(own) }
   } by {
     // As for a subgroup, none of its links undercuts a group that it enters.
-    prove every link in own { outlasts(link, route.positions, charges) }
+    prove every link in own { outlasts(link, route.positions, tolls) }
 
-    entering_costs_enough(route.positions, charges, own)
-    prove every charge in charges { enters(own, charge, route.positions) } by {
-      prove reaches(own, route.stops[charge.start].place)
+    entering_costs_enough(route.positions, tolls, own)
+    prove every toll in tolls { enters(own, toll, route.positions) } by {
+      prove reaches(own, route.stops[toll.stop].place)
     }
   }
 }
 
-pub spec fn enters(own: [Link], charge: Charge, positions: [Int]) -> Bool {
+pub spec fn enters(own: [Link], toll: Toll, positions: [Int]) -> Bool {
   any link in own {
-    is_payer(charge, position_of(link.a, positions))
-      or is_payer(charge, position_of(link.b, positions))
+    falls_on(toll, position_of(link.a, positions)) or falls_on(toll, position_of(link.b, positions))
   }
 }
 
-pub spec fn cost_if_entered(charge: Charge, positions: [Int], own: [Link]) -> Int {
-  if enters(own, charge, positions) { charge.to - charge.from } else { 0 }
+pub spec fn cost_if_entered(toll: Toll, positions: [Int], own: [Link]) -> Int {
+  if enters(own, toll, positions) { toll.to - toll.from } else { 0 }
 }
 
-pub spec fn entered_cost(charges: [Charge], positions: [Int], own: [Link]) -> Int {
-  charges.sum(charge => cost_if_entered(charge, positions, own))
+pub spec fn entered_cost(tolls: [Toll], positions: [Int], own: [Link]) -> Int {
+  tolls.sum(toll => cost_if_entered(toll, positions, own))
 }
 
-spec fn cost_if_between(charge: Charge, inside: Int, outside: Int) -> Int {
-  if is_payer(charge, inside) and not is_payer(charge, outside) {
-    charge.to - charge.from
-  } else {
-    0
+spec fn cost_if_between(toll: Toll, inside: Int, outside: Int) -> Int {
+  if falls_on(toll, inside) and not falls_on(toll, outside) { toll.to - toll.from } else { 0 }
+}
+
+// One member's tolls are for different rises, so those below a price add up to no more than it.
+proof fn stack_fits(tolls: [Toll], inside: Int, outside: Int, price: Int) {
+  require are_stacked(tolls), price >= 0
+  require every toll in tolls {
+    if falls_on(toll, inside) and not falls_on(toll, outside) { toll.to <= price }
+  }
+
+  decreases tolls.size
+  claim tolls.sum(toll => cost_if_between(toll, inside, outside)) <= price
+
+  if tolls.last() is some(last) {
+    below = if falls_on(last, inside) and not falls_on(last, outside) { last.from } else { price }
+    stack_fits(tolls[..tolls.size - 1], inside, outside, below)
   }
 }
 
-// One member's charges are for different rises, so those below a price add up to no more than it.
-proof fn stack_fits(charges: [Charge], inside: Int, outside: Int, price: Int) {
-  require are_stacked(charges), price >= 0
-  require every charge in charges {
-    if is_payer(charge, inside) and not is_payer(charge, outside) { charge.to <= price }
-  }
-
-  decreases charges.size
-  claim charges.sum(charge => cost_if_between(charge, inside, outside)) <= price
-
-  if charges.last() is some(last) {
-    below = if is_payer(last, inside) and not is_payer(last, outside) { last.from } else { price }
-    stack_fits(charges[..charges.size - 1], inside, outside, below)
-  }
-}
-
-proof fn entering_costs_enough(positions: [Int], charges: [Charge], own: [Link]) {
-  require are_stacked(charges), position_of(0, positions) < 0, grows_from_source(own)
-  require every link in own { link.price >= 0 and outlasts(link, positions, charges) }
+proof fn entering_costs_enough(positions: [Int], tolls: [Toll], own: [Link]) {
+  require are_stacked(tolls), position_of(0, positions) < 0, grows_from_source(own)
+  require every link in own { link.price >= 0 and outlasts(link, positions, tolls) }
   decreases own.size
-  claim entered_cost(charges, positions, own) <= price_of(own)
+  claim entered_cost(tolls, positions, own) <= price_of(own)
 
   if own.last() is some(last) {
     before = own[..own.size - 1]
-    entering_costs_enough(positions, charges, before)
+    entering_costs_enough(positions, tolls, before)
     near = if reaches(before, last.a) { last.a } else { last.b }
     outside = position_of(near, positions)
     inside = position_of(last.a + last.b - near, positions)
-    stack_fits(charges, inside, outside, last.price)
-    prove every charge in charges {
-      cost_if_entered(charge, positions, own)
-        <= cost_if_entered(charge, positions, before) + cost_if_between(charge, inside, outside)
+    stack_fits(tolls, inside, outside, last.price)
+    prove every toll in tolls {
+      cost_if_entered(toll, positions, own)
+        <= cost_if_entered(toll, positions, before) + cost_if_between(toll, inside, outside)
     }
   }
 }
@@ -217,13 +202,13 @@ pub proof fn none_pays_more(
   route: Route,
   members: [Member],
   roll: Roll,
-  by_stop: [Charge],
+  tolls: [Toll],
   denominator: Int,
 ) {
-  spec charges = roll.passed(by_stop)
+  spec charges = roll.passed(tolls)
 
-  require roll.lists(members), roll.follows(members, route.positions), fit(roll, by_stop)
-  require position_of(0, route.positions) < 0, is_dear_to_enter(by_stop, route.positions, offers)
+  require roll.lists(members), roll.follows(members, route.positions), fit(roll, tolls)
+  require position_of(0, route.positions) < 0, is_dear_to_enter(tolls, route.positions, offers)
   require are_weighed(charges, roll.weights), divide_by_weight(charges, denominator)
 
   claim every own: List<Link> {
@@ -232,7 +217,7 @@ pub proof fn none_pays_more(
         and shared_cost(members, roll, charges, own) <= price_of(own)
     }
   } by {
-    shares_only_entered(route.positions, members, roll, by_stop, own)
+    shares_only_entered(route.positions, members, roll, tolls, own)
     pays_only_shared(members, roll, charges, denominator, own)
   }
 }
@@ -241,19 +226,19 @@ proof fn shares_only_entered(
   stops: [Int],
   members: [Member],
   roll: Roll,
-  by_stop: [Charge],
+  tolls: [Toll],
   own: [Link],
 ) {
   require roll.lists(members),
     roll.follows(members, stops),
-    fit(roll, by_stop),
+    fit(roll, tolls),
     position_of(0, stops) < 0
-  claim shared_cost(members, roll, roll.passed(by_stop), own) <= entered_cost(by_stop, stops, own)
+  claim shared_cost(members, roll, roll.passed(tolls), own) <= entered_cost(tolls, stops, own)
 
-  passing.all_are_moved(roll, by_stop)
-  prove every charge in by_stop {
-    if roll.has_payers(charge) {
-      cost_if_shared(roll.moved(charge), members, roll, own) <= cost_if_entered(charge, stops, own)
+  passing.all_are_moved(roll, tolls)
+  prove every toll in tolls {
+    if roll.has_payers(toll) {
+      cost_if_shared(roll.moved(toll), members, roll, own) <= cost_if_entered(toll, stops, own)
     }
   }
 }

@@ -4,23 +4,57 @@ import ../bills {
   WeightedLine, is_tree_bill, is_weighted_tree_bill, rate_toward, starts_with_fewest, toward,
   user_count, without_weights,
 }
-import ../charges { Charge, are_of_stops, are_widening }
+import ../charges { Charge, cost_of, owed }
 import ../households { numbered, one_at_each_place }
 import ../ledger { Ledger }
 import ../network { Link, are_joined, is_downstream }
 import ../roll { Roll }
 import ../rule { is_bill, is_rate, is_share, is_weighted_bill, payer_count, paying_weight, up_to }
+import ../tolls { Toll, are_widening, falls_on, total_toll }
 import ./billing { charged_on }
 import ./joining
 import ./passing { fit }
 import ./weighing
 
-pub proof fn passes_each_on(roll: Roll, by_stop: [Charge]) {
-  require fit(roll, by_stop), roll.is_unweighted(), are_of_stops(by_stop)
-  claim roll.passed(by_stop) == by_stop
+// The member of each stop has that position, so each charge has its toll's numbers.
+pub spec fn mirror(charges: [Charge], tolls: [Toll]) -> Bool {
+  charges.size == tolls.size and every index, charge in charges {
+    toll = tolls[index]
+    charge.start == toll.stop
+      and charge.end == toll.end_stop
+      and charge.stop == toll.stop
+      and charge.from == toll.from
+      and charge.to == toll.to
+      and charge.weight == toll.end_stop - toll.stop
+  }
+}
 
-  passing.all_are_moved(roll, by_stop)
-  prove by_stop.filter(charge => roll.has_payers(charge)) == by_stop
+pub proof fn charges_mirror_tolls(roll: Roll, tolls: [Toll]) {
+  require fit(roll, tolls), roll.is_unweighted()
+  claim mirror(roll.passed(tolls), tolls) and cost_of(roll.passed(tolls)) == total_toll(tolls)
+
+  passing.all_are_moved(roll, tolls)
+  passing.keeps_cost(roll, tolls)
+  prove tolls.filter(toll => roll.has_payers(toll)) == tolls
+}
+
+// What the member at a stop pays, as a numerator, if each toll is divided equally among its stops.
+pub spec fn equal_share(tolls: [Toll], stop: Int, denominator: Int) -> Int {
+  tolls.sum(toll => if falls_on(toll, stop) {
+    (toll.to - toll.from) * (denominator / (toll.end_stop - toll.stop))
+  } else {
+    0
+  })
+}
+
+pub proof fn owes_equal_share(charges: [Charge], tolls: [Toll], stop: Int, denominator: Int) {
+  require mirror(charges, tolls)
+  decreases tolls.size
+  claim owed(charges, stop, denominator) == equal_share(tolls, stop, denominator)
+
+  if tolls.size > 0 {
+    owes_equal_share(charges[..tolls.size - 1], tolls[..tolls.size - 1], stop, denominator)
+  }
 }
 
 pub spec fn is_unweighted(ledger: Ledger, count: Size) -> Bool {
@@ -64,8 +98,8 @@ pub proof fn bills_pay_for_links(ledger: Ledger, count: Size, links: [Link]) {
 }
 
 // With a list of members, two items on a bill can have the same payers.
-pub proof fn bills_start_with_fewest(ledger: Ledger, links: [Link]) {
-  require are_widening(ledger.charges)
+pub proof fn bills_start_with_fewest(ledger: Ledger, tolls: [Toll], links: [Link]) {
+  require mirror(ledger.charges, tolls), are_widening(tolls)
   claim every member in 1..=links.size {
     starts_with_fewest(without_weights(ledger.bill(member, links)))
   }
