@@ -30,8 +30,8 @@ import ./proofs/subgroups
 import ./proofs/tree_rule
 import ./proofs/unweighted
 import ./proofs/weighing
-import ./roll { Roll }
-import ./route { Route }
+import ./roll { Roll, position_of }
+import ./route { Route, stop_of }
 import ./rule
 import ./tolls { Toll, are_widening, head_for_source, toll_for, total_toll }
 import ./tree
@@ -164,7 +164,7 @@ pub fn plan(member_count: Size, offers: [Link]) -> Split fails Problem {
   tolls = groups.toll_groups(prices)
 
   // The walk connects everyone at the least cost, and each group is a branch of its tree.
-  proof joining.along_walk(offers, offers, found.stops, found.positions, found.strategy)
+  proof joining.along_walk(offers, offers, found.stops, found.stop_at, found.strategy)
   proof subgroups.none_is_cheaper(offers, found, prices, tolls)
   proof plan_rule.groups_are_branches(offers, found, prices, tolls)
   spec walked = found
@@ -254,7 +254,7 @@ pub fn split_tree(member_count: Size, links: [Link]) -> Split fails Problem {
 
   network.check_links(member_count, links)
   found = route.walk(member_count, links, :depth_first)
-  proof joining.along_walk(links, links, found.stops, found.positions, found.strategy)
+  proof joining.along_walk(links, links, found.stops, found.stop_at, found.strategy)
   proof joining.around_spare_links(links, found)
 
   // Each member was reached by a link of its own, so there are at least as many links as members.
@@ -267,6 +267,12 @@ pub fn split_tree(member_count: Size, links: [Link]) -> Split fails Problem {
   spec walked = found
   spec levied = tolls
   split = settle(links, found, outward, tolls)
+
+  // Each member's position is its place's stop, so a charge's payers are its toll's places.
+  prove every link in split.links {
+    position_of(link.a, split.ledger.roll.positions) == stop_of(link.a, walked.stop_at)
+      and position_of(link.b, split.ledger.roll.positions) == stop_of(link.b, walked.stop_at)
+  }
 
   prove every link in links { split.links.has(link) }
   proof tree_rule.all_pay_for_their_way(
@@ -295,12 +301,10 @@ fn settle(given: [Link], take found: Route, take links: List<Link>, take tolls: 
   }
 
   claim if succeeds {
-    result.links == links and result.ledger.roll.positions == found.positions
+    result.links == links and result.ledger.roll.positions == found.stop_at
   }
 
-  claim if succeeds {
-    result.ledger.roll.follows(result.members(), found.positions)
-  }
+  claim if succeeds { result.ledger.roll.follows(result.members(), found.stop_at) }
 
   claim if succeeds { result.ledger.charges == result.ledger.roll.passed(tolls) }
   claim if succeeds { unweighted.mirror(result.ledger.charges, tolls) }
@@ -354,7 +358,7 @@ pub fn Split.items(self, member: Int) -> List<Item> {
   })
 }
 
-// Returns a whole amount for each place to pay, so item 0, which is the source's, is 0. They add up
+// Returns a whole amount for each member, indexed by number, so item 0 is nobody's. They add up
 // to the cost, and each is the exact share rounded down or up. The largest fractions are rounded
 // up, and among equal ones the lowest-numbered member's, except that a group always covers the
 // items that only its members share. So after `plan`, still no subgroup would pay less alone, but

@@ -1,9 +1,9 @@
-// Joins groups from the cheapest link upward, and charges each while it's cut off from the source.
+// Joins groups from the cheapest link upward, and tolls each while it's cut off from the source.
 //
 // Picture a price that rises from 0, and at which all links up to that price are built. A group is
-// some members whom those links join to each other. A cheapest-first walk that enters a group
-// visits all of it before it leaves, so every group is a run of stops, and ends where the walk next
-// took a dearer link. So a group needs no list of its members, and only the stops' prices matter.
+// some places that those links join to each other. A cheapest-first walk that enters a group visits
+// all of it before it leaves, so every group is a run of stops, and ends where the walk next took a
+// dearer link. So a group needs no list of its places, and only the stops' prices matter.
 import ./tolls { Toll, are_widening, head_for_source, toll_for, total_toll }
 
 // Returns a toll for each group, which runs from the price at which it formed to the price at
@@ -85,7 +85,7 @@ pub spec fn is_group(toll: Toll, prices: [Int]) -> Bool {
     and (toll.to == prices[toll.stop] or toll.to == prices.get(toll.end_stop))
 }
 
-// No member pays twice for the same rise in price.
+// No stop is tolled twice for the same rise in price.
 pub spec fn are_stacked(tolls: [Toll]) -> Bool {
   every index, later in tolls {
     every before in 0..index {
@@ -96,7 +96,7 @@ pub spec fn are_stacked(tolls: [Toll]) -> Bool {
   }
 }
 
-// From the stop `first` on, each unit of each link's price is charged to some group.
+// From the stop `first` on, each unit of each link's price falls on some group.
 pub spec fn leave_no_gap(tolls: [Toll], prices: [Int], first: Int) -> Bool {
   every stop, whole in prices {
     stop < first or every price in 0..whole { is_tolled(tolls, stop, price) }

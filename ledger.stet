@@ -7,7 +7,7 @@ import ./fraction { Fraction }
 import ./network { Link }
 import ./proofs/total
 import ./proofs/weighing
-import ./roll { Roll }
+import ./roll { Roll, position_of }
 import ./rounding
 import ./shares { Shares }
 
@@ -82,18 +82,18 @@ pub spec fn Ledger.numerator(self, member: Int) -> Int { @roll.weight_of(member)
 
 // The same for each unit of the member's weight.
 pub spec fn Ledger.rate(self, member: Int) -> Int {
-  owed(@charges, @roll.position_of(member), @denominator())
+  owed(@charges, position_of(member, @roll.positions), @denominator())
 }
 
 pub spec fn Ledger.denominator(self) -> Int { @shares.denominator.value() }
 
 // `outward` has the link that reaches each stop.
 pub spec fn Ledger.bill(self, member: Int, outward: [Link]) -> [WeightedLine] {
-  bills.weighted_bill_of(@charges, outward, @roll.position_of(member))
+  bills.weighted_bill_of(@charges, outward, position_of(member, @roll.positions))
 }
 
 pub spec fn Ledger.is_payer(self, member: Int, charge: Charge) -> Bool {
-  is_payer(charge, @roll.position_of(member))
+  is_payer(charge, position_of(member, @roll.positions))
 }
 
 // From here on, `amounts` is indexed by member number.

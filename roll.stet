@@ -1,8 +1,8 @@
-// Lines members up in the order that a route reaches their places. Those who live at a run of stops
-// are then a run of positions, as they are when each stop is one member.
+// Lines members up in the order that a route reaches their places. A member's index in that line is
+// its position, so those who live at a run of stops are a run of positions.
 import ./charges { Charge, sum_between }
 import ./households { Member, are_good, numbered, one_at_each_place }
-import ./route { Route, are_all_numbered, are_inverse, position_of, source_position }
+import ./route { Route, are_all_numbered, stop_of }
 import ./tolls { Toll }
 
 pub data Roll {
@@ -19,12 +19,14 @@ pub data Roll {
   weights_before: List<Int>,
 }
 
-pub fn line_up(members: [Member], route: Route) -> Roll {
-  proved require route.positions.size == route.stops.size + 1
-    and are_good(route.stops.size, members)
-  claim result.lists(members) and result.follows(members, route.positions)
+// Members are numbered from 1, so the number 0 has this in place of a position.
+const no_position = -1
 
-  homes = members.map(member => route.positions[member.place])
+pub fn line_up(members: [Member], route: Route) -> Roll {
+  proved require route.stop_at.size == route.stops.size + 1 and are_good(route.stops.size, members)
+  claim result.lists(members) and result.follows(members, route.stop_at)
+
+  homes = members.map(member => route.stop_at[member.place])
   var numbers = List.filled_by(members.size, index => index + 1)
   numbers.sort_by_int(number => homes[number - 1])
   weights = numbers.map(number => members[number - 1].weight)
@@ -40,16 +42,16 @@ pub fn line_up(members: [Member], route: Route) -> Roll {
 // The roll with one member of weight 1 at each stop, who has that place's number. They're in line
 // already, so this is quicker than `line_up`.
 pub fn one_at_each_stop(take route: Route) -> Roll {
-  proved require are_all_numbered(route.stops, route.positions)
+  proved require are_all_numbered(route.stops, route.stop_at)
 
   spec members = one_at_each_place((old route).stops.size)
-  claim result.lists(members) and result.follows(members, (old route).positions)
-  claim result.is_unweighted() and result.positions == (old route).positions
+  claim result.lists(members) and result.follows(members, (old route).stop_at)
+  claim result.is_unweighted() and result.positions == (old route).stop_at
 
   count = route.stops.size
   Roll {
     numbers: route.stops.map(stop => Int(stop.place)),
-    positions: route.positions,
+    positions: route.stop_at,
     starts: List.filled_by(count + 1, stop => stop),
     weights: List.filled(count, 1),
     weights_before: List.filled_by(count + 1, position => Int(position)),
@@ -60,7 +62,7 @@ fn positions_of(numbers: [Int]) -> List<Int> {
   proved require is_permutation(numbers, range_list(1, numbers.size + 1))
   claim are_inverse(numbers, result)
 
-  var positions = List<Int>.filled(numbers.size + 1, source_position)
+  var positions = List<Int>.filled(numbers.size + 1, no_position)
   for position, number in numbers {
     invariant every done in 0..position { positions[numbers[done]] == done }
 
@@ -118,6 +120,22 @@ pub fn Roll.pass_on(self, take tolls: List<Toll>) -> List<Charge> {
 
 // The claims are written in these terms.
 
+// `numbers` has the member at each position, and `positions` the position of each member.
+pub spec fn are_inverse(numbers: [Int], positions: [Int]) -> Bool {
+  positions.size == numbers.size + 1
+    and positions[0] == no_position
+    and (every position, member in numbers {
+      1 <= member <= numbers.size and positions[member] == position
+    })
+    and every member in 1..=numbers.size {
+      0 <= positions[member] < numbers.size and numbers[positions[member]] == member
+    }
+}
+
+pub spec fn position_of(member: Int, positions: [Int]) -> Int {
+  positions.get(member) else no_position
+}
+
 pub spec fn Roll.is_sound(self) -> Bool {
   are_inverse(@numbers, @positions)
     and @weights.size == @numbers.size
@@ -136,9 +154,9 @@ pub spec fn Roll.is_unweighted(self) -> Bool {
     and every weight in @weights { weight == 1 }
 }
 
-pub spec fn Roll.position_of(self, member: Int) -> Int { position_of(member, @positions) }
-
-pub spec fn Roll.weight_of(self, member: Int) -> Int { @weights.get(@position_of(member)) else 0 }
+pub spec fn Roll.weight_of(self, member: Int) -> Int {
+  @weights.get(position_of(member, @positions)) else 0
+}
 
 pub spec fn Roll.lists(self, members: [Member]) -> Bool {
   @is_sound() and @numbers.size == members.size and every position, number in @numbers {
@@ -147,11 +165,11 @@ pub spec fn Roll.lists(self, members: [Member]) -> Bool {
 }
 
 // Members come before a stop's start just if their places come before the stop.
-pub spec fn Roll.follows(self, members: [Member], stop_of_place: [Int]) -> Bool {
-  @starts.size == stop_of_place.size and every stop, start in @starts {
+pub spec fn Roll.follows(self, members: [Member], stop_at: [Int]) -> Bool {
+  @starts.size == stop_at.size and every stop, start in @starts {
     every number in 1..=members.size {
       (position_of(number, @positions) < start)
-        == (position_of(numbered(members, number).place, stop_of_place) < stop)
+        == (stop_of(numbered(members, number).place, stop_at) < stop)
     }
   }
 }

@@ -8,9 +8,9 @@ pub type Strategy =
   | cheapest_first
   | depth_first
 
-// The link with the lowest rank is taken next. `feeder` is the position of the end that's reached.
+// The link with the lowest rank is taken next. `feeder` is the stop at the end that's reached.
 fn Strategy.rank(self, link: Link, feeder: Int) -> Int {
-  require feeder >= source_position
+  require feeder >= source_stop
 
   match self {
     :cheapest_first => link.price
@@ -18,14 +18,15 @@ fn Strategy.rank(self, link: Link, feeder: Int) -> Int {
   }
 }
 
-// A place, the index of the link that reaches it, and the position of that link's other end.
+// A place, the index of the link that reaches it, and the stop at that link's other end.
 pub data Stop { place: Size, link: Size, feeder: Int, rank: Int }
 
-// The places in the order that they were reached, and each place's position in that order.
-pub data Route { strategy: Strategy, stops: List<Stop>, positions: List<Int> }
+// The places in the order that they were reached. A stop is known by its index in that order, and
+// `stop_at` has each place's.
+pub data Route { strategy: Strategy, stops: List<Stop>, stop_at: List<Int> }
 
 // The source comes before every stop.
-pub const source_position = -1
+pub const source_stop = -1
 
 pub fn walk(place_count: Size, links: [Link], strategy: Strategy) -> Route fails Problem {
   proved require are_valid(place_count, links)
@@ -41,43 +42,43 @@ pub fn walk(place_count: Size, links: [Link], strategy: Strategy) -> Route fails
 
   // A place that hasn't been reached comes after every stop.
   unreached = place_count
-  var positions = List<Int>.filled(place_count + 1, unreached)
+  var stop_at = List<Int>.filled(place_count + 1, unreached)
   var stops = List<Stop>(), frontier = Heap<Stop>()
-  positions[source] = source_position
-  offer_links(edit frontier, links, links_at[source], source, positions, strategy)
+  stop_at[source] = source_stop
+  offer_links(edit frontier, links, links_at[source], source, stop_at, strategy)
 
   while stops.size < place_count {
     decreases (place_count - stops.size, frontier.size)
-    invariant positions.size == place_count + 1 and stops.size <= place_count
-    invariant positions.count(position => position == unreached) == place_count - stops.size
-    invariant are_numbered(stops, positions)
-    invariant every stop in stops { is_offered(stop, links, positions, strategy) }
+    invariant stop_at.size == place_count + 1 and stops.size <= place_count
+    invariant stop_at.count(at => at == unreached) == place_count - stops.size
+    invariant are_numbered(stops, stop_at)
+    invariant every stop in stops { is_offered(stop, links, stop_at, strategy) }
     invariant every index, stop in stops { stop.feeder < index }
     invariant is_heap(frontier.items(), comes_first)
     invariant every stop in frontier.items() {
-      is_offered(stop, links, positions, strategy) and stop.feeder < stops.size
+      is_offered(stop, links, stop_at, strategy) and stop.feeder < stops.size
     }
 
     invariant every index, link in links {
-      if near_end(link, positions) < stops.size <= far_end(link, positions) {
+      if near_end(link, stop_at) < stops.size <= far_end(link, stop_at) {
         any stop in frontier.items() { stop.link == index }
       }
     }
 
-    invariant are_greedy(stops, links, positions, strategy)
+    invariant are_greedy(stops, links, stop_at, strategy)
 
     stop = frontier.pop(comes_first) else {
-      proof joining.just_those_reached(links, stops, positions, strategy)
-      fail :cut_off(places_at(positions, unreached))
+      proof joining.just_those_reached(links, stops, stop_at, strategy)
+      fail :cut_off(places_at(stop_at, unreached))
     }
 
-    if positions[stop.place] != unreached { continue }
-    positions[stop.place] = stops.size
+    if stop_at[stop.place] != unreached { continue }
+    stop_at[stop.place] = stops.size
     stops.push(stop)
-    offer_links(edit frontier, links, links_at[stop.place], stop.place, positions, strategy)
+    offer_links(edit frontier, links, links_at[stop.place], stop.place, stop_at, strategy)
   }
 
-  Route { strategy, stops, positions }
+  Route { strategy, stops, stop_at }
 }
 
 // The links that the walk took, in order.
@@ -116,46 +117,46 @@ fn offer_links(
   links: [Link],
   indexes: [Size],
   place: Size,
-  positions: [Int],
+  stop_at: [Int],
   strategy: Strategy,
 ) {
-  proved require are_valid(positions.size - 1, links) and all_touch(links, indexes, place)
-  proved require place < positions.size and positions[place] >= source_position
+  proved require are_valid(stop_at.size - 1, links) and all_touch(links, indexes, place)
+  proved require place < stop_at.size and stop_at[place] >= source_stop
   proved require is_heap(frontier.items(), comes_first)
   claim is_heap(frontier.items(), comes_first)
   claim every stop in (old frontier).items() { frontier.items().has(stop) }
   claim every stop in frontier.items() {
     (old frontier).items().has(stop)
-      or (is_offered(stop, links, positions, strategy) and stop.feeder == positions[place])
+      or (is_offered(stop, links, stop_at, strategy) and stop.feeder == stop_at[place])
   }
 
   claim every index in indexes {
-    if far_end(links[index], positions) > positions[place] {
+    if far_end(links[index], stop_at) > stop_at[place] {
       any stop in frontier.items() { stop.link == index }
     }
   }
 
-  feeder = positions[place]
+  feeder = stop_at[place]
   for index in indexes {
     link = links[index]
     neighbor = if link.a == place { link.b } else { link.a }
-    if positions[neighbor] > feeder {
+    if stop_at[neighbor] > feeder {
       stop = Stop { place: neighbor, link: index, feeder, rank: strategy.rank(link, feeder) }
       frontier.push(stop, comes_first)
     }
   }
 }
 
-fn places_at(positions: [Int], wanted: Int) -> List<Int> {
-  claim every place in result { 0 <= place < positions.size and positions[place] == wanted }
+fn places_at(stop_at: [Int], wanted: Int) -> List<Int> {
+  claim every place in result { 0 <= place < stop_at.size and stop_at[place] == wanted }
   claim every index in 1..result.size { result[index - 1] < result[index] }
-  claim every place, position in positions {
-    if position == wanted { result.has(place) }
+  claim every place, at in stop_at {
+    if at == wanted { result.has(place) }
   }
 
   var places = List<Int>()
-  for place, position in positions {
-    if position == wanted { places.push(place) }
+  for place, at in stop_at {
+    if at == wanted { places.push(place) }
   }
 
   places
@@ -165,61 +166,47 @@ fn places_at(positions: [Int], wanted: Int) -> List<Int> {
 
 // The route reaches every place once, each from an earlier place, and by the lowest-ranked link.
 pub spec fn Route.follows(self, links: [Link]) -> Bool {
-  @positions.size == @stops.size + 1
+  @stop_at.size == @stops.size + 1
     and are_valid(@stops.size, links)
-    and are_numbered(@stops, @positions)
-    and (every position in @positions { position < @stops.size })
-    and (every stop in @stops { is_offered(stop, links, @positions, @strategy) })
+    and are_numbered(@stops, @stop_at)
+    and (every at in @stop_at { at < @stops.size })
+    and (every stop in @stops { is_offered(stop, links, @stop_at, @strategy) })
     and (every index, stop in @stops { stop.feeder < index })
-    and are_greedy(@stops, links, @positions, @strategy)
+    and are_greedy(@stops, links, @stop_at, @strategy)
 }
 
-// `positions` and `stops` are each other's inverse, apart from places that haven't been reached.
-pub spec fn are_numbered(stops: [Stop], positions: [Int]) -> Bool {
-  positions.size > stops.size
-    and positions[source] == source_position
-    and (every index, stop in stops {
-      stop.place < positions.size and positions[stop.place] == index
-    })
-    and every place in 1..positions.size {
-      positions[place] == positions.size - 1
-        or (0 <= positions[place] < stops.size and stops[positions[place]].place == place)
+// `stop_at` and `stops` are each other's inverse, apart from places that haven't been reached.
+pub spec fn are_numbered(stops: [Stop], stop_at: [Int]) -> Bool {
+  stop_at.size > stops.size
+    and stop_at[source] == source_stop
+    and (every index, stop in stops { stop.place < stop_at.size and stop_at[stop.place] == index })
+    and every place in 1..stop_at.size {
+      stop_at[place] == stop_at.size - 1
+        or (0 <= stop_at[place] < stops.size and stops[stop_at[place]].place == place)
     }
 }
 
-pub spec fn are_all_numbered(stops: [Stop], positions: [Int]) -> Bool {
-  positions.size == stops.size + 1
-    and are_numbered(stops, positions)
-    and every position in positions { position < stops.size }
-}
-
-// `members` has the member at each position, and `positions` the position of each member.
-pub spec fn are_inverse(members: [Int], positions: [Int]) -> Bool {
-  positions.size == members.size + 1
-    and positions[source] == source_position
-    and (every position, member in members {
-      1 <= member <= members.size and positions[member] == position
-    })
-    and every member in 1..=members.size {
-      0 <= positions[member] < members.size and members[positions[member]] == member
-    }
+pub spec fn are_all_numbered(stops: [Stop], stop_at: [Int]) -> Bool {
+  stop_at.size == stops.size + 1
+    and are_numbered(stops, stop_at)
+    and every at in stop_at { at < stops.size }
 }
 
 // The stop's fields agree with its link.
-pub spec fn is_offered(stop: Stop, links: [Link], positions: [Int], strategy: Strategy) -> Bool {
+pub spec fn is_offered(stop: Stop, links: [Link], stop_at: [Int], strategy: Strategy) -> Bool {
   link = links.get(stop.link) else return false
   feeder_place = if link.a == stop.place { link.b } else { link.a }
   (link.a == stop.place or link.b == stop.place)
-    and positions.get(feeder_place) == stop.feeder
+    and stop_at.get(feeder_place) == stop.feeder
     and stop.rank == rank_of(strategy, link, stop.feeder)
 }
 
 // No stop ranks above a link that could have been taken in its place.
-pub spec fn are_greedy(stops: [Stop], links: [Link], positions: [Int], strategy: Strategy) -> Bool {
+pub spec fn are_greedy(stops: [Stop], links: [Link], stop_at: [Int], strategy: Strategy) -> Bool {
   every link in links {
     every index, stop in stops {
-      if near_end(link, positions) < index <= far_end(link, positions) {
-        stop.rank <= rank_of(strategy, link, near_end(link, positions))
+      if near_end(link, stop_at) < index <= far_end(link, stop_at) {
+        stop.rank <= rank_of(strategy, link, near_end(link, stop_at))
       }
     }
   }
@@ -229,16 +216,14 @@ pub spec fn rank_of(strategy: Strategy, link: Link, feeder: Int) -> Int {
   if strategy is :cheapest_first { link.price } else { -feeder }
 }
 
-pub spec fn position_of(place: Int, positions: [Int]) -> Int {
-  positions.get(place) else source_position
+pub spec fn stop_of(place: Int, stop_at: [Int]) -> Int { stop_at.get(place) else source_stop }
+
+pub spec fn near_end(link: Link, stop_at: [Int]) -> Int {
+  min(stop_of(link.a, stop_at), stop_of(link.b, stop_at))
 }
 
-pub spec fn near_end(link: Link, positions: [Int]) -> Int {
-  min(position_of(link.a, positions), position_of(link.b, positions))
-}
-
-pub spec fn far_end(link: Link, positions: [Int]) -> Int {
-  max(position_of(link.a, positions), position_of(link.b, positions))
+pub spec fn far_end(link: Link, stop_at: [Int]) -> Int {
+  max(stop_of(link.a, stop_at), stop_of(link.b, stop_at))
 }
 
 spec fn all_touch(links: [Link], indexes: [Size], place: Int) -> Bool {

@@ -1,10 +1,10 @@
-// Charges each link of an existing tree to the members downstream of it.
+// Puts the price of each link of an existing tree, as a toll, on the stops downstream of it.
 //
-// A depth-first walk visits everyone who's downstream of a link before it goes anywhere else, so
-// they're a run of stops.
+// A depth-first walk visits all that's downstream of a link before it goes anywhere else, so
+// that's a run of stops.
 import ./charges { Charge }
 import ./network { Link, price_of }
-import ./route { Route, Stop, position_of }
+import ./route { Route, Stop, stop_of }
 import ./tolls { Toll, are_widening, falls_on, toll_for, total_toll }
 
 // Returns a toll for each of `links`, which are the stops' links, in the same order. A link's
@@ -105,10 +105,10 @@ pub fn idle_links(links: [Link], stops: [Stop], charges: [Charge]) -> List<Link>
 
 // There's one toll for each link, for its whole price. No other link joins its stops to anywhere
 // else, and the source never pays, so in a connected network they're just those downstream of it.
-pub spec fn are_downstream(tolls: [Toll], links: [Link], positions: [Int]) -> Bool {
+pub spec fn are_downstream(tolls: [Toll], links: [Link], stop_at: [Int]) -> Bool {
   tolls.size == links.size and every index, toll in tolls {
     is_whole_link(toll, links, index)
-      and every stop, link in links { leaves(link, toll, positions) == (stop == toll.stop) }
+      and every stop, link in links { leaves(link, toll, stop_at) == (stop == toll.stop) }
   }
 }
 
@@ -126,8 +126,8 @@ spec fn is_whole_link(toll: Toll, links: [Link], index: Int) -> Bool {
   toll.stop == links.size - 1 - index and toll.from == 0 and toll.to == links.get(toll.stop)?.price
 }
 
-spec fn leaves(link: Link, toll: Toll, positions: [Int]) -> Bool {
-  falls_on(toll, position_of(link.a, positions)) != falls_on(toll, position_of(link.b, positions))
+spec fn leaves(link: Link, toll: Toll, stop_at: [Int]) -> Bool {
+  falls_on(toll, stop_of(link.a, stop_at)) != falls_on(toll, stop_of(link.b, stop_at))
 }
 
 // The stops after `start` are fed from within the run, up to `end`, which is the first that isn't.
@@ -147,6 +147,6 @@ pub proof fn runs_are_downstream(given: [Link], route: Route, links: [Link], tol
       is_run(route.stops, toll.stop, toll.end_stop) and is_whole_link(toll, links, index)
     }
 
-  claim are_downstream(tolls, links, route.positions)
+  claim are_downstream(tolls, links, route.stop_at)
   claim are_widening(tolls)
 }

@@ -152,7 +152,7 @@ pub fn plan_weighted(place_count: Size, offers: [Link], members: [Member]) -> We
   }
 
   proof passing.keeps_cost(lined_up, levied)
-  proof equals.passed_go_by_place(lined_up, members, found.positions, levied)
+  proof equals.passed_go_by_place(lined_up, members, found.stop_at, levied)
   proof billing.links_are_charged(offers, found, outward, lined_up, levied, outward)
   proof subgroups.none_is_cheaper(offers, found, prices, levied)
   split = settle_by_weight(members, outward, lined_up, charges, outward, idle_links: [])
@@ -256,7 +256,7 @@ pub fn split_weighted_tree(place_count: Size, links: [Link], members: [Member]) 
   // Each link that anybody uses has one charge, and they're listed from the last stop to the first.
   used = charges.reversed().map(charge => outward[charge.stop])
   idle = tree.idle_links(links, found.stops, charges)
-  proof equals.passed_go_by_place(lined_up, members, found.positions, levied)
+  proof equals.passed_go_by_place(lined_up, members, found.stop_at, levied)
   proof idle_rule.used_have_payers(links, found, outward, lined_up, levied, used)
   proof billing.links_are_charged(links, found, outward, lined_up, levied, used)
   proof idle_rule.used_are_in_use(links, found, outward, levied, members, lined_up, used)
@@ -300,7 +300,7 @@ fn survey(place_count: Size, links: [Link], members: [Member], strategy: route.S
     fail WeightedProblem.of(problem)
   }
 
-  proof joining.along_walk(links, links, found.stops, found.positions, found.strategy)
+  proof joining.along_walk(links, links, found.stops, found.stop_at, found.strategy)
   found
 }
 

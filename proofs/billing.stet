@@ -5,8 +5,8 @@ import ../charges { Charge, are_weighed, cost_of, divide_by_weight, owed }
 import ../households { Member, numbered }
 import ../ledger { Ledger }
 import ../network { Link, is_downstream, source, without_link }
-import ../roll { Roll }
-import ../route { Route, Stop, far_end, position_of }
+import ../roll { Roll, position_of }
+import ../route { Route, Stop, far_end, stop_of }
 import ../tolls { Toll, falls_on, toll_for }
 import ./joining
 import ./passing
@@ -31,7 +31,7 @@ pub spec fn is_branch(toll: Toll, stops: [Stop]) -> Bool {
 
 pub proof fn links_differ(given: [Link], route: Route, links: [Link]) {
   require is_taken(given, route, links)
-  claim every index, link in links { far_end(link, route.positions) == index }
+  claim every index, link in links { far_end(link, route.stop_at) == index }
 }
 
 pub proof fn all_are_used(
@@ -43,67 +43,67 @@ pub proof fn all_are_used(
   roll: Roll,
 ) {
   require is_taken(given, route, outward), are_branches(tolls, route.stops)
-  require roll.lists(members), roll.follows(members, route.positions)
+  require roll.lists(members), roll.follows(members, route.stop_at)
   claim every index, member in members {
     bill = weighted_bill_of(roll.passed(tolls), outward, position_of(index + 1, roll.positions))
     names_links_used_at(bill, outward, member.place)
   } by {
-    home = position_of(member.place, route.positions)
-    passing.keeps_bill(roll, members, route.positions, tolls, index + 1)
+    home = stop_of(member.place, route.stop_at)
+    passing.keeps_bill(roll, members, route.stop_at, tolls, index + 1)
     prove every toll in tolls {
       if falls_on(toll, home) { is_downstream(member.place, outward[toll.stop], outward) }
     } by {
-      payer_is_downstream(given, route, outward, toll, member.place)
+      branch_is_downstream(given, route, outward, toll, member.place)
     }
   }
 }
 
 // No link but a stop's own leads out of all that the stop feeds.
-pub proof fn payer_is_downstream(
+pub proof fn branch_is_downstream(
   given: [Link],
   route: Route,
   links: [Link],
   toll: Toll,
-  member: Int,
+  place: Int,
 ) {
   require is_taken(given, route, links), is_branch(toll, route.stops)
-  require falls_on(toll, position_of(member, route.positions))
-  claim is_downstream(member, links[toll.stop], links)
+  require falls_on(toll, stop_of(place, route.stop_at))
+  claim is_downstream(place, links[toll.stop], links)
 
   stops = route.stops
-  positions = route.positions
-  feeds_its_payers(stops, toll, position_of(member, positions))
+  stop_at = route.stop_at
+  feeds_its_branch(stops, toll, stop_of(place, stop_at))
 
   // Any other link has both of its ends below that stop, or neither.
   prove every index, link in links {
     index == toll.stop
-      or feeds(stops, toll.stop, position_of(link.a, positions))
-        == feeds(stops, toll.stop, position_of(link.b, positions))
+      or feeds(stops, toll.stop, stop_of(link.a, stop_at))
+        == feeds(stops, toll.stop, stop_of(link.b, stop_at))
   }
 
   joining.not_across(
     without_link(links, links[toll.stop]),
-    place => feeds(stops, toll.stop, position_of(place, positions)),
-    member,
+    other => feeds(stops, toll.stop, stop_of(other, stop_at)),
+    place,
     source,
   )
 }
 
-// The way back to the source from `position` passes the stop `first`.
-spec fn feeds(stops: [Stop], first: Int, position: Int) -> Bool {
-  decreases max(position + 1, 0)
+// The way back to the source from `at` passes the stop `first`.
+spec fn feeds(stops: [Stop], first: Int, at: Int) -> Bool {
+  decreases max(at + 1, 0)
 
-  stop = stops.get(position) else return false
-  position == first or (stop.feeder < position and feeds(stops, first, stop.feeder))
+  stop = stops.get(at) else return false
+  at == first or (stop.feeder < at and feeds(stops, first, stop.feeder))
 }
 
-proof fn feeds_its_payers(stops: [Stop], toll: Toll, position: Int) {
-  require is_branch(toll, stops), falls_on(toll, position)
+proof fn feeds_its_branch(stops: [Stop], toll: Toll, at: Int) {
+  require is_branch(toll, stops), falls_on(toll, at)
   require every index, stop in stops { stop.feeder < index }
-  decreases position
-  claim feeds(stops, toll.stop, position)
+  decreases at
+  claim feeds(stops, toll.stop, at)
 
-  if position > toll.stop { feeds_its_payers(stops, toll, stops[position].feeder) }
+  if at > toll.stop { feeds_its_branch(stops, toll, stops[at].feeder) }
 }
 
 pub proof fn lines_add_up(ledger: Ledger, outward: [Link], member: Int) {
@@ -123,7 +123,7 @@ pub spec fn charged_on(charges: [Charge], outward: [Link], link: Link) -> Int {
   })
 }
 
-// A link is still charged in full if none of its charges is dropped.
+// A link is still charged in full if none of its tolls is dropped.
 pub proof fn links_are_charged(
   given: [Link],
   route: Route,

@@ -9,8 +9,8 @@ import ../ledger { Ledger }
 import ../network {
   Link, are_alike, are_joined, are_twin_ends, is_renumbering, renumbered, source, touches,
 }
-import ../roll { Roll }
-import ../route { Route, position_of }
+import ../roll { Roll, position_of }
+import ../route { Route, stop_of }
 import ../rule { all_prices, divides, is_rate, is_share, part, payer_count, paying_weight, up_to }
 import ../tolls { Toll, falls_on, toll_for }
 import ./joining
@@ -304,14 +304,14 @@ pub spec fn go_by_place(charges: [Charge], members: [Member], positions: [Int]) 
   }
 }
 
-pub proof fn passed_go_by_place(roll: Roll, members: [Member], stops: [Int], tolls: [Toll]) {
-  require fit(roll, tolls), roll.follows(members, stops), position_of(source, stops) < 0
+pub proof fn passed_go_by_place(roll: Roll, members: [Member], stop_at: [Int], tolls: [Toll]) {
+  require fit(roll, tolls), roll.follows(members, stop_at), stop_of(source, stop_at) < 0
   claim go_by_place(roll.passed(tolls), members, roll.positions)
 
   prove every toll in tolls {
     if roll.has_payers(toll) { go_by_place([roll.moved(toll)], members, roll.positions) }
   } by {
-    passing.keeps_payers(roll, members, stops, toll)
+    passing.keeps_payers(roll, members, stop_at, toll)
   }
 }
 
@@ -349,44 +349,44 @@ pub proof fn twin_ends_pay_alike(
 ) {
   require is_tree(given, route, links, tolls),
     every stop, link in links { toll_for(tolls, stop) == link.price }
-  require mirror(ledger.charges, tolls), ledger.roll.positions == route.positions
+  require mirror(ledger.charges, tolls), ledger.roll.positions == route.stop_at
   claim every one in 1..=links.size {
     every other in 1..=links.size {
       if are_twin_ends(given, one, other) { ledger.rate(one) == ledger.rate(other) }
     }
   } by {
     denominator = ledger.denominator()
-    owes_equal_share(ledger.charges, tolls, route.positions[one], denominator)
-    owes_equal_share(ledger.charges, tolls, route.positions[other], denominator)
-    own = links[route.positions[one]]
+    owes_equal_share(ledger.charges, tolls, route.stop_at[one], denominator)
+    owes_equal_share(ledger.charges, tolls, route.stop_at[other], denominator)
+    own = links[route.stop_at[one]]
     place = own.a + own.b - one
-    prove touches(own, one) and touches(links[route.positions[other]], other)
+    prove touches(own, one) and touches(links[route.stop_at[other]], other)
     end_pays_alone(given, route, links, tolls, denominator, one, place)
     end_pays_alone(given, route, links, tolls, denominator, other, place)
   }
 }
 
-// A member who feeds nobody pays what the place before it does, and all of its own link.
+// A place that feeds no other pays what the one before it does, and all of its own link.
 proof fn end_pays_alone(
   given: [Link],
   route: Route,
   links: [Link],
   tolls: [Toll],
   denominator: Int,
-  member: Int,
   place: Int,
+  upstream: Int,
 ) {
-  require is_tree(given, route, links, tolls), 1 <= member <= links.size
+  require is_tree(given, route, links, tolls), 1 <= place <= links.size
   require every link in links {
-    not touches(link, member) or link.a + link.b - member == place
+    not touches(link, place) or link.a + link.b - place == upstream
   }
 
-  spec stop = position_of(member, route.positions)
-  spec feeder = position_of(place, route.positions)
+  spec stop = stop_of(place, route.stop_at)
+  spec feeder = stop_of(upstream, route.stop_at)
   claim equal_share(tolls, stop, denominator)
     == equal_share(tolls, feeder, denominator) + toll_for(tolls, stop) * denominator
 
-  prove route.stops[stop].feeder == feeder and touches(links[stop], member)
+  prove route.stops[stop].feeder == feeder and touches(links[stop], place)
   adds_own_link(tolls, stop, feeder, denominator)
 }
 

@@ -103,7 +103,7 @@ proof fn uncharged_are_chosen(
   }
 }
 
-// In a tree, the links in use are those whose charges aren't dropped.
+// In a tree, the links in use are those whose tolls aren't dropped.
 pub proof fn used_have_payers(
   given: [Link],
   route: Route,
@@ -112,7 +112,7 @@ pub proof fn used_have_payers(
   tolls: [Toll],
   used: [Link],
 ) {
-  require is_taken(given, route, outward), are_downstream(tolls, outward, route.positions)
+  require is_taken(given, route, outward), are_downstream(tolls, outward, route.stop_at)
   require used == roll.passed(tolls).reversed().map(charge => link_to(charge.stop, outward))
   claim every toll in tolls { used.has(outward[toll.stop]) == roll.has_payers(toll) } by {
     links_differ(given, route, outward)

@@ -1,7 +1,7 @@
 // What it is for two places to be joined. These lemmas say all there is to know of `are_joined`:
 // it's the least equivalence that holds between the ends of each link.
 import ../network { Link, are_joined, is_downstream, source, without_link }
-import ../route { Route, Stop, Strategy, are_numbered, is_offered, position_of }
+import ../route { Route, Stop, Strategy, are_numbered, is_offered, stop_of }
 
 pub proof fn to_itself(links: [Link], place: Int) {
   decreases links.size
@@ -110,14 +110,14 @@ pub proof fn along_walk(
   links: [Link],
   given: [Link],
   stops: [Stop],
-  positions: [Int],
+  stop_at: [Int],
   strategy: Strategy,
 ) {
-  require is_walk(links, given, stops, positions, strategy)
+  require is_walk(links, given, stops, stop_at, strategy)
   claim every stop in stops { are_joined(links, stop.place, source) }
 
   prove every index, stop in stops { are_joined(links, stop.place, source) } by {
-    back_to_source(links, given, stops, positions, strategy, index)
+    back_to_source(links, given, stops, stop_at, strategy, index)
   }
 }
 
@@ -125,11 +125,11 @@ spec fn is_walk(
   links: [Link],
   given: [Link],
   stops: [Stop],
-  positions: [Int],
+  stop_at: [Int],
   strategy: Strategy,
 ) -> Bool {
-  are_numbered(stops, positions) and every index, stop in stops {
-    is_offered(stop, given, positions, strategy)
+  are_numbered(stops, stop_at) and every index, stop in stops {
+    is_offered(stop, given, stop_at, strategy)
       and stop.feeder < index
       and links.has(given[stop.link])
   }
@@ -139,38 +139,33 @@ proof fn back_to_source(
   links: [Link],
   given: [Link],
   stops: [Stop],
-  positions: [Int],
+  stop_at: [Int],
   strategy: Strategy,
   index: Int,
 ) {
-  require is_walk(links, given, stops, positions, strategy), 0 <= index < stops.size
+  require is_walk(links, given, stops, stop_at, strategy), 0 <= index < stops.size
   decreases index
   claim are_joined(links, stops[index].place, source)
 
   stop = stops[index]
   from_either_end(links, given[stop.link], source)
   if stop.feeder >= 0 {
-    back_to_source(links, given, stops, positions, strategy, stop.feeder)
+    back_to_source(links, given, stops, stop_at, strategy, stop.feeder)
   }
 }
 
 // A walk that has no link left to take has reached all who are joined to the source.
-pub proof fn just_those_reached(
-  links: [Link],
-  stops: [Stop],
-  positions: [Int],
-  strategy: Strategy,
-) {
-  require is_walk(links, links, stops, positions, strategy)
+pub proof fn just_those_reached(links: [Link], stops: [Stop], stop_at: [Int], strategy: Strategy) {
+  require is_walk(links, links, stops, stop_at, strategy)
   require every link in links {
-    (position_of(link.a, positions) < stops.size) == (position_of(link.b, positions) < stops.size)
+    (stop_of(link.a, stop_at) < stops.size) == (stop_of(link.b, stop_at) < stops.size)
   }
 
-  claim every place in 1..positions.size {
-    are_joined(links, place, source) == (positions[place] < stops.size)
+  claim every place in 1..stop_at.size {
+    are_joined(links, place, source) == (stop_at[place] < stops.size)
   } by {
-    along_walk(links, links, stops, positions, strategy)
-    not_across(links, other => position_of(other, positions) < stops.size, place, source)
+    along_walk(links, links, stops, stop_at, strategy)
+    not_across(links, other => stop_of(other, stop_at) < stops.size, place, source)
   }
 }
 
@@ -184,7 +179,7 @@ pub proof fn around_spare_links(given: [Link], route: Route) {
   } by {
     others = given.without(index)
 
-    along_walk(others, given, route.stops, route.positions, route.strategy)
+    along_walk(others, given, route.stops, route.stop_at, route.strategy)
     both_ways(others, spare.b, source)
     through(others, spare.a, source, spare.b)
   }

@@ -4,8 +4,8 @@ import ../bills { WeightedLine, weighted_line_of }
 import ../charges { Charge, are_nested, are_weighed, cost_of, go_backward, is_payer, sum_between }
 import ../households { Member, is_home, numbered }
 import ../network { Link }
-import ../roll { Roll }
-import ../route { Route, are_all_numbered, position_of }
+import ../roll { Roll, position_of }
+import ../route { Route, are_all_numbered, stop_of }
 import ../tolls { Toll, are_widening, falls_on, head_for_source, total_toll }
 import ./total { sum_by_number }
 
@@ -58,8 +58,8 @@ pub proof fn keeps_cost(roll: Roll, tolls: [Toll]) {
 }
 
 pub proof fn is_lived_in(roll: Roll, members: [Member], route: Route, toll: Toll) {
-  require roll.lists(members), roll.follows(members, route.positions)
-  require are_all_numbered(route.stops, route.positions), toll.end_stop <= route.stops.size
+  require roll.lists(members), roll.follows(members, route.stop_at)
+  require are_all_numbered(route.stops, route.stop_at), toll.end_stop <= route.stops.size
   require is_home(route.stops[toll.stop].place, members)
   claim roll.has_payers(toll)
 }
@@ -75,11 +75,11 @@ pub proof fn keeps_whole_links(roll: Roll, tolls: [Toll], links: [Link]) {
   }
 }
 
-// A toll's new payers are just those who live at its stops.
-pub proof fn keeps_payers(roll: Roll, members: [Member], stops: [Int], toll: Toll) {
-  require roll.is_sound(), roll.follows(members, stops), toll.end_stop < roll.starts.size
+// A charge's payers are just those who live at its toll's stops.
+pub proof fn keeps_payers(roll: Roll, members: [Member], stop_at: [Int], toll: Toll) {
+  require roll.is_sound(), roll.follows(members, stop_at), toll.end_stop < roll.starts.size
   claim every number in 1..=members.size {
-    falls_on(toll, position_of(numbered(members, number).place, stops))
+    falls_on(toll, stop_of(numbered(members, number).place, stop_at))
       == (roll.has_payers(toll) and is_payer(roll.moved(toll), position_of(number, roll.positions)))
   }
 
@@ -94,17 +94,17 @@ pub spec fn lines_at(home: Int, tolls: [Toll], links: [Link], roll: Roll) -> [We
 }
 
 // A member's charges are those of the stop where it lives.
-pub proof fn keeps_bill(roll: Roll, members: [Member], stops: [Int], tolls: [Toll], number: Int) {
-  require fit(roll, tolls), roll.follows(members, stops), 1 <= number <= members.size
+pub proof fn keeps_bill(roll: Roll, members: [Member], stop_at: [Int], tolls: [Toll], number: Int) {
+  require fit(roll, tolls), roll.follows(members, stop_at), 1 <= number <= members.size
   decreases tolls.size
 
-  spec home = position_of(numbered(members, number).place, stops)
+  spec home = stop_of(numbered(members, number).place, stop_at)
   claim roll.passed(tolls).filter(charge => is_payer(charge, position_of(number, roll.positions)))
     == tolls.filter(toll => falls_on(toll, home)).map(toll => roll.moved(toll))
 
   if tolls.last() is some(last) {
-    keeps_bill(roll, members, stops, tolls[..tolls.size - 1], number)
-    keeps_payers(roll, members, stops, last)
+    keeps_bill(roll, members, stop_at, tolls[..tolls.size - 1], number)
+    keeps_payers(roll, members, stop_at, last)
   }
 }
 
@@ -112,13 +112,13 @@ pub proof fn keeps_bill(roll: Roll, members: [Member], stops: [Int], tolls: [Tol
 pub proof fn counts_payers(
   roll: Roll,
   members: [Member],
-  stops: [Int],
+  stop_at: [Int],
   toll: Toll,
   is_inside: fn(Int) -> Bool,
 ) {
-  require roll.lists(members), roll.follows(members, stops), toll.end_stop < roll.starts.size
+  require roll.lists(members), roll.follows(members, stop_at), toll.end_stop < roll.starts.size
   require every member in members {
-    is_inside(member.place) == falls_on(toll, position_of(member.place, stops))
+    is_inside(member.place) == falls_on(toll, stop_of(member.place, stop_at))
   }
 
   spec moved = roll.moved(toll)

@@ -1,16 +1,16 @@
 // Why a plan's shares and bills are those of the spec's rising price. It serves `plan` and
 // `plan_weighted`.
 //
-// At any price that a charge is for, its payers are joined by their own stops' links, and no offer
-// that cheap leaves them, so they're a whole group. And a member who isn't charged at some price
-// has a link that's no dearer, to a place that isn't charged either, and so on back to the source.
+// At any price that a toll is for, its stops are joined by their own links, and no offer that cheap
+// leaves them, so they're a whole group. And a place that isn't tolled at some price has a link
+// that's no dearer, to one that isn't tolled either, and so on back to the source.
 import ../bills { WeightedLine, weighted_line_of }
 import ../groups { are_stacked, is_group, is_tolled, leave_no_gap }
 import ../households { Member, are_good }
 import ../ledger { Ledger }
 import ../network { Link, are_joined, source }
 import ../roll { Roll }
-import ../route { Route, position_of }
+import ../route { Route, stop_of }
 import ../rule {
   all_prices, divides, is_rate, is_weighted_bill, is_weighted_line, part, paying_weight, up_to,
 }
@@ -30,11 +30,10 @@ pub spec fn is_plan(offers: [Link], route: Route, prices: [Int], tolls: [Toll]) 
     and leave_no_gap(tolls, prices, 0)
 }
 
-// The link is too dear to have been built while any group that it leaves was being charged.
-pub spec fn outlasts(link: Link, positions: [Int], tolls: [Toll]) -> Bool {
+// The link is too dear to have been built while any group that it leaves was being tolled.
+pub spec fn outlasts(link: Link, stop_at: [Int], tolls: [Toll]) -> Bool {
   every toll in tolls {
-    if falls_on(toll, position_of(link.a, positions))
-        != falls_on(toll, position_of(link.b, positions)) {
+    if falls_on(toll, stop_of(link.a, stop_at)) != falls_on(toll, stop_of(link.b, stop_at)) {
       toll.to <= link.price
     }
   }
@@ -48,7 +47,7 @@ pub proof fn leaving_is_dear(
   link: Link,
 ) {
   require is_plan(offers, route, prices, tolls), offers.has(link)
-  claim outlasts(link, route.positions, tolls)
+  claim outlasts(link, route.stop_at, tolls)
 }
 
 pub proof fn groups_are_branches(offers: [Link], route: Route, prices: [Int], tolls: [Toll]) {
@@ -56,8 +55,8 @@ pub proof fn groups_are_branches(offers: [Link], route: Route, prices: [Int], to
   claim are_branches(tolls, route.stops)
 }
 
-spec fn pays_at(toll: Toll, position: Int, price: Int) -> Bool {
-  falls_on(toll, position) and toll.from <= price < toll.to
+spec fn is_due_at(toll: Toll, at: Int, price: Int) -> Bool {
+  falls_on(toll, at) and toll.from <= price < toll.to
 }
 
 proof fn is_whole_group(
@@ -66,83 +65,81 @@ proof fn is_whole_group(
   prices: [Int],
   tolls: [Toll],
   toll: Toll,
-  member: Int,
+  place: Int,
   price: Int,
 ) {
   require is_plan(offers, route, prices, tolls), tolls.has(toll)
-  require 1 <= member <= route.stops.size,
-    pays_at(toll, position_of(member, route.positions), price)
+  require 1 <= place <= route.stops.size, is_due_at(toll, stop_of(place, route.stop_at), price)
   claim every other in 0..=route.stops.size {
-    are_joined(up_to(offers, price), member, other)
-      == falls_on(toll, position_of(other, route.positions))
+    are_joined(up_to(offers, price), place, other) == falls_on(toll, stop_of(other, route.stop_at))
   }
 
   built = up_to(offers, price)
-  positions = route.positions
-  prove every link in built { link.price <= price and outlasts(link, positions, tolls) } by {
+  stop_at = route.stop_at
+  prove every link in built { link.price <= price and outlasts(link, stop_at, tolls) } by {
     leaving_is_dear(offers, route, prices, tolls, link)
   }
 
   prove every other in 0..=route.stops.size {
-    are_joined(built, member, other) == falls_on(toll, position_of(other, positions))
+    are_joined(built, place, other) == falls_on(toll, stop_of(other, stop_at))
   } by {
-    joining.not_across(built, place => falls_on(toll, position_of(place, positions)), member, other)
-    if falls_on(toll, position_of(other, positions)) {
+    joining.not_across(built, end => falls_on(toll, stop_of(end, stop_at)), place, other)
+    if falls_on(toll, stop_of(other, stop_at)) {
       first = route.stops[toll.stop].place
-      joins_first_payer(offers, route, prices, tolls, toll, positions[member], price)
-      joins_first_payer(offers, route, prices, tolls, toll, positions[other], price)
+      joins_first_stop(offers, route, prices, tolls, toll, stop_at[place], price)
+      joins_first_stop(offers, route, prices, tolls, toll, stop_at[other], price)
       joining.both_ways(built, first, other)
-      joining.through(built, member, first, other)
+      joining.through(built, place, first, other)
     }
   }
 }
 
-proof fn joins_first_payer(
+proof fn joins_first_stop(
   offers: [Link],
   route: Route,
   prices: [Int],
   tolls: [Toll],
   toll: Toll,
-  position: Int,
+  at: Int,
   price: Int,
 ) {
-  require is_plan(offers, route, prices, tolls), tolls.has(toll), pays_at(toll, position, price)
-  decreases position
+  require is_plan(offers, route, prices, tolls), tolls.has(toll), is_due_at(toll, at, price)
+  decreases at
 
   spec first = route.stops[toll.stop].place
-  claim are_joined(up_to(offers, price), route.stops[position].place, first)
+  claim are_joined(up_to(offers, price), route.stops[at].place, first)
 
   joining.to_itself(up_to(offers, price), first)
-  if position > toll.stop {
-    stop = route.stops[position]
+  if at > toll.stop {
+    stop = route.stops[at]
 
-    // The stop's link is too cheap to leave the group, so its feeder is a stop too.
+    // The stop's link is too cheap to leave the group, so the toll falls on its feeder too.
     leaving_is_dear(offers, route, prices, tolls, offers[stop.link])
-    joins_first_payer(offers, route, prices, tolls, toll, stop.feeder, price)
+    joins_first_stop(offers, route, prices, tolls, toll, stop.feeder, price)
     joining.from_either_end(up_to(offers, price), offers[stop.link], first)
   }
 }
 
-proof fn uncharged_is_connected(
+proof fn untolled_is_connected(
   offers: [Link],
   route: Route,
   prices: [Int],
   tolls: [Toll],
-  position: Int,
+  at: Int,
   price: Int,
 ) {
-  require is_plan(offers, route, prices, tolls), 0 <= position < route.stops.size, price >= 0
-  require every toll in tolls { not pays_at(toll, position, price) }
-  decreases position
-  claim are_joined(up_to(offers, price), route.stops[position].place, source)
+  require is_plan(offers, route, prices, tolls), 0 <= at < route.stops.size, price >= 0
+  require every toll in tolls { not is_due_at(toll, at, price) }
+  decreases at
+  claim are_joined(up_to(offers, price), route.stops[at].place, source)
 
-  stop = route.stops[position]
-  prove not is_tolled(tolls, position, price) and prices[position] <= price
+  stop = route.stops[at]
+  prove not is_tolled(tolls, at, price) and prices[at] <= price
 
-  // Any group that was charged with the feeder in it would have this member in it too.
+  // Any group that was tolled with the feeder in it would have this place in it too.
   leaving_is_dear(offers, route, prices, tolls, offers[stop.link])
   if stop.feeder >= 0 {
-    uncharged_is_connected(offers, route, prices, tolls, stop.feeder, price)
+    untolled_is_connected(offers, route, prices, tolls, stop.feeder, price)
   }
 
   joining.from_either_end(up_to(offers, price), offers[stop.link], source)
@@ -161,10 +158,10 @@ pub spec fn is_lived_in_plan(
   is_plan(offers, route, prices, tolls)
     and are_good(route.stops.size, members)
     and roll.lists(members)
-    and roll.follows(members, route.positions)
+    and roll.follows(members, route.stop_at)
 }
 
-// At one price, the member's place is charged along with its whole group, or has reached the
+// At one price, the member's place is tolled along with its whole group, or has reached the
 // source.
 proof fn pays_with_group(
   offers: [Link],
@@ -181,10 +178,10 @@ proof fn pays_with_group(
     price >= 0
 
   spec place = member.place
-  spec home = position_of(place, route.positions)
+  spec home = stop_of(place, route.stop_at)
   spec built = up_to(offers, price)
   claim every toll in tolls {
-    if pays_at(toll, home, price) {
+    if is_due_at(toll, home, price) {
       moved = roll.moved(toll)
       roll.has_payers(toll)
         and is_moved(moved, toll, roll)
@@ -197,17 +194,17 @@ proof fn pays_with_group(
     passing.counts_payers(
       roll,
       members,
-      route.positions,
+      route.stop_at,
       toll,
       other => are_joined(built, place, other),
     )
   }
 
-  claim if every toll in tolls { not pays_at(toll, home, price) } {
+  claim if every toll in tolls { not is_due_at(toll, home, price) } {
     are_joined(built, place, source)
   } by {
     if place != source {
-      uncharged_is_connected(offers, route, prices, tolls, home, price)
+      untolled_is_connected(offers, route, prices, tolls, home, price)
     }
   }
 }
@@ -230,9 +227,9 @@ pub proof fn all_follow_rule(
     is_weighted_bill(offers, members, member.place, ledger.bill(index + 1, outward))
       and is_rate(offers, members, member.place, ledger.rate(index + 1), ledger.denominator())
   } by {
-    home = position_of(member.place, route.positions)
+    home = stop_of(member.place, route.stop_at)
     bill = ledger.bill(index + 1, outward)
-    passing.keeps_bill(roll, members, route.positions, tolls, index + 1)
+    passing.keeps_bill(roll, members, route.stop_at, tolls, index + 1)
     prove bill == lines_at(home, tolls, outward, roll)
     is_itemized(offers, route, prices, tolls, members, roll, outward, member)
     billing.lines_add_up(ledger, outward, index + 1)
@@ -255,7 +252,7 @@ proof fn is_itemized(
   require members.has(member)
 
   spec place = member.place
-  spec home = position_of(place, route.positions)
+  spec home = stop_of(place, route.stop_at)
   spec bill = lines_at(home, tolls, links, roll)
   claim is_weighted_bill(offers, members, place, bill)
 
@@ -293,9 +290,7 @@ proof fn charge_is_line(
 ) {
   require is_lived_in_plan(offers, route, prices, tolls, members, roll),
     is_taken(offers, route, links)
-  require members.has(member),
-    tolls.has(toll),
-    falls_on(toll, position_of(member.place, route.positions))
+  require members.has(member), tolls.has(toll), falls_on(toll, stop_of(member.place, route.stop_at))
 
   spec line = weighted_line_of(roll.moved(toll), links)
   claim is_weighted_line(offers, members, member.place, line)

@@ -1,10 +1,10 @@
 // Why no subgroup would pay less alone, in exact or rounded shares. It serves `plan`,
 // `plan_weighted`, `split_weighted_tree` and both kinds of `rounded_shares`.
 //
-// A subgroup pays at most the whole of each charge that one of its members is in. Build its own
+// A subgroup pays at most the whole of each toll that falls on one of its places. Build its own
 // network outward from the source. Whenever that first enters a group, it does so by a link with
 // just one end in the group, and such a link costs at least the price at which the group stopped
-// being charged. The charges that one link enters share a member, so they're for different rises in
+// being tolled. The tolls that one link enters share a stop, so they're for different rises in
 // price, and together they come to no more than that link.
 import ../charges {
   Charge, are_weighed, cost_of, divide_by_weight, is_payer, owed, part_of, sum_between, surplus,
@@ -14,7 +14,7 @@ import ../households { Member, numbered }
 import ../ledger { Ledger }
 import ../network { Link, can_be_built, connects_all, grows_from_source, price_of, reaches }
 import ../roll { Roll }
-import ../route { Route, position_of }
+import ../route { Route, stop_of }
 import ../tolls { Toll, falls_on, toll_for, total_toll }
 import ../tree { are_downstream }
 import ./nesting
@@ -24,54 +24,54 @@ import ./total { is_same_by_number, sum_by_number }
 import ./weighing { last_adds_its_parts, owed_between, owed_by }
 
 // No network that's built from the offers costs less than the tolls that it enters.
-pub spec fn is_dear_to_enter(tolls: [Toll], positions: [Int], offers: [Link]) -> Bool {
+pub spec fn is_dear_to_enter(tolls: [Toll], stop_at: [Int], offers: [Link]) -> Bool {
   every own: List<Link> {
-    if can_be_built(own, offers) { entered_cost(tolls, positions, own) <= price_of(own) }
+    if can_be_built(own, offers) { entered_cost(tolls, stop_at, own) <= price_of(own) }
   }
 }
 
 pub proof fn none_enters_for_less(offers: [Link], route: Route, prices: [Int], tolls: [Toll]) {
   require is_plan(offers, route, prices, tolls)
-  claim is_dear_to_enter(tolls, route.positions, offers)
+  claim is_dear_to_enter(tolls, route.stop_at, offers)
 
   prove every own: List<Link> {
-    if can_be_built(own, offers) { entered_cost(tolls, route.positions, own) <= price_of(own) }
+    if can_be_built(own, offers) { entered_cost(tolls, route.stop_at, own) <= price_of(own) }
   } by {
     // Its links are offers, so none undercuts a group that it enters.
-    prove every link in own { outlasts(link, route.positions, tolls) }
-    entering_costs_enough(route.positions, tolls, own)
+    prove every link in own { outlasts(link, route.stop_at, tolls) }
+    entering_costs_enough(route.stop_at, tolls, own)
   }
 }
 
 // In an existing tree, the only way into a branch is by the link that its toll is for.
 pub proof fn none_enters_tree_for_less(given: [Link], route: Route, links: [Link], tolls: [Toll]) {
-  require route.follows(given), are_downstream(tolls, links, route.positions)
+  require route.follows(given), are_downstream(tolls, links, route.stop_at)
   require every link in given { links.has(link) }
   require every stop, link in links { toll_for(tolls, stop) == link.price }
-  claim is_dear_to_enter(tolls, route.positions, given)
+  claim is_dear_to_enter(tolls, route.stop_at, given)
 
   prove every own: List<Link> {
-    if can_be_built(own, given) { entered_cost(tolls, route.positions, own) <= price_of(own) }
+    if can_be_built(own, given) { entered_cost(tolls, route.stop_at, own) <= price_of(own) }
   } by {
-    entering_tree_costs_enough(route.positions, links, tolls, own)
+    entering_tree_costs_enough(route.stop_at, links, tolls, own)
   }
 }
 
-proof fn entering_tree_costs_enough(positions: [Int], links: [Link], tolls: [Toll], own: [Link]) {
-  require are_downstream(tolls, links, positions), position_of(0, positions) < 0
+proof fn entering_tree_costs_enough(stop_at: [Int], links: [Link], tolls: [Toll], own: [Link]) {
+  require are_downstream(tolls, links, stop_at), stop_of(0, stop_at) < 0
   require every stop, link in links { toll_for(tolls, stop) == link.price }
   require can_be_built(own, links)
   decreases own.size
-  claim entered_cost(tolls, positions, own) <= price_of(own)
+  claim entered_cost(tolls, stop_at, own) <= price_of(own)
 
   if own.last() is some(last) and links.find(last) is some(stop) {
     before = own[..own.size - 1]
-    entering_tree_costs_enough(positions, links, tolls, before)
+    entering_tree_costs_enough(stop_at, links, tolls, before)
 
     // The last link enters no branch but its own.
     prove every toll in tolls {
-      cost_if_entered(toll, positions, own)
-        <= cost_if_entered(toll, positions, before)
+      cost_if_entered(toll, stop_at, own)
+        <= cost_if_entered(toll, stop_at, before)
           + if toll.stop == stop { toll.to - toll.from } else { 0 }
     }
   }
@@ -85,34 +85,34 @@ pub proof fn none_is_cheaper(offers: [Link], route: Route, prices: [Int], tolls:
     if connects_all(own, route.stops.size, offers) { total_toll(tolls) <= price_of(own) }
   } by {
     // As for a subgroup, none of its links undercuts a group that it enters.
-    prove every link in own { outlasts(link, route.positions, tolls) }
+    prove every link in own { outlasts(link, route.stop_at, tolls) }
 
-    entering_costs_enough(route.positions, tolls, own)
-    prove every toll in tolls { enters(own, toll, route.positions) } by {
+    entering_costs_enough(route.stop_at, tolls, own)
+    prove every toll in tolls { enters(own, toll, route.stop_at) } by {
       prove reaches(own, route.stops[toll.stop].place)
     }
   }
 }
 
-pub spec fn enters(own: [Link], toll: Toll, positions: [Int]) -> Bool {
+pub spec fn enters(own: [Link], toll: Toll, stop_at: [Int]) -> Bool {
   any link in own {
-    falls_on(toll, position_of(link.a, positions)) or falls_on(toll, position_of(link.b, positions))
+    falls_on(toll, stop_of(link.a, stop_at)) or falls_on(toll, stop_of(link.b, stop_at))
   }
 }
 
-pub spec fn cost_if_entered(toll: Toll, positions: [Int], own: [Link]) -> Int {
-  if enters(own, toll, positions) { toll.to - toll.from } else { 0 }
+pub spec fn cost_if_entered(toll: Toll, stop_at: [Int], own: [Link]) -> Int {
+  if enters(own, toll, stop_at) { toll.to - toll.from } else { 0 }
 }
 
-pub spec fn entered_cost(tolls: [Toll], positions: [Int], own: [Link]) -> Int {
-  tolls.sum(toll => cost_if_entered(toll, positions, own))
+pub spec fn entered_cost(tolls: [Toll], stop_at: [Int], own: [Link]) -> Int {
+  tolls.sum(toll => cost_if_entered(toll, stop_at, own))
 }
 
 spec fn cost_if_between(toll: Toll, inside: Int, outside: Int) -> Int {
   if falls_on(toll, inside) and not falls_on(toll, outside) { toll.to - toll.from } else { 0 }
 }
 
-// One member's tolls are for different rises, so those below a price add up to no more than it.
+// One place's tolls are for different rises, so those below a price add up to no more than it.
 proof fn stack_fits(tolls: [Toll], inside: Int, outside: Int, price: Int) {
   require are_stacked(tolls), price >= 0
   require every toll in tolls {
@@ -128,27 +128,27 @@ proof fn stack_fits(tolls: [Toll], inside: Int, outside: Int, price: Int) {
   }
 }
 
-proof fn entering_costs_enough(positions: [Int], tolls: [Toll], own: [Link]) {
-  require are_stacked(tolls), position_of(0, positions) < 0, grows_from_source(own)
-  require every link in own { link.price >= 0 and outlasts(link, positions, tolls) }
+proof fn entering_costs_enough(stop_at: [Int], tolls: [Toll], own: [Link]) {
+  require are_stacked(tolls), stop_of(0, stop_at) < 0, grows_from_source(own)
+  require every link in own { link.price >= 0 and outlasts(link, stop_at, tolls) }
   decreases own.size
-  claim entered_cost(tolls, positions, own) <= price_of(own)
+  claim entered_cost(tolls, stop_at, own) <= price_of(own)
 
   if own.last() is some(last) {
     before = own[..own.size - 1]
-    entering_costs_enough(positions, tolls, before)
+    entering_costs_enough(stop_at, tolls, before)
     near = if reaches(before, last.a) { last.a } else { last.b }
-    outside = position_of(near, positions)
-    inside = position_of(last.a + last.b - near, positions)
+    outside = stop_of(near, stop_at)
+    inside = stop_of(last.a + last.b - near, stop_at)
     stack_fits(tolls, inside, outside, last.price)
     prove every toll in tolls {
-      cost_if_entered(toll, positions, own)
-        <= cost_if_entered(toll, positions, before) + cost_if_between(toll, inside, outside)
+      cost_if_entered(toll, stop_at, own)
+        <= cost_if_entered(toll, stop_at, before) + cost_if_between(toll, inside, outside)
     }
   }
 }
 
-// That was about places, and the rest is about the members who live there. However a charge is
+// That was about places, and the rest is about the members who live there. However a toll is
 // divided, a subgroup pays at most the whole of it, and only if one of them lives at one of its
 // stops.
 
@@ -207,8 +207,8 @@ pub proof fn none_pays_more(
 ) {
   spec charges = roll.passed(tolls)
 
-  require roll.lists(members), roll.follows(members, route.positions), fit(roll, tolls)
-  require position_of(0, route.positions) < 0, is_dear_to_enter(tolls, route.positions, offers)
+  require roll.lists(members), roll.follows(members, route.stop_at), fit(roll, tolls)
+  require stop_of(0, route.stop_at) < 0, is_dear_to_enter(tolls, route.stop_at, offers)
   require are_weighed(charges, roll.weights), divide_by_weight(charges, denominator)
 
   claim every own: List<Link> {
@@ -217,28 +217,28 @@ pub proof fn none_pays_more(
         and shared_cost(members, roll, charges, own) <= price_of(own)
     }
   } by {
-    shares_only_entered(route.positions, members, roll, tolls, own)
+    shares_only_entered(route.stop_at, members, roll, tolls, own)
     pays_only_shared(members, roll, charges, denominator, own)
   }
 }
 
 proof fn shares_only_entered(
-  stops: [Int],
+  stop_at: [Int],
   members: [Member],
   roll: Roll,
   tolls: [Toll],
   own: [Link],
 ) {
   require roll.lists(members),
-    roll.follows(members, stops),
+    roll.follows(members, stop_at),
     fit(roll, tolls),
-    position_of(0, stops) < 0
-  claim shared_cost(members, roll, roll.passed(tolls), own) <= entered_cost(tolls, stops, own)
+    stop_of(0, stop_at) < 0
+  claim shared_cost(members, roll, roll.passed(tolls), own) <= entered_cost(tolls, stop_at, own)
 
   passing.all_are_moved(roll, tolls)
   prove every toll in tolls {
     if roll.has_payers(toll) {
-      cost_if_shared(roll.moved(toll), members, roll, own) <= cost_if_entered(toll, stops, own)
+      cost_if_shared(roll.moved(toll), members, roll, own) <= cost_if_entered(toll, stop_at, own)
     }
   }
 }

@@ -1,5 +1,5 @@
 // Why the shares add up to the charges: sum them by charge, and not by member.
-import ../route { are_inverse }
+import ../roll { are_inverse }
 
 // `by_number` has the same amounts as `by_position`, after a 0 that's nobody's.
 pub spec fn is_by_number(by_number: [Int], by_position: [Int], positions: [Int]) -> Bool {

@@ -1,7 +1,7 @@
 // Why a bill in an existing tree has just the links between its member and the source, each shared
 // by just those who live downstream of it. It serves `split_tree` and `split_weighted_tree`.
 //
-// Only a charge's own link leaves its payers. So anyone else's way back to the source stays clear
+// Only a toll's own link leaves its stops. So any other place's way back to the source stays clear
 // of them, and doesn't need that link.
 import ../bills {
   is_in_use, is_shared_downstream, is_weighted_tree_bill, link_to, weighted_bill_of,
@@ -9,21 +9,21 @@ import ../bills {
 }
 import ../households { Member, are_good }
 import ../network { Link, is_downstream, source, without_link }
-import ../roll { Roll }
-import ../route { Route, position_of }
+import ../roll { Roll, position_of }
+import ../route { Route, stop_of }
 import ../tolls { Toll, falls_on }
 import ../tree { are_downstream }
-import ./billing { are_branches, is_taken, links_differ, payer_is_downstream }
+import ./billing { are_branches, branch_is_downstream, is_taken, links_differ }
 import ./joining
 import ./passing { lines_at }
 
 pub spec fn is_tree(given: [Link], route: Route, links: [Link], tolls: [Toll]) -> Bool {
   is_taken(given, route, links)
     and are_branches(tolls, route.stops)
-    and are_downstream(tolls, links, route.positions)
+    and are_downstream(tolls, links, route.stop_at)
 }
 
-pub proof fn payers_are_users(
+pub proof fn tolled_are_users(
   given: [Link],
   route: Route,
   links: [Link],
@@ -33,13 +33,13 @@ pub proof fn payers_are_users(
   require is_tree(given, route, links, tolls), tolls.has(toll)
 
   spec link = links[toll.stop]
-  claim every member in 1..=links.size {
-    is_downstream(member, link, links) == falls_on(toll, position_of(member, route.positions))
+  claim every place in 1..=links.size {
+    is_downstream(place, link, links) == falls_on(toll, stop_of(place, route.stop_at))
   } by {
-    if falls_on(toll, position_of(member, route.positions)) {
-      payer_is_downstream(given, route, links, toll, member)
+    if falls_on(toll, stop_of(place, route.stop_at)) {
+      branch_is_downstream(given, route, links, toll, place)
     } else {
-      others_do_without(given, route, links, tolls, toll, route.positions[member])
+      others_do_without(given, route, links, tolls, toll, route.stop_at[place])
     }
   }
 }
@@ -50,18 +50,18 @@ proof fn others_do_without(
   links: [Link],
   tolls: [Toll],
   toll: Toll,
-  position: Int,
+  at: Int,
 ) {
   require is_tree(given, route, links, tolls), tolls.has(toll)
-  require 0 <= position < links.size, not falls_on(toll, position)
-  decreases position
-  claim not is_downstream(route.stops[position].place, links[toll.stop], links)
+  require 0 <= at < links.size, not falls_on(toll, at)
+  decreases at
+  claim not is_downstream(route.stops[at].place, links[toll.stop], links)
 
   others = without_link(links, links[toll.stop])
-  feeder = route.stops[position].feeder
+  feeder = route.stops[at].feeder
   if feeder >= 0 { others_do_without(given, route, links, tolls, toll, feeder) }
 
-  joining.from_either_end(others, links[position], source)
+  joining.from_either_end(others, links[at], source)
 }
 
 pub spec fn is_lived_in_tree(
@@ -77,10 +77,10 @@ pub spec fn is_lived_in_tree(
     and (every link in given { outward.has(link) })
     and are_good(outward.size, members)
     and roll.lists(members)
-    and roll.follows(members, route.positions)
+    and roll.follows(members, route.stop_at)
 }
 
-proof fn payers_are_downstream(
+proof fn tolled_are_downstream(
   given: [Link],
   route: Route,
   outward: [Link],
@@ -92,9 +92,9 @@ proof fn payers_are_downstream(
 
   spec link = outward[toll.stop]
   claim every place in 0..=outward.size {
-    is_downstream(place, link, given) == falls_on(toll, position_of(place, route.positions))
+    is_downstream(place, link, given) == falls_on(toll, stop_of(place, route.stop_at))
   } by {
-    payers_are_users(given, route, outward, tolls, toll)
+    tolled_are_users(given, route, outward, tolls, toll)
     joining.to_itself(without_link(given, link), source)
     joining.in_any_order(given, outward, link, place)
   }
@@ -115,12 +115,12 @@ pub proof fn all_are_shared(
         is_shared_downstream(weighted_line_of(roll.moved(toll), outward), given, members)
       }
   } by {
-    payers_are_downstream(given, route, outward, tolls, toll)
+    tolled_are_downstream(given, route, outward, tolls, toll)
     link = outward[toll.stop]
     passing.counts_payers(
       roll,
       members,
-      route.positions,
+      route.stop_at,
       toll,
       place => is_downstream(place, link, given),
     )
@@ -144,9 +144,9 @@ pub proof fn all_pay_for_their_way(
       member.place,
     )
   } by {
-    home = position_of(member.place, route.positions)
+    home = stop_of(member.place, route.stop_at)
     bill = lines_at(home, tolls, outward, roll)
-    passing.keeps_bill(roll, members, route.positions, tolls, index + 1)
+    passing.keeps_bill(roll, members, route.stop_at, tolls, index + 1)
     prove weighted_bill_of(roll.passed(tolls), outward, position_of(index + 1, roll.positions))
       == bill
     pays_for_its_way(given, route, outward, tolls, members, roll, member)
@@ -164,7 +164,7 @@ proof fn pays_for_its_way(
 ) {
   require is_lived_in_tree(given, route, outward, tolls, members, roll), members.has(member)
 
-  spec home = position_of(member.place, route.positions)
+  spec home = stop_of(member.place, route.stop_at)
   spec bill = lines_at(home, tolls, outward, roll)
   claim is_weighted_tree_bill(bill, given, members, member.place)
 
@@ -172,7 +172,7 @@ proof fn pays_for_its_way(
     bill.count(line => line.link == link) == Int(is_downstream(member.place, link, given))
   } by {
     links_differ(given, route, outward)
-    payers_are_downstream(given, route, outward, tolls, tolls[outward.size - 1 - stop])
+    tolled_are_downstream(given, route, outward, tolls, tolls[outward.size - 1 - stop])
     is_named_once(home, tolls, outward, roll, stop)
   }
 

@@ -4,8 +4,7 @@ import ../charges {
   sum_between,
 }
 import ../households { Member, numbered }
-import ../roll { Roll }
-import ../route { position_of }
+import ../roll { Roll, position_of }
 import ../shares { Shares }
 import ./total { sum_by_number }
 
