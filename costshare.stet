@@ -20,16 +20,16 @@ import ./network {
   is_renumbering, is_true_of, is_wild_count, price_of, reaches, renumbered,
 }
 import ./proofs/billing
-import ./proofs/equals
+import ./proofs/equal_pay
 import ./proofs/idle_rule
 import ./proofs/joining
 import ./proofs/passing
 import ./proofs/plan_rule
+import ./proofs/share_totals
 import ./proofs/spanning
 import ./proofs/subgroups
 import ./proofs/tree_rule
 import ./proofs/unweighted
-import ./proofs/weighing
 import ./roll { Roll, position_of }
 import ./route { Route, stop_of }
 import ./rule
@@ -190,7 +190,7 @@ pub fn plan(member_count: Size, offers: [Link]) -> Split fails Problem {
     levied,
     split.denominator(),
   )
-  proof equals.all_pay_alike(
+  proof equal_pay.all_pay_alike(
     member_count,
     offers,
     member => split.numerator(member),
@@ -284,11 +284,11 @@ pub fn split_tree(member_count: Size, links: [Link]) -> Split fails Problem {
     split.ledger.roll,
   )
   proof unweighted.follows_tree_rule(split.ledger, member_count, links, split.links)
-  proof equals.twin_ends_pay_alike(links, walked, split.links, levied, split.ledger)
+  proof equal_pay.twin_ends_pay_alike(links, walked, split.links, levied, split.ledger)
   split
 }
 
-// Passes the tolls on to one member at each stop.
+// Passes the tolls on to one member at each stop, unless the links cost too much.
 fn settle(given: [Link], take found: Route, take links: List<Link>, take tolls: List<Toll>) -> Split
     fails Problem {
   proved require billing.is_taken(given, found, links)

@@ -1,12 +1,14 @@
 // Exact amounts. A share adds up parts of many different sizes, so its denominator outgrows an Int
 // with only some forty members.
 import big { Nat }
-import ./proofs/divisors
+import ./proofs/lowest_terms
 
 // An amount that's 0 or more. It's always in lowest terms, so `==` compares values.
 pub type Fraction { pub readonly numerator: Nat, pub readonly denominator: Nat }
   claim @denominator.value() > 0
-  claim if is_gcd_right() { divisors.gcd(@numerator.value(), @denominator.value()) == 1 }
+  claim if is_gcd_right() {
+    lowest_terms.gcd(@numerator.value(), @denominator.value()) == 1
+  }
 
 Fraction is Equal
 
@@ -63,7 +65,7 @@ pub fn reduced(numerator: Nat, denominator: Nat) -> Fraction {
   common = numerator.gcd(denominator)
   top = divided(numerator, common)
   bottom = divided(denominator, common)
-  proof divisors.gcd_scales(top.value(), bottom.value(), common.value())
+  proof lowest_terms.gcd_scales(top.value(), bottom.value(), common.value())
   Fraction { numerator: top, denominator: bottom }
 }
 
@@ -84,7 +86,7 @@ pub proof fn equality_is_by_amount(one: Fraction, other: Fraction) {
 
   one.numerator.equals_by_value(other.numerator)
   one.denominator.equals_by_value(other.denominator)
-  divisors.lowest_terms_are_unique(
+  lowest_terms.lowest_terms_are_unique(
     one.numerator.value(),
     one.denominator.value(),
     other.numerator.value(),
@@ -107,7 +109,7 @@ spec fn Fraction.scaled_by(self, other: Fraction) -> Int {
 spec fn is_gcd_right() -> Bool {
   every a: Nat {
     every b: Nat {
-      if a.gcd(b) returns common { common.value() == divisors.gcd(a.value(), b.value()) }
+      if a.gcd(b) returns common { common.value() == lowest_terms.gcd(a.value(), b.value()) }
     }
   }
 }

@@ -1,5 +1,5 @@
 // Takes a grant off the members' rounded shares. The lists here are all indexed by member number.
-import ./proofs/dividing
+import ./proofs/grant_rule
 import ./rounding { is_rounded }
 
 // Why a grant was refused.
@@ -71,10 +71,17 @@ fn spread(grant: Int, shares: [Int], weights: [Int]) -> List<Int> {
     decreases pool.weights.sum()
 
     parts = divide(pool.amount, pool.weights, pool.shares)
-    proof dividing.is_only_division(parts, pool.amount, pool.weights, pool.shares)
+    proof grant_rule.is_only_division(parts, pool.amount, pool.weights, pool.shares)
     left = List.filled_by(parts.size, member => pool.shares[member] - parts[member])
     if left.all(amount => amount >= 0) {
-      proof dividing.one_rate_is_fair(left, grant, shares, weights, pool.amount, pool.weights.sum())
+      proof grant_rule.one_rate_is_fair(
+        left,
+        grant,
+        shares,
+        weights,
+        pool.amount,
+        pool.weights.sum(),
+      )
       return left
     }
 
@@ -122,7 +129,7 @@ fn divide(amount: Int, weights: [Int], shares: [Int]) -> List<Int> {
   remainders = weights.map(weight => i128(amount) * weight % total)
 
   // No more units are left over than there are fractions to round up.
-  proof dividing.leaves_few_units(amount, weights, total)
+  proof grant_rule.leaves_few_units(amount, weights, total)
   prove every part in parts { part >= 0 }
   prove remainders == weights.map(weight => amount * weight % total)
   prove parts.sum() <= amount <= parts.sum() + remainders.count(remainder => remainder > 0)

@@ -5,8 +5,8 @@ import ./chains { Chains }
 import ./charges { Charge, are_nested, are_weighed, cost_of, go_backward, is_payer, owed, surplus }
 import ./fraction { Fraction }
 import ./network { Link }
-import ./proofs/total
-import ./proofs/weighing
+import ./proofs/numbering
+import ./proofs/share_totals
 import ./roll { Roll, position_of }
 import ./rounding
 import ./shares { Shares }
@@ -58,7 +58,7 @@ pub fn Ledger.rounded_shares(self) -> List<Int> {
   claim result.size == @member_count() + 1 and result[0] == 0 and result.sum() == @cost()
   claim @are_rounded(result) and @cover_own_costs(result) and @are_up_in_turn(result)
 
-  proof weighing.shares_pay_for_charges(@shares, @charges, @roll.weights)
+  proof share_totals.shares_pay_for_charges(@shares, @charges, @roll.weights)
   amounts = rounding.round_by_group(@shares, @charges, @chains, @roll.numbers)
   by_number = [0] + @roll.positions[1..].map(position => amounts[position])
   prove @by_position(by_number) == amounts
@@ -67,7 +67,7 @@ pub fn Ledger.rounded_shares(self) -> List<Int> {
       and by_number[member] == amounts[@roll.positions[member]]
   }
 
-  proof total.is_same_by_number(@roll.numbers, @roll.positions, amounts, by_number)
+  proof numbering.is_same_by_number(@roll.numbers, @roll.positions, amounts, by_number)
   by_number
 }
 

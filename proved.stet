@@ -5,7 +5,7 @@ import ./costshare {
 }
 import ./grants
 import ./network { can_be_built, is_renumbering, price_of, reaches, renumbered, stands_for }
-import ./proofs/equals
+import ./proofs/equal_pay
 import ./proofs/subgroups { paid_by_users }
 
 // Even in whole units, no subgroup pays more than a network of its own would cost.
@@ -55,9 +55,9 @@ pub proof fn renumbering_changes_no_share(
       == new_split.numerator(moved) * split.denominator()
   }
 
-  equals.stays_member(numbers, member_count, member)
+  equal_pay.stays_member(numbers, member_count, member)
   if plan(member_count, offers) returns split and plan(member_count, others) returns new_split {
-    equals.keeps_share(
+    equal_pay.keeps_share(
       numbers,
       member_count,
       offers,

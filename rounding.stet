@@ -12,7 +12,7 @@ import ./chains { Chains }
 import ./charges {
   Charge, are_nested, cost_of, cost_within, go_backward, is_payer, sum_between, surplus,
 }
-import ./proofs/covering
+import ./proofs/rounding_rule
 import ./shares { Shares }
 import ./shortfalls { Finder, Shortfall, are_shortfalls, spare }
 
@@ -40,12 +40,12 @@ pub fn round_by_group(
   claim every group in charges { surplus(group, charges, result) >= 0 }
   claim are_in_turn(result, shares, charges, members)
 
-  proof covering.none_exceeds_cost(shares, charges)
+  proof rounding_rule.none_exceeds_cost(shares, charges)
   (portions, queue) = portions_of(shares, members)
-  proof covering.groups_can_pay(shares, charges, portions)
+  proof rounding_rule.groups_can_pay(shares, charges, portions)
   amounts = take_turns(portions, queue, charges, chains)
-  proof covering.adds_up(shares, charges, portions, queue, amounts)
-  proof covering.keeps_turns(shares, charges, members, portions, queue, amounts)
+  proof rounding_rule.adds_up(shares, charges, portions, queue, amounts)
+  proof rounding_rule.keeps_turns(shares, charges, members, portions, queue, amounts)
   amounts
 }
 
@@ -138,12 +138,12 @@ fn take_turns(portions: [Portion], queue: [Size], charges: [Charge], chains: Cha
     spec before = (amounts, unpaid)
     amounts[position] += 1
     unpaid[index].units -= 1
-    proof covering.one_more(
+    proof rounding_rule.one_more(
       turn, queue, portions, charges, index, before.0, before.1, amounts, unpaid,
     )
   }
 
-  proof covering.all_is_paid(queue, amounts, portions, charges, unpaid)
+  proof rounding_rule.all_is_paid(queue, amounts, portions, charges, unpaid)
   amounts
 }
 

@@ -152,7 +152,7 @@ pub fn plan_weighted(place_count: Size, offers: [Link], members: [Member]) -> We
   }
 
   proof passing.keeps_cost(lined_up, levied)
-  proof equals.passed_go_by_place(lined_up, members, found.stop_at, levied)
+  proof equal_pay.passed_go_by_place(lined_up, members, found.stop_at, levied)
   proof billing.links_are_charged(offers, found, outward, lined_up, levied, outward)
   proof subgroups.none_is_cheaper(offers, found, prices, levied)
   split = settle_by_weight(members, outward, lined_up, charges, outward, idle_links: [])
@@ -162,7 +162,7 @@ pub fn plan_weighted(place_count: Size, offers: [Link], members: [Member]) -> We
   )
   proof plan_rule.groups_are_branches(offers, found, prices, levied)
   proof billing.all_are_used(offers, found, split.outward, levied, members, split.ledger.roll)
-  proof equals.all_pay_one_rate(
+  proof equal_pay.all_pay_one_rate(
     place_count,
     offers,
     members,
@@ -256,7 +256,7 @@ pub fn split_weighted_tree(place_count: Size, links: [Link], members: [Member]) 
   // Each link that anybody uses has one charge, and they're listed from the last stop to the first.
   used = charges.reversed().map(charge => outward[charge.stop])
   idle = tree.idle_links(links, found.stops, charges)
-  proof equals.passed_go_by_place(lined_up, members, found.stop_at, levied)
+  proof equal_pay.passed_go_by_place(lined_up, members, found.stop_at, levied)
   proof idle_rule.used_have_payers(links, found, outward, lined_up, levied, used)
   proof billing.links_are_charged(links, found, outward, lined_up, levied, used)
   proof idle_rule.used_are_in_use(links, found, outward, levied, members, lined_up, used)
@@ -304,6 +304,7 @@ fn survey(place_count: Size, links: [Link], members: [Member], strategy: route.S
   found
 }
 
+// Makes the split from charges that have been passed on, unless `links` cost too much.
 fn settle_by_weight(
   members: [Member],
   take outward: List<Link>,
@@ -316,7 +317,7 @@ fn settle_by_weight(
   proved require are_nested(charges) and go_backward(charges)
   proved require every charge in charges { charge.stop < outward.size }
   proved require cost_of(charges) == price_of(links) and every link in links { link.price >= 0 }
-  proved require equals.go_by_place(charges, members, lined_up.positions)
+  proved require equal_pay.go_by_place(charges, members, lined_up.positions)
   proved require every link in links { billing.charged_on(charges, outward, link) == link.price }
   claim if fails { fails :cost_too_large and price_of(links) > Int.max_value() }
   claim if succeeds {
@@ -331,8 +332,8 @@ fn settle_by_weight(
   cost = network.total_price(links) catch problem { fail WeightedProblem.of(problem) }
   settled = Ledger(lined_up, charges)
   spec denominator = settled.denominator()
-  proof weighing.all_pay_the_cost(members, settled.roll, settled.charges, denominator)
-  proof equals.housemates_pay_alike(
+  proof share_totals.all_pay_the_cost(members, settled.roll, settled.charges, denominator)
+  proof equal_pay.housemates_pay_alike(
     settled.charges, members, settled.roll.positions, outward, denominator,
   )
   proof billing.all_are_paid_for(

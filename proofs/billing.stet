@@ -10,7 +10,7 @@ import ../route { Route, Stop, far_end, stop_of }
 import ../tolls { Toll, falls_on, toll_for }
 import ./joining
 import ./passing
-import ./weighing { all_pay_the_cost }
+import ./share_totals { all_pay_the_cost }
 
 // `links` are those that the route took.
 pub spec fn is_taken(given: [Link], route: Route, links: [Link]) -> Bool {
@@ -24,7 +24,7 @@ pub spec fn are_branches(tolls: [Toll], stops: [Stop]) -> Bool {
   every toll in tolls { is_branch(toll, stops) }
 }
 
-pub spec fn is_branch(toll: Toll, stops: [Stop]) -> Bool {
+spec fn is_branch(toll: Toll, stops: [Stop]) -> Bool {
   toll.end_stop <= stops.size
     and every inside in toll.stop + 1..toll.end_stop { stops[inside].feeder >= toll.stop }
 }
@@ -105,6 +105,8 @@ proof fn feeds_its_branch(stops: [Stop], toll: Toll, at: Int) {
 
   if at > toll.stop { feeds_its_branch(stops, toll, stops[at].feeder) }
 }
+
+// That was about which links a bill names, and the rest is about what it pays.
 
 pub proof fn lines_add_up(ledger: Ledger, outward: [Link], member: Int) {
   spec bill = ledger.bill(member, outward)

@@ -1,5 +1,6 @@
-// What it is for two places to be joined. These lemmas say all there is to know of `are_joined`:
-// it's the least equivalence that holds between the ends of each link.
+// What it is for two places to be joined, for all four calls and their refusals. These lemmas say
+// all there is to know of `are_joined`: it's the least equivalence that holds between the ends of
+// each link.
 import ../network { Link, are_joined, is_downstream, source, without_link }
 import ../route { Route, Stop, Strategy, are_numbered, is_offered, stop_of }
 
@@ -81,7 +82,7 @@ pub proof fn from_either_end(links: [Link], link: Link, place: Int) {
 }
 
 // More links join no less.
-pub proof fn by_more_links(links: [Link], more: [Link], one: Int, other: Int) {
+proof fn by_more_links(links: [Link], more: [Link], one: Int, other: Int) {
   require every link in links { more.has(link) }
   claim if are_joined(links, one, other) { are_joined(more, one, other) }
 

@@ -1,5 +1,6 @@
-// Sums over groups that are nested. No earlier group reaches across an end of the last one, so a
-// run falls into three parts: that group, and what's on either side of it.
+// Sums over groups that are nested, for the arguments about `rounded_shares`. No earlier group
+// reaches across an end of the last one, so a run falls into three parts: that group, and what's on
+// either side of it.
 import ../charges { Charge, are_nested, is_payer, is_within, sum_between, surplus }
 
 // If each chosen group covers its own cost, then a run covers all the chosen charges within it.

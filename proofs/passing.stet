@@ -7,7 +7,7 @@ import ../network { Link }
 import ../roll { Roll, position_of }
 import ../route { Route, are_all_numbered, stop_of }
 import ../tolls { Toll, are_widening, falls_on, head_for_source, total_toll }
-import ./total { sum_by_number }
+import ./numbering { sum_by_number }
 
 pub proof fn run_has_weight(roll: Roll, start: Int, end: Int) {
   require roll.is_sound(), 0 <= start < end <= roll.numbers.size

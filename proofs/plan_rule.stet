@@ -39,13 +39,7 @@ pub spec fn outlasts(link: Link, stop_at: [Int], tolls: [Toll]) -> Bool {
   }
 }
 
-pub proof fn leaving_is_dear(
-  offers: [Link],
-  route: Route,
-  prices: [Int],
-  tolls: [Toll],
-  link: Link,
-) {
+proof fn leaving_is_dear(offers: [Link], route: Route, prices: [Int], tolls: [Toll], link: Link) {
   require is_plan(offers, route, prices, tolls), offers.has(link)
   claim outlasts(link, route.stop_at, tolls)
 }

@@ -1,4 +1,5 @@
-// Why a tree can't connect everyone without all of its links.
+// Why a tree can't connect everyone without all of its links, so that it costs what they do in any
+// order. It serves `split_tree` and `split_weighted_tree`.
 import ../network { Link, connects_all, grows_from_source, price_of, reaches }
 
 pub proof fn all_cost_the_same(given: [Link], outward: [Link]) {

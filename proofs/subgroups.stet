@@ -18,10 +18,10 @@ import ../route { Route, stop_of }
 import ../tolls { Toll, falls_on, toll_for, total_toll }
 import ../tree { are_downstream }
 import ./nesting
+import ./numbering { is_same_by_number, sum_by_number }
 import ./passing { fit }
 import ./plan_rule { is_plan, outlasts }
-import ./total { is_same_by_number, sum_by_number }
-import ./weighing { last_adds_its_parts, owed_between, owed_by }
+import ./share_totals { last_adds_its_parts, owed_between, owed_by }
 
 // No network that's built from the offers costs less than the tolls that it enters.
 pub spec fn is_dear_to_enter(tolls: [Toll], stop_at: [Int], offers: [Link]) -> Bool {
@@ -84,27 +84,24 @@ pub proof fn none_is_cheaper(offers: [Link], route: Route, prices: [Int], tolls:
   claim every own: List<Link> {
     if connects_all(own, route.stops.size, offers) { total_toll(tolls) <= price_of(own) }
   } by {
-    // As for a subgroup, none of its links undercuts a group that it enters.
-    prove every link in own { outlasts(link, route.stop_at, tolls) }
-
-    entering_costs_enough(route.stop_at, tolls, own)
+    none_enters_for_less(offers, route, prices, tolls)
     prove every toll in tolls { enters(own, toll, route.stop_at) } by {
       prove reaches(own, route.stops[toll.stop].place)
     }
   }
 }
 
-pub spec fn enters(own: [Link], toll: Toll, stop_at: [Int]) -> Bool {
+spec fn enters(own: [Link], toll: Toll, stop_at: [Int]) -> Bool {
   any link in own {
     falls_on(toll, stop_of(link.a, stop_at)) or falls_on(toll, stop_of(link.b, stop_at))
   }
 }
 
-pub spec fn cost_if_entered(toll: Toll, stop_at: [Int], own: [Link]) -> Int {
+spec fn cost_if_entered(toll: Toll, stop_at: [Int], own: [Link]) -> Int {
   if enters(own, toll, stop_at) { toll.to - toll.from } else { 0 }
 }
 
-pub spec fn entered_cost(tolls: [Toll], stop_at: [Int], own: [Link]) -> Int {
+spec fn entered_cost(tolls: [Toll], stop_at: [Int], own: [Link]) -> Int {
   tolls.sum(toll => cost_if_entered(toll, stop_at, own))
 }
 

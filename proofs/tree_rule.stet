@@ -23,13 +23,7 @@ pub spec fn is_tree(given: [Link], route: Route, links: [Link], tolls: [Toll]) -
     and are_downstream(tolls, links, route.stop_at)
 }
 
-pub proof fn tolled_are_users(
-  given: [Link],
-  route: Route,
-  links: [Link],
-  tolls: [Toll],
-  toll: Toll,
-) {
+proof fn tolled_are_users(given: [Link], route: Route, links: [Link], tolls: [Toll], toll: Toll) {
   require is_tree(given, route, links, tolls), tolls.has(toll)
 
   spec link = links[toll.stop]
@@ -64,22 +58,6 @@ proof fn others_do_without(
   joining.from_either_end(others, links[at], source)
 }
 
-pub spec fn is_lived_in_tree(
-  given: [Link],
-  route: Route,
-  outward: [Link],
-  tolls: [Toll],
-  members: [Member],
-  roll: Roll,
-) -> Bool {
-  is_tree(given, route, outward, tolls)
-    and given.size == outward.size
-    and (every link in given { outward.has(link) })
-    and are_good(outward.size, members)
-    and roll.lists(members)
-    and roll.follows(members, route.stop_at)
-}
-
 proof fn tolled_are_downstream(
   given: [Link],
   route: Route,
@@ -98,6 +76,24 @@ proof fn tolled_are_downstream(
     joining.to_itself(without_link(given, link), source)
     joining.in_any_order(given, outward, link, place)
   }
+}
+
+// That was about places. Those who share a link are just the members who live at them.
+
+pub spec fn is_lived_in_tree(
+  given: [Link],
+  route: Route,
+  outward: [Link],
+  tolls: [Toll],
+  members: [Member],
+  roll: Roll,
+) -> Bool {
+  is_tree(given, route, outward, tolls)
+    and given.size == outward.size
+    and (every link in given { outward.has(link) })
+    and are_good(outward.size, members)
+    and roll.lists(members)
+    and roll.follows(members, route.stop_at)
 }
 
 pub proof fn all_are_shared(

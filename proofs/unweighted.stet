@@ -14,7 +14,7 @@ import ../tolls { Toll, are_widening, falls_on, total_toll }
 import ./billing { charged_on }
 import ./joining
 import ./passing { fit }
-import ./weighing
+import ./share_totals
 
 // The member of each stop has that position, so each charge has its toll's numbers.
 pub spec fn mirror(charges: [Charge], tolls: [Toll]) -> Bool {
@@ -68,7 +68,7 @@ pub proof fn shares_add_up(ledger: Ledger, count: Size) {
   claim range_list(1, count + 1).sum(member => ledger.rate(member))
     == ledger.cost() * ledger.denominator()
 
-  weighing.all_pay_the_cost(
+  share_totals.all_pay_the_cost(
     one_at_each_place(count),
     ledger.roll,
     ledger.charges,

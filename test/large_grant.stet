@@ -17,7 +17,7 @@ fn check(name: Str, split: WeightedSplit) {
   }
 }
 
-// No two have the same share for each unit of weight, so each division covers only some of them.
+// No two have the same share for each unit of weight, so each division pays off only some of them.
 fn all_different() -> WeightedSplit {
   costshare.plan_weighted(
     member_count,

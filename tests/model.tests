@@ -195,7 +195,7 @@ fn grant_parts(grant: Int, members: [Int], shares: [Int], weights: [Int]) -> Map
 }
 
 // Only those with something to pay take part. While anyone's part is too large, those whose exact
-// parts cover their shares pay nothing, and the others divide what remains.
+// parts reach their shares pay nothing, and the others divide what remains.
 pub fn after_grant(grant: Int, shares: [Int], weights: [Int]) -> List<Int> {
   var paying = List.filled_by(shares.size, member => Int(member))
   paying.retain(member => shares[member] > 0)

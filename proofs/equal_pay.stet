@@ -1,7 +1,5 @@
-// Why members in identical positions pay the same.
-//
-// The rule looks only at the sizes of a member's groups, and a renumbering that keeps the prices
-// takes each group to one of the same size. Exchanging two members who are alike is one such.
+// Why members in identical positions pay the same. Each kind of identical position has a section,
+// which names its calls.
 import ../bills { weighted_bill_of }
 import ../charges { Charge, is_payer, owed }
 import ../households { Home, Member, keeps_weights, numbered }
@@ -17,6 +15,9 @@ import ./joining
 import ./passing { fit }
 import ./tree_rule { is_tree }
 import ./unweighted { equal_share, mirror, owes_equal_share }
+
+// For `plan`. The rule looks only at the sizes of a member's groups, and a renumbering that keeps
+// the prices takes each group to one of the same size. Exchanging two who are alike is one such.
 
 pub proof fn all_pay_alike(
   member_count: Int,
@@ -149,7 +150,27 @@ proof fn keeps_payer_count(
     == numbers.count(other => are_joined(new_built, moved, other))
 }
 
-// With weights, a renumbering takes each group to one of the same weight.
+pub proof fn stays_member(numbers: [Int], member_count: Int, member: Int) {
+  require is_permutation(numbers, range_list(1, member_count + 1)), 1 <= member <= member_count
+  claim 1 <= renumbered(member, numbers) <= member_count
+}
+
+spec fn exchange(member_count: Int, one: Int, other: Int) -> [Int] {
+  require 1 <= one <= member_count, 1 <= other <= member_count
+
+  range_list(1, member_count + 1).with_item_at(one - 1, other).with_item_at(other - 1, one)
+}
+
+proof fn exchange_keeps_prices(member_count: Int, offers: [Link], one: Int, other: Int) {
+  require 1 <= one <= member_count, 1 <= other <= member_count, are_alike(offers, one, other)
+  require every offer in offers { offer.a != offer.b }
+
+  spec numbers = exchange(member_count, one, other)
+  claim is_renumbering(numbers, member_count, offers, offers) and renumbered(one, numbers) == other
+}
+
+// For `plan_weighted`. A renumbering takes each group to one of the same weight.
+
 pub proof fn all_pay_one_rate(
   place_count: Int,
   offers: [Link],
@@ -219,6 +240,8 @@ proof fn keeps_paying_weight(
   )
 }
 
+// For both kinds of plan. A renumbering keeps what is joined to what.
+
 proof fn keeps_paths(
   numbers: [Int],
   member_count: Int,
@@ -270,24 +293,7 @@ proof fn can_be_undone(numbers: [Int], member_count: Int, place: Int) {
   claim former(renumbered(place, numbers), numbers) == place
 }
 
-pub proof fn stays_member(numbers: [Int], member_count: Int, member: Int) {
-  require is_permutation(numbers, range_list(1, member_count + 1)), 1 <= member <= member_count
-  claim 1 <= renumbered(member, numbers) <= member_count
-}
-
-spec fn exchange(member_count: Int, one: Int, other: Int) -> [Int] {
-  require 1 <= one <= member_count, 1 <= other <= member_count
-
-  range_list(1, member_count + 1).with_item_at(one - 1, other).with_item_at(other - 1, one)
-}
-
-proof fn exchange_keeps_prices(member_count: Int, offers: [Link], one: Int, other: Int) {
-  require 1 <= one <= member_count, 1 <= other <= member_count, are_alike(offers, one, other)
-  require every offer in offers { offer.a != offer.b }
-
-  spec numbers = exchange(member_count, one, other)
-  claim is_renumbering(numbers, member_count, offers, offers) and renumbered(one, numbers) == other
-}
+// For `plan_weighted` and `split_weighted_tree`, where members can live at one place.
 
 // All who live at a place share a charge, or none of them does. Those at the source don't.
 pub spec fn go_by_place(charges: [Charge], members: [Member], positions: [Int]) -> Bool {
@@ -339,6 +345,8 @@ pub proof fn housemates_pay_alike(
     }
   }
 }
+
+// For `split_tree`, where two members can hang off one place at one price.
 
 pub proof fn twin_ends_pay_alike(
   given: [Link],

@@ -1,4 +1,5 @@
-// Why rounding group by group always has a fraction left to round up, and ends at the cost.
+// Why a group that's short always has a fraction left to round up, and why rounding ends at the
+// cost. It serves `rounded_shares`, after any of the four calls.
 import ../charges {
   Charge, are_nested, cost_of, cost_within, is_payer, is_within, sum_between, surplus,
 }

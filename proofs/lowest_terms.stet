@@ -1,4 +1,4 @@
-// Why an amount has just one form in lowest terms.
+// Why an amount has just one form in lowest terms. It serves `==` on a `Fraction`.
 
 pub spec fn gcd(a: Int, b: Int) -> Int {
   decreases max(b, 0)

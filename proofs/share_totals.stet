@@ -1,4 +1,5 @@
-// Why shares in proportion to weight pay for each charge exactly.
+// Why the exact shares add up to the cost, and each group's cover its own. It serves all four
+// calls, and `rounded_shares`.
 import ../charges {
   Charge, are_weighed, cost_of, cost_within, divide_by_weight, is_within, owed, part_of,
   sum_between,
@@ -6,7 +7,7 @@ import ../charges {
 import ../households { Member, numbered }
 import ../roll { Roll, position_of }
 import ../shares { Shares }
-import ./total { sum_by_number }
+import ./numbering { sum_by_number }
 
 pub proof fn shares_pay_for_charges(shares: Shares, charges: [Charge], weights: [Int]) {
   require shares.are_by_weight(charges, weights), are_weighed(charges, weights)
@@ -45,7 +46,7 @@ proof fn run_of_shares(shares: Shares, charges: [Charge], weights: [Int], start:
 }
 
 // A run's exact shares cover the charges that only it shares, and no more if those are all.
-pub proof fn run_owes_own_cost(
+proof fn run_owes_own_cost(
   charges: [Charge],
   weights: [Int],
   start: Int,
@@ -66,12 +67,6 @@ pub proof fn run_owes_own_cost(
     run_owes_own_cost(before, weights, start, end, denominator)
     last_adds_its_parts(charges, weights, start, end, denominator)
   }
-}
-
-pub proof fn parts_make_whole(charge: Charge, denominator: Int) {
-  require denominator > 0, denominator % charge.weight == 0
-  claim part_of(charge, denominator) >= 0
-  claim part_of(charge, denominator) * charge.weight == (charge.to - charge.from) * denominator
 }
 
 pub proof fn last_adds_its_parts(

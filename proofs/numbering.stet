@@ -1,8 +1,9 @@
-// Why the shares add up to the charges: sum them by charge, and not by member.
+// Why a sum over the members is the same by number as by position. The arguments for all four calls
+// use it.
 import ../roll { are_inverse }
 
 // `by_number` has the same amounts as `by_position`, after a 0 that's nobody's.
-pub spec fn is_by_number(by_number: [Int], by_position: [Int], positions: [Int]) -> Bool {
+spec fn is_by_number(by_number: [Int], by_position: [Int], positions: [Int]) -> Bool {
   by_number.size == positions.size
     and by_position.size == positions.size - 1
     and every number, amount in by_number { amount == (by_position.get(positions[number]) else 0) }

@@ -1,4 +1,5 @@
-// Why a grant can be divided into whole parts in just one way, and why that favors nobody.
+// Why a grant can be divided into whole parts in just one way, and why that favors nobody. It
+// serves `after_grant`, after any of the four calls.
 import ../grants { is_division, is_in_proportion }
 
 // Rounding down loses less than a unit from each part that isn't whole, and nothing from the rest.
