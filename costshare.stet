@@ -349,13 +349,26 @@ pub fn Split.items(self, member: Int) -> List<Item> {
   claim never panics except [fraction.divided, "deep recursion"]
 
   proof billing.lines_add_up(@ledger, @links, member)
-  @ledger.charges_of(member).map(charge => Item {
-    link: @links[charge.stop],
-    from: charge.from,
-    to: charge.to,
-    payer_count: charge.payer_count(),
-    amount: Fraction(charge.cost(), charge.payer_count()),
-  })
+
+  // This can't be a `map`. Making a Fraction may panic, and a proof never supposes that a call in a
+  // `map` returns, so callers couldn't prove Fraction's claims when they add the package.
+  own = @ledger.charges_of(member)
+  var items = List<Item>()
+  items.reserve(own.size)
+  for done, charge in own {
+    invariant items.map(item => item.line()) == @bill(member)[..done]
+    invariant every item in items { item.is_equal_part(@denominator()) }
+
+    items.push(Item {
+      link: @links[charge.stop],
+      from: charge.from,
+      to: charge.to,
+      payer_count: charge.payer_count(),
+      amount: Fraction(charge.cost(), charge.payer_count()),
+    })
+  }
+
+  items
 }
 
 // Returns a whole amount for each member, indexed by number, so item 0 is nobody's. They add up

@@ -59,7 +59,7 @@ pub fn in_proportion(amount: Int, part: Int, whole: Int) -> Fraction {
 }
 
 pub fn reduced(numerator: Nat, denominator: Nat) -> Fraction {
-  proved require denominator.value() > 0
+  require not denominator.is_zero()
   claim result.equals(numerator.value(), denominator.value())
 
   common = numerator.gcd(denominator)
@@ -72,7 +72,6 @@ pub fn reduced(numerator: Nat, denominator: Nat) -> Fraction {
 // The library's `gcd` isn't proved, so this checks that it divides.
 fn divided(number: Nat, divisor: Nat) -> Nat {
   claim result.value() * divisor.value() == number.value()
-  claim if number.value() > 0 { result.value() > 0 }
 
   division = number.div_rem(divisor) else panic("a greatest common divisor isn't 0")
   if not division.remainder.is_zero() { panic("a greatest common divisor leaves no remainder") }

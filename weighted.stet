@@ -368,14 +368,26 @@ pub fn WeightedSplit.items(self, member: Int) -> List<WeightedItem> {
 
   proof billing.lines_add_up(@ledger, @outward, member)
   weight = @members[member - 1].weight
-  @ledger.charges_of(member).map(charge => WeightedItem {
-    link: @outward[charge.stop],
-    from: charge.from,
-    to: charge.to,
-    payer_count: charge.payer_count(),
-    total_weight: charge.weight,
-    amount: fraction.in_proportion(charge.cost(), weight, charge.weight),
-  })
+
+  // As in `Split.items`, this can't be a `map`.
+  own = @ledger.charges_of(member)
+  var items = List<WeightedItem>()
+  items.reserve(own.size)
+  for done, charge in own {
+    invariant items.map(item => item.line()) == @bill(member)[..done]
+    invariant every item in items { item.is_part_for(weight, @denominator()) }
+
+    items.push(WeightedItem {
+      link: @outward[charge.stop],
+      from: charge.from,
+      to: charge.to,
+      payer_count: charge.payer_count(),
+      total_weight: charge.weight,
+      amount: fraction.in_proportion(charge.cost(), weight, charge.weight),
+    })
+  }
+
+  items
 }
 
 // Returns a whole amount for each member to pay, indexed by number, so item 0 is nobody's and is 0.
