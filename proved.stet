@@ -89,6 +89,8 @@ pub proof fn ring_pays_equally(member_count: Size, offers: [Link], spoke: Int, r
 
   numbers = range_list(2, member_count + 1) + [1]
   prove range_list(1, member_count + 1) == [1] + range_list(2, member_count + 1)
+
+  // These numbers move everyone on by a place.
   prove every member in 1..=member_count {
     renumbered(member, numbers) == next(member, member_count)
   }

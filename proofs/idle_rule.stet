@@ -115,7 +115,6 @@ pub proof fn used_have_payers(
   require is_taken(given, route, outward), are_downstream(tolls, outward, route.stop_at)
   require used == roll.passed(tolls).reversed().map(charge => link_to(charge.stop, outward))
   claim every toll in tolls { used.has(outward[toll.stop]) == roll.has_payers(toll) } by {
-    links_differ(given, route, outward)
     prove every link in used {
       any other in tolls { roll.has_payers(other) and outward[other.stop] == link }
     }

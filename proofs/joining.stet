@@ -92,8 +92,9 @@ proof fn by_more_links(links: [Link], more: [Link], one: Int, other: Int) {
     from_either_end(more, link, other)
   }
 
-  // So none of the links leads out of what the others join to `other`.
   to_itself(more, other)
+
+  // So none of the links leads out of what the others join to `other`.
   not_across(links, place => are_joined(more, place, other), one, other)
 }
 

@@ -48,7 +48,6 @@ pub proof fn keeps_order(roll: Roll, tolls: [Toll]) {
   kept = tolls.filter(toll => roll.has_payers(toll))
   prove are_widening(kept) and head_for_source(kept) and fit(roll, kept)
   all_are_moved(roll, kept)
-  prove every index, toll in kept { is_moved(passed[index], toll, roll) }
 }
 
 // If somebody lives at every stop, no toll is dropped.

@@ -314,7 +314,6 @@ proof fn bill_gives_rate(
   require every line in bill { divides(line.total_weight, denominator) }
   claim is_rate(offers, members, place, bill.sum(line => line.rate(denominator)), denominator)
 
-  lines_rise(bill)
   prove every price in all_prices() {
     weight = paying_weight(offers, members, place, price)
     divides(weight, denominator)
@@ -347,15 +346,6 @@ spec fn is_rising(bill: [WeightedLine]) -> Bool {
   every index, later in bill {
     every before in 0..index { bill[before].to <= later.from }
   }
-}
-
-proof fn lines_rise(bill: [WeightedLine]) {
-  require every line in bill { line.from <= line.to }
-  require every index in 1..bill.size { bill[index - 1].to <= bill[index].from }
-  decreases bill.size
-  claim is_rising(bill)
-
-  if bill.size > 0 { lines_rise(bill[..bill.size - 1]) }
 }
 
 proof fn pays_once(bill: [WeightedLine], price: Int, denominator: Int) {

@@ -7,9 +7,9 @@ import ../bills {
 import ../charges { Charge, cost_of, owed }
 import ../households { numbered, one_at_each_place }
 import ../ledger { Ledger }
-import ../network { Link, are_joined, is_downstream }
+import ../network { Link, is_downstream }
 import ../roll { Roll }
-import ../rule { is_bill, is_rate, is_share, is_weighted_bill, payer_count, paying_weight, up_to }
+import ../rule { is_bill, is_rate, is_share, is_weighted_bill, payer_count, paying_weight }
 import ../tolls { Toll, are_widening, falls_on, total_toll }
 import ./billing { charged_on }
 import ./joining
@@ -34,8 +34,6 @@ pub proof fn charges_mirror_tolls(roll: Roll, tolls: [Toll]) {
   claim mirror(roll.passed(tolls), tolls) and cost_of(roll.passed(tolls)) == total_toll(tolls)
 
   passing.all_are_moved(roll, tolls)
-  passing.keeps_cost(roll, tolls)
-  prove tolls.filter(toll => roll.has_payers(toll)) == tolls
 }
 
 // What the member at a stop pays, as a numerator, if each toll is divided equally among its stops.
@@ -105,18 +103,6 @@ pub proof fn bills_start_with_fewest(ledger: Ledger, tolls: [Toll], links: [Link
   }
 }
 
-proof fn members_are_places(count: Size, is_inside: fn(Int) -> Bool) {
-  decreases count
-
-  spec members = one_at_each_place(count)
-  spec place_count = range_list(1, count + 1).count(is_inside)
-  claim members.count(member => is_inside(member.place)) == place_count
-  claim members.sum(member => if is_inside(member.place) { member.weight } else { 0 })
-    == place_count
-
-  if count > 0 { members_are_places(count - 1, is_inside) }
-}
-
 pub proof fn follows_plan_rule(ledger: Ledger, count: Size, offers: [Link], outward: [Link]) {
   spec members = one_at_each_place(count)
 
@@ -129,7 +115,6 @@ pub proof fn follows_plan_rule(ledger: Ledger, count: Size, offers: [Link], outw
     is_bill(count, offers, member, without_weights(ledger.bill(member, outward)))
       and is_share(count, offers, member, ledger.rate(member), ledger.denominator())
   } by {
-    prove members[member - 1].place == member
     plan_rules_agree(
       count,
       offers,
@@ -157,14 +142,9 @@ proof fn plan_rules_agree(
   claim is_bill(count, offers, member, without_weights(bill))
   claim is_share(count, offers, member, rate, denominator)
 
+  // A group's weight is its size.
   prove every price in 0..Int.max_value() {
     paying_weight(offers, members, member, price) == payer_count(count, offers, member, price)
-  } by {
-    members_are_places(count, other => are_joined(up_to(offers, price), member, other))
-  }
-
-  prove every line in bill { line.payer_count == line.total_weight } by {
-    members_are_places(count, other => are_joined(up_to(offers, line.from), member, other))
   }
 }
 
@@ -183,7 +163,6 @@ pub proof fn follows_tree_rule(ledger: Ledger, count: Size, given: [Link], outwa
   claim every member in 1..=count {
     is_tree_bill(without_weights(ledger.bill(member, outward)), outward, member)
   } by {
-    prove one_at_each_place(count)[member - 1].place == member
     tree_rules_agree(ledger.bill(member, outward), count, given, outward, member)
   }
 }
@@ -208,11 +187,8 @@ proof fn tree_rules_agree(
   }
 
   prove every line in bill { line.payer_count == user_count(line.link, outward) } by {
-    members_are_places(count, place => is_downstream(place, line.link, given))
     prove every place in range_list(1, count + 1) {
       is_downstream(place, line.link, given) == is_downstream(place, line.link, outward)
-    } by {
-      joining.in_any_order(given, outward, line.link, place)
     }
   }
 }
