@@ -12,11 +12,16 @@ import ./rounding
 import ./shares { Shares }
 
 pub type Ledger {
-  pub readonly roll: Roll,
+  // Only claims need the whole roll, so the code keeps just its numbering.
+  pub readonly roll: ProofOnly<Roll>,
+  numbers: List<Int>,
+  positions: List<Int>,
+
   pub readonly charges: List<Charge>,
   chains: Chains,
   shares: Shares,
 }
+  claim @numbers == @roll.numbers and @positions == @roll.positions
   claim @roll.is_sound() and are_weighed(@charges, @roll.weights)
   claim are_nested(@charges) and go_backward(@charges)
   claim @chains.first.size == @member_count() and @chains.follow(@charges)
@@ -32,7 +37,9 @@ pub fn Ledger.new(take lined_up: Roll, take charges: List<Charge>) -> Ledger {
   Ledger {
     shares: shares.add_up(member_count, charges).times(lined_up.weights),
     chains: chains.link_up(member_count, charges),
-    roll: lined_up,
+    roll: proof_only(lined_up),
+    numbers: lined_up.numbers,
+    positions: lined_up.positions,
     charges,
   }
 }
@@ -41,7 +48,7 @@ pub fn Ledger.share(self, member: Int) -> Fraction {
   proved require 1 <= member <= @member_count()
   claim result.equals(@numerator(member), @denominator())
 
-  fraction.reduced(@shares.numerators[@roll.positions[member]], @shares.denominator)
+  fraction.reduced(@shares.numerators[@positions[member]], @shares.denominator)
 }
 
 // The charges that the member shares, from its innermost group outward.
@@ -49,7 +56,7 @@ pub fn Ledger.charges_of(self, member: Int) -> List<Charge> {
   proved require 1 <= member <= @member_count()
   claim result == @charges.filter(charge => @is_payer(member, charge))
 
-  @chains.charges_at(@roll.positions[member], @charges)
+  @chains.charges_at(@positions[member], @charges)
 }
 
 // Returns a whole amount for each member, indexed by number.
@@ -59,15 +66,15 @@ pub fn Ledger.rounded_shares(self) -> List<Int> {
   claim @are_rounded(result) and @cover_own_costs(result) and @are_up_in_turn(result)
 
   proof share_totals.shares_pay_for_charges(@shares, @charges, @roll.weights)
-  amounts = rounding.round_by_group(@shares, @charges, @chains, @roll.numbers)
-  by_number = [0] + @roll.positions[1..].map(position => amounts[position])
+  amounts = rounding.round_by_group(@shares, @charges, @chains, @numbers)
+  by_number = [0] + @positions[1..].map(position => amounts[position])
   prove @by_position(by_number) == amounts
   prove every member in 1..=@member_count() {
-    @numerator(member) == @shares.numerators[@roll.positions[member]].value()
-      and by_number[member] == amounts[@roll.positions[member]]
+    @numerator(member) == @shares.numerators[@positions[member]].value()
+      and by_number[member] == amounts[@positions[member]]
   }
 
-  proof numbering.is_same_by_number(@roll.numbers, @roll.positions, amounts, by_number)
+  proof numbering.is_same_by_number(@numbers, @positions, amounts, by_number)
   by_number
 }
 

@@ -74,7 +74,7 @@ fn common_denominator(charges: [Charge]) -> Nat {
   multiple
 }
 
-fn least_common_multiple(number: Nat, count: Int) -> Nat {
+fn least_common_multiple(take number: Nat, count: Int) -> Nat {
   proved require count > 0 and number.value() > 0
   claim result.value() > 0 and result.value() % count == 0
   claim every divisor: Int {
@@ -82,6 +82,7 @@ fn least_common_multiple(number: Nat, count: Int) -> Nat {
   }
 
   remainder = divide(number, count).remainder.to_u64() else panic("it's less than the count")
+  if remainder == 0 { return number }
   common = count.gcd(Int(remainder))
   number.mul(Nat.from_u64(u64(count / common)))
 }
