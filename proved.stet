@@ -4,9 +4,11 @@ import ./costshare {
   Item, Link, Member, Split, WeightedSplit, plan, plan_weighted, split_weighted_tree,
 }
 import ./grants
+import ./households { one_at_each_place }
 import ./network { can_be_built, is_renumbering, price_of, reaches, renumbered, stands_for }
 import ./proofs/equal_pay
 import ./proofs/subgroups { paid_by_users }
+import ./proofs/unweighted
 
 // Even in whole units, no subgroup pays more than a network of its own would cost.
 pub proof fn rounding_overcharges_no_subgroup(member_count: Size, offers: [Link], own: List<Link>) {
@@ -15,6 +17,13 @@ pub proof fn rounding_overcharges_no_subgroup(member_count: Size, offers: [Link]
     range_list(1, member_count + 1)
         .sum(member => if reaches(own, member) { amounts[member] } else { 0 })
       <= price_of(own)
+  }
+
+  // `rounded_shares` states the same sum for a list of members.
+  if plan(member_count, offers) returns split and split.rounded_shares() returns amounts {
+    prove amounts.size == member_count + 1
+    prove paid_by_users(amounts, one_at_each_place(member_count), own) <= price_of(own)
+    unweighted.users_are_places(amounts, member_count, own)
   }
 }
 

@@ -7,7 +7,7 @@ import ../bills {
 import ../charges { Charge, cost_of, owed }
 import ../households { numbered, one_at_each_place }
 import ../ledger { Ledger }
-import ../network { Link, is_downstream }
+import ../network { Link, is_downstream, reaches }
 import ../roll { Roll }
 import ../rule { is_bill, is_rate, is_share, is_weighted_bill, payer_count, paying_weight }
 import ../tolls { Toll, are_widening, falls_on, total_toll }
@@ -15,6 +15,7 @@ import ./billing { charged_on }
 import ./joining
 import ./passing { fit }
 import ./share_totals
+import ./subgroups { paid_by_users }
 
 // The member of each stop has that position, so each charge has its toll's numbers.
 pub spec fn mirror(charges: [Charge], tolls: [Toll]) -> Bool {
@@ -101,6 +102,13 @@ pub proof fn bills_start_with_fewest(ledger: Ledger, tolls: [Toll], links: [Link
   claim every member in 1..=links.size {
     starts_with_fewest(without_weights(ledger.bill(member, links)))
   }
+}
+
+pub proof fn users_are_places(by_number: [Int], count: Size, own: [Link]) {
+  require by_number.size == count + 1
+  claim paid_by_users(by_number, one_at_each_place(count), own)
+    == range_list(1, count + 1)
+      .sum(member => if reaches(own, member) { by_number[member] } else { 0 })
 }
 
 pub proof fn follows_plan_rule(ledger: Ledger, count: Size, offers: [Link], outward: [Link]) {
