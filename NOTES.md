@@ -12,7 +12,7 @@ None.
 6. In an existing tree, I pay for just the links between me and the source, and for each of them the same per unit of weight as everyone else who uses it.
 7. In a newly planned network, each rise in the price is shared by my whole group in proportion to our weights, for as long as we're cut off from the source.
 8. The items on my bill add up to my share, and name only links between me and the source. Our bills together pay for each of the network's links exactly.
-9. A cost is refused as too large only if that of the links that we'd use in the cheapest network is.
+9. A cost is refused as too large only if the cheapest network's is.
 10. If my links and members are all good and some places can't reach the source, I'm told exactly which, unless my count of places is wild. A wild count is a `Size` that exceeds the number of links by more than 10,000, where every link that's given counts, even a repeated one, and no member does. It's refused at once, and never fills memory.
 11. A member whose rounded share is 0, wherever it lives, has no effect on how a grant is divided among the rest of us.
 12. Cheap or free links don't make rounding many times slower.

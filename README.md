@@ -163,7 +163,7 @@ The proofs rely on the claims of Stet's standard library and of `big`, and on so
 
 ## What's only tested
 The tests compare links, bills, shares, rounding and grants with slow, plain versions, on generated networks of up to 60 places, whose costs come near the limit of an Int. The scripts in test/ check shares with up to 5,000 members, grants with 100,000 and refusals with a million. These things rest on tests alone:
-- The earlier offer is built in a tie, and a link with several faults is refused for its places before its price.
+- The earlier offer is built in a tie, and the right fault is named if a link has several.
 - In an existing tree, members on two branches with the same prices and weights pay the same, and a branch's rounded shares cover its links.
 - With a list of members, a plan builds the same links as `plan`, and a tree's links and bills are in the order described.
 - With one member of weight 1 at each place, in order, the links, shares, items and rounded shares are those of `plan` and `split_tree`.
