@@ -387,6 +387,8 @@ pub fn WeightedSplit.items(self, member: Int) -> List<WeightedItem> {
     })
   }
 
+  // Without this step, the search for the last sum is a long one.
+  prove items.sum(item => item.line().rate(@denominator())) == @ledger.rate(member)
   items
 }
 
